@@ -1,0 +1,70 @@
+fn with_fields(fields: Str) -> Text {
+  `{"grid": {"columns": 6, "lines": 100}, "pages": [{}], ` + fields + "}"
+}
+
+fn refusal(source: Str) -> Text {
+  _ = parse(source) catch e { return e.message }
+  "accepted"
+}
+
+test "what's left out takes its default" {
+  edition = parse(with_fields(`"stories": [{"slug": "FLOOD", "lines": 80}]`))
+  expect edition.pages == [Page { section: none, flag: 0, ad_limit: 100 }]
+  expect edition.stories == [Story { slug: "FLOOD", lines: 80, priority: 3 }]
+}
+
+test "an ad's promises are read" {
+  ad = `{"name": "A", "columns": 2, "lines": 9, "page": 3, "side": "right", "edge": "inside"}`
+  expect parse(with_fields(`"ads": [` + ad + "]")).ads
+    == [Ad { name: "A", columns: 2, lines: 9, page: 3, side: :right, edge: :inside }]
+}
+
+test "a misspelled promise isn't ignored" {
+  source = with_fields(`"ads": [{"name": "A", "columns": 2, "lines": 9, "pgae": 3}]`)
+  expect refusal(source).contains("pgae")
+}
+
+test "a measure is checked where it comes in" {
+  story = `{"slug": "A", "lines": ` + each("0", "-4", "1000001", "2.5") + "}"
+  expect refusal(with_fields(`"stories": [` + story + "]")).contains("stories[0].lines")
+}
+
+test "a name is one line that XML can hold" {
+  title = each("", " ", `a\nb`, `a\tb`, `\u001b[2J`, `\uffff`)
+  expect refusal(with_fields(`"title": "` + title + `"`)).contains("must be one line of text")
+}
+
+test "pages have to make sense" {
+  grid = `{"grid": {"columns": 6, "lines": 100}, "pages": `
+  expect refusal(grid + "[]}") == "an edition needs at least one page"
+  expect refusal(grid + `[{"flag": 100}]}`) == "accepted"
+  expect refusal(grid + `[{}, {"flag": 101}]}`) == "the flag of page 2 is deeper than the page"
+  expect refusal(grid + `[{"section": "Sport"}, {"section": "SPORT"}]}`)
+    == `one section is spelled both "Sport" and "SPORT"`
+}
+
+test "names tell ads and stories apart" {
+  ad = `{"name": "A", "columns": 1, "lines": 1}`
+  expect refusal(with_fields(`"ads": [` + "{ad}, {ad}]")) == `two ads are named "A"`
+  story = `{"slug": "S", "lines": 1}`
+  expect refusal(with_fields(`"stories": [` + "{story}, {story}]"))
+    == `two stories have the slug "S"`
+}
+
+test "a slip in a rival's name is refused" {
+  acme = `{"name": "Acme", "columns": 1, "lines": 1}`
+  expect refusal(with_fields(`"rivals": [["Acme", "Blot"]], "ads": [` + acme + "]"))
+    == `the rival "Blot" isn't the advertiser of any ad`
+
+  sale = `{"name": "Sale", "advertiser": "` + each("acme", "Acme ") + `", "columns": 1, "lines": 1}`
+  expect refusal(with_fields(`"ads": [` + "{acme}, {sale}]"))
+    .starts_with(`one advertiser is spelled both "Acme" and `)
+}
+
+test "damaged input is read or refused, without a panic" (position: u16, new_byte: u8?) {
+  var input =
+    with_fields(`"ads": [{"name": "A", "columns": 2, "lines": 9}], "rivals": [["A"]]`).into_bytes()
+  index = Int(position) % input.size
+  if new_byte is some(byte) { input[index] = byte } else { input.truncate(index) }
+  _ = parse(input) catch Invalid(_) { return }
+}

@@ -1,0 +1,45 @@
+// dummy [EDITION]
+//
+// Reads an edition, and prints the desk's report on it.
+import cli
+import io
+import system
+import ./edition
+
+// Plans the pages of a newspaper.
+data Options {
+  file: cli.File?,  // the edition, as JSON (standard input if it's left out)
+}
+
+Options is cli.Cli { file as "EDITION" }
+
+// The ways that a run can fail. Each one holds the message for the user.
+type Failure = invalid(Text) | read_failed(Text) | write_failed(Text)
+
+fn run(options: Options) {
+  source = io.reader_or_stdin(options.file?.path()).read_all() catch e {
+    fail Failure.read_failed("{e}")
+  }
+
+  tonight = edition.parse(source) catch e { fail Failure.invalid(e.message) }
+  io.write_stdout("{tonight.title}: {tonight.pages.size.with_noun("page", "pages")}\n") catch e {
+    fail Failure.write_failed("the report is incomplete: {e.text()}")
+  }
+}
+
+fn report_error(exit_code: u8, message: Str) -> u8 {
+  io.report(exit_code, "dummy: {system.unquoted_line(message)}")
+}
+
+fn main() -> u8 {
+  options = cli.read<Options>("dummy") catch e { return cli.report(e) }
+  run(options) catch failure {
+    return match failure {
+      :invalid(message) => report_error(1, message)
+      :read_failed(message) => report_error(2, message)
+      :write_failed(message) => report_error(3, message)
+    }
+  }
+
+  0
+}
