@@ -1,0 +1,98 @@
+// The ads on one page. An ad can only get there by `Pile.drop`, which keeps the rules below.
+import ./edition { Ad, Columns, Depth, Edition, Measure }
+import ./rect { Rect, are_apart }
+
+// An ad, with the advertisers that it mustn't share a page with.
+pub data Booking { ad: Ad, rivals: List<Text> }
+
+pub data PlacedAd { booking: Frozen<Booking>, rect: Rect }
+
+pub type Pile {
+  pub readonly columns: Columns,
+  pub readonly lines: Measure,
+  pub readonly flag: Depth,
+  pub readonly ads: List<PlacedAd>,
+  pub readonly floors: List<Int>,  // For each column, this is the line where its ads begin.
+  pub readonly gaps: List<Rect>,   // These are hollows that an overhanging ad has closed off.
+}
+  claim @floors.size == @columns
+  claim every floor in @floors { floor <= @lines }
+  // Every ad has its booked size, and lies on the page, below the flag.
+  claim every placed in @ads {
+    placed.rect.columns == placed.booking.ad.columns
+      and placed.rect.lines == placed.booking.ad.lines
+      and 0 <= placed.rect.column
+      and placed.rect.column + placed.rect.columns <= @columns
+      and @flag <= placed.rect.line
+      and placed.rect.line + placed.rect.lines <= @lines
+  }
+  // The space above the floors is free of ads.
+  claim every placed in @ads {
+    every column, floor in @floors {
+      if placed.rect.column <= column < placed.rect.column + placed.rect.columns {
+        floor <= placed.rect.line
+      }
+    }
+  }
+  // No two ads overlap, and no two are rivals.
+  claim every j in 0..@ads.size {
+    every i in 0..j { are_apart(@ads[i].rect, @ads[j].rect) }
+  }
+  claim every j in 0..@ads.size {
+    every i in 0..j { not are_rivals(@ads[i].booking, @ads[j].booking) }
+  }
+
+pub fn Booking.of(tonight: Edition, ad: Ad) -> Booking {
+  claim result.ad == ad
+  claim every group in tonight.rivals {
+    every name in group {
+      if group.has(ad.client()) and name != ad.client() { result.rivals.has(name) }
+    }
+  }
+
+  groups = tonight.rivals.filter(group => group.has(ad.client()))
+  Booking { ad, rivals: groups.flat_map(group => group.filter(name => name != ad.client())) }
+}
+
+pub fn are_rivals(a: Booking, b: Booking) -> Bool {
+  claim if a.rivals.has(b.ad.client()) or b.rivals.has(a.ad.client()) { result }
+
+  a.rivals.has(b.ad.client()) or b.rivals.has(a.ad.client())
+}
+
+pub fn Pile.new(columns: Columns, lines: Measure, flag: Depth) -> Pile {
+  Pile { columns, lines, flag, ads: [], floors: List.filled(columns, Int(lines)), gaps: [] }
+}
+
+pub fn Pile.area(self) -> Int { @ads.sum(placed => placed.rect.area()) }
+
+pub fn Pile.has_rival_of(self, booking: Booking) -> Bool {
+  @ads.any(placed => are_rivals(placed.booking, booking))
+}
+
+// Lets the ad fall, with its left side at `column`, until it rests on the foot of the page or on
+// another ad. Returns false if it wouldn't fit, or would meet a rival.
+pub fn Pile.drop(edit self, booking: Frozen<Booking>, column: Int) -> Bool {
+  claim if result {
+    @ads.size == old @ads.size + 1 and @ads[@ads.size - 1].booking == booking
+  } else {
+    identical(self, old self)
+  }
+
+  columns = booking.ad.columns
+  if column < 0 or column > @columns - columns or @has_rival_of(booking) { return false }
+  base = @floors[column..column + columns].min() else panic("an ad is at least a column wide")
+  line = base - booking.ad.lines
+  if line < @flag { return false }
+
+  for under in column..column + columns {
+    if @floors[under] > base {
+      @gaps.push(Rect { column: under, line: base, columns: 1, lines: @floors[under] - base })
+    }
+
+    @floors[under] = line
+  }
+
+  @ads.push(PlacedAd { booking, rect: Rect { column, line, columns, lines: booking.ad.lines } })
+  true
+}

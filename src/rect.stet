@@ -1,0 +1,13 @@
+// A rectangle on the grid. Columns count from the left and lines from the top, both from 0.
+pub data Rect { column: Int, line: Int, columns: Int, lines: Int }
+
+pub fn Rect.right(self) -> Int { @column + @columns }
+pub fn Rect.bottom(self) -> Int { @line + @lines }
+pub fn Rect.area(self) -> Int { @columns * @lines }
+
+pub spec fn are_apart(a: Rect, b: Rect) -> Bool {
+  a.column + a.columns <= b.column
+    or b.column + b.columns <= a.column
+    or a.line + a.lines <= b.line
+    or b.line + b.lines <= a.line
+}
