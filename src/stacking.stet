@@ -1,0 +1,100 @@
+// Searches for a way to pile one page's ads up from its bottom corners.
+import ./edition { Ad, Side }
+import ./pile { Booking, Pile }
+import ./rect { Rect }
+
+// A search may back up and try this many other positions before it gives up.
+const retries = 200
+
+type Search {
+  side: Side,
+  allows_gaps: Bool,  // An ad may overhang the ones below it.
+  drops_left: Int,
+}
+
+// Returns the pile with one more ad. The others are piled again if that's what it takes.
+pub fn with_ad(pile: Pile, booking: Frozen<Booking>, side: Side) -> Pile? {
+  if pile.has_rival_of(booking) { return none }
+  added_solidly(pile, booking, side)
+    else restack(pile, pile.ads.map(placed => placed.booking) + [booking], side)
+}
+
+// Piles these ads on an empty copy of `page`. It leaves a gap under an ad only if it finds no solid
+// pile.
+pub fn restack(page: Pile, bookings: [Frozen<Booking>], side: Side) -> Pile? {
+  widest_first = bookings.sorted_by(booking => (-booking.ad.columns, -booking.ad.lines))
+  for allows_gaps in [false, true] {
+    var search = Search { side, allows_gaps, drops_left: bookings.size + retries }
+    found = search.finish(Pile(page.columns, page.lines, page.flag), widest_first)
+    if found is not none { return found }
+  }
+
+  none
+}
+
+fn added_solidly(pile: Pile, booking: Frozen<Booking>, side: Side) -> Pile? {
+  column = try positions(pile, booking.ad, side, allows_gaps: false).first()
+  var taller = pile
+  if taller.drop(booking, column) { taller } else { none }
+}
+
+// Tries each waiting ad in each position, best first, until all of them are on the pile.
+fn Search.finish(edit self, pile: Pile, waiting: [Frozen<Booking>]) -> Pile? {
+  if waiting.is_empty() { return pile }
+  for index, booking in waiting {
+    if index > 0 and stacks_alike(booking.ad, waiting[index - 1].ad) { continue }
+    for column in positions(pile, booking.ad, @side, @allows_gaps) {
+      if @drops_left == 0 { return none }
+      @drops_left -= 1
+
+      var taller = pile, others = copy waiting
+      if not taller.drop(booking, column) { continue }
+      _ = others.remove(index)
+      found = @finish(taller, others)
+      if found is not none { return found }
+    }
+  }
+
+  none
+}
+
+fn stacks_alike(a: Ad, b: Ad) -> Bool {
+  a.columns == b.columns and a.lines == b.lines and a.edge == b.edge
+}
+
+// Lists the columns where the ad could start. The best comes first: it's the one that leaves the
+// pile solid, low and even, and then the one that's nearest to the page's outside edge.
+fn positions(pile: Pile, ad: Ad, side: Side, allows_gaps: Bool) -> List<Int> {
+  var ranked = List<(Int, Int, Int, Int)>()
+  for column in 0..=pile.columns - ad.columns {
+    right = column + ad.columns
+    from_outside = if side == :left { column } else { pile.columns - right }
+    from_inside = pile.columns - ad.columns - from_outside
+    if ad.edge == :outside and from_outside > 0 { continue }
+    if ad.edge == :inside and from_inside > 0 { continue }
+    if not is_step(pile, column) and not is_step(pile, right) { continue }
+
+    below = pile.floors[column..right]
+    base = below.min() else panic("an ad is at least a column wide")
+    gap = below.sum(floor => floor - base)
+    if base - ad.lines < pile.flag or (gap > 0 and not allows_gaps) { continue }
+
+    rect = Rect { column, line: base - ad.lines, columns: ad.columns, lines: ad.lines }
+    ranked.push((gap, unevenness(pile, rect) - rect.line, from_outside, column))
+  }
+
+  ranked.sorted().map(rank => rank.3)
+}
+
+// An ad lines up with a side of the page or a step in the pile.
+fn is_step(pile: Pile, column: Int) -> Bool {
+  column == 0 or column == pile.columns or pile.floors[column - 1] != pile.floors[column]
+}
+
+// Adds up the heights of the steps that the pile would have with `rect` on it.
+fn unevenness(pile: Pile, rect: Rect) -> Int {
+  var floors = copy pile.floors, total = 0
+  for column in rect.column..rect.right() { floors[column] = rect.line }
+  for column in 1..floors.size { total += (floors[column] - floors[column - 1]).abs() }
+  total
+}
