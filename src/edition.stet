@@ -86,6 +86,13 @@ pub fn Ad.client(self) -> Str { @advertiser else @name }
 
 pub fn Ad.area(self) -> Int { @columns * @lines }
 
+pub fn Edition.page_indexes(self) -> List<Int> { List.filled_by(@pages.size, page => page) }
+
+// This is the space below the page's flag, in lines that are one column wide.
+pub fn Edition.page_area(self, page: Size) -> Int {
+  @grid.columns * (@grid.lines - @pages[page].flag)
+}
+
 // Pages are numbered from 1, and the front page is a right-hand one.
 pub fn side_of(page_number: Int) -> Side {
   if page_number % 2 == 1 { :right } else { :left }

@@ -4,7 +4,9 @@
 import cli
 import io
 import system
+import ./advertising
 import ./edition
+import ./report
 
 // Plans the pages of a newspaper.
 data Options {
@@ -22,7 +24,7 @@ fn run(options: Options) {
   }
 
   tonight = edition.parse(source) catch e { fail Failure.invalid(e.message) }
-  io.write_stdout("{tonight.title}: {tonight.pages.size.with_noun("page", "pages")}\n") catch e {
+  io.write_stdout(report.desk_report(tonight, advertising.place_ads(tonight))) catch e {
     fail Failure.write_failed("the report is incomplete: {e.text()}")
   }
 }

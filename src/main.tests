@@ -25,3 +25,25 @@ test "each kind of mistake has its exit code" with scenarios {
     expect run_command("--help").stdout.contains("usage")
   })
 }
+
+const small_edition = """
+  \{"title": "Echo", "grid": \{"columns": 4, "lines": 60}, "pages": [\{}, \{}],
+   "ads": [\{"name": "Acme", "columns": 2, "lines": 30}, \{"name": "Bolt", "columns": 5, "lines": 9}]}
+  """
+
+test "the report accounts for every ad" with scenarios {
+  with_tool(() => {
+    expect run_command("", input: small_edition).stdout == """
+      Echo: 2 pages of 4 columns by 60 lines
+
+      ADVERTISEMENTS
+      ad    size    page  columns  lines
+      Acme  2 x 30  2     1-2      31-60
+
+      UNPLACED ADVERTISEMENTS
+      ad    size   why
+      Bolt  5 x 9  it's too large for any page that it may go on
+
+      """
+  })
+}

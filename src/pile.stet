@@ -66,6 +66,8 @@ pub fn Pile.new(columns: Columns, lines: Measure, flag: Depth) -> Pile {
 
 pub fn Pile.area(self) -> Int { @ads.sum(placed => placed.rect.area()) }
 
+pub fn Pile.bookings(self) -> List<Frozen<Booking>> { @ads.map(placed => placed.booking) }
+
 pub fn Pile.has_rival_of(self, booking: Booking) -> Bool {
   @ads.any(placed => are_rivals(placed.booking, booking))
 }

@@ -15,8 +15,7 @@ type Search {
 // Returns the pile with one more ad. The others are piled again if that's what it takes.
 pub fn with_ad(pile: Pile, booking: Frozen<Booking>, side: Side) -> Pile? {
   if pile.has_rival_of(booking) { return none }
-  added_solidly(pile, booking, side)
-    else restack(pile, pile.ads.map(placed => placed.booking) + [booking], side)
+  added_solidly(pile, booking, side) else restack(pile, pile.bookings() + [booking], side)
 }
 
 // Piles these ads on an empty copy of `page`. It leaves a gap under an ad only if it finds no solid

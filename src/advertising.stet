@@ -1,0 +1,128 @@
+// Decides which page each ad goes on.
+import ./edition { Ad, Edition, side_of }
+import ./pile { Booking, Pile }
+import ./stacking
+
+pub table Obstacle | explanation: Str {
+  no_such_page     | "no page matches its promises"
+  too_large        | "it's too large for any page that it may go on"
+  rivals           | "a rival is on every page that could take it"
+  no_room          | "no room was found on the pages that it may go on"
+}
+
+pub data UnplacedAd { ad: Ad, obstacle: Obstacle }
+
+pub data AdPlan {
+  piles: List<Pile>,  // There's one for each page.
+  unplaced: List<UnplacedAd>,
+}
+
+pub fn place_ads(tonight: Edition) -> AdPlan {
+  var piles = List.filled_by(tonight.pages.size, page => empty_pile(tonight, page))
+  var left_out = List<Frozen<Booking>>()
+  bookings = tonight.ads.map(ad => Frozen.of(Booking.of(tonight, ad)))
+  for booking in hardest_first(tonight, bookings) {
+    if not place(tonight, edit piles, booking) and not make_room(tonight, edit piles, booking) {
+      left_out.push(booking)
+    }
+  }
+
+  // The ads arrived one at a time, and make a neater pile now that they're all known.
+  for page, edit pile in piles {
+    if stacking.restack(pile, pile.bookings(), side_of(page + 1)) is some(neater) {
+      if neater.gaps.size <= pile.gaps.size { pile = neater }
+    }
+  }
+
+  unplaced = left_out.map(booking => {
+    UnplacedAd { ad: booking.ad, obstacle: obstacle(tonight, piles, booking) }
+  })
+
+  AdPlan { piles, unplaced }
+}
+
+// Here and below, `page` is an index into the edition's pages. The edge is left to `stacking`.
+fn is_promised(tonight: Edition, ad: Ad, page: Size) -> Bool {
+  (ad.page is none or ad.page == page + 1)
+    and (ad.section is none or ad.section == tonight.pages[page].section)
+    and (ad.side is none or ad.side == side_of(page + 1))
+}
+
+fn promised_pages(tonight: Edition, ad: Ad) -> List<Int> {
+  tonight.page_indexes().filter(page => is_promised(tonight, ad, page))
+}
+
+// The ads with the fewest pages to choose from go first, and then the largest.
+fn hardest_first(tonight: Edition, bookings: [Frozen<Booking>]) -> List<Frozen<Booking>> {
+  bookings.sorted_by(booking => (promised_pages(tonight, booking.ad).size, -booking.ad.area()))
+}
+
+fn empty_pile(tonight: Edition, page: Size) -> Pile {
+  Pile(tonight.grid.columns, tonight.grid.lines, tonight.pages[page].flag)
+}
+
+fn added(tonight: Edition, page: Size, pile: Pile, booking: Frozen<Booking>) -> Pile? {
+  allowed = tonight.page_area(page) * tonight.pages[page].ad_limit / 100
+  if pile.area() + booking.ad.area() > allowed { return none }
+  stacking.with_ad(pile, booking, side_of(page + 1))
+}
+
+// Puts the ad on the emptiest page that takes it. The front page is a last resort, and a tie goes
+// to the later page, which leaves the early ones to the news.
+fn place(tonight: Edition, edit piles: [Pile], booking: Frozen<Booking>) -> Bool {
+  pages = promised_pages(tonight, booking.ad)
+    .sorted_by(page => (page == 0, piles[page].area() - tonight.page_area(page), -page))
+  for page in pages {
+    piles[page] = added(tonight, page, piles[page], booking) else continue
+    return true
+  }
+
+  false
+}
+
+// Looks for a page that would take the ad if some of its ads moved to other pages.
+fn make_room(tonight: Edition, edit piles: List<Pile>, booking: Frozen<Booking>) -> Bool {
+  for page in promised_pages(tonight, booking.ad).reversed() {
+    piles = displacing(tonight, piles, page, booking) else continue
+    return true
+  }
+
+  false
+}
+
+// Starts the page again with the new ad. Returns none unless all its old ads find a place too.
+fn displacing(
+  tonight: Edition,
+  piles: [Pile],
+  page: Size,
+  booking: Frozen<Booking>,
+) -> List<Pile>? {
+  var pile = try added(tonight, page, empty_pile(tonight, page), booking)
+  var displaced = List<Frozen<Booking>>()
+  for other in hardest_first(tonight, piles[page].bookings()) {
+    if added(tonight, page, pile, other) is some(taller) {
+      pile = taller
+    } else {
+      displaced.push(other)
+    }
+  }
+
+  var changed = copy piles
+  changed[page] = pile
+  for other in displaced {
+    if not place(tonight, edit changed, other) { return none }
+  }
+
+  changed
+}
+
+fn obstacle(tonight: Edition, piles: [Pile], booking: Frozen<Booking>) -> Obstacle {
+  promised = promised_pages(tonight, booking.ad)
+  if promised.is_empty() { return :no_such_page }
+  large_enough = promised.filter(page => {
+    added(tonight, page, empty_pile(tonight, page), booking) is not none
+  })
+
+  if large_enough.is_empty() { return :too_large }
+  if large_enough.all(page => piles[page].has_rival_of(booking)) { :rivals } else { :no_room }
+}

@@ -1,0 +1,69 @@
+import ./edition { Grid, Measure, Name, Page }
+
+fn ad(name: Name, columns: Measure = 2, lines: Measure = 20) -> Ad { Ad { name, columns, lines } }
+
+fn paper(page_count: Size, ads: List<Ad>) -> Edition {
+  Edition { grid: Grid { columns: 6, lines: 100 }, pages: List.filled(page_count, Page {}), ads }
+}
+
+// Gives the names on each page, and then each unplaced ad with its obstacle.
+fn outcome(tonight: Edition) -> Text {
+  plan = place_ads(tonight)
+  pages = plan.piles.map(pile => pile.ads.map(placed => placed.booking.ad.name).sorted().join(""))
+  pages.join("|") + plan.unplaced.map(each => " {each.ad.name}:{each.obstacle}").join("")
+}
+
+test "ads spread over the inside pages before the front takes any" {
+  expect outcome(paper(3, [ad("A"), ad("B"), ad("C")])) == "|B|AC"
+  expect outcome(paper(2, [ad("A", 6, 100), ad("B")])) == "B|A"
+}
+
+test "promises are kept" {
+  var tonight = paper(4, [
+    Ad { ..ad("A"), page: 1 },
+    Ad { ..ad("B"), section: "Sport" },
+    Ad { ..ad("C"), side: :right },
+  ])
+  tonight.pages[1].section = "Sport"
+  expect outcome(tonight) == "A|B|C|"
+}
+
+test "an ad whose promise can't be kept goes nowhere else" {
+  promised = each(
+    Ad { ..ad("A"), page: 3 },
+    Ad { ..ad("A"), section: "Sport" },
+    Ad { ..ad("A"), page: 2, side: :right },
+  )
+  expect outcome(paper(2, [promised])) == "| A:no_such_page"
+}
+
+test "the larger of two ads gets the page that both were promised" {
+  ads = [Ad { ..ad("A", 6, 50), page: 2 }, Ad { ..ad("B", 6, 51), page: 2 }]
+  expect outcome(paper(2, ads)) == "|B A:no_room"
+}
+
+test "an ad is never shrunk to fit" {
+  expect outcome(paper(1, [ad("A", 7, 1), ad("B", 1, 101)])) == " B:too_large A:too_large"
+}
+
+test "a page's ad limit counts the space below its flag" {
+  tonight = Edition {
+    ..paper(1, [ad("A", 6, 20), ad("B", 1, 1)]),
+    pages: [Page { flag: 20, ad_limit: 25 }],
+  }
+
+  expect outcome(tonight) == "A B:no_room"
+}
+
+test "rivals get a page each, as long as there are pages" {
+  ads = [ad("A"), ad("B"), ad("C"), Ad { ..ad("D", 1, 1), advertiser: "A" }]
+  expect outcome(Edition { ..paper(2, ads), rivals: [["A", "B", "C"]] }) == "B|AD C:rivals"
+}
+
+test "ads move over to let another in" {
+  // A and B take a page each, and C is the rival of both.
+  ads = [ad("A", 3, 30), ad("B", 3, 30), ad("C")]
+  tonight = Edition { ..paper(3, ads), rivals: [["A", "C"], ["B", "C"]] }
+  no_front = [Page { ad_limit: 0 }, Page {}, Page {}]
+  expect outcome(Edition { ..tonight, pages: no_front }) == "|AB|C"
+}
