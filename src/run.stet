@@ -1,0 +1,81 @@
+// The account of one story: where it runs, and what becomes of each of its lines.
+import ./block { Block }
+import ./edition { Story }
+
+// "Continued on page 5" takes the place of this much text.
+pub const jump_lines = 1
+
+pub data Part {
+  page: Int,  // This is the page's number, as in the two fields below.
+  continued_from: Int?,
+  continued_on: Int?,
+  block: Block,
+  lines: Int,  // This much of the story's text is placed here.
+}
+
+pub type Run {
+  pub readonly story: Story,
+  pub readonly parts: List<Part>,
+  // These lines have no place. If the story is held, that's all of them.
+  pub readonly trimmed: Int,
+  pub readonly added: Int,  // The last part has room for this many more.
+}
+  // Placed and trimmed lines add up to the story's length.
+  claim @parts.sum(part => part.lines) + @trimmed == @story.lines
+  // No writer is told both to trim and to add.
+  claim @trimmed >= 0 and @added >= 0 and (@trimmed == 0 or @added == 0)
+  // No reader is sent to a part that has no text.
+  claim every part in @parts { part.lines >= 1 }
+  // Each part but the last is exactly full, and points forward to the next, which points back.
+  claim every i in 1..@parts.size {
+    @parts[i - 1].page < @parts[i].page
+      and @parts[i - 1].continued_on == @parts[i].page
+      and @parts[i].continued_from == @parts[i - 1].page
+      and @parts[i - 1].lines + jump_lines == @parts[i - 1].block.room()
+  }
+  // The ends point nowhere, and the last part is exactly full once the writer has done as told.
+  claim if @parts.first() is some(first) { first.continued_from is none }
+  claim if @parts.last() is some(last) {
+    last.continued_on is none and last.lines + @added == last.block.room()
+  }
+
+pub fn Run.new(story: Story) -> Run {
+  claim result.story == story and result.parts.is_empty()
+
+  Run { story, parts: [], trimmed: story.lines, added: 0 }
+}
+
+pub fn Run.placed(self) -> Int {
+  claim result + @trimmed == @story.lines
+
+  @parts.sum(part => part.lines)
+}
+
+pub fn Run.is_held(self) -> Bool { @parts.is_empty() }
+
+// This is the room that one more part would need, to take all the rest.
+pub fn Run.lines_to_place(self) -> Int {
+  @trimmed + if @is_held() { 0 } else { jump_lines }
+}
+
+// Pours as much of the rest as will fit into a block on a later page. A part only gives up a line
+// for "Continued on" here, once the continuation has a place, so that none can point at nothing.
+pub fn Run.extend(edit self, page: Int, block: Block) {
+  require @trimmed > 0 and block.room() > jump_lines
+  require if @parts.last() is some(last) { last.page < page and last.lines > jump_lines }
+  claim @story == old @story and @parts.size == old @parts.size + 1
+  claim @parts.last() is some(last) and last.page == page and last.block == block
+
+  waiting = @lines_to_place()
+  continued_from = @parts.last()?.page
+  if not @is_held() {
+    edit previous = @parts[@parts.size - 1]
+    previous.continued_on = page
+    previous.lines -= jump_lines
+  }
+
+  lines = min(waiting, block.room())
+  @parts.push(Part { page, continued_from, continued_on: none, block, lines })
+  @trimmed = waiting - lines
+  @added = block.room() - lines
+}
