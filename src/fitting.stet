@@ -1,0 +1,159 @@
+// The house style: which blocks a story may have in a slot, and how unwelcome each one is.
+//
+// Costs only mean something beside each other. A line of open space costs `open_line_cost`.
+import ./block { Block, picture_area }
+import ./edition { Picture }
+import ./hole { Hole, Slot }
+import ./rect { Rect }
+import ./run { jump_lines }
+
+pub const open_line_cost = 12
+
+// A story is never split to leave fewer lines than this on either page. A shorter end is trimmed.
+pub const shortest_part = 15
+pub const shortest_leg = 3
+pub const lead_headline_lines = 7
+
+// A story that wants space on the page that's being made up.
+pub data Candidate {
+  story: Int,  // This is its index in the edition.
+  priority: Int,
+  weight: Int,  // This scales the cost of cutting it, or of leaving it out.
+  length: Int,
+  lines: Int,  // These still need a place.
+  picture: Picture? = none,
+  is_continuation: Bool = false,
+  is_due: Bool = false,    // It can't wait for a later page.
+  must_run: Bool = false,  // Any cut is better than holding it.
+  may_drop_picture: Bool = false,
+  later_room: Int = 0,  // Later pages could take this many of its lines.
+}
+
+pub data PageShape {
+  columns: Int,
+  lines: Int,         // These are the lines below the flag.
+  column_width: Int,  // This is measured in lines, to compare a block's width with its depth.
+  is_front: Bool,
+}
+
+pub data Fit { block: Block, cost: Int }
+
+// Calls `offer` with each block that the story could have at either end of the slot.
+pub fn each_fit(
+  page: PageShape,
+  hole: Hole,
+  slot: Slot,
+  story: Candidate,
+  is_lead: Bool,
+  offer: fn(Fit),
+) {
+  headline_lines = headline_depth(story, is_lead)
+  for columns in 1..=slot.columns {
+    for is_at_right in [false, true] {
+      if is_at_right and columns == slot.columns { continue }
+      column = if is_at_right { slot.column + slot.columns - columns } else { slot.column }
+      place = Slot { column, line: slot.line, columns }
+      for drops_picture in [false, true] {
+        if drops_picture and (story.picture is none or not story.may_drop_picture) { continue }
+        picture = if drops_picture { none } else { story.picture }
+        for lines in depths(page, hole, place, story, headline_lines, picture) {
+          rect = Rect { column, line: slot.line, columns, lines }
+          block = Block { rect, headline_lines, picture }
+          if not is_well_formed(block) { continue }
+          cost = copy_cost(page, story, block) else continue
+          offer(Fit { block, cost: cost + shape_cost(page, story, block, is_lead) })
+        }
+      }
+    }
+  }
+}
+
+fn headline_depth(story: Candidate, is_lead: Bool) -> Int {
+  if story.is_continuation or story.length < 40 { return 3 }
+  if is_lead { lead_headline_lines } else { 4 }
+}
+
+// Lists the depths worth trying: the one that the story needs, those that line up with something,
+// and a few at which to break off a story that can be continued.
+fn depths(
+  page: PageShape,
+  hole: Hole,
+  place: Slot,
+  story: Candidate,
+  headline_lines: Int,
+  picture: Picture?,
+) -> List<Int> {
+  var body = max((story.lines + picture_area(picture)).ceil_div(place.columns), shortest_leg)
+  if picture is some(size) {
+    if body < size.lines { body = size.lines }
+    if size.lines < body < size.lines + shortest_leg { body = size.lines + shortest_leg }
+  }
+
+  needed = headline_lines + body
+  deepest = hole.floor(place.column, place.columns) - place.line
+  var depths = hole.levels(place).map(level => level - place.line)
+  if needed < deepest { depths.push_unique(needed) }
+  if story.later_room > 0 or story.is_due {
+    for depth in [page.lines / 4, page.lines / 3, page.lines / 2] {
+      if depth < min(needed, deepest) { depths.push_unique(depth) }
+    }
+  }
+
+  depths
+}
+
+// The picture has to be inside the block, and no leg may be a stub.
+fn is_well_formed(block: Block) -> Bool {
+  body = block.rect.lines - block.headline_lines
+  if body < shortest_leg or block.room() <= jump_lines { return false }
+  size = block.picture else return true
+  size.columns <= block.rect.columns and (body == size.lines or body >= size.lines + shortest_leg)
+}
+
+// Returns what the block costs the writer and the reader, or none if it asks too much of them.
+fn copy_cost(page: PageShape, story: Candidate, block: Block) -> Int? {
+  room = block.room()
+  if room >= story.lines {
+    added = room - story.lines
+    if added > story.length / 5 + block.rect.columns + shortest_leg { return none }
+    return 3 * added + 30 * added * added / max(story.length, shortest_part)
+  }
+
+  rest = story.lines - room
+  continued = if rest >= shortest_part { min(rest, story.later_room) } else { 0 }
+  trimmed = rest - continued
+  if continued > 0 and room - jump_lines < shortest_part { return none }
+  if 2 * trimmed > story.length and not story.must_run { return none }
+  jump_cost = if continued == 0 or page.is_front {
+    0
+  } else if story.is_continuation {
+    500
+  } else {
+    250
+  }
+
+  jump_cost + trim_cost(story, trimmed)
+}
+
+// A light trim is cheap. A heavy one soon costs nearly as much as losing the story.
+pub fn trim_cost(story: Candidate, trimmed: Int) -> Int {
+  rising = 2 * trimmed + 40 * trimmed * trimmed / story.length
+  story.weight * min(rising, 9 * story.length + trimmed)
+}
+
+fn shape_cost(page: PageShape, story: Candidate, block: Block, is_lead: Bool) -> Int {
+  rect = block.rect
+  too_tall = max(rect.lines - 3 * rect.columns * page.column_width, 0)
+  too_flat = max(2 * rect.columns + 2 - (rect.lines - block.headline_lines), 0)
+  var cost = 3 * too_tall + 12 * too_flat
+
+  // The lead needs a wide headline, but it shouldn't crowd the other news off the front page.
+  if is_lead { cost += 150 * max(page.columns * 2 / 3 - rect.columns, 0) }
+  if page.is_front and story.later_room > 0 {
+    share = if is_lead { 45 } else { 20 }
+    cost += 3 * max(rect.area() - page.columns * page.lines * share / 100, 0)
+  }
+
+  if block.picture is none and story.picture is not none { cost += 400 * story.weight }
+  cost
+}
