@@ -23,8 +23,9 @@ pub data Candidate {
   lines: Int,  // These still need a place.
   picture: Picture? = none,
   is_continuation: Bool = false,
-  is_due: Bool = false,    // It can't wait for a later page.
-  must_run: Bool = false,  // Any cut is better than holding it.
+  is_due: Bool = false,       // It can't wait for a later page.
+  is_promised: Bool = false,  // It has to start on this page.
+  must_run: Bool = false,     // Any cut is better than holding it.
   may_drop_picture: Bool = false,
   later_room: Int = 0,  // Later pages could take this many of its lines.
 }

@@ -1,0 +1,169 @@
+// Makes up one page: cuts its news hole into blocks for the waiting stories, and open space.
+//
+// A quick pass fills slot after slot with the best bargain. The search improves on that a slot at a
+// time, by finishing the page quickly after each promising move, and keeping the cheapest page.
+import ./block { Block, picture_area }
+import ./fitting { Candidate, Fit, PageShape }
+import ./hole { Hole, Slot }
+import ./rect { Rect }
+
+const moves_tried = 40    // The search follows up this many moves for each slot.
+const front_of_queue = 8  // This many stories are tried in each slot, and as many that fit whole.
+const sliver_lines = 10
+
+// After weighing this many moves, the search settles for the best page so far.
+const effort = 2_000_000
+
+pub data Assignment { story: Int, block: Block }
+pub data Makeup { blocks: List<Assignment>, open: List<Rect> }
+
+// `waiting` has the positions in the queue of the stories that aren't on the page.
+type Draft { hole: Hole, waiting: List<Int>, makeup: Makeup, cost: Int }
+
+type Action = place(Int, Block) | leave_open(Rect)
+type Move { action: Action, cost: Int, rate: Int }  // `rate` is a guess at the cost for each area.
+
+type Search { page: PageShape, queue: [Candidate], open_line_cost: Int, effort_left: Int }
+
+// The queue has the most important story first. A story gets one block at most.
+pub fn make_up(page: PageShape, hole: Hole, queue: [Candidate]) -> Makeup {
+  // If the page will be half empty anyway, it's no use asking writers to pad their stories.
+  supply = queue.sum(story => story.lines + picture_area(story.picture))
+  open_line_cost = if 2 * supply < hole.area() { 2 } else { fitting.open_line_cost }
+  var search = Search { page, queue, open_line_cost, effort_left: effort }
+
+  var draft = Draft {
+    hole,
+    waiting: List.filled_by(queue.size, position => position),
+    makeup: Makeup { blocks: [], open: [] },
+    cost: 0,
+  }
+
+  var best = search.finished(draft)
+  while search.effort_left > 0 and draft.hole.next_slot() is some(slot) {
+    var next: (Int, Move)? = none
+    for move in search.moves(draft, slot).sorted_by(move => move.rate).first_items(moves_tried) {
+      if search.effort_left <= 0 { break }
+      trial = search.finished(search.after(draft, move))
+      if not (next is some((cost, _)) and cost <= trial.cost) { next = (trial.cost, move) }
+      if trial.cost < best.cost { best = trial }
+    }
+
+    (_, chosen) = next else break
+    draft = search.after(draft, chosen)
+  }
+
+  best.makeup
+}
+
+// This is the quick pass.
+fn Search.finished(edit self, take start: Draft) -> Draft {
+  var draft = start
+  while draft.hole.next_slot() is some(slot) {
+    moves = @moves(draft, slot)
+    move = moves.min_by(move => move.rate) else panic("a slot always has a move")
+    draft = @after(draft, move)
+  }
+
+  draft
+}
+
+fn Search.after(self, take before: Draft, move: Move) -> Draft {
+  var draft = before
+  draft.cost += move.cost
+  match move.action {
+    :place(position, block) => {
+      draft.hole.cut(block.rect)
+      draft.waiting.retain(other => other != position)
+      draft.makeup.blocks.push(Assignment { story: @queue[position].story, block })
+    }
+    :leave_open(rect) => {
+      draft.hole.cut(rect)
+      draft.makeup.open.push(rect)
+    }
+  }
+
+  draft
+}
+
+fn Search.moves(edit self, draft: Draft, slot: Slot) -> List<Move> {
+  var moves = if draft.makeup.blocks.is_empty() { @lead_moves(draft, slot) } else { List<Move>() }
+  if moves.is_empty() { moves = @other_moves(draft, slot) }
+  @effort_left -= moves.size + draft.waiting.size
+  moves
+}
+
+// The page is led by the most important story that fits. A continuation only leads if it's due.
+fn Search.lead_moves(self, draft: Draft, slot: Slot) -> List<Move> {
+  var moves = List<Move>()
+  for position in draft.waiting {
+    story = @queue[position]
+    if story.is_continuation and not story.is_due { continue }
+    fitting.each_fit(@page, draft.hole, slot, story, true, fit => {
+      moves.push(@placing(draft, position, fit, 0))
+    })
+
+    if not moves.is_empty() { break }
+  }
+
+  moves
+}
+
+fn Search.other_moves(self, draft: Draft, slot: Slot) -> List<Move> {
+  strip = draft.hole.strip(slot)
+  cost = @open_line_cost * (strip.area() + 10)
+  var moves: List<Move> = [Move { action: :leave_open(strip), cost, rate: rate(cost, strip) }]
+
+  space = slot.columns * (draft.hole.floor(slot.column, slot.columns) - slot.line)
+  var extras = 0
+  for rank, position in draft.waiting {
+    story = @queue[position]
+    if rank >= front_of_queue and not story.is_continuation and not story.is_promised {
+      if extras == front_of_queue or story.lines + picture_area(story.picture) > space { continue }
+      extras += 1
+    }
+
+    queue_cost = @queue_jumping_cost(draft.waiting[..rank], story)
+    fitting.each_fit(@page, draft.hole, slot, story, false, fit => {
+      moves.push(@placing(draft, position, fit, queue_cost))
+    })
+  }
+
+  moves
+}
+
+// This keeps the more important stories earlier in the paper, and higher on the page.
+fn Search.queue_jumping_cost(self, ahead: [Int], story: Candidate) -> Int {
+  if story.is_continuation { return 0 }
+  ahead.first_items(front_of_queue).sum(position => {
+    other = @queue[position]
+    if other.priority < story.priority and not other.is_continuation {
+      12 * other.weight
+    } else {
+      0
+    }
+  })
+}
+
+fn Search.placing(self, draft: Draft, position: Int, fit: Fit, queue_cost: Int) -> Move {
+  rect = fit.block.rect
+  cost = fit.cost + queue_cost - cost_of_leaving(@queue[position])
+  slivers = draft.hole.slivers_under(rect, sliver_lines)
+  Move {
+    action: :place(position, fit.block),
+    cost,
+    rate: rate(cost + @open_line_cost * slivers, rect),
+  }
+}
+
+// A story that can wait costs nothing to leave, but a reader wants a continuation soon.
+fn cost_of_leaving(story: Candidate) -> Int {
+  loss = fitting.trim_cost(story, story.lines) + 100 * story.weight
+  if story.is_due {
+    return if story.must_run { 4 * loss } else { loss }
+  }
+
+  if story.is_continuation { 600 + loss / 2 } else { 0 }
+}
+
+fn rate(cost: Int, rect: Rect) -> Int { 1000 * cost / rect.area() }

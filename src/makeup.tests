@@ -1,0 +1,51 @@
+import ./pile { Pile }
+
+const inside = PageShape { columns: 4, lines: 100, column_width: 14, is_front: false }
+
+fn empty_hole() -> Hole { Hole.above(Pile(4, 100, 0)) }
+
+// The stories are in order of priority.
+fn queue_of(lengths: [Int]) -> List<Candidate> {
+  List.filled_by(lengths.size, story => {
+    length = lengths[story]
+    Candidate { story, priority: story + 1, weight: 1, length, lines: length }
+  })
+}
+
+test "with no stories, the page is open" {
+  expect make_up(inside, empty_hole(), [])
+    == Makeup { blocks: [], open: [Rect { column: 0, line: 0, columns: 4, lines: 100 }] }
+}
+
+test "stories that can fill the page exactly do" {
+  // The lead takes 4 by 50, and the others 3 by 50 and 1 by 50.
+  queue = queue_of([172, 138, 46])
+  makeup = make_up(inside, empty_hole(), queue)
+  expect makeup.open.is_empty()
+  expect makeup.blocks.map(each => each.block.room()).sorted() == [46, 138, 172]
+}
+
+test "the most important story that fits leads the page" {
+  lead = make_up(inside, empty_hole(), queue_of([5000, 120, 200, 30])).blocks[0]
+  expect lead.story == 1 and lead.block.rect.line == 0
+  expect lead.block.headline_lines == fitting.lead_headline_lines
+}
+
+test "a brief from the back of the queue fills a small hole" {
+  // The lead leaves 24 lines at the foot, which only suits the last story.
+  queue = queue_of([276] + List.filled(20, 900) + [80])
+  expect make_up(inside, empty_hole(), queue).blocks.map(each => each.story) == [0, 21]
+}
+
+test "a story that's promised this page gets on it from the back of the queue" {
+  var queue = queue_of(List.filled(20, 180))
+  queue[19] = Candidate { ..queue[19], is_promised: true, is_due: true, must_run: true }
+  expect make_up(inside, empty_hole(), queue).blocks.any(each => each.story == 19)
+}
+
+test "blocks and open space use the whole hole, and no story is on it twice" (lengths: [u8; 5]) {
+  makeup = make_up(inside, empty_hole(), queue_of(lengths.map(length => Int(length) + 1)))
+  expect makeup.blocks.sum(each => each.block.rect.area()) + makeup.open.sum(rect => rect.area())
+    == 400
+  expect Set.of(makeup.blocks.map(each => each.story)).size == makeup.blocks.size
+}
