@@ -93,6 +93,16 @@ pub fn Edition.page_area(self, page: Size) -> Int {
   @grid.columns * (@grid.lines - @pages[page].flag)
 }
 
+// A story that names no section can go on any page.
+pub fn Edition.is_in_section(self, story: Story, page: Size) -> Bool {
+  story.section is none or story.section == @pages[page].section
+}
+
+// A promised page comes before the section, so that a sports story can start on the front.
+pub fn Edition.may_start(self, story: Story, page: Size) -> Bool {
+  if story.page is some(number) { number == page + 1 } else { @is_in_section(story, page) }
+}
+
 // Pages are numbered from 1, and the front page is a right-hand one.
 pub fn side_of(page_number: Int) -> Side {
   if page_number % 2 == 1 { :right } else { :left }

@@ -25,10 +25,13 @@ pub data Candidate {
   is_continuation: Bool = false,
   is_due: Bool = false,       // It can't wait for a later page.
   is_promised: Bool = false,  // It has to start on this page.
+  is_spare: Bool = false,     // More important stories need all the space that's left.
   must_run: Bool = false,     // Any cut is better than holding it.
   may_drop_picture: Bool = false,
   later_room: Int = 0,  // Later pages could take this many of its lines.
 }
+
+pub fn Candidate.area(self) -> Int { @lines + picture_area(@picture) }
 
 pub data PageShape {
   columns: Int,
@@ -125,15 +128,13 @@ fn copy_cost(page: PageShape, story: Candidate, block: Block) -> Int? {
   trimmed = rest - continued
   if continued > 0 and room - jump_lines < shortest_part { return none }
   if 2 * trimmed > story.length and not story.must_run { return none }
-  jump_cost = if continued == 0 or page.is_front {
-    0
-  } else if story.is_continuation {
-    500
-  } else {
-    250
-  }
+  trim_cost(story, trimmed) + if continued > 0 { jump_cost(page, story, continued) } else { 0 }
+}
 
-  jump_cost + trim_cost(story, trimmed)
+// Readers expect a jump from the front page, dislike one inside, and resent a second.
+fn jump_cost(page: PageShape, story: Candidate, continued: Int) -> Int {
+  if story.is_continuation { return 1500 + 4 * continued }
+  if page.is_front { 100 } else { 450 }
 }
 
 // A light trim is cheap. A heavy one soon costs nearly as much as losing the story.
@@ -155,6 +156,6 @@ fn shape_cost(page: PageShape, story: Candidate, block: Block, is_lead: Bool) ->
     cost += 3 * max(rect.area() - page.columns * page.lines * share / 100, 0)
   }
 
-  if block.picture is none and story.picture is not none { cost += 400 * story.weight }
+  if block.picture is none and story.picture is not none { cost += 1000 * story.weight }
   cost
 }

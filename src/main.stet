@@ -4,8 +4,8 @@
 import cli
 import io
 import system
-import ./advertising
 import ./edition
+import ./plan
 import ./report
 
 // Plans the pages of a newspaper.
@@ -24,7 +24,7 @@ fn run(options: Options) {
   }
 
   tonight = edition.parse(source) catch e { fail Failure.invalid(e.message) }
-  io.write_stdout(report.desk_report(tonight, advertising.place_ads(tonight))) catch e {
+  io.write_stdout(report.desk_report(tonight, plan.lay_out(tonight))) catch e {
     fail Failure.write_failed("the report is incomplete: {e.text()}")
   }
 }

@@ -28,10 +28,12 @@ test "each kind of mistake has its exit code" with scenarios {
 
 const small_edition = """
   \{"title": "Echo", "grid": \{"columns": 4, "lines": 60}, "pages": [\{}, \{}],
-   "ads": [\{"name": "Acme", "columns": 2, "lines": 30}, \{"name": "Bolt", "columns": 5, "lines": 9}]}
+   "ads": [\{"name": "Acme", "columns": 2, "lines": 30}, \{"name": "Bolt", "columns": 5, "lines": 9}],
+   "stories": [\{"slug": "FLOOD", "lines": 300, "priority": 1}, \{"slug": "FAIR", "lines": 62},
+     \{"slug": "CUP", "lines": 40, "section": "Sport"}]}
   """
 
-test "the report accounts for every ad" with scenarios {
+test "the report accounts for every ad and every line" with scenarios {
   with_tool(() => {
     expect run_command("", input: small_edition).stdout == """
       Echo: 2 pages of 4 columns by 60 lines
@@ -43,6 +45,16 @@ test "the report accounts for every ad" with scenarios {
       UNPLACED ADVERTISEMENTS
       ad    size   why
       Bolt  5 x 9  it's too large for any page that it may go on
+
+      STORIES
+      story  length  placed  trimmed  pages  to the writer
+      FLOOD  300     272     28       1 > 2  trim 28 lines
+      FAIR   62      56      6        1      trim 6 lines
+      CUP    40      0       40       -      held: the edition has no such page or section
+
+      OPEN SPACE
+      page  size    columns  lines
+      2     2 x 30  1-2      1-30
 
       """
   })

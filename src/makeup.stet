@@ -2,7 +2,7 @@
 //
 // A quick pass fills slot after slot with the best bargain. The search improves on that a slot at a
 // time, by finishing the page quickly after each promising move, and keeping the cheapest page.
-import ./block { Block, picture_area }
+import ./block { Block }
 import ./fitting { Candidate, Fit, PageShape }
 import ./hole { Hole, Slot }
 import ./rect { Rect }
@@ -28,7 +28,7 @@ type Search { page: PageShape, queue: [Candidate], open_line_cost: Int, effort_l
 // The queue has the most important story first. A story gets one block at most.
 pub fn make_up(page: PageShape, hole: Hole, queue: [Candidate]) -> Makeup {
   // If the page will be half empty anyway, it's no use asking writers to pad their stories.
-  supply = queue.sum(story => story.lines + picture_area(story.picture))
+  supply = queue.sum(story => story.area())
   open_line_cost = if 2 * supply < hole.area() { 2 } else { fitting.open_line_cost }
   var search = Search { page, queue, open_line_cost, effort_left: effort }
 
@@ -112,14 +112,16 @@ fn Search.lead_moves(self, draft: Draft, slot: Slot) -> List<Move> {
 fn Search.other_moves(self, draft: Draft, slot: Slot) -> List<Move> {
   strip = draft.hole.strip(slot)
   cost = @open_line_cost * (strip.area() + 10)
-  var moves: List<Move> = [Move { action: :leave_open(strip), cost, rate: rate(cost, strip) }]
+  var moves: List<Move> = [
+    Move { action: :leave_open(strip), cost, rate: rate(cost, strip.area()) },
+  ]
 
   space = slot.columns * (draft.hole.floor(slot.column, slot.columns) - slot.line)
   var extras = 0
   for rank, position in draft.waiting {
     story = @queue[position]
     if rank >= front_of_queue and not story.is_continuation and not story.is_promised {
-      if extras == front_of_queue or story.lines + picture_area(story.picture) > space { continue }
+      if extras == front_of_queue or story.area() > space { continue }
       extras += 1
     }
 
@@ -147,12 +149,18 @@ fn Search.queue_jumping_cost(self, ahead: [Int], story: Candidate) -> Int {
 
 fn Search.placing(self, draft: Draft, position: Int, fit: Fit, queue_cost: Int) -> Move {
   rect = fit.block.rect
-  cost = fit.cost + queue_cost - cost_of_leaving(@queue[position])
+  story = @queue[position]
+
+  // A spare story is only a little better than open space.
+  cost = fit.cost + queue_cost + if story.is_spare { @open_line_cost * rect.area() / 2 } else { 0 }
+  saving = if story.is_spare { 0 } else { cost_of_leaving(story) }
   slivers = draft.hole.slivers_under(rect, sliver_lines)
+
+  // The saving is spread over the story and not its block, or a cramped block would look the best.
   Move {
     action: :place(position, fit.block),
-    cost,
-    rate: rate(cost + @open_line_cost * slivers, rect),
+    cost: cost - saving,
+    rate: rate(cost + @open_line_cost * slivers, rect.area()) - rate(saving, story.area()),
   }
 }
 
@@ -163,7 +171,7 @@ fn cost_of_leaving(story: Candidate) -> Int {
     return if story.must_run { 4 * loss } else { loss }
   }
 
-  if story.is_continuation { 600 + loss / 2 } else { 0 }
+  if story.is_continuation { 500 + 2 * story.lines } else { 0 }
 }
 
-fn rate(cost: Int, rect: Rect) -> Int { 1000 * cost / rect.area() }
+fn rate(cost: Int, area: Int) -> Int { 1000 * cost / area }

@@ -1,15 +1,33 @@
 // The desk's report, as plain text. It numbers pages, columns and lines from 1, as the dummies do.
 import unicode
-import ./advertising { AdPlan }
 import ./edition { Edition }
+import ./plan { Plan }
+import ./run { Run }
 
-pub fn desk_report(tonight: Edition, ads: AdPlan) -> Text {
+pub fn desk_report(tonight: Edition, plan: Plan) -> Text {
   grid = tonight.grid
   heading = "{tonight.title}: {tonight.pages.size.with_noun("page", "pages")} of "
     + "{grid.columns.with_noun("column", "columns")} by {grid.lines.with_noun("line", "lines")}\n"
   heading
-    + section("ADVERTISEMENTS", ["ad", "size", "page", "columns", "lines"], placed_rows(ads))
-    + section("UNPLACED ADVERTISEMENTS", ["ad", "size", "why"], unplaced_rows(ads))
+    + section("ADVERTISEMENTS", ["ad", "size", "page", "columns", "lines"], placed_rows(plan))
+    + section("UNPLACED ADVERTISEMENTS", ["ad", "size", "why"], unplaced_rows(plan))
+    + section(
+      "STORIES",
+      ["story", "length", "placed", "trimmed", "pages", "to the writer"],
+      story_rows(tonight, plan),
+    )
+    + section("OPEN SPACE", ["page", "size", "columns", "lines"], open_rows(plan))
+}
+
+// The dummies use the same words.
+pub fn instruction(run: Run) -> Text {
+  if run.is_held() { return "held" }
+  if run.trimmed > 0 { return "trim {run.trimmed.with_noun("line", "lines")}" }
+  if run.added > 0 { "add {run.added.with_noun("line", "lines")}" } else { "fits" }
+}
+
+pub fn has_lost_picture(run: Run) -> Bool {
+  run.story.picture is not none and run.parts.first() is some(first) and first.block.picture is none
 }
 
 // A section that has no rows is left out.
@@ -20,9 +38,9 @@ fn section(title: Str, headings: List<Text>, rows: List<List<Text>>) -> Text {
   "\n{title}\n" + unicode.format_table(all_rows, [])
 }
 
-fn placed_rows(ads: AdPlan) -> List<List<Text>> {
+fn placed_rows(plan: Plan) -> List<List<Text>> {
   var rows = List<List<Text>>()
-  for index, pile in ads.piles {
+  for index, pile in plan.piles {
     for placed in pile.ads {
       rect = placed.rect
       rows.push([
@@ -38,10 +56,49 @@ fn placed_rows(ads: AdPlan) -> List<List<Text>> {
   rows
 }
 
-fn unplaced_rows(ads: AdPlan) -> List<List<Text>> {
+fn unplaced_rows(plan: Plan) -> List<List<Text>> {
   var rows = List<List<Text>>()
-  for each in ads.unplaced {
+  for each in plan.unplaced {
     rows.push([each.ad.name, "{each.ad.columns} x {each.ad.lines}", each.obstacle.explanation])
+  }
+
+  rows
+}
+
+fn story_rows(tonight: Edition, plan: Plan) -> List<List<Text>> {
+  var rows = List<List<Text>>()
+  for run in plan.runs {
+    rows.push([
+      run.story.slug,
+      "{run.story.lines}",
+      "{run.placed()}",
+      "{run.trimmed}",
+      if run.is_held() { "-" } else { run.parts.map(part => "{part.page}").join(" > ") },
+      instruction(run) + remark(tonight, run),
+    ])
+  }
+
+  rows
+}
+
+fn remark(tonight: Edition, run: Run) -> Str {
+  if has_lost_picture(run) { return ", and its picture is dropped" }
+  if not run.is_held() { return "" }
+  has_page = tonight.page_indexes().any(page => tonight.may_start(run.story, page))
+  if has_page { ": no room was found" } else { ": the edition has no such page or section" }
+}
+
+fn open_rows(plan: Plan) -> List<List<Text>> {
+  var rows = List<List<Text>>()
+  for index, spaces in plan.open {
+    for rect in spaces {
+      rows.push([
+        "{index + 1}",
+        "{rect.columns} x {rect.lines}",
+        span(rect.column, rect.columns),
+        span(rect.line, rect.lines),
+      ])
+    }
   }
 
   rows

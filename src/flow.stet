@@ -1,0 +1,137 @@
+// Takes the stories through the paper from front to back, making up one page at a time.
+import ./block { picture_area }
+import ./edition { Edition, Story }
+import ./fitting { Candidate, PageShape }
+import ./hole { Hole }
+import ./makeup
+import ./pile { Pile }
+import ./rect { Rect }
+import ./run { Run }
+
+pub data NewsPlan {
+  runs: List<Run>,         // There's one for each story, in the edition's order.
+  open: List<List<Rect>>,  // For each page, this is the space that no story fills.
+}
+
+pub fn place_stories(tonight: Edition, piles: [Pile]) -> NewsPlan {
+  holes = piles.map(pile => Hole.above(pile))
+  weights = tonight.stories.map(story => weight(tonight, story))
+  var runs = tonight.stories.map(story => Run(story)), open = List<List<Rect>>()
+  for page, hole in holes {
+    made = makeup.make_up(shape(tonight, page), hole, queue(tonight, holes, runs, weights, page))
+    for each in made.blocks { runs[each.story].extend(page + 1, each.block) }
+    open.push(made.open + piles[page].gaps)
+  }
+
+  NewsPlan { runs, open }
+}
+
+// Only the order of priorities matters. A story weighs from 1 to 4, by how many it outranks.
+fn weight(tonight: Edition, story: Story) -> Int {
+  1 + 4 * tonight.stories.count(other => other.priority > story.priority) / tonight.stories.size
+}
+
+fn shape(tonight: Edition, page: Size) -> PageShape {
+  grid = tonight.grid
+  PageShape {
+    columns: grid.columns,
+    lines: grid.lines - tonight.pages[page].flag,
+    column_width: ((grid.column_width + grid.gutter) / grid.leading).ceil().to_int()
+      else panic("the grid's measures are bounded"),
+    is_front: page == 0,
+  }
+}
+
+fn wants_continuing(run: Run) -> Bool { not run.is_held() and run.trimmed >= fitting.shortest_part }
+
+// A story that has started, or was promised a page, has first call on the space.
+fn is_committed(run: Run) -> Bool { not run.is_held() or run.story.page is not none }
+
+// This is an estimate, since a headline's area depends on the block.
+fn space_needed(run: Run) -> Int {
+  picture = if run.is_held() { picture_area(run.story.picture) } else { 0 }
+  (run.lines_to_place() + picture) * 11 / 10 + 3
+}
+
+fn may_take_part(tonight: Edition, run: Run, page: Size) -> Bool {
+  if run.is_held() { return tonight.may_start(run.story, page) }
+  wants_continuing(run) and tonight.is_in_section(run.story, page)
+}
+
+// Lists the stories that want space on this page, with the most important first.
+fn queue(
+  tonight: Edition,
+  holes: [Hole],
+  runs: [Run],
+  weights: [Int],
+  page: Size,
+) -> List<Candidate> {
+  order = List
+    .filled_by(runs.size, index => index)
+    .filter(index => may_take_part(tonight, runs[index], page))
+    .sorted_by(index => (runs[index].story.priority, not is_committed(runs[index])))
+
+  // For each section, this is the space that's needed by the stories that are committed, and by
+  // those earlier in the queue.
+  var claimed = Map<Text?, Int>()
+  for run in runs {
+    if is_committed(run)
+        and tonight.page_indexes()[page..].any(other => may_take_part(tonight, run, other)) {
+      claimed.get_or_insert(run.story.section, 0) += space_needed(run)
+    }
+  }
+
+  var candidates = List<Candidate>()
+  for index in order {
+    run = runs[index]
+    edit total = claimed.get_or_insert(run.story.section, 0)
+    if not is_committed(run) { total += space_needed(run) }
+    outlook = outlook_for(tonight, holes, run, page, total - space_needed(run))
+    candidates.push(candidate(index, run, weights[index], outlook))
+  }
+
+  candidates
+}
+
+// What a story can expect of this page and the later ones of its section.
+type Outlook {
+  later_space: Int,  // This is all the space on the later pages.
+  share: Int,        // This much of the space, on this page too, isn't claimed by other stories.
+  has_later_place_for_picture: Bool,
+}
+
+fn outlook_for(tonight: Edition, holes: [Hole], run: Run, page: Size, claimed: Int) -> Outlook {
+  later =
+    tonight.page_indexes()[page + 1..].filter(other => tonight.is_in_section(run.story, other))
+  later_space = later.sum(other => holes[other].area())
+  Outlook {
+    later_space,
+    share: holes[page].area() + later_space - claimed,
+    has_later_place_for_picture: later.any(other => holds_picture(holes[other], run.story)),
+  }
+}
+
+fn candidate(index: Int, run: Run, weight: Int, outlook: Outlook) -> Candidate {
+  is_promised = run.is_held() and run.story.page is not none
+  is_due = is_promised or outlook.later_space < space_needed(run)
+  Candidate {
+    story: index,
+    priority: run.story.priority,
+    weight,
+    length: run.story.lines,
+    lines: run.lines_to_place(),
+    picture: if run.is_held() { run.story.picture } else { none },
+    is_continuation: not run.is_held(),
+    is_due,
+    is_promised,
+    is_spare: not is_committed(run) and 2 * outlook.share < space_needed(run),
+    must_run: is_committed(run) or run.story.priority == 1,
+    may_drop_picture: is_due or not outlook.has_later_place_for_picture,
+    later_room: max(min(outlook.later_space * 3 / 4, outlook.share), 0),
+  }
+}
+
+fn holds_picture(hole: Hole, story: Story) -> Bool {
+  size = story.picture else return true
+  hole.can_hold(size.columns, fitting.lead_headline_lines + size.lines + fitting.shortest_leg)
+}

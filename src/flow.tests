@@ -1,0 +1,60 @@
+import ./edition { Grid, Measure, Name, Page, Picture }
+
+fn story(slug: Name, lines: Measure, priority: Measure = 3) -> Story {
+  Story { slug, lines, priority }
+}
+
+// Each page is 4 columns by 100 lines, and has no ads.
+fn runs_on(pages: List<Page>, stories: List<Story>) -> List<Run> {
+  tonight = Edition { grid: Grid { columns: 4, lines: 100 }, pages, stories }
+  place_stories(tonight, pages.map(page => Pile(4, 100, page.flag))).runs
+}
+
+fn plain(count: Size) -> List<Page> { List.filled(count, Page {}) }
+fn pages_of(run: Run) -> List<Int> { run.parts.map(part => part.page) }
+
+test "a long story continues until it's all placed" {
+  run = runs_on(plain(4), [story("LONG", 1000)])[0]
+  expect run.parts.size >= 3 and run.parts[0].page == 1 and run.trimmed == 0
+}
+
+test "a continuation skips other sections, and pages with no room" {
+  news = Page { section: "News" }
+  pages = [news, Page { section: "Sport" }, Page { ..news, flag: 100 }, news]
+  expect pages_of(runs_on(pages, [Story { ..story("LONG", 500), section: "News" }])[0]) == [1, 4]
+}
+
+test "a story that's promised the front continues in its own section" {
+  cup = Story { ..story("CUP", 500), page: 1, section: "Sport" }
+  expect pages_of(runs_on([Page {}, Page {}, Page { section: "Sport" }], [cup])[0]) == [1, 3]
+}
+
+test "a story on the back page is trimmed, and never continued on an earlier one" {
+  run = runs_on(plain(3), [Story { ..story("BACK", 500), page: 3 }])[0]
+  expect pages_of(run) == [3] and run.placed() == 372 and run.trimmed == 128
+}
+
+test "a story with no page to go on is held whole" {
+  lost = each(Story { ..story("S", 50), page: 3 }, Story { ..story("S", 50), section: "Arts" })
+  run = runs_on(plain(2), [lost])[0]
+  expect run.is_held() and run.trimmed == 50
+}
+
+test "when there's too much, the least important stories are held" {
+  runs = runs_on(plain(2), List.filled_by(8, index => story("S{index}", 180, 8 - index)))
+  expect runs.map(run => run.is_held()).first_items(3) == [true, true, true]
+  expect runs.last_items(4).all(run => run.trimmed <= 36)
+  expect runs[7].parts[0].page == 1 and runs[7].parts[0].block.rect.line == 0
+}
+
+test "a story waits for a page that can hold its picture" {
+  photo = Story { ..story("PHOTO", 60), picture: Picture { columns: 4, lines: 50 } }
+  run = runs_on([Page { flag: 60 }, Page {}], [photo])[0]
+  expect pages_of(run) == [2] and run.parts[0].block.picture == photo.picture
+}
+
+test "a picture that fits no page doesn't hold its story back" {
+  photo = Story { ..story("PHOTO", 60), picture: Picture { columns: 5, lines: 50 } }
+  run = runs_on(plain(3), [photo])[0]
+  expect pages_of(run) == [1] and run.parts[0].block.picture is none
+}
