@@ -1,4 +1,5 @@
 // Decides which page each ad goes on.
+import ./block { picture_area }
 import ./edition { Ad, Edition, side_of }
 import ./pile { Booking, Pile }
 import ./stacking
@@ -18,13 +19,13 @@ pub data AdPlan {
 }
 
 pub fn place_ads(tonight: Edition) -> AdPlan {
+  spare = spare_space(tonight)
   var piles = List.filled_by(tonight.pages.size, page => empty_pile(tonight, page))
   var left_out = List<Frozen<Booking>>()
   bookings = tonight.ads.map(ad => Frozen.of(Booking.of(tonight, ad)))
   for booking in hardest_first(tonight, bookings) {
-    if not place(tonight, edit piles, booking) and not make_room(tonight, edit piles, booking) {
-      left_out.push(booking)
-    }
+    if place(tonight, spare, edit piles, booking) { continue }
+    if not make_room(tonight, spare, edit piles, booking) { left_out.push(booking) }
   }
 
   // The ads arrived one at a time, and make a neater pile now that they're all known.
@@ -67,11 +68,25 @@ fn added(tonight: Edition, page: Size, pile: Pile, booking: Frozen<Booking>) -> 
   stacking.with_ad(pile, booking, side_of(page + 1))
 }
 
-// Puts the ad on the emptiest page that takes it. The front page is a last resort, and a tie goes
-// to the later page, which leaves the early ones to the news.
-fn place(tonight: Edition, edit piles: [Pile], booking: Frozen<Booking>) -> Bool {
+// Estimates the space that the news will leave on each page, which may be less than none. A story
+// counts evenly against the pages that it may start on.
+fn spare_space(tonight: Edition) -> List<Int> {
+  var spare = tonight.page_indexes().map(page => tonight.page_area(page))
+  for story in tonight.stories {
+    pages = tonight.page_indexes().filter(page => tonight.may_start(story, page))
+    for page in pages {
+      spare[page] -= (story.lines + picture_area(story.picture)) / pages.size
+    }
+  }
+
+  spare
+}
+
+// Puts the ad on the page with the most space to spare that takes it. The front page is a last
+// resort, and a tie goes to the later page, which leaves the early ones to the news.
+fn place(tonight: Edition, spare: [Int], edit piles: [Pile], booking: Frozen<Booking>) -> Bool {
   pages = promised_pages(tonight, booking.ad)
-    .sorted_by(page => (page == 0, piles[page].area() - tonight.page_area(page), -page))
+    .sorted_by(page => (page == 0, piles[page].area() - spare[page], -page))
   for page in pages {
     piles[page] = added(tonight, page, piles[page], booking) else continue
     return true
@@ -81,9 +96,14 @@ fn place(tonight: Edition, edit piles: [Pile], booking: Frozen<Booking>) -> Bool
 }
 
 // Looks for a page that would take the ad if some of its ads moved to other pages.
-fn make_room(tonight: Edition, edit piles: List<Pile>, booking: Frozen<Booking>) -> Bool {
+fn make_room(
+  tonight: Edition,
+  spare: [Int],
+  edit piles: List<Pile>,
+  booking: Frozen<Booking>,
+) -> Bool {
   for page in promised_pages(tonight, booking.ad).reversed() {
-    piles = displacing(tonight, piles, page, booking) else continue
+    piles = displacing(tonight, spare, piles, page, booking) else continue
     return true
   }
 
@@ -93,6 +113,7 @@ fn make_room(tonight: Edition, edit piles: List<Pile>, booking: Frozen<Booking>)
 // Starts the page again with the new ad. Returns none unless all its old ads find a place too.
 fn displacing(
   tonight: Edition,
+  spare: [Int],
   piles: [Pile],
   page: Size,
   booking: Frozen<Booking>,
@@ -110,7 +131,7 @@ fn displacing(
   var changed = copy piles
   changed[page] = pile
   for other in displaced {
-    if not place(tonight, edit changed, other) { return none }
+    if not place(tonight, spare, edit changed, other) { return none }
   }
 
   changed

@@ -1,4 +1,4 @@
-import ./edition { Grid, Measure, Name, Page }
+import ./edition { Grid, Measure, Name, Page, Story }
 
 fn ad(name: Name, columns: Measure = 2, lines: Measure = 20) -> Ad { Ad { name, columns, lines } }
 
@@ -66,4 +66,14 @@ test "ads move over to let another in" {
   tonight = Edition { ..paper(3, ads), rivals: [["A", "C"], ["B", "C"]] }
   no_front = [Page { ad_limit: 0 }, Page {}, Page {}]
   expect outcome(Edition { ..tonight, pages: no_front }) == "|AB|C"
+}
+
+test "an ad that's free to move keeps off the page that a story needs" {
+  var tonight = paper(3, [ad("A", 6, 100)])
+  tonight.pages[2].section = "Sport"
+  expect outcome(tonight) == "||A"
+
+  cup = Story { slug: "CUP", lines: 200 }
+  tonight.stories = [each(Story { ..cup, page: 3 }, Story { ..cup, section: "Sport" })]
+  expect outcome(tonight) == "|A|"
 }
