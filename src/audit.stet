@@ -1,0 +1,86 @@
+// Checks a finished plan against the edition, for the rules that no single pile or run can keep.
+// It's written from the rules and not from the searches, so that a slip in one is caught here.
+import ./edition { Ad, Edition }
+import ./pile { Pile, PlacedAd }
+import ./plan { Plan }
+import ./rect { Rect }
+import ./run { Run }
+
+pub table Fault          | message: Str {
+  ad_lost_or_repeated    | "an ad was lost, changed or repeated"
+  rivals_meet            | "rivals share a page"
+  promise_broken         | "an ad isn't where it was promised"
+  story_lost_or_repeated | "a story was lost, changed or repeated"
+  story_misplaced        | "a story is on a page that it can't go on"
+  page_not_covered_once  | "something overlaps, runs off a page or isn't accounted for"
+}
+
+pub fn find_fault(tonight: Edition, plan: Plan) -> Fault? {
+  if not has_every_ad_once(tonight, plan) { return :ad_lost_or_repeated }
+  if plan.runs.map(run => run.story) != tonight.stories { return :story_lost_or_repeated }
+  if not plan.runs.all(run => is_on_its_pages(tonight, run)) { return :story_misplaced }
+  if plan.piles.size != tonight.pages.size { return :page_not_covered_once }
+  for index, pile in plan.piles {
+    if has_rivals(tonight, pile) { return :rivals_meet }
+    if not pile.ads.all(placed => keeps_promises(tonight, placed, index + 1)) {
+      return :promise_broken
+    }
+
+    if not is_covered_once(tonight, plan, index + 1) { return :page_not_covered_once }
+  }
+
+  none
+}
+
+fn has_every_ad_once(tonight: Edition, plan: Plan) -> Bool {
+  var listed: List<Ad> = plan.unplaced.map(each => each.ad)
+  for pile in plan.piles { listed.append(pile.ads.map(placed => placed.booking.ad)) }
+  listed.sorted_by(ad => ad.name) == tonight.ads.sorted_by(ad => ad.name)
+}
+
+fn has_rivals(tonight: Edition, pile: Pile) -> Bool {
+  clients = Set.of(pile.ads.map(placed => copy placed.booking.ad.client()))
+  tonight.rivals.any(group => Set.of(group).count(name => clients.has(name)) > 1)
+}
+
+fn keeps_promises(tonight: Edition, placed: PlacedAd, number: Int) -> Bool {
+  ad = placed.booking.ad
+  is_left_hand = number % 2 == 0
+  touches_left = placed.rect.column == 0
+  touches_right = placed.rect.right() == tonight.grid.columns
+  if ad.page is some(page) and page != number { return false }
+  if ad.section is not none and ad.section != tonight.pages[number - 1].section { return false }
+  if ad.side is some(side) and (side == :left) != is_left_hand { return false }
+  edge = ad.edge else return true
+  if (edge == :outside) == is_left_hand { touches_left } else { touches_right }
+}
+
+fn is_on_its_pages(tonight: Edition, run: Run) -> Bool {
+  for index, part in run.parts {
+    page = tonight.pages.get(part.page - 1) else return false
+    if index == 0 and run.story.page is some(promised) {
+      if part.page != promised { return false }
+    } else if run.story.section is not none and run.story.section != page.section {
+      return false
+    }
+  }
+
+  true
+}
+
+// Going down each column from the flag, each rectangle has to start where the last one ended.
+fn is_covered_once(tonight: Edition, plan: Plan, number: Int) -> Bool {
+  rects: List<Rect> = plan.piles[number - 1].ads.map(placed => placed.rect)
+    + plan.parts_on(number).map(each => each.part.block.rect)
+    + plan.open[number - 1]
+  var reached = List.filled(tonight.grid.columns, Int(tonight.pages[number - 1].flag))
+  for rect in rects.sorted_by(rect => rect.line) {
+    if rect.column < 0 or rect.right() > reached.size or rect.lines < 1 { return false }
+    for column in rect.column..rect.right() {
+      if reached[column] != rect.line { return false }
+      reached[column] = rect.bottom()
+    }
+  }
+
+  reached.all(line => line == tonight.grid.lines)
+}
