@@ -1,5 +1,5 @@
 // These tests run the real main on a simulated machine.
-import server/scenarios { CommandResult, run_command }
+import server/scenarios { CommandResult, check_concurrent, read_file, run_command, write_file }
 
 const blank = `{"title": "Echo", "grid": {"columns": 4, "lines": 60}, "pages": [{}, {}]}`
 
@@ -57,5 +57,46 @@ test "the report accounts for every ad and every line" with scenarios {
       2     2 x 30  1-2      1-30
 
       """
+  })
+}
+
+test "each page is saved, in the folder that's named or else in dummies" with scenarios {
+  with_tool(() => {
+    expect run_command("", input: small_edition).exit_code == 0
+    expect (read_file("dummies/page-01.svg") else "").contains("Continued on page 2")
+    expect (read_file("dummies/page-02.svg") else "").contains("TRIM 28 LINES")
+
+    expect run_command("blank.json -o a/b --scale 100").exit_code == 0
+    expect (read_file("a/b/page-02.svg") else "").contains("scale 100%")
+  })
+}
+
+test "a shorter edition leaves no old dummy behind, and removes nothing else" with scenarios {
+  with_tool(() => {
+    expect run_command("", input: blank.replace("\{}, \{}", "\{}, \{}, \{}")).exit_code == 0
+    write_file("dummies/page-04.svg", "<svg>someone's own</svg>")
+    write_file("dummies/page-03-kept.svg", read_file("dummies/page-03.svg") else panic("saved"))
+
+    expect run_command("blank.json").exit_code == 0
+    expect read_file("dummies/page-03.svg") is none
+    expect read_file("dummies/{each("page-02", "page-04", "page-03-kept")}.svg") is not none
+  })
+}
+
+test "a folder that can't be written is reported, and a bad edition saves nothing" with scenarios {
+  with_tool(() => {
+    result = run_command("-o blank.json", input: blank)
+    expect result.exit_code == 3 and result.stdout == ""
+    expect result.stderr.starts_with("dummy: the dummies are incomplete: ")
+
+    expect run_command("", input: "[]").exit_code == 1
+    expect read_file("dummies/page-01.svg") is none
+  })
+}
+
+test "two runs at once leave the pages of one edition" with scenarios {
+  with_tool(() => {
+    write_file("long.json", blank.replace("\{}, \{}", "\{}, \{}, \{}").replace("Echo", "Post"))
+    check_concurrent("blank.json", "long.json")
   })
 }

@@ -133,6 +133,11 @@ pub fn moved(x: F64, y: F64, shapes: Html) -> Html {
   "<g transform=\"{transform}\">\n{shapes}</g>\n"
 }
 
+// Says whether these are the first bytes of a file that `document` made.
+pub fn is_document(start: [u8]) -> Bool {
+  start.starts_with(`<svg xmlns="http://www.w3.org/2000/svg" class="page-dummy" `)
+}
+
 // Makes a whole SVG file, in which one unit measures `unit_mm` millimeters.
 pub fn document(title: Str, width: F64, height: F64, unit_mm: F64, shapes: Html) -> Text {
   view = "0 0 {number(width)} {number(height)}"

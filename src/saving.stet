@@ -1,0 +1,38 @@
+// Saves an edition's dummies in a folder.
+import io
+import ./edition { Edition }
+import ./pen
+import ./plan { Plan }
+import ./sheet { Scale }
+
+// Dummies can always be made again, so they aren't synced.
+pub fn save_dummies(folder: Path, tonight: Edition, plan: Plan, scale: Scale) {
+  io.make_folders(folder, durable: false)
+
+  // Two runs take turns, so that the folder doesn't end up with pages of both.
+  _lock = io.lock("{folder}/")
+  for number in 1..=tonight.pages.size {
+    svg = sheet.page_sheet(tonight, plan, number, scale)
+    io.save("{folder}/{page_file(number)}", svg, durable: false)
+  }
+
+  remove_pages_after(folder, tonight.pages.size)
+}
+
+fn page_file(number: Int) -> Text { "page-{number.zero_pad(2)}.svg" }
+
+fn page_number(file: Str) -> Int? {
+  number = try (try (try file.strip_prefix("page-")).strip_suffix(".svg")).to_int()
+  if page_file(number) == file { number } else { none }
+}
+
+// The last pages of a longer edition would pass for tonight's. Only this program's own are removed.
+fn remove_pages_after(folder: Path, last_page: Int) {
+  for entry in io.list(folder) {
+    number = page_number(entry.name) else continue
+    file: Path = "{folder}/{entry.name}"
+    if number > last_page and entry.stat.kind == :file and pen.is_document(io.read(file)) {
+      io.remove(file, durable: false)
+    }
+  }
+}
