@@ -65,6 +65,7 @@ test "each page is saved, in the folder that's named or else in dummies" with sc
     expect run_command("", input: small_edition).exit_code == 0
     expect (read_file("dummies/page-01.svg") else "").contains("Continued on page 2")
     expect (read_file("dummies/page-02.svg") else "").contains("TRIM 28 LINES")
+    expect (read_file("dummies/overview.svg") else "").contains("Unplaced: Bolt")
 
     expect run_command("blank.json -o a/b --scale 100").exit_code == 0
     expect (read_file("a/b/page-02.svg") else "").contains("scale 100%")

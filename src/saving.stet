@@ -1,6 +1,7 @@
 // Saves an edition's dummies in a folder.
 import io
 import ./edition { Edition }
+import ./overview
 import ./pen
 import ./plan { Plan }
 import ./sheet { Scale }
@@ -16,6 +17,7 @@ pub fn save_dummies(folder: Path, tonight: Edition, plan: Plan, scale: Scale) {
     io.save("{folder}/{page_file(number)}", svg, durable: false)
   }
 
+  io.save("{folder}/overview.svg", overview.overview_sheet(tonight, plan, scale), durable: false)
   remove_pages_after(folder, tonight.pages.size)
 }
 

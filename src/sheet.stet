@@ -17,8 +17,10 @@ const notes_width = 250.0
 const note_height = 84.0
 const mm_per_point = 25.4 / 72.0
 
-// This is the length on the printed page of one of the drawing's units.
-pub fn printed_mm_per_unit(grid: Grid) -> F64 { grid.leading / line_height * mm_per_point }
+// This is the length of one of the drawing's units. At a scale of 100, it's as on the printed page.
+pub fn mm_per_unit(grid: Grid, scale: Scale) -> F64 {
+  grid.leading / line_height * mm_per_point * F64(scale) / 100.0
+}
 
 pub fn page_caption(tonight: Edition, number: Int) -> Text {
   if tonight.pages[number - 1].section is some(name) {
@@ -51,7 +53,7 @@ pub fn page_sheet(tonight: Edition, plan: Plan, number: Int, scale: Scale) -> Te
     pen.moved(notes_x, 0.0, notes(parts)),
   ])
 
-  unit_mm = printed_mm_per_unit(grid) * F64(scale) / 100.0
+  unit_mm = mm_per_unit(grid, scale)
   pen.document(caption, width, height, unit_mm, pen.moved(margin, top_margin, shapes))
 }
 
@@ -83,7 +85,7 @@ fn line_ruler(grid: Grid) -> Html {
 // This one measures the printed page. Its steps grow tenfold until there's room for their numbers.
 fn centimeter_ruler(grid: Grid) -> Html {
   page = whole_page(grid)
-  centimeter = 10.0 / printed_mm_per_unit(grid)
+  centimeter = 10.0 / mm_per_unit(grid, 100)
   var step = 1, at = 0
   while F64(step) * centimeter < 14.0 { step *= 10 }
 
