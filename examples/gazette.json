@@ -56,6 +56,12 @@
      "headline": "Swing bridge repairs run a year late"},
     {"slug": "HOMES", "lines": 160, "priority": 3, "section": "News",
      "headline": "Two hundred homes planned for gasworks"},
+    {"slug": "WIND", "lines": 140, "priority": 3, "section": "News",
+     "headline": "Wind farm inquiry hears from fishermen"},
+    {"slug": "PIER", "lines": 104, "priority": 4, "section": "News", "picture": {"columns": 2, "lines": 20},
+     "headline": "Pier pavilion to be listed"},
+    {"slug": "SURGERY", "lines": 46, "priority": 5, "section": "News",
+     "headline": "Vet retires at 80"},
     {"slug": "OTTERS", "lines": 96, "priority": 4, "section": "News", "picture": {"columns": 2, "lines": 24},
      "headline": "Otters are back on the Wend"},
     {"slug": "LIBRARY", "lines": 58, "priority": 4, "section": "News",

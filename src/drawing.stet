@@ -75,26 +75,33 @@ fn draw_ad(grid: Grid, placed: PlacedAd) -> Html {
 }
 
 fn draw_story(grid: Grid, run: Run, part: Part) -> Html {
-  var shapes: List<Html> = [draw_headline(grid, run, part)]
+  var shapes: List<Html> = [draw_headline(grid, run, part), draw_rules(grid, part.block.rect)]
   if part.block.picture_rect() is some(rect) { shapes.push(draw_picture(grid, rect)) }
   shapes.push(draw_legs(grid, run, part))
   shapes.push(draw_tag(grid, run, part))
   Html.join(shapes)
 }
 
+// A rule runs above the block, and down the gutter on its left, to part it from its neighbors.
+fn draw_rules(grid: Grid, rect: Rect) -> Html {
+  area = area_of(grid, rect)
+  top = area.y + 3.0
+  above = pen.line(area.x, top, area.right(), top, :black)
+  if rect.column == 0 { return above }
+  x = (area_of(grid, Rect { ..rect, column: rect.column - 1, columns: 1 }).right() + area.x) / 2.0
+  Html.join([above, pen.line(x, top, x, area.bottom(), :black)])
+}
+
 fn draw_headline(grid: Grid, run: Run, part: Part) -> Html {
   area = area_of(grid, part.block.headline_rect())
-  rule = pen.line(area.x, area.y + 3.0, area.right(), area.y + 3.0, :black)
   inner = area.band(5.0, area.height - 6.0)
-  words = if part.continued_from is some(page) {
+  if part.continued_from is some(page) {
     style = Style { size: 14.0, face: :bold, ink: :jump }
     pen.fitted_text(inner, "{run.story.slug} from page {page}", style)
   } else {
     style = Style { size: 0.7 * area.height, face: :headline }
     pen.fitted_text(inner, run.story.headline else run.story.slug, style)
   }
-
-  Html.join([rule, words])
 }
 
 fn draw_picture(grid: Grid, rect: Rect) -> Html {

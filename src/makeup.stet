@@ -10,6 +10,7 @@ import ./rect { Rect }
 const moves_tried = 40    // The search follows up this many moves for each slot.
 const front_of_queue = 8  // This many stories are tried in each slot, and as many that fit whole.
 const sliver_lines = 10
+const recent = 8  // A block's neighbors are looked for among this many of the latest cuts.
 
 // After weighing this many moves, the search settles for the best page so far.
 const effort = 2_000_000
@@ -152,7 +153,8 @@ fn Search.placing(self, draft: Draft, position: Int, fit: Fit, queue_cost: Int) 
   story = @queue[position]
 
   // A spare story is only a little better than open space.
-  cost = fit.cost + queue_cost + if story.is_spare { @open_line_cost * rect.area() / 2 } else { 0 }
+  spare_cost = if story.is_spare { @open_line_cost * rect.area() / 2 } else { 0 }
+  cost = fit.cost + queue_cost + spare_cost + neighbor_cost(draft.makeup, fit.block)
   saving = if story.is_spare { 0 } else { cost_of_leaving(story) }
   slivers = draft.hole.slivers_under(rect, sliver_lines)
 
@@ -162,6 +164,23 @@ fn Search.placing(self, draft: Draft, position: Int, fit: Fit, queue_cost: Int) 
     cost: cost - saving,
     rate: rate(cost + @open_line_cost * slivers, rect.area()) - rate(saving, story.area()),
   }
+}
+
+// Two like headlines side by side read as one, and a story below open space looks stranded.
+fn neighbor_cost(page: Makeup, block: Block) -> Int {
+  rect = block.rect
+  butts_heads = page.blocks.last_items(recent).any(other => {
+    beside = other.block.rect
+    beside.line == rect.line
+      and other.block.headline_lines == block.headline_lines
+      and (beside.right() == rect.column or rect.right() == beside.column)
+  })
+
+  is_stranded = page.open.last_items(recent).any(open => {
+    open.bottom() == rect.line and open.column < rect.right() and rect.column < open.right()
+  })
+
+  (if butts_heads { 50 } else { 0 }) + (if is_stranded { 150 } else { 0 })
 }
 
 // A story that can wait costs nothing to leave, but a reader wants a continuation soon.

@@ -49,3 +49,12 @@ test "blocks and open space use the whole hole, and no story is on it twice" (le
     == 400
   expect Set.of(makeup.blocks.map(each => each.story)).size == makeup.blocks.size
 }
+
+test "butting headlines and stranded stories cost extra" {
+  left = Rect { column: 0, line: 0, columns: 2, lines: 20 }
+  block = Block { rect: left, headline_lines: 4, picture: none }
+  page = Makeup { blocks: [Assignment { story: 0, block }], open: [Rect { ..left, line: 20 }] }
+  expect neighbor_cost(page, Block { ..block, rect: Rect { ..left, column: 2 } }) > 0
+  expect neighbor_cost(page, Block { ..block, rect: Rect { ..left, line: 40 } }) > 0
+  expect neighbor_cost(page, Block { ..block, rect: Rect { ..left, column: 2, line: 40 } }) == 0
+}
