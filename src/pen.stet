@@ -75,6 +75,16 @@ pub fn bars(area: Area, pitch: F64, ink: Ink) -> Html {
     """
 }
 
+// Draws the ticks of a ruler across the area, at its top and then every `pitch`.
+pub fn ticks(area: Area, pitch: F64, ink: Ink) -> Html {
+  x = number(area.center_x())
+  dashes = "0.7 {number(pitch - 0.7)}"
+  """
+    <line x1="{x}" y1="{number(area.y - 0.35)}" x2="{x}" y2="{number(area.bottom() + 0.35)}" stroke="{ink.color}" stroke-width="{number(area.width)}" stroke-dasharray="{dashes}"/>
+
+    """
+}
+
 // `y` is the baseline.
 pub fn text(x: F64, y: F64, words: Str, style: Style) -> Html {
   """

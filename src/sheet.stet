@@ -72,11 +72,13 @@ fn column_ruler(grid: Grid) -> Html {
 fn line_ruler(grid: Grid) -> Html {
   style = Style { size: 12.0, ink: :gray, anchor: :end }
   var shapes: List<Html> = [pen.text(-12.0, -19.0, "lines", style)]
-  for line in 0..=grid.lines {
-    y = F64(line) * line_height
-    length = if line % 10 == 0 { 14.0 } else if line % 5 == 0 { 10.0 } else { 5.0 }
-    shapes.push(pen.line(-5.0 - length, y, -5.0, y, :gray, 0.7))
-    if line % 10 == 0 { shapes.push(pen.text(-23.0, y + 4.0, "{line}", style)) }
+  for (every_lines, length) in [(1.0, 5.0), (5.0, 10.0), (10.0, 14.0)] {
+    strip = Area { ..whole_page(grid), x: -5.0 - length, width: length }
+    shapes.push(pen.ticks(strip, every_lines * line_height, :gray))
+  }
+
+  for line in 0..=grid.lines by 10 {
+    shapes.push(pen.text(-23.0, F64(line) * line_height + 4.0, "{line}", style))
   }
 
   Html.join(shapes)
