@@ -46,7 +46,6 @@ pub type Anchor = start | middle | end
 
 pub data Style { size: F64, face: Face = :plain, ink: Ink = :black, anchor: Anchor = :start }
 
-const smallest_type = 6.0
 const line_spacing = 1.1
 
 pub fn number(value: F64) -> Text { value.to_fixed(2).without_trailing_zeros() }
@@ -93,8 +92,8 @@ pub fn text(x: F64, y: F64, words: Str, style: Style) -> Html {
     """
 }
 
-// Sets the words inside the area, as large as they'll go up to the style's size. If they don't fit
-// in the smallest type, they're cut short.
+// Sets the words inside the area, as large as they'll go up to the style's size. They're never
+// cut short, since "TRIM 12" without its last digit would be a wrong instruction.
 pub fn fitted_text(area: Area, words: Str, style: Style) -> Html {
   (size, rows) = fit(area, words, style)
   x = match style.anchor {
@@ -112,12 +111,11 @@ pub fn fitted_text(area: Area, words: Str, style: Style) -> Html {
 fn fit(area: Area, words: Str, style: Style) -> (F64, List<Text>) {
   var size = min(style.size, area.height / line_spacing)
   loop {
-    letters = (area.width / (size * style.face.em)).to_int_clamped(1, 1000)
+    letters = (area.width / (size * style.face.em)).to_int_clamped(0, words.size * 2)
     rows = wrap(words, letters)
     is_inside = F64(rows.size - 1) * size * line_spacing <= area.height - size
       and rows.all(row => unicode.display_width(row) <= letters)
     if is_inside { return (size, rows) }
-    if size * 0.95 < smallest_type { return (size, [unicode.truncate(words, letters)]) }
     size *= 0.95
   }
 }

@@ -5,13 +5,14 @@ test "words that fit keep their size" {
     == (12.0, ["Mill Lane shut"])
 }
 
-test "words wrap before they shrink, and shrink before they're cut" {
+test "words wrap before they shrink, and are never cut" {
   style = Style { size: 12.0 }
   expect fit(area_of(70.0, 30.0), "Mill Lane shut", style) == (12.0, ["Mill Lane", "shut"])
 
   (size, rows) = fit(area_of(70.0, 14.0), "Mill Lane shut", style)
   expect size < 12.0 and rows == ["Mill Lane shut"]
-  expect fit(area_of(30.0, 10.0), "Mill Lane shut", style).1 == ["Mill La…"]
+  expect fit(area_of(each(0.01, 30.0), 10.0), "TRIM 128 LINES", style).1.join(" ")
+    == "TRIM 128 LINES"
 }
 
 test "a name can't break out of the drawing" {
