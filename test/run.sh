@@ -21,6 +21,10 @@ expect_text() {
 echo '{"title": "Echo", "grid": {"columns": 4, "lines": 60}, "pages": [{}, {}]}' > blank.json
 expect_exit 0 "$PROGRAM" blank.json
 expect_text out 'Echo: 2 pages'
+expect_text dummies/page-02.svg 'OPEN 4 × 60'
+
+expect_exit 0 "$PROGRAM" --out proofs --scale 100 < blank.json
+expect_text proofs/page-01.svg 'scale 100%'
 
 expect_exit 2 "$PROGRAM" missing
 expect_text err 'no such file or folder'
