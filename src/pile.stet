@@ -55,9 +55,16 @@ pub fn Booking.of(tonight: Edition, ad: Ad) -> Booking {
 }
 
 pub fn are_rivals(a: Booking, b: Booking) -> Bool {
-  claim if a.rivals.has(b.ad.client()) or b.rivals.has(a.ad.client()) { result }
+  claim result == (a.rivals.has(b.ad.client()) or b.rivals.has(a.ad.client()))
 
   a.rivals.has(b.ad.client()) or b.rivals.has(a.ad.client())
+}
+
+// Advertisers that the editor put in one group are rivals to every pile.
+pub proof fn declared_rivals_are_rivals(tonight: Edition, group: Size, a: Ad, b: Ad) {
+  require group < tonight.rivals.size and a.client() != b.client()
+  require tonight.rivals[group].has(a.client()) and tonight.rivals[group].has(b.client())
+  claim are_rivals(Booking.of(tonight, a), Booking.of(tonight, b))
 }
 
 pub fn Pile.new(columns: Columns, lines: Measure, flag: Depth) -> Pile {
@@ -75,6 +82,13 @@ pub fn Pile.has_rival_of(self, booking: Booking) -> Bool {
 // Lets the ad fall, with its left side at `column`, until it rests on the foot of the page or on
 // another ad. Returns false if it wouldn't fit, or would meet a rival.
 pub fn Pile.drop(edit self, booking: Frozen<Booking>, column: Int) -> Bool {
+  claim result
+    == (0 <= column <= @columns - booking.ad.columns
+      and not (old self).has_rival_of(booking)
+      and every under in column..column + booking.ad.columns {
+        (old @floors)[under] - booking.ad.lines >= @flag
+      })
+
   claim if result {
     @ads.size == old @ads.size + 1 and @ads[@ads.size - 1].booking == booking
   } else {
