@@ -119,7 +119,7 @@ fn copy_cost(page: PageShape, story: Candidate, block: Block) -> Int? {
   room = block.room()
   if room >= story.lines {
     added = room - story.lines
-    if added > story.length / 5 + block.rect.columns + shortest_leg { return none }
+    if added > story.length / 5 + unavoidable_slack(block) { return none }
     return 3 * added + 30 * added * added / max(story.length, shortest_part)
   }
 
@@ -129,6 +129,11 @@ fn copy_cost(page: PageShape, story: Candidate, block: Block) -> Int? {
   if continued > 0 and room - jump_lines < shortest_part { return none }
   if 2 * trimmed > story.length and not story.must_run { return none }
   trim_cost(story, trimmed) + if continued > 0 { jump_cost(page, story, continued) } else { 0 }
+}
+
+// A block grows by a line in every column at once, and a wide picture needs whole legs below it.
+fn unavoidable_slack(block: Block) -> Int {
+  block.rect.columns + shortest_leg * (block.picture?.columns else 1)
 }
 
 // Readers expect a jump from the front page, dislike one inside, and resent a second.

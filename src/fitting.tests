@@ -37,6 +37,11 @@ test "a picture keeps its size, and is only dropped with leave" {
 
 test "a story of one line still finds a block" { expect not fits(story_of(1)).is_empty() }
 
+test "a caption's worth of text can carry a picture across the page" {
+  expect not fits(Candidate { ..story_of(2), picture: Picture { columns: 4, lines: 30 } })
+    .is_empty()
+}
+
 type Length = Int where 1 <= it <= 900
 type Across = Int where 1 <= it <= 5
 type Down = Int where 1 <= it <= 110
@@ -51,6 +56,6 @@ test "every block is on the page, with no stub of a leg and little to add" (
     legs = fit.block.legs()
     expect legs.sum(leg => leg.lines) == fit.block.room()
     expect legs.all(leg => leg.lines >= 3 and leg.bottom() <= 100 and leg.right() <= 4)
-    expect fit.block.room() - length <= length / 5 + 7
+    expect fit.block.room() - length <= length / 5 + 4 + 3 * (picture?.columns else 1)
   }
 }
