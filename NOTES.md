@@ -16,3 +16,37 @@
    as told fills the space exactly.
 5. A continuation always points forward, to the page where the story really goes on.
 6. Nothing overlaps or runs off the page, and all the space that's left is marked as open.
+
+## Other rules
+**The edition**
+- An unknown field, a repeated ad name or slug, or a rival that's no ad's advertiser is refused. So
+  is an advertiser, or a page's section, that's spelled in two ways, such as "Acme" and "acme".
+- Page 1 is a right-hand page.
+
+**Ads**
+- Ads are placed before stories. Those with the fewest pages to choose from go first, and then the
+  largest. A placed ad may be moved to let another in, but is never dropped for it.
+- An ad goes on the page that the news needs least, and on the front only as a last resort.
+- An ad rests on the foot of the page or on another ad. It overhangs only if no solid pile is found,
+  and the hollow is then open space.
+- One advertiser's ads may share a page.
+
+**Stories**
+- A page is led by the most important waiting story that fits. Lower down, a less important one may
+  go ahead of its turn if it suits the space.
+- A story with no section can go on any page. One that's promised a page starts there or is held,
+  and continues in its own section.
+- A headline is 7 lines deep for a lead, 3 for a continuation or a story of under 40 lines, and
+  otherwise 4. "Continued on" takes one line. None of these count in a story's length.
+- An end of fewer than 15 lines is trimmed, and not continued.
+- A story that's expected to lose over half its lines is held, unless it has priority 1 or was
+  promised its page.
+- A writer is asked to add at most a fifth, and a few lines to square off the block. Other space is
+  left open.
+- A picture is never resized. It's dropped, and the report says so, only if its story can't wait or
+  no later page could hold it.
+
+**Files**
+- The dummies go in ./dummies unless `--out` names a folder. A run replaces the files of the same
+  names, and removes the page files that it made for a longer edition.
+- The overview is drawn at a quarter of the pages' scale.

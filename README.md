@@ -1,3 +1,54 @@
 # Newspaper page dummies
 
-`dummy` plans the pages of a newspaper. SPEC.md says what it's for.
+`dummy` plans a night's newspaper. It piles the booked ads up from the bottom corners of the pages,
+cuts the rest into rectangles for the stories, and continues long stories on later pages. It saves a
+measured SVG dummy of each page, which tells each writer how many lines to trim or add.
+
+    stet build
+    tmp/main examples/gazette.json --out dummies
+
+That saves `page-01.svg` and so on, and `overview.svg` with every spread. It prints a report of the
+ads, the unplaced ads, the stories and the open space. `--scale 100` draws the pages at their
+printed size, in place of 40%. With no file, the edition comes from standard input:
+
+    echo '{"grid": {"columns": 4, "lines": 60}, "pages": [{}, {}],
+           "ads": [{"name": "Acme", "columns": 2, "lines": 30}],
+           "stories": [{"slug": "FLOOD", "lines": 300}]}' | tmp/main
+
+On a dummy, ads are yellow and open space is violet. A gray bar is a line of text, a green bar is a
+line to add, a red rule ends a story that has to be trimmed, and jumps are blue.
+
+The exit code is 0 once the dummies are saved, even if an ad is unplaced or a story is held. It's 1
+for a mistake in the edition, 2 for a wrong option or an unreadable file, and 3 if output was lost.
+
+## The edition
+Widths are in columns, and depths are in lines of body type. Fields in bold are required.
+
+| Field | Holds |
+|-|-|
+| `title` | The paper's name. |
+| **`grid`** | **`columns`** and **`lines`**, and in points `column_width` (132), `gutter` (12) and `leading` (10). |
+| **`pages`** | For each page: its `section`, the lines that its `flag` takes at the top (0), and its `ad_limit`, a percentage of the rest (100). |
+| `ads` | For each ad: **`name`**, **`columns`**, **`lines`** and `advertiser` (its name). It may be promised a `page`, a `section`, a `side` (a `left` or `right` page) and an `edge` (`outside` or `inside`). |
+| `rivals` | Groups of advertisers. No two of one group share a page. |
+| `stories` | For each story: **`slug`**, **`lines`** when set one column wide, `headline`, `priority` (3, where 1 is the highest), a `picture` with **`columns`** and **`lines`**, its `section`, and the `page` that it has to start on. |
+
+## How sure it is
+**Proved,** of each page's ads and each story's account:
+- An ad on a page has its booked size, lies below the flag, and overlaps no other ad.
+- No page holds two ads whose bookings name one as the other's rival, and a booking made from the
+  edition names all of its declared rivals.
+- A story's placed and trimmed lines add up to its length, and nobody is told both to trim and to
+  add. Edited as told, it exactly fills the room that's counted for its blocks. That the drawn legs
+  have that much room is only tested.
+- A continuation points to a later page, which has the story's next part, and that points back.
+
+**Checked on every run,** before anything is saved:
+- Every ad appears once or is reported as unplaced, with its promises kept and no declared rival on
+  its page.
+- Every story is accounted for once, and only runs on pages that it may.
+- Ads, stories and open space cover each page exactly once below its flag.
+
+**Only tested:** reading the edition, ad limits, the reasons given for what's left out, the order of
+priorities, the report and the drawings. The searches find a good plan, and not always the best, so
+a cleverer desk may fit in an ad or a story that they left out.
