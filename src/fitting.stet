@@ -9,7 +9,7 @@ import ./run { jump_lines }
 
 pub const open_line_cost = 12
 
-// A story is never split to leave fewer lines than this on either page. A shorter end is trimmed.
+// A jump is only planned with this many lines on each side of it. A shorter end is trimmed.
 pub const shortest_part = 15
 pub const shortest_leg = 3
 pub const lead_headline_lines = 7
