@@ -1,13 +1,5 @@
 # Notes
 
-## Open questions about the spec
-- **May an ad run where it wasn't promised?** Assumed not. If a promise can't be kept, the ad is
-  reported as unplaced, and the desk decides.
-- **Do facing pages count as one for rivals?** Assumed not. Rivals may face each other.
-- **What are a held story's trimmed lines?** All of them, so that its lines still add up.
-- **How large can a page be?** The spec gives no limits. A grid has at most 100 columns, and any
-  other measure is at most 1,000,000, so that areas can't overflow. Lists have no limit.
-
 ## Rules that must always hold
 1. Every ad appears once, at its booked size, or is reported as unplaced.
 2. Declared rivals never share a page.
@@ -21,6 +13,8 @@
 **The edition**
 - An unknown field, a repeated ad name or slug, or a rival that's no ad's advertiser is refused. So
   is an advertiser, or a page's section, that's spelled in two ways, such as "Acme" and "acme".
+- A grid has at most 100 columns, and any other measure is at most 1,000,000, so that areas can't
+  overflow. Lists have no limit.
 - Page 1 is a right-hand page.
 
 **Ads**
@@ -29,7 +23,8 @@
 - An ad goes on the page that the news needs least, and on the front only as a last resort.
 - An ad rests on the foot of the page or on another ad. It overhangs only if no solid pile is found,
   and the hollow is then open space.
-- One advertiser's ads may share a page.
+- An ad whose promise can't be kept is reported as unplaced, and the desk decides.
+- One advertiser's ads may share a page, and rivals may face each other across a spread.
 
 **Stories**
 - A page is led by the most important waiting story that fits. Lower down, a less important one may
@@ -41,6 +36,7 @@
 - An end of fewer than 15 lines is trimmed, and not continued.
 - A story that's expected to lose over half its lines is held, unless it has priority 1 or was
   promised its page.
+- All of a held story's lines count as trimmed.
 - A writer is asked to add at most a fifth, and a few lines to square off the block. Other space is
   left open.
 - A picture is never resized. It's dropped, and the report says so, only if its story can't wait or
