@@ -58,3 +58,12 @@ test "a picture that fits no page doesn't hold its story back" {
   run = runs_on(plain(3), [photo])[0]
   expect pages_of(run) == [1] and run.parts[0].block.picture is none
 }
+
+test "a lead that would fill the page gives way to a promised correction, and still leads" {
+  stories = [story("BUDGET", 800, 2), Story { ..story("SORRY", 20, 5), page: 1 }]
+  tonight = Edition { grid: Grid { columns: 6, lines: 140 }, pages: plain(1), stories }
+  [budget, sorry] = place_stories(tonight, [Pile(6, 140, 0)]).runs else panic("two stories")
+  expect pages_of(sorry) == [1] and sorry.trimmed == 0
+  expect budget.parts[0].block.rect == Rect { column: 0, line: 0, columns: 6, lines: 133 }
+  expect budget.trimmed == 44
+}

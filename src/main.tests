@@ -101,3 +101,20 @@ test "two runs at once leave the pages of one edition" with scenarios {
     check_concurrent("blank.json", "long.json")
   })
 }
+
+test "a correction that's promised the page takes its lines from the lead" with scenarios {
+  input = `{"grid": {"columns": 1, "lines": 60}, "pages": [{}], "stories": [`
+    + `{"slug": "BUDGET", "lines": 60, "priority": 2},`
+    + `{"slug": "SORRY", "lines": 3, "priority": 5, "page": 1}]}`
+  with_tool(() => {
+    expect run_command("", input: input).stdout == """
+      Page dummy: 1 page of 1 column by 60 lines
+
+      STORIES
+      story   length  placed  trimmed  pages  to the writer
+      BUDGET  60      47      13       1      trim 13 lines
+      SORRY   3       3       0        1      fits
+
+      """
+  })
+}
