@@ -8,6 +8,8 @@
    as told fills the space exactly.
 5. A continuation always points forward, to the page where the story really goes on.
 6. Nothing overlaps or runs off the page, and all the space that's left is marked as open.
+7. A promised story is never held while a story that wasn't promised its page has a block there that
+   could take it whole, with its headline and picture.
 
 ## Other rules
 **The edition**

@@ -1,6 +1,7 @@
 // Checks a finished plan against the edition, for the rules that no single pile or run can keep.
 // It's written from the rules and not from the searches, so that a slip in one is caught here.
-import ./edition { Ad, Edition }
+import ./block { picture_area }
+import ./edition { Ad, Edition, Story }
 import ./pile { Pile, PlacedAd }
 import ./plan { Plan }
 import ./rect { Rect }
@@ -12,6 +13,7 @@ pub table Fault          | message: Str {
   promise_broken         | "an ad isn't where it was promised"
   story_lost_or_repeated | "a story was lost, changed or repeated"
   story_misplaced        | "a story is on a page that it can't go on"
+  story_crowded_out      | "a promised story is held, while another has the room that it needs"
   page_not_covered_once  | "something overlaps, runs off a page or isn't accounted for"
 }
 
@@ -19,6 +21,7 @@ pub fn find_fault(tonight: Edition, plan: Plan) -> Fault? {
   if not has_every_ad_once(tonight, plan) { return :ad_lost_or_repeated }
   if plan.runs.map(run => run.story) != tonight.stories { return :story_lost_or_repeated }
   if not plan.runs.all(run => is_on_its_pages(tonight, run)) { return :story_misplaced }
+  if plan.runs.any(run => is_crowded_out(plan, run)) { return :story_crowded_out }
   if plan.piles.size != tonight.pages.size { return :page_not_covered_once }
   for index, pile in plan.piles {
     if has_rivals(tonight, pile) { return :rivals_meet }
@@ -66,6 +69,23 @@ fn is_on_its_pages(tonight: Edition, run: Run) -> Bool {
   }
 
   true
+}
+
+fn is_crowded_out(plan: Plan, run: Run) -> Bool {
+  promised = run.story.page else return false
+  run.is_held() and plan.parts_on(promised).any(other => {
+    other.run.story.page != promised and takes_whole(other.part.block.rect, run.story)
+  })
+}
+
+// This allows for the smallest headline that the story may have, and for legs of 3 lines or more.
+fn takes_whole(rect: Rect, story: Story) -> Bool {
+  body = rect.lines - if story.lines < 40 { 3 } else { 4 }
+  if story.picture is some(size) and (size.columns > rect.columns or size.lines > body) {
+    return false
+  }
+
+  body >= 3 and rect.columns * body >= story.lines + picture_area(story.picture)
 }
 
 // Going down each column from the flag, each rectangle has to start where the last one ended.

@@ -58,6 +58,16 @@ test "a story that's lost or misplaced is noticed" {
     == :story_misplaced
 }
 
+test "a promised story that's held for a story with no promise is noticed" {
+  var plan = planning.lay_out(sample()), tonight = sample()
+  rect = plan.runs[0].parts[0].block.rect
+  excess = each(0, 1)
+  sorry = Story { slug: "SORRY", lines: rect.columns * (rect.lines - 4) + excess, page: 1 }
+  tonight.stories.push(sorry)
+  plan.runs.push(Run(sorry))
+  expect find_fault(tonight, plan) == if excess == 0 { :story_crowded_out } else { none }
+}
+
 test "an overlap, an overrun or unmarked space is noticed" {
   var plan = planning.lay_out(sample())
   match each(0..3) {

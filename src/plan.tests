@@ -149,3 +149,61 @@ test "every cell is used once, and a story edited as told fills its legs" (sampl
     expect count == 1 and 0 <= column < grid.columns and 0 <= line < grid.lines
   }
 }
+
+type Short = Int where 1 <= it <= 45
+
+// Short stories are promised the first two pages, which longer ones could fill.
+data CrowdedNight {
+  columns: Few,
+  lines: Deep,
+  ads: [(Few, Deep, Bool)?; 2],
+  news: [(Long, Few); 3],
+  promised: [(Short, Few, (Few, Short)?, Bool)?; 4],
+}
+
+fn build_crowded(night: CrowdedNight) -> Edition {
+  var tonight = Edition {
+    grid: Grid { columns: night.columns, lines: night.lines + 5 },
+    pages: [Page {}, Page {}],
+  }
+
+  for index, maybe in night.ads {
+    (columns, lines, is_front) = maybe else continue
+    tonight.ads.push(Ad { name: "ad {index}", columns, lines, page: if is_front { 1 } else { 2 } })
+  }
+
+  for index, (lines, priority) in night.news {
+    tonight.stories.push(Story { slug: "news {index}", lines, priority })
+  }
+
+  for index, maybe in night.promised {
+    (lines, priority, picture, is_front) = maybe else continue
+    tonight.stories.push(Story {
+      slug: "promised {index}",
+      lines,
+      priority,
+      picture: picture.map(size => Picture { columns: size.0, lines: size.1 }),
+      page: if is_front { 1 } else { 2 },
+    })
+  }
+
+  tonight
+}
+
+test "a promised story isn't held while another has a block that it could use" (
+  night: CrowdedNight,
+) {
+  plan = lay_out(build_crowded(night))
+  for run in plan.runs {
+    page = run.story.page else continue
+
+    // Any story can start below a headline of 4 lines, in legs of 3 or more that hold 15 lines and
+    // a jump. A smaller block will do if it takes the whole text.
+    headline = if run.story.lines < 40 { 3 } else { 4 }
+    expect not run.is_held() or plan.parts_on(page).all(other => {
+      rect = other.part.block.rect
+      legs = rect.lines - headline
+      other.run.story.page == page or legs < 3 or legs * rect.columns < min(run.story.lines, 16)
+    })
+  }
+}
