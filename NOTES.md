@@ -33,6 +33,10 @@
   go ahead of its turn if it suits the space.
 - A story with no section can go on any page. One that's promised a page starts there or is held,
   and continues in its own section.
+- If a promised story would be held, those that weren't promised its page give way, whatever their
+  priorities, and so do continuations. They make room for all of it if they can, and the lead stays
+  the lead unless that would cost a promised story more.
+- Stories that were promised one page are cut to share it, if one would otherwise be held.
 - A headline is 7 lines deep for a lead, 3 for a continuation or a story of under 40 lines, and
   otherwise 4. "Continued on" takes one line. None of these count in a story's length.
 - An end of fewer than 15 lines is trimmed, and not continued.

@@ -47,6 +47,8 @@ Widths are in columns, and depths are in lines of body type. Fields in bold are 
 - Every ad appears once or is reported as unplaced, with its promises kept and no declared rival on
   its page.
 - Every story is accounted for once, and only runs on pages that it may.
+- No promised story is held while one that wasn't promised its page has a block there that could
+  take it whole.
 - Ads, stories and open space cover each page exactly once below its flag.
 
 **Only tested:** reading the edition, ad limits, the reasons given for what's left out, the order of

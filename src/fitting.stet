@@ -42,13 +42,15 @@ pub data PageShape {
 
 pub data Fit { block: Block, cost: Int }
 
-// Calls `offer` with each block that the story could have at either end of the slot.
+// Calls `offer` with each block that the story could have at either end of the slot. Some of them
+// stop short, to leave room below for the `followers`.
 pub fn each_fit(
   page: PageShape,
   hole: Hole,
   slot: Slot,
   story: Candidate,
   is_lead: Bool,
+  followers: [Candidate],
   offer: fn(Fit),
 ) {
   headline_lines = headline_depth(story, is_lead)
@@ -57,10 +59,13 @@ pub fn each_fit(
       if is_at_right and columns == slot.columns { continue }
       column = if is_at_right { slot.column + slot.columns - columns } else { slot.column }
       place = Slot { column, line: slot.line, columns }
+      yielding = yielding_depths(hole, place, followers)
       for drops_picture in [false, true] {
         if drops_picture and (story.picture is none or not story.may_drop_picture) { continue }
         picture = if drops_picture { none } else { story.picture }
-        for lines in depths(page, hole, place, story, headline_lines, picture) {
+        var tried = depths(page, hole, place, story, headline_lines, picture)
+        for depth in yielding { tried.push_unique(depth) }
+        for lines in tried {
           rect = Rect { column, line: slot.line, columns, lines }
           block = Block { rect, headline_lines, picture }
           if not is_well_formed(block) { continue }
@@ -87,13 +92,7 @@ fn depths(
   headline_lines: Int,
   picture: Picture?,
 ) -> List<Int> {
-  var body = max((story.lines + picture_area(picture)).ceil_div(place.columns), shortest_leg)
-  if picture is some(size) {
-    if body < size.lines { body = size.lines }
-    if size.lines < body < size.lines + shortest_leg { body = size.lines + shortest_leg }
-  }
-
-  needed = headline_lines + body
+  needed = headline_lines + body_depth(story.lines, picture, place.columns)
   deepest = hole.floor(place.column, place.columns) - place.line
   var depths = hole.levels(place).map(level => level - place.line)
   if needed < deepest { depths.push_unique(needed) }
@@ -104,6 +103,35 @@ fn depths(
   }
 
   depths
+}
+
+// Lists the depths that leave room below for the first follower, the first two and so on, whether
+// they're as wide as the place or only as their pictures. One more goes halves with them.
+fn yielding_depths(hole: Hole, place: Slot, followers: [Candidate]) -> List<Int> {
+  if followers.is_empty() { return [] }
+  deepest = hole.floor(place.column, place.columns) - place.line
+  var depths: List<Int> = [deepest / 2]
+  for is_narrow in [false, true] {
+    var depth = deepest
+    for story in followers {
+      columns = if is_narrow and story.picture is some(size) { size.columns } else { place.columns }
+      depth -= headline_depth(story, false) + body_depth(story.lines, story.picture, columns)
+      if depth > 0 { depths.push_unique(depth) }
+    }
+  }
+
+  depths
+}
+
+// This is the depth that the text and the picture need below the headline.
+fn body_depth(lines: Int, picture: Picture?, columns: Int) -> Int {
+  var body = max((lines + picture_area(picture)).ceil_div(columns), shortest_leg)
+  if picture is some(size) {
+    if body < size.lines { body = size.lines }
+    if size.lines < body < size.lines + shortest_leg { body = size.lines + shortest_leg }
+  }
+
+  body
 }
 
 // The picture has to be inside the block, and no leg may be a stub.
@@ -161,6 +189,14 @@ fn shape_cost(page: PageShape, story: Candidate, block: Block, is_lead: Bool) ->
     cost += 3 * max(rect.area() - page.columns * page.lines * share / 100, 0)
   }
 
-  if block.picture is none and story.picture is not none { cost += 1000 * story.weight }
-  cost
+  cost + picture_cost(story, block)
+}
+
+fn picture_cost(story: Candidate, block: Block) -> Int {
+  if block.picture is none and story.picture is not none { 1000 * story.weight } else { 0 }
+}
+
+// Weighs all of the story that the block has no room for, even if a later page could take it.
+pub fn loss(story: Candidate, block: Block) -> Int {
+  trim_cost(story, max(story.lines - block.room(), 0)) + picture_cost(story, block)
 }

@@ -10,7 +10,7 @@ fn fits(story: Candidate, lines: Measure = 100) -> List<Fit> {
   page = PageShape { columns: 4, lines, column_width: 14, is_front: false }
   slot = Slot { column: 0, line: 0, columns: 4 }
   var found = List<Fit>()
-  each_fit(page, Hole.above(Pile(4, lines, 0)), slot, story, false, fit => found.push(fit))
+  each_fit(page, Hole.above(Pile(4, lines, 0)), slot, story, false, [], fit => found.push(fit))
   found.sorted_by(fit => fit.cost)
 }
 

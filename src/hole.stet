@@ -13,6 +13,12 @@ pub fn Hole.above(pile: Pile) -> Hole {
   Hole { tops: List.filled(pile.columns, Int(pile.flag)), floors: pile.floors }
 }
 
+// Nothing but the rectangle is free.
+pub fn Hole.within(rect: Rect) -> Hole {
+  tops = List.filled(rect.column, rect.bottom()) + List.filled(rect.columns, rect.line)
+  Hole { tops, floors: List.filled(rect.right(), rect.bottom()) }
+}
+
 pub fn Hole.area(self) -> Int { @floors.sum() - @tops.sum() }
 
 fn Hole.is_free(self, column: Int) -> Bool { @tops[column] < @floors[column] }

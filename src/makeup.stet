@@ -2,6 +2,8 @@
 //
 // A quick pass fills slot after slot with the best bargain. The search improves on that a slot at a
 // time, by finishing the page quickly after each promising move, and keeping the cheapest page.
+part giving_way
+
 import ./block { Block }
 import ./fitting { Candidate, Fit, PageShape }
 import ./hole { Hole, Slot }
@@ -18,13 +20,28 @@ const effort = 2_000_000
 pub data Assignment { story: Int, block: Block }
 pub data Makeup { blocks: List<Assignment>, open: List<Rect> }
 
+// This is none if the story isn't on the page.
+pub fn Makeup.loss_of(self, story: Candidate) -> Int? {
+  placed = try @blocks.first_where(each => each.story == story.story)
+  fitting.loss(story, placed.block)
+}
+
 // `waiting` has the positions in the queue of the stories that aren't on the page.
 type Draft { hole: Hole, waiting: List<Int>, makeup: Makeup, cost: Int }
 
 type Action = place(Int, Block) | leave_open(Rect)
 type Move { action: Action, cost: Int, rate: Int }  // `rate` is a guess at the cost for each area.
 
-type Search { page: PageShape, queue: [Candidate], open_line_cost: Int, effort_left: Int }
+type Search {
+  page: PageShape,
+  queue: [Candidate],
+  open_line_cost: Int,
+  effort_left: Int,
+
+  // Once stories are giving way, this has what each one lost on the cheapest page, if it was there.
+  allowed_losses: List<Int?>? = none,
+  first_lead: Int = 0,  // No story before this position may lead.
+}
 
 // The queue has the most important story first. A story gets one block at most.
 pub fn make_up(page: PageShape, hole: Hole, queue: [Candidate]) -> Makeup {
@@ -33,36 +50,46 @@ pub fn make_up(page: PageShape, hole: Hole, queue: [Candidate]) -> Makeup {
   open_line_cost = if 2 * supply < hole.area() { 2 } else { fitting.open_line_cost }
   var search = Search { page, queue, open_line_cost, effort_left: effort }
 
-  var draft = Draft {
+  blank = Draft {
     hole,
     waiting: List.filled_by(queue.size, position => position),
     makeup: Makeup { blocks: [], open: [] },
     cost: 0,
   }
 
-  var best = search.finished(draft)
-  while search.effort_left > 0 and draft.hole.next_slot() is some(slot) {
-    var next: (Int, Move)? = none
-    for move in search.moves(draft, slot).sorted_by(move => move.rate).first_items(moves_tried) {
-      if search.effort_left <= 0 { break }
-      trial = search.finished(search.after(draft, move))
-      if not (next is some((cost, _)) and cost <= trial.cost) { next = (trial.cost, move) }
-      if trial.cost < best.cost { best = trial }
+  cheapest = search.improved(blank)
+  if search.promises_waiting(cheapest).is_empty() { return cheapest.makeup }
+  search.giving_way(blank, cheapest).makeup
+}
+
+fn Search.improved(edit self, take blank: Draft) -> Draft {
+  var draft = blank
+  var best = @finished(draft)
+  while @effort_left > 0 and draft.hole.next_slot() is some(slot) {
+    var next: ((Shortfall, Int), Move)? = none
+    for move in @moves(draft, slot).sorted_by(move => @preference(move)).first_items(moves_tried) {
+      if @effort_left <= 0 { break }
+      trial = @finished(@after(draft, move))
+      score = @score(trial)
+      if not (next is some((least, _)) and least <= score) { next = (score, move) }
+      if score < @score(best) { best = trial }
     }
 
     (_, chosen) = next else break
-    draft = search.after(draft, chosen)
+    draft = @after(draft, chosen)
   }
 
-  best.makeup
+  best
 }
+
+fn Search.score(self, draft: Draft) -> (Shortfall, Int) { (@shortfall(draft), draft.cost) }
 
 // This is the quick pass.
 fn Search.finished(edit self, take start: Draft) -> Draft {
   var draft = start
   while draft.hole.next_slot() is some(slot) {
     moves = @moves(draft, slot)
-    move = moves.min_by(move => move.rate) else panic("a slot always has a move")
+    move = moves.min_by(move => @preference(move)) else panic("a slot always has a move")
     draft = @after(draft, move)
   }
 
@@ -99,8 +126,8 @@ fn Search.lead_moves(self, draft: Draft, slot: Slot) -> List<Move> {
   var moves = List<Move>()
   for position in draft.waiting {
     story = @queue[position]
-    if story.is_continuation and not story.is_due { continue }
-    fitting.each_fit(@page, draft.hole, slot, story, true, fit => {
+    if position < @first_lead or (story.is_continuation and not story.is_due) { continue }
+    fitting.each_fit(@page, draft.hole, slot, story, true, @followers(draft, position), fit => {
       moves.push(@placing(draft, position, fit, 0))
     })
 
@@ -127,7 +154,7 @@ fn Search.other_moves(self, draft: Draft, slot: Slot) -> List<Move> {
     }
 
     queue_cost = @queue_jumping_cost(draft.waiting[..rank], story)
-    fitting.each_fit(@page, draft.hole, slot, story, false, fit => {
+    fitting.each_fit(@page, draft.hole, slot, story, false, @followers(draft, position), fit => {
       moves.push(@placing(draft, position, fit, queue_cost))
     })
   }

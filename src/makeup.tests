@@ -43,6 +43,42 @@ test "a story that's promised this page gets on it from the back of the queue" {
   expect make_up(inside, empty_hole(), queue).blocks.any(each => each.story == 19)
 }
 
+fn promised(story: Candidate) -> Candidate {
+  Candidate { ..story, is_promised: true, is_due: true, must_run: true }
+}
+
+// These are as costly to trim or to leave out as any story can be.
+fn pressing_queue(lengths: [Int]) -> List<Candidate> {
+  queue_of(lengths).map(story => Candidate { ..story, weight: 4, is_due: true, must_run: true })
+}
+
+test "several stories give way, so that a promised one runs whole" {
+  var queue = pressing_queue([52] + List.filled(20, 64) + [200])
+  queue[21] = promised(Candidate { ..queue[21], weight: 1 })
+  makeup = make_up(inside, empty_hole(), queue)
+  expect makeup.loss_of(queue[21]) == 0 and makeup.blocks[0].story == 0
+}
+
+test "a promised story that could fill the page shares it with other promised ones" {
+  var queue = queue_of([500, 3, 3, 5]).map(story => promised(story))
+  queue[0].weight = 4
+  makeup = make_up(inside, empty_hole(), queue)
+  expect makeup.blocks[0].story == 0 and queue[1..].all(story => makeup.loss_of(story) == 0)
+}
+
+test "as a last resort, a promised story takes over a block, and its owner gets the rest" {
+  var queue = queue_of([372, 20])
+  queue[1] = promised(queue[1])
+  var search = Search { page: inside, queue, open_line_cost: 12, effort_left: 0 }
+  full = make_up(inside, empty_hole(), queue[..1])
+  var page = Draft { hole: Hole.above(Pile(4, 100, 100)), waiting: [1], makeup: full, cost: 0 }
+  search.take_over(edit page, 1)
+  makeup = page.makeup
+  expect makeup.blocks.map(each => each.story) == [1, 0] and makeup.loss_of(queue[1]) == 0
+  expect makeup.blocks.sum(each => each.block.rect.area()) + makeup.open.sum(rect => rect.area())
+    == 400
+}
+
 test "blocks and open space use the whole hole, and no story is on it twice" (lengths: [u8; 5]) {
   makeup = make_up(inside, empty_hole(), queue_of(lengths.map(length => Int(length) + 1)))
   expect makeup.blocks.sum(each => each.block.rect.area()) + makeup.open.sum(rect => rect.area())

@@ -1,0 +1,107 @@
+// Makes a page up again when the cheapest one leaves out a story that was promised it.
+//
+// No cost is high enough to keep a promise, since other stories' costs have no bound. So here pages
+// are judged first by what the promised stories lose, and only then by their cost.
+part of makeup
+
+// What a draft does to the promised stories. An earlier field matters more, and less is better.
+type Shortfall {
+  newly_held: Int = 0,   // This many are held that the cheapest page ran.
+  held: List<Int> = [],  // These are the negated priorities of all that are held, in queue order.
+  loss: Int = 0,         // The others lose this much more than they did on the cheapest page.
+}
+
+Shortfall is Ordered
+
+// Returns `cheapest` itself unless another promised story can be got onto the page.
+fn Search.giving_way(edit self, blank: Draft, cheapest: Draft) -> Draft {
+  @allowed_losses = @queue.map(story => cheapest.makeup.loss_of(story))
+  @effort_left = effort
+
+  // A story only loses the lead if that does the promised ones some good.
+  first_promised = @queue.find_where(story => story.is_promised) else panic("one was left out")
+  var best = cheapest
+  for lead in 0..=first_promised {
+    if front_of_queue <= lead < first_promised { continue }
+    @first_lead = lead
+    trial = @improved(blank)
+    if @shortfall(trial) < @shortfall(best) { best = trial }
+    if @shortfall(best) == Shortfall {} { break }
+  }
+
+  if @shortfall(best).held == @shortfall(cheapest).held { best = cheapest }
+
+  // The search is a heuristic, so it's this that makes sure that no promise is crowded out.
+  for position in @promises_waiting(best) { @take_over(edit best, position) }
+  best
+}
+
+fn Search.promises_waiting(self, draft: Draft) -> List<Int> {
+  draft.waiting.filter(position => @queue[position].is_promised)
+}
+
+// The search for the cheapest page sees no shortfall in any draft.
+fn Search.shortfall(self, draft: Draft) -> Shortfall {
+  var shortfall = Shortfall {}
+  allowed = @allowed_losses else return shortfall
+  for position, story in @queue {
+    if not story.is_promised { continue }
+    if draft.makeup.loss_of(story) is some(loss) {
+      shortfall.loss += excess(loss, allowed[position])
+    } else {
+      shortfall.held.push(-story.priority)
+      if allowed[position] is not none { shortfall.newly_held += 1 }
+    }
+  }
+
+  shortfall
+}
+
+// A story that was held is owed a block that takes all of it.
+fn excess(loss: Int, allowed: Int?) -> Int { max(loss - (allowed else 0), 0) }
+
+// Lower is better. When others are giving way, a promised story's moves come first, by their loss.
+fn Search.preference(self, move: Move) -> (Bool, Int, Int) {
+  if @allowed_losses is some(allowed)
+      and move.action is :place(position, block)
+      and @queue[position].is_promised {
+    return (false, excess(fitting.loss(@queue[position], block), allowed[position]), move.rate)
+  }
+
+  (true, 0, move.rate)
+}
+
+// Lists the promised stories that the story at `position` should try to leave room for.
+fn Search.followers(self, draft: Draft, position: Int) -> List<Candidate> {
+  if @allowed_losses is none { return [] }
+  others = @promises_waiting(draft).filter(other => other != position)
+  others.first_items(front_of_queue).map(other => @queue[other])
+}
+
+// Gives the story the block of one that wasn't promised the page, and fills what's left of that
+// block. Does nothing if it fits in no such block.
+fn Search.take_over(edit self, edit page: Draft, position: Int) {
+  var offers = List<(Int, Move)>()
+  for index, taken in page.makeup.blocks {
+    if @queue[@position_of(taken)].is_promised { continue }
+    vacated = Draft { ..page, hole: Hole.within(taken.block.rect), waiting: [position] }
+    slot = vacated.hole.next_slot() else panic("a block isn't empty")
+    leading = if index == 0 { @lead_moves(vacated, slot) } else { List<Move>() }
+    for move in if leading.is_empty() { @other_moves(vacated, slot) } else { leading } {
+      if move.action is :place(_, _) { offers.push((index, move)) }
+    }
+  }
+
+  (index, move) = offers.min_by(offer => @preference(offer.1)) else return
+  taken = page.makeup.blocks[index]
+  page.hole = Hole.within(taken.block.rect)
+  page.waiting.push(@position_of(taken))
+  page.waiting.sort()
+  page = @after(page, move)
+  _ = page.makeup.blocks.swap_remove(index)
+  page = @finished(page)
+}
+
+fn Search.position_of(self, placed: Assignment) -> Int {
+  @queue.find_where(story => story.story == placed.story) else panic("it came from the queue")
+}
