@@ -118,3 +118,103 @@ test "a correction that's promised the page takes its lines from the lead" with 
       """
   })
 }
+
+fn flood_night(ads: Str) -> Text {
+  `{"grid": {"columns": 6, "lines": 140}, "pages": [{}, {}, {}, {}], "ads": [`
+    + ads
+    + "],"
+    + `"stories": [{"slug": "FLOOD", "lines": 198, "priority": 1, "page": 3}]}`
+}
+
+const sofa_cafe_gym: Text = `{"name": "Sofa", "columns": 6, "lines": 140},`
+  + `{"name": "Cafe", "columns": 3, "lines": 20, "page": 2},`
+  + `{"name": "Gym", "columns": 2, "lines": 20, "side": "left"}`
+
+test "an ad leaves a promised story's page, and another shifts to let it" with scenarios {
+  with_tool(() => {
+    expect run_command("", input: flood_night(sofa_cafe_gym)).stdout == """
+      Page dummy: 4 pages of 6 columns by 140 lines
+
+      ADVERTISEMENTS
+      ad    size     page  columns  lines
+      Cafe  3 x 20   2     1-3      121-140
+      Gym   2 x 20   2     4-5      121-140
+      Sofa  6 x 140  4     1-6      1-140
+
+      STORIES
+      story  length  placed  trimmed  pages  to the writer
+      FLOOD  198     198     0        3      fits
+
+      OPEN SPACE
+      page  size     columns  lines
+      1     6 x 140  1-6      1-140
+      2     6 x 120  1-6      1-120
+      2     1 x 20   6        121-140
+      3     6 x 100  1-6      41-140
+
+      """
+  })
+}
+
+test "an ad leaves a promised story's page, and one that was promised it stays" with scenarios {
+  ads = `{"name": "Bank", "columns": 6, "lines": 70, "page": 3},`
+    + `{"name": "Cars", "columns": 6, "lines": 70},`
+    + `{"name": "Deli", "columns": 4, "lines": 140, "page": 2},`
+    + `{"name": "Toys", "columns": 2, "lines": 140, "side": "left"}`
+  with_tool(() => {
+    expect run_command("", input: flood_night(ads)).stdout == """
+      Page dummy: 4 pages of 6 columns by 140 lines
+
+      ADVERTISEMENTS
+      ad    size     page  columns  lines
+      Deli  4 x 140  2     1-4      1-140
+      Toys  2 x 140  2     5-6      1-140
+      Bank  6 x 70   3     1-6      71-140
+      Cars  6 x 70   4     1-6      71-140
+
+      STORIES
+      story  length  placed  trimmed  pages  to the writer
+      FLOOD  198     198     0        3      fits
+
+      OPEN SPACE
+      page  size     columns  lines
+      1     6 x 140  1-6      1-140
+      3     6 x 30   1-6      41-70
+      4     6 x 70   1-6      1-70
+
+      """
+  })
+}
+
+test "rivals, ad limits and ads' promises come before a promised story" with scenarios {
+  night = flood_night(sofa_cafe_gym)
+  input = each(
+    night.replace(`"stories"`, `"rivals": [["Cafe", "Gym"]], "stories"`),
+    night.replace(`[{}, {},`, `[{}, {"ad_limit": 10},`),
+    night.replace(`"Sofa",`, `"Sofa", "page": 3,`),
+  )
+  with_tool(() => {
+    expect run_command("", input: input).stdout == """
+      Page dummy: 4 pages of 6 columns by 140 lines
+
+      ADVERTISEMENTS
+      ad    size     page  columns  lines
+      Cafe  3 x 20   2     1-3      121-140
+      Sofa  6 x 140  3     1-6      1-140
+      Gym   2 x 20   4     1-2      121-140
+
+      STORIES
+      story  length  placed  trimmed  pages  to the writer
+      FLOOD  198     0       198      -      held: no room was found
+
+      OPEN SPACE
+      page  size     columns  lines
+      1     6 x 140  1-6      1-140
+      2     6 x 120  1-6      1-120
+      2     3 x 20   4-6      121-140
+      4     6 x 120  1-6      1-120
+      4     4 x 20   3-6      121-140
+
+      """
+  })
+}
