@@ -207,3 +207,80 @@ test "a promised story isn't held while another has a block that it could use" (
     })
   }
 }
+
+type OneToFour = Int where 1 <= it <= 4
+type Promise = free | on_page(OneToFour) | on_side(Side)
+
+// It's as wide as the page, so whether some of these fit together is only a matter of their depths.
+data Strip { quarters: OneToFour, advertiser: Few, promise: Promise }
+
+// The story would fill a quarter of its page.
+fn build_strips(strips: [Strip], limits: [OneToFour?], story_page: OneToFour) -> Edition {
+  Edition {
+    grid: Grid { columns: 2, lines: 40 },
+    pages: limits.map(quarters => Page { ad_limit: 25 * (quarters else 4) }),
+    ads: List.filled_by(strips.size, index => {
+      strip = strips[index]
+      Ad {
+        name: "ad {index}",
+        advertiser: "{strip.advertiser}",
+        columns: 2,
+        lines: 10 * strip.quarters,
+        page: if strip.promise is :on_page(page) { page } else { none },
+        side: if strip.promise is :on_side(side) { side } else { none },
+      }
+    }),
+    rivals: [["1", "2"]],
+    stories: [Story { slug: "FLOOD", lines: 14, page: story_page }],
+  }
+}
+
+// Pairs each ad that runs with the number of its page.
+fn seats(piles: [Pile]) -> List<(Ad, Int)> {
+  var found = List<(Ad, Int)>()
+  for index, pile in piles {
+    found.append(pile.ads.map(each => (each.booking.ad, index + 1)))
+  }
+
+  found
+}
+
+fn is_allowed(tonight: Edition, seated: [(Ad, Int)]) -> Bool {
+  seated.all(((ad, page)) => {
+    together = seated.filter(other => other.1 == page).map(other => other.0)
+    (ad.page else page) == page
+      and (ad.side is none or (ad.side == :left) == (page % 2 == 0))
+      and not (ad.client() == "1" and together.any(other => other.client() == "2"))
+      and 100 * together.sum(other => other.lines) <= 40 * tonight.pages[page - 1].ad_limit
+  })
+}
+
+// Tries every page for each of the `rest`, except that none may move to the front.
+fn can_leave_room(tonight: Edition, seated: List<(Ad, Int)>, rest: [(Ad, Int)]) -> Bool {
+  if not is_allowed(tonight, seated) { return false }
+  (ad, old_page) = rest.first()
+    else return seated.filter(each => each.1 == tonight.stories[0].page).sum(each => each.0.lines)
+      <= 30
+
+  [1, 2, 3, 4].any(page => {
+    (page > 1 or old_page == 1) and can_leave_room(tonight, seated + [(ad, page)], rest[1..])
+  })
+}
+
+test "a promised story runs if any arrangement of the ads leaves it room, at no ad's cost" (
+  strips: [Strip; 5],
+  limits: [OneToFour?; 4],
+) {
+  tonight = build_strips(strips[..each(3..6)], limits, each(1..5))
+  before = seats(advertising.place_ads(tonight).piles)
+  plan = lay_out(tonight)
+  expect (plan.runs[0].trimmed == 0) == can_leave_room(tonight, [], before)
+
+  after = seats(plan.piles)
+  expect is_allowed(tonight, after)
+  expect after.map(each => each.0.name).sorted() == before.map(each => each.0.name).sorted()
+  expect after.all(each => each.1 > 1 or before.has(each))
+
+  // No ad moves in vain.
+  if plan.runs[0].is_held() or can_leave_room(tonight, before, []) { expect after == before }
+}
