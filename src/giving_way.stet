@@ -73,9 +73,14 @@ fn Search.preference(self, move: Move) -> (Bool, Int, Int) {
 
 // Lists the promised stories that the story at `position` should try to leave room for.
 fn Search.followers(self, draft: Draft, position: Int) -> List<Candidate> {
-  if @allowed_losses is none { return [] }
-  others = @promises_waiting(draft).filter(other => other != position)
-  others.first_items(front_of_queue).map(other => @queue[other])
+  var found = List<Candidate>()
+  if @allowed_losses is none { return found }
+  for other in draft.waiting {
+    if found.size == front_of_queue { break }
+    if other != position and @queue[other].is_promised { found.push(@queue[other]) }
+  }
+
+  found
 }
 
 // Gives the story the block of one that wasn't promised the page, and fills what's left of that
