@@ -10,6 +10,7 @@
 6. Nothing overlaps or runs off the page, and all the space that's left is marked as open.
 7. A promised story is never held while a story that wasn't promised its page has a block there that
    could take it whole, with its headline and picture.
+8. Making room for a story never costs an ad its place in the paper, or moves it to the front page.
 
 ## Other rules
 **The edition**
@@ -23,6 +24,9 @@
 - Ads are placed before stories. Those with the fewest pages to choose from go first, and then the
   largest. A placed ad may be moved to let another in, but is never dropped for it.
 - An ad goes on the page that the news needs least, and on the front only as a last resort.
+- If a promised story would be held, ads move off its page until it fits whole or no more can,
+  within their promises, rivals and ad limits. They stay if other stories' giving way is enough.
+- To get a promised story into the paper, an ad may cut into one that was promised another page.
 - An ad rests on the foot of the page or on another ad. It overhangs only if no solid pile is found,
   and the hollow is then open space.
 - An ad whose promise can't be kept is reported as unplaced, and the desk decides.

@@ -33,6 +33,22 @@ Widths are in columns, and depths are in lines of body type. Fields in bold are 
 | `rivals` | Groups of advertisers. No two of one group share a page. |
 | `stories` | For each story: **`slug`**, **`lines`** when set one column wide, `headline`, `priority` (3, where 1 is the highest), a `picture` with **`columns`** and **`lines`**, its `section`, and the `page` that it has to start on. |
 
+## Room for a promised story
+If a story would be held off the page that it was promised, the stories that weren't promised that
+page give way. If it still doesn't fit whole, ads move to other pages, but never to the front.
+
+The search takes one ad off the page at a time, until the story fits or no more can move. That ad
+may push others off its new page, and those may push in turn, for up to eight pushes. Ads that are
+pushed out may come to the story's page, so long as it ends up with less advertising. A move only
+counts if every ad has a page again, with its promises kept, no rival beside it and no ad limit
+passed.
+
+It first tries to cost other promised stories nothing, and cuts them only to get this one into the
+paper. Pages are cleared in the order of their stories' priorities. Each gets a fixed effort, of up
+to about a second, so on a very full night it can miss a way. It doesn't plan all the ads afresh, or
+pile a page again unless an ad comes or goes. If it finds no way, no ad moves, and the story is
+held.
+
 ## How sure it is
 **Proved,** of each page's ads and each story's account:
 - An ad on a page has its booked size, lies below the flag, and overlaps no other ad.
@@ -52,5 +68,7 @@ Widths are in columns, and depths are in lines of body type. Fields in bold are 
 - Ads, stories and open space cover each page exactly once below its flag.
 
 **Only tested:** reading the edition, ad limits, the reasons given for what's left out, the order of
-priorities, the report and the drawings. The searches find a good plan, and not always the best, so
-a cleverer desk may fit in an ad or a story that they left out.
+priorities, the report and the drawings. So is moving ads for a story, with none left unplaced or
+sent to the front: small editions are compared with every arrangement of their ads. The searches
+find a good plan, and not always the best, so a cleverer desk may fit in an ad or a story that they
+left out.

@@ -21,25 +21,29 @@ pub data AdPlan {
 pub fn place_ads(tonight: Edition) -> AdPlan {
   spare = spare_space(tonight)
   var piles = List.filled_by(tonight.pages.size, page => empty_pile(tonight, page))
-  var left_out = List<Frozen<Booking>>()
+  var left_out = List<Ad>()
   bookings = tonight.ads.map(ad => Frozen.of(Booking.of(tonight, ad)))
   for booking in hardest_first(tonight, bookings) {
     if place(tonight, spare, edit piles, booking) { continue }
-    if not make_room(tonight, spare, edit piles, booking) { left_out.push(booking) }
+    if not make_room(tonight, spare, edit piles, booking) { left_out.push(booking.ad) }
   }
 
-  // The ads arrived one at a time, and make a neater pile now that they're all known.
-  for page, edit pile in piles {
-    if stacking.restack(pile, pile.bookings(), side_of(page + 1)) is some(neater) {
-      if neater.gaps.size <= pile.gaps.size { pile = neater }
-    }
-  }
+  for page, edit pile in piles { pile = neatened(pile, page) }
+  AdPlan.of(tonight, piles, left_out)
+}
 
-  unplaced = left_out.map(booking => {
-    UnplacedAd { ad: booking.ad, obstacle: obstacle(tonight, piles, booking) }
+pub fn AdPlan.of(tonight: Edition, take piles: List<Pile>, left_out: [Ad]) -> AdPlan {
+  unplaced = left_out.map(ad => {
+    UnplacedAd { ad, obstacle: obstacle(tonight, piles, Frozen.of(Booking.of(tonight, ad))) }
   })
 
   AdPlan { piles, unplaced }
+}
+
+// Ads arrive one at a time, and make a neater pile once they're all known.
+pub fn neatened(take pile: Pile, page: Size) -> Pile {
+  neater = stacking.restack(pile, pile.bookings(), side_of(page + 1)) else return pile
+  if neater.gaps.size <= pile.gaps.size { neater } else { pile }
 }
 
 // Here and below, `page` is an index into the edition's pages. The edge is left to `stacking`.
@@ -49,20 +53,20 @@ fn is_promised(tonight: Edition, ad: Ad, page: Size) -> Bool {
     and (ad.side is none or ad.side == side_of(page + 1))
 }
 
-fn promised_pages(tonight: Edition, ad: Ad) -> List<Int> {
+pub fn promised_pages(tonight: Edition, ad: Ad) -> List<Int> {
   tonight.page_indexes().filter(page => is_promised(tonight, ad, page))
 }
 
 // The ads with the fewest pages to choose from go first, and then the largest.
-fn hardest_first(tonight: Edition, bookings: [Frozen<Booking>]) -> List<Frozen<Booking>> {
+pub fn hardest_first(tonight: Edition, bookings: [Frozen<Booking>]) -> List<Frozen<Booking>> {
   bookings.sorted_by(booking => (promised_pages(tonight, booking.ad).size, -booking.ad.area()))
 }
 
-fn empty_pile(tonight: Edition, page: Size) -> Pile {
+pub fn empty_pile(tonight: Edition, page: Size) -> Pile {
   Pile(tonight.grid.columns, tonight.grid.lines, tonight.pages[page].flag)
 }
 
-fn added(tonight: Edition, page: Size, pile: Pile, booking: Frozen<Booking>) -> Pile? {
+pub fn added(tonight: Edition, page: Size, pile: Pile, booking: Frozen<Booking>) -> Pile? {
   allowed = tonight.page_area(page) * tonight.pages[page].ad_limit / 100
   if pile.area() + booking.ad.area() > allowed { return none }
   stacking.with_ad(pile, booking, side_of(page + 1))
@@ -70,7 +74,7 @@ fn added(tonight: Edition, page: Size, pile: Pile, booking: Frozen<Booking>) -> 
 
 // Estimates the space that the news will leave on each page, which may be less than none. A story
 // counts evenly against the pages that it may start on.
-fn spare_space(tonight: Edition) -> List<Int> {
+pub fn spare_space(tonight: Edition) -> List<Int> {
   var spare = tonight.page_indexes().map(page => tonight.page_area(page))
   for story in tonight.stories {
     pages = tonight.page_indexes().filter(page => tonight.may_start(story, page))

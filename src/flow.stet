@@ -6,24 +6,59 @@ import ./hole { Hole }
 import ./makeup
 import ./pile { Pile }
 import ./rect { Rect }
-import ./run { Run }
+import ./run { Run, jump_lines }
 
 pub data NewsPlan {
   runs: List<Run>,         // There's one for each story, in the edition's order.
   open: List<List<Rect>>,  // For each page, this is the space that no story fills.
+  at_risk: List<Int>,      // These promised stories are held, or would be if none had given way.
+  promises: Promises,
 }
 
 pub fn place_stories(tonight: Edition, piles: [Pile]) -> NewsPlan {
   holes = piles.map(pile => Hole.above(pile))
   weights = tonight.stories.map(story => weight(tonight, story))
   var runs = tonight.stories.map(story => Run(story)), open = List<List<Rect>>()
+  var at_risk = List<Int>(), promises = Promises { pages: [] }
   for page, hole in holes {
-    made = makeup.make_up(shape(tonight, page), hole, queue(tonight, holes, runs, weights, page))
+    waiting = queue(tonight, holes, runs, weights, page)
+    made = makeup.make_up(shape(tonight, page), hole, waiting)
     for each in made.blocks { runs[each.story].extend(page + 1, each.block) }
     open.push(made.open + piles[page].gaps)
+    at_risk.append(made.at_risk)
+    promises.pages.push((shape(tonight, page), waiting.filter(story => story.is_promised)))
   }
 
-  NewsPlan { runs, open }
+  NewsPlan { runs, open, at_risk, promises }
+}
+
+// Each page, with the stories that were promised it. Other stories give way to those, so a page can
+// be tried with other ads without making up the whole paper.
+pub type Promises { pages: List<(PageShape, List<Candidate>)> }
+
+// What a page's ads do to its promised stories. An earlier field matters more.
+pub data Harm {
+  held: Int = 0,
+  cramped: Int = 0,  // This many are cut too short to carry a jump, and so might yet be held.
+  loss: Int = 0,
+}
+
+pub Harm is Ordered
+
+pub fn Promises.count_on(self, page: Size) -> Int { @pages[page].1.size }
+
+// Any story counts if it's held. Lesser harm counts only for those that `is_watched` picks.
+pub fn Promises.harm(self, page: Size, pile: Pile, is_watched: fn(Int) -> Bool) -> Harm {
+  (page_shape, stories) = @pages[page]
+  made = makeup.make_up(page_shape, Hole.above(pile), stories)
+  var harm = Harm { held: stories.size - made.blocks.size }
+  for story in stories.filter(each => is_watched(each.story)) {
+    block = made.block_of(story) else continue
+    if block.room() < min(story.lines, fitting.shortest_part + jump_lines) { harm.cramped += 1 }
+    harm.loss += fitting.loss(story, block)
+  }
+
+  harm
 }
 
 // Only the order of priorities matters. A story weighs from 1 to 4, by how many it outranks.

@@ -18,13 +18,18 @@ const recent = 8  // A block's neighbors are looked for among this many of the l
 const effort = 2_000_000
 
 pub data Assignment { story: Int, block: Block }
-pub data Makeup { blocks: List<Assignment>, open: List<Rect> }
 
-// This is none if the story isn't on the page.
-pub fn Makeup.loss_of(self, story: Candidate) -> Int? {
-  placed = try @blocks.first_where(each => each.story == story.story)
-  fitting.loss(story, placed.block)
+pub data Makeup {
+  blocks: List<Assignment>,
+  open: List<Rect>,
+  at_risk: List<Int> = [],  // These promised stories are held, or would be if none had given way.
 }
+
+pub fn Makeup.block_of(self, story: Candidate) -> Block? {
+  @blocks.first_where(each => each.story == story.story)?.block
+}
+
+fn Makeup.loss_of(self, story: Candidate) -> Int? { fitting.loss(story, try @block_of(story)) }
 
 // `waiting` has the positions in the queue of the stories that aren't on the page.
 type Draft { hole: Hole, waiting: List<Int>, makeup: Makeup, cost: Int }
@@ -58,8 +63,9 @@ pub fn make_up(page: PageShape, hole: Hole, queue: [Candidate]) -> Makeup {
   }
 
   cheapest = search.improved(blank)
-  if search.promises_waiting(cheapest).is_empty() { return cheapest.makeup }
-  search.giving_way(blank, cheapest).makeup
+  at_risk = search.promises_waiting(cheapest).map(position => queue[position].story)
+  if at_risk.is_empty() { return cheapest.makeup }
+  Makeup { ..search.giving_way(blank, cheapest).makeup, at_risk }
 }
 
 fn Search.improved(edit self, take blank: Draft) -> Draft {

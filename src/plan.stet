@@ -1,8 +1,10 @@
-// The plan of a whole edition: the ads are piled first, and the stories take what's left.
-import ./advertising { UnplacedAd }
+// The plan of a whole edition: the ads are piled first, and the stories take what's left. Ads
+// only move again for a story that was promised its page.
+import ./advertising { AdPlan, UnplacedAd }
 import ./audit
+import ./clearing
 import ./edition { Edition }
-import ./flow
+import ./flow { NewsPlan }
 import ./pile { Pile }
 import ./rect { Rect }
 import ./run { Part, Run }
@@ -33,12 +35,30 @@ pub fn lay_out(tonight: Edition) -> Plan {
   // No plan gets out unless it has passed the audit.
   claim audit.find_fault(tonight, result) is none
 
-  ads = advertising.place_ads(tonight)
-  news = flow.place_stories(tonight, ads.piles)
+  (ads, news) = place_all(tonight)
   plan = Plan { piles: ads.piles, unplaced: ads.unplaced, runs: news.runs, open: news.open }
   if audit.find_fault(tonight, plan) is some(fault) {
     panic("the plan is unsound: {fault.message}")
   }
 
   plan
+}
+
+// If a promised story is short of room, ads move for it, and the stories are placed again.
+fn place_all(tonight: Edition) -> (AdPlan, NewsPlan) {
+  ads = advertising.place_ads(tonight)
+  news = flow.place_stories(tonight, ads.piles)
+  if news.at_risk.is_empty() { return (ads, news) }
+
+  piles = clearing.clear_pages(tonight, ads.piles, news.promises, news.at_risk)
+  if piles == ads.piles { return (ads, news) }
+
+  // Clearing judges each page by itself, so the whole paper has the last word.
+  replanned = flow.place_stories(tonight, piles)
+  if broken_promises(replanned) > broken_promises(news) { return (ads, news) }
+  (AdPlan.of(tonight, piles, ads.unplaced.map(each => each.ad)), replanned)
+}
+
+fn broken_promises(news: NewsPlan) -> Int {
+  news.runs.count(run => run.is_held() and run.story.page is not none)
 }

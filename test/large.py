@@ -94,12 +94,21 @@ def check(folder, edition):
     ]
     assert text_lines == sum(int(placed) for placed, _ in accounts) > 0
     assert sorted(jumps) == sorted(landings) and all(start < end for _, start, end in jumps)
-    return len(drawn), len(jumps)
+    return len(drawn), len(jumps), set(re.findall(r"^(s\d+) .* held:", report, re.M))
 
 
-placed, jumps = check("sunday", make_edition(6, 140, page_count=128, ad_count=380, story_count=400))
+placed, jumps, _ = check("sunday", make_edition(6, 140, page_count=128, ad_count=380, story_count=400))
 assert placed > 380 // 2 and jumps > 0
 
 # Most of these ads are rivals, so two pages can only take a few.
-placed, _ = check("largest-grid", make_edition(100, 10**6, page_count=2, ad_count=8, story_count=200))
+placed, _, _ = check("largest-grid", make_edition(100, 10**6, page_count=2, ad_count=8, story_count=200))
 assert placed >= 2
+
+# A brief is promised every fourth page. The news needs the others, so the ads fill those first.
+crowded = make_edition(6, 140, page_count=128, ad_count=220, story_count=400)
+crowded["pages"] = [{"section": "News"}, {}, {"section": "News"}, {"section": "News"}] * 32
+crowded["ads"] = [{"name": ad["name"], "columns": 6, "lines": 70} for ad in crowded["ads"]]
+for n, story in enumerate(crowded["stories"]):
+    story.update({"lines": 20, "page": 4 * n + 2} if n < 32 else {"section": "News"})
+placed, _, held = check("crowded", crowded)
+assert placed == 220 and not held & {f"s{n}" for n in range(32)}

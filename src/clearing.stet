@@ -1,0 +1,212 @@
+// Moves ads off a page, to make room for the stories that were promised it.
+//
+// Each step takes one ad off the page and finds it another. It may push other ads out to get there,
+// and those then need a page too. A step only counts once all of them have one, so no ad is lost.
+import ./advertising { added, empty_pile, hardest_first, promised_pages }
+import ./edition { Edition }
+import ./flow { Harm, Promises }
+import ./pile { Booking, Pile }
+
+const most_pushes = 8  // In one step, this many ads may push others out.
+
+// A page's search gives up after this much work. Looking at a page for an ad counts as 1.
+const effort = 1_000_000
+const stacking_effort = 10  // This is for each ad on the pile.
+const makeup_effort = 500   // This is for each story.
+
+type Piles = List<Frozen<Pile>>
+type Bookings = List<Frozen<Booking>>
+
+// A step that's under way. An ad that has pushed its way in isn't pushed out again.
+type Shuffle { piles: Piles, homeless: Bookings, pushers: Bookings }
+
+type Search {
+  tonight: read Edition,
+  promises: read Promises,
+  spare: [Int],
+  start: [Frozen<Pile>],
+  page: Size,     // This is the index of the page that's being cleared.
+  wanted: [Int],  // It's cleared for those of these stories that were promised it.
+
+  may_cut: Bool = false,  // Stories that were promised other pages may lose some of their room.
+  ceiling: Int = 0,       // After this step, the ads on the page have to cover less than this.
+  effort_left: Int = 0,
+  harms: Map<(Int, List<Int>), Harm> = Map(),  // These are cached by page and floors.
+}
+
+// `wanted` has the indexes of the promised stories that need room.
+pub fn clear_pages(
+  tonight: Edition,
+  start: [Pile],
+  promises: Promises,
+  wanted: [Int],
+) -> List<Pile> {
+  spare = advertising.spare_space(tonight)
+  stories = wanted.map(index => tonight.stories[index]).sorted_by(story => story.priority)
+  var piles = start.map(pile => Frozen.of(pile))
+  for number in Set.of(stories.filter_map(story => story.page)) {
+    var search = Search { tonight, promises, spare, start: piles, page: number - 1, wanted }
+    piles = search.cleared()
+  }
+
+  piles.map(pile => pile.value)
+}
+
+// Takes ads off until the stories do as well as on an empty page, or no more can move. Steps are
+// kept only as far as the last that did some good.
+fn Search.cleared(edit self) -> Piles {
+  ideal = @wanted_harm(empty_pile(@tonight, @page))
+  var piles = copy @start, best = copy @start, least = @wanted_harm(@start[@page])
+  for may_cut in [false, true] {
+    @may_cut = may_cut
+    @effort_left = effort
+    while @is_worse(least, ideal) {
+      piles = @step(piles) else break
+      harm = @wanted_harm(piles[@page])
+      if harm < least {
+        best = piles
+        least = harm
+      }
+    }
+  }
+
+  for page, edit pile in best {
+    if pile.ads == @start[page].ads { continue }
+    neater = advertising.neatened(pile, page)
+    if @harm(page, neater) <= @harm(page, pile) { pile = Frozen.of(neater) }
+  }
+
+  best
+}
+
+fn Search.wanted_harm(edit self, pile: Pile) -> Harm {
+  @effort_left -= makeup_effort * @promises.count_on(@page)
+  @promises.harm(@page, pile, story => @wanted.has(story))
+}
+
+fn Search.harm(edit self, page: Size, pile: Pile) -> Harm {
+  if @promises.count_on(page) == 0 { return Harm {} }
+  key = (Int(page), pile.floors)
+  if @harms.get(key) is some(known) { return known }
+  @effort_left -= makeup_effort * @promises.count_on(page)
+  harm = @promises.harm(page, pile, _ => true)
+  @harms[key] = harm
+  harm
+}
+
+// One promised story may be cut to get another into the paper, but not to make it longer.
+fn Search.is_worse(self, a: Harm, b: Harm) -> Bool {
+  if @may_cut { (a.held, a.cramped) > (b.held, b.cramped) } else { a > b }
+}
+
+// Returns piles with less advertising on the page, by as few pushes as it can. The largest ad
+// leaves first, or the smallest if that's at another story's cost.
+fn Search.step(edit self, piles: Piles) -> Piles? {
+  @ceiling = piles[@page].area()
+  bookings = hardest_first(@tonight, piles[@page].bookings())
+  movable = bookings
+    .filter(booking => @can_leave(@page, booking))
+    .sorted_by(booking => if @may_cut { booking.ad.area() } else { -booking.ad.area() })
+  for pushes in 0..=most_pushes {
+    for leaving in movable {
+      shuffle = Shuffle { piles: copy piles, homeless: [leaving], pushers: [] }
+      emptier = @refilled(shuffle, @page, bookings.filter(other => other != leaving)) else continue
+      if @settled(emptier, pushes) is some(found) { return found }
+    }
+  }
+
+  none
+}
+
+// Finds a page for every homeless ad.
+fn Search.settled(edit self, take start: Shuffle, pushes: Int) -> Piles? {
+  var shuffle = start
+  if shuffle.homeless.is_empty() { return shuffle.piles }
+  booking = shuffle.homeless.remove(0)
+  @effort_left -= shuffle.piles.size
+  pages = @destinations(booking)
+    .sorted_by(page => (page == @page, shuffle.piles[page].area() - @spare[page], -page))
+  for page in pages {
+    pile = @accepted(page, shuffle.piles[page], booking) else continue
+    var next = copy shuffle
+    next.piles[page] = Frozen.of(pile)
+    if @settled(next, pushes) is some(found) { return found }
+
+    // If this was the wrong page, an ad that needs it can push this one out.
+    break
+  }
+
+  if pushes == 0 { return none }
+  shuffle.pushers.push(booking)
+  for page in pages {
+    for next in @ways_to_push(shuffle, page, booking) {
+      if @settled(next, pushes - 1) is some(found) { return found }
+    }
+  }
+
+  none
+}
+
+// Starts the page again with the new ad. Each of its old ads has a turn at going back on last.
+fn Search.ways_to_push(
+  edit self,
+  shuffle: Shuffle,
+  page: Size,
+  booking: Frozen<Booking>,
+) -> List<Shuffle> {
+  var ways = List<Shuffle>()
+  if @accepted(page, empty_pile(@tonight, page), booking) is none { return ways }
+  others = hardest_first(@tonight, shuffle.piles[page].bookings())
+  for last in others.reversed() {
+    order = [booking] + others.filter(other => other != last) + [last]
+    way = @refilled(shuffle, page, order) else continue
+    if not ways.any(other => other.homeless == way.homeless) { ways.push(way) }
+  }
+
+  ways
+}
+
+// Piles these ads on the emptied page, in this order. Those that don't fit become homeless, and
+// it's none if one of those can't leave.
+fn Search.refilled(edit self, shuffle: Shuffle, page: Size, order: Bookings) -> Shuffle? {
+  @effort_left -= shuffle.piles.size
+  var pile = empty_pile(@tonight, page), pushed_out = Bookings()
+  for booking in order {
+    if @effort_left <= 0 { return none }
+    if @accepted(page, pile, booking) is some(taller) {
+      pile = taller
+    } else if @can_leave(page, booking) and not shuffle.pushers.has(booking) {
+      pushed_out.push(booking)
+    } else {
+      return none
+    }
+  }
+
+  var next = Shuffle { ..shuffle, homeless: pushed_out + shuffle.homeless }
+  next.piles[page] = Frozen.of(pile)
+  next
+}
+
+// Returns the pile with one more ad, if that suits both the page and the stories promised it.
+fn Search.accepted(edit self, page: Size, pile: Pile, booking: Frozen<Booking>) -> Pile? {
+  if @effort_left <= 0 { return none }
+  if page == @page and pile.area() + booking.ad.area() >= @ceiling { return none }
+  @effort_left -= stacking_effort * pile.ads.size
+  taller = try added(@tonight, page, pile, booking)
+  if page == @page { return taller }
+  before = @harm(page, @start[page])
+  after = @harm(page, taller)
+
+  // A story that's cramped already has nothing to spare.
+  if before.cramped > 0 and after > before { return none }
+  if @is_worse(after, before) { none } else { taller }
+}
+
+// No ad moves to the front page for a story's sake.
+fn Search.destinations(self, booking: Booking) -> List<Int> {
+  promised_pages(@tonight, booking.ad).filter(page => page != 0)
+}
+
+fn Search.can_leave(self, page: Size, booking: Booking) -> Bool {
+  @destinations(booking).any(other => other != page)
+}
