@@ -122,18 +122,12 @@ fn draw_picture(grid: Grid, rect: Rect) -> Html {
 // jump line, or with a red rule if the story is cut off there.
 fn draw_legs(grid: Grid, run: Run, part: Part) -> Html {
   var shapes = List<Html>()
-  var written = part.lines, wanted = if part.continued_on is none { run.added } else { 0 }
-  legs = part.block.legs()
-  for leg in legs {
-    filled = min(written, leg.lines)
-    short = min(wanted, leg.lines - filled)
-    written -= filled
-    wanted -= short
-    shapes.push(draw_lines(grid, Rect { ..leg, lines: filled }, :type_gray))
-    shapes.push(draw_lines(grid, Rect { ..leg, line: leg.line + filled, lines: short }, :add_gray))
+  for leg in run.filled_legs(part) {
+    shapes.push(draw_lines(grid, leg.text, :type_gray))
+    shapes.push(draw_lines(grid, leg.to_add, :add_gray))
   }
 
-  last = legs.last() else panic("a block has room for text")
+  last = part.block.legs().last() else panic("a block has room for text")
   end = area_of(grid, Rect { ..last, line: last.bottom() - jump_lines, lines: jump_lines })
   if part.continued_on is some(page) {
     style = Style { size: 9.0, face: :bold, ink: :jump, anchor: :end }

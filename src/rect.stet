@@ -5,6 +5,13 @@ pub fn Rect.right(self) -> Int { @column + @columns }
 pub fn Rect.bottom(self) -> Int { @line + @lines }
 pub fn Rect.area(self) -> Int { @columns * @lines }
 
+// One line of one column. Claims say that space is shared out exactly by counting what's on each.
+pub data Cell { column: Int, line: Int }
+
+pub spec fn Rect.has(self, cell: Cell) -> Bool {
+  @column <= cell.column < @column + @columns and @line <= cell.line < @line + @lines
+}
+
 pub spec fn are_apart(a: Rect, b: Rect) -> Bool {
   a.column + a.columns <= b.column
     or b.column + b.columns <= a.column

@@ -1,6 +1,7 @@
 // The account of one story: where it runs, and what becomes of each of its lines.
 import ./block { Block }
 import ./edition { Story }
+import ./rect { Rect }
 
 // "Continued on page 5" takes the place of this much text.
 pub const jump_lines = 1
@@ -78,4 +79,41 @@ pub fn Run.extend(edit self, page: Int, block: Block) {
   @parts.push(Part { page, continued_from, continued_on: none, block, lines })
   @trimmed = waiting - lines
   @added = block.room() - lines
+}
+
+// What one leg holds: some of the story's text, and below that, lines for the writer to add.
+pub data FilledLeg { text: Rect, to_add: Rect }
+
+// Shares a part's lines out among the legs of its block, as the dummy shows them.
+pub fn Run.filled_legs(self, part: Part) -> List<FilledLeg> {
+  // Every line that's placed, and every line to add, is in a leg. Only a jump's line is left over.
+  claim if @parts.has(part) and part.block.is_sound() {
+    result.sum(leg => leg.text.lines) == part.lines
+      and result.sum(leg => leg.to_add.lines)
+        == (if part.continued_on is none { @added } else { 0 })
+      and part.block.legs().sum(leg => leg.lines)
+        == part.lines + (if part.continued_on is none { @added } else { jump_lines })
+  }
+
+  var filled = List<FilledLeg>()
+  var written = part.lines, wanted = if part.continued_on is none { @added } else { 0 }
+  spec to_add = wanted
+  legs = part.block.legs()
+  for at, leg in legs {
+    invariant filled.sum(each => each.text.lines) + written == part.lines
+    invariant filled.sum(each => each.to_add.lines) + wanted == to_add
+    invariant if part.lines >= 0 {
+      written >= 0
+        and wanted >= 0
+        and written + wanted == max(part.lines + to_add - legs[..at].sum(each => each.lines), 0)
+    }
+
+    text = Rect { ..leg, lines: min(written, leg.lines) }
+    short = Rect { ..leg, line: text.bottom(), lines: min(wanted, leg.lines - text.lines) }
+    written -= text.lines
+    wanted -= short.lines
+    filled.push(FilledLeg { text, to_add: short })
+  }
+
+  filled
 }

@@ -32,3 +32,14 @@ test "the parts point at each other" {
   expect parts.map(part => part.continued_on else 0) == [3, 5, 0]
   expect parts.map(part => part.continued_from else 0) == [0, 1, 3]
 }
+
+test "the text fills one leg after another, and the lines to add come after it" {
+  var run = Run(Story { slug: "S", lines: 14 })
+  rect = Rect { column: 1, line: 5, columns: 3, lines: 13 }
+  run.extend(1, Block { rect, headline_lines: 3, picture: none })
+  legs = run.filled_legs(run.parts[0])
+  expect legs.map(leg => (leg.text.column, leg.text.line, leg.text.lines))
+    == [(1, 8, 10), (2, 8, 4), (3, 8, 0)]
+  expect legs.map(leg => (leg.to_add.column, leg.to_add.line, leg.to_add.lines))
+    == [(1, 18, 0), (2, 12, 6), (3, 8, 10)]
+}
