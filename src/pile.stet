@@ -71,6 +71,10 @@ pub fn Pile.new(columns: Columns, lines: Measure, flag: Depth) -> Pile {
   Pile { columns, lines, flag, ads: [], floors: List.filled(columns, Int(lines)), gaps: [] }
 }
 
+pub spec fn Pile.has_page_of(self, other: Pile) -> Bool {
+  @columns == other.columns and @lines == other.lines and @flag == other.flag
+}
+
 pub fn Pile.area(self) -> Int { @ads.sum(placed => placed.rect.area()) }
 
 pub fn Pile.bookings(self) -> List<Frozen<Booking>> { @ads.map(placed => placed.booking) }
@@ -93,6 +97,11 @@ pub fn Pile.drop(edit self, booking: Frozen<Booking>, column: Int) -> Bool {
     @ads.size == old @ads.size + 1 and @ads[@ads.size - 1].booking == booking
   } else {
     identical(self, old self)
+  }
+
+  claim @has_page_of(old self)
+  claim if result {
+    @ads.last() is some(last) and @ads == old @ads + [last] and last.rect.column == column
   }
 
   columns = booking.ad.columns

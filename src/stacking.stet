@@ -2,6 +2,7 @@
 import ./edition { Ad, Side }
 import ./pile { Booking, Pile }
 import ./rect { Rect }
+import ./rules { is_at_its_edge, keeps_edges }
 
 // A search may back up and try this many other positions before it gives up.
 const retries = 200
@@ -12,8 +13,16 @@ type Search {
   drops_left: Int,
 }
 
+// The pile is on the same page, and has just these ads, in any order.
+pub spec fn is_pile_of(pile: Pile, page: Pile, bookings: [Frozen<Booking>]) -> Bool {
+  pile.has_page_of(page) and is_permutation(pile.bookings(), bookings)
+}
+
 // Returns the pile with one more ad. The others are piled again if that's what it takes.
 pub fn with_ad(pile: Pile, booking: Frozen<Booking>, side: Side) -> Pile? {
+  claim if result is some(taller) { is_pile_of(taller, pile, pile.bookings() + [booking]) }
+  claim if result is some(taller) and keeps_edges(pile, side) { keeps_edges(taller, side) }
+
   if pile.has_rival_of(booking) { return none }
   added_solidly(pile, booking, side) else restack(pile, pile.bookings() + [booking], side)
 }
@@ -21,6 +30,8 @@ pub fn with_ad(pile: Pile, booking: Frozen<Booking>, side: Side) -> Pile? {
 // Piles these ads on an empty copy of `page`. It leaves a gap under an ad only if it finds no solid
 // pile.
 pub fn restack(page: Pile, bookings: [Frozen<Booking>], side: Side) -> Pile? {
+  claim if result is some(pile) { is_pile_of(pile, page, bookings) and keeps_edges(pile, side) }
+
   widest_first = bookings.sorted_by(booking => (-booking.ad.columns, -booking.ad.lines))
   for allows_gaps in [false, true] {
     var search = Search { side, allows_gaps, drops_left: bookings.size + retries }
@@ -32,6 +43,9 @@ pub fn restack(page: Pile, bookings: [Frozen<Booking>], side: Side) -> Pile? {
 }
 
 fn added_solidly(pile: Pile, booking: Frozen<Booking>, side: Side) -> Pile? {
+  claim if result is some(taller) { is_pile_of(taller, pile, pile.bookings() + [booking]) }
+  claim if result is some(taller) and keeps_edges(pile, side) { keeps_edges(taller, side) }
+
   column = try positions(pile, booking.ad, side, allows_gaps: false).first()
   var taller = pile
   if taller.drop(booking, column) { taller } else { none }
@@ -39,6 +53,10 @@ fn added_solidly(pile: Pile, booking: Frozen<Booking>, side: Side) -> Pile? {
 
 // Tries each waiting ad in each position, best first, until all of them are on the pile.
 fn Search.finish(edit self, pile: Pile, waiting: [Frozen<Booking>]) -> Pile? {
+  claim @side == old @side
+  claim if result is some(full) { is_pile_of(full, pile, pile.bookings() + waiting) }
+  claim if result is some(full) and keeps_edges(pile, @side) { keeps_edges(full, @side) }
+
   if waiting.is_empty() { return pile }
   for index, booking in waiting {
     if index > 0 and stacks_alike(booking.ad, waiting[index - 1].ad) { continue }
@@ -64,8 +82,12 @@ fn stacks_alike(a: Ad, b: Ad) -> Bool {
 // Lists the columns where the ad could start. The best comes first: it's the one that leaves the
 // pile solid, low and even, and then the one that's nearest to the page's outside edge.
 fn positions(pile: Pile, ad: Ad, side: Side, allows_gaps: Bool) -> List<Int> {
+  claim every column in result { is_at_its_edge(ad, column, pile.columns, side) }
+
   var ranked = List<(Int, Int, Int, Int)>()
   for column in 0..=pile.columns - ad.columns {
+    invariant every rank in ranked { is_at_its_edge(ad, rank.3, pile.columns, side) }
+
     right = column + ad.columns
     from_outside = if side == :left { column } else { pile.columns - right }
     from_inside = pile.columns - ad.columns - from_outside
