@@ -2,6 +2,9 @@
 import ./block { picture_area }
 import ./edition { Ad, Edition, side_of }
 import ./pile { Booking, Pile }
+import ./rules {
+  booked_area, is_on_its_page, names_its_rivals, suit_pages, suits_page, times_booked, times_placed,
+}
 import ./stacking
 
 pub table Obstacle | explanation: Str {
@@ -18,21 +21,48 @@ pub data AdPlan {
   unplaced: List<UnplacedAd>,
 }
 
+// Every ad is on a page that suits it or is unplaced, as many times as it was booked.
+pub spec fn AdPlan.is_sound(self, tonight: Edition) -> Bool {
+  suit_pages(tonight, @piles) and every ad: Ad {
+    times_placed(@piles, ad) + @unplaced.map(each => each.ad).count_of(ad)
+      == tonight.ads.count_of(ad)
+  }
+}
+
 pub fn place_ads(tonight: Edition) -> AdPlan {
+  claim result.is_sound(tonight)
+
   spare = spare_space(tonight)
   var piles = List.filled_by(tonight.pages.size, page => empty_pile(tonight, page))
   var left_out = List<Ad>()
   bookings = tonight.ads.map(ad => Frozen.of(Booking.of(tonight, ad)))
-  for booking in hardest_first(tonight, bookings) {
+  order = hardest_first(tonight, bookings)
+  for at, booking in order {
+    invariant suit_pages(tonight, piles)
+    invariant every ad: Ad {
+      times_placed(piles, ad) + left_out.count_of(ad) == times_booked(order[..at], ad)
+    }
+
     if place(tonight, spare, edit piles, booking) { continue }
     if not make_room(tonight, spare, edit piles, booking) { left_out.push(booking.ad) }
   }
 
-  for page, edit pile in piles { pile = neatened(pile, page) }
+  prove every ad: Ad { times_booked(bookings, ad) == tonight.ads.count_of(ad) }
+  prove every ad: Ad { times_booked(order, ad) == tonight.ads.count_of(ad) }
+  spec rough = piles
+  for page, edit pile in piles {
+    invariant suit_pages(tonight, piles)
+    invariant every ad: Ad { times_placed(piles, ad) == times_placed(rough, ad) }
+
+    pile = neatened(pile, page)
+  }
+
   AdPlan.of(tonight, piles, left_out)
 }
 
 pub fn AdPlan.of(tonight: Edition, take piles: List<Pile>, left_out: [Ad]) -> AdPlan {
+  claim result.piles == old piles and result.unplaced.map(each => each.ad) == left_out
+
   unplaced = left_out.map(ad => {
     UnplacedAd { ad, obstacle: obstacle(tonight, piles, Frozen.of(Booking.of(tonight, ad))) }
   })
@@ -42,6 +72,11 @@ pub fn AdPlan.of(tonight: Edition, take piles: List<Pile>, left_out: [Ad]) -> Ad
 
 // Ads arrive one at a time, and make a neater pile once they're all known.
 pub fn neatened(take pile: Pile, page: Size) -> Pile {
+  claim stacking.is_pile_of(result, old pile, (old pile).bookings())
+  claim every tonight: Edition {
+    if suits_page(tonight, page, old pile) { suits_page(tonight, page, result) }
+  }
+
   neater = stacking.restack(pile, pile.bookings(), side_of(page + 1)) else return pile
   if neater.gaps.size <= pile.gaps.size { neater } else { pile }
 }
@@ -54,22 +89,43 @@ fn is_promised(tonight: Edition, ad: Ad, page: Size) -> Bool {
 }
 
 pub fn promised_pages(tonight: Edition, ad: Ad) -> List<Int> {
+  claim every page: Int { result.has(page) == is_on_its_page(tonight, ad, page) }
+
   tonight.page_indexes().filter(page => is_promised(tonight, ad, page))
 }
 
 // The ads with the fewest pages to choose from go first, and then the largest.
 pub fn hardest_first(tonight: Edition, bookings: [Frozen<Booking>]) -> List<Frozen<Booking>> {
+  claim is_permutation(result, bookings)
+
   bookings.sorted_by(booking => (promised_pages(tonight, booking.ad).size, -booking.ad.area()))
 }
 
 pub fn empty_pile(tonight: Edition, page: Size) -> Pile {
+  claim suits_page(tonight, page, result) and result.ads.is_empty()
+
   Pile(tonight.grid.columns, tonight.grid.lines, tonight.pages[page].flag)
 }
 
 pub fn added(tonight: Edition, page: Size, pile: Pile, booking: Frozen<Booking>) -> Pile? {
+  claim if result is some(taller) and suits_page(tonight, page, pile) {
+    if is_on_its_page(tonight, booking.ad, page) and names_its_rivals(tonight, booking) {
+      suits_page(tonight, page, taller)
+    }
+  }
+
+  claim if result is some(taller) {
+    is_permutation(taller.bookings(), pile.bookings() + [booking])
+  }
+
   allowed = tonight.page_area(page) * tonight.pages[page].ad_limit / 100
   if pile.area() + booking.ad.area() > allowed { return none }
-  stacking.with_ad(pile, booking, side_of(page + 1))
+  prove pile.area() == booked_area(pile.bookings())
+  prove booked_area(pile.bookings() + [booking]) <= allowed
+  taller = try stacking.with_ad(pile, booking, side_of(page + 1))
+  prove booked_area(taller.bookings()) == booked_area(pile.bookings() + [booking])
+  prove booked_area(taller.bookings()) >= 0
+  taller
 }
 
 // Estimates the space that the news will leave on each page, which may be less than none. A story
@@ -89,6 +145,12 @@ pub fn spare_space(tonight: Edition) -> List<Int> {
 // Puts the ad on the page with the most space to spare that takes it. The front page is a last
 // resort, and a tie goes to the later page, which leaves the early ones to the news.
 fn place(tonight: Edition, spare: [Int], edit piles: [Pile], booking: Frozen<Booking>) -> Bool {
+  proved require suit_pages(tonight, piles) and names_its_rivals(tonight, booking)
+  claim suit_pages(tonight, piles)
+  claim every ad: Ad {
+    times_placed(piles, ad) == times_placed(old piles, ad) + Int(result and booking.ad == ad)
+  }
+
   pages = promised_pages(tonight, booking.ad)
     .sorted_by(page => (page == 0, piles[page].area() - spare[page], -page))
   for page in pages {
@@ -106,6 +168,12 @@ fn make_room(
   edit piles: List<Pile>,
   booking: Frozen<Booking>,
 ) -> Bool {
+  proved require suit_pages(tonight, piles) and names_its_rivals(tonight, booking)
+  claim suit_pages(tonight, piles)
+  claim every ad: Ad {
+    times_placed(piles, ad) == times_placed(old piles, ad) + Int(result and booking.ad == ad)
+  }
+
   for page in promised_pages(tonight, booking.ad).reversed() {
     piles = displacing(tonight, spare, piles, page, booking) else continue
     return true
@@ -122,9 +190,26 @@ fn displacing(
   page: Size,
   booking: Frozen<Booking>,
 ) -> List<Pile>? {
+  proved require suit_pages(tonight, piles)
+  proved require is_on_its_page(tonight, booking.ad, page) and names_its_rivals(tonight, booking)
+  claim if result is some(changed) { suit_pages(tonight, changed) }
+  claim if result is some(changed) {
+    every ad: Ad {
+      times_placed(changed, ad) == times_placed(piles, ad) + Int(booking.ad == ad)
+    }
+  }
+
   var pile = try added(tonight, page, empty_pile(tonight, page), booking)
   var displaced = List<Frozen<Booking>>()
-  for other in hardest_first(tonight, piles[page].bookings()) {
+  others = hardest_first(tonight, piles[page].bookings())
+  for at, other in others {
+    invariant suits_page(tonight, page, pile)
+    invariant every each in displaced { names_its_rivals(tonight, each) }
+    invariant every ad: Ad {
+      times_booked(pile.bookings(), ad) + times_booked(displaced, ad)
+        == times_booked(others[..at], ad) + Int(booking.ad == ad)
+    }
+
     if added(tonight, page, pile, other) is some(taller) {
       pile = taller
     } else {
@@ -134,7 +219,13 @@ fn displacing(
 
   var changed = copy piles
   changed[page] = pile
-  for other in displaced {
+  for at, other in displaced {
+    invariant suit_pages(tonight, changed)
+    invariant every ad: Ad {
+      times_placed(changed, ad) + times_booked(displaced[at..], ad)
+        == times_placed(piles, ad) + Int(booking.ad == ad)
+    }
+
     if not place(tonight, spare, edit changed, other) { return none }
   }
 

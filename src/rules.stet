@@ -1,7 +1,7 @@
 // The rules that must always hold, in the terms that claims use. They're written from NOTES.md,
 // and call none of the code that they judge.
-import ./edition { Ad, Side }
-import ./pile { Pile }
+import ./edition { Ad, Edition, Side }
+import ./pile { Booking, Pile }
 
 // The outside edge is the left of a left-hand page, and the right of a right-hand one.
 pub spec fn is_at_its_edge(ad: Ad, column: Int, page_columns: Int, side: Side) -> Bool {
@@ -17,4 +17,56 @@ pub spec fn keeps_edges(pile: Pile, side: Side) -> Bool {
   every placed in pile.ads {
     is_at_its_edge(placed.booking.ad, placed.rect.column, pile.columns, side)
   }
+}
+
+// Here and below, `page` is an index into the edition's pages.
+pub spec fn side_at(page: Int) -> Side {
+  if page % 2 == 0 { :right } else { :left }
+}
+
+pub spec fn is_on_its_page(tonight: Edition, ad: Ad, page: Int) -> Bool {
+  0 <= page < tonight.pages.size
+    and (if ad.page is some(number) { number == page + 1 })
+    and (if ad.section is not none { ad.section == tonight.pages[page].section })
+    and (if ad.side is some(side) { side == side_at(page) })
+}
+
+pub spec fn names_its_rivals(tonight: Edition, booking: Booking) -> Bool {
+  client = booking.ad.advertiser else booking.ad.name
+  every group in tonight.rivals {
+    every name in group {
+      if group.has(client) and name != client { booking.rivals.has(name) }
+    }
+  }
+}
+
+pub spec fn booked_area(bookings: [Frozen<Booking>]) -> Int {
+  bookings.sum(booking => booking.ad.columns * booking.ad.lines)
+}
+
+// The pile has the page's measures, is within its ad limit, and keeps every ad's promises.
+pub spec fn suits_page(tonight: Edition, page: Int, pile: Pile) -> Bool {
+  booked = booked_area(pile.bookings())
+  0 <= page < tonight.pages.size
+    and pile.columns == tonight.grid.columns
+    and pile.lines == tonight.grid.lines
+    and pile.flag == tonight.pages[page].flag
+    and (booked == 0
+      or 100 * booked <= tonight.pages[page].ad_limit * (pile.columns * (pile.lines - pile.flag)))
+    and keeps_edges(pile, side_at(page))
+    and every booking in pile.bookings() {
+      is_on_its_page(tonight, booking.ad, page) and names_its_rivals(tonight, booking)
+    }
+}
+
+pub spec fn suit_pages(tonight: Edition, piles: [Pile]) -> Bool {
+  piles.size == tonight.pages.size and every page, pile in piles { suits_page(tonight, page, pile) }
+}
+
+pub spec fn times_booked(bookings: [Frozen<Booking>], ad: Ad) -> Int {
+  bookings.count(booking => booking.ad == ad)
+}
+
+pub spec fn times_placed(piles: [Pile], ad: Ad) -> Int {
+  piles.sum(pile => times_booked(pile.bookings(), ad))
 }
