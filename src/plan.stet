@@ -7,6 +7,7 @@ import ./edition { Edition }
 import ./flow { NewsPlan }
 import ./pile { Pile }
 import ./rect { Rect }
+import ./rules { costs_no_ad }
 import ./run { Part, Run }
 
 pub data Plan {
@@ -46,6 +47,9 @@ pub fn lay_out(tonight: Edition) -> Plan {
 
 // If a promised story is short of room, ads move for it, and the stories are placed again.
 fn place_all(tonight: Edition) -> (AdPlan, NewsPlan) {
+  claim result.0.is_sound(tonight)
+  claim costs_no_ad(tonight, advertising.place_ads(tonight).piles, result.0.piles)
+
   ads = advertising.place_ads(tonight)
   news = flow.place_stories(tonight, ads.piles)
   if news.at_risk.is_empty() { return (ads, news) }

@@ -70,3 +70,16 @@ pub spec fn times_booked(bookings: [Frozen<Booking>], ad: Ad) -> Int {
 pub spec fn times_placed(piles: [Pile], ad: Ad) -> Int {
   piles.sum(pile => times_booked(pile.bookings(), ad))
 }
+
+// The same ads run as before, each on a page that suits it, and none has moved to the front.
+pub spec fn costs_no_ad(tonight: Edition, before: [Pile], after: [Pile]) -> Bool {
+  suit_pages(tonight, after)
+    and spares_the_front(before, after)
+    and every ad: Ad { times_placed(after, ad) == times_placed(before, ad) }
+}
+
+pub spec fn spares_the_front(before: [Pile], after: [Pile]) -> Bool {
+  if before.size > 0 and after.size > 0 {
+    every booking in after[0].bookings() { before[0].bookings().has(booking) }
+  }
+}
