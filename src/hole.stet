@@ -1,20 +1,52 @@
 // The news hole: the part of a page that's between the flag and the ads, and isn't used yet. It's
 // cut into rectangles from the top down.
 import ./pile { Pile }
-import ./rect { Rect }
+import ./rect { Cell, Rect, times_covered }
 
 // Each column is free from its top to its floor.
 pub type Hole { tops: List<Int>, floors: List<Int> }
+  claim @tops.size == @floors.size
 
 // Some neighboring columns whose free space starts on the same line.
 pub data Slot { column: Int, line: Int, columns: Int }
 
+pub spec fn Hole.has(self, cell: Cell) -> Bool {
+  0 <= cell.column < @tops.size and @tops[cell.column] <= cell.line < @floors[cell.column]
+}
+
+pub spec fn Hole.is_full(self) -> Bool {
+  every cell: Cell { not @has(cell) }
+}
+
+// The slot's columns are free from its line, which is their top, for at least this many lines.
+pub spec fn Hole.has_room(self, slot: Slot, lines: Int) -> Bool {
+  0 <= slot.column < slot.column + slot.columns <= @tops.size
+    and every column in slot.column..slot.column + slot.columns {
+      @tops[column] == slot.line and slot.line + lines <= @floors[column]
+    }
+}
+
+pub spec fn Hole.can_cut(self, rect: Rect) -> Bool {
+  rect.lines > 0
+    and @has_room(Slot { column: rect.column, line: rect.line, columns: rect.columns }, rect.lines)
+}
+
 pub fn Hole.above(pile: Pile) -> Hole {
+  // It's all of the page below the flag that the pile doesn't cover.
+  claim every cell: Cell {
+    Int(result.has(cell))
+        + pile.ads.count(placed => placed.rect.has(cell))
+        + times_covered(pile.gaps, cell)
+      == Int(0 <= cell.column < pile.columns and pile.flag <= cell.line < pile.lines)
+  }
+
   Hole { tops: List.filled(pile.columns, Int(pile.flag)), floors: pile.floors }
 }
 
 // Nothing but the rectangle is free.
 pub fn Hole.within(rect: Rect) -> Hole {
+  claim every cell: Cell { result.has(cell) == rect.has(cell) }
+
   tops = List.filled(rect.column, rect.bottom()) + List.filled(rect.columns, rect.line)
   Hole { tops, floors: List.filled(rect.right(), rect.bottom()) }
 }
@@ -25,8 +57,16 @@ fn Hole.is_free(self, column: Int) -> Bool { @tops[column] < @floors[column] }
 
 // Returns the highest slot, or the leftmost of several. There's none once the hole is full.
 pub fn Hole.next_slot(self) -> Slot? {
+  claim if result is some(slot) { @has_room(slot, 1) } else { @is_full() }
+
   var highest: Int? = none
   for column, top in @tops {
+    invariant if highest is some(found) {
+      0 <= found < column and @tops[found] < @floors[found]
+    } else {
+      every other in 0..column { @tops[other] >= @floors[other] }
+    }
+
     if @is_free(column) and (highest is none or top < @tops[highest else column]) {
       highest = column
     }
@@ -40,12 +80,19 @@ pub fn Hole.next_slot(self) -> Slot? {
 
 // Returns the line where a rectangle over these columns would meet an ad or the foot of the page.
 pub fn Hole.floor(self, column: Int, columns: Int) -> Int {
+  claim every under in column..column + columns { result <= @floors[under] }
+  claim any under in column..column + columns { result == @floors[under] }
+
   @floors[column..column + columns].min() else panic("a rectangle is at least a column wide")
 }
 
 // Lists the lines where a rectangle in this slot could end level with something: its floor, or what
 // lies to either side of it.
 pub fn Hole.levels(self, slot: Slot) -> List<Int> {
+  claim if @has_room(slot, 1) {
+    every level in result { slot.line < level and @has_room(slot, level - slot.line) }
+  }
+
   floor = @floor(slot.column, slot.columns)
   var levels: List<Int> = [floor]
   for beside in [slot.column - 1, slot.column + slot.columns] {
@@ -61,6 +108,8 @@ pub fn Hole.levels(self, slot: Slot) -> List<Int> {
 // Returns the least of the slot to give up, when nothing fits it, for the next slot to be
 // different.
 pub fn Hole.strip(self, slot: Slot) -> Rect {
+  claim if @has_room(slot, 1) { @can_cut(result) }
+
   end = @levels(slot).min() else panic("the floor is a level")
   Rect { column: slot.column, line: slot.line, columns: slot.columns, lines: end - slot.line }
 }
@@ -86,6 +135,9 @@ pub fn Hole.can_hold(self, columns: Int, lines: Int) -> Bool {
 pub fn Hole.cut(edit self, rect: Rect) {
   require rect.lines > 0 and rect.bottom() <= @floor(rect.column, rect.columns)
   require @tops[rect.column..rect.right()].all(top => top == rect.line)
+  claim every cell: Cell {
+    Int(@has(cell)) + Int(rect.has(cell)) == Int((old self).has(cell))
+  }
 
   for column in rect.column..rect.right() { @tops[column] = rect.bottom() }
 }

@@ -1,6 +1,6 @@
 // The ads on one page. An ad can only get there by `Pile.drop`, which keeps the rules below.
 import ./edition { Ad, Columns, Depth, Edition, Measure }
-import ./rect { Rect, are_apart }
+import ./rect { Cell, Rect, are_apart, times_covered }
 
 // An ad, with the advertisers that it mustn't share a page with.
 pub data Booking { ad: Ad, rivals: List<Text> }
@@ -16,7 +16,7 @@ pub type Pile {
   pub readonly gaps: List<Rect>,   // These are hollows that an overhanging ad has closed off.
 }
   claim @floors.size == @columns
-  claim every floor in @floors { floor <= @lines }
+  claim every floor in @floors { min(@flag, @lines) <= floor <= @lines }
   // Every ad has its booked size, and lies on the page, below the flag.
   claim every placed in @ads {
     placed.rect.columns == placed.booking.ad.columns
@@ -33,6 +33,11 @@ pub type Pile {
         floor <= placed.rect.line
       }
     }
+  }
+  // Ads and gaps cover the space below the floors exactly once, and nothing else.
+  claim every cell: Cell {
+    @ads.count(placed => placed.rect.has(cell)) + times_covered(@gaps, cell)
+      == Int(0 <= cell.column < @floors.size and @floors[cell.column] <= cell.line < @lines)
   }
   // No two ads overlap, and no two are rivals.
   claim every j in 0..@ads.size {
@@ -111,6 +116,16 @@ pub fn Pile.drop(edit self, booking: Frozen<Booking>, column: Int) -> Bool {
   if line < @flag { return false }
 
   for under in column..column + columns {
+    invariant every other, floor in @floors {
+      floor == if column <= other < under { line } else { (old @floors)[other] }
+    }
+
+    invariant every cell: Cell {
+      times_covered(@gaps, cell)
+        == times_covered(old @gaps, cell)
+          + Int(column <= cell.column < under and base <= cell.line < (old @floors)[cell.column])
+    }
+
     if @floors[under] > base {
       @gaps.push(Rect { column: under, line: base, columns: 1, lines: @floors[under] - base })
     }

@@ -18,3 +18,5 @@ pub spec fn are_apart(a: Rect, b: Rect) -> Bool {
     or a.line + a.lines <= b.line
     or b.line + b.lines <= a.line
 }
+
+pub spec fn times_covered(rects: [Rect], cell: Cell) -> Int { rects.count(rect => rect.has(cell)) }
