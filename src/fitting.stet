@@ -53,6 +53,8 @@ pub fn each_fit(
   followers: [Candidate],
   offer: fn(Fit),
 ) {
+  proved require hole.has_room(slot, 1)
+
   headline_lines = headline_depth(story, is_lead)
   for columns in 1..=slot.columns {
     for is_at_right in [false, true] {
@@ -64,7 +66,12 @@ pub fn each_fit(
         if drops_picture and (story.picture is none or not story.may_drop_picture) { continue }
         picture = if drops_picture { none } else { story.picture }
         var tried = depths(page, hole, place, story, headline_lines, picture)
-        for depth in yielding { tried.push_unique(depth) }
+        for depth in yielding {
+          invariant every each in tried { hole.has_room(place, each) }
+
+          tried.push_unique(depth)
+        }
+
         for lines in tried {
           rect = Rect { column, line: slot.line, columns, lines }
           block = Block { rect, headline_lines, picture }
@@ -92,6 +99,10 @@ fn depths(
   headline_lines: Int,
   picture: Picture?,
 ) -> List<Int> {
+  claim if hole.has_room(place, 1) {
+    every depth in result { hole.has_room(place, depth) }
+  }
+
   needed = headline_lines + body_depth(story.lines, picture, place.columns)
   deepest = hole.floor(place.column, place.columns) - place.line
   var depths = hole.levels(place).map(level => level - place.line)
@@ -108,6 +119,10 @@ fn depths(
 // Lists the depths that leave room below for the first follower, the first two and so on, whether
 // they're as wide as the place or only as their pictures. One more goes halves with them.
 fn yielding_depths(hole: Hole, place: Slot, followers: [Candidate]) -> List<Int> {
+  claim if hole.has_room(place, 1) {
+    every depth in result { hole.has_room(place, depth) }
+  }
+
   if followers.is_empty() { return [] }
   deepest = hole.floor(place.column, place.columns) - place.line
   var depths: List<Int> = [deepest / 2]

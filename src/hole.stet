@@ -46,6 +46,7 @@ pub fn Hole.above(pile: Pile) -> Hole {
 // Nothing but the rectangle is free.
 pub fn Hole.within(rect: Rect) -> Hole {
   claim every cell: Cell { result.has(cell) == rect.has(cell) }
+  claim every inner: Rect { result.can_cut(inner) == rect.has_at_top(inner) }
 
   tops = List.filled(rect.column, rect.bottom()) + List.filled(rect.columns, rect.line)
   Hole { tops, floors: List.filled(rect.right(), rect.bottom()) }
@@ -135,6 +136,7 @@ pub fn Hole.can_hold(self, columns: Int, lines: Int) -> Bool {
 pub fn Hole.cut(edit self, rect: Rect) {
   require rect.lines > 0 and rect.bottom() <= @floor(rect.column, rect.columns)
   require @tops[rect.column..rect.right()].all(top => top == rect.line)
+  proved require @can_cut(rect)
   claim every cell: Cell {
     Int(@has(cell)) + Int(rect.has(cell)) == Int((old self).has(cell))
   }

@@ -7,7 +7,7 @@ part giving_way
 import ./block { Block }
 import ./fitting { Candidate, Fit, PageShape }
 import ./hole { Hole, Slot }
-import ./rect { Rect }
+import ./rect { Cell, Rect, times_covered }
 
 const moves_tried = 40    // The search follows up this many moves for each slot.
 const front_of_queue = 8  // This many stories are tried in each slot, and as many that fit whole.
@@ -29,6 +29,10 @@ pub fn Makeup.block_of(self, story: Candidate) -> Block? {
   @blocks.first_where(each => each.story == story.story)?.block
 }
 
+pub spec fn Makeup.times_on(self, cell: Cell) -> Int {
+  @blocks.count(each => each.block.rect.has(cell)) + times_covered(@open, cell)
+}
+
 fn Makeup.loss_of(self, story: Candidate) -> Int? { fitting.loss(story, try @block_of(story)) }
 
 // `waiting` has the positions in the queue of the stories that aren't on the page.
@@ -36,6 +40,20 @@ type Draft { hole: Hole, waiting: List<Int>, makeup: Makeup, cost: Int }
 
 type Action = place(Int, Block) | leave_open(Rect)
 type Move { action: Action, cost: Int, rate: Int }  // `rate` is a guess at the cost for each area.
+
+spec fn Draft.times_on(self, cell: Cell) -> Int { Int(@hole.has(cell)) + @makeup.times_on(cell) }
+
+// What's used and what's still free make up the same space in both drafts.
+spec fn Draft.has_space_of(self, other: Draft) -> Bool {
+  every cell: Cell { @times_on(cell) == other.times_on(cell) }
+}
+
+spec fn Draft.allows(self, move: Move) -> Bool {
+  match move.action {
+    :place(_, block) => @hole.can_cut(block.rect)
+    :leave_open(rect) => @hole.can_cut(rect)
+  }
+}
 
 type Search {
   page: PageShape,
@@ -50,6 +68,9 @@ type Search {
 
 // The queue has the most important story first. A story gets one block at most.
 pub fn make_up(page: PageShape, hole: Hole, queue: [Candidate]) -> Makeup {
+  // Blocks and open space cover the hole exactly once, and nothing else.
+  claim every cell: Cell { result.times_on(cell) == Int(hole.has(cell)) }
+
   // If the page will be half empty anyway, it's no use asking writers to pad their stories.
   supply = queue.sum(story => story.area())
   open_line_cost = if 2 * supply < hole.area() { 2 } else { fitting.open_line_cost }
@@ -69,11 +90,19 @@ pub fn make_up(page: PageShape, hole: Hole, queue: [Candidate]) -> Makeup {
 }
 
 fn Search.improved(edit self, take blank: Draft) -> Draft {
+  claim result.has_space_of(old blank) and result.hole.is_full()
+
   var draft = blank
   var best = @finished(draft)
   while @effort_left > 0 and draft.hole.next_slot() is some(slot) {
+    invariant draft.has_space_of(old blank)
+    invariant best.has_space_of(old blank) and best.hole.is_full()
+
     var next: ((Shortfall, Int), Move)? = none
     for move in @moves(draft, slot).sorted_by(move => @preference(move)).first_items(moves_tried) {
+      invariant best.has_space_of(old blank) and best.hole.is_full()
+      invariant if next is some((_, chosen)) { draft.allows(chosen) }
+
       if @effort_left <= 0 { break }
       trial = @finished(@after(draft, move))
       score = @score(trial)
@@ -92,8 +121,12 @@ fn Search.score(self, draft: Draft) -> (Shortfall, Int) { (@shortfall(draft), dr
 
 // This is the quick pass.
 fn Search.finished(edit self, take start: Draft) -> Draft {
+  claim result.has_space_of(old start) and result.hole.is_full()
+
   var draft = start
   while draft.hole.next_slot() is some(slot) {
+    invariant draft.has_space_of(old start)
+
     moves = @moves(draft, slot)
     move = moves.min_by(move => @preference(move)) else panic("a slot always has a move")
     draft = @after(draft, move)
@@ -103,6 +136,9 @@ fn Search.finished(edit self, take start: Draft) -> Draft {
 }
 
 fn Search.after(self, take before: Draft, move: Move) -> Draft {
+  proved require before.allows(move)
+  claim result.has_space_of(old before)
+
   var draft = before
   draft.cost += move.cost
   match move.action {
@@ -121,6 +157,9 @@ fn Search.after(self, take before: Draft, move: Move) -> Draft {
 }
 
 fn Search.moves(edit self, draft: Draft, slot: Slot) -> List<Move> {
+  proved require draft.hole.has_room(slot, 1)
+  claim every move in result { draft.allows(move) }
+
   var moves = if draft.makeup.blocks.is_empty() { @lead_moves(draft, slot) } else { List<Move>() }
   if moves.is_empty() { moves = @other_moves(draft, slot) }
   @effort_left -= moves.size + draft.waiting.size
@@ -129,11 +168,18 @@ fn Search.moves(edit self, draft: Draft, slot: Slot) -> List<Move> {
 
 // The page is led by the most important story that fits. A continuation only leads if it's due.
 fn Search.lead_moves(self, draft: Draft, slot: Slot) -> List<Move> {
+  proved require draft.hole.has_room(slot, 1)
+  claim every move in result { draft.allows(move) }
+
   var moves = List<Move>()
   for position in draft.waiting {
+    invariant every move in moves { draft.allows(move) }
+
     story = @queue[position]
     if position < @first_lead or (story.is_continuation and not story.is_due) { continue }
     fitting.each_fit(@page, draft.hole, slot, story, true, @followers(draft, position), fit => {
+      invariant every move in moves { draft.allows(move) }
+
       moves.push(@placing(draft, position, fit, 0))
     })
 
@@ -144,6 +190,9 @@ fn Search.lead_moves(self, draft: Draft, slot: Slot) -> List<Move> {
 }
 
 fn Search.other_moves(self, draft: Draft, slot: Slot) -> List<Move> {
+  proved require draft.hole.has_room(slot, 1)
+  claim every move in result { draft.allows(move) }
+
   strip = draft.hole.strip(slot)
   cost = @open_line_cost * (strip.area() + 10)
   var moves: List<Move> = [
@@ -153,6 +202,8 @@ fn Search.other_moves(self, draft: Draft, slot: Slot) -> List<Move> {
   space = slot.columns * (draft.hole.floor(slot.column, slot.columns) - slot.line)
   var extras = 0
   for rank, position in draft.waiting {
+    invariant every move in moves { draft.allows(move) }
+
     story = @queue[position]
     if rank >= front_of_queue and not story.is_continuation and not story.is_promised {
       if extras == front_of_queue or story.area() > space { continue }
@@ -161,6 +212,8 @@ fn Search.other_moves(self, draft: Draft, slot: Slot) -> List<Move> {
 
     queue_cost = @queue_jumping_cost(draft.waiting[..rank], story)
     fitting.each_fit(@page, draft.hole, slot, story, false, @followers(draft, position), fit => {
+      invariant every move in moves { draft.allows(move) }
+
       moves.push(@placing(draft, position, fit, queue_cost))
     })
   }
@@ -182,6 +235,8 @@ fn Search.queue_jumping_cost(self, ahead: [Int], story: Candidate) -> Int {
 }
 
 fn Search.placing(self, draft: Draft, position: Int, fit: Fit, queue_cost: Int) -> Move {
+  claim result.action == :place(position, fit.block)
+
   rect = fit.block.rect
   story = @queue[position]
 

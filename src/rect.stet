@@ -12,6 +12,12 @@ pub spec fn Rect.has(self, cell: Cell) -> Bool {
   @column <= cell.column < @column + @columns and @line <= cell.line < @line + @lines
 }
 
+pub spec fn Rect.has_at_top(self, inner: Rect) -> Bool {
+  @column <= inner.column < inner.column + inner.columns <= @column + @columns
+    and inner.line == @line
+    and 0 < inner.lines <= @lines
+}
+
 pub spec fn are_apart(a: Rect, b: Rect) -> Bool {
   a.column + a.columns <= b.column
     or b.column + b.columns <= a.column
