@@ -101,11 +101,12 @@ spec fn Draft.allows_instead_of(self, index: Int, move: Move) -> Bool {
 }
 
 // Gives the story the block of one that wasn't promised the page, and fills what's left of that
-// block. Does nothing if it fits in no such block.
+// block. Does nothing if it fits in no such block, or has got onto the page since it was listed.
 fn Search.take_over(edit self, edit page: Draft, position: Int) {
   proved require page.hole.is_full()
   claim page.has_space_of(old page) and page.hole.is_full()
 
+  if not page.waiting.has(position) { return }
   var offers = List<(Int, Move)>()
   for index, taken in page.makeup.blocks {
     invariant every offer in offers { page.allows_instead_of(offer.0, offer.1) }

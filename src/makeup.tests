@@ -79,6 +79,17 @@ test "as a last resort, a promised story takes over a block, and its owner gets 
     == 400
 }
 
+test "a promised story that got the rest of one block doesn't take over another" {
+  var queue = queue_of([372, 20, 20])
+  queue[1] = promised(queue[1])
+  queue[2] = promised(queue[2])
+  var search = Search { page: inside, queue, open_line_cost: 12, effort_left: 0 }
+  full = make_up(inside, empty_hole(), queue[..1])
+  var page = Draft { hole: Hole.above(Pile(4, 100, 100)), waiting: [1, 2], makeup: full, cost: 0 }
+  for position in search.promises_waiting(page) { search.take_over(edit page, position) }
+  expect page.makeup.blocks.map(each => each.story).sorted() == [0, 1, 2]
+}
+
 test "blocks and open space use the whole hole, and no story is on it twice" (lengths: [u8; 5]) {
   makeup = make_up(inside, empty_hole(), queue_of(lengths.map(length => Int(length) + 1)))
   expect makeup.blocks.sum(each => each.block.rect.area()) + makeup.open.sum(rect => rect.area())

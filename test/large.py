@@ -112,3 +112,16 @@ for n, story in enumerate(crowded["stories"]):
     story.update({"lines": 20, "page": 4 * n + 2} if n < 32 else {"section": "News"})
 placed, _, held = check("crowded", crowded)
 assert placed == 220 and not held & {f"s{n}" for n in range(32)}
+
+# The search can't get all these briefs onto their page, so the last ones take over others' blocks.
+news = [(142, 3), (850, 1), (414, 3), (720, 2), (29, 3), (310, 3), (989, 3), (213, 3), (695, 3)]
+briefs = [(56, 3), (22, 4), (31, 4), (12, 3), (22, 5), (39, 4), (20, 4), (55, 5), (43, 5), (54, 4),
+          (17, 3), (24, 4), (15, 4), (50, 4), (36, 5), (51, 3), (42, 3), (38, 3), (35, 3), (34, 3),
+          (48, 5), (48, 3), (1, 5), (4, 3)]
+stories = [{"slug": f"s{n}", "lines": lines, "priority": priority}
+           for n, (lines, priority) in enumerate(news + briefs)]
+for story in stories[len(news):]:
+    story["page"] = 1
+_, _, held = check("taken-over", {"grid": {"columns": 35, "lines": 29}, "pages": [{}], "ads": [],
+                                  "rivals": [], "stories": stories})
+assert not held & {story["slug"] for story in stories if "page" in story}
