@@ -42,6 +42,14 @@ pub data PageShape {
 
 pub data Fit { block: Block, cost: Int }
 
+// The block has room for text, and has the story's own picture unless that may be dropped.
+pub spec fn Candidate.may_have(self, block: Block) -> Bool {
+  block.is_sound()
+    and block.room() returns _
+    and block.room() > jump_lines
+    and (block.picture == @picture or (block.picture is none and @may_drop_picture))
+}
+
 // Calls `offer` with each block that the story could have at either end of the slot. Some of them
 // stop short, to leave room below for the `followers`.
 pub fn each_fit(

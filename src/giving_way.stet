@@ -15,8 +15,9 @@ Shortfall is Ordered
 
 // Returns `cheapest` itself unless another promised story can be got onto the page.
 fn Search.giving_way(edit self, blank: Draft, cheapest: Draft) -> Draft {
-  proved require cheapest.has_space_of(blank) and cheapest.hole.is_full()
-  claim result.has_space_of(blank) and result.hole.is_full()
+  proved require blank.is_from(@queue)
+  proved require cheapest.follows(blank, @queue) and cheapest.hole.is_full()
+  claim result.follows(blank, @queue) and result.hole.is_full()
 
   @allowed_losses = @queue.map(story => cheapest.makeup.loss_of(story))
   @effort_left = effort
@@ -25,7 +26,7 @@ fn Search.giving_way(edit self, blank: Draft, cheapest: Draft) -> Draft {
   first_promised = @queue.find_where(story => story.is_promised) else panic("one was left out")
   var best = cheapest
   for lead in 0..=first_promised {
-    invariant best.has_space_of(blank) and best.hole.is_full()
+    invariant best.follows(blank, @queue) and best.hole.is_full()
 
     if front_of_queue <= lead < first_promised { continue }
     @first_lead = lead
@@ -38,7 +39,7 @@ fn Search.giving_way(edit self, blank: Draft, cheapest: Draft) -> Draft {
 
   // The search is a heuristic, so it's this that makes sure that no promise is crowded out.
   for position in @promises_waiting(best) {
-    invariant best.has_space_of(blank) and best.hole.is_full()
+    invariant best.follows(blank, @queue) and best.hole.is_full()
 
     @take_over(edit best, position)
   }
@@ -93,30 +94,39 @@ fn Search.followers(self, draft: Draft, position: Int) -> List<Candidate> {
   found
 }
 
-// The move places a story within the block at `index`.
-spec fn Draft.allows_instead_of(self, index: Int, move: Move) -> Bool {
+// The move places the story at `position` within the block at `index`.
+spec fn Draft.allows_instead_of(
+  self,
+  index: Int,
+  move: Move,
+  position: Int,
+  queue: [Candidate],
+) -> Bool {
   0 <= index < @makeup.blocks.size
-    and move.action is :place(_, block)
+    and move.action is :place(placed, block)
+    and placed == position
+    and queue.get(position) is some(story)
+    and story.may_have(block)
     and @makeup.blocks[index].block.rect.has_at_top(block.rect)
 }
 
 // Gives the story the block of one that wasn't promised the page, and fills what's left of that
 // block. Does nothing if it fits in no such block, or has got onto the page since it was listed.
 fn Search.take_over(edit self, edit page: Draft, position: Int) {
-  proved require page.hole.is_full()
-  claim page.has_space_of(old page) and page.hole.is_full()
+  proved require page.is_from(@queue) and page.hole.is_full()
+  claim page.follows(old page, @queue) and page.hole.is_full()
 
   if not page.waiting.has(position) { return }
   var offers = List<(Int, Move)>()
   for index, taken in page.makeup.blocks {
-    invariant every offer in offers { page.allows_instead_of(offer.0, offer.1) }
+    invariant every offer in offers { page.allows_instead_of(offer.0, offer.1, position, @queue) }
 
     if @queue[@position_of(taken)].is_promised { continue }
     vacated = Draft { ..page, hole: Hole.within(taken.block.rect), waiting: [position] }
     slot = vacated.hole.next_slot() else panic("a block isn't empty")
     leading = if index == 0 { @lead_moves(vacated, slot) } else { List<Move>() }
     for move in if leading.is_empty() { @other_moves(vacated, slot) } else { leading } {
-      invariant every offer in offers { page.allows_instead_of(offer.0, offer.1) }
+      invariant every offer in offers { page.allows_instead_of(offer.0, offer.1, position, @queue) }
 
       if move.action is :place(_, _) { offers.push((index, move)) }
     }
@@ -125,10 +135,20 @@ fn Search.take_over(edit self, edit page: Draft, position: Int) {
   (index, move) = offers.min_by(offer => @preference(offer.1)) else return
   taken = page.makeup.blocks[index]
   page.hole = Hole.within(taken.block.rect)
+  prove every cell: Cell {
+    page.times_on(cell) == (old page).times_on(cell) + Int(taken.block.rect.has(cell))
+  }
+
+  page = @after(page, move)
+  prove page.makeup.blocks.get(index) == taken
+  prove every cell: Cell {
+    page.times_on(cell) == (old page).times_on(cell) + Int(taken.block.rect.has(cell))
+  }
+
+  _ = page.makeup.blocks.swap_remove(index)
+  prove every cell: Cell { page.times_on(cell) == (old page).times_on(cell) }
   page.waiting.push(@position_of(taken))
   page.waiting.sort()
-  page = @after(page, move)
-  _ = page.makeup.blocks.swap_remove(index)
   page = @finished(page)
 }
 

@@ -33,6 +33,12 @@ pub spec fn Makeup.times_on(self, cell: Cell) -> Int {
   @blocks.count(each => each.block.rect.has(cell)) + times_covered(@open, cell)
 }
 
+pub spec fn Makeup.suits(self, queue: [Candidate]) -> Bool {
+  every each in @blocks {
+    any story in queue { story.story == each.story and story.may_have(each.block) }
+  }
+}
+
 fn Makeup.loss_of(self, story: Candidate) -> Int? { fitting.loss(story, try @block_of(story)) }
 
 // `waiting` has the positions in the queue of the stories that aren't on the page.
@@ -43,14 +49,26 @@ type Move { action: Action, cost: Int, rate: Int }  // `rate` is a guess at the 
 
 spec fn Draft.times_on(self, cell: Cell) -> Int { Int(@hole.has(cell)) + @makeup.times_on(cell) }
 
-// What's used and what's still free make up the same space in both drafts.
-spec fn Draft.has_space_of(self, other: Draft) -> Bool {
-  every cell: Cell { @times_on(cell) == other.times_on(cell) }
+// Each block suits a story of the queue, and no story that has one is waiting for another.
+spec fn Draft.is_from(self, queue: [Candidate]) -> Bool {
+  @makeup.suits(queue) and every story: Int {
+    @makeup.blocks.count(each => each.story == story)
+        + @waiting.count(position => queue.get(position)?.story == story)
+      <= queue.count(each => each.story == story)
+  }
 }
 
-spec fn Draft.allows(self, move: Move) -> Bool {
+// This draft shares out just the space that the earlier one did.
+spec fn Draft.follows(self, earlier: Draft, queue: [Candidate]) -> Bool {
+  @is_from(queue) and every cell: Cell { @times_on(cell) == earlier.times_on(cell) }
+}
+
+spec fn Draft.allows(self, move: Move, queue: [Candidate]) -> Bool {
   match move.action {
-    :place(_, block) => @hole.can_cut(block.rect)
+    :place(position, block) => @hole.can_cut(block.rect)
+      and @waiting.has(position)
+      and queue.get(position) is some(story)
+      and story.may_have(block)
     :leave_open(rect) => @hole.can_cut(rect)
   }
 }
@@ -70,6 +88,10 @@ type Search {
 pub fn make_up(page: PageShape, hole: Hole, queue: [Candidate]) -> Makeup {
   // Blocks and open space cover the hole exactly once, and nothing else.
   claim every cell: Cell { result.times_on(cell) == Int(hole.has(cell)) }
+  claim result.suits(queue)
+  claim every story: Int {
+    result.blocks.count(each => each.story == story) <= queue.count(each => each.story == story)
+  }
 
   // If the page will be half empty anyway, it's no use asking writers to pad their stories.
   supply = queue.sum(story => story.area())
@@ -90,18 +112,19 @@ pub fn make_up(page: PageShape, hole: Hole, queue: [Candidate]) -> Makeup {
 }
 
 fn Search.improved(edit self, take blank: Draft) -> Draft {
-  claim result.has_space_of(old blank) and result.hole.is_full()
+  proved require blank.is_from(@queue)
+  claim result.follows(old blank, @queue) and result.hole.is_full()
 
   var draft = blank
   var best = @finished(draft)
   while @effort_left > 0 and draft.hole.next_slot() is some(slot) {
-    invariant draft.has_space_of(old blank)
-    invariant best.has_space_of(old blank) and best.hole.is_full()
+    invariant draft.follows(old blank, @queue)
+    invariant best.follows(old blank, @queue) and best.hole.is_full()
 
     var next: ((Shortfall, Int), Move)? = none
     for move in @moves(draft, slot).sorted_by(move => @preference(move)).first_items(moves_tried) {
-      invariant best.has_space_of(old blank) and best.hole.is_full()
-      invariant if next is some((_, chosen)) { draft.allows(chosen) }
+      invariant best.follows(old blank, @queue) and best.hole.is_full()
+      invariant if next is some((_, chosen)) { draft.allows(chosen, @queue) }
 
       if @effort_left <= 0 { break }
       trial = @finished(@after(draft, move))
@@ -121,11 +144,12 @@ fn Search.score(self, draft: Draft) -> (Shortfall, Int) { (@shortfall(draft), dr
 
 // This is the quick pass.
 fn Search.finished(edit self, take start: Draft) -> Draft {
-  claim result.has_space_of(old start) and result.hole.is_full()
+  proved require start.is_from(@queue)
+  claim result.follows(old start, @queue) and result.hole.is_full()
 
   var draft = start
   while draft.hole.next_slot() is some(slot) {
-    invariant draft.has_space_of(old start)
+    invariant draft.follows(old start, @queue)
 
     moves = @moves(draft, slot)
     move = moves.min_by(move => @preference(move)) else panic("a slot always has a move")
@@ -136,8 +160,8 @@ fn Search.finished(edit self, take start: Draft) -> Draft {
 }
 
 fn Search.after(self, take before: Draft, move: Move) -> Draft {
-  proved require before.allows(move)
-  claim result.has_space_of(old before)
+  proved require before.is_from(@queue) and before.allows(move, @queue)
+  claim result.follows(old before, @queue)
 
   var draft = before
   draft.cost += move.cost
@@ -158,7 +182,7 @@ fn Search.after(self, take before: Draft, move: Move) -> Draft {
 
 fn Search.moves(edit self, draft: Draft, slot: Slot) -> List<Move> {
   proved require draft.hole.has_room(slot, 1)
-  claim every move in result { draft.allows(move) }
+  claim every move in result { draft.allows(move, @queue) }
 
   var moves = if draft.makeup.blocks.is_empty() { @lead_moves(draft, slot) } else { List<Move>() }
   if moves.is_empty() { moves = @other_moves(draft, slot) }
@@ -169,16 +193,16 @@ fn Search.moves(edit self, draft: Draft, slot: Slot) -> List<Move> {
 // The page is led by the most important story that fits. A continuation only leads if it's due.
 fn Search.lead_moves(self, draft: Draft, slot: Slot) -> List<Move> {
   proved require draft.hole.has_room(slot, 1)
-  claim every move in result { draft.allows(move) }
+  claim every move in result { draft.allows(move, @queue) }
 
   var moves = List<Move>()
   for position in draft.waiting {
-    invariant every move in moves { draft.allows(move) }
+    invariant every move in moves { draft.allows(move, @queue) }
 
     story = @queue[position]
     if position < @first_lead or (story.is_continuation and not story.is_due) { continue }
     fitting.each_fit(@page, draft.hole, slot, story, true, @followers(draft, position), fit => {
-      invariant every move in moves { draft.allows(move) }
+      invariant every move in moves { draft.allows(move, @queue) }
 
       moves.push(@placing(draft, position, fit, 0))
     })
@@ -191,7 +215,7 @@ fn Search.lead_moves(self, draft: Draft, slot: Slot) -> List<Move> {
 
 fn Search.other_moves(self, draft: Draft, slot: Slot) -> List<Move> {
   proved require draft.hole.has_room(slot, 1)
-  claim every move in result { draft.allows(move) }
+  claim every move in result { draft.allows(move, @queue) }
 
   strip = draft.hole.strip(slot)
   cost = @open_line_cost * (strip.area() + 10)
@@ -202,7 +226,7 @@ fn Search.other_moves(self, draft: Draft, slot: Slot) -> List<Move> {
   space = slot.columns * (draft.hole.floor(slot.column, slot.columns) - slot.line)
   var extras = 0
   for rank, position in draft.waiting {
-    invariant every move in moves { draft.allows(move) }
+    invariant every move in moves { draft.allows(move, @queue) }
 
     story = @queue[position]
     if rank >= front_of_queue and not story.is_continuation and not story.is_promised {
@@ -212,7 +236,7 @@ fn Search.other_moves(self, draft: Draft, slot: Slot) -> List<Move> {
 
     queue_cost = @queue_jumping_cost(draft.waiting[..rank], story)
     fitting.each_fit(@page, draft.hole, slot, story, false, @followers(draft, position), fit => {
-      invariant every move in moves { draft.allows(move) }
+      invariant every move in moves { draft.allows(move, @queue) }
 
       moves.push(@placing(draft, position, fit, queue_cost))
     })
