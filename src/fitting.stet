@@ -5,7 +5,7 @@ import ./block { Block, picture_area }
 import ./edition { Picture }
 import ./hole { Hole, Slot }
 import ./rect { Rect }
-import ./run { jump_lines }
+import ./run { holds_text, jump_lines }
 
 pub const open_line_cost = 12
 
@@ -44,10 +44,7 @@ pub data Fit { block: Block, cost: Int }
 
 // The block has room for text, and has the story's own picture unless that may be dropped.
 pub spec fn Candidate.may_have(self, block: Block) -> Bool {
-  block.is_sound()
-    and block.room() returns _
-    and block.room() > jump_lines
-    and (block.picture == @picture or (block.picture is none and @may_drop_picture))
+  holds_text(block) and (block.picture == @picture or (block.picture is none and @may_drop_picture))
 }
 
 // Calls `offer` with each block that the story could have at either end of the slot. Some of them

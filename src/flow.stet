@@ -1,12 +1,13 @@
 // Takes the stories through the paper from front to back, making up one page at a time.
 import ./block { picture_area }
-import ./edition { Edition, Story }
+import ./edition { Edition, Picture, Story }
 import ./fitting { Candidate, PageShape }
 import ./hole { Hole }
-import ./makeup
+import ./makeup { Makeup }
 import ./pile { Pile }
 import ./rect { Rect }
-import ./run { Run, jump_lines }
+import ./rules { accounts_for_stories, may_run_on }
+import ./run { Run, holds_text, jump_lines }
 
 pub data NewsPlan {
   runs: List<Run>,         // There's one for each story, in the edition's order.
@@ -16,20 +17,59 @@ pub data NewsPlan {
 }
 
 pub fn place_stories(tonight: Edition, piles: [Pile]) -> NewsPlan {
+  proved require piles.size == tonight.pages.size
+  claim accounts_for_stories(tonight, result.runs)
+
   holes = piles.map(pile => Hole.above(pile))
   weights = tonight.stories.map(story => weight(tonight, story))
   var runs = tonight.stories.map(story => Run(story)), open = List<List<Rect>>()
   var at_risk = List<Int>(), promises = Promises { pages: [] }
   for page, hole in holes {
+    invariant accounts_for_stories(tonight, runs) and all_end_by(runs, page)
+
     waiting = queue(tonight, holes, runs, weights, page)
     made = makeup.make_up(shape(tonight, page), hole, waiting)
-    for each in made.blocks { runs[each.story].extend(page + 1, each.block) }
+    pour(tonight, edit runs, page, made)
     open.push(made.open + piles[page].gaps)
     at_risk.append(made.at_risk)
     promises.pages.push((shape(tonight, page), waiting.filter(story => story.is_promised)))
   }
 
   NewsPlan { runs, open, at_risk, promises }
+}
+
+spec fn all_end_by(runs: [Run], number: Int) -> Bool {
+  every run in runs {
+    every part in run.parts { part.page <= number }
+  }
+}
+
+// The story at `index` has lines to place, and may place them on this page with this picture.
+spec fn may_place(tonight: Edition, runs: [Run], index: Int, page: Int, picture: Picture?) -> Bool {
+  run = runs.get(index) else return false
+  run.trimmed > 0
+    and may_run_on(tonight, run.story, page, run.parts.size == 0)
+    and (picture is none or (run.parts.size == 0 and picture == run.story.picture))
+}
+
+// Pours each story into its block on the page.
+fn pour(tonight: Edition, edit runs: [Run], page: Size, made: Makeup) {
+  proved require accounts_for_stories(tonight, runs) and all_end_by(runs, page)
+  proved require every story: Int { made.blocks.count(each => each.story == story) <= 1 }
+  proved require every each in made.blocks {
+    may_place(tonight, runs, each.story, page, each.block.picture) and holds_text(each.block)
+  }
+
+  claim accounts_for_stories(tonight, runs) and all_end_by(runs, page + 1)
+
+  for at, each in made.blocks {
+    invariant accounts_for_stories(tonight, runs) and all_end_by(runs, page + 1)
+    invariant every index, run in runs {
+      run == (old runs)[index] or made.blocks[..at].count(other => other.story == index) > 0
+    }
+
+    runs[each.story].extend(page + 1, each.block)
+  }
 }
 
 // Each page, with the stories that were promised it. Other stories give way to those, so a page can
@@ -101,6 +141,12 @@ fn queue(
   weights: [Int],
   page: Size,
 ) -> List<Candidate> {
+  claim if page < tonight.pages.size {
+    every each in result { may_place(tonight, runs, each.story, page, each.picture) }
+  }
+
+  claim every story: Int { result.count(each => each.story == story) <= 1 }
+
   order = List
     .filled_by(runs.size, index => index)
     .filter(index => may_take_part(tonight, runs[index], page))
@@ -117,7 +163,12 @@ fn queue(
   }
 
   var candidates = List<Candidate>()
-  for index in order {
+  for at, index in order {
+    invariant candidates.map(each => each.story) == order[..at]
+    invariant if page < tonight.pages.size {
+      every each in candidates { may_place(tonight, runs, each.story, page, each.picture) }
+    }
+
     run = runs[index]
     edit total = claimed.get_or_insert(run.story.section, 0)
     if not is_committed(run) { total += space_needed(run) }

@@ -1,7 +1,8 @@
 // The rules that must always hold, in the terms that claims use. They're written from NOTES.md,
 // and call none of the code that they judge.
-import ./edition { Ad, Edition, Side }
+import ./edition { Ad, Edition, Side, Story }
 import ./pile { Booking, Pile }
+import ./run { Run }
 
 // The outside edge is the left of a left-hand page, and the right of a right-hand one.
 pub spec fn is_at_its_edge(ad: Ad, column: Int, page_columns: Int, side: Side) -> Bool {
@@ -81,5 +82,26 @@ pub spec fn costs_no_ad(tonight: Edition, before: [Pile], after: [Pile]) -> Bool
 pub spec fn spares_the_front(before: [Pile], after: [Pile]) -> Bool {
   if before.size > 0 and after.size > 0 {
     every booking in after[0].bookings() { before[0].bookings().has(booking) }
+  }
+}
+
+// A story starts on the page that it was promised. Any other part is in its section, if it has one.
+pub spec fn may_run_on(tonight: Edition, story: Story, page: Int, is_start: Bool) -> Bool {
+  if not 0 <= page < tonight.pages.size { return false }
+  if is_start and story.page is some(number) { return number == page + 1 }
+  story.section is none or story.section == tonight.pages[page].section
+}
+
+// Each part is on a page that it may be. Only the first has a picture, which is the story's own.
+pub spec fn runs_as_asked(tonight: Edition, run: Run) -> Bool {
+  every index, part in run.parts {
+    may_run_on(tonight, run.story, part.page - 1, index == 0)
+      and (part.block.picture is none or (index == 0 and part.block.picture == run.story.picture))
+  }
+}
+
+pub spec fn accounts_for_stories(tonight: Edition, runs: [Run]) -> Bool {
+  runs.size == tonight.stories.size and every index, run in runs {
+    run.story == tonight.stories[index] and runs_as_asked(tonight, run)
   }
 }

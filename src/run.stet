@@ -27,6 +27,7 @@ pub type Run {
   claim @trimmed >= 0 and @added >= 0 and (@trimmed == 0 or @added == 0)
   // No reader is sent to a part that has no text.
   claim every part in @parts { part.lines >= 1 }
+  claim every part in @parts { part.block.is_sound() }
   // Each part but the last is exactly full, and points forward to the next, which points back.
   claim every i in 1..@parts.size {
     @parts[i - 1].page < @parts[i].page
@@ -34,6 +35,8 @@ pub type Run {
       and @parts[i].continued_from == @parts[i - 1].page
       and @parts[i - 1].lines + jump_lines == @parts[i - 1].block.room()
   }
+  // A part that leaves lines over can spare one for a jump.
+  claim if @parts.last() is some(last) and @trimmed > 0 { last.lines > jump_lines }
   // The ends point nowhere, and the last part is exactly full once the writer has done as told.
   claim if @parts.first() is some(first) { first.continued_from is none }
   claim if @parts.last() is some(last) {
@@ -59,13 +62,26 @@ pub fn Run.lines_to_place(self) -> Int {
   @trimmed + if @is_held() { 0 } else { jump_lines }
 }
 
+// The block has room for some text as well as a jump.
+pub spec fn holds_text(block: Block) -> Bool {
+  block.is_sound() and block.room() returns _ and block.room() > jump_lines
+}
+
+pub spec fn Run.can_go_on(self, page: Int) -> Bool {
+  @trimmed > 0 and every part in @parts { part.page < page }
+}
+
 // Pours as much of the rest as will fit into a block on a later page. A part only gives up a line
 // for "Continued on" here, once the continuation has a place, so that none can point at nothing.
 pub fn Run.extend(edit self, page: Int, block: Block) {
   require @trimmed > 0 and block.room() > jump_lines
   require if @parts.last() is some(last) { last.page < page and last.lines > jump_lines }
+  proved require @can_go_on(page) and holds_text(block)
   claim @story == old @story and @parts.size == old @parts.size + 1
   claim @parts.last() is some(last) and last.page == page and last.block == block
+  claim every index, part in old @parts {
+    @parts[index].page == part.page and @parts[index].block == part.block
+  }
 
   waiting = @lines_to_place()
   continued_from = @parts.last()?.page
@@ -87,7 +103,7 @@ pub data FilledLeg { text: Rect, to_add: Rect }
 // Shares a part's lines out among the legs of its block, as the dummy shows them.
 pub fn Run.filled_legs(self, part: Part) -> List<FilledLeg> {
   // Every line that's placed, and every line to add, is in a leg. Only a jump's line is left over.
-  claim if @parts.has(part) and part.block.is_sound() {
+  claim if @parts.has(part) {
     result.sum(leg => leg.text.lines) == part.lines
       and result.sum(leg => leg.to_add.lines)
         == (if part.continued_on is none { @added } else { 0 })
