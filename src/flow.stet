@@ -3,10 +3,10 @@ import ./block { picture_area }
 import ./edition { Edition, Picture, Story }
 import ./fitting { Candidate, PageShape }
 import ./hole { Hole }
-import ./makeup { Makeup }
+import ./makeup { Assignment, Makeup }
 import ./pile { Pile }
-import ./rect { Rect }
-import ./rules { accounts_for_stories, may_run_on }
+import ./rect { Cell, Rect }
+import ./rules { accounts_for_stories, is_covered_once, may_run_on, stories_on }
 import ./run { Run, holds_text, jump_lines }
 
 pub data NewsPlan {
@@ -19,6 +19,8 @@ pub data NewsPlan {
 pub fn place_stories(tonight: Edition, piles: [Pile]) -> NewsPlan {
   proved require piles.size == tonight.pages.size
   claim accounts_for_stories(tonight, result.runs)
+  claim result.open.size == piles.size
+    and every page, open in result.open { is_covered_once(piles[page], result.runs, open, page) }
 
   holes = piles.map(pile => Hole.above(pile))
   weights = tonight.stories.map(story => weight(tonight, story))
@@ -26,6 +28,11 @@ pub fn place_stories(tonight: Edition, piles: [Pile]) -> NewsPlan {
   var at_risk = List<Int>(), promises = Promises { pages: [] }
   for page, hole in holes {
     invariant accounts_for_stories(tonight, runs) and all_end_by(runs, page)
+    invariant open.size == page
+      and every done in 0..page { is_covered_once(piles[done], runs, open[done], done) }
+    invariant every number: Int {
+      every cell: Cell { number <= page or stories_on(runs, number, cell) == 0 }
+    }
 
     waiting = queue(tonight, holes, runs, weights, page)
     made = makeup.make_up(shape(tonight, page), hole, waiting)
@@ -52,6 +59,16 @@ spec fn may_place(tonight: Edition, runs: [Run], index: Int, page: Int, picture:
     and (picture is none or (run.parts.size == 0 and picture == run.story.picture))
 }
 
+// The stories cover what they did before, and these blocks on the page with this number.
+spec fn has_gained(before: [Run], after: [Run], page_number: Int, blocks: [Assignment]) -> Bool {
+  every number: Int {
+    every cell: Cell {
+      stories_on(after, number, cell) - stories_on(before, number, cell)
+        == if number == page_number { blocks.count(each => each.block.rect.has(cell)) } else { 0 }
+    }
+  }
+}
+
 // Pours each story into its block on the page.
 fn pour(tonight: Edition, edit runs: [Run], page: Size, made: Makeup) {
   proved require accounts_for_stories(tonight, runs) and all_end_by(runs, page)
@@ -61,8 +78,10 @@ fn pour(tonight: Edition, edit runs: [Run], page: Size, made: Makeup) {
   }
 
   claim accounts_for_stories(tonight, runs) and all_end_by(runs, page + 1)
+  claim has_gained(old runs, runs, page + 1, made.blocks)
 
   for at, each in made.blocks {
+    invariant has_gained(old runs, runs, page + 1, made.blocks[..at])
     invariant accounts_for_stories(tonight, runs) and all_end_by(runs, page + 1)
     invariant every index, run in runs {
       run == (old runs)[index] or made.blocks[..at].count(other => other.story == index) > 0

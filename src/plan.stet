@@ -3,11 +3,11 @@
 import ./advertising { AdPlan, UnplacedAd }
 import ./audit
 import ./clearing
-import ./edition { Edition }
+import ./edition { Ad, Edition }
 import ./flow { NewsPlan }
 import ./pile { Pile }
 import ./rect { Rect }
-import ./rules { costs_no_ad }
+import ./rules
 import ./run { Part, Run }
 
 pub data Plan {
@@ -33,11 +33,12 @@ pub fn Plan.parts_on(self, number: Int) -> List<StoryPart> {
 }
 
 pub fn lay_out(tonight: Edition) -> Plan {
+  claim result == proposed(tonight)
+
   // No plan gets out unless it has passed the audit.
   claim audit.find_fault(tonight, result) is none
 
-  (ads, news) = place_all(tonight)
-  plan = Plan { piles: ads.piles, unplaced: ads.unplaced, runs: news.runs, open: news.open }
+  plan = proposed(tonight)
   if audit.find_fault(tonight, plan) is some(fault) {
     panic("the plan is unsound: {fault.message}")
   }
@@ -45,10 +46,29 @@ pub fn lay_out(tonight: Edition) -> Plan {
   plan
 }
 
+// These claims are about the plan before its audit, so none of them rests on that.
+fn proposed(tonight: Edition) -> Plan {
+  claim every ad: Ad {
+    rules.times_placed(result.piles, ad) + result.unplaced.count(each => each.ad == ad)
+      == tonight.ads.count_of(ad)
+  }
+
+  claim rules.suit_pages(tonight, result.piles)
+  claim every pile in result.piles { rules.keeps_rivals_apart(tonight, pile) }
+  claim rules.costs_no_ad(tonight, advertising.place_ads(tonight).piles, result.piles)
+  claim rules.accounts_for_stories(tonight, result.runs)
+  claim result.open.size == result.piles.size and every page, pile in result.piles {
+    rules.is_covered_once(pile, result.runs, result.open[page], page)
+  }
+
+  (ads, news) = place_all(tonight)
+  Plan { piles: ads.piles, unplaced: ads.unplaced, runs: news.runs, open: news.open }
+}
+
 // If a promised story is short of room, ads move for it, and the stories are placed again.
 fn place_all(tonight: Edition) -> (AdPlan, NewsPlan) {
   claim result.0.is_sound(tonight)
-  claim costs_no_ad(tonight, advertising.place_ads(tonight).piles, result.0.piles)
+  claim rules.costs_no_ad(tonight, advertising.place_ads(tonight).piles, result.0.piles)
 
   ads = advertising.place_ads(tonight)
   news = flow.place_stories(tonight, ads.piles)

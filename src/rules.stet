@@ -2,6 +2,7 @@
 // and call none of the code that they judge.
 import ./edition { Ad, Edition, Side, Story }
 import ./pile { Booking, Pile }
+import ./rect { Cell, Rect, times_covered }
 import ./run { Run }
 
 // The outside edge is the left of a left-hand page, and the right of a right-hand one.
@@ -43,6 +44,17 @@ pub spec fn names_its_rivals(tonight: Edition, booking: Booking) -> Bool {
 
 pub spec fn booked_area(bookings: [Frozen<Booking>]) -> Int {
   bookings.sum(booking => booking.ad.columns * booking.ad.lines)
+}
+
+pub spec fn keeps_rivals_apart(tonight: Edition, pile: Pile) -> Bool {
+  clients = pile.ads.map(placed => placed.booking.ad.advertiser else placed.booking.ad.name)
+  every group in tonight.rivals {
+    every one in clients {
+      every other in clients {
+        if group.has(one) and group.has(other) { one == other }
+      }
+    }
+  }
 }
 
 // The pile has the page's measures, is within its ad limit, and keeps every ad's promises.
@@ -103,5 +115,19 @@ pub spec fn runs_as_asked(tonight: Edition, run: Run) -> Bool {
 pub spec fn accounts_for_stories(tonight: Edition, runs: [Run]) -> Bool {
   runs.size == tonight.stories.size and every index, run in runs {
     run.story == tonight.stories[index] and runs_as_asked(tonight, run)
+  }
+}
+
+pub spec fn stories_on(runs: [Run], number: Int, cell: Cell) -> Int {
+  runs.sum(run => run.times_on(number, cell))
+}
+
+// Each cell below the flag has one ad, one story or open space, and nothing is anywhere else.
+pub spec fn is_covered_once(pile: Pile, runs: [Run], open: [Rect], page: Int) -> Bool {
+  every cell: Cell {
+    pile.ads.count(placed => placed.rect.has(cell))
+        + stories_on(runs, page + 1, cell)
+        + times_covered(open, cell)
+      == Int(0 <= cell.column < pile.columns and pile.flag <= cell.line < pile.lines)
   }
 }

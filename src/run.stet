@@ -1,7 +1,7 @@
 // The account of one story: where it runs, and what becomes of each of its lines.
 import ./block { Block }
 import ./edition { Story }
-import ./rect { Rect }
+import ./rect { Cell, Rect }
 
 // "Continued on page 5" takes the place of this much text.
 pub const jump_lines = 1
@@ -67,6 +67,10 @@ pub spec fn holds_text(block: Block) -> Bool {
   block.is_sound() and block.room() returns _ and block.room() > jump_lines
 }
 
+pub spec fn Run.times_on(self, page: Int, cell: Cell) -> Int {
+  @parts.count(part => part.page == page and part.block.rect.has(cell))
+}
+
 pub spec fn Run.can_go_on(self, page: Int) -> Bool {
   @trimmed > 0 and every part in @parts { part.page < page }
 }
@@ -81,6 +85,13 @@ pub fn Run.extend(edit self, page: Int, block: Block) {
   claim @parts.last() is some(last) and last.page == page and last.block == block
   claim every index, part in old @parts {
     @parts[index].page == part.page and @parts[index].block == part.block
+  }
+
+  claim every number: Int {
+    every cell: Cell {
+      @times_on(number, cell)
+        == (old self).times_on(number, cell) + Int(number == page and block.rect.has(cell))
+    }
   }
 
   waiting = @lines_to_place()
