@@ -1,76 +1,6 @@
 // Whole editions are generated, and their plans are held against the spec's words, cell by cell.
-import ./edition { Ad, Edge, Grid, Page, Picture, Side, Story }
-
-type Few = Int where 1 <= it <= 5
-type Deep = Int where 1 <= it <= 70
-type Long = Int where 1 <= it <= 500
-type Section = news | sport
-
-data SomePage { section: Section?, flag: Few?, ad_limit: Deep? }
-
-data SomeAd {
-  advertiser: Few,
-  size: (Few, Deep),
-  page: Few?,
-  section: Section?,
-  side: Side?,
-  edge: Edge?,
-}
-
-data SomeStory { lines: Long, priority: Few, picture: (Few, Deep)?, page: Few?, section: Section? }
-
-data SomeEdition {
-  columns: Few,
-  lines: Deep,
-  pages: [SomePage?; 4],
-  ads: [SomeAd?; 10],
-  stories: [SomeStory?; 7],
-}
-
-fn build(sample: SomeEdition) -> Edition {
-  var tonight = Edition {
-    grid: Grid { columns: sample.columns + 1, lines: sample.lines + 20 },
-    pages: [Page {}],
-    rivals: [["1", "2"], ["2", "3", "4"]],
-  }
-
-  for maybe in sample.pages {
-    page = maybe else continue
-    tonight.pages.push(Page {
-      section: page.section.map(section => copy section.name),
-      flag: page.flag else 0,
-      ad_limit: page.ad_limit else 100,
-    })
-  }
-
-  for index, maybe in sample.ads {
-    ad = maybe else continue
-    tonight.ads.push(Ad {
-      name: "ad {index}",
-      advertiser: "{ad.advertiser}",
-      columns: ad.size.0,
-      lines: ad.size.1,
-      page: ad.page,
-      section: ad.section.map(section => copy section.name),
-      side: ad.side,
-      edge: ad.edge,
-    })
-  }
-
-  for index, maybe in sample.stories {
-    story = maybe else continue
-    tonight.stories.push(Story {
-      slug: "story {index}",
-      lines: story.lines,
-      priority: story.priority,
-      picture: story.picture.map(((columns, lines)) => Picture { columns, lines }),
-      page: story.page,
-      section: story.section.map(section => copy section.name),
-    })
-  }
-
-  tonight
-}
+import ./edition { Grid, Page, Picture, Side, Story }
+import ./samples { Deep, Few, Long, SomeEdition, build }
 
 fn paint(edit cells: Map<(Int, Int, Int), Int>, page: Int, rect: Rect) {
   for column in rect.column..rect.column + rect.columns {

@@ -1,0 +1,145 @@
+// Whole editions are generated, and their plans are held against the rules for stories in NOTES.md.
+// The numbers here come from that page, and not from the code's constants.
+import ./edition { Edition, Story }
+import ./plan { Plan, lay_out }
+import ./rect { Rect }
+import ./samples { SomeEdition, build }
+
+fn lead_headline(story: Story) -> Int {
+  if story.lines < 40 { 3 } else { 7 }
+}
+
+// Lists the numbers of the pages after this one that are in the story's section.
+fn later_pages(tonight: Edition, story: Story, after: Int) -> List<Int> {
+  List.filled_by(tonight.pages.size, index => index + 1).filter(number => {
+    number > after and (story.section is none or story.section == tonight.pages[number - 1].section)
+  })
+}
+
+fn first_pages(tonight: Edition, story: Story) -> List<Int> {
+  promised = story.page else return later_pages(tonight, story, 0)
+  if promised <= tonight.pages.size { [promised] } else { [] }
+}
+
+// For each run of columns, lists the rectangle from the flag down to the highest ad.
+fn spaces(plan: Plan, number: Int) -> List<Rect> {
+  pile = plan.piles[number - 1]
+  var found = List<Rect>()
+  for column in 0..pile.columns {
+    for right in column + 1..=pile.columns {
+      below = pile.ads.filter(each => each.rect.column < right and column < each.rect.right())
+      bottom = below.map(each => each.rect.line).min() else Int(pile.lines)
+      found.push(Rect {
+        column,
+        line: pile.flag,
+        columns: right - column,
+        lines: bottom - pile.flag,
+      })
+    }
+  }
+
+  found
+}
+
+fn news_space(plan: Plan, numbers: [Int]) -> Int {
+  numbers.sum(
+    number => spaces(plan, number).filter(rect => rect.columns == 1).sum(rect => rect.lines)
+  )
+}
+
+// Counts the lines of text that fit below a lead's headline and around the story's picture, in legs
+// of 3 lines or more. That's 0 if the picture doesn't fit.
+fn room_as_lead(rect: Rect, story: Story) -> Int {
+  columns = story.picture?.columns else 0
+  lines = story.picture?.lines else 0
+  below = rect.lines - lead_headline(story) - lines
+  if columns > rect.columns or below < 0 { return 0 }
+  body = if below >= 3 { lines + below } else { lines }
+  if body < 3 { 0 } else { rect.columns * body - columns * lines }
+}
+
+test "a headline has its depth, and only a story at the top has a lead's" (sample: SomeEdition) {
+  tonight = build(sample)
+  plan = lay_out(tonight)
+  for number in 1..=tonight.pages.size {
+    parts = plan.parts_on(number)
+    expect parts.count(each => each.part.block.headline_lines == 7) <= 1
+    for each in parts {
+      block = each.part.block
+      if each.part.continued_from is not none or each.run.story.lines < 40 {
+        expect block.headline_lines == 3
+      } else if block.headline_lines != 4 {
+        expect block.headline_lines == 7 and block.rect.line == parts[0].part.block.rect.line
+      }
+    }
+  }
+}
+
+test "no waiting story that fits is more important than the lead" (sample: SomeEdition) {
+  tonight = build(sample)
+  plan = lay_out(tonight)
+  for run in plan.runs {
+    story = run.story
+    for number in first_pages(tonight, story) {
+      if run.parts.any(part => part.page < number) { continue }
+
+      // It may have given way to a story that was promised the page.
+      if tonight.stories.any(other => other != story and other.page == number) { continue }
+      corners = spaces(plan, number)
+        .filter(rect => rect.column == 0 or rect.right() == tonight.grid.columns)
+      if not corners.any(rect => room_as_lead(rect, story) >= story.lines) { continue }
+      expect plan.parts_on(number).any(each => {
+        each.part.block.rect.line == tonight.pages[number - 1].flag
+          and each.part.block.headline_lines != 4
+          and each.run.story.priority <= story.priority
+      })
+    }
+  }
+}
+
+test "an end of under 15 lines is trimmed, and a longer one goes on to an empty page" (
+  sample: SomeEdition,
+) {
+  tonight = build(sample)
+  plan = lay_out(tonight)
+  for run in plan.runs {
+    var left = Int(run.story.lines)
+    for part in run.parts {
+      end = left - part.block.legs().sum(leg => leg.lines)
+      left -= part.lines
+      if end < 15 {
+        expect part.continued_on is none
+      } else if later_pages(tonight, run.story, part.page).any(number => is_free(plan, number)) {
+        expect part.continued_on is not none
+      }
+    }
+  }
+}
+
+// The page has no story, and each column could take a lead's headline, 15 lines and a jump.
+fn is_free(plan: Plan, number: Int) -> Bool {
+  plan.parts_on(number).is_empty() and spaces(plan, number).all(rect => rect.lines >= 7 + 15 + 1)
+}
+
+test "a story that's bound to lose over half is held, unless it has to run" (sample: SomeEdition) {
+  tonight = build(sample)
+  plan = lay_out(tonight)
+  for run in plan.runs {
+    story = run.story
+    if story.priority == 1 or story.page is not none {
+      expect not run.is_held()
+        or not first_pages(tonight, story).any(number => is_free(plan, number))
+    } else if run.parts.first() is some(first) {
+      most = first.block.room() + news_space(plan, later_pages(tonight, story, first.page))
+      expect 2 * most >= story.lines
+    }
+  }
+}
+
+test "a writer adds at most a fifth, and a few lines to square off" (sample: SomeEdition) {
+  for run in lay_out(build(sample)).runs {
+    block = run.parts.last()?.block else continue
+    few = block.rect.columns + 3 * (block.picture?.columns else 1)
+    expect run.added <= run.story.lines / 5 + few
+  }
+}
