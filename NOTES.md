@@ -51,6 +51,9 @@
   left open.
 - A picture is never resized. It's dropped, and the report says so, only if its story can't wait or
   no later page could hold it.
+- A story can wait unless it was promised its page, or its section's later pages have less space
+  than its text and picture, with a tenth and 3 lines more. A page could hold a picture if the story
+  could lead that page with it.
 
 **Files**
 - The dummies go in ./dummies unless `--out` names a folder. A run replaces the files of the same

@@ -11,7 +11,7 @@ pub const open_line_cost = 12
 
 // A jump is only planned with this many lines on each side of it. A shorter end is trimmed.
 pub const shortest_part = 15
-pub const shortest_leg = 3
+const shortest_leg = 3
 pub const lead_headline_lines = 7
 
 // A story that wants space on the page that's being made up.
@@ -90,8 +90,21 @@ pub fn each_fit(
 }
 
 fn headline_depth(story: Candidate, is_lead: Bool) -> Int {
-  if story.is_continuation or story.length < 40 { return 3 }
+  if story.is_continuation { 3 } else { first_headline_depth(story.length, is_lead) }
+}
+
+fn first_headline_depth(length: Int, is_lead: Bool) -> Int {
+  if length < 40 { return 3 }
   if is_lead { lead_headline_lines } else { 4 }
+}
+
+// Returns the least depth in which a story of this length can lead a page with its picture, or none
+// if it's too short to fill the legs beside the picture.
+pub fn shallowest_lead(length: Int, picture: Picture, columns: Int) -> Int? {
+  headline_lines = first_headline_depth(length, true)
+  lines = headline_lines + body_depth(1, picture, columns)
+  block = Block { rect: Rect { column: 0, line: 0, columns, lines }, headline_lines, picture }
+  if block.room() - length > most_to_add(length, block) { none } else { lines }
 }
 
 // Lists the depths worth trying: the one that the story needs, those that line up with something,
@@ -167,7 +180,7 @@ fn copy_cost(page: PageShape, story: Candidate, block: Block) -> Int? {
   room = block.room()
   if room >= story.lines {
     added = room - story.lines
-    if added > story.length / 5 + unavoidable_slack(block) { return none }
+    if added > most_to_add(story.length, block) { return none }
     return 3 * added + 30 * added * added / max(story.length, shortest_part)
   }
 
@@ -178,6 +191,8 @@ fn copy_cost(page: PageShape, story: Candidate, block: Block) -> Int? {
   if 2 * trimmed > story.length and not story.must_run { return none }
   trim_cost(story, trimmed) + if continued > 0 { jump_cost(page, story, continued) } else { 0 }
 }
+
+fn most_to_add(length: Int, block: Block) -> Int { length / 5 + unavoidable_slack(block) }
 
 // A block grows by a line in every column at once, and a wide picture needs whole legs below it.
 fn unavoidable_slack(block: Block) -> Int {

@@ -236,7 +236,11 @@ fn candidate(index: Int, run: Run, weight: Int, outlook: Outlook) -> Candidate {
   }
 }
 
+// The story may have to lead the page, with some of its text below the picture or beside it.
 fn holds_picture(hole: Hole, story: Story) -> Bool {
   size = story.picture else return true
-  hole.can_hold(size.columns, fitting.lead_headline_lines + size.lines + fitting.shortest_leg)
+  [Int(size.columns), size.columns + 1].any(columns => {
+    lines = fitting.shallowest_lead(story.lines, size, columns) else return false
+    hole.can_hold(columns, lines)
+  })
 }

@@ -53,6 +53,17 @@ test "a story waits for a page that can hold its picture" {
   expect pages_of(run) == [2] and run.parts[0].block.picture == photo.picture
 }
 
+test "a story waits for a page that holds its picture under a small headline, or beside its text" {
+  (lines, picture) =
+    each((12, Picture { columns: 4, lines: 50 }), (90, Picture { columns: 2, lines: 48 }))
+
+  // Only page 2 is deep enough, with 56 lines.
+  pages = [Page { flag: 60 }, Page { flag: 44 }, Page { flag: 60 }]
+  stories = [Story { ..story("PHOTO", lines), picture }]
+  run = runs_on(pages, stories)[0]
+  expect pages_of(run) == [2] and run.parts[0].block.picture == picture
+}
+
 test "a picture that fits no page doesn't hold its story back" {
   photo = Story { ..story("PHOTO", 60), picture: Picture { columns: 5, lines: 50 } }
   run = runs_on(plain(3), [photo])[0]

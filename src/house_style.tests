@@ -1,9 +1,11 @@
 // Whole editions are generated, and their plans are held against the rules for stories in NOTES.md.
 // The numbers here come from that page, and not from the code's constants.
-import ./edition { Edition, Story }
+import ./edition { Edition, Picture, Story }
 import ./plan { Plan, lay_out }
 import ./rect { Rect }
 import ./samples { SomeEdition, build }
+import ./run { Run }
+import ./report
 
 fn lead_headline(story: Story) -> Int {
   if story.lines < 40 { 3 } else { 7 }
@@ -47,15 +49,23 @@ fn news_space(plan: Plan, numbers: [Int]) -> Int {
   )
 }
 
-// Counts the lines of text that fit below a lead's headline and around the story's picture, in legs
-// of 3 lines or more. That's 0 if the picture doesn't fit.
+// Returns the most lines of text that the story could have in a block as wide as `rect`, below a
+// lead's headline and around its picture. Legs have 3 lines or more, and there's little to add.
 fn room_as_lead(rect: Rect, story: Story) -> Int {
   columns = story.picture?.columns else 0
   lines = story.picture?.lines else 0
-  below = rect.lines - lead_headline(story) - lines
-  if columns > rect.columns or below < 0 { return 0 }
-  body = if below >= 3 { lines + below } else { lines }
-  if body < 3 { 0 } else { rect.columns * body - columns * lines }
+  if columns > rect.columns { return 0 }
+  for body in reverse max(lines, 3)..rect.lines - lead_headline(story) + 1 {
+    room = rect.columns * body - columns * lines
+    if lines < body < lines + 3 { continue }
+    if room - story.lines <= most_to_add(story, rect, story.picture) { return room }
+  }
+
+  0
+}
+
+fn most_to_add(story: Story, rect: Rect, picture: Picture?) -> Int {
+  story.lines / 5 + rect.columns + 3 * (picture?.columns else 1)
 }
 
 test "a headline has its depth, and only a story at the top has a lead's" (sample: SomeEdition) {
@@ -139,7 +149,30 @@ test "a story that's bound to lose over half is held, unless it has to run" (sam
 test "a writer adds at most a fifth, and a few lines to square off" (sample: SomeEdition) {
   for run in lay_out(build(sample)).runs {
     block = run.parts.last()?.block else continue
-    few = block.rect.columns + 3 * (block.picture?.columns else 1)
-    expect run.added <= run.story.lines / 5 + few
+    expect run.added <= most_to_add(run.story, block.rect, block.picture)
+  }
+}
+
+fn could_have_waited(tonight: Edition, plan: Plan, run: Run) -> Bool {
+  story = run.story
+  later = later_pages(tonight, story, run.parts[0].page)
+  area = story.lines + (story.picture?.columns else 0) * (story.picture?.lines else 0)
+  story.page is none
+    and news_space(plan, later) >= area + area / 10 + 3
+    and later.any(number => spaces(plan, number).any(rect => room_as_lead(rect, story) > 0))
+}
+
+test "a dropped picture is reported, and its story couldn't wait for a page that holds it" (
+  sample: SomeEdition,
+) {
+  tonight = build(sample)
+  plan = lay_out(tonight)
+  text = report.desk_report(tonight, plan)
+  for run in plan.runs {
+    first = run.parts.first() else continue
+    is_dropped = first.block.picture != run.story.picture
+    row = text.lines().first_where(line => line.starts_with(run.story.slug)) else panic("no row")
+    expect row.ends_with("its picture is dropped") == is_dropped
+    if is_dropped { expect not could_have_waited(tonight, plan, run) }
   }
 }
