@@ -44,6 +44,8 @@
 - A headline is 7 lines deep for a lead, 3 for a continuation or a story of under 40 lines, and
   otherwise 4. "Continued on" takes one line. None of these count in a story's length.
 - An end of fewer than 15 lines is trimmed, and not continued.
+- A page isn't left without stories if it has room for 15 lines of a continuation that the later
+  pages aren't expected to hold.
 - A story that's expected to lose over half its lines is held, unless it has priority 1 or was
   promised its page.
 - All of a held story's lines count as trimmed.

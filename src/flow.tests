@@ -29,6 +29,13 @@ test "a story that's promised the front continues in its own section" {
   expect pages_of(runs_on([Page {}, Page {}, Page { section: "Sport" }], [cup])[0]) == [1, 3]
 }
 
+test "a page isn't left blank while the stories that could go on there are trimmed" {
+  stories = [193, 192, 193, 197].map(lines => Story { ..story("S", lines, 1), page: 1 })
+  tonight = Edition { grid: Grid { columns: 2, lines: 36 }, pages: plain(5), stories }
+  runs = place_stories(tonight, List.filled(5, Pile(2, 36, 0))).runs
+  expect runs.any(run => pages_of(run).has(2))
+}
+
 test "a story on the back page is trimmed, and never continued on an earlier one" {
   run = runs_on(plain(3), [Story { ..story("BACK", 500), page: 3 }])[0]
   expect pages_of(run) == [3] and run.placed() == 372 and run.trimmed == 128

@@ -81,7 +81,8 @@ type Search {
 
   // Once stories are giving way, this has what each one lost on the cheapest page, if it was there.
   allowed_losses: List<Int?>? = none,
-  first_lead: Int = 0,  // No story before this position may lead.
+  first_lead: Int = 0,           // No story before this position may lead.
+  would_be_blank: Bool = false,  // A first search put no story on the page.
 }
 
 // The queue has the most important story first. A story gets one block at most.
@@ -105,7 +106,12 @@ pub fn make_up(page: PageShape, hole: Hole, queue: [Candidate]) -> Makeup {
     cost: 0,
   }
 
-  cheapest = search.improved(blank)
+  var cheapest = search.improved(blank)
+  if cheapest.makeup.blocks.is_empty() and queue.any(story => story.is_continuation) {
+    search.would_be_blank = true
+    cheapest = search.improved(blank)
+  }
+
   at_risk = search.promises_waiting(cheapest).map(position => queue[position].story)
   if at_risk.is_empty() { return cheapest.makeup }
   Makeup { ..search.giving_way(blank, cheapest).makeup, at_risk }
@@ -190,7 +196,8 @@ fn Search.moves(edit self, draft: Draft, slot: Slot) -> List<Move> {
   moves
 }
 
-// The page is led by the most important story that fits. A continuation only leads if it's due.
+// The page is led by the most important story that fits. A continuation only leads if it's due, or
+// if the page would be blank and later pages can't take all of it. That's not worth it for a scrap.
 fn Search.lead_moves(self, draft: Draft, slot: Slot) -> List<Move> {
   proved require draft.hole.has_room(slot, 1)
   claim every move in result { draft.allows(move, @queue) }
@@ -200,10 +207,13 @@ fn Search.lead_moves(self, draft: Draft, slot: Slot) -> List<Move> {
     invariant every move in moves { draft.allows(move, @queue) }
 
     story = @queue[position]
-    if position < @first_lead or (story.is_continuation and not story.is_due) { continue }
+    is_early = story.is_continuation and not story.is_due
+    if position < @first_lead { continue }
+    if is_early and not (@would_be_blank and story.lines > story.later_room) { continue }
     fitting.each_fit(@page, draft.hole, slot, story, true, @followers(draft, position), fit => {
       invariant every move in moves { draft.allows(move, @queue) }
 
+      if is_early and fit.block.room() <= fitting.shortest_part { return }
       moves.push(@placing(draft, position, fit, 0))
     })
 
