@@ -1,5 +1,10 @@
 # Notes
 
+## Open questions
+- Should a story of priority 1 run without its picture, if waiting might get it held? Today it waits
+  for a later page that could hold the picture, as the rule on pictures says. If another story
+  takes that page, it's held, even though an earlier page may be blank.
+
 ## Rules that must always hold
 1. Every ad appears once, at its booked size, or is reported as unplaced.
 2. Declared rivals never share a page.

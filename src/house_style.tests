@@ -4,7 +4,6 @@ import ./edition { Edition, Picture, Story }
 import ./plan { Plan, lay_out }
 import ./rect { Rect }
 import ./samples { SomeEdition, build }
-import ./run { Run }
 import ./report
 
 fn lead_headline(story: Story) -> Int {
@@ -137,8 +136,9 @@ test "a story that's bound to lose over half is held, unless it has to run" (sam
   for run in plan.runs {
     story = run.story
     if story.priority == 1 or story.page is not none {
-      expect not run.is_held()
-        or not first_pages(tonight, story).any(number => is_free(plan, number))
+      expect not run.is_held() or first_pages(tonight, story).all(number => {
+        not is_free(plan, number) or picture_can_wait(tonight, plan, story, number)
+      })
     } else if run.parts.first() is some(first) {
       most = first.block.room() + news_space(plan, later_pages(tonight, story, first.page))
       expect 2 * most >= story.lines
@@ -153,10 +153,10 @@ test "a writer adds at most a fifth, and a few lines to square off" (sample: Som
   }
 }
 
-fn could_have_waited(tonight: Edition, plan: Plan, run: Run) -> Bool {
-  story = run.story
-  later = later_pages(tonight, story, run.parts[0].page)
-  area = story.lines + (story.picture?.columns else 0) * (story.picture?.lines else 0)
+fn picture_can_wait(tonight: Edition, plan: Plan, story: Story, after: Int) -> Bool {
+  picture = story.picture else return false
+  later = later_pages(tonight, story, after)
+  area = story.lines + picture.columns * picture.lines
   story.page is none
     and news_space(plan, later) >= area + area / 10 + 3
     and later.any(number => spaces(plan, number).any(rect => room_as_lead(rect, story) > 0))
@@ -173,6 +173,8 @@ test "a dropped picture is reported, and its story couldn't wait for a page that
     is_dropped = first.block.picture != run.story.picture
     row = text.lines().first_where(line => line.starts_with(run.story.slug)) else panic("no row")
     expect row.ends_with("its picture is dropped") == is_dropped
-    if is_dropped { expect not could_have_waited(tonight, plan, run) }
+    if is_dropped {
+      expect not picture_can_wait(tonight, plan, run.story, first.page)
+    }
   }
 }
