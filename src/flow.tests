@@ -1,3 +1,4 @@
+import ./block { Block }
 import ./edition { Grid, Measure, Name, Page, Picture }
 
 fn story(slug: Name, lines: Measure, priority: Measure = 3) -> Story {
@@ -16,6 +17,21 @@ fn pages_of(run: Run) -> List<Int> { run.parts.map(part => part.page) }
 test "a long story continues until it's all placed" {
   run = runs_on(plain(4), [story("LONG", 1000)])[0]
   expect run.parts.size >= 3 and run.parts[0].page == 1 and run.trimmed == 0
+}
+
+test "an end of 14 lines is trimmed, and one of 15 is continued" {
+  // The front has room for 53 lines below a lead's headline.
+  end = each(14, 15)
+  stories = [story("S", 53 + end)]
+  tonight = Edition { grid: Grid { columns: 1, lines: 60 }, pages: plain(2), stories }
+  var run = Run(stories[0])
+  run.extend(1, Block {
+    rect: Rect { column: 0, line: 0, columns: 1, lines: 60 },
+    headline_lines: 7,
+    picture: none,
+  })
+
+  expect run.trimmed == end and may_take_part(tonight, run, 1) == (end == 15)
 }
 
 test "a continuation skips other sections, and pages with no room" {

@@ -79,6 +79,23 @@ test "as a last resort, a promised story takes over a block, and its owner gets 
     == 400
 }
 
+// The audit would refuse the whole plan if this were ever false.
+test "a promised story takes over any block that could take it whole" {
+  rect = Rect { column: 0, line: 0, columns: each(1..5), lines: each(6, 7, 8, 11, 17, 24, 44) }
+  block = Block { rect, headline_lines: 3, picture: none }
+  makeup = Makeup { blocks: [Assignment { story: 0, block }], open: [] }
+  later_room = each(0, 500)
+  for length in 1..=rect.area() {
+    if length > rect.columns * (rect.lines - if length < 40 { 3 } else { 4 }) { continue }
+    var queue = queue_of([block.room(), length])
+    queue[1] = promised(Candidate { ..queue[1], later_room })
+    var search = Search { page: inside, queue, open_line_cost: 12, effort_left: 0 }
+    var page = Draft { hole: Hole.above(Pile(4, 100, 100)), waiting: [1], makeup, cost: 0 }
+    search.take_over(edit page, 1)
+    expect page.makeup.block_of(queue[1]) is not none
+  }
+}
+
 test "a promised story that got the rest of one block doesn't take over another" {
   var queue = queue_of([372, 20, 20])
   queue[1] = promised(queue[1])

@@ -1,4 +1,5 @@
 // Whole editions are generated, and their plans are held against the spec's words, cell by cell.
+import random
 import ./edition { Grid, Page, Picture, Side, Story }
 import ./samples { Deep, Few, Long, SomeEdition, build }
 
@@ -213,4 +214,65 @@ test "a promised story runs if any arrangement of the ads leaves it room, at no 
 
   // No ad moves in vain.
   if plan.runs[0].is_held() or can_leave_room(tonight, before, []) { expect after == before }
+}
+
+// The news needs pages 1, 3 and 5, so the ads crowd onto the others, which were promised stories.
+fn build_booked_up(seed: u32) -> Edition {
+  var rng = random.new(seed)
+  var tonight = Edition {
+    grid: Grid { columns: 3, lines: 44 },
+    pages: List.filled_by(6, page => Page {
+      section: if page % 2 == 0 { "News" } else { "Arts" },
+      flag: 4,
+      ad_limit: if rng.below(5) == 0 { 50 } else { 100 },
+    }),
+    rivals: [["0", "1"], ["1", "2"]],
+    stories: [Story { slug: "NEWS", lines: 900, section: "News" }],
+  }
+
+  for page in [2, 4, 2 + 2 * rng.below(3)] {
+    tonight.stories.push(Story { slug: "S{tonight.stories.size}", lines: 5 + rng.below(40), page })
+  }
+
+  for index in 0..10 + rng.below(6) {
+    var ad = Ad {
+      name: "ad {index}",
+      advertiser: "{rng.below(8)}",
+      columns: 1 + rng.below(3),
+      lines: 20 + 20 * rng.below(2),
+    }
+
+    match rng.below(8) {
+      0 => ad.edge = :outside
+      1 => ad.edge = :inside
+      2 => ad.section = "Arts"
+      3 => ad.side = :right
+      else => {}
+    }
+
+    tonight.ads.push(ad)
+  }
+
+  tonight
+}
+
+test "ads of every kind move for several stories, and none loses its place or goes to the front" {
+  set_time_limit(120s)
+  var rescues = 0
+  for seed in 0..40 {
+    tonight = build_booked_up(u32(seed))
+    first_piles = advertising.place_ads(tonight).piles
+    plan = lay_out(tonight)
+    (before, after) = (seats(first_piles), seats(plan.piles))
+    expect after.map(each => each.0.name).sorted() == before.map(each => each.0.name).sorted()
+    expect after.all(each => each.1 > 1 or before.has(each))
+
+    was_held = flow.place_stories(tonight, first_piles).runs[1..].count(run => run.is_held())
+    held = plan.runs[1..].count(run => run.is_held())
+    expect held <= was_held
+    if held < was_held { rescues += 1 }
+  }
+
+  // A search that moved nothing would keep the rule too.
+  expect rescues >= 8
 }
