@@ -1,7 +1,7 @@
 // Whole editions are generated, and their plans are held against the spec's words, cell by cell.
 import random
-import ./edition { Grid, Page, Picture, Side, Story }
-import ./samples { Deep, Few, Long, SomeEdition, build }
+import ./edition { Edge, Grid, Page, Picture, Side, Story }
+import ./samples { Deep, Few, Long, Section, SomeEdition, build }
 
 fn paint(edit cells: Map<(Int, Int, Int), Int>, page: Int, rect: Rect) {
   for column in rect.column..rect.column + rect.columns {
@@ -140,25 +140,44 @@ test "a promised story isn't held while another has a block that it could use" (
 }
 
 type OneToFour = Int where 1 <= it <= 4
-type Promise = free | on_page(OneToFour) | on_side(Side)
+type Promise = free | on_page(OneToFour) | on_side(Side) | in_section(Section)
 
-// It's as wide as the page, so whether some of these fit together is only a matter of their depths.
-data Strip { quarters: OneToFour, advertiser: Few, promise: Promise }
+// It's as wide as the page, or has one of its two columns if it was promised an edge. So whether
+// some of these fit together is only a matter of their depths.
+data Strip { quarters: OneToFour, advertiser: Few, promise: Promise, edge: Edge? }
+
+fn section_of(page: Int) -> Section {
+  if page <= 2 { :news } else { :sport }
+}
+
+// Returns the depth of the ads in the page's outside column, and in its inside one.
+fn depths_on(seated: [(Ad, Int)], page: Int) -> List<Int> {
+  [Edge.outside, :inside].map(edge => {
+    seated
+      .filter(each => each.1 == page and (each.0.edge else edge) == edge)
+      .sum(each => Int(each.0.lines))
+  })
+}
 
 // The story would fill a quarter of its page.
 fn build_strips(strips: [Strip], limits: [OneToFour?], story_page: OneToFour) -> Edition {
   Edition {
     grid: Grid { columns: 2, lines: 40 },
-    pages: limits.map(quarters => Page { ad_limit: 25 * (quarters else 4) }),
+    pages: List.filled_by(limits.size, index => Page {
+      section: section_of(index + 1).name,
+      ad_limit: 25 * (limits[index] else 4),
+    }),
     ads: List.filled_by(strips.size, index => {
       strip = strips[index]
       Ad {
         name: "ad {index}",
         advertiser: "{strip.advertiser}",
-        columns: 2,
+        columns: if strip.edge is none { 2 } else { 1 },
         lines: 10 * strip.quarters,
         page: if strip.promise is :on_page(page) { page } else { none },
         side: if strip.promise is :on_side(side) { side } else { none },
+        section: if strip.promise is :in_section(section) { section.name } else { none },
+        edge: strip.edge,
       }
     }),
     rivals: [["1", "2"]],
@@ -182,16 +201,20 @@ fn is_allowed(tonight: Edition, seated: [(Ad, Int)]) -> Bool {
     (ad.page else page) == page
       and (ad.side is none or (ad.side == :left) == (page % 2 == 0))
       and not (ad.client() == "1" and together.any(other => other.client() == "2"))
-      and 100 * together.sum(other => other.lines) <= 40 * tonight.pages[page - 1].ad_limit
+      and (ad.section is none or ad.section == tonight.pages[page - 1].section)
+      and depths_on(seated, page).all(depth => depth <= 40)
+      and 100 * together.sum(other => other.columns * other.lines)
+        <= 80 * tonight.pages[page - 1].ad_limit
   })
 }
 
 // Tries every page for each of the `rest`, except that none may move to the front.
 fn can_leave_room(tonight: Edition, seated: List<(Ad, Int)>, rest: [(Ad, Int)]) -> Bool {
   if not is_allowed(tonight, seated) { return false }
-  (ad, old_page) = rest.first()
-    else return seated.filter(each => each.1 == tonight.stories[0].page).sum(each => each.0.lines)
-      <= 30
+  (ad, old_page) = rest.first() else {
+    depths = depths_on(seated, tonight.stories[0].page else panic("it's promised a page"))
+    return depths.all(depth => depth <= 30) or depths.any(depth => depth <= 20)
+  }
 
   [1, 2, 3, 4].any(page => {
     (page > 1 or old_page == 1) and can_leave_room(tonight, seated + [(ad, page)], rest[1..])
@@ -202,10 +225,18 @@ test "a promised story runs if any arrangement of the ads leaves it room, at no 
   strips: [Strip; 5],
   limits: [OneToFour?; 4],
 ) {
-  tonight = build_strips(strips[..each(3..6)], limits, each(1..5))
+  page = each(1..5)
+  tonight = build_strips(strips[..each(3..6)], limits, page)
   before = seats(advertising.place_ads(tonight).piles)
   plan = lay_out(tonight)
-  expect (plan.runs[0].trimmed == 0) == can_leave_room(tonight, [], before)
+
+  // Ads don't move for a story that runs anyway, cut to the 7 lines that fit above a narrow ad.
+  is_cut = depths_on(before, page).sorted() == [30, 40]
+  if is_cut {
+    expect plan.runs[0].placed() == 7
+  } else {
+    expect (plan.runs[0].trimmed == 0) == can_leave_room(tonight, [], before)
+  }
 
   after = seats(plan.piles)
   expect is_allowed(tonight, after)
@@ -213,7 +244,9 @@ test "a promised story runs if any arrangement of the ads leaves it room, at no 
   expect after.all(each => each.1 > 1 or before.has(each))
 
   // No ad moves in vain.
-  if plan.runs[0].is_held() or can_leave_room(tonight, before, []) { expect after == before }
+  if is_cut or plan.runs[0].is_held() or can_leave_room(tonight, before, []) {
+    expect after == before
+  }
 }
 
 // The news needs pages 1, 3 and 5, so the ads crowd onto the others, which were promised stories.
