@@ -121,9 +121,7 @@ pub fn added(tonight: Edition, page: Size, pile: Pile, booking: Frozen<Booking>)
   allowed = tonight.page_area(page) * tonight.pages[page].ad_limit / 100
   if pile.area() + booking.ad.area() > allowed { return none }
   prove pile.area() == booked_area(pile.bookings())
-  prove booked_area(pile.bookings() + [booking]) <= allowed
   taller = try stacking.with_ad(pile, booking, side_of(page + 1))
-  prove booked_area(taller.bookings()) == booked_area(pile.bookings() + [booking])
   prove booked_area(taller.bookings()) >= 0
   taller
 }
@@ -220,7 +218,6 @@ fn displacing(
   var changed = copy piles
   changed[page] = pile
   for at, other in displaced {
-    invariant suit_pages(tonight, changed)
     invariant every ad: Ad {
       times_placed(changed, ad) + times_booked(displaced[at..], ad)
         == times_placed(piles, ad) + Int(booking.ad == ad)

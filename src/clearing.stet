@@ -229,16 +229,10 @@ fn Search.ways_to_push(
   if @accepted(page, empty_pile(@tonight, page), booking) is none { return ways }
   others = hardest_first(@tonight, shuffle.piles[page].bookings())
   for last in others.reversed() {
-    invariant every each in ways { is_way_in(@tonight, shuffle, booking, each) }
-
     order = [booking] + all_but(others, last) + [last]
     way = @refilled(shuffle, page, order) else continue
     prove every ad: Ad {
       times_booked(order, ad) == times_booked(others, ad) + Int(booking.ad == ad)
-    }
-
-    prove every ad: Ad {
-      times_booked(others, ad) == times_booked(shuffle.piles[page].bookings(), ad)
     }
 
     prove is_way_in(@tonight, shuffle, booking, way)

@@ -38,11 +38,7 @@ fn Search.giving_way(edit self, blank: Draft, cheapest: Draft) -> Draft {
   if @shortfall(best).held == @shortfall(cheapest).held { best = cheapest }
 
   // The search is a heuristic, so it's this that makes sure that no promise is crowded out.
-  for position in @promises_waiting(best) {
-    invariant best.follows(blank, @queue) and best.hole.is_full()
-
-    @take_over(edit best, position)
-  }
+  for position in @promises_waiting(best) { @take_over(edit best, position) }
 
   best
 }

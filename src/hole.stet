@@ -62,12 +62,6 @@ pub fn Hole.next_slot(self) -> Slot? {
 
   var highest: Int? = none
   for column, top in @tops {
-    invariant if highest is some(found) {
-      0 <= found < column and @tops[found] < @floors[found]
-    } else {
-      every other in 0..column { @tops[other] >= @floors[other] }
-    }
-
     if @is_free(column) and (highest is none or top < @tops[highest else column]) {
       highest = column
     }

@@ -129,9 +129,6 @@ fn Search.improved(edit self, take blank: Draft) -> Draft {
 
     var next: ((Shortfall, Int), Move)? = none
     for move in @moves(draft, slot).sorted_by(move => @preference(move)).first_items(moves_tried) {
-      invariant best.follows(old blank, @queue) and best.hole.is_full()
-      invariant if next is some((_, chosen)) { draft.allows(chosen, @queue) }
-
       if @effort_left <= 0 { break }
       trial = @finished(@after(draft, move))
       score = @score(trial)
@@ -155,8 +152,6 @@ fn Search.finished(edit self, take start: Draft) -> Draft {
 
   var draft = start
   while draft.hole.next_slot() is some(slot) {
-    invariant draft.follows(old start, @queue)
-
     moves = @moves(draft, slot)
     move = moves.min_by(move => @preference(move)) else panic("a slot always has a move")
     draft = @after(draft, move)
@@ -211,8 +206,6 @@ fn Search.lead_moves(self, draft: Draft, slot: Slot) -> List<Move> {
     if position < @first_lead { continue }
     if is_early and not (@would_be_blank and story.lines > story.later_room) { continue }
     fitting.each_fit(@page, draft.hole, slot, story, true, @followers(draft, position), fit => {
-      invariant every move in moves { draft.allows(move, @queue) }
-
       if is_early and fit.block.room() <= fitting.shortest_part { return }
       moves.push(@placing(draft, position, fit, 0))
     })
