@@ -39,7 +39,7 @@
 
 **Stories**
 - A page is led by the most important waiting story that fits. Lower down, a less important one may
-  go ahead of its turn if it suits the space.
+  go ahead of its turn if it suits the space. A continuation that can wait has no claim to the lead.
 - A story with no section can go on any page. One that's promised a page starts there or is held,
   and continues in its own section.
 - If a promised story would be held, those that weren't promised its page give way, whatever their

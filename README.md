@@ -50,25 +50,39 @@ pile a page again unless an ad comes or goes. If it finds no way, no ad moves, a
 held.
 
 ## How sure it is
-**Proved,** of each page's ads and each story's account:
-- An ad on a page has its booked size, lies below the flag, and overlaps no other ad.
-- No page holds two ads whose bookings name one as the other's rival, and a booking made from the
-  edition names all of its declared rivals.
+**Proved,** of the plan for any edition, without relying on the audit below. Most of these claims are
+on `proposed` in src/plan.stet, in the terms of src/rules.stet.
+- Every ad appears once, at its booked size, or is listed as unplaced.
+- An ad that runs has the page, section, side and edge that it was promised. No page has declared
+  rivals, or is over its ad limit.
+- After ads have moved for a story, the same ads run as before, and none is new to the front page.
+- Ads, stories and open space cover each page exactly once below its flag, and nothing runs off it.
+  A story's headline, picture and legs cover its block exactly once.
+- Every story is accounted for once, and only runs on pages that it may. A picture that runs has its
+  own size, and is with its story's first part.
 - A story's placed and trimmed lines add up to its length, and nobody is told both to trim and to
-  add. Edited as told, it exactly fills the room that's counted for its blocks. That the drawn legs
-  have that much room is only tested.
+  add. Each block's legs hold exactly its text, and its jump line or the lines to add.
 - A continuation points to a later page, which has the story's next part, and that points back.
 
-**Checked on every run,** before anything is saved:
-- Every ad appears once or is reported as unplaced, with its promises kept and no declared rival on
-  its page.
-- Every story is accounted for once, and only runs on pages that it may.
-- No promised story is held while one that wasn't promised its page has a block there that could
-  take it whole.
-- Ads, stories and open space cover each page exactly once below its flag.
+The proofs start from the edition once it's read, and stop at the plan and the lines in its legs,
+before anything is drawn or printed. They don't say that planning always finishes without a panic.
+Nor do they say that a plan is a good one: leaving out every ad and story would meet them.
 
-**Only tested:** reading the edition, ad limits, the reasons given for what's left out, the order of
-priorities, the report and the drawings. So is moving ads for a story, with none left unplaced or
-sent to the front: small editions are compared with every arrangement of their ads. The searches
-find a good plan, and not always the best, so a cleverer desk may fit in an ad or a story that they
-left out.
+**Checked on every run,** by an audit before anything is saved. If that fails, the program stops with
+exit code 101, and saves no dummies.
+- No promised story is held while one that wasn't promised its page has a block there that could
+  take it whole. This isn't proved.
+- The audit also takes a second look at the proved rules on lost ads and stories, promises, rivals
+  and the cover of each page.
+
+**Only tested:**
+- Reading the edition, and the reasons given for what's left out.
+- The report and the drawings. On large editions, the SVG files are measured: every ad, the cover of
+  each page, and each story's gray and green bars against its tag, its margin note and the report.
+- The rules in NOTES.md on leads, headlines, short ends, heavy cuts, lines to add and dropped
+  pictures, on generated editions. The lead is only tested against stories that would fit whole in a
+  top corner, on pages that no other story was promised. The loss of over half is a forecast, so the
+  test is only that no story starts that's bound to lose that much.
+- That the searches find room. For moving ads, small editions with one promised story are compared
+  with every arrangement of their ads. The searches find a good plan, and not always the best, so a
+  cleverer desk may fit in an ad or a story that they left out.
