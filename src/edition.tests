@@ -61,6 +61,17 @@ test "a slip in a rival's name is refused" {
     .starts_with(`one advertiser is spelled both "Acme" and `)
 }
 
+// The names are written as in JSON.
+fn with_advertisers(one: Str, other: Str) -> Text {
+  ads = [one, other].map(name => `{"name": "` + name + `", "columns": 1, "lines": 1}`)
+  with_fields(`"ads": [` + ads.join(", ") + "]")
+}
+
+test "a doubled or a no-break space doesn't make another advertiser" {
+  other = each("Acme  Motors", `Acme\u00a0Motors`)
+  expect refusal(with_advertisers("Acme Motors", other)).starts_with("one advertiser is spelled")
+}
+
 test "damaged input is read or refused, without a panic" (position: u16, new_byte: u8?) {
   var input =
     with_fields(`"ads": [{"name": "A", "columns": 2, "lines": 9}], "rivals": [["A"]]`).into_bytes()
