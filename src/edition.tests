@@ -72,6 +72,34 @@ test "a doubled or a no-break space doesn't make another advertiser" {
   expect refusal(with_advertisers("Acme Motors", other)).starts_with("one advertiser is spelled")
 }
 
+// In each row, the spellings look alike in print.
+const look_alikes: List<List<Text>> = [
+  ["", `\u00ad`, `\u200b`, `\u200d`, `\u2060`, `\ufe0f`, `\ufeff`],
+  [" ", "   ", `\u00a0`, `\u2009`, `\u202f`, `\u3000`, ` \u200b `],
+  ["'", `\u2018`, `\u2019`, `\u02bc`],
+  [`\"`, `\u201c`, `\u201d`],
+  ["-", `\u2010`, `\u2011`, `\u2013`, `\u2014`],
+  ["fi", "FI", `\ufb01`, `\uff46\uff49`],
+  [`\u00e9`, `e\u0301`, `E\u0301`],
+]
+
+test "two names are refused just if they look alike" {
+  spellings = look_alikes.flat_map(row => row)
+  for at, one in spellings {
+    for other in spellings[..at] {
+      are_alike = look_alikes.any(row => row.has(one) and row.has(other))
+      expect refusal(with_advertisers("Jo{one}s", "Jo{other}s"))
+        .starts_with(if are_alike { "one advertiser is spelled" } else { "accepted" })
+    }
+  }
+}
+
+test "a name that shows nothing is blank" {
+  for title in look_alikes[0] + look_alikes[1] {
+    expect refusal(with_fields(`"title": "` + title + `"`)).contains("not blank")
+  }
+}
+
 test "damaged input is read or refused, without a panic" (position: u16, new_byte: u8?) {
   var input =
     with_fields(`"ads": [{"name": "A", "columns": 2, "lines": 9}], "rivals": [["A"]]`).into_bytes()
