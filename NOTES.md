@@ -20,7 +20,8 @@
 ## Other rules
 **The edition**
 - An unknown field, a repeated ad name or slug, or a rival that's no ad's advertiser is refused. So
-  is an advertiser, or a page's section, that's spelled in two ways, such as "Acme" and "acme".
+  is an advertiser, or a page's section, that's spelled in two ways that look alike. They differ
+  only in case, spacing, invisible characters, or the form of a quote, a dash or a letter.
 - A grid has at most 100 columns, and any other measure is at most 1,000,000, so that areas can't
   overflow. Lists have no limit.
 - Page 1 is a right-hand page.

@@ -78,7 +78,7 @@ fn is_name(text: Str) -> Bool {
     if c.is_unsafe_to_print() or Int(c) < 0x20 or Int(c) is 0xFFFE | 0xFFFF { return false }
   }
 
-  not unicode.trim(text).is_empty()
+  text.chars.any(c => not c.is_space() and not unicode.is_default_ignorable(c))
 }
 
 // An ad that names no advertiser stands for itself.
@@ -157,9 +157,27 @@ fn check_rivals(edition: Edition) {
 fn check_spelling(what: Str, names: [Text]) {
   var spellings = Map<Text, Text>()
   for name in names {
-    first = spellings.get_or_insert(unicode.name_key(name), name)
+    first = spellings.get_or_insert(appearance(name), name)
     if first != name {
       fail Invalid { message: "one {what} is spelled both \"{first}\" and \"{name}\"" }
     }
   }
+}
+
+// Names that were typed or pasted differently, but look alike in print, give the same text.
+fn appearance(name: Str) -> Text {
+  var visible = ""
+  for c in name.chars {
+    if not unicode.is_default_ignorable(c) { visible.push_char(as_typed(c)) }
+  }
+
+  unicode.name_key(unicode.words(unicode.nfkc(visible)).join(" "))
+}
+
+// Undoes a word processor's curly quotes and dashes.
+table as_typed(c: Char) -> Char {
+  '\u{2018}' or '\u{2019}' or '\u{2bc}' => '\''
+  '\u{201c}' or '\u{201d}'              => '"'
+  '\u{2010}'..='\u{2015}'               => '-'
+  else                                  => c
 }
