@@ -77,3 +77,27 @@ test "an ad that's free to move keeps off the page that a story needs" {
   tonight.stories = [each(Story { ..cup, page: 3 }, Story { ..cup, section: "Sport" })]
   expect outcome(tonight) == "|A|"
 }
+
+test "an ad isn't left out once another's move has made room for it" {
+  ads = [
+    ad("A", 6, 9),
+    Ad { ..ad("B", 3, 4), edge: :inside },
+    ad("C", 3, 9),
+    ad("D", 4, 18),
+    ad("E", 2, 18),
+    ad("F", 4, 5),
+    ad("G", 3, 5),
+    Ad { ..ad("H", 2, 4), page: 2 },
+    ad("I", 3, 9),
+    ad("J", 3, 5),
+    Ad { ..ad("K", 4, 9), side: :right, edge: :outside },
+    ad("L", 5, 10),
+  ]
+  tonight = Edition { ..paper(4, ads), grid: Grid { columns: 6, lines: 18 } }
+  expect place_ads(tonight).unplaced.is_empty()
+}
+
+test "an ad doesn't stay on the front once another's move has made room inside" {
+  ads = [ad("A", 3, 25), ad("B", 6, 50), ad("C", 6, 25), ad("D", 6, 50), ad("E", 5, 25)]
+  expect outcome(Edition { ..paper(2, ads), rivals: [["A", "C"]] }) == "CD|ABE"
+}
