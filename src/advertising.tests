@@ -1,3 +1,4 @@
+import random
 import ./edition { Grid, Measure, Name, Page, Story }
 
 fn ad(name: Name, columns: Measure = 2, lines: Measure = 20) -> Ad { Ad { name, columns, lines } }
@@ -100,4 +101,54 @@ test "an ad isn't left out once another's move has made room for it" {
 test "an ad doesn't stay on the front once another's move has made room inside" {
   ads = [ad("A", 3, 25), ad("B", 6, 50), ad("C", 6, 25), ad("D", 6, 50), ad("E", 5, 25)]
   expect outcome(Edition { ..paper(2, ads), rivals: [["A", "C"]] }) == "CD|ABE"
+}
+
+// The ads would about fill the paper, and many are rivals, so some have to move for others.
+fn booked_up(seed: u32) -> Edition {
+  var rng = random.new(seed)
+  var tonight = Edition { ..paper(2 + rng.below(2), []), rivals: [["0", "1"], ["1", "2"]] }
+  while tonight.ads.sum(each => each.area()) < 520 * tonight.pages.size {
+    tonight.ads.push(Ad {
+      ..ad("{tonight.ads.size}", 2 + rng.below(5), 20 + 5 * rng.below(9)),
+      advertiser: "{rng.below(6)}",
+    })
+  }
+
+  tonight
+}
+
+// Says whether the ad could go above those on the page, with none of them moved.
+fn has_room(tonight: Edition, pile: Pile, wanted: Ad) -> Bool {
+  clients = pile.ads.map(each => copy each.booking.ad.client()) + [copy wanted.client()]
+  if tonight.rivals.any(group => group.all(name => clients.has(name))) { return false }
+  for column in 0..=pile.columns - wanted.columns {
+    is_clear = pile.ads.all(each => {
+      rect = each.rect
+      rect.line >= wanted.lines or rect.right() <= column or column + wanted.columns <= rect.column
+    })
+
+    if is_clear { return true }
+  }
+
+  false
+}
+
+fn expect_no_room_wasted(tonight: Edition) {
+  plan = place_ads(tonight)
+  for each in plan.unplaced {
+    expect not plan.piles.any(pile => has_room(tonight, pile, each.ad))
+  }
+
+  for each in plan.piles[0].ads {
+    expect not plan.piles[1..].any(pile => has_room(tonight, pile, each.booking.ad))
+  }
+}
+
+test "no ad is left out, or on the front, while a better page has room for it" (first_seed: u16) {
+  set_time_limit(120s)
+
+  // Few editions have such room, so each run tries many.
+  for index in 0..25 {
+    expect_no_room_wasted(booked_up(u32(25 * Int(first_seed) + index)))
+  }
 }
