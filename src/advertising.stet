@@ -34,30 +34,66 @@ pub fn place_ads(tonight: Edition) -> AdPlan {
 
   spare = spare_space(tonight)
   var piles = List.filled_by(tonight.pages.size, page => empty_pile(tonight, page))
-  var left_out = List<Ad>()
+  var left_out = List<Frozen<Booking>>()
   bookings = tonight.ads.map(ad => Frozen.of(Booking.of(tonight, ad)))
   order = hardest_first(tonight, bookings)
   for at, booking in order {
     invariant suit_pages(tonight, piles)
+    invariant every each in left_out { names_its_rivals(tonight, each) }
     invariant every ad: Ad {
-      times_placed(piles, ad) + left_out.count_of(ad) == times_booked(order[..at], ad)
+      times_placed(piles, ad) + times_booked(left_out, ad) == times_booked(order[..at], ad)
     }
 
     if place(tonight, spare, edit piles, booking) { continue }
-    if not make_room(tonight, spare, edit piles, booking) { left_out.push(booking.ad) }
+    if not make_room(tonight, spare, edit piles, booking) { left_out.push(booking) }
   }
 
   prove every ad: Ad { times_booked(bookings, ad) == tonight.ads.count_of(ad) }
   prove every ad: Ad { times_booked(order, ad) == tonight.ads.count_of(ad) }
-  spec rough = piles
+
+  // Moving ads, or piling them again, may leave room for one that had found none.
+  loop {
+    invariant suit_pages(tonight, piles)
+    invariant every each in left_out { names_its_rivals(tonight, each) }
+    invariant every ad: Ad {
+      times_placed(piles, ad) + times_booked(left_out, ad) == tonight.ads.count_of(ad)
+    }
+
+    neaten_all(tonight, edit piles)
+    waiting = left_out.size
+    left_out = place_each(tonight, spare, edit piles, left_out)
+    if left_out.size == waiting { piles = with_lighter_front(tonight, spare, piles) else break }
+  }
+
+  AdPlan.of(tonight, piles, left_out.map(booking => booking.ad))
+}
+
+fn neaten_all(tonight: Edition, edit piles: [Pile]) {
+  proved require suit_pages(tonight, piles)
+  claim suit_pages(tonight, piles)
+  claim every ad: Ad { times_placed(piles, ad) == times_placed(old piles, ad) }
+
   for page, edit pile in piles {
     invariant suit_pages(tonight, piles)
-    invariant every ad: Ad { times_placed(piles, ad) == times_placed(rough, ad) }
+    invariant every ad: Ad { times_placed(piles, ad) == times_placed(old piles, ad) }
 
     pile = neatened(pile, page)
   }
+}
 
-  AdPlan.of(tonight, piles, left_out)
+// Places the front page's ads again. Returns none unless some go inside, and all find a place.
+fn with_lighter_front(tonight: Edition, spare: [Int], piles: [Pile]) -> List<Pile>? {
+  proved require suit_pages(tonight, piles)
+  claim if result is some(changed) { suit_pages(tonight, changed) }
+  claim if result is some(changed) {
+    every ad: Ad { times_placed(changed, ad) == times_placed(piles, ad) }
+  }
+
+  front = hardest_first(tonight, piles[0].bookings())
+  var changed = copy piles
+  changed[0] = empty_pile(tonight, 0)
+  left_out = place_each(tonight, spare, edit changed, front)
+  if left_out.is_empty() and changed[0].ads.size < front.size { changed } else { none }
 }
 
 pub fn AdPlan.of(tonight: Edition, take piles: List<Pile>, left_out: [Ad]) -> AdPlan {
@@ -159,6 +195,37 @@ fn place(tonight: Edition, spare: [Int], edit piles: [Pile], booking: Frozen<Boo
   false
 }
 
+// Returns those that no page takes.
+fn place_each(
+  tonight: Edition,
+  spare: [Int],
+  edit piles: [Pile],
+  bookings: [Frozen<Booking>],
+) -> List<Frozen<Booking>> {
+  proved require suit_pages(tonight, piles)
+  proved require every booking in bookings { names_its_rivals(tonight, booking) }
+  claim suit_pages(tonight, piles)
+  claim every booking in result { names_its_rivals(tonight, booking) }
+  claim every ad: Ad {
+    times_placed(piles, ad) + times_booked(result, ad)
+      == times_placed(old piles, ad) + times_booked(bookings, ad)
+  }
+
+  var left_out = List<Frozen<Booking>>()
+  for at, booking in bookings {
+    invariant suit_pages(tonight, piles)
+    invariant every each in left_out { names_its_rivals(tonight, each) }
+    invariant every ad: Ad {
+      times_placed(piles, ad) + times_booked(left_out, ad)
+        == times_placed(old piles, ad) + times_booked(bookings[..at], ad)
+    }
+
+    if not place(tonight, spare, edit piles, booking) { left_out.push(booking) }
+  }
+
+  left_out
+}
+
 // Looks for a page that would take the ad if some of its ads moved to other pages.
 fn make_room(
   tonight: Edition,
@@ -217,16 +284,8 @@ fn displacing(
 
   var changed = copy piles
   changed[page] = pile
-  for at, other in displaced {
-    invariant every ad: Ad {
-      times_placed(changed, ad) + times_booked(displaced[at..], ad)
-        == times_placed(piles, ad) + Int(booking.ad == ad)
-    }
-
-    if not place(tonight, spare, edit changed, other) { return none }
-  }
-
-  changed
+  left_out = place_each(tonight, spare, edit changed, displaced)
+  if left_out.is_empty() { changed } else { none }
 }
 
 fn obstacle(tonight: Edition, piles: [Pile], booking: Frozen<Booking>) -> Obstacle {

@@ -24,7 +24,9 @@ pub fn with_ad(pile: Pile, booking: Frozen<Booking>, side: Side) -> Pile? {
   claim if result is some(taller) and keeps_edges(pile, side) { keeps_edges(taller, side) }
 
   if pile.has_rival_of(booking) { return none }
-  added_solidly(pile, booking, side) else restack(pile, pile.bookings() + [booking], side)
+  added_on_top(pile, booking, side, allows_gaps: false)
+    else restack(pile, pile.bookings() + [booking], side)
+    else added_on_top(pile, booking, side, allows_gaps: true)
 }
 
 // Piles these ads on an empty copy of `page`. It leaves a gap under an ad only if it finds no solid
@@ -42,11 +44,11 @@ pub fn restack(page: Pile, bookings: [Frozen<Booking>], side: Side) -> Pile? {
   none
 }
 
-fn added_solidly(pile: Pile, booking: Frozen<Booking>, side: Side) -> Pile? {
+fn added_on_top(pile: Pile, booking: Frozen<Booking>, side: Side, allows_gaps: Bool) -> Pile? {
   claim if result is some(taller) { is_pile_of(taller, pile, pile.bookings() + [booking]) }
   claim if result is some(taller) and keeps_edges(pile, side) { keeps_edges(taller, side) }
 
-  column = try positions(pile, booking.ad, side, allows_gaps: false).first()
+  column = try positions(pile, booking.ad, side, allows_gaps).first()
   var taller = pile
   if taller.drop(booking, column) { taller } else { none }
 }
