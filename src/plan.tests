@@ -309,3 +309,21 @@ test "ads of every kind move for several stories, and none loses its place or go
   // A search that moved nothing would keep the rule too.
   expect rescues >= 8
 }
+
+test "an unplaced ad gets the room that's left when others move for a story" {
+  var tonight = Edition {
+    grid: Grid { columns: 4, lines: 21 },
+    pages: List.filled(4, Page {}) + [Page { ad_limit: 20 }],
+    rivals: [["4", "7"]],
+    stories: [Story { slug: "S", lines: 32, page: 4 }],
+  }
+
+  sizes = [(3, 10), (3, 7), (2, 10), (4, 5), (1, 10), (3, 21), (3, 10), (4, 9), (4, 10)]
+  for index, (columns, lines) in sizes { tonight.ads.push(Ad { name: "{index}", columns, lines }) }
+  tonight.ads[1].side = :right
+  tonight.ads[4].side = :left
+
+  expect advertising.place_ads(tonight).unplaced.size == 1
+  plan = lay_out(tonight)
+  expect plan.unplaced.is_empty() and not plan.runs[0].is_held()
+}
