@@ -243,6 +243,15 @@ test "a promised story runs if any arrangement of the ads leaves it room, at no 
   expect after.map(each => each.0.name).sorted() == before.map(each => each.0.name).sorted()
   expect after.all(each => each.1 > 1 or before.has(each))
 
+  // No ad is left out while an inside page has room that the story doesn't need.
+  for each in plan.unplaced {
+    for other in 2..=4 {
+      fuller = after + [(each.ad, other)]
+      expect not can_leave_room(tonight, fuller, [])
+      expect other == page or not is_allowed(tonight, fuller)
+    }
+  }
+
   // No ad moves in vain.
   if is_cut or plan.runs[0].is_held() or can_leave_room(tonight, before, []) {
     expect after == before
