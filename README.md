@@ -55,7 +55,7 @@ on `proposed` in src/plan.stet, in the terms of src/rules.stet.
 - Every ad appears once, at its booked size, or is listed as unplaced.
 - An ad that runs has the page, section, side and edge that it was promised. No page has declared
   rivals, or is over its ad limit.
-- After ads have moved for a story, the same ads run as before, and none is new to the front page.
+- After ads have moved for a story, every ad that ran still does, and none is new to the front page.
 - Ads, stories and open space cover each page exactly once below its flag, and nothing runs off it.
   A story's headline, picture and legs cover its block exactly once.
 - Every story is accounted for once, and only runs on pages that it may. A picture that runs has its

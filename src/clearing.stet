@@ -2,13 +2,13 @@
 //
 // Each step takes one ad off the page and finds it another. It may push other ads out to get there,
 // and those then need a page too. A step only counts once all of them have one, so no ad is lost.
-import ./advertising { added, empty_pile, hardest_first, promised_pages }
+import ./advertising { AdPlan, added, empty_pile, hardest_first, promised_pages }
 import ./edition { Ad, Edition }
 import ./flow { Harm, Promises }
 import ./pile { Booking, Pile }
 import ./rules {
-  costs_no_ad, is_on_its_page, names_its_rivals, spares_the_front, suit_pages, suits_page,
-  times_booked, times_placed,
+  costs_no_ad, is_on_its_page, keeps_every_ad, names_its_rivals, spares_the_front, suit_pages,
+  suits_page, times_booked, times_placed,
 }
 
 const most_pushes = 8  // In one step, this many ads may push others out.
@@ -70,6 +70,48 @@ pub fn clear_pages(
   }
 
   piles.map(pile => pile.value)
+}
+
+// Clearing may have left room for an unplaced ad. It gets any that no promised story needs.
+pub fn topped_up(tonight: Edition, cleared: [Pile], promises: Promises, unplaced: [Ad]) -> AdPlan {
+  proved require suit_pages(tonight, cleared)
+  claim keeps_every_ad(tonight, cleared, result.piles)
+  claim every ad: Ad {
+    times_placed(result.piles, ad) + result.unplaced.map(each => each.ad).count_of(ad)
+      == times_placed(cleared, ad) + unplaced.count_of(ad)
+  }
+
+  var piles = copy cleared, left_out = List<Ad>()
+  for at, waiting in unplaced {
+    invariant keeps_every_ad(tonight, cleared, piles)
+    invariant every ad: Ad {
+      times_placed(piles, ad) + left_out.count_of(ad)
+        == times_placed(cleared, ad) + unplaced[..at].count_of(ad)
+    }
+
+    if not place_harmlessly(tonight, promises, edit piles, waiting) { left_out.push(waiting) }
+  }
+
+  AdPlan.of(tonight, piles, left_out)
+}
+
+fn place_harmlessly(tonight: Edition, promises: Promises, edit piles: [Pile], late: Ad) -> Bool {
+  proved require suit_pages(tonight, piles)
+  claim suit_pages(tonight, piles) and piles.first() == (old piles).first()
+  claim every ad: Ad {
+    times_placed(piles, ad) == times_placed(old piles, ad) + Int(result and late == ad)
+  }
+
+  booking = Frozen.of(Booking.of(tonight, late))
+  for page in promised_pages(tonight, late).filter(page => page != 0) {
+    taller = added(tonight, page, piles[page], booking) else continue
+    harm = promises.harm(page, taller, _ => true)
+    if harm > promises.harm(page, piles[page], _ => true) { continue }
+    piles[page] = taller
+    return true
+  }
+
+  false
 }
 
 // Takes ads off until the stories do as well as on an empty page, or no more can move. Steps are

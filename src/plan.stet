@@ -55,7 +55,7 @@ fn proposed(tonight: Edition) -> Plan {
 
   claim rules.suit_pages(tonight, result.piles)
   claim every pile in result.piles { rules.keeps_rivals_apart(tonight, pile) }
-  claim rules.costs_no_ad(tonight, advertising.place_ads(tonight).piles, result.piles)
+  claim rules.keeps_every_ad(tonight, advertising.place_ads(tonight).piles, result.piles)
   claim rules.accounts_for_stories(tonight, result.runs)
   claim result.open.size == result.piles.size and every page, pile in result.piles {
     rules.is_covered_once(pile, result.runs, result.open[page], page)
@@ -68,7 +68,7 @@ fn proposed(tonight: Edition) -> Plan {
 // If a promised story is short of room, ads move for it, and the stories are placed again.
 fn place_all(tonight: Edition) -> (AdPlan, NewsPlan) {
   claim result.0.is_sound(tonight)
-  claim rules.costs_no_ad(tonight, advertising.place_ads(tonight).piles, result.0.piles)
+  claim rules.keeps_every_ad(tonight, advertising.place_ads(tonight).piles, result.0.piles)
 
   ads = advertising.place_ads(tonight)
   news = flow.place_stories(tonight, ads.piles)
@@ -76,11 +76,12 @@ fn place_all(tonight: Edition) -> (AdPlan, NewsPlan) {
 
   piles = clearing.clear_pages(tonight, ads.piles, news.promises, news.at_risk)
   if piles == ads.piles { return (ads, news) }
+  moved = clearing.topped_up(tonight, piles, news.promises, ads.unplaced.map(each => each.ad))
 
   // Clearing judges each page by itself, so the whole paper has the last word.
-  replanned = flow.place_stories(tonight, piles)
+  replanned = flow.place_stories(tonight, moved.piles)
   if broken_promises(replanned) > broken_promises(news) { return (ads, news) }
-  (AdPlan.of(tonight, piles, ads.unplaced.map(each => each.ad)), replanned)
+  (moved, replanned)
 }
 
 fn broken_promises(news: NewsPlan) -> Int {

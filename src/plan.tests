@@ -240,7 +240,7 @@ test "a promised story runs if any arrangement of the ads leaves it room, at no 
 
   after = seats(plan.piles)
   expect is_allowed(tonight, after)
-  expect after.map(each => each.0.name).sorted() == before.map(each => each.0.name).sorted()
+  expect before.all(each => after.count(other => other.0 == each.0) == 1)
   expect after.all(each => each.1 > 1 or before.has(each))
 
   // No ad is left out while an inside page has room that the story doesn't need.

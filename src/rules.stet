@@ -91,6 +91,13 @@ pub spec fn costs_no_ad(tonight: Edition, before: [Pile], after: [Pile]) -> Bool
     and every ad: Ad { times_placed(after, ad) == times_placed(before, ad) }
 }
 
+// The same, except that more ads may run than before.
+pub spec fn keeps_every_ad(tonight: Edition, before: [Pile], after: [Pile]) -> Bool {
+  suit_pages(tonight, after)
+    and spares_the_front(before, after)
+    and every ad: Ad { times_placed(after, ad) >= times_placed(before, ad) }
+}
+
 pub spec fn spares_the_front(before: [Pile], after: [Pile]) -> Bool {
   if before.size > 0 and after.size > 0 {
     every booking in after[0].bookings() { before[0].bookings().has(booking) }
