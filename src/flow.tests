@@ -101,3 +101,16 @@ test "a lead that would fill the page gives way to a promised correction, and st
   expect budget.parts[0].block.rect == Rect { column: 0, line: 0, columns: 6, lines: 133 }
   expect budget.trimmed == 44
 }
+
+test "a story that waited in vain for a later page gets the space that it passed up" {
+  stories = [
+    story("A", 12),
+    story("B", 18),
+    Story { ..story("C", 37), page: 2 },
+    Story { ..story("D", 32), page: 2 },
+  ]
+  pages = [Page { flag: 1 }, Page {}]
+  tonight = Edition { grid: Grid { columns: 5, lines: 17 }, pages, stories }
+  run = place_stories(tonight, [Pile(5, 17, 1), Pile(5, 17, 0)]).runs[1]
+  expect pages_of(run) == [1] and run.trimmed == 0
+}

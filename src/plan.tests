@@ -336,3 +336,16 @@ test "an unplaced ad gets the room that's left when others move for a story" {
   plan = lay_out(tonight)
   expect plan.unplaced.is_empty() and not plan.runs[0].is_held()
 }
+
+test "a promised story isn't held while the hollow under an ad could take it" {
+  // These leave 3 columns by 50 lines at the foot, and 4 lines at the top.
+  ads: List<Ad> = [
+    Ad { name: "A", columns: 5, lines: 50 },
+    Ad { name: "B", columns: 4, lines: 50 },
+    Ad { name: "C", columns: 4, lines: 46 },
+  ]
+  lines = each(39, 150)
+  stories = [Story { slug: "FLOOD", lines, page: 1 }]
+  tonight = Edition { grid: Grid { columns: 8, lines: 100 }, pages: [Page {}], ads, stories }
+  expect lay_out(tonight).runs[0].placed() == min(lines, 3 * 46)
+}
