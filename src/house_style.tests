@@ -178,3 +178,60 @@ test "a dropped picture is reported, and its story couldn't wait for a page that
     }
   }
 }
+
+// Says whether the page has an open rectangle of this size, however its open space is divided up.
+fn has_open_space(plan: Plan, number: Int, columns: Int, lines: Int) -> Bool {
+  open = plan.open[number - 1]
+  for top in open.map(rect => rect.line) {
+    for left in 0..plan.piles[number - 1].columns {
+      covered = open.sum(rect => {
+        across = min(rect.right(), left + columns) - max(rect.column, left)
+        down = min(rect.bottom(), top + lines) - max(rect.line, top)
+        max(across, 0) * max(down, 0)
+      })
+
+      if covered == columns * lines { return true }
+    }
+  }
+
+  false
+}
+
+fn fits_open_space(plan: Plan, number: Int, headline: Int, story: Story) -> Bool {
+  picture_columns = story.picture?.columns else 0
+  picture_lines = story.picture?.lines else 0
+  area = story.lines + picture_columns * picture_lines
+  for columns in max(picture_columns, 1)..=plan.piles[number - 1].columns {
+    var body = max(max(area.ceil_div(columns), 3), picture_lines)
+    if body > picture_lines { body = max(body, picture_lines + 3) }
+    rect = Rect { column: 0, line: 0, columns, lines: headline + body }
+    if columns * body - area > most_to_add(story, rect, story.picture) { continue }
+    if has_open_space(plan, number, columns, rect.lines) { return true }
+  }
+
+  false
+}
+
+test "no story or end of 15 lines is left out while open space would take all of it" (
+  sample: SomeEdition,
+) {
+  // With short stories, more are held that would fit.
+  var tonight = build(sample)
+  divisor = each(1, 8)
+  for edit story in tonight.stories { story.lines = Int(story.lines).ceil_div(divisor) }
+
+  plan = lay_out(tonight)
+  for run in plan.runs {
+    story = run.story
+    if run.parts.last() is some(last) {
+      end = Story { slug: story.slug, lines: run.trimmed + 1 }
+      expect run.trimmed < 15
+        or not later_pages(tonight, story, last.page)
+          .any(number => fits_open_space(plan, number, 3, end))
+    } else {
+      headline = if story.lines < 40 { 3 } else { 4 }
+      expect not first_pages(tonight, story)
+        .any(number => fits_open_space(plan, number, headline, story))
+    }
+  }
+}
