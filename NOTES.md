@@ -33,8 +33,10 @@
 - If a promised story would be held, ads move off its page until it fits whole or no more can,
   within their promises, rivals and ad limits. They stay if other stories' giving way is enough.
 - To get a promised story into the paper, an ad may cut into one that was promised another page.
+- Room that ads leave when they move for a story goes to unplaced ads, unless it's on the front or a
+  promised story would lose by it.
 - An ad rests on the foot of the page or on another ad. It overhangs only if no solid pile is found,
-  and the hollow is then open space.
+  and the hollow is then open space, unless a story that's left out can use it.
 - An ad whose promise can't be kept is reported as unplaced, and the desk decides.
 - One advertiser's ads may share a page, and rivals may face each other across a spread.
 
@@ -54,6 +56,9 @@
   pages aren't expected to hold.
 - A story that's expected to lose over half its lines is held, unless it has priority 1 or was
   promised its page.
+- A story, or an end of 15 lines or more, isn't left out while open space on a page that it may run
+  on would take all of it. A promised story takes such space even if it's cut. Neither gets a lead's
+  headline there.
 - All of a held story's lines count as trimmed.
 - A writer is asked to add at most a fifth, and a few lines to square off the block. Other space is
   left open.

@@ -3,9 +3,10 @@ import ./block { picture_area }
 import ./edition { Edition, Picture, Story }
 import ./fitting { Candidate, PageShape }
 import ./hole { Hole }
+import ./leftovers
 import ./makeup { Assignment, Makeup }
 import ./pile { Pile }
-import ./rect { Cell, Rect }
+import ./rect { Cell, Rect, times_covered }
 import ./rules { accounts_for_stories, is_covered_once, may_run_on, stories_on }
 import ./run { Run, holds_text, jump_lines }
 
@@ -27,7 +28,7 @@ pub fn place_stories(tonight: Edition, piles: [Pile]) -> NewsPlan {
   var runs = tonight.stories.map(story => Run(story)), open = List<List<Rect>>()
   var at_risk = List<Int>(), promises = Promises { pages: [] }
   for page, hole in holes {
-    invariant accounts_for_stories(tonight, runs) and all_end_by(runs, page)
+    invariant accounts_for_stories(tonight, runs)
     invariant open.size == page
       and every done in 0..page { is_covered_once(piles[done], runs, open[done], done) }
     invariant every number: Int {
@@ -37,24 +38,63 @@ pub fn place_stories(tonight: Edition, piles: [Pile]) -> NewsPlan {
     waiting = queue(tonight, holes, runs, weights, page)
     made = makeup.make_up(shape(tonight, page), hole, waiting)
     pour(tonight, edit runs, page, made)
-    open.push(made.open + piles[page].gaps)
+    var left = made.open + piles[page].gaps
+    if not made.at_risk.is_empty() {
+      held = queue(tonight, holes, runs, weights, page).filter(story => story.is_promised)
+      left = use_leftovers(tonight, edit runs, page, left, held)
+    }
+
+    open.push(left)
     at_risk.append(made.at_risk)
     promises.pages.push((shape(tonight, page), waiting.filter(story => story.is_promised)))
+  }
+
+  // A story may have waited for a later page, and not got it.
+  for page in 0..piles.size {
+    invariant accounts_for_stories(tonight, runs)
+    invariant open.size == piles.size
+      and every done in 0..piles.size { is_covered_once(piles[done], runs, open[done], done) }
+
+    left_out = queue(tonight, holes, runs, weights, page).filter(story => not story.is_promised)
+    open[page] = use_leftovers(tonight, edit runs, page, open[page], left_out)
   }
 
   NewsPlan { runs, open, at_risk, promises }
 }
 
-spec fn all_end_by(runs: [Run], number: Int) -> Bool {
-  every run in runs {
-    every part in run.parts { part.page <= number }
+// Offers the page's open space to these stories, and returns what's left of it.
+fn use_leftovers(
+  tonight: Edition,
+  edit runs: [Run],
+  page: Size,
+  open: [Rect],
+  waiting: [Candidate],
+) -> List<Rect> {
+  proved require accounts_for_stories(tonight, runs)
+  proved require every cell: Cell { times_covered(open, cell) <= 1 }
+  proved require every story: Int { waiting.count(each => each.story == story) <= 1 }
+  proved require every each in waiting { may_place(tonight, runs, each.story, page, each.picture) }
+  claim accounts_for_stories(tonight, runs)
+  claim every number: Int {
+    every cell: Cell {
+      stories_on(runs, number, cell) - stories_on(old runs, number, cell)
+        == if number == page + 1 {
+          times_covered(open, cell) - times_covered(result, cell)
+        } else {
+          0
+        }
+    }
   }
+
+  made = leftovers.fill(shape(tonight, page), open, waiting)
+  pour(tonight, edit runs, page, made)
+  made.open
 }
 
 // The story at `index` has lines to place, and may place them on this page with this picture.
 spec fn may_place(tonight: Edition, runs: [Run], index: Int, page: Int, picture: Picture?) -> Bool {
   run = runs.get(index) else return false
-  run.trimmed > 0
+  run.can_go_on(page + 1)
     and may_run_on(tonight, run.story, page, run.parts.size == 0)
     and (picture is none or (run.parts.size == 0 and picture == run.story.picture))
 }
@@ -71,18 +111,18 @@ spec fn has_gained(before: [Run], after: [Run], page_number: Int, blocks: [Assig
 
 // Pours each story into its block on the page.
 fn pour(tonight: Edition, edit runs: [Run], page: Size, made: Makeup) {
-  proved require accounts_for_stories(tonight, runs) and all_end_by(runs, page)
+  proved require accounts_for_stories(tonight, runs)
   proved require every story: Int { made.blocks.count(each => each.story == story) <= 1 }
   proved require every each in made.blocks {
     may_place(tonight, runs, each.story, page, each.block.picture) and holds_text(each.block)
   }
 
-  claim accounts_for_stories(tonight, runs) and all_end_by(runs, page + 1)
+  claim accounts_for_stories(tonight, runs)
   claim has_gained(old runs, runs, page + 1, made.blocks)
 
   for at, each in made.blocks {
     invariant has_gained(old runs, runs, page + 1, made.blocks[..at])
-    invariant accounts_for_stories(tonight, runs) and all_end_by(runs, page + 1)
+    invariant accounts_for_stories(tonight, runs)
     invariant every index, run in runs {
       run == (old runs)[index] or made.blocks[..at].count(other => other.story == index) > 0
     }
@@ -149,7 +189,9 @@ fn space_needed(run: Run) -> Int {
 
 fn may_take_part(tonight: Edition, run: Run, page: Size) -> Bool {
   if run.is_held() { return tonight.may_start(run.story, page) }
-  wants_continuing(run) and tonight.is_in_section(run.story, page)
+  wants_continuing(run)
+    and run.parts.all(part => part.page <= page)
+    and tonight.is_in_section(run.story, page)
 }
 
 // Lists the stories that want space on this page, with the most important first.

@@ -1,0 +1,182 @@
+// Finds blocks for stories in the space that's still open once a page has been made up.
+import ./block { Block }
+import ./fitting { Candidate, Fit, PageShape }
+import ./hole { Hole }
+import ./makeup { Assignment, Makeup }
+import ./rect { Cell, Rect, times_covered }
+
+// A story only gets a block that takes all of it, unless it was promised the page.
+pub fn fill(page: PageShape, open: [Rect], queue: [Candidate]) -> Makeup {
+  proved require every cell: Cell { times_covered(open, cell) <= 1 }
+  claim every cell: Cell { result.times_on(cell) == times_covered(open, cell) }
+  claim result.suits(queue)
+  claim every story: Int {
+    result.blocks.count(each => each.story == story) <= queue.count(each => each.story == story)
+  }
+
+  var made = Makeup { blocks: [], open: copy open }
+  if queue.is_empty() { return made }
+  var spaces = largest_spaces(open)
+  for at, story in queue {
+    invariant every cell: Cell { made.times_on(cell) == times_covered(open, cell) }
+    invariant made.suits(queue) and all_lie_in(spaces, made.open)
+    invariant every index: Int {
+      made.blocks.count(each => each.story == index)
+        <= queue[..at].count(each => each.story == index)
+    }
+
+    block = best_block(page, spaces, story) else continue
+    made.blocks.push(Assignment { story: story.story, block })
+    made.open = without(made.open, block.rect)
+    spaces = largest_spaces(made.open)
+  }
+
+  made
+}
+
+spec fn lies_in(rect: Rect, open: [Rect]) -> Bool {
+  every cell: Cell {
+    if rect.has(cell) { times_covered(open, cell) > 0 }
+  }
+}
+
+spec fn all_lie_in(rects: [Rect], open: [Rect]) -> Bool {
+  every rect in rects { lies_in(rect, open) }
+}
+
+fn best_block(page: PageShape, spaces: [Rect], story: Candidate) -> Block? {
+  claim if result is some(block) { story.may_have(block) and lies_in(block.rect, spaces) }
+
+  var fits = List<Fit>()
+  for space in spaces {
+    invariant every fit in fits {
+      story.may_have(fit.block) and lies_in(fit.block.rect, spaces)
+    }
+
+    if space.area() < story.lines and not story.is_promised { continue }
+    hole = Hole.within(space)
+    slot = hole.next_slot() else panic("a space isn't empty")
+    fitting.each_fit(page, hole, slot, story, false, [], fit => {
+      invariant every each in fits {
+        story.may_have(each.block) and lies_in(each.block.rect, spaces)
+      }
+
+      if story.is_promised or fit.block.room() >= story.lines { fits.push(fit) }
+    })
+  }
+
+  fits.min_by(fit => (fitting.loss(story, fit.block), fit.cost))?.block
+}
+
+// Lists the open rectangles that aren't inside a larger one. They may overlap.
+fn largest_spaces(open: [Rect]) -> List<Rect> {
+  claim all_lie_in(result, open)
+
+  var spaces = List<Rect>()
+  for strip in strips(open) {
+    invariant all_lie_in(spaces, open)
+
+    for space in spaces.filter_map(left => widened(left, strip)) + [strip] {
+      invariant all_lie_in(spaces, open)
+
+      if spaces.any(other => overlap(other, space) == space) { continue }
+      spaces.retain(other => overlap(other, space) != other)
+      spaces.push(space)
+    }
+  }
+
+  spaces
+}
+
+// Lists each column's unbroken runs of open lines, from left to right.
+fn strips(open: [Rect]) -> List<Rect> {
+  claim all_lie_in(result, open)
+
+  var pieces = List<Rect>(), joined = List<Rect>()
+  for rect in open {
+    invariant all_lie_in(pieces, open)
+
+    for column in rect.column..rect.right() {
+      invariant all_lie_in(pieces, open)
+
+      pieces.push(Rect { ..rect, column, columns: 1 })
+    }
+  }
+
+  for piece in pieces.sorted_by(piece => (piece.column, piece.line)) {
+    invariant all_lie_in(joined, open)
+
+    if joined.last() is some(above) and deepened(above, piece) is some(deeper) {
+      joined[joined.size - 1] = deeper
+    } else {
+      joined.push(piece)
+    }
+  }
+
+  joined
+}
+
+spec fn lies_in_pair(rect: Rect, a: Rect, b: Rect) -> Bool {
+  every cell: Cell {
+    if rect.has(cell) { a.has(cell) or b.has(cell) }
+  }
+}
+
+// Joins two rectangles, if the first one's foot is the second one's top.
+fn deepened(above: Rect, below: Rect) -> Rect? {
+  claim if result is some(rect) { lies_in_pair(rect, above, below) }
+
+  if below != (Rect { ..above, line: above.bottom(), lines: below.lines }) { return none }
+  Rect { ..above, lines: above.lines + below.lines }
+}
+
+// Joins two rectangles that are side by side, over the lines that they share.
+fn widened(left: Rect, right: Rect) -> Rect? {
+  claim if result is some(rect) { lies_in_pair(rect, left, right) }
+
+  line = max(left.line, right.line)
+  lines = min(left.bottom(), right.bottom()) - line
+  if left.right() != right.column or lines < 1 { return none }
+  Rect { column: left.column, line, columns: left.columns + right.columns, lines }
+}
+
+fn overlap(a: Rect, b: Rect) -> Rect? {
+  column = max(a.column, b.column)
+  line = max(a.line, b.line)
+  columns = min(a.right(), b.right()) - column
+  lines = min(a.bottom(), b.bottom()) - line
+  if columns > 0 and lines > 0 { Rect { column, line, columns, lines } } else { none }
+}
+
+fn without(open: [Rect], taken: Rect) -> List<Rect> {
+  claim every cell: Cell {
+    times_covered(result, cell) == if taken.has(cell) { 0 } else { times_covered(open, cell) }
+  }
+
+  var rest = List<Rect>()
+  for at, rect in open {
+    invariant every cell: Cell {
+      times_covered(rest, cell) == if taken.has(cell) { 0 } else { times_covered(open[..at], cell) }
+    }
+
+    rest.append(around(rect, taken))
+  }
+
+  rest
+}
+
+// Lists the parts of `rect` that are above `taken`, to either side of it and below it.
+fn around(rect: Rect, taken: Rect) -> List<Rect> {
+  claim every cell: Cell {
+    times_covered(result, cell) == Int(rect.has(cell) and not taken.has(cell))
+  }
+
+  cut = overlap(rect, taken) else return [rect]
+  sides: List<Rect> = [
+    Rect { ..rect, lines: cut.line - rect.line },
+    Rect { ..cut, column: rect.column, columns: cut.column - rect.column },
+    Rect { ..cut, column: cut.right(), columns: rect.right() - cut.right() },
+    Rect { ..rect, line: cut.bottom(), lines: rect.bottom() - cut.bottom() },
+  ]
+  sides.filter(side => side.columns > 0 and side.lines > 0)
+}
