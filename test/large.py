@@ -248,6 +248,9 @@ _, _, held = check("taken-over", {"grid": {"columns": 35, "lines": 29}, "pages":
                                   "rivals": [], "stories": stories})
 assert not held & {story["slug"] for story in stories if "page" in story}
 
+# The briefs need nine tenths of the page, so every long story has to give way.
+assert held >= {story["slug"] for story in stories if story["lines"] > 200}
+
 # Ads have every kind of promise, on pages with flags and limits. Some pictures are too wide.
 sections = make_edition(6, 140, page_count=24, ad_count=90, story_count=60)
 sections["pages"] = [{"section": name, "flag": flag, "ad_limit": limit}
