@@ -1,3 +1,4 @@
+import random
 import ./pile { Pile }
 
 const inside = PageShape { columns: 4, lines: 100, column_width: 14, is_front: false }
@@ -121,4 +122,24 @@ test "butting headlines and stranded stories cost extra" {
   expect neighbor_cost(page, Block { ..block, rect: Rect { ..left, column: 2 } }) > 0
   expect neighbor_cost(page, Block { ..block, rect: Rect { ..left, line: 40 } }) > 0
   expect neighbor_cost(page, Block { ..block, rect: Rect { ..left, column: 2, line: 40 } }) == 0
+}
+
+test "promised stories that all run by themselves all run among others too" {
+  set_time_limit(120s)
+  page = PageShape { ..inside, lines: 30 }
+  hole = Hole.above(Pile(4, 30, 0))
+  var full_pages = 0
+  for seed in 0..40 {
+    var rng = random.new(u32(seed))
+    news = List.filled_by(3, _ => 30 + rng.below(90))
+    var queue = pressing_queue(news + List.filled_by(11, _ => 2 + rng.below(20)))
+    for edit story in queue[3..] { story = promised(story) }
+    if make_up(page, hole, queue[3..]).blocks.size < 11 { continue }
+
+    full_pages += 1
+    makeup = make_up(page, hole, queue)
+    expect queue[3..].all(story => makeup.block_of(story) is not none)
+  }
+
+  expect full_pages >= 10
 }
