@@ -31,11 +31,11 @@ fn Search.giving_way(edit self, blank: Draft, cheapest: Draft) -> Draft {
     if front_of_queue <= lead < first_promised { continue }
     @first_lead = lead
     trial = @improved(blank)
-    if @shortfall(trial) < @shortfall(best) { best = trial }
-    if @shortfall(best) == Shortfall {} { break }
+    if @shortfall(trial.makeup) < @shortfall(best.makeup) { best = trial }
+    if @shortfall(best.makeup) == Shortfall {} { break }
   }
 
-  if @shortfall(best).held == @shortfall(cheapest).held { best = cheapest }
+  if @shortfall(best.makeup).held == @shortfall(cheapest.makeup).held { best = cheapest }
 
   // The search is a heuristic, so it's this that makes sure that no promise is crowded out.
   for position in @promises_waiting(best) { @take_over(edit best, position) }
@@ -48,12 +48,12 @@ fn Search.promises_waiting(self, draft: Draft) -> List<Int> {
 }
 
 // The search for the cheapest page sees no shortfall in any draft.
-fn Search.shortfall(self, draft: Draft) -> Shortfall {
+fn Search.shortfall(self, page: Makeup) -> Shortfall {
   var shortfall = Shortfall {}
   allowed = @allowed_losses else return shortfall
   for position, story in @queue {
     if not story.is_promised { continue }
-    if draft.makeup.loss_of(story) is some(loss) {
+    if page.loss_of(story) is some(loss) {
       shortfall.loss += excess(loss, allowed[position])
     } else {
       shortfall.held.push(-story.priority)

@@ -100,7 +100,7 @@ pub fn make_up(page: PageShape, hole: Hole, queue: [Candidate]) -> Makeup {
   var search = Search { page, queue, open_line_cost, effort_left: effort }
 
   blank = Draft {
-    hole,
+    hole: copy hole,
     waiting: List.filled_by(queue.size, position => position),
     makeup: Makeup { blocks: [], open: [] },
     cost: 0,
@@ -114,7 +114,16 @@ pub fn make_up(page: PageShape, hole: Hole, queue: [Candidate]) -> Makeup {
 
   at_risk = search.promises_waiting(cheapest).map(position => queue[position].story)
   if at_risk.is_empty() { return cheapest.makeup }
-  Makeup { ..search.giving_way(blank, cheapest).makeup, at_risk }
+  shared = search.giving_way(blank, cheapest).makeup
+
+  // The other stories can lead the search astray, so the page is also tried without any of them.
+  promised = queue.filter(story => story.is_promised)
+  if promised.size < queue.size and search.shortfall(shared) != (Shortfall {}) {
+    alone = make_up(page, hole, promised)
+    if search.shortfall(alone) < search.shortfall(shared) { return Makeup { ..alone, at_risk } }
+  }
+
+  Makeup { ..shared, at_risk }
 }
 
 fn Search.improved(edit self, take blank: Draft) -> Draft {
@@ -143,7 +152,7 @@ fn Search.improved(edit self, take blank: Draft) -> Draft {
   best
 }
 
-fn Search.score(self, draft: Draft) -> (Shortfall, Int) { (@shortfall(draft), draft.cost) }
+fn Search.score(self, draft: Draft) -> (Shortfall, Int) { (@shortfall(draft.makeup), draft.cost) }
 
 // This is the quick pass.
 fn Search.finished(edit self, take start: Draft) -> Draft {
