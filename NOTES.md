@@ -1,9 +1,20 @@
 # Notes
 
 ## Open questions
-- Should a story of priority 1 run without its picture, if waiting might get it held? Today it waits
-  for a later page that could hold the picture, as the rule on pictures says. If another story
-  takes that page, it's held, even though an earlier page may be blank.
+- Should ads and other stories make room for a promised story that's badly cut? Today they only do
+  if it would be held. So a story of 198 lines can lose 180 to an ad that leaves it 10 lines of its
+  page, though it would run whole if the ad left it none. They could move once it would lose half.
+- Should a story run without its picture, if waiting got it held? Today it waits for a later page
+  that could hold the picture, as the rule on pictures says. If another story takes that page, it's
+  held, even at priority 1, and even though an earlier page may be blank.
+- Should a story of priority 1 take a less important one's block, rather than be held? Today only a
+  promised story does. Priority decides the lead, and is otherwise weighed against the fit.
+- Should a continuation have a least length? Today a reader can be sent to another page for a few
+  lines of a longer end, whose rest is trimmed. The whole end could be trimmed instead.
+- Should inside ads be moved to keep another off the front? Today an ad goes on the front if no
+  inside page takes it as things stand, as when each has one of its rivals.
+- Should a story's section be refused if no page has it? Today the story is held, with that reason.
+  But if it's promised a page, it starts there and its end is trimmed, with no hint of the slip.
 
 ## Rules that must always hold
 1. Every ad appears once, at its booked size, or is reported as unplaced.
@@ -60,8 +71,8 @@
   on would take all of it. A promised story takes such space even if it's cut. Neither gets a lead's
   headline there.
 - All of a held story's lines count as trimmed.
-- A writer is asked to add at most a fifth, and a few lines to square off the block. Other space is
-  left open.
+- A writer is asked to add at most a fifth, and some lines to square off the block: one for each of
+  its columns, and 3 more, or 3 for each column of its picture. Other space is left open.
 - A picture is never resized. It's dropped, and the report says so, only if its story can't wait or
   no later page could hold it.
 - A story can wait unless it was promised its page, or its section's later pages have less space
@@ -71,4 +82,5 @@
 **Files**
 - The dummies go in ./dummies unless `--out` names a folder. A run replaces the files of the same
   names, and removes the page files that it made for a longer edition.
+- Each file is saved whole, but a run that fails or is killed may leave pages of two editions.
 - The overview is drawn at a quarter of the pages' scale.

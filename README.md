@@ -47,7 +47,7 @@ It first tries to cost other promised stories nothing, and cuts them only to get
 paper. Pages are cleared in the order of their stories' priorities. Each gets a fixed effort, of up
 to about a second, so on a very full night it can miss a way. It doesn't plan all the ads afresh, or
 pile a page again unless an ad comes or goes. If it finds no way, no ad moves, and the story is
-held.
+held, unless it can use some open space, such as the hollow under an ad.
 
 ## How sure it is
 **Proved,** of the plan for any edition, without relying on the audit below. Most of these claims are
@@ -83,6 +83,10 @@ exit code 101, and saves no dummies.
   pictures, on generated editions. The lead is only tested against stories that would fit whole in a
   top corner, on pages that no other story was promised. The loss of over half is a forecast, so the
   test is only that no story starts that's bound to lose that much.
+- That no story is held, and no end of 15 lines is trimmed, while open space would take all of it.
+  Likewise that no ad is left out, or put on the front, while a page has room above its other ads.
+  An ad isn't tried in the hollow under another, or moved off the front into room that was left when
+  others moved for a story.
 - That the searches find room. For moving ads, small editions with one promised story are compared
   with every arrangement of their ads. The searches find a good plan, and not always the best, so a
   cleverer desk may fit in an ad or a story that they left out.
