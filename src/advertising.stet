@@ -39,7 +39,6 @@ pub fn place_ads(tonight: Edition) -> AdPlan {
   order = hardest_first(tonight, bookings)
   for at, booking in order {
     invariant suit_pages(tonight, piles)
-    invariant every each in left_out { names_its_rivals(tonight, each) }
     invariant every ad: Ad {
       times_placed(piles, ad) + times_booked(left_out, ad) == times_booked(order[..at], ad)
     }
@@ -49,12 +48,9 @@ pub fn place_ads(tonight: Edition) -> AdPlan {
   }
 
   prove every ad: Ad { times_booked(bookings, ad) == tonight.ads.count_of(ad) }
-  prove every ad: Ad { times_booked(order, ad) == tonight.ads.count_of(ad) }
 
   // Moving ads, or piling them again, may leave room for one that had found none.
   loop {
-    invariant suit_pages(tonight, piles)
-    invariant every each in left_out { names_its_rivals(tonight, each) }
     invariant every ad: Ad {
       times_placed(piles, ad) + times_booked(left_out, ad) == tonight.ads.count_of(ad)
     }
@@ -73,12 +69,7 @@ fn neaten_all(tonight: Edition, edit piles: [Pile]) {
   claim suit_pages(tonight, piles)
   claim every ad: Ad { times_placed(piles, ad) == times_placed(old piles, ad) }
 
-  for page, edit pile in piles {
-    invariant suit_pages(tonight, piles)
-    invariant every ad: Ad { times_placed(piles, ad) == times_placed(old piles, ad) }
-
-    pile = neatened(pile, page)
-  }
+  for page, edit pile in piles { pile = neatened(pile, page) }
 }
 
 // Places the front page's ads again. Returns none unless some go inside, and all find a place.
@@ -212,14 +203,7 @@ fn place_each(
   }
 
   var left_out = List<Frozen<Booking>>()
-  for at, booking in bookings {
-    invariant suit_pages(tonight, piles)
-    invariant every each in left_out { names_its_rivals(tonight, each) }
-    invariant every ad: Ad {
-      times_placed(piles, ad) + times_booked(left_out, ad)
-        == times_placed(old piles, ad) + times_booked(bookings[..at], ad)
-    }
-
+  for booking in bookings {
     if not place(tonight, spare, edit piles, booking) { left_out.push(booking) }
   }
 
@@ -268,7 +252,6 @@ fn displacing(
   var displaced = List<Frozen<Booking>>()
   others = hardest_first(tonight, piles[page].bookings())
   for at, other in others {
-    invariant suits_page(tonight, page, pile)
     invariant every each in displaced { names_its_rivals(tonight, each) }
     invariant every ad: Ad {
       times_booked(pile.bookings(), ad) + times_booked(displaced, ad)

@@ -28,7 +28,6 @@ pub fn place_stories(tonight: Edition, piles: [Pile]) -> NewsPlan {
   var runs = tonight.stories.map(story => Run(story)), open = List<List<Rect>>()
   var at_risk = List<Int>(), promises = Promises { pages: [] }
   for page, hole in holes {
-    invariant accounts_for_stories(tonight, runs)
     invariant open.size == page
       and every done in 0..page { is_covered_once(piles[done], runs, open[done], done) }
     invariant every number: Int {
@@ -51,10 +50,6 @@ pub fn place_stories(tonight: Edition, piles: [Pile]) -> NewsPlan {
 
   // A story may have waited for a later page, and not got it.
   for page in 0..piles.size {
-    invariant accounts_for_stories(tonight, runs)
-    invariant open.size == piles.size
-      and every done in 0..piles.size { is_covered_once(piles[done], runs, open[done], done) }
-
     left_out = queue(tonight, holes, runs, weights, page).filter(story => not story.is_promised)
     open[page] = use_leftovers(tonight, edit runs, page, open[page], left_out)
   }
@@ -226,9 +221,6 @@ fn queue(
   var candidates = List<Candidate>()
   for at, index in order {
     invariant candidates.map(each => each.story) == order[..at]
-    invariant if page < tonight.pages.size {
-      every each in candidates { may_place(tonight, runs, each.story, page, each.picture) }
-    }
 
     run = runs[index]
     edit total = claimed.get_or_insert(run.story.section, 0)

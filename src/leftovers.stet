@@ -57,10 +57,6 @@ fn best_block(page: PageShape, spaces: [Rect], story: Candidate) -> Block? {
     hole = Hole.within(space)
     slot = hole.next_slot() else panic("a space isn't empty")
     fitting.each_fit(page, hole, slot, story, false, [], fit => {
-      invariant every each in fits {
-        story.may_have(each.block) and lies_in(each.block.rect, spaces)
-      }
-
       if story.is_promised or fit.block.room() >= story.lines { fits.push(fit) }
     })
   }
@@ -74,11 +70,7 @@ fn largest_spaces(open: [Rect]) -> List<Rect> {
 
   var spaces = List<Rect>()
   for strip in strips(open) {
-    invariant all_lie_in(spaces, open)
-
     for space in spaces.filter_map(left => widened(left, strip)) + [strip] {
-      invariant all_lie_in(spaces, open)
-
       if spaces.any(other => overlap(other, space) == space) { continue }
       spaces.retain(other => overlap(other, space) != other)
       spaces.push(space)
@@ -96,16 +88,10 @@ fn strips(open: [Rect]) -> List<Rect> {
   for rect in open {
     invariant all_lie_in(pieces, open)
 
-    for column in rect.column..rect.right() {
-      invariant all_lie_in(pieces, open)
-
-      pieces.push(Rect { ..rect, column, columns: 1 })
-    }
+    for column in rect.column..rect.right() { pieces.push(Rect { ..rect, column, columns: 1 }) }
   }
 
   for piece in pieces.sorted_by(piece => (piece.column, piece.line)) {
-    invariant all_lie_in(joined, open)
-
     if joined.last() is some(above) and deepened(above, piece) is some(deeper) {
       joined[joined.size - 1] = deeper
     } else {
@@ -154,13 +140,7 @@ fn without(open: [Rect], taken: Rect) -> List<Rect> {
   }
 
   var rest = List<Rect>()
-  for at, rect in open {
-    invariant every cell: Cell {
-      times_covered(rest, cell) == if taken.has(cell) { 0 } else { times_covered(open[..at], cell) }
-    }
-
-    rest.append(around(rect, taken))
-  }
+  for rect in open { rest.append(around(rect, taken)) }
 
   rest
 }

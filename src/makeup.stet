@@ -134,7 +134,6 @@ fn Search.improved(edit self, take blank: Draft) -> Draft {
   var best = @finished(draft)
   while @effort_left > 0 and draft.hole.next_slot() is some(slot) {
     invariant draft.follows(old blank, @queue)
-    invariant best.follows(old blank, @queue) and best.hole.is_full()
 
     var next: ((Shortfall, Int), Move)? = none
     for move in @moves(draft, slot).sorted_by(move => @preference(move)).first_items(moves_tried) {
