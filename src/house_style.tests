@@ -235,3 +235,20 @@ test "no story or end of 15 lines is left out while open space would take all of
     }
   }
 }
+
+test "the report points out a missing section whenever it costs a story lines" (
+  sample: SomeEdition,
+) {
+  var tonight = build(sample)
+  section = each("news", "nwes")
+  tonight.stories.push(Story { slug: "TRIAL", lines: 60, page: 1, section })
+  plan = lay_out(tonight)
+  text = report.desk_report(tonight, plan)
+  for run in plan.runs {
+    row = text.lines().first_where(line => line.starts_with(run.story.slug)) else panic("no row")
+    has_no_section = later_pages(tonight, run.story, 0).is_empty()
+    expect row.ends_with("no such page or section") == first_pages(tonight, run.story).is_empty()
+    expect row.ends_with(" (no page has its section)")
+      == (has_no_section and 0 < run.placed() < run.story.lines)
+  }
+}
