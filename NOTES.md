@@ -11,10 +11,6 @@
   promised story does. Priority decides the lead, and is otherwise weighed against the fit.
 - Should a continuation have a least length? Today a reader can be sent to another page for a few
   lines of a longer end, whose rest is trimmed. The whole end could be trimmed instead.
-- Should inside ads be moved to keep another off the front? Today an ad goes on the front if no
-  inside page takes it as things stand, as when each has one of its rivals.
-- Should a story's section be refused if no page has it? Today the story is held, with that reason.
-  But if it's promised a page, it starts there and its end is trimmed, with no hint of the slip.
 
 ## Rules that must always hold
 1. Every ad appears once, at its booked size, or is reported as unplaced.

@@ -33,6 +33,12 @@ Widths are in columns, and depths are in lines of body type. Fields in bold are 
 | `rivals` | Groups of advertisers. No two of one group share a page. |
 | `stories` | For each story: **`slug`**, **`lines`** when set one column wide, `headline`, `priority` (3, where 1 is the highest), a `picture` with **`columns`** and **`lines`**, its `section`, and the `page` that it has to start on. |
 
+An ad goes on the front if no inside page takes it as things stand. Inside ads aren't moved to keep
+it off, but an `ad_limit` of 0 on the first page keeps the front clear.
+
+If a promised story runs trimmed and no page has its `section`, its row in the report ends with
+"(no page has its section)", since it had nowhere to continue.
+
 ## Room for a promised story
 If a story would be held off the page that it was promised, the stories that weren't promised that
 page give way. If it still doesn't fit whole, ads move to other pages, but never to the front.

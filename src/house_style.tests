@@ -172,7 +172,8 @@ test "a dropped picture is reported, and its story couldn't wait for a page that
     first = run.parts.first() else continue
     is_dropped = first.block.picture != run.story.picture
     row = text.lines().first_where(line => line.starts_with(run.story.slug)) else panic("no row")
-    expect row.ends_with("its picture is dropped") == is_dropped
+    expect row.trim_suffix(" (no page has its section)").ends_with("its picture is dropped")
+      == is_dropped
     if is_dropped {
       expect not picture_can_wait(tonight, plan, run.story, first.page)
     }

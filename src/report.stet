@@ -74,7 +74,7 @@ fn story_rows(tonight: Edition, plan: Plan) -> List<List<Text>> {
       "{run.placed()}",
       "{run.trimmed}",
       if run.is_held() { "-" } else { run.parts.map(part => "{part.page}").join(" > ") },
-      instruction(run) + remark(tonight, run),
+      instruction(run) + remark(tonight, run) + section_hint(tonight, run),
     ])
   }
 
@@ -86,6 +86,13 @@ fn remark(tonight: Edition, run: Run) -> Str {
   if not run.is_held() { return "" }
   has_page = tonight.page_indexes().any(page => tonight.may_start(run.story, page))
   if has_page { ": no room was found" } else { ": the edition has no such page or section" }
+}
+
+// Only a story that was promised a page can start outside its section.
+fn section_hint(tonight: Edition, run: Run) -> Str {
+  if run.is_held() or run.trimmed == 0 { return "" }
+  has_section = tonight.page_indexes().any(page => tonight.is_in_section(run.story, page))
+  if has_section { "" } else { " (no page has its section)" }
 }
 
 fn open_rows(plan: Plan) -> List<List<Text>> {
