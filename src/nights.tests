@@ -25,3 +25,18 @@ test "a promised story that's trimmed for a misspelled section gets a hint" {
 
     """
 }
+
+test "a story drops its picture sooner than be held beside a blank page" {
+  night = `{"grid": {"columns": 1, "lines": 100}, "pages": [{"flag": 60}, {}],`
+    + `"stories": [{"slug": "FIRE", "lines": 37, "picture": {"columns": 1, "lines": 45}},`
+    + `{"slug": "OBITS", "lines": 93, "page": 2}]}`
+  expect report_of(night) == """
+    Page dummy: 2 pages of 1 column by 100 lines
+
+    STORIES
+    story  length  placed  trimmed  pages  to the writer
+    FIRE   37      37      0        1      fits, and its picture is dropped
+    OBITS  93      93      0        2      fits
+
+    """
+}
