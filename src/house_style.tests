@@ -3,7 +3,7 @@
 import ./edition { Edition, Picture, Story }
 import ./plan { Plan, lay_out }
 import ./rect { Rect }
-import ./samples { SomeEdition, build }
+import ./samples { SomeEdition, build, tight_nights }
 import ./report
 
 fn lead_headline(story: Story) -> Int {
@@ -220,8 +220,14 @@ test "no story or end of 15 lines is left out while open space would take all of
   var tonight = build(sample)
   divisor = each(1, 8)
   for edit story in tonight.stories { story.lines = Int(story.lines).ceil_div(divisor) }
+  expect_open_space_is_used(tonight, lay_out(tonight))
+}
 
-  plan = lay_out(tonight)
+test "on a tight night, no story is held while open space would take its text" {
+  for tonight in tight_nights() { expect_open_space_is_used(tonight, lay_out(tonight)) }
+}
+
+fn expect_open_space_is_used(tonight: Edition, plan: Plan) {
   for run in plan.runs {
     story = run.story
     if run.parts.last() is some(last) {
@@ -231,8 +237,10 @@ test "no story or end of 15 lines is left out while open space would take all of
           .any(number => fits_open_space(plan, number, 3, end))
     } else {
       headline = if story.lines < 40 { 3 } else { 4 }
-      expect not first_pages(tonight, story)
-        .any(number => fits_open_space(plan, number, headline, story))
+      for picture in [story.picture, none] {
+        expect not first_pages(tonight, story)
+          .any(number => fits_open_space(plan, number, headline, Story { ..story, picture }))
+      }
     }
   }
 }

@@ -1,4 +1,5 @@
 // Small editions with every kind of page, ad and story, for tests to generate.
+import random
 import ./edition { Ad, Edge, Edition, Grid, Page, Picture, Side, Story }
 
 pub type Few = Int where 1 <= it <= 5
@@ -73,6 +74,34 @@ pub fn build(sample: SomeEdition) -> Edition {
       page: story.page,
       section: story.section.map(section => copy section.name),
     })
+  }
+
+  tonight
+}
+
+// These have about as much news as room, so the stories compete for it.
+pub fn tight_nights() -> List<Edition> { List.filled_by(400, seed => tight_night(u32(seed))) }
+
+fn tight_night(seed: u32) -> Edition {
+  var rng = random.new(seed)
+  columns = 1 + rng.below(3)
+  pages = List.filled_by(1 + rng.below(4), _ => Page { flag: [0, 0, 30, 42][rng.below(4)] })
+  var tonight = Edition { grid: Grid { columns, lines: 60 }, pages }
+  for index in 0..rng.below(pages.size + 1) {
+    var ad = Ad { name: "ad {index}", columns: 1 + rng.below(columns), lines: 10 + rng.below(45) }
+    if rng.below(4) == 0 { ad.page = 1 + rng.below(pages.size) }
+    tonight.ads.push(ad)
+  }
+
+  for index in 0..2 + rng.below(4) {
+    lines = 1 + rng.below(columns * [20, 50, 90][rng.below(3)])
+    var story = Story { slug: "story {index}", lines, priority: 1 + rng.below(3) }
+    if rng.below(3) == 0 { story.page = 1 + rng.below(pages.size) }
+    if rng.below(3) == 0 {
+      story.picture = Picture { columns: 1, lines: 10 + rng.below(30) }
+    }
+
+    tonight.stories.push(story)
   }
 
   tonight
