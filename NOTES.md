@@ -4,9 +4,6 @@
 - Should ads and other stories make room for a promised story that's badly cut? Today they only do
   if it would be held. So a story of 198 lines can lose 180 to an ad that leaves it 10 lines of its
   page, though it would run whole if the ad left it none. They could move once it would lose half.
-- Should a story run without its picture, if waiting got it held? Today it waits for a later page
-  that could hold the picture, as the rule on pictures says. If another story takes that page, it's
-  held, even at priority 1, and even though an earlier page may be blank.
 - Should a story of priority 1 take a less important one's block, rather than be held? Today only a
   promised story does. Priority decides the lead, and is otherwise weighed against the fit.
 - Should a continuation have a least length? Today a reader can be sent to another page for a few
@@ -69,8 +66,10 @@
 - All of a held story's lines count as trimmed.
 - A writer is asked to add at most a fifth, and some lines to square off the block: one for each of
   its columns, and 3 more, or 3 for each column of its picture. Other space is left open.
-- A picture is never resized. It's dropped, and the report says so, only if its story can't wait or
-  no later page could hold it.
+- A picture is never resized. It's dropped, and the report says so, only if its story can't wait, no
+  later page could hold it, or the story would otherwise be held.
+- At any priority, a story runs without its picture sooner than be held, if open space on a page
+  where it may start takes all its text.
 - A story can wait unless it was promised its page, or its section's later pages have less space
   than its text and picture, with a tenth and 3 lines more. A page could hold a picture if the story
   could lead that page with it.

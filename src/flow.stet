@@ -1,4 +1,6 @@
 // Takes the stories through the paper from front to back, making up one page at a time.
+part mending
+
 import ./block { picture_area }
 import ./edition { Edition, Picture, Story }
 import ./fitting { Candidate, PageShape }
@@ -15,6 +17,13 @@ pub data NewsPlan {
   open: List<List<Rect>>,  // For each page, this is the space that no story fills.
   at_risk: List<Int>,      // These promised stories are held, or would be if none had given way.
   promises: Promises,
+}
+
+// Every story is accounted for, and every page is covered once.
+pub spec fn NewsPlan.is_sound(self, tonight: Edition, piles: [Pile]) -> Bool {
+  accounts_for_stories(tonight, @runs)
+    and @open.size == piles.size == tonight.pages.size
+    and every page, open in @open { is_covered_once(piles[page], @runs, open, page) }
 }
 
 pub fn place_stories(tonight: Edition, piles: [Pile]) -> NewsPlan {

@@ -1,6 +1,7 @@
 // Whole editions are generated, and their plans are held against the rules for stories in NOTES.md.
 // The numbers here come from that page, and not from the code's constants.
 import ./edition { Edition, Picture, Story }
+import ./flow
 import ./plan { Plan, lay_out }
 import ./rect { Rect }
 import ./samples { SomeEdition, build, tight_nights }
@@ -162,7 +163,17 @@ fn picture_can_wait(tonight: Edition, plan: Plan, story: Story, after: Int) -> B
     and later.any(number => spaces(plan, number).any(rect => room_as_lead(rect, story) > 0))
 }
 
-test "a dropped picture is reported, and its story couldn't wait for a page that holds it" (
+test "as the pages are made up, a story that can wait for its picture does" (sample: SomeEdition) {
+  tonight = build(sample)
+  plan = lay_out(tonight)
+  for run in flow.place_stories(tonight, plan.piles).runs {
+    first = run.parts.first() else continue
+    expect first.block.picture == run.story.picture
+      or not picture_can_wait(tonight, plan, run.story, first.page)
+  }
+}
+
+test "a dropped picture is reported, and its story couldn't wait or waited in vain" (
   sample: SomeEdition,
 ) {
   tonight = build(sample)
@@ -174,8 +185,10 @@ test "a dropped picture is reported, and its story couldn't wait for a page that
     row = text.lines().first_where(line => line.starts_with(run.story.slug)) else panic("no row")
     expect row.trim_suffix(" (no page has its section)").ends_with("its picture is dropped")
       == is_dropped
-    if is_dropped {
-      expect not picture_can_wait(tonight, plan, run.story, first.page)
+    if is_dropped and picture_can_wait(tonight, plan, run.story, first.page) {
+      headline = if run.story.lines < 40 { 3 } else { 4 }
+      expect not first_pages(tonight, run.story)
+        .any(number => fits_open_space(plan, number, headline, run.story))
     }
   }
 }

@@ -61,13 +61,14 @@ fn proposed(tonight: Edition) -> Plan {
     rules.is_covered_once(pile, result.runs, result.open[page], page)
   }
 
-  (ads, news) = place_all(tonight)
+  (ads, draft) = place_all(tonight)
+  news = flow.mended(tonight, ads.piles, draft)
   Plan { piles: ads.piles, unplaced: ads.unplaced, runs: news.runs, open: news.open }
 }
 
 // If a promised story is short of room, ads move for it, and the stories are placed again.
 fn place_all(tonight: Edition) -> (AdPlan, NewsPlan) {
-  claim result.0.is_sound(tonight)
+  claim result.0.is_sound(tonight) and result.1.is_sound(tonight, result.0.piles)
   claim rules.keeps_every_ad(tonight, advertising.place_ads(tonight).piles, result.0.piles)
 
   ads = advertising.place_ads(tonight)
