@@ -40,3 +40,43 @@ test "a story drops its picture sooner than be held beside a blank page" {
 
     """
 }
+
+test "a reader isn't sent to another page for 14 lines" {
+  night = `{"grid": {"columns": 1, "lines": 60}, "pages": [{}, {}],`
+    + `"ads": [{"name": "Bank", "columns": 1, "lines": 43, "page": 2}],`
+    + `"stories": [{"slug": "TRIAL", "lines": 90, "page": 1}]}`
+  expect report_of(night) == """
+    Page dummy: 2 pages of 1 column by 60 lines
+
+    ADVERTISEMENTS
+    ad    size    page  columns  lines
+    Bank  1 x 43  2     1        18-60
+
+    STORIES
+    story  length  placed  trimmed  pages  to the writer
+    TRIAL  90      53      37       1      trim 37 lines
+
+    OPEN SPACE
+    page  size    columns  lines
+    2     1 x 17  1        1-17
+
+    """
+}
+
+test "a continuation may carry just 15 lines" {
+  night = `{"grid": {"columns": 1, "lines": 60}, "pages": [{}, {}],`
+    + `"ads": [{"name": "Bank", "columns": 1, "lines": 42, "page": 2}],`
+    + `"stories": [{"slug": "TRIAL", "lines": 90, "page": 1}]}`
+  expect report_of(night) == """
+    Page dummy: 2 pages of 1 column by 60 lines
+
+    ADVERTISEMENTS
+    ad    size    page  columns  lines
+    Bank  1 x 42  2     1        19-60
+
+    STORIES
+    story  length  placed  trimmed  pages  to the writer
+    TRIAL  90      67      23       1 > 2  trim 23 lines
+
+    """
+}
