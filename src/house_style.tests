@@ -126,6 +126,17 @@ test "an end of under 15 lines is trimmed, and a longer one goes on to an empty 
   }
 }
 
+test "a continuation carries at least 15 of the story's lines" {
+  var least = 500
+  for tonight in tight_nights() {
+    for part in lay_out(tonight).runs.flat_map(run => run.parts) {
+      if part.continued_from is not none { least = min(least, part.lines) }
+    }
+  }
+
+  expect least == 15
+}
+
 // The page has no story, and each column could take a lead's headline, 15 lines and a jump.
 fn is_free(plan: Plan, number: Int) -> Bool {
   plan.parts_on(number).is_empty() and spaces(plan, number).all(rect => rect.lines >= 7 + 15 + 1)

@@ -57,6 +57,7 @@ fn proposed(tonight: Edition) -> Plan {
   claim every pile in result.piles { rules.keeps_rivals_apart(tonight, pile) }
   claim rules.keeps_every_ad(tonight, advertising.place_ads(tonight).piles, result.piles)
   claim rules.accounts_for_stories(tonight, result.runs)
+  claim every run in result.runs { rules.has_no_scrap(run) }
   claim result.open.size == result.piles.size and every page, pile in result.piles {
     rules.is_covered_once(pile, result.runs, result.open[page], page)
   }

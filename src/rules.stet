@@ -125,6 +125,11 @@ pub spec fn accounts_for_stories(tonight: Edition, runs: [Run]) -> Bool {
   }
 }
 
+// A part's lines are the story's own, and don't count its headline, a jump or any lines to add.
+pub spec fn has_no_scrap(run: Run) -> Bool {
+  every index in 1..run.parts.size { run.parts[index].lines >= 15 }
+}
+
 pub spec fn stories_on(runs: [Run], number: Int, cell: Cell) -> Int {
   runs.sum(run => run.times_on(number, cell))
 }
