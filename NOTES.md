@@ -6,8 +6,6 @@
   page, though it would run whole if the ad left it none. They could move once it would lose half.
 - Should a story of priority 1 take a less important one's block, rather than be held? Today only a
   promised story does. Priority decides the lead, and is otherwise weighed against the fit.
-- Should a continuation have a least length? Today a reader can be sent to another page for a few
-  lines of a longer end, whose rest is trimmed. The whole end could be trimmed instead.
 
 ## Rules that must always hold
 1. Every ad appears once, at its booked size, or is reported as unplaced.
@@ -20,6 +18,8 @@
 7. A promised story is never held while a story that wasn't promised its page has a block there that
    could take it whole, with its headline and picture.
 8. Making room for a story never costs an ad its place in the paper, or moves it to the front page.
+9. No continuation carries fewer than 15 written lines. Its headline, its jump line and any lines to
+   add don't count.
 
 ## Other rules
 **The edition**
@@ -55,7 +55,9 @@
 - Stories that were promised one page are cut to share it, if one would otherwise be held.
 - A headline is 7 lines deep for a lead, 3 for a continuation or a story of under 40 lines, and
   otherwise 4. "Continued on" takes one line. None of these count in a story's length.
-- An end of fewer than 15 lines is trimmed, and not continued.
+- An end of fewer than 15 lines is trimmed, and not continued. With no room for 15, a story ends in
+  the part before, with text in place of the jump line. A continuation with room for just 15 can't
+  spare a jump line, so it's the last.
 - A page isn't left without stories if it has room for 15 lines of a continuation that the later
   pages aren't expected to hold.
 - A story that's expected to lose over half its lines is held, unless it has priority 1 or was

@@ -29,6 +29,7 @@ pub data Candidate {
   must_run: Bool = false,     // Any cut is better than holding it.
   may_drop_picture: Bool = false,
   later_room: Int = 0,  // Later pages could take this many of its lines.
+  least_room: Int = 0,  // It can't have a block with less room than this.
 }
 
 pub fn Candidate.area(self) -> Int { @lines + picture_area(@picture) }
@@ -42,9 +43,11 @@ pub data PageShape {
 
 pub data Fit { block: Block, cost: Int }
 
-// The block has room for text, and has the story's own picture unless that may be dropped.
+// The block has room enough for text, and has the story's own picture unless that may be dropped.
 pub spec fn Candidate.may_have(self, block: Block) -> Bool {
-  holds_text(block) and (block.picture == @picture or (block.picture is none and @may_drop_picture))
+  holds_text(block)
+    and block.room() >= @least_room
+    and (block.picture == @picture or (block.picture is none and @may_drop_picture))
 }
 
 // Calls `offer` with each block that the story could have at either end of the slot. Some of them
@@ -80,7 +83,7 @@ pub fn each_fit(
         for lines in tried {
           rect = Rect { column, line: slot.line, columns, lines }
           block = Block { rect, headline_lines, picture }
-          if not is_well_formed(block) { continue }
+          if not is_well_formed(block) or block.room() < story.least_room { continue }
           cost = copy_cost(page, story, block) else continue
           offer(Fit { block, cost: cost + shape_cost(page, story, block, is_lead) })
         }

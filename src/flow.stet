@@ -9,7 +9,7 @@ import ./leftovers
 import ./makeup { Assignment, Makeup }
 import ./pile { Pile }
 import ./rect { Cell, Rect, times_covered }
-import ./rules { accounts_for_stories, is_covered_once, may_run_on, stories_on }
+import ./rules { accounts_for_stories, has_no_scrap, is_covered_once, may_run_on, stories_on }
 import ./run { Run, holds_text, jump_lines }
 
 pub data NewsPlan {
@@ -73,6 +73,7 @@ fn use_leftovers(
   page: Size,
   open: [Rect],
   waiting: [Candidate],
+  may_be_cut: Bool = false,
 ) -> List<Rect> {
   proved require accounts_for_stories(tonight, runs)
   proved require every cell: Cell { times_covered(open, cell) <= 1 }
@@ -90,7 +91,7 @@ fn use_leftovers(
     }
   }
 
-  made = leftovers.fill(shape(tonight, page), open, waiting)
+  made = leftovers.fill(shape(tonight, page), open, waiting, may_be_cut)
   pour(tonight, edit runs, page, made)
   made.open
 }
@@ -185,6 +186,8 @@ fn wants_continuing(run: Run) -> Bool { not run.is_held() and run.trimmed >= fit
 // A story that has started, or was promised a page, has first call on the space.
 fn is_committed(run: Run) -> Bool { not run.is_held() or run.story.page is not none }
 
+fn must_run(run: Run) -> Bool { is_committed(run) or run.story.priority == 1 }
+
 // This is an estimate, since a headline's area depends on the block.
 fn space_needed(run: Run) -> Int {
   picture = if run.is_held() { picture_area(run.story.picture) } else { 0 }
@@ -273,7 +276,7 @@ fn candidate(index: Int, run: Run, weight: Int, outlook: Outlook) -> Candidate {
     is_due,
     is_promised,
     is_spare: not is_committed(run) and 2 * outlook.share < space_needed(run),
-    must_run: is_committed(run) or run.story.priority == 1,
+    must_run: must_run(run),
     may_drop_picture: is_due or not outlook.has_later_place_for_picture,
     later_room: max(min(outlook.later_space * 3 / 4, outlook.share), 0),
   }

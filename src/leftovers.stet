@@ -5,8 +5,8 @@ import ./hole { Hole }
 import ./makeup { Assignment, Makeup }
 import ./rect { Cell, Rect, times_covered }
 
-// A story only gets a block that takes all of it, unless it was promised the page.
-pub fn fill(page: PageShape, open: [Rect], queue: [Candidate]) -> Makeup {
+// A story only gets a block that takes all of it, unless it was promised the page or `may_be_cut`.
+pub fn fill(page: PageShape, open: [Rect], queue: [Candidate], may_be_cut: Bool = false) -> Makeup {
   proved require every cell: Cell { times_covered(open, cell) <= 1 }
   claim every cell: Cell { result.times_on(cell) == times_covered(open, cell) }
   claim result.suits(queue)
@@ -25,7 +25,7 @@ pub fn fill(page: PageShape, open: [Rect], queue: [Candidate]) -> Makeup {
         <= queue[..at].count(each => each.story == index)
     }
 
-    block = best_block(page, spaces, story) else continue
+    block = best_block(page, spaces, story, may_be_cut or story.is_promised) else continue
     made.blocks.push(Assignment { story: story.story, block })
     made.open = without(made.open, block.rect)
     spaces = largest_spaces(made.open)
@@ -44,7 +44,7 @@ spec fn all_lie_in(rects: [Rect], open: [Rect]) -> Bool {
   every rect in rects { lies_in(rect, open) }
 }
 
-fn best_block(page: PageShape, spaces: [Rect], story: Candidate) -> Block? {
+fn best_block(page: PageShape, spaces: [Rect], story: Candidate, may_be_cut: Bool) -> Block? {
   claim if result is some(block) { story.may_have(block) and lies_in(block.rect, spaces) }
 
   var fits = List<Fit>()
@@ -53,11 +53,11 @@ fn best_block(page: PageShape, spaces: [Rect], story: Candidate) -> Block? {
       story.may_have(fit.block) and lies_in(fit.block.rect, spaces)
     }
 
-    if space.area() < story.lines and not story.is_promised { continue }
+    if space.area() < story.lines and not may_be_cut { continue }
     hole = Hole.within(space)
     slot = hole.next_slot() else panic("a space isn't empty")
     fitting.each_fit(page, hole, slot, story, false, [], fit => {
-      if story.is_promised or fit.block.room() >= story.lines { fits.push(fit) }
+      if may_be_cut or fit.block.room() >= story.lines { fits.push(fit) }
     })
   }
 

@@ -1,43 +1,142 @@
-// Mends the faults that only show once every page is made up. No other block moves for that.
+// Mends the faults that only show once every page is made up. Blocks are given up, and stories are
+// put in the open space, but no other block moves.
 part of flow
 
 type Mending { tonight: read Edition, piles: [Pile], weights: List<Int> }
 
+// The terms on which a story may take open space, from the best to the worst.
+table Terms | keeps_picture: Bool | may_be_cut: Bool {
+  whole     | true                | false
+  all_text  | false               | false
+  jumping   | false               | true
+  ending    | false               | true
+}
+
+// Returns the draft as it is, unless it has a scrap or holds a story needlessly.
 pub fn mended(tonight: Edition, piles: [Pile], draft: NewsPlan) -> NewsPlan {
   proved require draft.is_sound(tonight, piles)
   claim result.is_sound(tonight, piles)
+  claim every run in result.runs { has_no_scrap(run) }
 
   weights = tonight.stories.map(story => weight(tonight, story))
   mending = Mending { tonight, piles, weights }
   var news = draft
-  for page in 0..piles.size { mending.offer(edit news, page) }
+  for index in 0..tonight.stories.size {
+    invariant news.is_sound(tonight, piles)
+    invariant every done in 0..index { has_no_scrap(news.runs[done]) }
+
+    if is_scrappy(news.runs[index]) { mending.drop_scraps(edit news, index) }
+  }
+
+  mending.fill(edit news)
   news
 }
 
-// A story runs without its picture sooner than be held.
-fn Mending.offer(self, edit news: NewsPlan, page: Size) {
-  proved require news.is_sound(@tonight, @piles) and page < @piles.size
-  claim news.is_sound(@tonight, @piles)
-
-  waiting = @left_out(news.runs, page).filter(story => not story.is_promised)
-  news.open[page] = use_leftovers(@tonight, edit news.runs, page, news.open[page], waiting)
+// The later plan is sound, and has no new scrap.
+spec fn Mending.keeps_rules(self, earlier: NewsPlan, later: NewsPlan) -> Bool {
+  later.is_sound(@tonight, @piles) and every index, run in later.runs {
+    if earlier.runs.get(index) is some(was) and has_no_scrap(was) { has_no_scrap(run) }
+  }
 }
 
-// Lists the stories that want space on this page. By now, none has a later page to wait for.
-fn Mending.left_out(self, runs: [Run], page: Size) -> List<Candidate> {
-  claim if page < @tonight.pages.size {
-    every each in result { may_place(@tonight, runs, each.story, page, each.picture) }
+fn is_scrappy(run: Run) -> Bool {
+  claim result == not has_no_scrap(run)
+
+  not run.is_held() and run.parts[1..].any(part => part.lines < fitting.shortest_part)
+}
+
+// Takes the story back to a part that can carry a jump, and finds it a new way on from there.
+fn Mending.drop_scraps(self, edit news: NewsPlan, index: Int) {
+  proved require news.is_sound(@tonight, @piles)
+  claim @keeps_rules(old news, news) and has_no_scrap(news.runs[index])
+
+  before = copy news.runs
+  while is_scrappy(news.runs[index]) or not can_spare_a_jump(news.runs[index]) {
+    @withdraw(edit news, index)
   }
 
-  claim every story: Int { result.count(each => each.story == story) <= 1 }
-
-  order = List
-    .filled_by(runs.size, index => index)
-    .filter(index => may_take_part(@tonight, runs[index], page))
-    .sorted_by(index => runs[index].story.priority)
-  waiting = order.map(index => candidate(index, runs[index], @weights[index], no_later_page))
-  prove waiting.map(each => each.story) == order
-  waiting
+  @resume_changed(edit news, before)
 }
 
-const no_later_page = Outlook { later_space: 0, share: 0, has_later_place_for_picture: false }
+// Opens up the story's last block. A story that was promised that page has the first call on it.
+fn Mending.withdraw(self, edit news: NewsPlan, index: Int) {
+  proved require news.is_sound(@tonight, @piles)
+  claim @keeps_rules(old news, news)
+
+  part = news.runs[index].retract()
+  news.open[part.page - 1].push(part.block.rect)
+  for terms in Terms.all {
+    @offer(edit news, part.page - 1, terms, other => @tonight.stories[other].page == part.page)
+  }
+}
+
+// Each story that has lost or gained a block gets as much of the open space as it can use.
+fn Mending.resume_changed(self, edit news: NewsPlan, before: [Run]) {
+  proved require news.is_sound(@tonight, @piles)
+  claim @keeps_rules(old news, news)
+
+  for index in by_priority(@tonight, index => news.runs[index].parts != before[index].parts) {
+    var trial = news
+    for terms in Terms.all {
+      for page in 0..@piles.size { @offer(edit trial, page, terms, other => other == index) }
+    }
+
+    if must_run(news.runs[index]) or not trial.runs[index].loses_over_half() { news = trial }
+  }
+}
+
+// Gives open space to the stories and ends that fit whole. A picture goes sooner than its story.
+fn Mending.fill(self, edit news: NewsPlan) {
+  proved require news.is_sound(@tonight, @piles)
+  claim @keeps_rules(old news, news)
+
+  for terms in [Terms.whole, :all_text] {
+    for page in 0..@piles.size { @offer(edit news, page, terms, _ => true) }
+  }
+}
+
+// Offers the page's open space to the stories that `is_chosen` picks by their indexes.
+fn Mending.offer(self, edit news: NewsPlan, page: Size, terms: Terms, is_chosen: fn(Int) -> Bool) {
+  proved require news.is_sound(@tonight, @piles) and page < @piles.size
+  claim @keeps_rules(old news, news)
+
+  order = by_priority(@tonight, index => {
+    run = news.runs[index]
+    is_chosen(index) and may_take_part(@tonight, run, page) and can_spare_a_jump(run)
+  })
+
+  waiting = order.map(index => @candidate(index, news.runs[index], terms))
+  news.open[page] =
+    use_leftovers(@tonight, edit news.runs, page, news.open[page], waiting, terms.may_be_cut)
+}
+
+// A jump would make a scrap of a continuation that's only just long enough.
+fn can_spare_a_jump(run: Run) -> Bool {
+  run.parts.size < 2 or run.parts[run.parts.size - 1].lines - jump_lines >= fitting.shortest_part
+}
+
+// By now, no story has a later page to wait for.
+fn Mending.candidate(self, index: Int, run: Run, terms: Terms) -> Candidate {
+  outlook = Outlook { later_space: 0, share: 0, has_later_place_for_picture: false }
+  var story = candidate(index, run, @weights[index], outlook)
+
+  // The terms alone say what it may lose.
+  story.is_promised = false
+  story.must_run = true
+  story.may_drop_picture = false
+  if not terms.keeps_picture { story.picture = none }
+  if story.is_continuation { story.least_room = fitting.shortest_part }
+  if terms == :jumping {
+    story.least_room = min(story.lines, fitting.shortest_part + jump_lines)
+  }
+
+  story
+}
+
+// Lists the indexes of the chosen stories, with the most important first.
+fn by_priority(tonight: Edition, is_chosen: fn(Int) -> Bool) -> List<Int> {
+  List
+    .filled_by(tonight.stories.size, index => index)
+    .filter(index => is_chosen(index))
+    .sorted_by(index => tonight.stories[index].priority)
+}

@@ -1,5 +1,5 @@
 // Nights on which stories compete for room, each with the whole report that the desk expects.
-import ./edition
+import ./edition { Depth, Edition, Grid, Page, Story }
 import ./plan
 import ./report
 
@@ -79,4 +79,26 @@ test "a continuation may carry just 15 lines" {
     TRIAL  90      67      23       1 > 2  trim 23 lines
 
     """
+}
+
+// Each page is one column of 60 lines, less its flag.
+fn narrow_night(flags: [Depth], stories: List<Story>) -> Edition {
+  Edition { grid: Grid { columns: 1, lines: 60 }, pages: flags.map(flag => Page { flag }), stories }
+}
+
+// Gives each story's parts, as their pages and lines.
+fn parts_of(tonight: Edition) -> List<Text> {
+  plan.lay_out(tonight).runs.map(run => run.parts.map(part => "{part.page}:{part.lines}").join(" "))
+}
+
+test "a jump line doesn't count towards a continuation's 15 lines" {
+  stories: List<Story> = [Story { slug: "TRIAL", lines: 130, page: 1 }]
+  expect parts_of(narrow_night([0, 42, 0], stories)) == ["1:52 3:57"]
+  expect parts_of(narrow_night([0, 41, 0], stories)) == ["1:52 2:15 3:57"]
+}
+
+test "a scrap's space goes to a story that was held" {
+  trial = Story { slug: "TRIAL", lines: 90, priority: 2, page: 1 }
+  expect parts_of(narrow_night([0, 43], [trial, Story { slug: "FETE", lines: 14 }]))
+    == ["1:53", "2:14"]
 }

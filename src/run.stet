@@ -57,6 +57,8 @@ pub fn Run.placed(self) -> Int {
 
 pub fn Run.is_held(self) -> Bool { @parts.is_empty() }
 
+pub fn Run.loses_over_half(self) -> Bool { 2 * @trimmed > @story.lines }
+
 // This is the room that one more part would need, to take all the rest.
 pub fn Run.lines_to_place(self) -> Int {
   @trimmed + if @is_held() { 0 } else { jump_lines }
@@ -106,6 +108,36 @@ pub fn Run.extend(edit self, page: Int, block: Block) {
   @parts.push(Part { page, continued_from, continued_on: none, block, lines })
   @trimmed = waiting - lines
   @added = block.room() - lines
+}
+
+// Takes the last part back, and returns it. The one before has text in place of its jump.
+pub fn Run.retract(edit self) -> Part {
+  claim @story == old @story and @parts.size == old @parts.size - 1
+  claim result == (old @parts)[@parts.size]
+  claim every index, part in @parts {
+    part.page == (old @parts)[index].page
+      and part.block == (old @parts)[index].block
+      and part.lines >= (old @parts)[index].lines
+  }
+
+  claim every number: Int {
+    every cell: Cell {
+      @times_on(number, cell) + Int(number == result.page and result.block.rect.has(cell))
+        == (old self).times_on(number, cell)
+    }
+  }
+
+  last = @parts.pop() else panic("a story that's held has no part to take back")
+  @trimmed += last.lines
+  @added = 0
+  if not @parts.is_empty() {
+    edit previous = @parts[@parts.size - 1]
+    previous.continued_on = none
+    previous.lines += jump_lines
+    @trimmed -= jump_lines
+  }
+
+  last
 }
 
 // What one leg holds: some of the story's text, and below that, lines for the writer to add.

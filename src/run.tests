@@ -27,6 +27,14 @@ test "each jump costs a line" {
   expect run_through([40, 40, 30]).parts.map(part => part.lines) == [39, 39, 22]
 }
 
+test "taking a part back leaves the story as if it had never had it" {
+  rooms: List<Int> = [40, 40, each(10, 22, 30)]
+  count = each(1..4)
+  var run = run_through(rooms[..count])
+  expect run.retract().page == 2 * count - 1
+  expect run == run_through(rooms[..count - 1])
+}
+
 test "the parts point at each other" {
   parts = run_through([40, 40, 30]).parts
   expect parts.map(part => part.continued_on else 0) == [3, 5, 0]
