@@ -102,3 +102,21 @@ test "a scrap's space goes to a story that was held" {
   expect parts_of(narrow_night([0, 43], [trial, Story { slug: "FETE", lines: 14 }]))
     == ["1:53", "2:14"]
 }
+
+test "a priority 1 story takes a lesser one's block sooner than be held" {
+  night = `{"grid": {"columns": 1, "lines": 100}, "pages": [{"flag": 60}, {}],`
+    + `"stories": [`
+    + `{"slug": "FIRE", "lines": 37, "priority": 1, "picture": {"columns": 1, "lines": 45}},`
+    + `{"slug": "FETE", "lines": 37, "priority": 4},`
+    + `{"slug": "VOTE", "lines": 93, "priority": 1, "page": 2}]}`
+  expect report_of(night) == """
+    Page dummy: 2 pages of 1 column by 100 lines
+
+    STORIES
+    story  length  placed  trimmed  pages  to the writer
+    FIRE   37      37      0        1      fits, and its picture is dropped
+    FETE   37      0       37       -      held: no room was found
+    VOTE   93      93      0        2      fits
+
+    """
+}
