@@ -14,6 +14,7 @@ pub table Fault          | message: Str {
   story_lost_or_repeated | "a story was lost, changed or repeated"
   story_misplaced        | "a story is on a page that it can't go on"
   story_crowded_out      | "a promised story is held, while another has the room that it needs"
+  top_story_held         | "a priority 1 story is held, while a lesser one has room for it"
   page_not_covered_once  | "something overlaps, runs off a page or isn't accounted for"
 }
 
@@ -22,6 +23,7 @@ pub fn find_fault(tonight: Edition, plan: Plan) -> Fault? {
   if plan.runs.map(run => run.story) != tonight.stories { return :story_lost_or_repeated }
   if not plan.runs.all(run => is_on_its_pages(tonight, run)) { return :story_misplaced }
   if plan.runs.any(run => is_crowded_out(plan, run)) { return :story_crowded_out }
+  if plan.runs.any(run => is_held_for_lesser(tonight, plan, run)) { return :top_story_held }
   if plan.piles.size != tonight.pages.size { return :page_not_covered_once }
   for index, pile in plan.piles {
     if has_rivals(tonight, pile) { return :rivals_meet }
@@ -75,6 +77,16 @@ fn is_crowded_out(plan: Plan, run: Run) -> Bool {
   promised = run.story.page else return false
   run.is_held() and plan.parts_on(promised).any(other => {
     other.run.story.page != promised and takes_whole(other.part.block.rect, run.story)
+  })
+}
+
+fn is_held_for_lesser(tonight: Edition, plan: Plan, run: Run) -> Bool {
+  if not run.is_held() or run.story.priority > 1 { return false }
+  text = Story { ..run.story, picture: none }
+  plan.runs.any(other => {
+    other.story.priority > 1 and other.story.page is none and other.parts.any(part => {
+      tonight.may_start(text, part.page - 1) and takes_whole(part.block.rect, text)
+    })
   })
 }
 

@@ -1,6 +1,6 @@
 // Each test spoils a sound plan, or changes the edition under it, and expects the audit to notice.
 import ./advertising { UnplacedAd }
-import ./edition { Grid, Page, Story }
+import ./edition { Grid, Page, Picture, Story }
 import ./plan as planning
 
 // Acme and Bolt share page 2, with Acme at the outside edge. FLOOD is on page 1.
@@ -66,6 +66,18 @@ test "a promised story that's held for a story with no promise is noticed" {
   tonight.stories.push(sorry)
   plan.runs.push(Run(sorry))
   expect find_fault(tonight, plan) == if excess == 0 { :story_crowded_out } else { none }
+}
+
+test "a priority 1 story that's held for a lesser one is noticed, whatever its picture" {
+  var plan = planning.lay_out(sample()), tonight = sample()
+  rect = plan.runs[0].parts[0].block.rect
+  (excess, priority) = (each(0, 1), each(1, 2))
+  picture = Picture { columns: 4, lines: 60 }
+  fire = Story { slug: "FIRE", lines: rect.columns * (rect.lines - 4) + excess, priority, picture }
+  tonight.stories.push(fire)
+  plan.runs.push(Run(fire))
+  expect find_fault(tonight, plan)
+    == if excess == 0 and priority == 1 { :top_story_held } else { none }
 }
 
 test "an overlap, an overrun or unmarked space is noticed" {

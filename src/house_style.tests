@@ -147,7 +147,7 @@ test "a story that's bound to lose over half is held, unless it has to run" (sam
   plan = lay_out(tonight)
   for run in plan.runs {
     story = run.story
-    if story.priority == 1 or story.page is not none {
+    if has_to_run(story) {
       expect not run.is_held() or first_pages(tonight, story).all(number => {
         not is_free(plan, number) or picture_can_wait(tonight, plan, story, number)
       })
@@ -157,6 +157,22 @@ test "a story that's bound to lose over half is held, unless it has to run" (sam
     }
   }
 }
+
+test "a priority 1 story isn't held while a lesser one has a block that it could start in" {
+  for tonight in tight_nights() {
+    plan = lay_out(tonight)
+    for run in plan.runs.filter(run => run.is_held() and run.story.priority == 1) {
+      headline = if run.story.lines < 40 { 3 } else { 4 }
+      for number in first_pages(tonight, run.story) {
+        expect plan.parts_on(number).all(other => {
+          has_to_run(other.run.story) or other.part.block.rect.lines < headline + 3
+        })
+      }
+    }
+  }
+}
+
+fn has_to_run(story: Story) -> Bool { story.priority == 1 or story.page is not none }
 
 test "a writer adds at most a fifth, and a few lines to square off" (sample: SomeEdition) {
   for run in lay_out(build(sample)).runs {
