@@ -4,8 +4,6 @@
 - Should ads and other stories make room for a promised story that's badly cut? Today they only do
   if it would be held. So a story of 198 lines can lose 180 to an ad that leaves it 10 lines of its
   page, though it would run whole if the ad left it none. They could move once it would lose half.
-- Should a story of priority 1 take a less important one's block, rather than be held? Today only a
-  promised story does. Priority decides the lead, and is otherwise weighed against the fit.
 
 ## Rules that must always hold
 1. Every ad appears once, at its booked size, or is reported as unplaced.
@@ -20,6 +18,8 @@
 8. Making room for a story never costs an ad its place in the paper, or moves it to the front page.
 9. No continuation carries fewer than 15 written lines. Its headline, its jump line and any lines to
    add don't count.
+10. A priority 1 story is never held while a less important story with no promised page has a block
+    that could take all its text and its headline, on a page where it may start.
 
 ## Other rules
 **The edition**
@@ -53,6 +53,10 @@
   priorities, and so do continuations. They make room for all of it if they can, and the lead stays
   the lead unless that would cost a promised story more.
 - Stories that were promised one page are cut to share it, if one would otherwise be held.
+- Sooner than hold a priority 1 story, less important stories with no promised page give way on a
+  page where it may start, and so do their continuations. They make room for all its text if they
+  can, and the least important go first. It keeps its picture if that room takes both. Unless it was
+  promised a page, no ad moves for it.
 - A headline is 7 lines deep for a lead, 3 for a continuation or a story of under 40 lines, and
   otherwise 4. "Continued on" takes one line. None of these count in a story's length.
 - An end of fewer than 15 lines is trimmed, and not continued. With no room for 15, a story ends in

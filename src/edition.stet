@@ -86,6 +86,9 @@ pub fn Ad.client(self) -> Str { @advertiser else @name }
 
 pub fn Ad.area(self) -> Int { @columns * @lines }
 
+// Other stories give way to one of these, sooner than have it held.
+pub fn Story.is_essential(self) -> Bool { @priority == 1 or @page is not none }
+
 pub fn Edition.page_indexes(self) -> List<Int> { List.filled_by(@pages.size, page => page) }
 
 // This is the space below the page's flag, in lines that are one column wide.

@@ -1,7 +1,7 @@
 // Takes the stories through the paper from front to back, making up one page at a time.
-part mending
+part mending, top_stories
 
-import ./block { picture_area }
+import ./block { Block, picture_area }
 import ./edition { Edition, Picture, Story }
 import ./fitting { Candidate, PageShape }
 import ./hole { Hole }
@@ -186,7 +186,7 @@ fn wants_continuing(run: Run) -> Bool { not run.is_held() and run.trimmed >= fit
 // A story that has started, or was promised a page, has first call on the space.
 fn is_committed(run: Run) -> Bool { not run.is_held() or run.story.page is not none }
 
-fn must_run(run: Run) -> Bool { is_committed(run) or run.story.priority == 1 }
+fn must_run(run: Run) -> Bool { not run.is_held() or run.story.is_essential() }
 
 // This is an estimate, since a headline's area depends on the block.
 fn space_needed(run: Run) -> Int {

@@ -44,7 +44,7 @@ spec fn all_lie_in(rects: [Rect], open: [Rect]) -> Bool {
   every rect in rects { lies_in(rect, open) }
 }
 
-fn best_block(page: PageShape, spaces: [Rect], story: Candidate, may_be_cut: Bool) -> Block? {
+pub fn best_block(page: PageShape, spaces: [Rect], story: Candidate, may_be_cut: Bool) -> Block? {
   claim if result is some(block) { story.may_have(block) and lies_in(block.rect, spaces) }
 
   var fits = List<Fit>()
@@ -65,7 +65,7 @@ fn best_block(page: PageShape, spaces: [Rect], story: Candidate, may_be_cut: Boo
 }
 
 // Lists the open rectangles that aren't inside a larger one. They may overlap.
-fn largest_spaces(open: [Rect]) -> List<Rect> {
+pub fn largest_spaces(open: [Rect]) -> List<Rect> {
   claim all_lie_in(result, open)
 
   var spaces = List<Rect>()
@@ -126,7 +126,7 @@ fn widened(left: Rect, right: Rect) -> Rect? {
   Rect { column: left.column, line, columns: left.columns + right.columns, lines }
 }
 
-fn overlap(a: Rect, b: Rect) -> Rect? {
+pub fn overlap(a: Rect, b: Rect) -> Rect? {
   column = max(a.column, b.column)
   line = max(a.line, b.line)
   columns = min(a.right(), b.right()) - column

@@ -28,8 +28,21 @@ pub fn mended(tonight: Edition, piles: [Pile], draft: NewsPlan) -> NewsPlan {
     if is_scrappy(news.runs[index]) { mending.drop_scraps(edit news, index) }
   }
 
-  mending.fill(edit news)
-  news
+  // A story that gives way may move to a page where one that was tried already could start.
+  loop {
+    invariant news.is_sound(tonight, piles) and every run in news.runs { has_no_scrap(run) }
+
+    mending.fill(edit news)
+    var has_changed = false
+    for index, story in tonight.stories {
+      invariant news.is_sound(tonight, piles) and every run in news.runs { has_no_scrap(run) }
+
+      if story.priority > 1 or not news.runs[index].is_held() { continue }
+      if mending.make_way(edit news, index) { has_changed = true }
+    }
+
+    if not has_changed { return news }
+  }
 }
 
 // The later plan is sound, and has no new scrap.

@@ -1,5 +1,5 @@
 // Nights on which stories compete for room, each with the whole report that the desk expects.
-import ./edition { Depth, Edition, Grid, Page, Story }
+import ./edition { Depth, Edition, Grid, Measure, Page, Picture, Story }
 import ./plan
 import ./report
 
@@ -119,4 +119,39 @@ test "a priority 1 story takes a lesser one's block sooner than be held" {
     VOTE   93      93      0        2      fits
 
     """
+}
+
+// FIRE waits for the last page, which could hold its picture, and VOTE takes all of that.
+fn fire_night(flags: List<Depth>, lines: Measure, others: List<Story>) -> Edition {
+  fire = Story { slug: "FIRE", lines, priority: 1, picture: Picture { columns: 1, lines: 60 } }
+  vote = Story { slug: "VOTE", lines: 193, priority: 1, page: flags.size + 1 }
+  Edition {
+    grid: Grid { columns: 1, lines: 200 },
+    pages: flags.map(flag => Page { flag }) + [Page {}],
+    stories: [fire, vote] + others,
+  }
+}
+
+fn brief(lines: Measure, priority: Measure) -> Story {
+  Story { slug: "B{priority}", lines, priority }
+}
+
+test "as many lesser stories give way as it takes, and the least important go first" {
+  others: List<Story> = [brief(17, 2), brief(17, 3), brief(17, 4)]
+  expect parts_of(fire_night([140], 17, others)) == ["1:17", "2:193", "1:17", "1:17", ""]
+  expect parts_of(fire_night([140], 37, others)) == ["1:37", "2:193", "1:17", "", ""]
+  expect parts_of(fire_night([140], 56, others)) == ["1:56", "2:193", "", "", ""]
+}
+
+test "a story that gives way keeps the part of its block that isn't needed" {
+  expect parts_of(fire_night([160], 7, [brief(37, 4)])) == ["1:7", "2:193", "1:27"]
+}
+
+test "a priority 1 story is cut sooner than held, but takes nothing from a promised one" {
+  others: List<Story> = [brief(17, 4), Story { ..brief(17, 5), page: 1 }]
+  expect parts_of(fire_night([160], 37, others)) == ["1:17", "2:193", "", "1:17"]
+}
+
+test "a continuation gives way too, and its story ends in the part before" {
+  expect parts_of(fire_night([170, 160], 37, [brief(45, 4)])) == ["2:37", "3:193", "1:23"]
 }
