@@ -155,3 +155,80 @@ test "a priority 1 story is cut sooner than held, but takes nothing from a promi
 test "a continuation gives way too, and its story ends in the part before" {
   expect parts_of(fire_night([170, 160], 37, [brief(45, 4)])) == ["2:37", "3:193", "1:23"]
 }
+
+test "an ad moves for a promised story that would lose over half" {
+  night = `{"grid": {"columns": 6, "lines": 140},`
+    + `"pages": [{}, {}, {"section": "News"}, {}],`
+    + `"ads": [{"name": "Sofa", "columns": 6, "lines": 130},`
+    + `{"name": "Cafe", "columns": 3, "lines": 20, "page": 2},`
+    + `{"name": "Gym", "columns": 2, "lines": 20, "side": "left"}],`
+    + `"stories": [{"slug": "FLOOD", "lines": 198, "priority": 1, "page": 3, "section": "News"}]}`
+  expect report_of(night) == """
+    Page dummy: 4 pages of 6 columns by 140 lines
+
+    ADVERTISEMENTS
+    ad    size     page  columns  lines
+    Cafe  3 x 20   2     1-3      121-140
+    Gym   2 x 20   2     4-5      121-140
+    Sofa  6 x 130  4     1-6      11-140
+
+    STORIES
+    story  length  placed  trimmed  pages  to the writer
+    FLOOD  198     198     0        3      fits
+
+    OPEN SPACE
+    page  size     columns  lines
+    1     6 x 140  1-6      1-140
+    2     6 x 120  1-6      1-120
+    2     1 x 20   6        121-140
+    3     6 x 100  1-6      41-140
+    4     6 x 10   1-6      1-10
+
+    """
+}
+
+test "the lead gives way to a promised story that would lose over half" {
+  night = `{"grid": {"columns": 1, "lines": 60}, "pages": [{}],`
+    + `"stories": [{"slug": "BUDGET", "lines": 47, "priority": 2},`
+    + `{"slug": "SORRY", "lines": 20, "priority": 5, "page": 1}]}`
+  expect report_of(night) == """
+    Page dummy: 1 page of 1 column by 60 lines
+
+    STORIES
+    story   length  placed  trimmed  pages  to the writer
+    BUDGET  47      30      17       1      trim 17 lines
+    SORRY   20      20      0        1      fits
+
+    """
+}
+
+test "nothing moves for a promised story that loses exactly half" {
+  night = `{"grid": {"columns": 6, "lines": 140},`
+    + `"pages": [{}, {}, {"section": "News"}, {}],`
+    + `"ads": [{"name": "Sofa", "columns": 6, "lines": 121},`
+    + `{"name": "Cafe", "columns": 3, "lines": 20, "page": 2},`
+    + `{"name": "Gym", "columns": 2, "lines": 20, "side": "left"}],`
+    + `"stories": [{"slug": "FLOOD", "lines": 144, "priority": 1, "page": 3, "section": "News"}]}`
+  expect report_of(night) == """
+    Page dummy: 4 pages of 6 columns by 140 lines
+
+    ADVERTISEMENTS
+    ad    size     page  columns  lines
+    Cafe  3 x 20   2     1-3      121-140
+    Sofa  6 x 121  3     1-6      20-140
+    Gym   2 x 20   4     1-2      121-140
+
+    STORIES
+    story  length  placed  trimmed  pages  to the writer
+    FLOOD  144     72      72       3      trim 72 lines
+
+    OPEN SPACE
+    page  size     columns  lines
+    1     6 x 140  1-6      1-140
+    2     6 x 120  1-6      1-120
+    2     3 x 20   4-6      121-140
+    4     6 x 120  1-6      1-120
+    4     4 x 20   3-6      121-140
+
+    """
+}
