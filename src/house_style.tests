@@ -172,6 +172,19 @@ test "a priority 1 story isn't held while a lesser one has a block that it could
   }
 }
 
+test "a promised story that loses over half has all the room that lesser stories could give it" {
+  for tonight in tight_nights() {
+    plan = lay_out(tonight)
+    for run in plan.runs.filter(run => 0 < 2 * run.placed() < run.story.lines) {
+      number = run.story.page else continue
+      if plan.parts_on(number).count(each => has_to_run(each.run.story)) > 1 { continue }
+      block = run.parts[0].block
+      story = Story { ..run.story, picture: block.picture }
+      expect spaces(plan, number).all(rect => room_as_lead(rect, story) <= block.room())
+    }
+  }
+}
+
 fn has_to_run(story: Story) -> Bool { story.priority == 1 or story.page is not none }
 
 test "a writer adds at most a fifth, and a few lines to square off" (sample: SomeEdition) {

@@ -258,6 +258,21 @@ test "a promised story runs if any arrangement of the ads leaves it room, at no 
   }
 }
 
+test "a promised story keeps half its lines if any arrangement of the ads lets it" (
+  strips: [Strip; 4],
+  limits: [OneToFour?; 4],
+) {
+  // These two would leave it 7 lines of its 15.
+  page = each(2..5)
+  fixed = Strip { quarters: 3, advertiser: 5, promise: :on_page(page), edge: :inside }
+  loose = Strip { quarters: 4, advertiser: 1, promise: :free, edge: :outside }
+  var tonight = build_strips([fixed, loose] + strips[..each(1..5)], limits, page)
+  tonight.stories[0].lines = 15
+
+  before = seats(advertising.place_ads(tonight).piles)
+  expect (lay_out(tonight).runs[0].placed() >= 8) == can_leave_room(tonight, [], before)
+}
+
 // The news needs pages 1, 3 and 5, so the ads crowd onto the others, which were promised stories.
 fn build_booked_up(seed: u32) -> Edition {
   var rng = random.new(seed)
