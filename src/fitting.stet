@@ -30,7 +30,14 @@ pub data Candidate {
   may_drop_picture: Bool = false,
   later_room: Int = 0,  // Later pages could take this many of its lines.
   least_room: Int = 0,  // It can't have a block with less room than this.
+
+  // These two are only set when the paper is made up again.
+  is_owed: Bool = false,  // Room is being made for all of it.
+  needs: Int = 0,         // It should keep this much room while that's done.
 }
+
+// Other stories give way to this one.
+pub fn Candidate.is_favored(self) -> Bool { @is_promised or @is_owed or @needs > 0 }
 
 pub fn Candidate.area(self) -> Int { @lines + picture_area(@picture) }
 
@@ -134,11 +141,19 @@ fn depths(
     }
   }
 
+  // It may have to make do with what it needs, or share the page with another that's owed room.
+  for lines in [story.needs, if story.is_owed { story.lines.ceil_div(2) } else { 0 }] {
+    if lines == 0 { continue }
+    depth = headline_lines + body_depth(lines, picture, place.columns)
+    if depth < deepest { depths.push_unique(depth) }
+  }
+
   depths
 }
 
 // Lists the depths that leave room below for the first follower, the first two and so on, whether
 // they're as wide as the place or only as their pictures. One more goes halves with them.
+// Followers with needs are tried both whole and squeezed to those.
 fn yielding_depths(hole: Hole, place: Slot, followers: [Candidate]) -> List<Int> {
   claim if hole.has_room(place, 1) {
     every depth in result { hole.has_room(place, depth) }
@@ -147,11 +162,18 @@ fn yielding_depths(hole: Hole, place: Slot, followers: [Candidate]) -> List<Int>
   if followers.is_empty() { return [] }
   deepest = hole.floor(place.column, place.columns) - place.line
   var depths: List<Int> = [deepest / 2]
-  for is_narrow in [false, true] {
+  for (is_narrow, is_squeezed) in [(false, false), (true, false), (false, true), (true, true)] {
+    if is_squeezed and followers.all(story => story.needs == 0) { break }
     var depth = deepest
     for story in followers {
       columns = if is_narrow and story.picture is some(size) { size.columns } else { place.columns }
-      depth -= headline_depth(story, false) + body_depth(story.lines, story.picture, columns)
+      lines = if is_squeezed and story.needs > 0 and not story.is_owed {
+        story.needs
+      } else {
+        story.lines
+      }
+
+      depth -= headline_depth(story, false) + body_depth(lines, story.picture, columns)
       if depth > 0 { depths.push_unique(depth) }
     }
   }

@@ -2,6 +2,7 @@
 part mending, top_stories
 
 import ./block { Block, picture_area }
+import ./demand { Demand }
 import ./edition { Edition, Picture, Story }
 import ./fitting { Candidate, PageShape }
 import ./hole { Hole }
@@ -26,7 +27,8 @@ pub spec fn NewsPlan.is_sound(self, tonight: Edition, piles: [Pile]) -> Bool {
     and every page, open in @open { is_covered_once(piles[page], @runs, open, page) }
 }
 
-pub fn place_stories(tonight: Edition, piles: [Pile]) -> NewsPlan {
+// If the paper is being made up again, there's a demand for each story.
+pub fn place_stories(tonight: Edition, piles: [Pile], demands: [Demand] = []) -> NewsPlan {
   proved require piles.size == tonight.pages.size
   claim accounts_for_stories(tonight, result.runs)
   claim result.open.size == piles.size
@@ -44,7 +46,14 @@ pub fn place_stories(tonight: Edition, piles: [Pile]) -> NewsPlan {
     }
 
     waiting = queue(tonight, holes, runs, weights, page)
-    made = makeup.make_up(shape(tonight, page), hole, waiting)
+    pressing = waiting.map(story => demands.get(story.story)?.pressed(story, page + 1) else story)
+    var made = makeup.make_up(shape(tonight, page), hole, waiting)
+
+    // Demands would disturb a page that meets them anyway.
+    if not pressing.all(story => made.satisfies(story)) {
+      made = makeup.make_up(shape(tonight, page), hole, pressing)
+    }
+
     pour(tonight, edit runs, page, made)
     var left = made.open + piles[page].gaps
     if not made.at_risk.is_empty() {

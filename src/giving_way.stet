@@ -1,19 +1,22 @@
-// Makes a page up again when the cheapest one leaves out a story that was promised it.
+// Makes a page up again when the cheapest one leaves out a story that was promised it, or gives one
+// less than it needs or is owed.
 //
 // No cost is high enough to keep a promise, since other stories' costs have no bound. So here pages
 // are judged first by what the promised stories lose, and only then by their cost.
 part of makeup
 
-// What a draft does to the promised stories. An earlier field matters more, and less is better.
+// What a draft does to the favored stories. An earlier field matters more, and less is better.
 type Shortfall {
-  newly_held: Int = 0,   // This many are held that the cheapest page ran.
+  in_need: Int = 0,      // This many have less room than they need.
+  newly_held: Int = 0,   // This many promised ones are held that the cheapest page ran.
   held: List<Int> = [],  // These are the negated priorities of all that are held, in queue order.
-  loss: Int = 0,         // The others lose this much more than they did on the cheapest page.
+  cuts: Cuts = Cuts {},
+  loss: Int = 0,  // The others lose this much more than they did on the cheapest page.
 }
 
 Shortfall is Ordered
 
-// Returns `cheapest` itself unless another promised story can be got onto the page.
+// Returns `cheapest` itself unless a story can be got onto the page, or get room that it asks for.
 fn Search.giving_way(edit self, blank: Draft, cheapest: Draft) -> Draft {
   proved require blank.is_from(@queue)
   proved require cheapest.follows(blank, @queue) and cheapest.hole.is_full()
@@ -22,20 +25,21 @@ fn Search.giving_way(edit self, blank: Draft, cheapest: Draft) -> Draft {
   @allowed_losses = @queue.map(story => cheapest.makeup.loss_of(story))
   @effort_left = effort
 
-  // A story only loses the lead if that does the promised ones some good.
-  first_promised = @queue.find_where(story => story.is_promised) else panic("one was left out")
+  // A story only loses the lead if that does the favored ones some good.
+  first_favored = @queue.find_where(story => story.is_favored()) else panic("one wants room")
   var best = cheapest
-  for lead in 0..=first_promised {
+  for lead in 0..=first_favored {
     invariant best.follows(blank, @queue) and best.hole.is_full()
 
-    if front_of_queue <= lead < first_promised { continue }
+    if front_of_queue <= lead < first_favored { continue }
     @first_lead = lead
     trial = @improved(blank)
     if @shortfall(trial.makeup) < @shortfall(best.makeup) { best = trial }
     if @shortfall(best.makeup) == Shortfall {} { break }
   }
 
-  if @shortfall(best.makeup).held == @shortfall(cheapest.makeup).held { best = cheapest }
+  before = @shortfall(cheapest.makeup)
+  if (Shortfall { ..@shortfall(best.makeup), loss: before.loss }) == before { best = cheapest }
 
   // The search is a heuristic, so it's this that makes sure that no promise is crowded out.
   for position in @promises_waiting(best) { @take_over(edit best, position) }
@@ -52,9 +56,17 @@ fn Search.shortfall(self, page: Makeup) -> Shortfall {
   var shortfall = Shortfall {}
   allowed = @allowed_losses else return shortfall
   for position, story in @queue {
+    if not story.is_favored() { continue }
+    block = page.block_of(story)
+    room = block?.room() else 0
+    if room < story.needs { shortfall.in_need += 1 }
+    if story.is_owed {
+      shortfall.cuts.add(story.lines, room, block?.picture != story.picture)
+    }
+
     if not story.is_promised { continue }
-    if page.loss_of(story) is some(loss) {
-      shortfall.loss += excess(loss, allowed[position])
+    if block is some(placed) {
+      shortfall.loss += excess(fitting.loss(story, placed), allowed[position])
     } else {
       shortfall.held.push(-story.priority)
       if allowed[position] is not none { shortfall.newly_held += 1 }
@@ -67,24 +79,27 @@ fn Search.shortfall(self, page: Makeup) -> Shortfall {
 // A story that was held is owed a block that takes all of it.
 fn excess(loss: Int, allowed: Int?) -> Int { max(loss - (allowed else 0), 0) }
 
-// Lower is better. When others are giving way, a promised story's moves come first, by their loss.
+// Lower is better. When others are giving way, a favored story's moves come first, by their loss.
 fn Search.preference(self, move: Move) -> (Bool, Int, Int) {
   if @allowed_losses is some(allowed)
       and move.action is :place(position, block)
-      and @queue[position].is_promised {
-    return (false, excess(fitting.loss(@queue[position], block), allowed[position]), move.rate)
+      and @queue[position].is_favored() {
+    story = @queue[position]
+    if block.room() < story.needs { return (true, 1, move.rate) }
+    loss = fitting.loss(story, block)
+    return (false, if story.is_owed { loss } else { excess(loss, allowed[position]) }, move.rate)
   }
 
   (true, 0, move.rate)
 }
 
-// Lists the promised stories that the story at `position` should try to leave room for.
+// Lists the favored stories that the story at `position` should try to leave room for.
 fn Search.followers(self, draft: Draft, position: Int) -> List<Candidate> {
   var found = List<Candidate>()
   if @allowed_losses is none { return found }
   for other in draft.waiting {
     if found.size == front_of_queue { break }
-    if other != position and @queue[other].is_promised { found.push(@queue[other]) }
+    if other != position and @queue[other].is_favored() { found.push(@queue[other]) }
   }
 
   found

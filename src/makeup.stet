@@ -5,6 +5,7 @@
 part giving_way
 
 import ./block { Block }
+import ./demand { Cuts }
 import ./fitting { Candidate, Fit, PageShape }
 import ./hole { Hole, Slot }
 import ./rect { Cell, Rect, times_covered }
@@ -40,6 +41,14 @@ pub spec fn Makeup.suits(self, queue: [Candidate]) -> Bool {
 }
 
 fn Makeup.loss_of(self, story: Candidate) -> Int? { fitting.loss(story, try @block_of(story)) }
+
+// Says whether the story has no scrap here, and gets all that it needs or is owed.
+pub fn Makeup.satisfies(self, story: Candidate) -> Bool {
+  block = @block_of(story) else return story.needs == 0 and not story.is_owed
+  block.room() >= max(story.least_room, story.needs)
+    and (block.picture == story.picture or story.may_drop_picture)
+    and not (story.is_owed and fitting.loss(story, block) > 0)
+}
 
 // `waiting` has the positions in the queue of the stories that aren't on the page.
 type Draft { hole: Hole, waiting: List<Int>, makeup: Makeup, cost: Int }
@@ -113,13 +122,16 @@ pub fn make_up(page: PageShape, hole: Hole, queue: [Candidate]) -> Makeup {
   }
 
   at_risk = search.promises_waiting(cheapest).map(position => queue[position].story)
-  if at_risk.is_empty() { return cheapest.makeup }
+  favored = queue.filter(story => story.is_favored())
+  if at_risk.is_empty() and favored.all(story => cheapest.makeup.satisfies(story)) {
+    return cheapest.makeup
+  }
+
   shared = search.giving_way(blank, cheapest).makeup
 
   // The other stories can lead the search astray, so the page is also tried without any of them.
-  promised = queue.filter(story => story.is_promised)
-  if promised.size < queue.size and search.shortfall(shared) != (Shortfall {}) {
-    alone = make_up(page, hole, promised)
+  if favored.size < queue.size and search.shortfall(shared) != (Shortfall {}) {
+    alone = make_up(page, hole, favored)
     if search.shortfall(alone) < search.shortfall(shared) { return Makeup { ..alone, at_risk } }
   }
 
@@ -240,7 +252,7 @@ fn Search.other_moves(self, draft: Draft, slot: Slot) -> List<Move> {
     invariant every move in moves { draft.allows(move, @queue) }
 
     story = @queue[position]
-    if rank >= front_of_queue and not story.is_continuation and not story.is_promised {
+    if rank >= front_of_queue and not story.is_continuation and not story.is_favored() {
       if extras == front_of_queue or story.area() > space { continue }
       extras += 1
     }

@@ -7,6 +7,7 @@ import ./edition { Ad, Edition }
 import ./flow { NewsPlan }
 import ./pile { Pile }
 import ./rect { Rect }
+import ./replanning { Paper }
 import ./rules
 import ./run { Part, Run }
 
@@ -62,8 +63,9 @@ fn proposed(tonight: Edition) -> Plan {
     rules.is_covered_once(pile, result.runs, result.open[page], page)
   }
 
-  (ads, draft) = place_all(tonight)
-  news = flow.mended(tonight, ads.piles, draft)
+  (first_ads, draft) = place_all(tonight)
+  first = Paper { ads: first_ads, news: flow.mended(tonight, first_ads.piles, draft) }
+  Paper { ads, news } = replanning.with_cut_stories_saved(tonight, first)
   Plan { piles: ads.piles, unplaced: ads.unplaced, runs: news.runs, open: news.open }
 }
 

@@ -1,0 +1,52 @@
+// What a story asks for when the paper is made up again, going by what an earlier plan gave it.
+import ./fitting { Candidate, shortest_part }
+import ./run { Run, jump_lines }
+
+pub data Demand {
+  earlier: Run,
+  least_lines: Int,  // It should keep this many, on the pages that it had.
+  is_owed: Bool,     // Room is being made for all of it, on the page where it started.
+}
+
+// Adds the story's demands on the page with this number to its place in the queue.
+pub fn Demand.pressed(self, take waiting: Candidate, number: Int) -> Candidate {
+  claim result.story == (old waiting).story and result.picture == (old waiting).picture
+
+  var story = waiting
+  later = @earlier.parts.sum(part => if part.page > number { part.lines } else { 0 })
+  jump = if later > 0 { jump_lines } else { 0 }
+  if story.is_continuation { story.least_room = shortest_part + jump }
+  block = @earlier.parts.first_where(part => part.page == number)?.block else return story
+  story.is_owed = @is_owed and not story.is_continuation
+  if @least_lines > 0 {
+    missing = @least_lines - (story.length - story.lines) - later
+    needs = if later > 0 { max(missing, shortest_part) + jump } else { max(missing, 0) }
+    story.needs = min(needs, min(block.room(), story.lines))
+  }
+
+  if story.needs == 0 and not story.is_owed { return story }
+  story.is_due = true
+  story.may_drop_picture = block.picture is none
+
+  // A story that expects to jump would refuse a block as small as the one that it had.
+  if block.room() < shortest_part + jump_lines { story.later_room = 0 }
+  story
+}
+
+// What some stories that are owed room still lose. An earlier field matters more.
+pub data Cuts {
+  over_half: Int = 0,  // This many lose over half their lines.
+  trimmed: Int = 0,    // This many lose any.
+  severity: Int = 0,   // This is least when they lose equal shares.
+  pictures: Int = 0,
+}
+
+pub Cuts is Ordered
+
+pub fn Cuts.add(edit self, length: Int, placed: Int, loses_picture: Bool) {
+  lost = max(length - placed, 0)
+  @over_half += Int(2 * lost > length)
+  @trimmed += Int(lost > 0)
+  @severity += 1000 * lost * lost / length
+  @pictures += Int(loses_picture)
+}
