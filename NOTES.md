@@ -1,9 +1,10 @@
 # Notes
 
 ## Open questions
-- Should ads and other stories make room for a promised story that's badly cut? Today they only do
-  if it would be held. So a story of 198 lines can lose 180 to an ad that leaves it 10 lines of its
-  page, though it would run whole if the ad left it none. They could move once it would lose half.
+- Should a promised story drop its picture sooner than lose over half its lines? Today only other
+  stories and ads make room. So a story of 15 lines can keep 6, under its own picture of 41.
+- Should room be made on the pages where a badly cut promised story could continue? Today it's only
+  made on the promised page, as for a story that would be held.
 
 ## Rules that must always hold
 1. Every ad appears once, at its booked size, or is reported as unplaced.
@@ -34,9 +35,9 @@
 - Ads are placed before stories. Those with the fewest pages to choose from go first, and then the
   largest. A placed ad may be moved to let another in, but is never dropped for it.
 - An ad goes on the page that the news needs least, and on the front only as a last resort.
-- If a promised story would be held, ads move off its page until it fits whole or no more can,
-  within their promises, rivals and ad limits. They stay if other stories' giving way is enough.
-- To get a promised story into the paper, an ad may cut into one that was promised another page.
+- If a promised story would be held or lose over half, ads move off its page until it fits whole or
+  no more can, within their promises, rivals and ad limits. They stay if other stories' giving way
+  is enough. An ad that moves may cut into a story that was promised another page.
 - Room that ads leave when they move for a story goes to unplaced ads, unless it's on the front or a
   promised story would lose by it.
 - An ad rests on the foot of the page or on another ad. It overhangs only if no solid pile is found,
@@ -53,6 +54,11 @@
   priorities, and so do continuations. They make room for all of it if they can, and the lead stays
   the lead unless that would cost a promised story more.
 - Stories that were promised one page are cut to share it, if one would otherwise be held.
+- A promised story that would lose over half its lines, counting its continuations, gets room in the
+  same way, even if it will still lose over half. The room goes to it first, and it keeps a picture
+  that it had. Losing exactly half moves nothing.
+- To save a cut story, no other promised or priority 1 story is newly held, or newly cut by over
+  half. If several are cut, as many as can keep half, and then as many as can run whole.
 - Sooner than hold a priority 1 story, less important stories with no promised page give way on a
   page where it may start, and so do their continuations. They make room for all its text if they
   can, and the least important go first. It keeps its picture if that room takes both. Unless it was

@@ -49,13 +49,20 @@ spec fn Shuffle.count_of(self, ad: Ad) -> Int {
   times_placed(thawed(@piles), ad) + times_booked(@homeless, ad)
 }
 
-// `wanted` has the indexes of the promised stories that need room.
-pub fn clear_pages(
-  tonight: Edition,
-  start: [Pile],
-  promises: Promises,
-  wanted: [Int],
-) -> List<Pile> {
+// `wanted` has the indexes of the promised stories that need room. It's none if no ad moves.
+pub fn moved_for(tonight: Edition, ads: AdPlan, promises: Promises, wanted: [Int]) -> AdPlan? {
+  proved require ads.is_sound(tonight)
+  claim if result is some(moved) {
+    moved.is_sound(tonight) and keeps_every_ad(tonight, ads.piles, moved.piles)
+  }
+
+  if wanted.is_empty() { return none }
+  piles = clear_pages(tonight, ads.piles, promises, wanted)
+  if piles == ads.piles { return none }
+  topped_up(tonight, piles, promises, ads.unplaced.map(each => each.ad))
+}
+
+fn clear_pages(tonight: Edition, start: [Pile], promises: Promises, wanted: [Int]) -> List<Pile> {
   proved require suit_pages(tonight, start)
   claim costs_no_ad(tonight, start, result)
 
@@ -73,7 +80,7 @@ pub fn clear_pages(
 }
 
 // Clearing may have left room for an unplaced ad. It gets any that no promised story needs.
-pub fn topped_up(tonight: Edition, cleared: [Pile], promises: Promises, unplaced: [Ad]) -> AdPlan {
+fn topped_up(tonight: Edition, cleared: [Pile], promises: Promises, unplaced: [Ad]) -> AdPlan {
   proved require suit_pages(tonight, cleared)
   claim keeps_every_ad(tonight, cleared, result.piles)
   claim every ad: Ad {
@@ -172,9 +179,9 @@ fn Search.harm(edit self, page: Size, pile: Pile) -> Harm {
   harm
 }
 
-// One promised story may be cut to get another into the paper, but not to make it longer.
+// One promised story may be cut to get another into the paper, or for one that's owed room.
 fn Search.is_worse(self, a: Harm, b: Harm) -> Bool {
-  if @may_cut { (a.held, a.cramped) > (b.held, b.cramped) } else { a > b }
+  if @may_cut { (a.held, a.cramped, a.cuts) > (b.held, b.cramped, b.cuts) } else { a > b }
 }
 
 // Returns piles with less advertising on the page, by as few pushes as it can. The largest ad

@@ -4,7 +4,7 @@ import ./run { Run, jump_lines }
 
 pub data Demand {
   earlier: Run,
-  least_lines: Int,  // It should keep this many, on the pages that it had.
+  least_lines: Int,  // It keeps as much of its room as it takes to place this many.
   is_owed: Bool,     // Room is being made for all of it, on the page where it started.
 }
 
@@ -19,7 +19,8 @@ pub fn Demand.pressed(self, take waiting: Candidate, number: Int) -> Candidate {
   block = @earlier.parts.first_where(part => part.page == number)?.block else return story
   story.is_owed = @is_owed and not story.is_continuation
   if @least_lines > 0 {
-    missing = @least_lines - (story.length - story.lines) - later
+    // One that's owed room only needs a start, since it may have to share with another.
+    missing = if story.is_owed { 1 } else { @least_lines - (story.length - story.lines) - later }
     needs = if later > 0 { max(missing, shortest_part) + jump } else { max(missing, 0) }
     story.needs = min(needs, min(block.room(), story.lines))
   }

@@ -2,7 +2,7 @@
 part mending, top_stories
 
 import ./block { Block, picture_area }
-import ./demand { Demand }
+import ./demand { Cuts, Demand }
 import ./edition { Edition, Picture, Story }
 import ./fitting { Candidate, PageShape }
 import ./hole { Hole }
@@ -63,7 +63,7 @@ pub fn place_stories(tonight: Edition, piles: [Pile], demands: [Demand] = []) ->
 
     open.push(left)
     at_risk.append(made.at_risk)
-    promises.pages.push((shape(tonight, page), waiting.filter(story => story.is_promised)))
+    promises.pages.push((shape(tonight, page), pressing.filter(story => story.is_favored())))
   }
 
   // A story may have waited for a later page, and not got it.
@@ -145,14 +145,15 @@ fn pour(tonight: Edition, edit runs: [Run], page: Size, made: Makeup) {
   }
 }
 
-// Each page, with the stories that were promised it. Other stories give way to those, so a page can
-// be tried with other ads without making up the whole paper.
+// Each page, with the stories that were promised it or need room on it. Other stories give way to
+// those, so a page can be tried with other ads without making up the whole paper.
 pub type Promises { pages: List<(PageShape, List<Candidate>)> }
 
-// What a page's ads do to its promised stories. An earlier field matters more.
+// What a page's ads do to those stories. An earlier field matters more.
 pub data Harm {
   held: Int = 0,
-  cramped: Int = 0,  // This many are cut too short to carry a jump, and so might yet be held.
+  cramped: Int = 0,  // This many have less than they need, or too little to be sure of running.
+  cuts: Cuts = Cuts {},
   loss: Int = 0,
 }
 
@@ -160,14 +161,25 @@ pub Harm is Ordered
 
 pub fn Promises.count_on(self, page: Size) -> Int { @pages[page].1.size }
 
-// Any story counts if it's held. Lesser harm counts only for those that `is_watched` picks.
+// Any story counts if it's held or in need. Lesser harm counts only for those that are watched.
 pub fn Promises.harm(self, page: Size, pile: Pile, is_watched: fn(Int) -> Bool) -> Harm {
   (page_shape, stories) = @pages[page]
   made = makeup.make_up(page_shape, Hole.above(pile), stories)
   var harm = Harm { held: stories.size - made.blocks.size }
-  for story in stories.filter(each => is_watched(each.story)) {
+  for story in stories {
     block = made.block_of(story) else continue
-    if block.room() < min(story.lines, fitting.shortest_part + jump_lines) { harm.cramped += 1 }
+    if block.room() < story.needs { harm.cramped += 1 }
+    if not is_watched(story.story) { continue }
+
+    // A story that's too short to carry a jump might yet be held.
+    if story.needs == 0 and block.room() < min(story.lines, fitting.shortest_part + jump_lines) {
+      harm.cramped += 1
+    }
+
+    if story.is_owed {
+      harm.cuts.add(story.lines, block.room(), block.picture != story.picture)
+    }
+
     harm.loss += fitting.loss(story, block)
   }
 

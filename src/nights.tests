@@ -232,3 +232,10 @@ test "nothing moves for a promised story that loses exactly half" {
 
     """
 }
+
+test "a priority 1 or promised story gives up half its lines at most" {
+  sorry = Story { slug: "SORRY", lines: 39, priority: 5, page: 1, section: "Notices" }
+  budget = Story { slug: "BUDGET", lines: 47, priority: 1 }
+  lead = each(budget, Story { ..budget, priority: 2, page: 1 })
+  expect parts_of(narrow_night([0], [lead, sorry])) == ["1:24", "1:26"]
+}

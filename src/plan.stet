@@ -76,11 +76,7 @@ fn place_all(tonight: Edition) -> (AdPlan, NewsPlan) {
 
   ads = advertising.place_ads(tonight)
   news = flow.place_stories(tonight, ads.piles)
-  if news.at_risk.is_empty() { return (ads, news) }
-
-  piles = clearing.clear_pages(tonight, ads.piles, news.promises, news.at_risk)
-  if piles == ads.piles { return (ads, news) }
-  moved = clearing.topped_up(tonight, piles, news.promises, ads.unplaced.map(each => each.ad))
+  moved = clearing.moved_for(tonight, ads, news.promises, news.at_risk) else return (ads, news)
 
   // Clearing judges each page by itself, so the whole paper has the last word.
   replanned = flow.place_stories(tonight, moved.piles)

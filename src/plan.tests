@@ -1,7 +1,7 @@
 // Whole editions are generated, and their plans are held against the spec's words, cell by cell.
 import random
 import ./edition { Edge, Grid, Page, Picture, Side, Story }
-import ./samples { Deep, Few, Long, Section, SomeEdition, build }
+import ./samples { Deep, Few, Long, Section, SomeEdition, build, tight_nights }
 
 fn paint(edit cells: Map<(Int, Int, Int), Int>, page: Int, rect: Rect) {
   for column in rect.column..rect.column + rect.columns {
@@ -332,6 +332,35 @@ test "ads of every kind move for several stories, and none loses its place or go
 
   // A search that moved nothing would keep the rule too.
   expect rescues >= 8
+}
+
+test "saving a cut story gets no promised or priority 1 story newly held, or cut by over half" {
+  set_time_limit(120s)
+
+  // With deeper pages, the ads leave the promised stories a stub.
+  booked_up = List.filled_by(40, seed => Edition {
+    ..build_booked_up(u32(seed)),
+    grid: Grid { columns: 3, lines: 50 },
+  })
+
+  var by_stories = 0, by_ads = 0
+  for tonight in tight_nights() + booked_up {
+    (ads, draft) = place_all(tonight)
+    before = flow.mended(tonight, ads.piles, draft).runs
+    plan = lay_out(tonight)
+    for index, run in plan.runs {
+      if run.story.priority > 1 and run.story.page is none { continue }
+      (had, has, length) = (before[index].placed(), run.placed(), run.story.lines)
+      expect has > 0 or had == 0
+      expect 2 * has >= length or 2 * had < length
+      if 2 * had < length <= 2 * has {
+        if plan.piles == ads.piles { by_stories += 1 } else { by_ads += 1 }
+      }
+    }
+  }
+
+  // A search that saved nobody would keep the rule too.
+  expect by_stories >= 10 and by_ads >= 3
 }
 
 test "an unplaced ad gets the room that's left when others move for a story" {

@@ -1,8 +1,9 @@
 // Makes the paper up again, to get more room for the promised stories that lose over half.
 import ./advertising { AdPlan }
+import ./clearing
 import ./demand { Cuts, Demand }
 import ./edition { Edition }
-import ./flow { NewsPlan }
+import ./flow { NewsPlan, Promises }
 import ./pile { Pile }
 import ./report
 import ./rules
@@ -31,16 +32,25 @@ pub fn with_cut_stories_saved(tonight: Edition, first: Paper) -> Paper {
     run.story.page is not none and not run.is_held() and run.loses_over_half()
   })
 
-  var best = first
+  var best = first, attempts = List<(List<Demand>, Promises)>()
 
-  // A priority 1 story may do as well on another page, so it's only tied to its own if that fails.
-  for ties_top_stories in [false, true] {
+  for is_cautious in [false, true] {
     invariant best.follows(tonight, first)
 
-    if cuts(best, owed) == (Cuts {}) { break }
-    demands = demands_for(best.news.runs, owed, ties_top_stories)
-    trial = Paper { ads: best.ads, news: replanned(tonight, best.ads.piles, demands) }
-    if is_better(trial, best, owed) { best = trial }
+    if still_cut(best, owed).is_empty() { break }
+    demands = demands_for(first.news.runs, owed, is_cautious)
+    if attempts.any(attempt => attempt.0 == demands) { break }
+    trial = Paper { ads: first.ads, news: replanned(tonight, first.ads.piles, demands) }
+    attempts.push((demands, trial.news.promises))
+    if is_fair(trial, first) and cuts(trial, owed) < cuts(best, owed) { best = trial }
+  }
+
+  for (demands, promises) in attempts {
+    invariant best.follows(tonight, first)
+
+    ads = clearing.moved_for(tonight, best.ads, promises, still_cut(best, owed)) else continue
+    trial = Paper { ads, news: replanned(tonight, ads.piles, demands) }
+    if is_fair(trial, first) and cuts(trial, owed) < cuts(best, owed) { best = trial }
   }
 
   best
@@ -53,12 +63,20 @@ fn replanned(tonight: Edition, piles: [Pile], demands: [Demand]) -> NewsPlan {
   flow.mended(tonight, piles, flow.place_stories(tonight, piles, demands))
 }
 
-fn demands_for(runs: [Run], owed: [Int], ties_top_stories: Bool) -> List<Demand> {
+// A priority 1 story, or an owed story's continuation, may do as well on another page. So only a
+// cautious attempt ties those to the pages that they had.
+fn demands_for(runs: [Run], owed: [Int], is_cautious: Bool) -> List<Demand> {
   List.filled_by(runs.size, index => {
-    earlier = runs[index]
-    is_tied = ties_top_stories or earlier.story.page is not none
-    least_lines = if is_tied { lines_to_keep(earlier) } else { 0 }
-    Demand { earlier, least_lines, is_owed: owed.has(index) }
+    (earlier, is_owed) = (runs[index], owed.has(index))
+    least_lines = if is_cautious and is_owed and earlier.parts.size > 1 {
+      Int(earlier.story.lines)
+    } else if is_cautious or earlier.story.page is not none {
+      lines_to_keep(earlier)
+    } else {
+      0
+    }
+
+    Demand { earlier, least_lines, is_owed }
   })
 }
 
@@ -68,12 +86,16 @@ fn lines_to_keep(run: Run) -> Int {
   if run.loses_over_half() { 1 } else { Int(run.story.lines).ceil_div(2) }
 }
 
-fn is_better(trial: Paper, best: Paper, owed: [Int]) -> Bool {
-  for index, run in best.news.runs {
+fn is_fair(trial: Paper, first: Paper) -> Bool {
+  for index, run in first.news.runs {
     if trial.news.runs[index].placed() < lines_to_keep(run) { return false }
   }
 
-  cuts(trial, owed) < cuts(best, owed)
+  true
+}
+
+fn still_cut(paper: Paper, owed: [Int]) -> List<Int> {
+  owed.filter(index => cuts(paper, [index]) != (Cuts {}))
 }
 
 fn cuts(paper: Paper, owed: [Int]) -> Cuts {
