@@ -103,7 +103,7 @@ fn headline_depth(story: Candidate, is_lead: Bool) -> Int {
   if story.is_continuation { 3 } else { first_headline_depth(story.length, is_lead) }
 }
 
-fn first_headline_depth(length: Int, is_lead: Bool) -> Int {
+pub fn first_headline_depth(length: Int, is_lead: Bool) -> Int {
   if length < 40 { return 3 }
   if is_lead { lead_headline_lines } else { 4 }
 }
@@ -166,19 +166,20 @@ fn yielding_depths(hole: Hole, place: Slot, followers: [Candidate]) -> List<Int>
     if is_squeezed and followers.all(story => story.needs == 0) { break }
     var depth = deepest
     for story in followers {
-      columns = if is_narrow and story.picture is some(size) { size.columns } else { place.columns }
-      lines = if is_squeezed and story.needs > 0 and not story.is_owed {
-        story.needs
-      } else {
-        story.lines
-      }
-
-      depth -= headline_depth(story, false) + body_depth(lines, story.picture, columns)
+      (lines, picture) = if is_squeezed { squeezed(story) } else { (story.lines, story.picture) }
+      columns = if is_narrow and picture is some(size) { size.columns } else { place.columns }
+      depth -= headline_depth(story, false) + body_depth(lines, picture, columns)
       if depth > 0 { depths.push_unique(depth) }
     }
   }
 
   depths
+}
+
+// Returns the text and the picture that the story can't do without.
+fn squeezed(story: Candidate) -> (Int, Picture?) {
+  lines = if story.needs > 0 and not story.is_owed { story.needs } else { story.lines }
+  (lines, if story.may_drop_picture { none } else { story.picture })
 }
 
 // This is the depth that the text and the picture need below the headline.

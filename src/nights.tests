@@ -239,3 +239,13 @@ test "a priority 1 or promised story gives up half its lines at most" {
   lead = each(budget, Story { ..budget, priority: 2, page: 1 })
   expect parts_of(narrow_night([0], [lead, sorry])) == ["1:24", "1:26"]
 }
+
+test "a promised story moves aside, so that lesser stories' blocks can be joined" {
+  others: List<Story> = [brief(17, 2), Story { ..brief(17, 3), page: 1 }, brief(17, 4)]
+  expect parts_of(fire_night([140], 37, others)) == ["1:37", "2:193", "", "1:17", ""]
+}
+
+test "a priority 1 story that takes the lead's place gets a lead's headline" {
+  fire = plan.lay_out(fire_night([140], 45, [brief(53, 4)])).runs[0]
+  expect fire.trimmed == 0 and fire.parts[0].block.headline_lines == 7
+}

@@ -64,8 +64,8 @@ fn proposed(tonight: Edition) -> Plan {
   }
 
   (first_ads, draft) = place_all(tonight)
-  first = Paper { ads: first_ads, news: flow.mended(tonight, first_ads.piles, draft) }
-  Paper { ads, news } = replanning.with_cut_stories_saved(tonight, first)
+  saved = replanning.with_cut_stories_saved(tonight, Paper.of(tonight, first_ads, draft))
+  Paper { ads, news, .. } = replanning.tidied(tonight, saved)
   Plan { piles: ads.piles, unplaced: ads.unplaced, runs: news.runs, open: news.open }
 }
 

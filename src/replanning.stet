@@ -1,15 +1,18 @@
-// Makes the paper up again, to get more room for the promised stories that lose over half.
+// Makes the paper up again, to get more room for the promised stories that lose over half, or
+// to tidy it after mending.
 import ./advertising { AdPlan }
 import ./clearing
 import ./demand { Cuts, Demand }
 import ./edition { Edition }
+import ./fitting
 import ./flow { NewsPlan, Promises }
 import ./pile { Pile }
 import ./report
 import ./rules
 import ./run { Run }
 
-pub data Paper { ads: AdPlan, news: NewsPlan }
+// `draft` has the stories as they were before mending.
+pub data Paper { ads: AdPlan, news: NewsPlan, draft: List<Run> }
 
 pub spec fn Paper.is_sound(self, tonight: Edition) -> Bool {
   @ads.is_sound(tonight)
@@ -20,6 +23,20 @@ pub spec fn Paper.is_sound(self, tonight: Edition) -> Bool {
 // It's sound, and no ad has lost its place or gone to the front.
 pub spec fn Paper.follows(self, tonight: Edition, earlier: Paper) -> Bool {
   @is_sound(tonight) and rules.keeps_every_ad(tonight, earlier.ads.piles, @ads.piles)
+}
+
+pub fn Paper.of(tonight: Edition, ads: AdPlan, draft: NewsPlan) -> Paper {
+  proved require ads.is_sound(tonight) and draft.is_sound(tonight, ads.piles)
+  claim result.is_sound(tonight) and result.ads == ads
+
+  Paper { ads, news: flow.mended(tonight, ads.piles, draft), draft: draft.runs }
+}
+
+fn replanned(tonight: Edition, ads: AdPlan, demands: [Demand]) -> Paper {
+  proved require ads.is_sound(tonight)
+  claim result.is_sound(tonight) and result.ads == ads
+
+  Paper.of(tonight, ads, flow.place_stories(tonight, ads.piles, demands))
 }
 
 // Returns `first` itself unless a promised story that it cuts by over half can do better.
@@ -40,7 +57,7 @@ pub fn with_cut_stories_saved(tonight: Edition, first: Paper) -> Paper {
     if still_cut(best, owed).is_empty() { break }
     demands = demands_for(first.news.runs, owed, is_cautious)
     if attempts.any(attempt => attempt.0 == demands) { break }
-    trial = Paper { ads: first.ads, news: replanned(tonight, first.ads.piles, demands) }
+    trial = replanned(tonight, first.ads, demands)
     attempts.push((demands, trial.news.promises))
     if is_fair(trial, first) and cuts(trial, owed) < cuts(best, owed) { best = trial }
   }
@@ -49,18 +66,11 @@ pub fn with_cut_stories_saved(tonight: Edition, first: Paper) -> Paper {
     invariant best.follows(tonight, first)
 
     ads = clearing.moved_for(tonight, best.ads, promises, still_cut(best, owed)) else continue
-    trial = Paper { ads, news: replanned(tonight, ads.piles, demands) }
+    trial = replanned(tonight, ads, demands)
     if is_fair(trial, first) and cuts(trial, owed) < cuts(best, owed) { best = trial }
   }
 
   best
-}
-
-fn replanned(tonight: Edition, piles: [Pile], demands: [Demand]) -> NewsPlan {
-  proved require piles.size == tonight.pages.size
-  claim result.is_sound(tonight, piles) and every run in result.runs { rules.has_no_scrap(run) }
-
-  flow.mended(tonight, piles, flow.place_stories(tonight, piles, demands))
 }
 
 // A priority 1 story, or an owed story's continuation, may do as well on another page. So only a
@@ -107,3 +117,40 @@ fn cuts(paper: Paper, owed: [Int]) -> Cuts {
 
   total
 }
+
+// Mending moves no block, so it can leave the room that it frees in pieces, or a page with no lead.
+// If it took a block away, the paper is made up again around what it gave the essential stories.
+pub fn tidied(tonight: Edition, paper: Paper) -> Paper {
+  proved require paper.is_sound(tonight)
+  claim result.is_sound(tonight) and result.ads == paper.ads
+
+  runs = paper.news.runs
+  indexes = List.filled_by(runs.size, index => index)
+  if indexes.all(index => paper.draft[index].is_held() or paper.draft[index] == runs[index]) {
+    return paper
+  }
+
+  demands = indexes.map(index => demand_after_mending(paper.draft[index], runs[index]))
+  owed = indexes.filter(index => demands[index].is_owed)
+  tidy = replanned(tonight, paper.ads, demands)
+  is_as_good = indexes.all(index => tidy.news.runs[index].placed() >= demands[index].least_lines)
+    and (held(tidy) <= held(paper) or cuts(tidy, owed) < cuts(paper, owed))
+  if is_as_good { tidy } else { paper }
+}
+
+fn demand_after_mending(drafted: Run, mended: Run) -> Demand {
+  story = mended.story
+  var least_lines = if story.is_essential() { mended.placed() } else { 0 }
+  is_owed = drafted.is_held() and least_lines > 0 and story.page is none
+
+  // If it has to be trimmed anyway, it can spare the lines for a lead's headline.
+  if is_owed and mended.trimmed > 0 {
+    block = mended.parts[0].block
+    deeper = fitting.first_headline_depth(story.lines, true) - block.headline_lines
+    least_lines = max(least_lines - deeper * block.rect.columns, 1)
+  }
+
+  Demand { earlier: mended, least_lines, is_owed }
+}
+
+fn held(paper: Paper) -> Int { paper.news.runs.count(run => run.is_held()) }
