@@ -18,14 +18,13 @@ pub fn Demand.pressed(self, take waiting: Candidate, number: Int) -> Candidate {
   if story.is_continuation { story.least_room = shortest_part + jump }
   block = @earlier.parts.first_where(part => part.page == number)?.block else return story
   story.is_owed = @is_owed and not story.is_continuation
-  if @least_lines > 0 {
-    // One that's owed room only needs a start, since it may have to share with another.
-    missing = if story.is_owed { 1 } else { @least_lines - (story.length - story.lines) - later }
-    needs = if later > 0 { max(missing, shortest_part) + jump } else { max(missing, 0) }
-    story.needs = min(needs, min(block.room(), story.lines))
-  }
 
-  if story.needs == 0 and not story.is_owed { return story }
+  // One that's owed room only needs a start, since it may have to share with another.
+  missing = if story.is_owed { 1 } else { @least_lines - (story.length - story.lines) - later }
+  needed = if later > 0 { max(missing, shortest_part) + jump } else { missing }
+  if @least_lines == 0 or needed <= 0 { return story }
+  story.least_room = max(story.least_room, min(needed, min(block.room(), story.lines)))
+  story.must_stay = true
   story.is_due = true
   story.may_drop_picture = block.picture is none
 

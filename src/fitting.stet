@@ -32,12 +32,12 @@ pub data Candidate {
   least_room: Int = 0,  // It can't have a block with less room than this.
 
   // These two are only set when the paper is made up again.
-  is_owed: Bool = false,  // Room is being made for all of it.
-  needs: Int = 0,         // It should keep this much room while that's done.
+  is_owed: Bool = false,    // Room is being made for all of it.
+  must_stay: Bool = false,  // It has to keep a block on this page while that's done.
 }
 
 // Other stories give way to this one.
-pub fn Candidate.is_favored(self) -> Bool { @is_promised or @is_owed or @needs > 0 }
+pub fn Candidate.is_favored(self) -> Bool { @is_promised or @is_owed or @must_stay }
 
 pub fn Candidate.area(self) -> Int { @lines + picture_area(@picture) }
 
@@ -141,9 +141,9 @@ fn depths(
     }
   }
 
-  // It may have to make do with what it needs, or share the page with another that's owed room.
-  for lines in [story.needs, if story.is_owed { story.lines.ceil_div(2) } else { 0 }] {
-    if lines == 0 { continue }
+  // It may have to make do with its least, or share the page with another that's owed room.
+  if not story.must_stay { return depths }
+  for lines in [story.least_room, story.lines.ceil_div(2)] {
     depth = headline_lines + body_depth(lines, picture, place.columns)
     if depth < deepest { depths.push_unique(depth) }
   }
@@ -153,7 +153,7 @@ fn depths(
 
 // Lists the depths that leave room below for the first follower, the first two and so on, whether
 // they're as wide as the place or only as their pictures. One more goes halves with them.
-// Followers with needs are tried both whole and squeezed to those.
+// If some have to stay on the page, the followers are tried squeezed as well as whole.
 fn yielding_depths(hole: Hole, place: Slot, followers: [Candidate]) -> List<Int> {
   claim if hole.has_room(place, 1) {
     every depth in result { hole.has_room(place, depth) }
@@ -163,7 +163,7 @@ fn yielding_depths(hole: Hole, place: Slot, followers: [Candidate]) -> List<Int>
   deepest = hole.floor(place.column, place.columns) - place.line
   var depths: List<Int> = [deepest / 2]
   for (is_narrow, is_squeezed) in [(false, false), (true, false), (false, true), (true, true)] {
-    if is_squeezed and followers.all(story => story.needs == 0) { break }
+    if is_squeezed and not followers.any(story => story.must_stay) { break }
     var depth = deepest
     for story in followers {
       (lines, picture) = if is_squeezed { squeezed(story) } else { (story.lines, story.picture) }
@@ -178,7 +178,7 @@ fn yielding_depths(hole: Hole, place: Slot, followers: [Candidate]) -> List<Int>
 
 // Returns the text and the picture that the story can't do without.
 fn squeezed(story: Candidate) -> (Int, Picture?) {
-  lines = if story.needs > 0 and not story.is_owed { story.needs } else { story.lines }
+  lines = if story.must_stay and not story.is_owed { story.least_room } else { story.lines }
   (lines, if story.may_drop_picture { none } else { story.picture })
 }
 

@@ -152,7 +152,7 @@ pub type Promises { pages: List<(PageShape, List<Candidate>)> }
 // What a page's ads do to those stories. An earlier field matters more.
 pub data Harm {
   held: Int = 0,
-  cramped: Int = 0,  // This many have less than they need, or too little to be sure of running.
+  cramped: Int = 0,  // This many are cut too short to carry a jump, and so might yet be held.
   cuts: Cuts = Cuts {},
   loss: Int = 0,
 }
@@ -161,21 +161,15 @@ pub Harm is Ordered
 
 pub fn Promises.count_on(self, page: Size) -> Int { @pages[page].1.size }
 
-// Any story counts if it's held or in need. Lesser harm counts only for those that are watched.
+// Any story counts if it's held. Lesser harm counts only for those that `is_watched` picks.
 pub fn Promises.harm(self, page: Size, pile: Pile, is_watched: fn(Int) -> Bool) -> Harm {
   (page_shape, stories) = @pages[page]
   made = makeup.make_up(page_shape, Hole.above(pile), stories)
   var harm = Harm { held: stories.size - made.blocks.size }
-  for story in stories {
+  for story in stories.filter(each => is_watched(each.story)) {
     block = made.block_of(story) else continue
-    if block.room() < story.needs { harm.cramped += 1 }
-    if not is_watched(story.story) { continue }
-
-    // A story that's too short to carry a jump might yet be held.
-    if story.needs == 0 and block.room() < min(story.lines, fitting.shortest_part + jump_lines) {
-      harm.cramped += 1
-    }
-
+    is_short = block.room() < min(story.lines, fitting.shortest_part + jump_lines)
+    if is_short and not story.must_stay { harm.cramped += 1 }
     if story.is_owed {
       harm.cuts.add(story.lines, block.room(), block.picture != story.picture)
     }

@@ -7,7 +7,7 @@ part of makeup
 
 // What a draft does to the favored stories. An earlier field matters more, and less is better.
 type Shortfall {
-  in_need: Int = 0,      // This many have less room than they need.
+  ousted: Int = 0,       // This many are missing that had to stay on the page.
   newly_held: Int = 0,   // This many promised ones are held that the cheapest page ran.
   held: List<Int> = [],  // These are the negated priorities of all that are held, in queue order.
   cuts: Cuts = Cuts {},
@@ -23,6 +23,7 @@ fn Search.giving_way(edit self, blank: Draft, cheapest: Draft) -> Draft {
   claim result.follows(blank, @queue) and result.hole.is_full()
 
   @allowed_losses = @queue.map(story => cheapest.makeup.loss_of(story))
+  @has_owed_story = @queue.any(story => story.is_owed)
   @effort_left = effort
 
   // A story only loses the lead if that does the favored ones some good.
@@ -58,10 +59,9 @@ fn Search.shortfall(self, page: Makeup) -> Shortfall {
   for position, story in @queue {
     if not story.is_favored() { continue }
     block = page.block_of(story)
-    room = block?.room() else 0
-    if room < story.needs { shortfall.in_need += 1 }
+    if story.must_stay and block is none { shortfall.ousted += 1 }
     if story.is_owed {
-      shortfall.cuts.add(story.lines, room, block?.picture != story.picture)
+      shortfall.cuts.add(story.lines, block?.room() else 0, block?.picture != story.picture)
     }
 
     if not story.is_promised { continue }
@@ -85,7 +85,12 @@ fn Search.preference(self, move: Move) -> (Bool, Int, Int) {
       and move.action is :place(position, block)
       and @queue[position].is_favored() {
     story = @queue[position]
-    if block.room() < story.needs { return (true, 1, move.rate) }
+
+    // The quick pass squeezes these in first. The search gives back what the owed ones can spare.
+    if @has_owed_story and story.must_stay and not story.is_owed {
+      return (false, block.rect.area() - @page.columns * @page.lines, move.rate)
+    }
+
     loss = fitting.loss(story, block)
     return (false, if story.is_owed { loss } else { excess(loss, allowed[position]) }, move.rate)
   }

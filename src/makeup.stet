@@ -44,8 +44,8 @@ fn Makeup.loss_of(self, story: Candidate) -> Int? { fitting.loss(story, try @blo
 
 // Says whether the story has no scrap here, and gets all that it needs or is owed.
 pub fn Makeup.satisfies(self, story: Candidate) -> Bool {
-  block = @block_of(story) else return story.needs == 0 and not story.is_owed
-  block.room() >= max(story.least_room, story.needs)
+  block = @block_of(story) else return not story.must_stay
+  block.room() >= story.least_room
     and (block.picture == story.picture or story.may_drop_picture)
     and not (story.is_owed and fitting.loss(story, block) > 0)
 }
@@ -92,6 +92,7 @@ type Search {
   allowed_losses: List<Int?>? = none,
   first_lead: Int = 0,           // No story before this position may lead.
   would_be_blank: Bool = false,  // A first search put no story on the page.
+  has_owed_story: Bool = false,
 }
 
 // The queue has the most important story first. A story gets one block at most.

@@ -249,3 +249,11 @@ test "a priority 1 story that takes the lead's place gets a lead's headline" {
   fire = plan.lay_out(fire_night([140], 45, [brief(53, 4)])).runs[0]
   expect fire.trimmed == 0 and fire.parts[0].block.headline_lines == 7
 }
+
+test "several stories that have to stay are squeezed for a cut one" {
+  sorry = Story { slug: "SORRY", lines: 50, page: 1, section: "Notices" }
+  others: List<Story> = [brief(18, 1), Story { slug: "FIRE", lines: 68, priority: 1 }]
+  var tonight = narrow_night([0], [sorry] + others)
+  tonight.grid.lines = 100
+  expect parts_of(tonight) == ["1:46", "1:9", "1:34"]
+}
