@@ -89,6 +89,10 @@ fn use_leftovers(
   proved require every story: Int { waiting.count(each => each.story == story) <= 1 }
   proved require every each in waiting { may_place(tonight, runs, each.story, page, each.picture) }
   claim accounts_for_stories(tonight, runs)
+  claim if every each in waiting { makes_no_scrap(old runs, each.story, each.least_room) } {
+    has_no_new_scrap(old runs, runs)
+  }
+
   claim every number: Int {
     every cell: Cell {
       stories_on(runs, number, cell) - stories_on(old runs, number, cell)
@@ -113,6 +117,19 @@ spec fn may_place(tonight: Edition, runs: [Run], index: Int, page: Int, picture:
     and (picture is none or (run.parts.size == 0 and picture == run.story.picture))
 }
 
+// With one more block of this much room, the story at `index` would have no new scrap.
+spec fn makes_no_scrap(runs: [Run], index: Int, room: Int) -> Bool {
+  run = runs.get(index) else return false
+  last = run.parts.last() else return true
+  room >= 15 and run.trimmed >= 15 and (run.parts.size == 1 or last.lines - jump_lines >= 15)
+}
+
+spec fn has_no_new_scrap(before: [Run], after: [Run]) -> Bool {
+  before.size == after.size and every index, run in after {
+    if has_no_scrap(before[index]) { has_no_scrap(run) }
+  }
+}
+
 // The stories cover what they did before, and these blocks on the page with this number.
 spec fn has_gained(before: [Run], after: [Run], page_number: Int, blocks: [Assignment]) -> Bool {
   every number: Int {
@@ -133,8 +150,17 @@ fn pour(tonight: Edition, edit runs: [Run], page: Size, made: Makeup) {
 
   claim accounts_for_stories(tonight, runs)
   claim has_gained(old runs, runs, page + 1, made.blocks)
+  claim if every each in made.blocks { makes_no_scrap(old runs, each.story, each.block.room()) } {
+    has_no_new_scrap(old runs, runs)
+  }
 
   for at, each in made.blocks {
+    invariant if every other in made.blocks {
+      makes_no_scrap(old runs, other.story, other.block.room())
+    } {
+      has_no_new_scrap(old runs, runs)
+    }
+
     invariant has_gained(old runs, runs, page + 1, made.blocks[..at])
     invariant accounts_for_stories(tonight, runs)
     invariant every index, run in runs {

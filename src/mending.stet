@@ -47,9 +47,7 @@ pub fn mended(tonight: Edition, piles: [Pile], draft: NewsPlan) -> NewsPlan {
 
 // The later plan is sound, and has no new scrap.
 spec fn Mending.keeps_rules(self, earlier: NewsPlan, later: NewsPlan) -> Bool {
-  later.is_sound(@tonight, @piles) and every index, run in later.runs {
-    if earlier.runs.get(index) is some(was) and has_no_scrap(was) { has_no_scrap(run) }
-  }
+  later.is_sound(@tonight, @piles) and has_no_new_scrap(earlier.runs, later.runs)
 }
 
 fn is_scrappy(run: Run) -> Bool {
@@ -113,14 +111,41 @@ fn Mending.offer(self, edit news: NewsPlan, page: Size, terms: Terms, is_chosen:
   proved require news.is_sound(@tonight, @piles) and page < @piles.size
   claim @keeps_rules(old news, news)
 
-  order = by_priority(@tonight, index => {
-    run = news.runs[index]
-    is_chosen(index) and may_take_part(@tonight, run, page) and can_spare_a_jump(run)
-  })
-
-  waiting = order.map(index => @candidate(index, news.runs[index], terms))
+  waiting = @queue(news.runs, page, terms, is_chosen)
   news.open[page] =
     use_leftovers(@tonight, edit news.runs, page, news.open[page], waiting, terms.may_be_cut)
+}
+
+fn Mending.queue(
+  self,
+  runs: [Run],
+  page: Size,
+  terms: Terms,
+  is_chosen: fn(Int) -> Bool,
+) -> List<Candidate> {
+  claim if page < @tonight.pages.size {
+    every each in result { may_place(@tonight, runs, each.story, page, each.picture) }
+  }
+
+  claim every each in result { makes_no_scrap(runs, each.story, each.least_room) }
+  claim every story: Int { result.count(each => each.story == story) <= 1 }
+
+  order = by_priority(@tonight, index => {
+    is_chosen(index)
+      and may_take_part(@tonight, runs[index], page)
+      and can_spare_a_jump(runs[index])
+  })
+
+  var waiting = List<Candidate>()
+  for at, index in order {
+    invariant every story: Int {
+      waiting.count(each => each.story == story) == order[..at].count_of(story)
+    }
+
+    waiting.push(@candidate(index, runs[index], terms))
+  }
+
+  waiting
 }
 
 // A jump would make a scrap of a continuation that's only just long enough.
@@ -148,6 +173,8 @@ fn Mending.candidate(self, index: Int, run: Run, terms: Terms) -> Candidate {
 
 // Lists the indexes of the chosen stories, with the most important first.
 fn by_priority(tonight: Edition, is_chosen: fn(Int) -> Bool) -> List<Int> {
+  claim every index: Int { result.count_of(index) <= 1 }
+
   List
     .filled_by(tonight.stories.size, index => index)
     .filter(index => is_chosen(index))

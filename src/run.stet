@@ -89,6 +89,11 @@ pub fn Run.extend(edit self, page: Int, block: Block) {
     @parts[index].page == part.page and @parts[index].block == part.block
   }
 
+  claim @parts.last()?.lines == min((old self).lines_to_place(), block.room())
+  claim every index, part in old @parts {
+    @parts[index].lines == part.lines - if index == @parts.size - 2 { jump_lines } else { 0 }
+  }
+
   claim every number: Int {
     every cell: Cell {
       @times_on(number, cell)

@@ -20,7 +20,13 @@ fn Mending.make_way(self, edit news: NewsPlan, index: Int) -> Bool {
   lesser = lesser_blocks(news)
   pages = @tonight.page_indexes().filter(page => @tonight.may_start(@tonight.stories[index], page))
   if pages.all(page => lesser[page].is_empty()) { return false }
-  openings = pages.flat_map(page => @openings(news, index, page, lesser[page]))
+  var openings = List<Opening>()
+  for page in pages {
+    invariant every each in openings { each.page < @piles.size }
+
+    openings.append(@openings(news, index, page, lesser[page]))
+  }
+
   opening = openings.min() else return false
 
   before = copy news.runs
@@ -59,6 +65,8 @@ fn Mending.openings(
   page: Size,
   lesser: [Assignment],
 ) -> List<Opening> {
+  claim every each in result { each.page == page }
+
   run = news.runs[index]
   var found = List<Opening>()
   for count in 0..=lesser.size {
