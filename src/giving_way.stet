@@ -23,7 +23,6 @@ fn Search.giving_way(edit self, blank: Draft, cheapest: Draft) -> Draft {
   claim result.follows(blank, @queue) and result.hole.is_full()
 
   @allowed_losses = @queue.map(story => cheapest.makeup.loss_of(story))
-  @has_owed_story = @queue.any(story => story.is_owed)
   @effort_left = effort
 
   // A story only loses the lead if that does the favored ones some good.
@@ -80,22 +79,35 @@ fn Search.shortfall(self, page: Makeup) -> Shortfall {
 fn excess(loss: Int, allowed: Int?) -> Int { max(loss - (allowed else 0), 0) }
 
 // Lower is better. When others are giving way, a favored story's moves come first, by their loss.
-fn Search.preference(self, move: Move) -> (Bool, Int, Int) {
+fn Search.preference(self, move: Move, is_crowded: Bool = false) -> (Bool, Int, Int) {
   if @allowed_losses is some(allowed)
       and move.action is :place(position, block)
       and @queue[position].is_favored() {
     story = @queue[position]
 
     // The quick pass squeezes these in first. The search gives back what the owed ones can spare.
-    if @has_owed_story and story.must_stay and not story.is_owed {
+    if is_crowded and story.must_stay and not story.is_owed {
       return (false, block.rect.area() - @page.columns * @page.lines, move.rate)
     }
 
+    // Of those that lose nothing, one that's owed room goes first.
     loss = fitting.loss(story, block)
-    return (false, if story.is_owed { loss } else { excess(loss, allowed[position]) }, move.rate)
+    return (
+      false,
+      if story.is_owed { loss - 1 } else { excess(loss, allowed[position]) },
+      move.rate,
+    )
   }
 
   (true, 0, move.rate)
+}
+
+// Says whether room is being made for a story, and what's left won't take the favored ones whole.
+fn Search.is_crowded(self, draft: Draft) -> Bool {
+  if @allowed_losses is none or not @queue.any(story => story.is_owed) { return false }
+  draft.hole.area() < draft.waiting.sum(position => {
+    if @queue[position].is_favored() { @queue[position].area() * 11 / 10 + 4 } else { 0 }
+  })
 }
 
 // Lists the favored stories that the story at `position` should try to leave room for.

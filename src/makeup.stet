@@ -92,7 +92,6 @@ type Search {
   allowed_losses: List<Int?>? = none,
   first_lead: Int = 0,           // No story before this position may lead.
   would_be_blank: Bool = false,  // A first search put no story on the page.
-  has_owed_story: Bool = false,
 }
 
 // The queue has the most important story first. A story gets one block at most.
@@ -149,7 +148,9 @@ fn Search.improved(edit self, take blank: Draft) -> Draft {
     invariant draft.follows(old blank, @queue)
 
     var next: ((Shortfall, Int), Move)? = none
-    for move in @moves(draft, slot).sorted_by(move => @preference(move)).first_items(moves_tried) {
+    is_crowded = @is_crowded(draft)
+    moves = @moves(draft, slot).sorted_by(move => @preference(move, is_crowded))
+    for move in moves.first_items(moves_tried) {
       if @effort_left <= 0 { break }
       trial = @finished(@after(draft, move))
       score = @score(trial)
@@ -174,7 +175,9 @@ fn Search.finished(edit self, take start: Draft) -> Draft {
   var draft = start
   while draft.hole.next_slot() is some(slot) {
     moves = @moves(draft, slot)
-    move = moves.min_by(move => @preference(move)) else panic("a slot always has a move")
+    is_crowded = @is_crowded(draft)
+    move =
+      moves.min_by(move => @preference(move, is_crowded)) else panic("a slot always has a move")
     draft = @after(draft, move)
   }
 

@@ -176,6 +176,7 @@ def check_story(story, report, parts):
     assert pages == sorted(set(pages)), slug
     for part, before, after in zip(parts, [None] + pages, pages[1:] + [None]):
         assert (part.continued_from, part.continued_on) == (before, after), slug
+        assert not before or lines_in(part.text) >= 15, slug
         assert part.is_cut_off == (trimmed > 0 and not after), slug
         assert not (after and part.to_add), slug
         assert part.tag == (slug, order.upper()), (slug, part.tag)
@@ -197,7 +198,7 @@ def lines_in(bars):
 
 
 def check(folder, edition):
-    """Returns how many ads and jumps are drawn, and the slugs of the stories that are held."""
+    """Returns how many ads and jumps are drawn, and the lines that are drawn of each story."""
     report = subprocess.run([os.environ["PROGRAM"], "--out", folder], input=json.dumps(edition),
                             stdout=subprocess.PIPE, text=True, check=True).stdout
     xml.parse(f"{folder}/overview.svg")
@@ -216,7 +217,7 @@ def check(folder, edition):
         check_story(story, report, runs[story["slug"]])
     assert any(runs.values())
     jumps = sum(len(parts) - 1 for parts in runs.values() if parts)
-    return len(drawn), jumps, {slug for slug, parts in runs.items() if not parts}
+    return len(drawn), jumps, {slug: sum(lines_in(part.text) for part in runs[slug]) for slug in runs}
 
 
 placed, jumps, _ = check("sunday", make_edition(6, 140, page_count=128, ad_count=380, story_count=400))
@@ -232,8 +233,22 @@ crowded["pages"] = [{"section": "News"}, {}, {"section": "News"}, {"section": "N
 crowded["ads"] = [{"name": ad["name"], "columns": 6, "lines": 70} for ad in crowded["ads"]]
 for n, story in enumerate(crowded["stories"]):
     story.update({"lines": 20, "page": 4 * n + 2} if n < 32 else {"section": "News"})
-placed, _, held = check("crowded", crowded)
-assert placed == 220 and not held & {f"s{n}" for n in range(32)}
+placed, _, kept = check("crowded", crowded)
+assert placed == 220 and all(kept[f"s{n}"] for n in range(32))
+
+# Here the ads would leave eight of those 18 lines of their 60, with no page to continue on.
+stubs = {"grid": {"columns": 6, "lines": 147}, "pages": crowded["pages"][:32],
+         "ads": crowded["ads"][:36], "rivals": [],
+         "stories": crowded["stories"][:8] + crowded["stories"][32:120]}
+for story in stubs["stories"][:8]:
+    story.update(lines=60, section="Notices")
+placed, _, kept = check("stubs", stubs)
+assert placed == 36 and all(kept[f"s{n}"] == 60 for n in range(8))
+
+# There's six times the news that fits, and every story of priority 1 still runs.
+overbooked = make_edition(6, 140, page_count=24, ad_count=70, story_count=300)
+_, _, kept = check("overbooked", overbooked)
+assert all(kept[story["slug"]] for story in overbooked["stories"] if story["priority"] == 1)
 
 # The search can't get all these briefs onto their page, so the last ones take over others' blocks.
 news = [(142, 3), (850, 1), (414, 3), (720, 2), (29, 3), (310, 3), (989, 3), (213, 3), (695, 3)]
@@ -244,12 +259,14 @@ stories = [{"slug": f"s{n}", "lines": lines, "priority": priority}
            for n, (lines, priority) in enumerate(news + briefs)]
 for story in stories[len(news):]:
     story["page"] = 1
-_, _, held = check("taken-over", {"grid": {"columns": 35, "lines": 29}, "pages": [{}], "ads": [],
+_, _, kept = check("taken-over", {"grid": {"columns": 35, "lines": 29}, "pages": [{}], "ads": [],
                                   "rivals": [], "stories": stories})
+held = {slug for slug in kept if not kept[slug]}
 assert not held & {story["slug"] for story in stories if "page" in story}
 
 # The briefs need nine tenths of the page, so every long story has to give way.
 assert held >= {story["slug"] for story in stories if story["lines"] > 200}
+assert all(2 * kept[story["slug"]] >= story["lines"] for story in stories if "page" in story)
 
 # Ads have every kind of promise, on pages with flags and limits. Some pictures are too wide.
 sections = make_edition(6, 140, page_count=24, ad_count=90, story_count=60)
