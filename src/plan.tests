@@ -393,3 +393,16 @@ test "a promised story isn't held while the hollow under an ad could take it" {
   tonight = Edition { grid: Grid { columns: 8, lines: 100 }, pages: [Page {}], ads, stories }
   expect lay_out(tonight).runs[0].placed() == min(lines, 3 * 46)
 }
+
+test "a promised story isn't cut to a stub while the hollow under an ad could take it" {
+  // These leave 3 columns by 50 lines at the foot, and 10 lines at the top.
+  ads: List<Ad> = [
+    Ad { name: "A", columns: 5, lines: 50 },
+    Ad { name: "B", columns: 4, lines: 50 },
+    Ad { name: "C", columns: 4, lines: 40 },
+  ]
+  lines = each(90, 150)
+  stories = [Story { slug: "FLOOD", lines, page: 1 }]
+  tonight = Edition { grid: Grid { columns: 8, lines: 100 }, pages: [Page {}], ads, stories }
+  expect lay_out(tonight).runs[0].placed() == min(lines, 3 * 46)
+}
