@@ -12,7 +12,7 @@ table Terms | keeps_picture: Bool | may_be_cut: Bool {
   ending    | false               | true
 }
 
-// Returns the draft as it is, unless it has a scrap or holds a story needlessly.
+// Returns the draft as it is, unless it has a scrap or a stub, or holds a story needlessly.
 pub fn mended(tonight: Edition, piles: [Pile], draft: NewsPlan) -> NewsPlan {
   proved require draft.is_sound(tonight, piles)
   claim result.is_sound(tonight, piles)
@@ -26,6 +26,7 @@ pub fn mended(tonight: Edition, piles: [Pile], draft: NewsPlan) -> NewsPlan {
     invariant every done in 0..index { has_no_scrap(news.runs[done]) }
 
     if is_scrappy(news.runs[index]) { mending.drop_scraps(edit news, index) }
+    if news.runs[index].is_stub() { mending.try_hollow(edit news, index) }
   }
 
   // A story that gives way may move to a page where one that was tried already could start.
@@ -67,6 +68,26 @@ fn Mending.drop_scraps(self, edit news: NewsPlan, index: Int) {
   }
 
   @resume_changed(edit news, before)
+}
+
+// Pages are made up above their ads, so the story may do better in the hollow under one.
+fn Mending.try_hollow(self, edit news: NewsPlan, index: Int) {
+  proved require news.is_sound(@tonight, @piles)
+  claim @keeps_rules(old news, news)
+
+  start = news.runs[index].parts[0]
+  hollows = @piles[start.page - 1].gaps
+  if hollows.is_empty() { return }
+  var trial = news
+  for _ in news.runs[index].parts { @withdraw(edit trial, index) }
+  @resume_changed(edit trial, news.runs)
+
+  block = trial.runs[index].parts.first()?.block else return
+  if trial.runs[index].trimmed < news.runs[index].trimmed
+      and (start.block.picture is none or block.picture is not none)
+      and hollows.any(hollow => leftovers.overlap(hollow, block.rect) is not none) {
+    news = trial
+  }
 }
 
 // Opens up the story's last block. A story that was promised that page has the first call on it.

@@ -6,7 +6,6 @@ import ./demand { Cuts, Demand }
 import ./edition { Edition }
 import ./fitting
 import ./flow { NewsPlan, Promises }
-import ./pile { Pile }
 import ./report
 import ./rules
 import ./run { Run }
@@ -44,24 +43,23 @@ pub fn with_cut_stories_saved(tonight: Edition, first: Paper) -> Paper {
   proved require first.is_sound(tonight)
   claim result.follows(tonight, first)
 
-  owed = List.filled_by(tonight.stories.size, index => index).filter(index => {
-    run = first.news.runs[index]
-    run.story.page is not none and not run.is_held() and run.loses_over_half()
-  })
-
+  runs = first.news.runs
+  owed = List.filled_by(runs.size, index => index).filter(index => runs[index].is_stub())
   var best = first, attempts = List<(List<Demand>, Promises)>()
 
+  // Other stories give way first.
   for is_cautious in [false, true] {
     invariant best.follows(tonight, first)
 
     if still_cut(best, owed).is_empty() { break }
-    demands = demands_for(first.news.runs, owed, is_cautious)
+    demands = demands_for(runs, owed, is_cautious)
     if attempts.any(attempt => attempt.0 == demands) { break }
     trial = replanned(tonight, first.ads, demands)
     attempts.push((demands, trial.news.promises))
     if is_fair(trial, first) and cuts(trial, owed) < cuts(best, owed) { best = trial }
   }
 
+  // Then ads move, for those that are still cut.
   for (demands, promises) in attempts {
     invariant best.follows(tonight, first)
 

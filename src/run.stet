@@ -59,6 +59,11 @@ pub fn Run.is_held(self) -> Bool { @parts.is_empty() }
 
 pub fn Run.loses_over_half(self) -> Bool { 2 * @trimmed > @story.lines }
 
+// It was promised its page, and runs there, but loses over half.
+pub fn Run.is_stub(self) -> Bool {
+  @story.page is not none and not @is_held() and @loses_over_half()
+}
+
 // This is the room that one more part would need, to take all the rest.
 pub fn Run.lines_to_place(self) -> Int {
   @trimmed + if @is_held() { 0 } else { jump_lines }
