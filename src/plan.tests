@@ -363,6 +363,29 @@ test "saving a cut story gets no promised or priority 1 story newly held, or cut
   expect by_stories >= 10 and by_ads >= 3
 }
 
+test "nothing moves in a first plan with no scrap, no stub and no priority 1 story held" {
+  var kept = 0
+  for tonight in tight_nights() {
+    (ads, draft) = place_all(tonight)
+    is_faulty = draft.runs.any(run => {
+      run.parts.any(part => part.continued_from is not none and part.lines < 15)
+        or (run.story.page is not none and 0 < 2 * run.placed() < run.story.lines)
+        or (run.story.priority == 1 and run.is_held())
+    })
+
+    if is_faulty { continue }
+    kept += 1
+    plan = lay_out(tonight)
+    expect plan.piles == ads.piles
+    for index, run in plan.runs {
+      expect run == draft.runs[index]
+        or (draft.runs[index].is_held() and run.trimmed == 0 and run.story.picture is not none)
+    }
+  }
+
+  expect kept >= 200
+}
+
 test "an unplaced ad gets the room that's left when others move for a story" {
   var tonight = Edition {
     grid: Grid { columns: 4, lines: 21 },
