@@ -1,5 +1,5 @@
 // Nights on which stories compete for room, each with the whole report that the desk expects.
-import ./edition { Depth, Edition, Grid, Measure, Page, Picture, Story }
+import ./edition { Ad, Depth, Edition, Grid, Measure, Page, Picture, Story }
 import ./plan
 import ./report
 
@@ -256,4 +256,24 @@ test "several stories that have to stay are squeezed for a cut one" {
   var tonight = narrow_night([0], [sorry] + others)
   tonight.grid.lines = 100
   expect parts_of(tonight) == ["1:46", "1:9", "1:34"]
+}
+
+test "a priority 1 story keeps a lesser one's room when a cut story is saved on another page" {
+  picture = Picture { columns: 1, lines: 29 }
+  stories: List<Story> = [
+    brief(630, 4),
+    Story { slug: "VOTE", lines: 760, priority: 1, page: 1 },
+    Story { slug: "FLOOD", lines: 543, priority: 1, page: 2 },
+    Story { slug: "FETE", lines: 38, priority: 2, section: "News" },
+    Story { slug: "TRIAL", lines: 320, priority: 1, picture, section: "News" },
+    Story { slug: "FIRE", lines: 320, priority: 1, picture: Picture { columns: 4, lines: 14 } },
+  ]
+  runs = plan.lay_out(Edition {
+    grid: Grid { columns: 6, lines: 140 },
+    pages: [Page { flag: 49, section: "News" }, Page { section: "News" }],
+    ads: [Ad { name: "Bank", columns: 3, lines: 38 }],
+    stories,
+  }).runs
+
+  expect 2 * runs[2].placed() >= 543 and runs[3].is_held() and runs[5].placed() >= 37
 }

@@ -1,5 +1,6 @@
 // The plan of a whole edition: the ads are piled first, and the stories take what's left. Ads
-// only move again for a story that was promised its page.
+// only move again for a story that was promised its page. That draft is then mended, where it
+// holds, cuts or jumps a story needlessly.
 import ./advertising { AdPlan, UnplacedAd }
 import ./audit
 import ./clearing

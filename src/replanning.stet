@@ -52,7 +52,7 @@ pub fn with_cut_stories_saved(tonight: Edition, first: Paper) -> Paper {
     invariant best.follows(tonight, first)
 
     if still_cut(best, owed).is_empty() { break }
-    demands = demands_for(runs, owed, is_cautious)
+    demands = demands_for(first, owed, is_cautious)
     if attempts.any(attempt => attempt.0 == demands) { break }
     trial = replanned(tonight, first.ads, demands)
     attempts.push((demands, trial.news.promises))
@@ -73,11 +73,14 @@ pub fn with_cut_stories_saved(tonight: Edition, first: Paper) -> Paper {
 
 // A priority 1 story, or an owed story's continuation, may do as well on another page. So only a
 // cautious attempt ties those to the pages that they had.
-fn demands_for(runs: [Run], owed: [Int], is_cautious: Bool) -> List<Demand> {
+fn demands_for(first: Paper, owed: [Int], is_cautious: Bool) -> List<Demand> {
+  runs = first.news.runs
   List.filled_by(runs.size, index => {
     (earlier, is_owed) = (runs[index], owed.has(index))
     least_lines = if is_cautious and is_owed and earlier.parts.size > 1 {
       Int(earlier.story.lines)
+    } else if is_cautious and first.draft[index].is_held() and is_bystander(earlier, runs, owed) {
+      earlier.placed()  // Otherwise the stories that gave way to it would take their room back.
     } else if is_cautious or earlier.story.page is not none {
       lines_to_keep(earlier)
     } else {
@@ -86,6 +89,12 @@ fn demands_for(runs: [Run], owed: [Int], is_cautious: Bool) -> List<Demand> {
 
     Demand { earlier, least_lines, is_owed }
   })
+}
+
+// The story is essential, and isn't on any page where room is being made.
+fn is_bystander(run: Run, runs: [Run], owed: [Int]) -> Bool {
+  run.story.is_essential()
+    and not run.parts.any(part => owed.any(index => runs[index].story.page == part.page))
 }
 
 // No promised or priority 1 story is newly held for another's sake, or newly cut by over half.
