@@ -5,6 +5,10 @@
   stories and ads make room. So a story of 15 lines can keep 6, under its own picture of 41.
 - Should room be made on the pages where a badly cut promised story could continue? Today it's only
   made on the promised page, as for a story that would be held.
+- Should a priority 1 story run cut in open space, if no lesser story is on its pages? Today it stays
+  held unless that space takes all its text, so it can be held beside a blank page.
+- Should a priority 1 story that's already cut by over half have a least length? Today it can be
+  squeezed to 3 lines for a promised story, and a held one can oust a whole brief for as few.
 
 ## Rules that must always hold
 1. Every ad appears once, at its booked size, or is reported as unplaced.
@@ -71,10 +75,10 @@
 - A page isn't left without stories if it has room for 15 lines of a continuation that the later
   pages aren't expected to hold.
 - A story that's expected to lose over half its lines is held, unless it has priority 1 or was
-  promised its page.
+  promised its page. One that loses a continuation keeps its earlier parts, however short.
 - A story, or an end of 15 lines or more, isn't left out while open space on a page that it may run
   on would take all of it. A promised story takes such space even if it's cut. Neither gets a lead's
-  headline there.
+  headline there, and nor does a priority 1 story that only fits whole without one.
 - All of a held story's lines count as trimmed.
 - A writer is asked to add at most a fifth, and some lines to square off the block: one for each of
   its columns, and 3 more, or 3 for each column of its picture. Other space is left open.

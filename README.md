@@ -39,9 +39,14 @@ it off, but an `ad_limit` of 0 on the first page keeps the front clear.
 If a promised story runs trimmed and no page has its `section`, its row in the report ends with
 "(no page has its section)", since it had nowhere to continue.
 
-## Room for a promised story
-If a story would be held off the page that it was promised, the stories that weren't promised that
-page give way. If it still doesn't fit whole, ads move to other pages, but never to the front.
+## Making room
+The pages are first made up from front to back. The searches below only change that plan where a
+story is held, badly cut or jumped for a scrap. They don't try every arrangement, and if one finds
+no way, the dummies are still saved.
+
+### For a promised story that would be held
+The stories that weren't promised its page give way. If it still doesn't fit whole, ads move to
+other pages, but never to the front.
 
 The search takes one ad off the page at a time, until the story fits or no more can move. That ad
 may push others off its new page, and those may push in turn, for up to eight pushes. Ads that are
@@ -54,6 +59,35 @@ paper. Pages are cleared in the order of their stories' priorities. Each gets a 
 to about a second, so on a very full night it can miss a way. It doesn't plan all the ads afresh, or
 pile a page again unless an ad comes or goes. If it finds no way, no ad moves, and the story is
 held, unless it can use some open space, such as the hollow under an ad.
+
+### For a promised story that would lose over half
+Its continuations count towards its half. It's offered any hollow under an ad. Then the whole paper
+is made up again, for all such stories at once, up to four times:
+1. Other stories give way on its page.
+2. The same, but priority 1 stories, and its own continuations, stay on the pages that they had.
+3. If it still isn't whole, ads move off its page by the search above, on the terms of the first try.
+4. Ads move again, on the terms of the second.
+
+A try is used if those stories lose less, and no promised or priority 1 story is newly held or newly
+cut by over half. It's taken or refused as a whole. Room is only made on the promised page, and a
+story that jumps onto that page isn't given more of an earlier one instead. With many such stories
+on a very full night, this can take some seconds for each of their pages.
+
+### For a story that's held
+At any priority, it drops its picture if open space then takes all its text.
+
+For a priority 1 story, every page where it may start is tried. The open space there is joined to
+the blocks of less important stories with no promised page, the least important first. It takes the
+rectangle that holds most of its text, and then its picture. Those that give way get what open space
+is left, and no ad moves.
+
+### In place of a scrap
+A continuation of under 15 written lines is taken back. Its story gets open space on a later page
+that takes 15 or more, or else ends in the part before.
+
+If a block was taken away for either of these last two, the paper is made up once more, so that the
+other blocks can move and use the room. That plan is refused if it costs a promised or priority 1
+story lines, other than for a lead's deeper headline on a trimmed story that had been held.
 
 ## How sure it is
 **Proved,** of the plan for any edition, without relying on the audit below. Most of these claims are
@@ -69,6 +103,7 @@ on `proposed` in src/plan.stet, in the terms of src/rules.stet.
 - A story's placed and trimmed lines add up to its length, and nobody is told both to trim and to
   add. Each block's legs hold exactly its text, and its jump line or the lines to add.
 - A continuation points to a later page, which has the story's next part, and that points back.
+- No continuation carries fewer than 15 written lines.
 
 The proofs start from the edition once it's read, and stop at the plan and the lines in its legs,
 before anything is drawn or printed. They don't say that planning always finishes without a panic.
@@ -78,6 +113,8 @@ Nor do they say that a plan is a good one: leaving out every ad and story would 
 exit code 101, and saves no dummies.
 - No promised story is held while one that wasn't promised its page has a block there that could
   take it whole. This isn't proved.
+- No priority 1 story is held while a less important one with no promised page has a block that
+  could take its text and headline, on a page where it may start. This isn't proved either.
 - The audit also takes a second look at the proved rules on lost ads and stories, promises, rivals
   and the cover of each page.
 
@@ -89,10 +126,12 @@ exit code 101, and saves no dummies.
   pictures, on generated editions. The lead is only tested against stories that would fit whole in a
   top corner, on pages that no other story was promised. The loss of over half is a forecast, so the
   test is only that no story starts that's bound to lose that much.
-- That no story is held, and no end of 15 lines is trimmed, while open space would take all of it.
+- That no story is held, and no end of 15 lines is trimmed, while open space would take all its text.
   Likewise that no ad is left out, or put on the front, while a page has room above its other ads.
   An ad isn't tried in the hollow under another, or moved off the front into room that was left when
   others moved for a story.
+- That saving a cut story gets no promised or priority 1 story newly held or newly cut by over half,
+  and that nothing moves in a first plan that needs no room made.
 - That the searches find room. For moving ads, small editions with one promised story are compared
   with every arrangement of their ads. The searches find a good plan, and not always the best, so a
   cleverer desk may fit in an ad or a story that they left out.
