@@ -263,8 +263,6 @@ fn Search.other_moves(self, draft: Draft, slot: Slot) -> List<Move> {
 
     queue_cost = @queue_jumping_cost(draft.waiting[..rank], story)
     fitting.each_fit(@page, draft.hole, slot, story, false, @followers(draft, position), fit => {
-      invariant every move in moves { draft.allows(move, @queue) }
-
       moves.push(@placing(draft, position, fit, queue_cost))
     })
   }

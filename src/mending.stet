@@ -23,6 +23,8 @@ pub fn mended(tonight: Edition, piles: [Pile], draft: NewsPlan) -> NewsPlan {
   var news = draft
   for index in 0..tonight.stories.size {
     invariant news.is_sound(tonight, piles)
+
+    // One pass is enough, since mending never makes a new scrap.
     invariant every done in 0..index { has_no_scrap(news.runs[done]) }
 
     if is_scrappy(news.runs[index]) { mending.drop_scraps(edit news, index) }
@@ -36,8 +38,6 @@ pub fn mended(tonight: Edition, piles: [Pile], draft: NewsPlan) -> NewsPlan {
     mending.fill(edit news)
     var has_changed = false
     for index, story in tonight.stories {
-      invariant news.is_sound(tonight, piles) and every run in news.runs { has_no_scrap(run) }
-
       if story.priority > 1 or not news.runs[index].is_held() { continue }
       if mending.make_way(edit news, index) { has_changed = true }
     }

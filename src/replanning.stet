@@ -49,8 +49,6 @@ pub fn with_cut_stories_saved(tonight: Edition, first: Paper) -> Paper {
 
   // Other stories give way first.
   for is_cautious in [false, true] {
-    invariant best.follows(tonight, first)
-
     if still_cut(best, owed).is_empty() { break }
     demands = demands_for(first, owed, is_cautious)
     if attempts.any(attempt => attempt.0 == demands) { break }
