@@ -40,7 +40,7 @@ If a promised story runs trimmed and no page has its `section`, its row in the r
 "(no page has its section)", since it had nowhere to continue.
 
 ## Making room
-The pages are first made up from front to back. The searches below only change that plan where a
+The pages are first made up from front to back. The searches below only change that plan if a
 story is held, badly cut or jumped for a scrap. They don't try every arrangement, and if one finds
 no way, the dummies are still saved.
 
@@ -87,7 +87,8 @@ that takes 15 or more, or else ends in the part before.
 
 If a block was taken away for either of these last two, the paper is made up once more, so that the
 other blocks can move and use the room. That plan is refused if it costs a promised or priority 1
-story lines, other than for a lead's deeper headline on a trimmed story that had been held.
+story lines, other than for a lead's deeper headline on a trimmed story that had been held. It's also
+refused if it holds more stories, with no gain to such a one.
 
 ## How sure it is
 **Proved,** of the plan for any edition, without relying on the audit below. Most of these claims are
