@@ -1,14 +1,12 @@
 # Notes
 
 ## Open questions
-- Should a promised story drop its picture sooner than lose over half its lines? Today only other
-  stories and ads make room. So a story of 15 lines can keep 6, under its own picture of 41.
-- Should room be made on the pages where a badly cut promised story could continue? Today it's only
-  made on the promised page, as for a story that would be held.
-- Should a priority 1 story run cut in open space, if no lesser story is on its pages? Today it stays
-  held unless that space takes all its text, so it can be held beside a blank page.
-- Should a priority 1 story that's already cut by over half have a least length? Today it can be
-  squeezed to 3 lines for a promised story, and a held one can oust a whole brief for as few.
+- In a revision, should an ad take open space on the front sooner than oust a story inside? Today
+  the front is the very last resort, so it ousts even a promised or priority 1 story first.
+- In a revision, should a story that starts at the top of a page get a lead's headline? Today nothing
+  that takes open space does, so a new page has no lead.
+- In a revision, should a kept story be cut to share its page with a new one that's promised it too?
+  Today it keeps its block, and the new one may be held.
 
 ## Rules that must always hold
 1. Every ad appears once, at its booked size, or is reported as unplaced.
@@ -25,6 +23,11 @@
    add don't count.
 10. A priority 1 story is never held while a less important story with no promised page has a block
     that could take all its text and its headline, on a page where it may start.
+11. If the edition is unchanged, or writers have only done as told, a revision moves nothing, brings
+    nothing in and takes nothing out, and those writers' stories fit.
+12. A page that a revision doesn't list to make up again has everything where the kept plan had it.
+
+All of these hold in a revision, whatever the folder contains.
 
 ## Other rules
 **The edition**
@@ -60,13 +63,16 @@
 - Stories that were promised one page are cut to share it, if one would otherwise be held.
 - A promised story that would lose over half its lines, counting its continuations, gets room in the
   same way, even if it will still lose over half. The room goes to it first, and it keeps a picture
-  that it had. Losing exactly half moves nothing.
+  that it had, however little text that leaves. Room is only made on its promised page, and not
+  where it continues. Losing exactly half moves nothing.
 - To save a cut story, no other promised or priority 1 story is newly held, or newly cut by over
-  half. If several are cut, as many as can keep half, and then as many as can run whole.
+  half. If several are cut, as many as can keep half, and then as many as can run whole. A priority
+  1 story that's already cut by over half has no least length.
 - Sooner than hold a priority 1 story, less important stories with no promised page give way on a
   page where it may start, and so do their continuations. They make room for all its text if they
   can, and the least important go first. It keeps its picture if that room takes both. Unless it was
-  promised a page, no ad moves for it.
+  promised a page, no ad moves for it. If the pages are made up without it, and no lesser story is
+  on its pages, it stays held unless open space takes all its text.
 - A headline is 7 lines deep for a lead, 3 for a continuation or a story of under 40 lines, and
   otherwise 4. "Continued on" takes one line. None of these count in a story's length.
 - An end of fewer than 15 lines is trimmed, and not continued. With no room for 15, a story ends in
@@ -90,7 +96,47 @@
   than its text and picture, with a tenth and 3 lines more. A page could hold a picture if the story
   could lead that page with it.
 
+**What a revision keeps**
+- Ads are matched by name, stories by slug and pages by number. Freed space is open.
+- An ad keeps its rectangle if its size is unchanged, and that place clears the flag and meets its
+  promises, even if the ad under it goes. Where such ads would now be rivals or pass a limit, those
+  promised that page come first, then the edition's order. No kept ad moves.
+- A story keeps its blocks and headline depths if its picture's size is unchanged and it may still
+  start there, below the flag. It loses any continuation that may no longer be where it is, and those
+  after. A picture that was dropped stays dropped.
+- Its new length is poured through its blocks in order, and the writer is told the difference,
+  however large a trim. A continuation left with under 15 written lines is freed.
+- If a story has shrunk, and its writer would add more than the limit above, its last block is
+  shortened from the foot to the least depth that holds its text and picture. As in any block, no leg
+  is under 3 lines.
+
+**What a revision places around that**
+- Whatever is new, not kept or still left out, including ends of 15 lines or more, takes open space
+  by the rules above, ads first. A story may be cut or continued there, and gets no lead's headline.
+- An ad that finds none ousts stories, sparing promised and priority 1 ones if it can, and then the
+  more important. The front comes after all that.
+- A promised or priority 1 story with no kept block, that would be held or lose over half, ousts the
+  stories that give way to it above. It does so on one page, least important first, and no more than
+  it needs to run whole there, or as nearly whole as it can.
+- An ousted story is placed again like a new one. One that only loses a continuation keeps its
+  earlier parts.
+- What was left out before, and is unchanged, ousts nothing unless rule 7 or 10 requires it. Nor is it
+  offered a page again that's just as it was. A change to any of its fields counts.
+
+**A revision's report**
+- Its last table, CHANGES, is left out if it's empty. It lists each ad, then each story, whose
+  rectangles differ from the kept plan's, with its pages before and now, or `-`. They come in the
+  edition's order, then those that have left it, in their old order. A story's rectangles are its
+  blocks.
+- The pages to make up again are exactly tonight's pages that are new, or whose flag, ads, blocks,
+  pictures, "Continued on" or "from page" differ. A headline's depth is part of its block. The words
+  of a flag or a headline, and what a writer is told, don't count.
+
 **Files**
+- Every run saves its plan beside the dummies. If they can't all be saved, the old plan stays.
+- The folder that `--keep` names may be the output folder. If it has no readable plan, the exit code
+  is 2. For a damaged plan, or a grid with other columns or lines, it's 1. The message says which, and
+  nothing is saved. A plan that was edited by hand counts as damaged.
 - The dummies go in ./dummies unless `--out` names a folder. A run replaces the files of the same
   names, and removes the page files that it made for a longer edition.
 - Each file is saved whole, but a run that fails or is killed may leave pages of two editions.
