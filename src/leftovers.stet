@@ -3,7 +3,7 @@ import ./block { Block }
 import ./fitting { Candidate, Fit, PageShape }
 import ./hole { Hole }
 import ./makeup { Assignment, Makeup }
-import ./rect { Cell, Rect, times_covered }
+import ./rect { Cell, Rect, lies_in, overlap, times_covered, without }
 
 // A story only gets a block that takes all of it, unless it was promised the page or `may_be_cut`.
 pub fn fill(page: PageShape, open: [Rect], queue: [Candidate], may_be_cut: Bool = false) -> Makeup {
@@ -32,12 +32,6 @@ pub fn fill(page: PageShape, open: [Rect], queue: [Candidate], may_be_cut: Bool 
   }
 
   made
-}
-
-spec fn lies_in(rect: Rect, open: [Rect]) -> Bool {
-  every cell: Cell {
-    if rect.has(cell) { times_covered(open, cell) > 0 }
-  }
 }
 
 spec fn all_lie_in(rects: [Rect], open: [Rect]) -> Bool {
@@ -124,39 +118,4 @@ fn widened(left: Rect, right: Rect) -> Rect? {
   lines = min(left.bottom(), right.bottom()) - line
   if left.right() != right.column or lines < 1 { return none }
   Rect { column: left.column, line, columns: left.columns + right.columns, lines }
-}
-
-pub fn overlap(a: Rect, b: Rect) -> Rect? {
-  column = max(a.column, b.column)
-  line = max(a.line, b.line)
-  columns = min(a.right(), b.right()) - column
-  lines = min(a.bottom(), b.bottom()) - line
-  if columns > 0 and lines > 0 { Rect { column, line, columns, lines } } else { none }
-}
-
-fn without(open: [Rect], taken: Rect) -> List<Rect> {
-  claim every cell: Cell {
-    times_covered(result, cell) == if taken.has(cell) { 0 } else { times_covered(open, cell) }
-  }
-
-  var rest = List<Rect>()
-  for rect in open { rest.append(around(rect, taken)) }
-
-  rest
-}
-
-// Lists the parts of `rect` that are above `taken`, to either side of it and below it.
-fn around(rect: Rect, taken: Rect) -> List<Rect> {
-  claim every cell: Cell {
-    times_covered(result, cell) == Int(rect.has(cell) and not taken.has(cell))
-  }
-
-  cut = overlap(rect, taken) else return [rect]
-  sides: List<Rect> = [
-    Rect { ..rect, lines: cut.line - rect.line },
-    Rect { ..cut, column: rect.column, columns: cut.column - rect.column },
-    Rect { ..cut, column: cut.right(), columns: rect.right() - cut.right() },
-    Rect { ..rect, line: cut.bottom(), lines: rect.bottom() - cut.bottom() },
-  ]
-  sides.filter(side => side.columns > 0 and side.lines > 0)
 }

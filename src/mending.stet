@@ -85,7 +85,7 @@ fn Mending.try_hollow(self, edit news: NewsPlan, index: Int) {
   block = trial.runs[index].parts.first()?.block else return
   if trial.runs[index].trimmed < news.runs[index].trimmed
       and (start.block.picture is none or block.picture is not none)
-      and hollows.any(hollow => leftovers.overlap(hollow, block.rect) is not none) {
+      and hollows.any(hollow => overlap(hollow, block.rect) is not none) {
     news = trial
   }
 }

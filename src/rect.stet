@@ -26,3 +26,44 @@ pub spec fn are_apart(a: Rect, b: Rect) -> Bool {
 }
 
 pub spec fn times_covered(rects: [Rect], cell: Cell) -> Int { rects.count(rect => rect.has(cell)) }
+
+pub spec fn lies_in(rect: Rect, open: [Rect]) -> Bool {
+  every cell: Cell {
+    if rect.has(cell) { times_covered(open, cell) > 0 }
+  }
+}
+
+pub fn overlap(a: Rect, b: Rect) -> Rect? {
+  column = max(a.column, b.column)
+  line = max(a.line, b.line)
+  columns = min(a.right(), b.right()) - column
+  lines = min(a.bottom(), b.bottom()) - line
+  if columns > 0 and lines > 0 { Rect { column, line, columns, lines } } else { none }
+}
+
+pub fn without(open: [Rect], taken: Rect) -> List<Rect> {
+  claim every cell: Cell {
+    times_covered(result, cell) == if taken.has(cell) { 0 } else { times_covered(open, cell) }
+  }
+
+  var rest = List<Rect>()
+  for rect in open { rest.append(around(rect, taken)) }
+
+  rest
+}
+
+// Lists the parts of `rect` that are above `taken`, to either side of it and below it.
+fn around(rect: Rect, taken: Rect) -> List<Rect> {
+  claim every cell: Cell {
+    times_covered(result, cell) == Int(rect.has(cell) and not taken.has(cell))
+  }
+
+  cut = overlap(rect, taken) else return [rect]
+  sides: List<Rect> = [
+    Rect { ..rect, lines: cut.line - rect.line },
+    Rect { ..cut, column: rect.column, columns: cut.column - rect.column },
+    Rect { ..cut, column: cut.right(), columns: rect.right() - cut.right() },
+    Rect { ..rect, line: cut.bottom(), lines: rect.bottom() - cut.bottom() },
+  ]
+  sides.filter(side => side.columns > 0 and side.lines > 0)
+}

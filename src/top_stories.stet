@@ -73,7 +73,7 @@ fn Mending.openings(
     space = news.open[page] + lesser[..count].map(each => each.block.rect)
     block = @block_in(space, page, index, run) else continue
     ousted = lesser[..count]
-      .filter(each => leftovers.overlap(each.block.rect, block.rect) is not none)
+      .filter(each => overlap(each.block.rect, block.rect) is not none)
       .map(each => each.story)
     found.push(Opening {
       trimmed: max(run.story.lines - block.room(), 0),
