@@ -1,6 +1,7 @@
-// The ads on one page. An ad can only get there by `Pile.drop`, which keeps the rules below.
+// The ads on one page. An ad can only get there by `Pile.drop` or `Pile.put`, which keep the rules
+// below.
 import ./edition { Ad, Columns, Depth, Edition, Measure }
-import ./rect { Cell, Rect, are_apart, times_covered }
+import ./rect { Cell, Rect, are_apart, overlap, times_covered, without }
 
 // An ad, with the advertisers that it mustn't share a page with.
 pub data Booking { ad: Ad, rivals: List<Text> }
@@ -135,4 +136,37 @@ pub fn Pile.drop(edit self, booking: Frozen<Booking>, column: Int) -> Bool {
 
   @ads.push(PlacedAd { booking, rect: Rect { column, line, columns, lines: booking.ad.lines } })
   true
+}
+
+// Puts the ad in this very rectangle, which may be in a hollow, or have nothing under it. Returns
+// false if that isn't the ad's size, isn't free or isn't below the flag, or it would meet a rival.
+pub fn Pile.put(edit self, booking: Frozen<Booking>, rect: Rect) -> Bool {
+  claim @has_page_of(old self)
+  claim if result {
+    @ads == old @ads + [PlacedAd { booking, rect }]
+  } else {
+    identical(self, old self)
+  }
+
+  if rect.columns != booking.ad.columns or rect.lines != booking.ad.lines { return false }
+  if not @is_free(rect) or @has_rival_of(booking) { return false }
+
+  for under in rect.column..rect.right() {
+    if @floors[under] > rect.line {
+      lines = @floors[under] - rect.line
+      @gaps.push(Rect { column: under, line: rect.line, columns: 1, lines })
+      @floors[under] = rect.line
+    }
+  }
+
+  @gaps = without(@gaps, rect)
+  @ads.push(PlacedAd { booking, rect })
+  true
+}
+
+// The rectangle is on the page, below the flag, and clear of the ads.
+pub fn Pile.is_free(self, rect: Rect) -> Bool {
+  0 <= rect.column <= @columns - rect.columns
+    and @flag <= rect.line <= @lines - rect.lines
+    and @ads.all(placed => overlap(placed.rect, rect) is none)
 }

@@ -44,3 +44,29 @@ test "an advertiser's rivals come from all of its groups, and it isn't its own" 
   sale = Ad { name: "Sale", advertiser: "A", columns: 1, lines: 1 }
   expect Booking.of(tonight, sale).rivals == ["B", "E"]
 }
+
+test "an ad can be put over nothing, and another in the hollow below it" {
+  var pile = Pile(3, 60, 0)
+  expect pile.put(booking("A", 2, 15), Rect { column: 0, line: 25, columns: 2, lines: 15 })
+  expect pile.floors == [25, 25, 60] and pile.gaps.sum(gap => gap.area()) == 40
+
+  expect pile.put(booking("B", 3, 20), Rect { column: 0, line: 40, columns: 3, lines: 20 })
+  expect pile.floors == [25, 25, 40] and pile.gaps.is_empty()
+}
+
+test "an ad isn't put on another, on the flag, off the page, at another size or by a rival" {
+  var pile = Pile(3, 60, 10)
+  expect pile.put(booking("A", 1, 20), Rect { column: 0, line: 40, columns: 1, lines: 20 })
+
+  free = Rect { column: 1, line: 10, columns: 2, lines: 50 }
+  wrong = each(
+    Rect { ..free, column: 0 },
+    Rect { ..free, line: 9 },
+    Rect { ..free, column: 2 },
+    Rect { ..free, line: 11 },
+    Rect { ..free, lines: 49 },
+  )
+  expect not pile.put(booking("B", 2, 50), wrong)
+  expect not pile.put(booking("B", 2, 50, ["A"]), free)
+  expect pile.put(booking("B", 2, 50), free)
+}
