@@ -1,7 +1,8 @@
 // Decides which page each ad goes on.
 import ./block { picture_area }
 import ./edition { Ad, Edition, side_of }
-import ./pile { Booking, Pile }
+import ./pile { Booking, Pile, PlacedAd }
+import ./rect { Rect }
 import ./rules {
   booked_area, is_on_its_page, names_its_rivals, suit_pages, suits_page, times_booked, times_placed,
 }
@@ -145,12 +146,36 @@ pub fn added(tonight: Edition, page: Size, pile: Pile, booking: Frozen<Booking>)
     is_permutation(taller.bookings(), pile.bookings() + [booking])
   }
 
-  allowed = tonight.page_area(page) * tonight.pages[page].ad_limit / 100
-  if pile.area() + booking.ad.area() > allowed { return none }
+  if passes_limit(tonight, page, pile, booking.ad) { return none }
   prove pile.area() == booked_area(pile.bookings())
   taller = try stacking.with_ad(pile, booking, side_of(page + 1))
   prove booked_area(taller.bookings()) >= 0
   taller
+}
+
+// Returns the pile with the ad in this very rectangle, if that suits both the ad and the page.
+pub fn added_at(
+  tonight: Edition,
+  page: Size,
+  pile: Pile,
+  booking: Frozen<Booking>,
+  rect: Rect,
+) -> Pile? {
+  claim if result is some(taller) and suits_page(tonight, page, pile) {
+    if names_its_rivals(tonight, booking) { suits_page(tonight, page, taller) }
+  }
+
+  claim if result is some(taller) { taller.ads == pile.ads + [PlacedAd { booking, rect }] }
+
+  ad = booking.ad
+  if not is_promised(tonight, ad, page) or passes_limit(tonight, page, pile, ad) { return none }
+  if not stacking.keeps_edge(ad, rect.column, pile.columns, side_of(page + 1)) { return none }
+  var taller = pile
+  if taller.put(booking, rect) { taller } else { none }
+}
+
+pub fn passes_limit(tonight: Edition, page: Size, pile: Pile, ad: Ad) -> Bool {
+  pile.area() + ad.area() > tonight.page_area(page) * tonight.pages[page].ad_limit / 100
 }
 
 // Estimates the space that the news will leave on each page, which may be less than none. A story

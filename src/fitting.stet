@@ -194,7 +194,7 @@ fn body_depth(lines: Int, picture: Picture?, columns: Int) -> Int {
 }
 
 // The picture has to be inside the block, and no leg may be a stub.
-fn is_well_formed(block: Block) -> Bool {
+pub fn is_well_formed(block: Block) -> Bool {
   body = block.rect.lines - block.headline_lines
   if body < shortest_leg or block.room() <= jump_lines { return false }
   size = block.picture else return true

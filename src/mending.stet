@@ -170,7 +170,7 @@ fn Mending.queue(
 }
 
 // A jump would make a scrap of a continuation that's only just long enough.
-fn can_spare_a_jump(run: Run) -> Bool {
+pub fn can_spare_a_jump(run: Run) -> Bool {
   run.parts.size < 2 or run.parts[run.parts.size - 1].lines - jump_lines >= fitting.shortest_part
 }
 

@@ -33,6 +33,15 @@ pub spec fn lies_in(rect: Rect, open: [Rect]) -> Bool {
   }
 }
 
+// Says whether the open rectangles cover all of this one between them.
+pub fn is_within(rect: Rect, open: [Rect]) -> Bool {
+  claim if result { lies_in(rect, open) }
+
+  var rest: List<Rect> = [rect]
+  for space in open { rest = without(rest, space) }
+  rest.is_empty()
+}
+
 pub fn overlap(a: Rect, b: Rect) -> Rect? {
   column = max(a.column, b.column)
   line = max(a.line, b.line)

@@ -91,10 +91,7 @@ fn positions(pile: Pile, ad: Ad, side: Side, allows_gaps: Bool) -> List<Int> {
     invariant every rank in ranked { is_at_its_edge(ad, rank.3, pile.columns, side) }
 
     right = column + ad.columns
-    from_outside = if side == :left { column } else { pile.columns - right }
-    from_inside = pile.columns - ad.columns - from_outside
-    if ad.edge == :outside and from_outside > 0 { continue }
-    if ad.edge == :inside and from_inside > 0 { continue }
+    if not keeps_edge(ad, column, pile.columns, side) { continue }
     if not is_step(pile, column) and not is_step(pile, right) { continue }
 
     below = pile.floors[column..right]
@@ -103,10 +100,23 @@ fn positions(pile: Pile, ad: Ad, side: Side, allows_gaps: Bool) -> List<Int> {
     if base - ad.lines < pile.flag or (gap > 0 and not allows_gaps) { continue }
 
     rect = Rect { column, line: base - ad.lines, columns: ad.columns, lines: ad.lines }
-    ranked.push((gap, unevenness(pile, rect) - rect.line, from_outside, column))
+    margin = from_outside(ad, column, pile.columns, side)
+    ranked.push((gap, unevenness(pile, rect) - rect.line, margin, column))
   }
 
   ranked.sorted().map(rank => rank.3)
+}
+
+fn from_outside(ad: Ad, column: Int, page_columns: Int, side: Side) -> Int {
+  if side == :left { column } else { page_columns - ad.columns - column }
+}
+
+pub fn keeps_edge(ad: Ad, column: Int, page_columns: Int, side: Side) -> Bool {
+  claim result == is_at_its_edge(ad, column, page_columns, side)
+
+  edge = ad.edge else return true
+  from_outside(ad, column, page_columns, side)
+    == if edge == :outside { 0 } else { page_columns - ad.columns }
 }
 
 // An ad lines up with a side of the page or a step in the pile.

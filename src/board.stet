@@ -1,0 +1,99 @@
+// A paper that's pasted up one ad or block at a time. It refuses whatever would break a rule, so
+// neither a saved plan nor the searches of a revision have to be trusted.
+import ./advertising { AdPlan }
+import ./block { Block }
+import ./edition { Ad, Edition }
+import ./fitting
+import ./flow
+import ./pile { Booking, Pile }
+import ./plan { Plan }
+import ./rect { Cell, Rect, is_within, without }
+import ./rules
+import ./run { Run }
+
+pub type Board {
+  pub readonly tonight: read Edition,
+  pub readonly piles: List<Pile>,               // There's one for each page.
+  pub readonly waiting: List<Frozen<Booking>>,  // These ads have no place. The hardest is first.
+  pub readonly runs: List<Run>,                 // There's one for each story.
+  pub readonly open: List<List<Rect>>,          // There's a list for each page.
+}
+  claim rules.suit_pages(@tonight, @piles)
+  claim every booking in @waiting { rules.names_its_rivals(@tonight, booking) }
+  claim every ad: Ad {
+    rules.times_placed(@piles, ad) + rules.times_booked(@waiting, ad) == @tonight.ads.count_of(ad)
+  }
+  claim rules.accounts_for_stories(@tonight, @runs)
+  claim every run in @runs { rules.has_no_scrap(run) }
+  claim @open.size == @piles.size
+    and every page, open in @open { rules.is_covered_once(@piles[page], @runs, open, page) }
+
+// Every page is blank, every ad is waiting and every story is held.
+pub fn Board.new(tonight: Edition) -> Board {
+  piles = List.filled_by(tonight.pages.size, page => advertising.empty_pile(tonight, page))
+  bookings = tonight.ads.map(ad => Frozen.of(Booking.of(tonight, ad)))
+  Board {
+    tonight,
+    piles,
+    waiting: advertising.hardest_first(tonight, bookings),
+    runs: tonight.stories.map(story => Run(story)),
+    open: piles.map(pile => blank_space(pile)),
+  }
+}
+
+fn blank_space(pile: Pile) -> List<Rect> {
+  lines = pile.lines - pile.flag
+  if lines > 0 {
+    [Rect { column: 0, line: pile.flag, columns: pile.columns, lines }]
+  } else {
+    []
+  }
+}
+
+// Here and below, `page` is an index into the edition's pages. Returns false unless the ad is
+// waiting, the space is open, and the place suits its size, promises, rivals and the ad limit.
+pub fn Board.put_ad(edit self, name: Str, page: Int, rect: Rect) -> Bool {
+  at = @waiting.find_where(booking => booking.ad.name == name) else return false
+  if not 0 <= page < @piles.size or not is_within(rect, @open[page]) { return false }
+  @piles[page] =
+    advertising.added_at(@tonight, page, @piles[page], @waiting[at], rect) else return false
+  @open[page] = without(@open[page], rect)
+  _ = @waiting.remove(at)
+  true
+}
+
+// Pours the story at `index` into one more block. Returns false unless the space is open, the story
+// may run there, and no continuation would be a scrap.
+pub fn Board.put_block(edit self, index: Size, page: Int, block: Block) -> Bool {
+  if not 0 <= page < @piles.size or not is_within(block.rect, @open[page]) { return false }
+  if not can_take(@tonight, @runs[index], page, block) { return false }
+  @runs[index].extend(page + 1, block)
+  @open[page] = without(@open[page], block.rect)
+  true
+}
+
+fn can_take(tonight: Edition, run: Run, page: Size, block: Block) -> Bool {
+  if block.headline_lines < 0 or not fitting.is_well_formed(block) { return false }
+  last = run.parts.last()
+    else return tonight.may_start(run.story, page)
+      and (block.picture is none or block.picture == run.story.picture)
+
+  last.page <= page
+    and tonight.is_in_section(run.story, page)
+    and block.picture is none
+    and min(run.lines_to_place(), block.room()) >= fitting.shortest_part
+    and flow.can_spare_a_jump(run)
+}
+
+// Opens up the story's blocks on this page and the later ones.
+pub fn Board.take_back(edit self, index: Size, page: Int = 0) {
+  while @runs[index].parts.any(part => part.page > page) {
+    part = @runs[index].retract()
+    @open[part.page - 1].push(part.block.rect)
+  }
+}
+
+pub fn Board.plan(self) -> Plan {
+  ads = AdPlan.of(@tonight, @piles, @waiting.map(booking => booking.ad))
+  Plan { piles: ads.piles, unplaced: ads.unplaced, runs: @runs, open: @open }
+}
