@@ -113,11 +113,15 @@ pub fn side_of(page_number: Int) -> Side {
 
 pub fn parse(source: [u8]) -> Edition {
   edition = json.decode_strict<Edition>(source) catch e { fail Invalid { message: "{e}" } }
+  check(edition)
+  edition
+}
+
+pub fn check(edition: Edition) {
   check_pages(edition)
   check_unique("ads are named", edition.ads.map(ad => ad.name))
   check_unique("stories have the slug", edition.stories.map(story => story.slug))
   check_rivals(edition)
-  edition
 }
 
 fn check_pages(edition: Edition) {

@@ -95,6 +95,18 @@ test "a folder that can't be written is reported, and a bad edition saves nothin
   })
 }
 
+test "the plan is saved too, but the old one stays if a dummy can't be" with scenarios {
+  with_tool(() => {
+    expect run_command("blank.json").exit_code == 0
+    old_plan = read_file("dummies/saved-plan.json") else panic("no plan was saved")
+
+    // A folder stands where the third page would go.
+    expect run_command("blank.json -o dummies/page-03.svg").exit_code == 0
+    expect run_command("", input: blank.replace("\{}, \{}", "\{}, \{}, \{}")).exit_code == 3
+    expect read_file("dummies/saved-plan.json") == old_plan
+  })
+}
+
 test "two runs at once leave the pages of one edition" with scenarios {
   with_tool(() => {
     write_file("long.json", blank.replace("\{}, \{}", "\{}, \{}, \{}").replace("Echo", "Post"))

@@ -79,6 +79,15 @@ pub fn build(sample: SomeEdition) -> Edition {
   tonight
 }
 
+// The program refuses an edition that names a rival with no ad.
+pub fn with_booked_rivals(tonight: Edition) -> Edition {
+  rivals = tonight.rivals.map(group => {
+    group.filter(name => tonight.ads.any(ad => ad.client() == name))
+  })
+
+  Edition { ..tonight, rivals }
+}
+
 // These have about as much news as room, so the stories compete for it.
 pub fn tight_nights() -> List<Edition> { List.filled_by(400, seed => tight_night(u32(seed))) }
 

@@ -1,12 +1,13 @@
-// Saves an edition's dummies in a folder.
+// Saves an edition's dummies in a folder, with their plan.
 import io
 import ./edition { Edition }
 import ./overview
 import ./pen
 import ./plan { Plan }
+import ./plan_file
 import ./sheet { Scale }
 
-// Dummies can always be made again, so they aren't synced.
+// Dummies can always be made again, so only the plan is synced.
 pub fn save_dummies(folder: Path, tonight: Edition, plan: Plan, scale: Scale) {
   io.make_folders(folder, durable: false)
 
@@ -19,6 +20,9 @@ pub fn save_dummies(folder: Path, tonight: Edition, plan: Plan, scale: Scale) {
 
   io.save("{folder}/overview.svg", overview.overview_sheet(tonight, plan, scale), durable: false)
   remove_pages_after(folder, tonight.pages.size)
+
+  // This comes last, so that the old plan stays if any dummy can't be saved.
+  io.save("{folder}/{plan_file.name}", plan_file.encode(tonight, plan))
 }
 
 fn page_file(number: Int) -> Text { "page-{number.zero_pad(2)}.svg" }
