@@ -5,6 +5,7 @@ import ./block { Block }
 import ./edition { Ad, Edition }
 import ./fitting
 import ./flow
+import ./leftovers
 import ./pile { Booking, Pile }
 import ./plan { Plan }
 import ./rect { Cell, Rect, is_within, without }
@@ -91,6 +92,12 @@ pub fn Board.take_back(edit self, index: Size, page: Int = 0) {
     part = @runs[index].retract()
     @open[part.page - 1].push(part.block.rect)
   }
+}
+
+// Cutting leaves open space in small pieces. This marks it in the rectangles that each page had
+// `earlier`, where they're still open, and the rest in large ones.
+pub fn Board.tidy_open_space(edit self, earlier: [List<Rect>]) {
+  for page, edit open in @open { open = leftovers.redrawn(open, earlier.get(page) else []) }
 }
 
 pub fn Board.plan(self) -> Plan {

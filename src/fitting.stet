@@ -183,7 +183,7 @@ fn squeezed(story: Candidate) -> (Int, Picture?) {
 }
 
 // This is the depth that the text and the picture need below the headline.
-fn body_depth(lines: Int, picture: Picture?, columns: Int) -> Int {
+pub fn body_depth(lines: Int, picture: Picture?, columns: Int) -> Int {
   var body = max((lines + picture_area(picture)).ceil_div(columns), shortest_leg)
   if picture is some(size) {
     if body < size.lines { body = size.lines }
@@ -218,7 +218,7 @@ fn copy_cost(page: PageShape, story: Candidate, block: Block) -> Int? {
   trim_cost(story, trimmed) + if continued > 0 { jump_cost(page, story, continued) } else { 0 }
 }
 
-fn most_to_add(length: Int, block: Block) -> Int { length / 5 + unavoidable_slack(block) }
+pub fn most_to_add(length: Int, block: Block) -> Int { length / 5 + unavoidable_slack(block) }
 
 // A block grows by a line in every column at once, and a wide picture needs whole legs below it.
 fn unavoidable_slack(block: Block) -> Int {

@@ -3,7 +3,7 @@ import ./block { Block }
 import ./fitting { Candidate, Fit, PageShape }
 import ./hole { Hole }
 import ./makeup { Assignment, Makeup }
-import ./rect { Cell, Rect, lies_in, overlap, times_covered, without }
+import ./rect { Cell, Rect, is_within, lies_in, overlap, times_covered, without }
 
 // A story only gets a block that takes all of it, unless it was promised the page or `may_be_cut`.
 pub fn fill(page: PageShape, open: [Rect], queue: [Candidate], may_be_cut: Bool = false) -> Makeup {
@@ -72,6 +72,27 @@ pub fn largest_spaces(open: [Rect]) -> List<Rect> {
   }
 
   spaces
+}
+
+// Divides the same space anew, into any of the `preferred` rectangles, and then the largest first.
+pub fn redrawn(open: [Rect], preferred: [Rect]) -> List<Rect> {
+  proved require every cell: Cell { times_covered(open, cell) <= 1 }
+  claim every cell: Cell { times_covered(result, cell) == times_covered(open, cell) }
+
+  var drawn = List<Rect>(), rest = copy open
+  for rect in preferred {
+    if not is_within(rect, rest) { continue }
+    drawn.push(rect)
+    rest = without(rest, rect)
+  }
+
+  while not rest.is_empty() {
+    rect = largest_spaces(rest).max_by(space => space.area()) else panic("some space is left")
+    drawn.push(rect)
+    rest = without(rest, rect)
+  }
+
+  drawn
 }
 
 // Lists each column's unbroken runs of open lines, from left to right.

@@ -1,0 +1,59 @@
+// Puts back the ads and blocks of a kept plan that still suit tonight's edition.
+import ./block { Block }
+import ./board { Board }
+import ./edition { Edition }
+import ./fitting
+import ./plan_file { Kept }
+import ./rect { Rect }
+import ./run { Run }
+
+pub fn what_is_kept(tonight: Edition, kept: Kept) -> Board {
+  var board = Board(tonight)
+  for page in 0..min(tonight.pages.size, kept.plan.piles.size) { keep_ads(edit board, kept, page) }
+
+  earlier = Map.of(kept.plan.runs, run => (run.story.slug, run))
+  for index, story in tonight.stories {
+    keep_story(edit board, index, earlier.get(story.slug) else continue)
+  }
+
+  board
+}
+
+fn keep_ads(edit board: Board, kept: Kept, page: Size) {
+  rects = Map.of(kept.plan.piles[page].ads, placed => (placed.booking.ad.name, placed.rect))
+  claimants = board.tonight.ads.filter(ad => rects.has(ad.name))
+
+  // Who stays is settled on a trial board, so that the pile can keep its old order.
+  var trial = copy board, staying = Set<Text>()
+  for ad in claimants.sorted_by(ad => ad.page != page + 1) {
+    rect = rects.get(ad.name) else panic("it was on this page")
+    if trial.put_ad(ad.name, page, rect) { staying.add(ad.name) }
+  }
+
+  for name, rect in rects {
+    if staying.has(name) and not board.put_ad(name, page, rect) { panic("it suited the trial") }
+  }
+}
+
+// The board refuses a block where the story may no longer be, and a continuation that's a scrap.
+fn keep_story(edit board: Board, index: Size, earlier: Run) {
+  story = board.tonight.stories[index]
+  if story.picture != earlier.story.picture { return }
+  for part in earlier.parts {
+    block = if story.lines < earlier.story.lines {
+      shortened(part.block, board.runs[index])
+    } else {
+      part.block
+    }
+
+    if not board.put_block(index, part.page - 1, block) { return }
+  }
+}
+
+// Takes the foot off the story's next block, if its writer would have too much to add.
+fn shortened(block: Block, run: Run) -> Block {
+  lines = run.lines_to_place()
+  if block.room() - lines <= fitting.most_to_add(run.story.lines, block) { return block }
+  depth = block.headline_lines + fitting.body_depth(lines, block.picture, block.rect.columns)
+  Block { ..block, rect: Rect { ..block.rect, lines: depth } }
+}
