@@ -1,7 +1,9 @@
 // The desk's report, as plain text. It numbers pages, columns and lines from 1, as the dummies do.
 import unicode
+import ./changes { Change }
 import ./edition { Edition }
 import ./plan { Plan }
+import ./plan_file { Kept }
 import ./run { Run }
 
 pub fn desk_report(tonight: Edition, plan: Plan) -> Text {
@@ -17,6 +19,16 @@ pub fn desk_report(tonight: Edition, plan: Plan) -> Text {
       story_rows(tonight, plan),
     )
     + section("OPEN SPACE", ["page", "size", "columns", "lines"], open_rows(plan))
+}
+
+pub fn revision_report(tonight: Edition, plan: Plan, kept: Kept) -> Text {
+  rows = change_rows("ad", changes.to_ads(tonight, plan, kept))
+    + change_rows("story", changes.to_stories(plan, kept))
+  pages = changes.pages_to_make_up(plan, kept).map(number => "{number}")
+  listed = if pages.is_empty() { "none" } else { pages.join(", ") }
+  desk_report(tonight, plan)
+    + section("CHANGES", ["kind", "name", "was", "now"], rows)
+    + "\nPages to make up again: {listed}\n"
 }
 
 // The dummies use the same words.
@@ -73,12 +85,16 @@ fn story_rows(tonight: Edition, plan: Plan) -> List<List<Text>> {
       "{run.story.lines}",
       "{run.placed()}",
       "{run.trimmed}",
-      if run.is_held() { "-" } else { run.parts.map(part => "{part.page}").join(" > ") },
+      route(run.parts.map(part => part.page)),
       instruction(run) + remark(tonight, run) + section_hint(tonight, run),
     ])
   }
 
   rows
+}
+
+fn route(pages: [Int]) -> Text {
+  if pages.is_empty() { "-" } else { pages.map(number => "{number}").join(" > ") }
 }
 
 fn remark(tonight: Edition, run: Run) -> Str {
@@ -106,6 +122,15 @@ fn open_rows(plan: Plan) -> List<List<Text>> {
         span(rect.line, rect.lines),
       ])
     }
+  }
+
+  rows
+}
+
+fn change_rows(kind: Str, changed: [Change]) -> List<List<Text>> {
+  var rows = List<List<Text>>()
+  for each in changed {
+    rows.push([kind, each.name, route(each.was), route(each.now)])
   }
 
   rows

@@ -8,7 +8,8 @@ import ./samples { SomeEdition, build, tight_nights }
 // Any of the writers may have done as told, by the bits of `obeying`.
 fn expect_nothing_moves(kept: Kept, obeying: u8) {
   same = revise(kept.edition, kept)
-  expect report.desk_report(kept.edition, same) == report.desk_report(kept.edition, kept.plan)
+  expect report.revision_report(kept.edition, same, kept)
+    == report.desk_report(kept.edition, kept.plan) + "\nPages to make up again: none\n"
   expect overview.overview_sheet(kept.edition, same, 40)
     == overview.overview_sheet(kept.edition, kept.plan, 40)
 
