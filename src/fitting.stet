@@ -253,7 +253,7 @@ fn shape_cost(page: PageShape, story: Candidate, block: Block, is_lead: Bool) ->
   cost + picture_cost(story, block)
 }
 
-fn picture_cost(story: Candidate, block: Block) -> Int {
+pub fn picture_cost(story: Candidate, block: Block) -> Int {
   if block.picture is none and story.picture is not none { 1000 * story.weight } else { 0 }
 }
 

@@ -211,7 +211,7 @@ fn weight(tonight: Edition, story: Story) -> Int {
   1 + 4 * tonight.stories.count(other => other.priority > story.priority) / tonight.stories.size
 }
 
-fn shape(tonight: Edition, page: Size) -> PageShape {
+pub fn shape(tonight: Edition, page: Size) -> PageShape {
   grid = tonight.grid
   PageShape {
     columns: grid.columns,
@@ -222,7 +222,9 @@ fn shape(tonight: Edition, page: Size) -> PageShape {
   }
 }
 
-fn wants_continuing(run: Run) -> Bool { not run.is_held() and run.trimmed >= fitting.shortest_part }
+pub fn wants_continuing(run: Run) -> Bool {
+  not run.is_held() and run.trimmed >= fitting.shortest_part
+}
 
 // A story that has started, or was promised a page, has first call on the space.
 fn is_committed(run: Run) -> Bool { not run.is_held() or run.story.page is not none }
@@ -235,7 +237,7 @@ fn space_needed(run: Run) -> Int {
   (run.lines_to_place() + picture) * 11 / 10 + 3
 }
 
-fn may_take_part(tonight: Edition, run: Run, page: Size) -> Bool {
+pub fn may_take_part(tonight: Edition, run: Run, page: Size) -> Bool {
   if run.is_held() { return tonight.may_start(run.story, page) }
   wants_continuing(run)
     and run.parts.all(part => part.page <= page)

@@ -2,6 +2,7 @@
 import ./audit
 import ./edition { Edition }
 import ./keeping
+import ./late_news
 import ./plan { Plan }
 import ./plan_file { Kept }
 
@@ -16,6 +17,7 @@ pub fn revise(tonight: Edition, kept: Kept) -> Plan {
 
 fn proposed(tonight: Edition, kept: Kept) -> Plan {
   var board = keeping.what_is_kept(tonight, kept)
+  late_news.place_stories(edit board, kept)
   board.tidy_open_space(kept.plan.open)
   board.plan()
 }

@@ -1,0 +1,135 @@
+// Places stories and ends around what a revision has kept.
+import ./block { Block }
+import ./board { Board }
+import ./edition { Edition, Picture }
+import ./fitting { Candidate, shortest_part }
+import ./flow
+import ./leftovers
+import ./plan_file { Kept }
+import ./rect { Rect }
+import ./run { Run, jump_lines }
+
+// What the kept plan left out, and the space that it passed up.
+type History {
+  runs: Map<Text, Run>,       // These are listed by slug.
+  spaces: List<List<Rect>?>,  // It's none for a page that's new, or described differently.
+}
+
+type Place { page: Size, block: Block }
+
+pub fn place_stories(edit board: Board, kept: Kept) {
+  tonight = board.tonight
+  history = History {
+    runs: Map.of(kept.plan.runs, run => (run.story.slug, run)),
+    spaces: tonight.page_indexes().map(page => {
+      if kept.edition.pages.get(page) != tonight.pages[page] { return none }
+      leftovers.largest_spaces(kept.plan.open[page])
+    }),
+  }
+
+  for index in history.queue(board) { history.take_open_space(edit board, index) }
+}
+
+fn History.is_as_it_was(self, run: Run) -> Bool { @runs.get(run.story.slug) == run }
+
+// Lists the stories that want space. Promised ones start first, from the back of the paper, so that
+// one's continuation doesn't take another's page. The rest go by priority, with ends ahead.
+fn History.queue(self, board: Board) -> List<Int> {
+  List
+    .filled_by(board.runs.size, index => index)
+    .filter(index => board.runs[index].is_held() or flow.wants_continuing(board.runs[index]))
+    .sorted_by(index => {
+      run = board.runs[index]
+      promised = if run.is_held() { Int(run.story.page else 0) } else { 0 }
+      (-promised, run.story.priority, run.is_held(), @is_as_it_was(run))
+    })
+}
+
+// Lists each page's largest spaces, but not those that the story has passed up as it is.
+fn History.spaces_for(self, board: Board, run: Run) -> List<List<Rect>> {
+  has_passed_up = @is_as_it_was(run)
+  board.tonight.page_indexes().map(page => {
+    spaces = leftovers.largest_spaces(board.open[page])
+    if has_passed_up and @spaces[page] == spaces { List<Rect>() } else { spaces }
+  })
+}
+
+fn History.take_open_space(self, edit board: Board, index: Size) {
+  story = board.tonight.stories[index]
+  spaces = @spaces_for(board, board.runs[index])
+  if not board.runs[index].is_held() { return pour(edit board, index, spaces, none) }
+
+  pour(edit board, index, spaces, story.picture)
+  if story.picture is not none and board.runs[index].trimmed > 0 {
+    with_picture = harm_to(board.runs[index])
+    start_again(edit board, index, spaces, none)
+    if with_picture <= harm_to(board.runs[index]) {
+      start_again(edit board, index, spaces, story.picture)
+    }
+  }
+
+  if board.runs[index].loses_over_half() and not story.is_essential() { board.take_back(index) }
+}
+
+fn start_again(edit board: Board, index: Size, spaces: [List<Rect>], picture: Picture?) {
+  board.take_back(index)
+  pour(edit board, index, spaces, picture)
+}
+
+// Less is better. A promised story doesn't drop its picture just to keep half its lines.
+fn harm_to(run: Run) -> (Bool, Bool, Int) {
+  first = run.parts.first() else return (true, true, 0)
+  story = candidate(run, run.story.picture)
+  loss = fitting.trim_cost(story, run.trimmed) + fitting.picture_cost(story, first.block)
+  (false, run.loses_over_half() and run.story.page is none, loss)
+}
+
+// Gives the story one block after another. If it has yet to start, the first has this picture.
+fn pour(edit board: Board, index: Size, spaces: [List<Rect>], picture: Picture?) {
+  while next_place(board.tonight, spaces, board.runs[index], picture) is some(place) {
+    put(edit board, index, place)
+  }
+}
+
+fn put(edit board: Board, index: Size, place: Place) {
+  if not board.put_block(index, place.page, place.block) { panic("the block was found for it") }
+}
+
+// Returns the first place that takes all the rest, or else the first of the fewest that would.
+fn next_place(tonight: Edition, spaces: [List<Rect>], run: Run, picture: Picture?) -> Place? {
+  if not flow.can_spare_a_jump(run) { return none }
+  story = candidate(run, if run.is_held() { picture } else { none })
+  var places = List<Place>()
+  for page, on_page in spaces {
+    if not flow.may_take_part(tonight, run, page) { continue }
+    block = leftovers.best_block(flow.shape(tonight, page), on_page, story, true) else continue
+    if block.room() >= story.lines { return Place { page, block } }
+    places.push(Place { page, block })
+  }
+
+  places.sort_by(place => -place.block.room())
+  var first = try places.first()
+  var end = story.lines - first.block.room()
+  for place in places[1..] {
+    if end < shortest_part or place.block.room() - jump_lines < shortest_part { break }
+    if place.page < first.page { first = place }
+    end -= place.block.room() - jump_lines
+  }
+
+  first
+}
+
+// Stories are placed one at a time, so none is weighed against another, or waits for a later page.
+fn candidate(run: Run, picture: Picture?) -> Candidate {
+  Candidate {
+    story: 0,
+    priority: run.story.priority,
+    weight: 1,
+    length: run.story.lines,
+    lines: run.lines_to_place(),
+    picture,
+    is_continuation: not run.is_held(),
+    must_run: true,
+    least_room: if run.is_held() { 0 } else { shortest_part },
+  }
+}
