@@ -13,7 +13,7 @@ import ./rules
 import ./run { Run }
 
 pub type Board {
-  pub readonly tonight: read Edition,
+  pub readonly tonight: Frozen<Edition>,
   pub readonly piles: List<Pile>,               // There's one for each page.
   pub readonly waiting: List<Frozen<Booking>>,  // These ads have no place. The hardest is first.
   pub readonly runs: List<Run>,                 // There's one for each story.
@@ -34,7 +34,7 @@ pub fn Board.new(tonight: Edition) -> Board {
   piles = List.filled_by(tonight.pages.size, page => advertising.empty_pile(tonight, page))
   bookings = tonight.ads.map(ad => Frozen.of(Booking.of(tonight, ad)))
   Board {
-    tonight,
+    tonight: Frozen.of(tonight),
     piles,
     waiting: advertising.hardest_first(tonight, bookings),
     runs: tonight.stories.map(story => Run(story)),

@@ -9,9 +9,9 @@ fn earlier() -> Edition {
   Edition { ..paper(1, 4), ads: [ad("Bank")], stories: [story("FIRE"), story("FETE")] }
 }
 
-const placed: List<Str> = ["Bank 1 1 51-60", "FIRE 2 1 1-20", "FIRE 3 1 1-30", "FETE 4 1 1-50"]
+const placed: List<Text> = ["Bank 1 1 51-60", "FIRE 2 1 1-20", "FIRE 3 1 1-30", "FETE 4 1 1-50"]
 
-fn pages_for(tonight: Edition, places: [Str] = placed) -> List<Int> {
+fn pages_for(tonight: Edition, places: [Text] = placed) -> List<Int> {
   pages_to_make_up(kept_with(tonight, places).plan, kept_with(earlier(), placed))
 }
 

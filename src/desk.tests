@@ -19,7 +19,7 @@ fn bounds(span: Str) -> (Int, Int) {
 
 // Each place is like "FLOOD 2 1-2 26-40": a name, a page, columns and lines, as in the report. A
 // story's first block has its picture, and no lead's headline.
-pub fn kept_with(earlier: Edition, places: [Str]) -> Kept {
+pub fn kept_with(earlier: Edition, places: [Text]) -> Kept {
   var board = Board(earlier)
   for place in places {
     [name, number, across, down] = place.words().list() else panic("a place has four words")

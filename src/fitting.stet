@@ -11,7 +11,7 @@ pub const open_line_cost = 12
 
 // A jump is only planned with this many lines on each side of it. A shorter end is trimmed.
 pub const shortest_part = 15
-const shortest_leg = 3
+pub const shortest_leg = 3
 pub const lead_headline_lines = 7
 
 // A story that wants space on the page that's being made up.

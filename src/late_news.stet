@@ -1,12 +1,15 @@
 // Places stories and ends around what a revision has kept.
+part ousting
+
 import ./block { Block }
 import ./board { Board }
-import ./edition { Edition, Picture }
+import ./edition { Edition, Picture, Story }
 import ./fitting { Candidate, shortest_part }
 import ./flow
 import ./leftovers
 import ./plan_file { Kept }
-import ./rect { Rect }
+import ./rect { Rect, overlap }
+import ./replanning { lines_to_keep }
 import ./run { Run, jump_lines }
 
 // What the kept plan left out, and the space that it passed up.
@@ -27,7 +30,41 @@ pub fn place_stories(edit board: Board, kept: Kept) {
     }),
   }
 
-  for index in history.queue(board) { history.take_open_space(edit board, index) }
+  // A story that's ousted may leave room for one that has had its turn, so the essential ones go
+  // round again before any other gets it.
+  loop {
+    if history.take_turns(edit board, run => run.is_held() and run.story.is_essential()) {
+      continue
+    }
+
+    if not history.take_turns(edit board, _ => true) { return }
+  }
+}
+
+// Returns true if any of the chosen stories has gained a block.
+fn History.take_turns(self, edit board: Board, is_chosen: fn(Run) -> Bool) -> Bool {
+  var has_changed = false
+  for index in @queue(board).filter(index => is_chosen(board.runs[index])) {
+    had = board.runs[index].parts.size
+    @take_turn(edit board, index)
+    if board.runs[index].parts.size > had { has_changed = true }
+  }
+
+  has_changed
+}
+
+fn History.take_turn(self, edit board: Board, index: Size) {
+  before = copy board.runs[index]
+  @take_open_space(edit board, index)
+  if not before.is_held() or not before.story.is_essential() { return }
+
+  needs_room = if @is_as_it_was(before) {
+    board.runs[index].is_held() and must_have_room(board, before.story)
+  } else {
+    board.runs[index].loses_over_half()
+  }
+
+  if needs_room { @make_way(edit board, index) }
 }
 
 fn History.is_as_it_was(self, run: Run) -> Bool { @runs.get(run.story.slug) == run }

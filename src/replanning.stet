@@ -96,7 +96,7 @@ fn is_bystander(run: Run, runs: [Run], owed: [Int]) -> Bool {
 }
 
 // No promised or priority 1 story is newly held for another's sake, or newly cut by over half.
-fn lines_to_keep(run: Run) -> Int {
+pub fn lines_to_keep(run: Run) -> Int {
   if run.is_held() or not run.story.is_essential() { return 0 }
   if run.loses_over_half() { 1 } else { Int(run.story.lines).ceil_div(2) }
 }

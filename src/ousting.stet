@@ -1,0 +1,136 @@
+// Makes room in a revision for a promised or priority 1 story that's held, or loses over half.
+part of late_news
+
+// A block that may be given up.
+type Occupant { story: Size, rect: Rect }
+
+type Opening { place: Place, ousted: List<Occupant> }  // The most important is first.
+
+// The story has just had its pick of the open space. Nothing changes unless it gains lines.
+fn History.make_way(self, edit board: Board, index: Size) {
+  was = copy board.runs[index]
+  var emptied = copy board, spared = List<Int>()
+  emptied.take_back(index)
+  loop {
+    (opening, gained) = first_gain(emptied, was, index, spared) else return
+    var trial = gained
+
+    // To save a story that's only cut, no other essential one is held, or newly cut by over half.
+    at_risk = opening.ousted
+      .map(each => Int(each.story))
+      .filter(other => { not was.is_held() and board.runs[other].story.is_essential() })
+
+    for other in at_risk { @take_turn(edit trial, other) }
+    harmed = at_risk.filter(other => trial.runs[other].placed() < lines_to_keep(board.runs[other]))
+    if harmed.is_empty() {
+      board = trial
+      return
+    }
+
+    spared.append(harmed)
+  }
+}
+
+// Returns the best opening that places more of the story than it had, and the board with it there.
+fn first_gain(emptied: Board, was: Run, index: Size, spared: [Int]) -> (Opening, Board)? {
+  var story = candidate(emptied.runs[index], was.story.picture)
+  story.is_promised = was.story.page is not none
+  story.may_drop_picture = was.parts.first()?.block.picture is none
+
+  var openings = List<Opening>()
+  for page, occupants in occupants_for(emptied, was.story, spared) {
+    if occupants.is_empty() { continue }
+    openings.push(opening_on(emptied, page, story, occupants) else continue)
+  }
+
+  openings.sort_by(opening => {
+    ranks = opening.ousted.map(each => importance(emptied.runs[each.story].story))
+    (shortfall(story, opening.place.block), ranks)
+  })
+
+  for opening in openings {
+    var trial = copy emptied
+    for each in opening.ousted { trial.take_back(each.story, opening.place.page) }
+    put(edit trial, index, opening.place)
+    pour(edit trial, index, trial.open.map(open => leftovers.largest_spaces(open)), none)
+    if trial.runs[index].trimmed < was.trimmed { return (opening, trial) }
+  }
+
+  none
+}
+
+fn importance(story: Story) -> (Int, Bool) { (-story.priority, story.is_essential()) }
+
+fn gives_way(other: Story, story: Story) -> Bool {
+  if story.page is none { not other.is_essential() } else { other.page != story.page }
+}
+
+// For each page where the story may start, lists the blocks that give way to it. The most important
+// come first, and of those the smallest.
+fn occupants_for(board: Board, story: Story, spared: [Int]) -> List<List<Occupant>> {
+  var pages = List.filled(board.piles.size, List<Occupant>())
+  for other, run in board.runs {
+    if not gives_way(run.story, story) or spared.has(other) { continue }
+    for part in run.parts {
+      if not board.tonight.may_start(story, part.page - 1) { continue }
+      pages[part.page - 1].push(Occupant { story: other, rect: part.block.rect })
+    }
+  }
+
+  pages.map(page => {
+    page.sorted_by(each => (importance(board.runs[each.story].story), -each.rect.area())).reversed()
+  })
+}
+
+// Starts with all the occupants gone, and lets each come back if the story does as well without it.
+fn opening_on(board: Board, page: Size, story: Candidate, occupants: [Occupant]) -> Opening? {
+  var ousted = copy occupants
+  var block = try start_in(board, page, story, ousted)
+  for occupant in occupants {
+    fewer = ousted.filter(other => other != occupant)
+    if overlap(occupant.rect, block.rect) is not none {
+      elsewhere = start_in(board, page, story, fewer) else continue
+      if shortfall(story, elsewhere) > shortfall(story, block) { continue }
+      block = elsewhere
+    }
+
+    ousted = fewer
+  }
+
+  Opening { place: Place { page, block }, ousted }
+}
+
+fn start_in(board: Board, page: Size, story: Candidate, ousted: [Occupant]) -> Block? {
+  shape = flow.shape(board.tonight, page)
+  spaces = leftovers.largest_spaces(board.open[page] + ousted.map(each => each.rect))
+  if story.is_promised { return leftovers.best_block(shape, spaces, story, true) }
+
+  // A priority 1 story only keeps its picture if there's room for all its text too.
+  leftovers.best_block(shape, spaces, story, false)
+    else leftovers.best_block(shape, spaces, Candidate { ..story, picture: none }, true)
+}
+
+// Less is better. Only a promised story weighs its picture against its text.
+fn shortfall(story: Candidate, block: Block) -> (Int, Bool) {
+  loss = if story.is_promised { fitting.loss(story, block) } else { story.lines - block.room() }
+  (max(loss, 0), block.picture is none)
+}
+
+// Says whether holding the story would break rule 7 or 10 of NOTES.md.
+fn must_have_room(board: Board, story: Story) -> Bool {
+  text = Story { ..story, picture: none }
+  occupants_for(board, story, []).any(page => page.any(each => {
+    is_lesser = story.priority == 1 and not board.runs[each.story].story.is_essential()
+    (is_lesser and could_take(each.rect, text))
+      or (story.page is not none and could_take(each.rect, story))
+  }))
+}
+
+fn could_take(rect: Rect, story: Story) -> Bool {
+  headline_lines = fitting.first_headline_depth(story.lines, false)
+  block = Block { rect, headline_lines, picture: story.picture }
+  body = rect.lines - headline_lines
+  body >= fitting.shortest_leg
+    and block.room() >= story.lines
+    and not (story.picture is some(size) and (size.columns > rect.columns or size.lines > body))
+}
