@@ -8,7 +8,7 @@ import ./flow
 import ./leftovers
 import ./pile { Booking, Pile }
 import ./plan { Plan }
-import ./rect { Cell, Rect, is_within, without }
+import ./rect { Cell, Rect, is_within, overlap, without }
 import ./rules
 import ./run { Run }
 
@@ -91,6 +91,14 @@ pub fn Board.take_back(edit self, index: Size, page: Int = 0) {
   while @runs[index].parts.any(part => part.page > page) {
     part = @runs[index].retract()
     @open[part.page - 1].push(part.block.rect)
+  }
+}
+
+// Ousts the stories that have any of this rectangle. They keep their parts on earlier pages.
+pub fn Board.clear(edit self, page: Size, rect: Rect) {
+  for index in 0..@runs.size {
+    part = @runs[index].parts.first_where(part => part.page == page + 1) else continue
+    if overlap(part.block.rect, rect) is not none { @take_back(index, page) }
   }
 }
 

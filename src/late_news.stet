@@ -15,7 +15,7 @@ import ./run { Run, jump_lines }
 // What the kept plan left out, and the space that it passed up.
 type History {
   runs: Map<Text, Run>,       // These are listed by slug.
-  spaces: List<List<Rect>?>,  // It's none for a page that's new, or described differently.
+  spaces: List<List<Rect>?>,  // These are listed by page.
 }
 
 type Place { page: Size, block: Block }
@@ -24,10 +24,7 @@ pub fn place_stories(edit board: Board, kept: Kept) {
   tonight = board.tonight
   history = History {
     runs: Map.of(kept.plan.runs, run => (run.story.slug, run)),
-    spaces: tonight.page_indexes().map(page => {
-      if kept.edition.pages.get(page) != tonight.pages[page] { return none }
-      leftovers.largest_spaces(kept.plan.open[page])
-    }),
+    spaces: tonight.page_indexes().map(page => kept.spaces_on(tonight, page)),
   }
 
   // A story that's ousted may leave room for one that has had its turn, so the essential ones go
@@ -154,6 +151,11 @@ fn next_place(tonight: Edition, spaces: [List<Rect>], run: Run, picture: Picture
   }
 
   first
+}
+
+pub fn fits_whole(tonight: Edition, page: Size, spaces: [Rect], run: Run) -> Bool {
+  story = candidate(run, run.story.picture)
+  leftovers.best_block(flow.shape(tonight, page), spaces, story, false) is not none
 }
 
 // Stories are placed one at a time, so none is weighed against another, or waits for a later page.

@@ -2,7 +2,7 @@
 part of late_news
 
 // A block that may be given up.
-type Occupant { story: Size, rect: Rect }
+pub data Occupant { story: Size, rect: Rect }
 
 type Opening { place: Place, ousted: List<Occupant> }  // The most important is first.
 
@@ -59,7 +59,7 @@ fn first_gain(emptied: Board, was: Run, index: Size, spared: [Int]) -> (Opening,
   none
 }
 
-fn importance(story: Story) -> (Int, Bool) { (-story.priority, story.is_essential()) }
+pub fn importance(story: Story) -> (Int, Bool) { (-story.priority, story.is_essential()) }
 
 fn gives_way(other: Story, story: Story) -> Bool {
   if story.page is none { not other.is_essential() } else { other.page != story.page }

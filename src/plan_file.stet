@@ -5,6 +5,7 @@ import ./audit
 import ./block { Block }
 import ./board { Board }
 import ./edition { Depth, Edition, Measure, Picture }
+import ./leftovers
 import ./plan { Plan }
 import ./rect { Rect }
 
@@ -12,6 +13,13 @@ pub const name = "saved-plan.json"
 
 // A plan that was read back. It keeps every rule, for its own edition.
 pub data Kept { edition: Edition, plan: Plan }
+
+// Lists the largest spaces that the page had. It's none if the page is new, or described
+// differently.
+pub fn Kept.spaces_on(self, tonight: Edition, page: Size) -> List<Rect>? {
+  if @edition.pages.get(page) != tonight.pages[page] { return none }
+  leftovers.largest_spaces(@plan.open[page])
+}
 
 pub data Damaged { why: Text }
 

@@ -2,6 +2,7 @@
 import ./audit
 import ./edition { Edition }
 import ./keeping
+import ./late_ads
 import ./late_news
 import ./plan { Plan }
 import ./plan_file { Kept }
@@ -17,7 +18,14 @@ pub fn revise(tonight: Edition, kept: Kept) -> Plan {
 
 fn proposed(tonight: Edition, kept: Kept) -> Plan {
   var board = keeping.what_is_kept(tonight, kept)
-  late_news.place_stories(edit board, kept)
+  _ = late_ads.place_ads(edit board, kept)
+
+  // A story that's ousted may leave room for an ad that had found none.
+  loop {
+    late_news.place_stories(edit board, kept)
+    if not late_ads.place_ads(edit board, kept) { break }
+  }
+
   board.tidy_open_space(kept.plan.open)
   board.plan()
 }

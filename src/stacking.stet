@@ -1,7 +1,7 @@
 // Searches for a way to pile one page's ads up from its bottom corners.
 import ./edition { Ad, Side }
 import ./pile { Booking, Pile }
-import ./rect { Rect }
+import ./rect { Rect, overlap }
 import ./rules { is_at_its_edge, keeps_edges }
 
 // A search may back up and try this many other positions before it gives up.
@@ -107,6 +107,29 @@ fn positions(pile: Pile, ad: Ad, side: Side, allows_gaps: Bool) -> List<Int> {
   ranked.sorted().map(rank => rank.3)
 }
 
+// Lists every place where the ad would rest on the foot of the page or on another ad, even in a
+// hollow. They're ranked as above, and those that line up with nothing come after those that do.
+pub fn resting_places(pile: Pile, ad: Ad, side: Side) -> List<Rect> {
+  foot = Rect { column: 0, line: pile.lines, columns: pile.columns, lines: 1 }
+  supports = [foot] + pile.ads.map(placed => placed.rect)
+  var ranked = List<((Int, Bool, Int, Int), Rect)>()
+  for base, level in supports.group_by(support => support.line) {
+    for column in 0..=pile.columns - ad.columns {
+      rect = Rect { column, line: base - ad.lines, columns: ad.columns, lines: ad.lines }
+      below = Rect { ..rect, line: base, lines: 1 }
+      overhang = ad.columns - level.sum(support => overlap(support, below)?.columns else 0)
+      if overhang == ad.columns or not pile.is_free(rect) { continue }
+      if not keeps_edge(ad, column, pile.columns, side) { continue }
+
+      is_adrift = not is_step(pile, column) and not is_step(pile, rect.right())
+      margin = from_outside(ad, column, pile.columns, side)
+      ranked.push(((overhang, is_adrift, unevenness(pile, rect) - rect.line, margin), rect))
+    }
+  }
+
+  ranked.sorted_by(each => each.0).map(each => each.1)
+}
+
 fn from_outside(ad: Ad, column: Int, page_columns: Int, side: Side) -> Int {
   if side == :left { column } else { page_columns - ad.columns - column }
 }
@@ -127,7 +150,7 @@ fn is_step(pile: Pile, column: Int) -> Bool {
 // Adds up the heights of the steps that the pile would have with `rect` on it.
 fn unevenness(pile: Pile, rect: Rect) -> Int {
   var floors = copy pile.floors, total = 0
-  for column in rect.column..rect.right() { floors[column] = rect.line }
+  for column in rect.column..rect.right() { floors[column] = min(floors[column], rect.line) }
   for column in 1..floors.size { total += (floors[column] - floors[column - 1]).abs() }
   total
 }
