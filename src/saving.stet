@@ -7,12 +7,21 @@ import ./plan { Plan }
 import ./plan_file
 import ./sheet { Scale }
 
+// Returns the saved plan's bytes. If its revision will replace it, the folder is locked first, so
+// that no other run can save a plan in between.
+pub fn read_plan(kept_folder: Path, out_folder: Path) -> (List<u8>, io.Lock?) {
+  // If the output folder can't be looked at, saving will say so.
+  is_in_place = io.is_same_file(kept_folder, out_folder) catch _ { false }
+  lock = if is_in_place { io.lock("{out_folder}/") } else { none }
+  (io.read("{kept_folder}/{plan_file.name}"), lock)
+}
+
 // Dummies can always be made again, so only the plan is synced.
-pub fn save_dummies(folder: Path, tonight: Edition, plan: Plan, scale: Scale) {
+pub fn save_dummies(folder: Path, tonight: Edition, plan: Plan, scale: Scale, take lock: io.Lock?) {
   io.make_folders(folder, durable: false)
 
   // Two runs take turns, so that the folder doesn't end up with pages of both.
-  _lock = io.lock("{folder}/")
+  _lock = lock else io.lock("{folder}/")
   for number in 1..=tonight.pages.size {
     svg = sheet.page_sheet(tonight, plan, number, scale)
     io.save("{folder}/{page_file(number)}", svg, durable: false)

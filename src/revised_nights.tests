@@ -1,0 +1,279 @@
+// One night is revised in several ways by the real main, on a simulated machine.
+import json
+import server/scenarios { CommandResult, check_concurrent, read_file, run_command, write_file }
+import ./edition { Ad, Edition, Grid, Measure, Page, Story }
+import ./main as dummy
+
+const bank = Ad { name: "Bank", columns: 2, lines: 20, page: 2 }
+const cars = Ad { name: "Cars", columns: 2, lines: 15, side: :left }
+const deli = Ad { name: "Deli", columns: 2, lines: 20, page: 3 }
+
+fn night(flood: Measure, fete: Measure, vote: Measure) -> Edition {
+  Edition {
+    grid: Grid { columns: 2, lines: 60 },
+    pages: [Page {}, Page {}, Page {}],
+    ads: [bank, cars, deli],
+    stories: [
+      Story { slug: "FLOOD", lines: flood, priority: 1, page: 1 },
+      Story { slug: "FETE", lines: fete, priority: 4 },
+      Story { slug: "VOTE", lines: vote, priority: 2 },
+    ],
+  }
+}
+
+fn run_for(tonight: Edition, arguments: Str) -> CommandResult {
+  run_command(arguments, input: json.encode(tonight))
+}
+
+// The scene starts once the first dummies are saved, and revised for writers who did as told.
+fn with_dummies_out(scene: fn()) {
+  scenarios.run(dummy.main, autostart: false, () => {
+    expect run_for(night(146, 36, 39), "").stdout == """
+      Page dummy: 3 pages of 2 columns by 60 lines
+
+      ADVERTISEMENTS
+      ad    size    page  columns  lines
+      Bank  2 x 20  2     1-2      41-60
+      Cars  2 x 15  2     1-2      26-40
+      Deli  2 x 20  3     1-2      41-60
+
+      STORIES
+      story  length  placed  trimmed  pages  to the writer
+      FLOOD  146     142     4        1 > 3  trim 4 lines
+      FETE   36      36      0        3      add 1 line
+      VOTE   39      39      0        2      add 5 lines
+
+      """
+    expect run_for(night(142, 37, 44), "--keep dummies").stdout == """
+      Page dummy: 3 pages of 2 columns by 60 lines
+
+      ADVERTISEMENTS
+      ad    size    page  columns  lines
+      Bank  2 x 20  2     1-2      41-60
+      Cars  2 x 15  2     1-2      26-40
+      Deli  2 x 20  3     1-2      41-60
+
+      STORIES
+      story  length  placed  trimmed  pages  to the writer
+      FLOOD  142     142     0        1 > 3  fits
+      FETE   37      37      0        3      fits
+      VOTE   44      44      0        2      fits
+
+      Pages to make up again: none
+
+      """
+    scene()
+  })
+}
+
+fn expect_revision(tonight: Edition, stdout: Str) {
+  with_dummies_out(() => {
+    kept = read_file("dummies/saved-plan.json")
+    expect run_for(tonight, "--keep dummies --out revised") == CommandResult { stdout }
+    expect read_file("dummies/saved-plan.json") == kept
+    expect run_for(tonight, "--keep revised").stdout.ends_with("again: none\n")
+  })
+}
+
+test "a scrap is freed, and a story that has shrunk gives up the foot of its block" with scenarios {
+  tonight = night(119, 37, 20)
+  expect_revision(tonight, """
+    Page dummy: 3 pages of 2 columns by 60 lines
+
+    ADVERTISEMENTS
+    ad    size    page  columns  lines
+    Bank  2 x 20  2     1-2      41-60
+    Cars  2 x 15  2     1-2      26-40
+    Deli  2 x 20  3     1-2      41-60
+
+    STORIES
+    story  length  placed  trimmed  pages  to the writer
+    FLOOD  119     106     13       1      trim 13 lines
+    FETE   37      37      0        3      fits
+    VOTE   20      20      0        2      fits
+
+    OPEN SPACE
+    page  size    columns  lines
+    2     2 x 12  1-2      14-25
+    3     1 x 40  1        1-40
+
+    CHANGES
+    kind   name   was    now
+    story  FLOOD  1 > 3  1
+    story  VOTE   2      2
+
+    Pages to make up again: 1, 2, 3
+
+    """)
+}
+
+test "an ad stays when the one under it goes, and a new story takes a dropped one's block"
+    with scenarios {
+  var tonight = Edition { ..night(142, 37, 44), ads: [cars, deli] }
+  _ = tonight.stories.remove(1)
+  tonight.stories.push(Story { slug: "FIRE", lines: 37, page: 3 })
+  expect_revision(tonight, """
+    Page dummy: 3 pages of 2 columns by 60 lines
+
+    ADVERTISEMENTS
+    ad    size    page  columns  lines
+    Cars  2 x 15  2     1-2      26-40
+    Deli  2 x 20  3     1-2      41-60
+
+    STORIES
+    story  length  placed  trimmed  pages  to the writer
+    FLOOD  142     142     0        1 > 3  fits
+    VOTE   44      44      0        2      fits
+    FIRE   37      37      0        3      fits
+
+    OPEN SPACE
+    page  size    columns  lines
+    2     2 x 20  1-2      41-60
+
+    CHANGES
+    kind   name  was  now
+    ad     Bank  2    -
+    story  FIRE  -    3
+    story  FETE  3    -
+
+    Pages to make up again: 2, 3
+
+    """)
+}
+
+test "a long end goes on to a new page, and a short one is trimmed" with scenarios {
+  var tonight = night(142, 47, 63)
+  tonight.pages.push(Page { flag: 47 })
+  expect_revision(tonight, """
+    Page dummy: 4 pages of 2 columns by 60 lines
+
+    ADVERTISEMENTS
+    ad    size    page  columns  lines
+    Bank  2 x 20  2     1-2      41-60
+    Cars  2 x 15  2     1-2      26-40
+    Deli  2 x 20  3     1-2      41-60
+
+    STORIES
+    story  length  placed  trimmed  pages  to the writer
+    FLOOD  142     142     0        1 > 3  fits
+    FETE   47      37      10       3      trim 10 lines
+    VOTE   63      63      0        2 > 4  fits
+
+    CHANGES
+    kind   name  was  now
+    story  VOTE  2    2 > 4
+
+    Pages to make up again: 2, 4
+
+    """)
+}
+
+test "a breaking story ousts the least important one" with scenarios {
+  var tonight = night(142, 37, 44)
+  tonight.stories.push(Story { slug: "FIRE", lines: 37, priority: 1 })
+  expect_revision(tonight, """
+    Page dummy: 3 pages of 2 columns by 60 lines
+
+    ADVERTISEMENTS
+    ad    size    page  columns  lines
+    Bank  2 x 20  2     1-2      41-60
+    Cars  2 x 15  2     1-2      26-40
+    Deli  2 x 20  3     1-2      41-60
+
+    STORIES
+    story  length  placed  trimmed  pages  to the writer
+    FLOOD  142     142     0        1 > 3  fits
+    FETE   37      0       37       -      held: no room was found
+    VOTE   44      44      0        2      fits
+    FIRE   37      37      0        3      fits
+
+    CHANGES
+    kind   name  was  now
+    story  FETE  3    -
+    story  FIRE  -    3
+
+    Pages to make up again: 3
+
+    """)
+}
+
+test "a new rival loses its place, and a new ad ousts a story into that space" with scenarios {
+  gym = Ad { name: "Gym", columns: 1, lines: 40, page: 3 }
+  tonight = Edition {
+    ..night(142, 24, 44),
+    ads: [cars, bank, deli, gym],
+    rivals: [["Bank", "Cars"]],
+  }
+
+  expect_revision(tonight, """
+    Page dummy: 3 pages of 2 columns by 60 lines
+
+    ADVERTISEMENTS
+    ad    size    page  columns  lines
+    Bank  2 x 20  2     1-2      41-60
+    Deli  2 x 20  3     1-2      41-60
+    Gym   1 x 40  3     2        1-40
+
+    UNPLACED ADVERTISEMENTS
+    ad    size    why
+    Cars  2 x 15  a rival is on every page that could take it
+
+    STORIES
+    story  length  placed  trimmed  pages  to the writer
+    FLOOD  142     142     0        1 > 3  fits
+    FETE   24      24      0        2      fits
+    VOTE   44      44      0        2      fits
+
+    CHANGES
+    kind   name  was  now
+    ad     Cars  2    -
+    ad     Gym   -    3
+    story  FETE  3    2
+
+    Pages to make up again: 2, 3
+
+    """)
+}
+
+test "another grid is refused, but other measures in points aren't" with scenarios {
+  (columns, lines) = each((2, 70), (3, 60))
+  with_dummies_out(() => {
+    var tonight = Edition { ..night(142, 37, 44), grid: Grid { columns, lines } }
+    stderr = "dummy: the kept plan's grid is 2 x 60, but the edition's is {columns} x {lines}\n"
+    expect run_for(tonight, "--keep dummies --out revised")
+      == CommandResult { exit_code: 1, stderr }
+    expect read_file("revised/page-01.svg") is none
+
+    tonight.grid = Grid { columns: 2, lines: 60, leading: 9.5 }
+    expect run_for(tonight, "--keep dummies").stdout.ends_with("again: none\n")
+  })
+}
+
+test "a missing plan and a damaged one each have their message, and save nothing" with scenarios {
+  with_dummies_out(() => {
+    page = read_file("dummies/page-01.svg")
+    write_file("damaged/saved-plan.json", "\{")
+    (folder, exit_code, message) = each(
+      ("nowhere", 2, "dummy: there's no readable plan to keep: "),
+      ("dummies/page-01.svg", 2, "dummy: there's no readable plan to keep: "),
+      ("damaged", 1, "dummy: the kept plan is damaged: "),
+    )
+
+    for out in ["dummies", folder] {
+      result = run_for(night(119, 37, 20), "--keep {folder} --out {out}")
+      expect result.exit_code == exit_code and result.stdout == ""
+      expect result.stderr.starts_with(message)
+    }
+
+    expect read_file("dummies/page-01.svg") == page and read_file("{folder}/page-01.svg") is none
+  })
+}
+
+test "two revisions at once take turns, so each reports on the plan that it replaced"
+    with scenarios {
+  with_dummies_out(() => {
+    write_file("short.json", json.encode(night(119, 37, 20)))
+    write_file("long.json", json.encode(night(142, 20, 44)))
+    check_concurrent("short.json --keep dummies", "long.json --keep dummies")
+  })
+}
