@@ -71,7 +71,8 @@ fn Search.piled(self) -> List<Pile> {
   loop {
     var left = List<Frozen<Booking>>()
     for booking in waiting {
-      if not @place(edit piles, booking) { left.push(booking) }
+      if @place(edit piles, booking) { continue }
+      if not @make_room(edit piles, booking) { left.push(booking) }
     }
 
     if left.size == waiting.size { return piles }
@@ -94,6 +95,41 @@ fn Search.place(self, edit piles: [Pile], booking: Frozen<Booking>) -> Bool {
 
   (_, page, rect) = best else return false
   piles[page].put(booking, rect)
+}
+
+// Looks for a page that would take the ad if the new ads there moved.
+fn Search.make_room(self, edit piles: List<Pile>, booking: Frozen<Booking>) -> Bool {
+  if @left_out.has(booking.ad) { return false }
+  for page in promised_pages(@board.tonight, booking.ad).reversed() {
+    if piles[page].ads.size == @board.piles[page].ads.size { continue }
+    for spares_news in [true, false] {
+      piles = @displacing(piles, page, booking, spares_news) else continue
+      return true
+    }
+  }
+
+  false
+}
+
+// Starts the page again with this ad. Returns none unless all its other new ads find a place too.
+fn Search.displacing(
+  self,
+  piles: [Pile],
+  page: Size,
+  booking: Frozen<Booking>,
+  spares_news: Bool,
+) -> List<Pile>? {
+  var changed = copy piles
+  changed[page] = @board.piles[page]
+  others = piles[page].bookings()[changed[page].ads.size..]
+  for each in [booking] + advertising.hardest_first(@board.tonight, others) {
+    offers = @offers(changed, page, each)
+    best = if spares_news { offers.min_by(offer => offer.0) } else { offers.first() }
+    if best is some((_, rect)) and changed[page].put(each, rect) { continue }
+    if each == booking or not @place(edit changed, each) { return none }
+  }
+
+  changed
 }
 
 // Lists the places that the ad may have on the page, with the one that piles best first.

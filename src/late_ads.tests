@@ -100,3 +100,22 @@ test "an ad that was left out isn't offered a page again until something there c
   expect places(revise(earlier, kept)) == ["Bank 1 1 31-60"]
   expect places(revise(Edition { ..earlier, rivals: [] }, kept)).size == 1 + earlier.rivals.size
 }
+
+test "a new ad moves to let another in, but a kept one doesn't" {
+  var earlier = Edition { ..paper(1, 3), pages: [Page { ad_limit: 0 }, Page { flag: 30 }, Page {}] }
+  bank = Ad { name: "Bank", columns: 1, lines: 30, section: "News" }
+  for edit page in earlier.pages[1..] { page.section = "News" }
+  expect with_more(earlier, [], [bank, gym(1, 60)]) == ["Bank 2 1 31-60", "Gym 3 1 1-60"]
+
+  earlier.ads = [bank]
+  expect with_more(earlier, ["Bank 3 1 31-60"], [gym(1, 60)]) == ["Bank 3 1 31-60"]
+}
+
+test "sparing stories doesn't cost a second new ad its place" {
+  earlier = Edition { ..paper(4, 1), stories: [story("A"), story("B")] }
+  expect with_more(
+    earlier,
+    ["A 1 1 1-60", "B 1 4 1-60"],
+    [gym(2, 60), Ad { ..gym(2, 60), name: "Bank" }],
+  ) == ["Bank 1 3-4 1-60", "Gym 1 1-2 1-60"]
+}
