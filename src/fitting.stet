@@ -46,6 +46,7 @@ pub data PageShape {
   lines: Int,         // These are the lines below the flag.
   column_width: Int,  // This is measured in lines, to compare a block's width with its depth.
   is_front: Bool,
+  has_lead: Bool = true,  // It has none if only some open space on the page is being made up.
 }
 
 pub data Fit { block: Block, cost: Int }

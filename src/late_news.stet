@@ -4,9 +4,11 @@ part ousting
 import ./block { Block }
 import ./board { Board }
 import ./edition { Edition, Picture, Story }
-import ./fitting { Candidate, shortest_part }
+import ./fitting { Candidate, PageShape, shortest_part }
 import ./flow
+import ./hole { Hole }
 import ./leftovers
+import ./makeup
 import ./plan_file { Kept }
 import ./rect { Rect, overlap }
 import ./replanning { lines_to_keep }
@@ -16,6 +18,7 @@ import ./run { Run, jump_lines }
 type History {
   runs: Map<Text, Run>,       // These are listed by slug.
   spaces: List<List<Rect>?>,  // These are listed by page.
+  unkept: List<Int>,          // These stories have no kept block.
 }
 
 type Place { page: Size, block: Block }
@@ -25,6 +28,9 @@ pub fn place_stories(edit board: Board, kept: Kept) {
   history = History {
     runs: Map.of(kept.plan.runs, run => (run.story.slug, run)),
     spaces: tonight.page_indexes().map(page => kept.spaces_on(tonight, page)),
+    unkept: List
+      .filled_by(board.runs.size, index => index)
+      .filter(index => board.runs[index].is_held()),
   }
 
   // A story that's ousted may leave room for one that has had its turn, so the essential ones go
@@ -61,7 +67,9 @@ fn History.take_turn(self, edit board: Board, index: Size) {
     board.runs[index].loses_over_half()
   }
 
-  if needs_room { @make_way(edit board, index) }
+  if not needs_room { return }
+  @make_way(edit board, index)
+  if board.runs[index].is_held() { @share_page(edit board, index) }
 }
 
 fn History.is_as_it_was(self, run: Run) -> Bool { @runs.get(run.story.slug) == run }

@@ -144,3 +144,9 @@ test "a story that was held, and is unchanged, only ousts another if a rule requ
   expect places(revise(narrow([40], [story, brief(4)]), kept))
     == [if lines == 17 { "FIRE 1 1 41-60" } else { "B4 1 1 41-60" }]
 }
+
+test "new stories that were promised one page are cut to share it, but a kept one isn't" {
+  (first, second) = (Story { ..fire(56), page: 1 }, Story { ..brief(4), page: 1 })
+  expect placed_afresh([0], [first, second]) == ["FIRE 1 1 16-60", "B4 1 1 1-15"]
+  expect with_one_more(narrow([0], [first]), ["FIRE 1 1 1-60"], second) == ["FIRE 1 1 1-60"]
+}

@@ -222,6 +222,7 @@ fn Search.lead_moves(self, draft: Draft, slot: Slot) -> List<Move> {
   claim every move in result { draft.allows(move, @queue) }
 
   var moves = List<Move>()
+  if not @page.has_lead { return moves }
   for position in draft.waiting {
     invariant every move in moves { draft.allows(move, @queue) }
 

@@ -116,6 +116,38 @@ fn shortfall(story: Candidate, block: Block) -> (Int, Bool) {
   (max(loss, 0), block.picture is none)
 }
 
+// Sooner than hold a promised story, another new one that was promised its page is cut to share it.
+fn History.share_page(self, edit board: Board, index: Size) {
+  number = board.runs[index].story.page else return
+  others = @unkept
+    .filter(other => board.runs[other].story.page == number and not board.runs[other].is_held())
+    .sorted_by(other => -board.runs[other].parts[0].block.rect.area())
+  for other in others {
+    page = number - 1
+    var trial = copy board
+    trial.take_back(other)
+    space = leftovers.largest_spaces(trial.open[page]).max_by(space => space.area())
+      else panic("a block was just opened up")
+    pair = [other, index].map(story => Candidate {
+      ..candidate(trial.runs[story], trial.runs[story].story.picture),
+      story,
+      is_promised: true,
+      is_due: true,
+      may_drop_picture: true,
+    })
+
+    shape = PageShape { ..flow.shape(board.tonight, page), has_lead: false }
+    blocks = makeup.make_up(shape, Hole.within(space), pair).blocks
+    if blocks.size < 2 { continue }
+    for each in blocks {
+      put(edit trial, each.story, Place { page, block: each.block })
+    }
+
+    board = trial
+    return
+  }
+}
+
 // Says whether holding the story would break rule 7 or 10 of NOTES.md.
 fn must_have_room(board: Board, story: Story) -> Bool {
   text = Story { ..story, picture: none }
