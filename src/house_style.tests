@@ -280,7 +280,7 @@ test "on a tight night, no story is held while open space would take its text" {
   for tonight in tight_nights() { expect_open_space_is_used(tonight, lay_out(tonight)) }
 }
 
-fn expect_open_space_is_used(tonight: Edition, plan: Plan) {
+pub fn expect_open_space_is_used(tonight: Edition, plan: Plan) {
   for run in plan.runs {
     story = run.story
     if run.parts.last() is some(last) {

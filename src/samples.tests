@@ -115,3 +115,63 @@ fn tight_night(seed: u32) -> Edition {
 
   tonight
 }
+
+// A few things change, of every kind that can once the dummies are out.
+pub fn hours_later(earlier: Edition, seed: u32) -> Edition {
+  var rng = random.new(seed), tonight = earlier
+  for count in 0..=rng.below(5) {
+    match rng.below(4) {
+      0 => change_pages(edit tonight, edit rng)
+      1 => change_ads(edit tonight, edit rng, "late ad {seed}.{count}")
+      else => change_stories(edit tonight, edit rng, "late story {seed}.{count}")
+    }
+  }
+
+  with_booked_rivals(tonight)
+}
+
+fn change_pages(edit tonight: Edition, edit rng: random.Rng) {
+  page = rng.below(tonight.pages.size)
+  match rng.below(5) {
+    0 => tonight.pages[page].flag = rng.below(tonight.grid.lines + 1)
+    1 => tonight.pages[page].section = if rng.below(2) == 0 { "news" } else { none }
+    2 => tonight.pages[page].ad_limit = rng.below(101)
+    3 if page > 0 => _ = tonight.pages.remove(page)
+    else => tonight.pages.push(Page {})
+  }
+}
+
+fn change_ads(edit tonight: Edition, edit rng: random.Rng, name: Text) {
+  (columns, lines) = (1 + rng.below(tonight.grid.columns), 1 + rng.below(tonight.grid.lines))
+  if tonight.ads.is_empty() or rng.below(3) == 0 {
+    return tonight.ads.push(Ad { name, columns, lines })
+  }
+
+  at = rng.below(tonight.ads.size)
+  other = copy tonight.ads[rng.below(tonight.ads.size)].client()
+  match rng.below(6) {
+    0 => tonight.ads[at].lines = lines
+    1 => tonight.ads[at].page = 1 + rng.below(tonight.pages.size)
+    2 => tonight.ads[at].edge = Edge.all[rng.below(2)]
+    3 => tonight.rivals.push([copy tonight.ads[at].client(), other])
+    4 => tonight.ads.reverse()
+    else => _ = tonight.ads.remove(at)
+  }
+}
+
+fn change_stories(edit tonight: Edition, edit rng: random.Rng, slug: Text) {
+  lines = 1 + rng.below(tonight.grid.columns * [20, 60][rng.below(2)])
+  page: Int? = if rng.below(2) == 0 { 1 + rng.below(tonight.pages.size) } else { none }
+  if tonight.stories.is_empty() or rng.below(3) == 0 {
+    return tonight.stories.push(Story { slug, lines, priority: 1 + rng.below(2), page })
+  }
+
+  at = rng.below(tonight.stories.size)
+  match rng.below(6) {
+    0 => tonight.stories[at].priority = 1 + rng.below(3)
+    1 => tonight.stories[at].page = page
+    2 => tonight.stories[at].picture = Picture { columns: 1, lines: 1 + rng.below(30) }
+    3 => _ = tonight.stories.remove(at)
+    else => tonight.stories[at].lines = lines
+  }
+}
