@@ -102,10 +102,14 @@ pub fn Board.clear(edit self, page: Size, rect: Rect) {
   }
 }
 
-// Cutting leaves open space in small pieces. This marks it in the rectangles that each page had
-// `earlier`, where they're still open, and the rest in large ones.
+// Cutting leaves open space in small pieces. This marks it in large ones, or as it was marked
+// `earlier` if it's the same space.
 pub fn Board.tidy_open_space(edit self, earlier: [List<Rect>]) {
-  for page, edit open in @open { open = leftovers.redrawn(open, earlier.get(page) else []) }
+  for page, edit open in @open {
+    was = earlier.get(page) else []
+    is_same = leftovers.largest_spaces(was) == leftovers.largest_spaces(open)
+    open = leftovers.redrawn(open, if is_same { was } else { [] })
+  }
 }
 
 pub fn Board.plan(self) -> Plan {

@@ -76,3 +76,16 @@ test "a story that's taken back from a page keeps its earlier parts" {
   expect board.runs[0].parts.map(part => part.lines) == [20]
   expect board.open[2].sum(rect => rect.area()) == 120
 }
+
+test "freed space is marked in one piece with the open space beside it" {
+  tonight = sample()
+  var board = Board(tonight)
+  expect board.put_block(0, 2, block_with(30))
+  earlier = copy board.open
+  board.tidy_open_space(earlier)
+  expect board.open == earlier
+
+  board.take_back(0)
+  board.tidy_open_space(earlier)
+  expect board.open[2] == [Rect { column: 0, line: 0, columns: 2, lines: 60 }]
+}
