@@ -29,8 +29,22 @@ pub type Board {
   claim @open.size == @piles.size
     and every page, open in @open { rules.is_covered_once(@piles[page], @runs, open, page) }
 
+pub spec fn Board.is_for(self, tonight: Edition) -> Bool { identical(@tonight.value, tonight) }
+
+// It's for the same edition, and ads have only been added.
+pub spec fn Board.follows(self, earlier: Board) -> Bool {
+  @is_for(earlier.tonight) and rules.moves_no_ad(earlier.piles, @piles)
+}
+
+// It's for the same edition, and only stories have changed.
+pub spec fn Board.has_ads_of(self, earlier: Board) -> Bool {
+  @is_for(earlier.tonight) and identical(@piles, earlier.piles)
+}
+
 // Every page is blank, every ad is waiting and every story is held.
 pub fn Board.new(tonight: Edition) -> Board {
+  claim result.is_for(tonight)
+
   piles = List.filled_by(tonight.pages.size, page => advertising.empty_pile(tonight, page))
   bookings = tonight.ads.map(ad => Frozen.of(Booking.of(tonight, ad)))
   Board {
@@ -54,6 +68,8 @@ fn blank_space(pile: Pile) -> List<Rect> {
 // Here and below, `page` is an index into the edition's pages. Returns false unless the ad is
 // waiting, the space is open, and the place suits its size, promises, rivals and the ad limit.
 pub fn Board.put_ad(edit self, name: Str, page: Int, rect: Rect) -> Bool {
+  claim @follows(old self)
+
   at = @waiting.find_where(booking => booking.ad.name == name) else return false
   if not 0 <= page < @piles.size or not is_within(rect, @open[page]) { return false }
   @piles[page] =
@@ -105,6 +121,8 @@ pub fn Board.clear(edit self, page: Size, rect: Rect) {
 // Cutting leaves open space in small pieces. This marks it in large ones, or as it was marked
 // `earlier` if it's the same space.
 pub fn Board.tidy_open_space(edit self, earlier: [List<Rect>]) {
+  claim @has_ads_of(old self)
+
   for page, edit open in @open {
     was = earlier.get(page) else []
     is_same = leftovers.largest_spaces(was) == leftovers.largest_spaces(open)

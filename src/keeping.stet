@@ -8,6 +8,8 @@ import ./rect { Rect }
 import ./run { Run }
 
 pub fn what_is_kept(tonight: Edition, kept: Kept) -> Board {
+  claim result.is_for(tonight)
+
   var board = Board(tonight)
   for page in 0..min(tonight.pages.size, kept.plan.piles.size) { keep_ads(edit board, kept, page) }
 

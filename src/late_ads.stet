@@ -30,6 +30,8 @@ Cost is Ordered
 
 // Returns true if any ad has found a place.
 pub fn place_ads(edit board: Board, kept: Kept) -> Bool {
+  claim board.follows(old board)
+
   if board.waiting.is_empty() { return false }
   piles = Search.of(board, kept).piled()
   waiting = board.waiting.size

@@ -24,6 +24,8 @@ type History {
 type Place { page: Size, block: Block }
 
 pub fn place_stories(edit board: Board, kept: Kept) {
+  claim board.has_ads_of(old board)
+
   tonight = board.tonight
   history = History {
     runs: Map.of(kept.plan.runs, run => (run.story.slug, run)),
@@ -46,6 +48,8 @@ pub fn place_stories(edit board: Board, kept: Kept) {
 
 // Returns true if any of the chosen stories has gained a block.
 fn History.take_turns(self, edit board: Board, is_chosen: fn(Run) -> Bool) -> Bool {
+  claim board.has_ads_of(old board)
+
   var has_changed = false
   for index in @queue(board).filter(index => is_chosen(board.runs[index])) {
     had = board.runs[index].parts.size
@@ -57,6 +61,8 @@ fn History.take_turns(self, edit board: Board, is_chosen: fn(Run) -> Bool) -> Bo
 }
 
 fn History.take_turn(self, edit board: Board, index: Size) {
+  claim board.has_ads_of(old board)
+
   before = copy board.runs[index]
   @take_open_space(edit board, index)
   if not before.is_held() or not before.story.is_essential() { return }

@@ -81,12 +81,20 @@ pub fn redrawn(open: [Rect], preferred: [Rect]) -> List<Rect> {
 
   var drawn = List<Rect>(), rest = copy open
   for rect in preferred {
+    invariant every cell: Cell {
+      times_covered(drawn, cell) + times_covered(rest, cell) == times_covered(open, cell)
+    }
+
     if not is_within(rect, rest) { continue }
     drawn.push(rect)
     rest = without(rest, rect)
   }
 
   while not rest.is_empty() {
+    invariant every cell: Cell {
+      times_covered(drawn, cell) + times_covered(rest, cell) == times_covered(open, cell)
+    }
+
     rect = largest_spaces(rest).max_by(space => space.area()) else panic("some space is left")
     drawn.push(rect)
     rest = without(rest, rect)

@@ -8,6 +8,8 @@ type Opening { place: Place, ousted: List<Occupant> }  // The most important is 
 
 // The story has just had its pick of the open space. Nothing changes unless it gains lines.
 fn History.make_way(self, edit board: Board, index: Size) {
+  claim board.has_ads_of(old board)
+
   was = copy board.runs[index]
   var emptied = copy board, spared = List<Int>()
   emptied.take_back(index)
@@ -33,6 +35,8 @@ fn History.make_way(self, edit board: Board, index: Size) {
 
 // Returns the best opening that places more of the story than it had, and the board with it there.
 fn first_gain(emptied: Board, was: Run, index: Size, spared: [Int]) -> (Opening, Board)? {
+  claim if result is some((_, board)) { board.has_ads_of(emptied) }
+
   var story = candidate(emptied.runs[index], was.story.picture)
   story.is_promised = was.story.page is not none
   story.may_drop_picture = was.parts.first()?.block.picture is none
@@ -118,6 +122,8 @@ fn shortfall(story: Candidate, block: Block) -> (Int, Bool) {
 
 // Sooner than hold a promised story, another new one that was promised its page is cut to share it.
 fn History.share_page(self, edit board: Board, index: Size) {
+  claim board.has_ads_of(old board)
+
   number = board.runs[index].story.page else return
   others = @unkept
     .filter(other => board.runs[other].story.page == number and not board.runs[other].is_held())

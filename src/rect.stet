@@ -38,7 +38,16 @@ pub fn is_within(rect: Rect, open: [Rect]) -> Bool {
   claim if result { lies_in(rect, open) }
 
   var rest: List<Rect> = [rect]
-  for space in open { rest = without(rest, space) }
+  for at, space in open {
+    invariant every cell: Cell {
+      if rect.has(cell) {
+        times_covered(rest, cell) > 0 or times_covered(open[..at], cell) > 0
+      }
+    }
+
+    rest = without(rest, space)
+  }
+
   rest.is_empty()
 }
 

@@ -1,13 +1,19 @@
 // Revises a kept plan to suit tonight's edition.
 import ./audit
-import ./edition { Edition }
+import ./edition { Ad, Edition }
 import ./keeping
 import ./late_ads
 import ./late_news
 import ./plan { Plan }
 import ./plan_file { Kept }
+import ./rules
 
 pub fn revise(tonight: Edition, kept: Kept) -> Plan {
+  claim result == proposed(tonight, kept)
+
+  // No revision gets out unless it has passed the audit.
+  claim audit.find_fault(tonight, result) is none
+
   plan = proposed(tonight, kept)
   if audit.find_fault(tonight, plan) is some(fault) {
     panic("the revision is unsound: {fault.message}")
@@ -16,12 +22,30 @@ pub fn revise(tonight: Edition, kept: Kept) -> Plan {
   plan
 }
 
+// These claims hold whatever the kept plan is, and none of them rests on an audit.
 fn proposed(tonight: Edition, kept: Kept) -> Plan {
+  claim every ad: Ad {
+    rules.times_placed(result.piles, ad) + result.unplaced.count(each => each.ad == ad)
+      == tonight.ads.count_of(ad)
+  }
+
+  claim rules.suit_pages(tonight, result.piles)
+  claim every pile in result.piles { rules.keeps_rivals_apart(tonight, pile) }
+  claim rules.moves_no_ad(keeping.what_is_kept(tonight, kept).piles, result.piles)
+  claim rules.accounts_for_stories(tonight, result.runs)
+  claim every run in result.runs { rules.has_no_scrap(run) }
+  claim result.open.size == result.piles.size and every page, pile in result.piles {
+    rules.is_covered_once(pile, result.runs, result.open[page], page)
+  }
+
   var board = keeping.what_is_kept(tonight, kept)
+  spec start = board
   _ = late_ads.place_ads(edit board, kept)
 
   // A story that's ousted may leave room for an ad that had found none.
   loop {
+    invariant board.follows(start)
+
     late_news.place_stories(edit board, kept)
     if not late_ads.place_ads(edit board, kept) { break }
   }

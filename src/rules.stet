@@ -98,6 +98,13 @@ pub spec fn keeps_every_ad(tonight: Edition, before: [Pile], after: [Pile]) -> B
     and every ad: Ad { times_placed(after, ad) >= times_placed(before, ad) }
 }
 
+// Every ad that ran is still on its page, in the same rectangle.
+pub spec fn moves_no_ad(before: [Pile], after: [Pile]) -> Bool {
+  before.size == after.size and every page, pile in before {
+    every placed in pile.ads { after[page].ads.has(placed) }
+  }
+}
+
 pub spec fn spares_the_front(before: [Pile], after: [Pile]) -> Bool {
   if before.size > 0 and after.size > 0 {
     every booking in after[0].bookings() { before[0].bookings().has(booking) }
