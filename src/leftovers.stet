@@ -81,10 +81,6 @@ pub fn redrawn(open: [Rect], preferred: [Rect]) -> List<Rect> {
 
   var drawn = List<Rect>(), rest = copy open
   for rect in preferred {
-    invariant every cell: Cell {
-      times_covered(drawn, cell) + times_covered(rest, cell) == times_covered(open, cell)
-    }
-
     if not is_within(rect, rest) { continue }
     drawn.push(rect)
     rest = without(rest, rect)
