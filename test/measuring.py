@@ -196,10 +196,18 @@ def lines_in(bars):
     return int(sum(rect.lines for rect in bars))
 
 
+def run(folder, edition, *options):
+    """Saves the dummies in the folder, and returns the report."""
+    return subprocess.run([os.environ["PROGRAM"], "--out", folder, *options], input=json.dumps(edition),
+                          stdout=subprocess.PIPE, text=True, check=True).stdout
+
+
 def check(folder, edition):
+    return check_saved(folder, edition, run(folder, edition))
+
+
+def check_saved(folder, edition, report):
     """Returns how many ads and jumps are drawn, and the lines that are drawn of each story."""
-    report = subprocess.run([os.environ["PROGRAM"], "--out", folder], input=json.dumps(edition),
-                            stdout=subprocess.PIPE, text=True, check=True).stdout
     xml.parse(f"{folder}/overview.svg")
 
     drawn, runs = [], {story["slug"]: [] for story in edition["stories"]}
