@@ -90,7 +90,8 @@ pub fn Board.put_block(edit self, index: Size, page: Int, block: Block) -> Bool 
 }
 
 fn can_take(tonight: Edition, run: Run, page: Size, block: Block) -> Bool {
-  if block.headline_lines < 0 or not fitting.is_well_formed(block) { return false }
+  if not fitting.is_headline_depth(block.headline_lines) { return false }
+  if not fitting.is_well_formed(block) { return false }
   last = run.parts.last()
     else return tonight.may_start(run.story, page)
       and (block.picture is none or block.picture == run.story.picture)

@@ -109,6 +109,8 @@ pub fn first_headline_depth(length: Int, is_lead: Bool) -> Int {
   if is_lead { lead_headline_lines } else { 4 }
 }
 
+pub fn is_headline_depth(lines: Int) -> Bool { lines is 3 | 4 or lines == lead_headline_lines }
+
 // Returns the least depth in which a story of this length can lead a page with its picture, or none
 // if it's too short to fill the legs beside the picture.
 pub fn shallowest_lead(length: Int, picture: Picture, columns: Int) -> Int? {

@@ -49,7 +49,7 @@ test "a plan that breaks a rule is damaged, even if its checksum is right" {
     2 => saved.pages[1].ads[0].name = "Cars"
     3 => saved.stories[0].reverse()
     4 => saved.stories[0][1].page = 3
-    5 => saved.stories[0][0].headline_lines = 60
+    5 => saved.stories[0][0].headline_lines = each(0, 5, 60)
     6 => saved.stories[0][0].picture = Picture { columns: 1, lines: 5 }
     7 => saved.edition.stories[0].lines = 66
     8 => saved.edition.pages[0].flag = 61
