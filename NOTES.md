@@ -7,6 +7,8 @@
   that takes open space does, so a new page has no lead.
 - In a revision, should a kept story be cut to share its page with a new one that's promised it too?
   Today it keeps its block, and the new one may be held.
+- In a revision, should a priority 1 story stay held beside new open space that's too small for its
+  text, as it can in a first plan? Today it runs cut there, since a lesser story would.
 
 ## Rules that must always hold
 1. Every ad appears once, at its booked size, or is reported as unplaced.
@@ -133,7 +135,8 @@ All of these hold in a revision, whatever the folder contains.
   of a flag or a headline, and what a writer is told, don't count.
 
 **Files**
-- Every run saves its plan beside the dummies. If they can't all be saved, the old plan stays.
+- Every run saves its plan beside the dummies. If they can't all be saved, the old plan stays. If only
+  the report is lost, the plan has been replaced already.
 - The folder that `--keep` names may be the output folder. If it has no readable plan, the exit code
   is 2. For a damaged plan, or a grid with other columns or lines, it's 1. The message says which, and
   nothing is saved. A plan that was edited by hand counts as damaged.

@@ -7,9 +7,10 @@ measured SVG dummy of each page, which tells each writer how many lines to trim 
     stet build
     tmp/main examples/gazette.json --out dummies
 
-That saves `page-01.svg` and so on, and `overview.svg` with every spread. It prints a report of the
-ads, the unplaced ads, the stories and the open space. `--scale 100` draws the pages at their
-printed size, in place of 40%. With no file, the edition comes from standard input:
+That saves `page-01.svg` and so on, `overview.svg` with every spread, and `saved-plan.json` for a
+later revision. It prints a report of the ads, the unplaced ads, the stories and the open space.
+`--scale 100` draws the pages at their printed size, in place of 40%. With no file, the edition comes
+from standard input:
 
     echo '{"grid": {"columns": 4, "lines": 60}, "pages": [{}, {}],
            "ads": [{"name": "Acme", "columns": 2, "lines": 30}],
@@ -19,7 +20,8 @@ On a dummy, ads are yellow and open space is violet. A gray bar is a line of tex
 line to add, a red rule ends a story that has to be trimmed, and jumps are blue.
 
 The exit code is 0 once the dummies are saved, even if an ad is unplaced or a story is held. It's 1
-for a mistake in the edition, 2 for a wrong option or an unreadable file, and 3 if output was lost.
+for a mistake in the edition, or a kept plan that's damaged or has another grid. It's 2 for a wrong
+option, or an unreadable file or plan, and 3 if output was lost.
 
 ## The edition
 Widths are in columns, and depths are in lines of body type. Fields in bold are required.
@@ -90,13 +92,48 @@ other blocks can move and use the room. That plan is refused if it costs a promi
 story lines, other than for a lead's deeper headline on a trimmed story that had been held. It's also
 refused if it holds more stories, with no gain to such a one.
 
+## Revising a plan
+Once the dummies are out, change the edition and name their folder:
+
+    tmp/main examples/gazette.json --keep dummies
+
+Ads and stories stay where they were, if they still may, and the rest is placed around them. NOTES.md
+has the rules. The dummies go to `--out` as usual, which may be the same folder. The report ends with
+what has moved, and the pages whose dummies have to be handed out again:
+
+    CHANGES
+    kind   name  was  now
+    ad     Bank  2    -
+    story  FIRE  -    3
+
+    Pages to make up again: 2, 3
+
+A page isn't listed if only its writers' instructions have changed, so see the STORIES table for those.
+
+None of the searches under "Making room" is run. A revision places one thing at a time:
+- An ad tries every place where it would rest on the foot of a page or on another ad, including
+  hollows. If it finds none, the other new ads on one page are moved for it. Of places that oust
+  the same, it prefers one that leaves room for a story that was promised the page, but it doesn't
+  move again for that story.
+- Promised stories start first, and the rest go by priority. Each takes the first space that holds
+  all of it, or else as few blocks as it can. It weighs its picture against the lines that it costs.
+- If a promised story is only cut, and ousting a promised or priority 1 story would get that one held
+  or newly cut by over half, that one keeps its whole block.
+- If a promised story is still held, it shares a space with one other new story that was promised the
+  page.
+
+So after many changes, a run without `--keep` may use the space better.
+
 ## How sure it is
 **Proved,** of the plan for any edition, without relying on the audit below. Most of these claims are
-on `proposed` in src/plan.stet, in the terms of src/rules.stet.
+on `proposed` in src/plan.stet, in the terms of src/rules.stet. They're on `proposed` in
+src/revision.stet too, for a revision of any plan at all. There they hold because each ad and block is
+checked as it's put on its page, by src/board.stet.
 - Every ad appears once, at its booked size, or is listed as unplaced.
 - An ad that runs has the page, section, side and edge that it was promised. No page has declared
   rivals, or is over its ad limit.
 - After ads have moved for a story, every ad that ran still does, and none is new to the front page.
+  In a revision, no ad moves once it's been kept. Choosing those to keep is only tested.
 - Ads, stories and open space cover each page exactly once below its flag, and nothing runs off it.
   A story's headline, picture and legs cover its block exactly once.
 - Every story is accounted for once, and only runs on pages that it may. A picture that runs has its
@@ -110,8 +147,8 @@ The proofs start from the edition once it's read, and stop at the plan and the l
 before anything is drawn or printed. They don't say that planning always finishes without a panic.
 Nor do they say that a plan is a good one: leaving out every ad and story would meet them.
 
-**Checked on every run,** by an audit before anything is saved. If that fails, the program stops with
-exit code 101, and saves no dummies.
+**Checked on every run,** including a revision, by an audit before anything is saved. If that fails,
+the program stops with exit code 101, and saves no dummies.
 - No promised story is held while one that wasn't promised its page has a block there that could
   take it whole. This isn't proved.
 - No priority 1 story is held while a less important one with no promised page has a block that
@@ -123,6 +160,11 @@ exit code 101, and saves no dummies.
 - Reading the edition, and the reasons given for what's left out.
 - The report and the drawings. On large editions, the SVG files are measured: every ad, the cover of
   each page, and each story's gray and green bars against its tag, its margin note and the report.
+- Saving a plan and reading it back, and refusing a damaged one.
+- That a revision moves nothing if the edition is unchanged or writers have done as told, and lists
+  exactly the pages that differ. Generated editions are revised three times over, and their pages
+  compared cell by cell. On a large one, the SVG files are compared. Which ads and stories' starts are
+  kept is tested on generated editions too, and the rest of a revision's rules on cases made by hand.
 - The rules in NOTES.md on leads, headlines, short ends, heavy cuts, lines to add and dropped
   pictures, on generated editions. The lead is only tested against stories that would fit whole in a
   top corner, on pages that no other story was promised. The loss of over half is a forecast, so the
