@@ -3,8 +3,8 @@
 ## Open questions
 - In a revision, should an ad take open space on the front sooner than oust a story inside? Today
   the front is the very last resort, so it ousts even a promised or priority 1 story first.
-- In a revision, should a story that starts at the top of a page get a lead's headline? Today nothing
-  that takes open space does, so a new page has no lead.
+- In a revision, should a story that starts at the top of a page get a lead's headline? Today
+  nothing that takes open space does, so a new page has no lead.
 - In a revision, should a kept story be cut to share its page with a new one that's promised it too?
   Today it keeps its block, and the new one may be held.
 - In a revision, should a priority 1 story stay held beside new open space that's too small for its
@@ -104,13 +104,13 @@ All of these hold in a revision, whatever the folder contains.
   promises, even if the ad under it goes. Where such ads would now be rivals or pass a limit, those
   promised that page come first, then the edition's order. No kept ad moves.
 - A story keeps its blocks and headline depths if its picture's size is unchanged and it may still
-  start there, below the flag. It loses any continuation that may no longer be where it is, and those
-  after. A picture that was dropped stays dropped.
+  start there, below the flag. It loses any continuation that may no longer be where it is, and
+  those after. A picture that was dropped stays dropped.
 - Its new length is poured through its blocks in order, and the writer is told the difference,
   however large a trim. A continuation left with under 15 written lines is freed.
 - If a story has shrunk, and its writer would add more than the limit above, its last block is
-  shortened from the foot to the least depth that holds its text and picture. As in any block, no leg
-  is under 3 lines.
+  shortened from the foot to the least depth that holds its text and picture. As in any block, no
+  leg is under 3 lines.
 
 **What a revision places around that**
 - Whatever is new, not kept or still left out, including ends of 15 lines or more, takes open space
@@ -122,8 +122,8 @@ All of these hold in a revision, whatever the folder contains.
   it needs to run whole there, or as nearly whole as it can.
 - An ousted story is placed again like a new one. One that only loses a continuation keeps its
   earlier parts.
-- What was left out before, and is unchanged, ousts nothing unless rule 7 or 10 requires it. Nor is it
-  offered a page again that's just as it was. A change to any of its fields counts.
+- What was left out before, and is unchanged, ousts nothing unless rule 7 or 10 requires it. Nor is
+  it offered a page again that's just as it was. A change to any of its fields counts.
 
 **A revision's report**
 - Its last table, CHANGES, is left out if it's empty. It lists each ad, then each story, whose
@@ -135,11 +135,11 @@ All of these hold in a revision, whatever the folder contains.
   of a flag or a headline, and what a writer is told, don't count.
 
 **Files**
-- Every run saves its plan beside the dummies. If they can't all be saved, the old plan stays. If only
-  the report is lost, the plan has been replaced already.
+- Every run saves its plan beside the dummies. If they can't all be saved, the old plan stays. If
+  only the report is lost, the plan has been replaced already.
 - The folder that `--keep` names may be the output folder. If it has no readable plan, the exit code
-  is 2. For a damaged plan, or a grid with other columns or lines, it's 1. The message says which, and
-  nothing is saved. A plan that was edited by hand counts as damaged.
+  is 2. For a damaged plan, or a grid with other columns or lines, it's 1. The message says which,
+  and nothing is saved. A plan that was edited by hand counts as damaged.
 - The dummies go in ./dummies unless `--out` names a folder. A run replaces the files of the same
   names, and removes the page files that it made for a longer edition.
 - Each file is saved whole, but a run that fails or is killed may leave pages of two editions.

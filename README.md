@@ -9,8 +9,8 @@ measured SVG dummy of each page, which tells each writer how many lines to trim 
 
 That saves `page-01.svg` and so on, `overview.svg` with every spread, and `saved-plan.json` for a
 later revision. It prints a report of the ads, the unplaced ads, the stories and the open space.
-`--scale 100` draws the pages at their printed size, in place of 40%. With no file, the edition comes
-from standard input:
+`--scale 100` draws the pages at their printed size, in place of 40%. With no file, the edition
+comes from standard input:
 
     echo '{"grid": {"columns": 4, "lines": 60}, "pages": [{}, {}],
            "ads": [{"name": "Acme", "columns": 2, "lines": 30}],
@@ -97,9 +97,9 @@ Once the dummies are out, change the edition and name their folder:
 
     tmp/main examples/gazette.json --keep dummies
 
-Ads and stories stay where they were, if they still may, and the rest is placed around them. NOTES.md
-has the rules. The dummies go to `--out` as usual, which may be the same folder. The report ends with
-what has moved, and the pages whose dummies have to be handed out again:
+Ads and stories stay where they were, if they still may, and the rest is placed around them.
+NOTES.md has the rules. The dummies go to `--out` as usual, which may be the same folder. The report
+ends with what has moved, and the pages whose dummies have to be handed out again:
 
     CHANGES
     kind   name  was  now
@@ -108,7 +108,8 @@ what has moved, and the pages whose dummies have to be handed out again:
 
     Pages to make up again: 2, 3
 
-A page isn't listed if only its writers' instructions have changed, so see the STORIES table for those.
+A page isn't listed if only its writers' instructions have changed, so see the STORIES table for
+those.
 
 None of the searches under "Making room" is run. A revision places one thing at a time:
 - An ad tries every place where it would rest on the foot of a page or on another ad, including
@@ -117,18 +118,18 @@ None of the searches under "Making room" is run. A revision places one thing at 
   move again for that story.
 - Promised stories start first, and the rest go by priority. Each takes the first space that holds
   all of it, or else as few blocks as it can. It weighs its picture against the lines that it costs.
-- If a promised story is only cut, and ousting a promised or priority 1 story would get that one held
-  or newly cut by over half, that one keeps its whole block.
-- If a promised story is still held, it shares a space with one other new story that was promised the
-  page.
+- If a promised story is only cut, and ousting a promised or priority 1 story would get that one
+  held or newly cut by over half, that one keeps its whole block.
+- If a promised story is still held, it shares a space with one other new story that was promised
+  the page.
 
 So after many changes, a run without `--keep` may use the space better.
 
 ## How sure it is
 **Proved,** of the plan for any edition, without relying on the audit below. Most of these claims are
 on `proposed` in src/plan.stet, in the terms of src/rules.stet. They're on `proposed` in
-src/revision.stet too, for a revision of any plan at all. There they hold because each ad and block is
-checked as it's put on its page, by src/board.stet.
+src/revision.stet too, for a revision of any plan at all. There they hold because each ad and block
+is checked as it's put on its page, by src/board.stet.
 - Every ad appears once, at its booked size, or is listed as unplaced.
 - An ad that runs has the page, section, side and edge that it was promised. No page has declared
   rivals, or is over its ad limit.
@@ -163,8 +164,9 @@ the program stops with exit code 101, and saves no dummies.
 - Saving a plan and reading it back, and refusing a damaged one.
 - That a revision moves nothing if the edition is unchanged or writers have done as told, and lists
   exactly the pages that differ. Generated editions are revised three times over, and their pages
-  compared cell by cell. On a large one, the SVG files are compared. Which ads and stories' starts are
-  kept is tested on generated editions too, and the rest of a revision's rules on cases made by hand.
+  compared cell by cell. On a large one, the SVG files are compared. Which ads and stories' starts
+  are kept is tested on generated editions too, and the rest of a revision's rules on cases made by
+  hand.
 - The rules in NOTES.md on leads, headlines, short ends, heavy cuts, lines to add and dropped
   pictures, on generated editions. The lead is only tested against stories that would fit whole in a
   top corner, on pages that no other story was promised. The loss of over half is a forecast, so the
