@@ -53,6 +53,13 @@ test "a kept story's end goes on in open space once it has 15 lines" {
   expect places(revise(narrow([0, 0, 0], [fire(71)]), kept)) == ["FIRE 2 1 1-60", "FIRE 3 1 1-19"]
 }
 
+test "a kept continuation of just 15 lines stays the last, even if a page is added" {
+  line = each(42, 43)
+  kept = kept_with(narrow([0, 0], [fire(110)]), ["FIRE 1 1 1-60", "FIRE 2 1 {line}-60"])
+  expect revise(narrow([0, 0, 0], [fire(110)]), kept).runs[0].parts.map(part => part.lines)
+    == if line == 43 { [55, 15][..] } else { [55, 15, 40][..] }
+}
+
 test "a held story isn't offered a page again until one of the two has changed" {
   kept = kept_with(narrow([1], [fire(70)]), [])
   expect places(revise(narrow([1], [fire(70), Story { slug: "CUP", lines: 9, page: 2 }]), kept))
