@@ -1,14 +1,15 @@
 # Notes
 
 ## Open questions
-- In a revision, should an ad take open space on the front sooner than oust a story inside? Today
-  the front is the very last resort, so it ousts even a promised or priority 1 story first.
-- In a revision, should a story that starts at the top of a page get a lead's headline? Today
-  nothing that takes open space does, so a new page has no lead.
-- In a revision, should a kept story be cut to share its page with a new one that's promised it too?
-  Today it keeps its block, and the new one may be held.
-- In a revision, should a priority 1 story stay held beside new open space that's too small for its
-  text, as it can in a first plan? Today it runs cut there, since a lesser story would.
+- Should rules 7 and 10 pass over closed pages? The ticket on `--closed` doesn't name them, so they
+  stand. Today a revision is refused if it would hold a promised or priority 1 story, while a block
+  that a closed page needs could take it. The desk has to drop the promise, lower the priority or
+  reopen the page.
+- Should rule 9 pass over closed pages? The ticket lets a story there change length by any amount.
+  Today a revision is refused if that leaves under 15 written lines in a continuation that's on a
+  closed page, or that one points to.
+- Should a story that jumps to or from a closed page be cut on its other page, to let in a late ad
+  or story? Today it keeps that block, even on the front.
 
 ## Rules that must always hold
 1. Every ad appears once, at its booked size, or is reported as unplaced.
@@ -28,6 +29,8 @@
 11. If the edition is unchanged, or writers have only done as told, a revision moves nothing, brings
     nothing in and takes nothing out, and those writers' stories fit.
 12. A page that a revision doesn't list to make up again has everything where the kept plan had it.
+13. A closed page has everything where the kept plan had it.
+14. A run that's refused leaves the output folder as it was.
 
 All of these hold in a revision, whatever the folder contains.
 
@@ -114,7 +117,8 @@ All of these hold in a revision, whatever the folder contains.
 
 **What a revision places around that**
 - Whatever is new, not kept or still left out, including ends of 15 lines or more, takes open space
-  by the rules above, ads first. A story may be cut or continued there, and gets no lead's headline.
+  by the rules above, ads first. A story may be cut or continued there, even at priority 1, and gets
+  no lead's headline. A kept story isn't cut to share its page with a new one that's promised it.
 - An ad that finds none ousts stories, sparing promised and priority 1 ones if it can, and then the
   more important. The front comes after all that.
 - A promised or priority 1 story with no kept block, that would be held or lose over half, ousts the
@@ -124,6 +128,20 @@ All of these hold in a revision, whatever the folder contains.
   earlier parts.
 - What was left out before, and is unchanged, ousts nothing unless rule 7 or 10 requires it. Nor is
   it offered a page again that's just as it was. A change to any of its fields counts.
+
+**Closed pages**
+- A closed page's open space is offered to nothing, and nothing on it is ousted or shortened. A
+  writer is told the difference, however large.
+- Its "Continued on" and "from page" stay too. So a story that ends there isn't continued, and one
+  that's there isn't ousted from an earlier page, or from the page that it jumps to.
+- If such a block on another page can't be kept, because of a deeper flag or a new picture, the
+  story gets another in that page's open space, ahead of any new ad.
+- A story that starts on a closed page can't gain, lose or resize a picture, but one that was
+  dropped there may change or go.
+- If a closed page can't stay as it is, or rule 7, 9 or 10 would be broken, the exit code is 1. The
+  message names the lowest closed page that's in the way. No ad is left out to avoid that.
+- Closing isn't saved. But what was left out for it counts as left out before, so by rule 11 it
+  doesn't come in just because a later run leaves the page open.
 
 **A revision's report**
 - Its last table, CHANGES, is left out if it's empty. It lists each ad, then each story, whose
