@@ -68,9 +68,12 @@ fn paste_up(plan: Plan, page: Size) -> PasteUp? {
   PasteUp { flag: pile.flag, ads: ads.sorted_by(ad => ad.0), parts }
 }
 
+// A page that only one of the plans has differs too.
+pub fn differs(plan: Plan, kept: Kept, number: Int) -> Bool {
+  paste_up(plan, number - 1) != paste_up(kept.plan, number - 1)
+}
+
 // Lists the numbers of tonight's pages that are new, or differ from the kept plan's.
 pub fn pages_to_make_up(plan: Plan, kept: Kept) -> List<Int> {
-  List
-    .filled_by(plan.piles.size, page => page + 1)
-    .filter(number => paste_up(plan, number - 1) != paste_up(kept.plan, number - 1))
+  List.filled_by(plan.piles.size, page => page + 1).filter(number => differs(plan, kept, number))
 }

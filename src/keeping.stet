@@ -15,7 +15,7 @@ pub fn what_is_kept(tonight: Edition, kept: Kept) -> Board {
 
   earlier = Map.of(kept.plan.runs, run => (run.story.slug, run))
   for index, story in tonight.stories {
-    keep_story(edit board, index, earlier.get(story.slug) else continue)
+    keep_story(edit board, kept, index, earlier.get(story.slug) else continue)
   }
 
   board
@@ -38,11 +38,11 @@ fn keep_ads(edit board: Board, kept: Kept, page: Size) {
 }
 
 // The board refuses a block where the story may no longer be, and a continuation that's a scrap.
-fn keep_story(edit board: Board, index: Size, earlier: Run) {
+fn keep_story(edit board: Board, kept: Kept, index: Size, earlier: Run) {
   story = board.tonight.stories[index]
   if story.picture != earlier.story.picture { return }
   for part in earlier.parts {
-    block = if story.lines < earlier.story.lines {
+    block = if story.lines < earlier.story.lines and not kept.is_closed(part.page - 1) {
       shortened(part.block, board.runs[index])
     } else {
       part.block

@@ -12,6 +12,7 @@ import ./stacking
 
 type Search {
   board: read Board,
+  kept: read Kept,
   left_out: Set<Ad>,         // The kept plan had no place for these, just as they are now.
   is_as_it_was: List<Bool>,  // For each page, this says whether it offers them nothing new.
   // For each page, these stories were promised it and have yet to start.
@@ -48,7 +49,7 @@ pub fn place_ads(edit board: Board, kept: Kept) -> Bool {
 }
 
 fn Search.of(board: Board, kept: Kept) -> Search {
-  from board
+  from board, kept
 
   tonight = board.tonight
   is_as_it_was = tonight.page_indexes().map(page => {
@@ -64,7 +65,7 @@ fn Search.of(board: Board, kept: Kept) -> Search {
   }
 
   left_out = Set.of(kept.plan.unplaced.map(each => each.ad))
-  Search { board, left_out, is_as_it_was, promised, spare: advertising.spare_space(tonight) }
+  Search { board, kept, left_out, is_as_it_was, promised, spare: advertising.spare_space(tonight) }
 }
 
 // One ad may leave room for another that had found none, or give it something to rest on.
@@ -136,6 +137,7 @@ fn Search.displacing(
 
 // Lists the places that the ad may have on the page, with the one that piles best first.
 fn Search.offers(self, piles: [Pile], page: Size, booking: Frozen<Booking>) -> List<(Cost, Rect)> {
+  if @kept.is_closed(page) { return [] }
   pile = piles[page]
   if advertising.passes_limit(@board.tonight, page, pile, booking.ad) { return [] }
   if pile.has_rival_of(booking) { return [] }
@@ -143,7 +145,10 @@ fn Search.offers(self, piles: [Pile], page: Size, booking: Frozen<Booking>) -> L
   if rects.is_empty() { return [] }
 
   occupants = @occupants(piles, page)
-  offers = rects.map(rect => (@cost(pile, page, occupants, rect), rect))
+  pinned = occupants.filter(each => @kept.pinned_by(@board.runs[each.story], page) is not none)
+  offers = rects
+    .filter(rect => pinned.all(each => overlap(each.rect, rect) is none))
+    .map(rect => (@cost(pile, page, occupants, rect), rect))
   if not @left_out.has(booking.ad) { return offers }
 
   has_passed_up = @is_as_it_was[page]

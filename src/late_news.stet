@@ -16,6 +16,7 @@ import ./run { Run, jump_lines }
 
 // What the kept plan left out, and the space that it passed up.
 type History {
+  kept: read Kept,
   runs: Map<Text, Run>,       // These are listed by slug.
   spaces: List<List<Rect>?>,  // These are listed by page.
   unkept: List<Int>,          // These stories have no kept block.
@@ -28,6 +29,7 @@ pub fn place_stories(edit board: Board, kept: Kept) {
 
   tonight = board.tonight
   history = History {
+    kept,
     runs: Map.of(kept.plan.runs, run => (run.story.slug, run)),
     spaces: tonight.page_indexes().map(page => kept.spaces_on(tonight, page)),
     unkept: List
@@ -85,7 +87,7 @@ fn History.is_as_it_was(self, run: Run) -> Bool { @runs.get(run.story.slug) == r
 fn History.queue(self, board: Board) -> List<Int> {
   List
     .filled_by(board.runs.size, index => index)
-    .filter(index => board.runs[index].is_held() or flow.wants_continuing(board.runs[index]))
+    .filter(index => @wants_space(board.runs[index]))
     .sorted_by(index => {
       run = board.runs[index]
       promised = if run.is_held() { Int(run.story.page else 0) } else { 0 }
@@ -93,13 +95,28 @@ fn History.queue(self, board: Board) -> List<Int> {
     })
 }
 
-// Lists each page's largest spaces, but not those that the story has passed up as it is.
-fn History.spaces_for(self, board: Board, run: Run) -> List<List<Rect>> {
-  has_passed_up = @is_as_it_was(run)
+// A story that ends on a closed page can't be given a jump line.
+fn History.wants_space(self, run: Run) -> Bool {
+  last = run.parts.last() else return true
+  flow.wants_continuing(run) and not @kept.is_closed(last.page - 1)
+}
+
+// Lists each page's largest spaces. A closed page has none to offer.
+fn History.on_offer(self, board: Board) -> List<List<Rect>> {
   board.tonight.page_indexes().map(page => {
-    spaces = leftovers.largest_spaces(board.open[page])
-    if has_passed_up and @spaces[page] == spaces { List<Rect>() } else { spaces }
+    if @kept.is_closed(page) { List<Rect>() } else { leftovers.largest_spaces(board.open[page]) }
   })
+}
+
+// Leaves out the spaces that the story has passed up as it is.
+fn History.spaces_for(self, board: Board, run: Run) -> List<List<Rect>> {
+  var offered = @on_offer(board)
+  if not @is_as_it_was(run) { return offered }
+  for page, edit spaces in offered {
+    if @spaces[page] == spaces { spaces.clear() }
+  }
+
+  offered
 }
 
 fn History.take_open_space(self, edit board: Board, index: Size) {

@@ -58,7 +58,10 @@ fn revise(tonight: Edition, kept_folder: Path, folder: Path, scale: sheet.Scale)
   }
 
   check_grid(tonight, kept)
-  layout = revision.revise(tonight, kept)
+  layout = revision.revise(tonight, kept) catch e {
+    fail Failure.invalid("page {e.number} is closed, and the revision can't leave it as it is")
+  }
+
   save(folder, tonight, layout, scale, lock)
   report.revision_report(tonight, layout, kept)
 }

@@ -14,7 +14,7 @@ fn History.make_way(self, edit board: Board, index: Size) {
   var emptied = copy board, spared = List<Int>()
   emptied.take_back(index)
   loop {
-    (opening, gained) = first_gain(emptied, was, index, spared) else return
+    (opening, gained) = @first_gain(emptied, was, index, spared) else return
     var trial = gained
 
     // To save a story that's only cut, no other essential one is held, or newly cut by over half.
@@ -34,7 +34,13 @@ fn History.make_way(self, edit board: Board, index: Size) {
 }
 
 // Returns the best opening that places more of the story than it had, and the board with it there.
-fn first_gain(emptied: Board, was: Run, index: Size, spared: [Int]) -> (Opening, Board)? {
+fn History.first_gain(
+  self,
+  emptied: Board,
+  was: Run,
+  index: Size,
+  spared: [Int],
+) -> (Opening, Board)? {
   claim if result is some((_, board)) { board.has_ads_of(emptied) }
 
   var story = candidate(emptied.runs[index], was.story.picture)
@@ -43,8 +49,9 @@ fn first_gain(emptied: Board, was: Run, index: Size, spared: [Int]) -> (Opening,
 
   var openings = List<Opening>()
   for page, occupants in occupants_for(emptied, was.story, spared) {
-    if occupants.is_empty() { continue }
-    openings.push(opening_on(emptied, page, story, occupants) else continue)
+    movable = occupants.filter(each => @kept.pinned_by(emptied.runs[each.story], page) is none)
+    if movable.is_empty() { continue }
+    openings.push(opening_on(emptied, page, story, movable) else continue)
   }
 
   openings.sort_by(opening => {
@@ -56,7 +63,7 @@ fn first_gain(emptied: Board, was: Run, index: Size, spared: [Int]) -> (Opening,
     var trial = copy emptied
     for each in opening.ousted { trial.take_back(each.story, opening.place.page) }
     put(edit trial, index, opening.place)
-    pour(edit trial, index, trial.open.map(open => leftovers.largest_spaces(open)), none)
+    pour(edit trial, index, @on_offer(trial), none)
     if trial.runs[index].trimmed < was.trimmed { return (opening, trial) }
   }
 

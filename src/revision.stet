@@ -1,5 +1,6 @@
 // Revises a kept plan to suit tonight's edition.
 import ./audit
+import ./closing
 import ./edition { Ad, Edition }
 import ./keeping
 import ./late_ads
@@ -9,12 +10,13 @@ import ./plan_file { Kept }
 import ./rules
 
 pub fn revise(tonight: Edition, kept: Kept) -> Plan {
-  claim result == proposed(tonight, kept)
+  claim if succeeds { result == proposed(tonight, kept) }
 
   // No revision gets out unless it has passed the audit.
-  claim audit.find_fault(tonight, result) is none
+  claim if succeeds { audit.find_fault(tonight, result) is none }
 
   plan = proposed(tonight, kept)
+  closing.check(plan, kept)
   if audit.find_fault(tonight, plan) is some(fault) {
     panic("the revision is unsound: {fault.message}")
   }

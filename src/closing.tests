@@ -1,0 +1,117 @@
+import ./desk { kept_with, paper, places }
+import ./edition { Ad, Edition, Picture, Story }
+import ./report
+import ./revision { revise }
+
+fn closing(kept: Kept, numbers: [Int]) -> Kept { Kept { ..kept, closed: Set.of(numbers) } }
+
+// Each inside page has an ad, and page 3 has another and a story.
+fn booked() -> Kept {
+  ads: List<Ad> = ["Bank", "Cars", "Deli", "Zoo"].map(name => Ad { name, columns: 1, lines: 10 })
+  kept_with(Edition { ..paper(1, 4), ads, stories: [Story { slug: "VOTE", lines: 37 }] }, [
+    "Bank 2 1 51-60", "Cars 3 1 51-60", "Deli 3 1 41-50", "Zoo 4 1 51-60", "VOTE 3 1 1-40",
+  ])
+}
+
+test "a revision is refused if a closed page no longer suits the edition" {
+  var tonight = booked().edition
+  match each(0..12) {
+    0 => _ = tonight.ads.remove(1)
+    1 => tonight.ads[1].lines = 9
+    2 => tonight.ads[1].page = 2
+    3 => tonight.rivals = [["Cars", "Deli"]]
+    4 => tonight.pages[2].ad_limit = 20
+    5 => tonight.pages[2].flag = 1
+    6 => tonight.pages.truncate(2)
+    7 => tonight.stories.clear()
+    8 => tonight.stories[0].page = 1
+    9 => tonight.stories[0].section = "Sport"
+    10 => tonight.stories[0].picture = Picture { columns: 1, lines: 5 }
+    else => tonight.stories[0].slug = "POLL"
+  }
+
+  expect revise(tonight, closing(booked(), [3])) fails PageClosed { number: 3 }
+}
+
+test "the lowest closed page that can't stay is named" {
+  var tonight = booked().edition
+  tonight.pages.truncate(3)
+  expect revise(tonight, closing(booked(), [4, 2])) fails PageClosed { number: 4 }
+  tonight.pages[1].flag = 1
+  expect revise(tonight, closing(booked(), [4, 2])) fails PageClosed { number: 2 }
+}
+
+test "words may change on a closed page, and anything on the others" {
+  var tonight = booked().edition
+  tonight.pages[2].section = "Sport"
+  tonight.stories[0].headline = "Mayor wins"
+  tonight.ads = [tonight.ads[2], tonight.ads[1]]
+  expect places(revise(tonight, closing(booked(), [3])))
+    == ["Cars 3 1 51-60", "Deli 3 1 41-50", "VOTE 3 1 1-40"]
+}
+
+fn with_story(earlier: Edition, story: Story) -> Edition {
+  Edition { ..earlier, stories: earlier.stories + [story] }
+}
+
+test "a closed page's open space goes to no ad, story or continuation" {
+  kept = closing(kept_with(paper(1, 4), []), [2, 4])
+  gym = Ad { name: "Gym", columns: 1, lines: 60 }
+  expect places(revise(Edition { ..paper(1, 4), ads: [gym] }, kept)) == ["Gym 3 1 1-60"]
+  expect places(revise(with_story(paper(1, 4), Story { slug: "FIRE", lines: 112 }), kept))
+    == ["FIRE 1 1 1-60", "FIRE 3 1 1-60"]
+  expect places(revise(with_story(paper(1, 4), Story { slug: "FIRE", lines: 9, page: 2 }), kept))
+    == []
+}
+
+test "a story that has ousted another doesn't go on to a closed page" {
+  earlier = with_story(paper(1, 2), Story { slug: "FETE", lines: 56 })
+  tonight = with_story(earlier, Story { slug: "FIRE", lines: 112, priority: 1 })
+  expect places(revise(tonight, closing(kept_with(earlier, ["FETE 1 1 1-60"]), [2])))
+    == ["FIRE 1 1 1-60"]
+}
+
+// One story fills the first four of five pages.
+fn trial_night(closed: [Int]) -> Kept {
+  earlier = with_story(paper(1, 5), Story { slug: "TRIAL", lines: 224 })
+  closing(kept_with(earlier, [1, 2, 3, 4].map(number => "TRIAL {number} 1 1-60")), closed)
+}
+
+test "a story isn't ousted from a closed page, an earlier one or the one that it jumps to" {
+  kept = trial_night([2])
+  page = each(1..5)
+  (tonight, expected) = each(
+    (
+      Edition { ..kept.edition, ads: [Ad { name: "Gym", columns: 1, lines: 60, page }] },
+      ["Gym 4 1 1-60"] + places(kept.plan)[..3] + ["TRIAL 5 1 1-60"],
+    ),
+    (
+      with_story(kept.edition, Story { slug: "FIRE", lines: 57, page }),
+      places(kept.plan)[..3] + ["TRIAL 5 1 1-60", "FIRE 4 1 1-60"],
+    ),
+  )
+
+  expect places(revise(tonight, kept)) == if page == 4 { expected } else { places(kept.plan) }
+}
+
+fn at_length(lines: Int, closed: [Int]) -> Plan {
+  revise(with_story(paper(1, 5), Story { slug: "TRIAL", lines }), trial_night(closed))
+}
+
+test "a story that ends on a closed page is neither continued nor shortened" {
+  (lines, order) = each((900, "trim 676 lines"), (182, "add 42 lines"))
+  plan = at_length(lines, [4])
+  expect places(plan) == places(trial_night([]).plan)
+  expect report.instruction(plan.runs[0]) == order
+}
+
+test "a story that ends on a later page is continued or shortened there" {
+  expect places(at_length(280, [3]))[3..] == ["TRIAL 4 1 1-60", "TRIAL 5 1 1-60"]
+  expect places(at_length(182, [3]))[3..] == ["TRIAL 4 1 1-18"]
+}
+
+test "a revision is refused sooner than leave a scrap on a closed page, or after its jump" {
+  number = each(3, 4)
+  expect at_length(181, [number]) fails PageClosed { number }
+  expect places(at_length(181, [2])) == places(trial_night([]).plan)[..3]
+}
