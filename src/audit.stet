@@ -1,11 +1,11 @@
 // Checks a finished plan against the edition, for the rules that no single pile or run can keep.
 // It's written from the rules and not from the searches, so that a slip in one is caught here.
 import ./block { picture_area }
-import ./edition { Ad, Edition, Story }
+import ./edition { Ad, Edition, Picture, Story }
 import ./pile { Pile, PlacedAd }
 import ./plan { Plan }
 import ./rect { Rect }
-import ./run { Run }
+import ./run { Part, Run }
 
 pub table Fault          | message: Str {
   ad_lost_or_repeated    | "an ad was lost, changed or repeated"
@@ -75,29 +75,39 @@ fn is_on_its_pages(tonight: Edition, run: Run) -> Bool {
 
 fn is_crowded_out(plan: Plan, run: Run) -> Bool {
   promised = run.story.page else return false
-  run.is_held() and plan.parts_on(promised).any(other => {
-    other.run.story.page != promised and takes_whole(other.part.block.rect, run.story)
-  })
+  run.is_held()
+    and plan.parts_on(promised).any(other => breaks_promise(run.story, other.run.story, other.part))
+}
+
+// Says whether rule 7 of NOTES.md forbids holding the story while the other has this part.
+pub fn breaks_promise(held: Story, other: Story, part: Part) -> Bool {
+  held.page == part.page
+    and other.page != part.page
+    and takes_whole(part.block.rect, held.lines, held.picture)
 }
 
 fn is_held_for_lesser(tonight: Edition, plan: Plan, run: Run) -> Bool {
   if not run.is_held() or run.story.priority > 1 { return false }
-  text = Story { ..run.story, picture: none }
   plan.runs.any(other => {
-    other.story.priority > 1 and other.story.page is none and other.parts.any(part => {
-      tonight.may_start(text, part.page - 1) and takes_whole(part.block.rect, text)
-    })
+    other.parts.any(part => favors_lesser(tonight, run.story, other.story, part))
   })
 }
 
-// This allows for the smallest headline that the story may have, and for legs of 3 lines or more.
-fn takes_whole(rect: Rect, story: Story) -> Bool {
-  body = rect.lines - if story.lines < 40 { 3 } else { 4 }
-  if story.picture is some(size) and (size.columns > rect.columns or size.lines > body) {
-    return false
-  }
+// The same, for rule 10.
+pub fn favors_lesser(tonight: Edition, held: Story, other: Story, part: Part) -> Bool {
+  held.priority == 1
+    and other.priority > 1
+    and other.page is none
+    and tonight.may_start(held, part.page - 1)
+    and takes_whole(part.block.rect, held.lines, none)
+}
 
-  body >= 3 and rect.columns * body >= story.lines + picture_area(story.picture)
+// This allows for the smallest headline that the story may have, and for legs of 3 lines or more.
+fn takes_whole(rect: Rect, lines: Int, picture: Picture?) -> Bool {
+  body = rect.lines - if lines < 40 { 3 } else { 4 }
+  if picture is some(size) and (size.columns > rect.columns or size.lines > body) { return false }
+
+  body >= 3 and rect.columns * body >= lines + picture_area(picture)
 }
 
 // Going down each column from the flag, each rectangle has to start where the last one ended.

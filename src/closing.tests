@@ -1,5 +1,5 @@
 import ./desk { kept_with, paper, places }
-import ./edition { Ad, Edition, Picture, Story }
+import ./edition { Ad, Edition, Page, Picture, Story }
 import ./report
 import ./revision { revise }
 
@@ -114,4 +114,58 @@ test "a revision is refused sooner than leave a scrap on a closed page, or after
   number = each(3, 4)
   expect at_length(181, [number]) fails PageClosed { number }
   expect places(at_length(181, [2])) == places(trial_night([]).plan)[..3]
+}
+
+test "a revision is refused sooner than hold a story that's owed a pinned block" {
+  kept = trial_night([4, 2])
+  (page, number) = each((1, 2), (2, 2), (3, 2), (4, 4))
+  tonight = with_story(kept.edition, Story { slug: "FIRE", lines: 56, page })
+  expect revise(tonight, kept) fails PageClosed { number }
+}
+
+// A promised story fills the front, and lesser ones fill pages 2 and 3.
+fn full_night() -> Edition {
+  stories: List<Story> = ["FLOOD", "VOTE", "FETE"].map(slug => Story { slug, lines: 56 })
+  var night = Edition { ..paper(1, 3), stories }
+  night.stories[0].page = 1
+  night
+}
+
+const full: List<Text> = ["FLOOD 1 1 1-60", "VOTE 2 1 1-60", "FETE 3 1 1-60"]
+
+test "a priority 1 story ousts where it can, and is only held if no lesser block would take it" {
+  var tonight = with_story(full_night(), Story { slug: "FIRE", lines: 56, priority: 1 })
+  kept = kept_with(full_night(), full)
+  expect places(revise(tonight, closing(kept, [3]))) == [full[0], full[2], "FIRE 2 1 1-60"]
+  expect revise(tonight, closing(kept, [3, 2])) fails PageClosed { number: 2 }
+  tonight.stories[3].lines = 57
+  expect places(revise(tonight, closing(kept, [3, 2]))) == full
+}
+
+test "a page that's owed to a story is named if it's lower than one that has changed" {
+  var tonight = with_story(full_night(), Story { slug: "FIRE", lines: 56, page: 2 })
+  tonight.pages[2].flag = 1
+  expect revise(tonight, closing(kept_with(full_night(), full), [2, 3])) fails PageClosed {
+    number: 2,
+  }
+}
+
+test "no page is named for the sake of a story that has lost its own closed page" {
+  var tonight = full_night()
+  tonight.stories[2].priority = 1
+  tonight.pages.truncate(2)
+  expect revise(tonight, closing(kept_with(full_night(), full), [2, 3])) fails PageClosed {
+    number: 3,
+  }
+}
+
+test "a held story that comes to be owed a pinned block runs cut in space that it had passed up" {
+  var earlier = with_story(full_night(), Story { slug: "FIRE", lines: 56, priority: 1 })
+  earlier.stories[1].page = 2
+  earlier.stories[2].page = 3
+  earlier.pages.push(Page { flag: 20 })
+  var tonight = copy earlier
+  tonight.stories[1].page = none
+  expect places(revise(tonight, closing(kept_with(earlier, full), [2])))
+    == full + ["FIRE 4 1 21-60"]
 }

@@ -66,7 +66,7 @@ fn History.take_turn(self, edit board: Board, index: Size) {
   claim board.has_ads_of(old board)
 
   before = copy board.runs[index]
-  @take_open_space(edit board, index)
+  take_open_space(edit board, index, @spaces_for(board, before))
   if not before.is_held() or not before.story.is_essential() { return }
 
   needs_room = if @is_as_it_was(before) {
@@ -78,6 +78,11 @@ fn History.take_turn(self, edit board: Board, index: Size) {
   if not needs_room { return }
   @make_way(edit board, index)
   if board.runs[index].is_held() { @share_page(edit board, index) }
+
+  // A closed page has pinned the block that it's owed, so it takes even space that it passed up.
+  if board.runs[index].is_held() and must_have_room(board, before.story) {
+    take_open_space(edit board, index, @on_offer(board))
+  }
 }
 
 fn History.is_as_it_was(self, run: Run) -> Bool { @runs.get(run.story.slug) == run }
@@ -119,9 +124,8 @@ fn History.spaces_for(self, board: Board, run: Run) -> List<List<Rect>> {
   offered
 }
 
-fn History.take_open_space(self, edit board: Board, index: Size) {
+fn take_open_space(edit board: Board, index: Size, spaces: [List<Rect>]) {
   story = board.tonight.stories[index]
-  spaces = @spaces_for(board, board.runs[index])
   if not board.runs[index].is_held() { return pour(edit board, index, spaces, none) }
 
   pour(edit board, index, spaces, story.picture)

@@ -16,7 +16,7 @@ pub fn revise(tonight: Edition, kept: Kept) -> Plan {
   claim if succeeds { audit.find_fault(tonight, result) is none }
 
   plan = proposed(tonight, kept)
-  closing.check(plan, kept)
+  closing.check(tonight, plan, kept)
   if audit.find_fault(tonight, plan) is some(fault) {
     panic("the revision is unsound: {fault.message}")
   }
