@@ -169,3 +169,51 @@ test "a held story that comes to be owed a pinned block runs cut in space that i
   expect places(revise(tonight, closing(kept_with(earlier, full), [2])))
     == full + ["FIRE 4 1 21-60"]
 }
+
+test "a pinned block that's under a deeper flag is cut again on its page, ahead of a new ad" {
+  kept = trial_night([2])
+  page = each(1, 3)
+  var tonight = Edition { ..kept.edition, ads: [Ad { name: "Gym", columns: 1, lines: 50, page }] }
+  tonight.pages[page - 1].flag = 10
+  plan = revise(tonight, kept)
+  expect places(plan)[page - 1] == "TRIAL {page} 1 11-60" and plan.unplaced.size == 1
+
+  tonight.pages[page - 1].flag = 60
+  expect revise(tonight, kept) fails PageClosed { number: 2 }
+}
+
+// Two stories share the front, and both jump to page 2, which is closed.
+fn two_jumps() -> Kept {
+  stories: List<Story> = ["FLOOD", "VOTE"].map(slug => Story { slug, lines: 82 })
+  placed: List<Text> = ["FLOOD 1 1 1-60", "FLOOD 2 1 1-30", "VOTE 1 2 1-60", "VOTE 2 2 1-30"]
+  closing(kept_with(Edition { ..paper(2, 2), stories }, placed), [2])
+}
+
+test "stories that are cut again don't take each other's place" {
+  var tonight = two_jumps().edition
+  tonight.pages[0].flag = 5
+  expect places(revise(tonight, two_jumps()))
+    == ["FLOOD 1 1 6-60", "FLOOD 2 1 1-30", "VOTE 1 2 6-60", "VOTE 2 2 1-30"]
+}
+
+test "a story that jumps to a closed page may get a picture on the front" {
+  var tonight = two_jumps().edition
+  tonight.stories[0].picture = Picture { columns: 1, lines: 10 }
+  plan = revise(tonight, two_jumps())
+  expect places(plan) == places(two_jumps().plan)
+  expect not report.has_lost_picture(plan.runs[0]) and plan.runs[0].trimmed == 10
+}
+
+test "a picture that was dropped on a closed page may change or go, but one that ran may not" {
+  picture = Picture { columns: 1, lines: 10 }
+  var earlier = with_story(paper(1, 1), Story { slug: "FIRE", lines: 46, picture })
+  var tonight = copy earlier
+  tonight.stories[0].picture = each(Picture { ..picture, lines: 9 }, none)
+  expect revise(tonight, closing(kept_with(earlier, ["FIRE 1 1 1-60"]), [1])) fails PageClosed {
+    number: 1,
+  }
+
+  earlier.stories[0].picture = Picture { columns: 2, lines: 10 }
+  dropped = Kept { edition: earlier, plan: revise(earlier, kept_with(paper(1, 1), [])) }
+  expect places(revise(tonight, closing(dropped, [1]))) == ["FIRE 1 1 1-50"]
+}

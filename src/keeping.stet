@@ -3,9 +3,13 @@ import ./block { Block }
 import ./board { Board }
 import ./edition { Edition }
 import ./fitting
+import ./flow
+import ./late_news
+import ./leftovers
 import ./plan_file { Kept }
-import ./rect { Rect }
-import ./run { Run }
+import ./rect { Rect, without }
+import ./report
+import ./run { Run, jump_lines }
 
 pub fn what_is_kept(tonight: Edition, kept: Kept) -> Board {
   claim result.is_for(tonight)
@@ -16,6 +20,10 @@ pub fn what_is_kept(tonight: Edition, kept: Kept) -> Board {
   earlier = Map.of(kept.plan.runs, run => (run.story.slug, run))
   for index, story in tonight.stories {
     keep_story(edit board, kept, index, earlier.get(story.slug) else continue)
+  }
+
+  for index, story in tonight.stories {
+    rejoin(edit board, kept, index, earlier.get(story.slug) else continue)
   }
 
   board
@@ -40,7 +48,8 @@ fn keep_ads(edit board: Board, kept: Kept, page: Size) {
 // The board refuses a block where the story may no longer be, and a continuation that's a scrap.
 fn keep_story(edit board: Board, kept: Kept, index: Size, earlier: Run) {
   story = board.tonight.stories[index]
-  if story.picture != earlier.story.picture { return }
+  is_past_use = report.has_lost_picture(earlier) and kept.is_closed(earlier.parts[0].page - 1)
+  if story.picture != earlier.story.picture and not is_past_use { return }
   for part in earlier.parts {
     block = if story.lines < earlier.story.lines and not kept.is_closed(part.page - 1) {
       shortened(part.block, board.runs[index])
@@ -58,4 +67,41 @@ fn shortened(block: Block, run: Run) -> Block {
   if block.room() - lines <= fitting.most_to_add(run.story.lines, block) { return block }
   depth = block.headline_lines + fitting.body_depth(lines, block.picture, block.rect.columns)
   Block { ..block, rect: Rect { ..block.rect, lines: depth } }
+}
+
+// A closed page's jumps have to stay true. So if the story has lost a block that one pins, it gets
+// another on the same page, and then its closed blocks back.
+fn rejoin(edit board: Board, kept: Kept, index: Size, earlier: Run) {
+  pinned = earlier.parts.filter(part => kept.pinned_by(earlier, part.page - 1) is not none)
+  for at in board.runs[index].parts.size..pinned.size {
+    page = pinned[at].page - 1
+    if page >= board.open.size or (at == 0 and kept.is_closed(page)) { return }
+    block = if kept.is_closed(page) {
+      pinned[at].block
+    } else {
+      later = pinned[at + 1..].sum(part => part.lines)
+      new_block(board, kept, board.runs[index], page, later) else return
+    }
+
+    if not board.put_block(index, page, block) { return }
+  }
+}
+
+// Finds the story's next block, which leaves `later` lines for those after it. It stays out of the
+// other stories' pinned blocks, since they may have to rejoin too.
+fn new_block(board: Board, kept: Kept, run: Run, page: Size, later: Int) -> Block? {
+  var open = copy board.open[page]
+  for other in kept.plan.parts_on(page + 1) {
+    if other.run.story.slug != run.story.slug and kept.pinned_by(other.run, page) is not none {
+      open = without(open, other.part.block.rect)
+    }
+  }
+
+  var story = late_news.candidate(run, if run.is_held() { run.story.picture } else { none })
+  story.may_drop_picture = true
+  if later > 0 {
+    story.lines = max(story.lines - later, fitting.shortest_part) + jump_lines
+  }
+
+  leftovers.best_block(flow.shape(board.tonight, page), leftovers.largest_spaces(open), story, true)
 }

@@ -194,7 +194,7 @@ pub fn fits_whole(tonight: Edition, page: Size, spaces: [Rect], run: Run) -> Boo
 }
 
 // Stories are placed one at a time, so none is weighed against another, or waits for a later page.
-fn candidate(run: Run, picture: Picture?) -> Candidate {
+pub fn candidate(run: Run, picture: Picture?) -> Candidate {
   Candidate {
     story: 0,
     priority: run.story.priority,
