@@ -140,6 +140,7 @@ All of these hold in a revision, whatever the folder contains.
   dropped there may change or go.
 - If a closed page can't stay as it is, or rule 7, 9 or 10 would be broken, the exit code is 1. The
   message names the lowest closed page that's in the way. No ad is left out to avoid that.
+- If `--closed` is given more than once, all its pages are closed.
 - Closing isn't saved. But what was left out for it counts as left out before, so by rule 11 it
   doesn't come in just because a later run leaves the page open.
 

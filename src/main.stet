@@ -1,4 +1,4 @@
-// dummy [EDITION] [--out FOLDER] [--keep FOLDER] [--scale PERCENT]
+// dummy [EDITION] [--out FOLDER] [--keep FOLDER [--closed PAGES]] [--scale PERCENT]
 //
 // Reads an edition, saves a dummy of each page and their plan, and prints the desk's report.
 import cli
@@ -17,17 +17,23 @@ data Options {
   file: cli.File?,          // the edition, as JSON (standard input if it's left out)
   out: cli.File?,           // where to save the dummies (./dummies if it's left out)
   keep: cli.File?,          // revise the plan that was saved there, and don't start afresh
+  closed: List<Text>,       // with --keep, leave these pages as they are, as in 3,4
   scale: sheet.Scale = 40,  // the dummies' size, as a percentage of the printed page's
 }
 
 Options is cli.Cli {
-  file as "EDITION", out as "-o --out FOLDER", keep as "--keep FOLDER", scale as "--scale PERCENT"
+  file as "EDITION",
+  out as "-o --out FOLDER",
+  keep as "--keep FOLDER",
+  closed as "--closed PAGES",
+  scale as "--scale PERCENT"
 }
 
 // The ways that a run can fail. Each one holds the message for the user.
-type Failure = invalid(Text) | read_failed(Text) | write_failed(Text)
+type Failure = wrong_option(Text) | invalid(Text) | read_failed(Text) | write_failed(Text)
 
 fn run(options: Options) {
+  closed = closed_pages(options)
   source = io.reader_or_stdin(options.file?.path()).read_all() catch e {
     fail Failure.read_failed("{e}")
   }
@@ -35,7 +41,7 @@ fn run(options: Options) {
   tonight = edition.parse(source) catch e { fail Failure.invalid(e.message) }
   folder: Path = if options.out is some(named) { named.path() } else { "dummies" }
   text = if options.keep is some(kept_folder) {
-    revise(tonight, kept_folder.path(), folder, options.scale)
+    revise(tonight, kept_folder.path(), closed, folder, options.scale)
   } else {
     layout = plan.lay_out(tonight)
     save(folder, tonight, layout, options.scale, none)
@@ -47,16 +53,45 @@ fn run(options: Options) {
   }
 }
 
+// If the option is repeated, all its pages are closed.
+fn closed_pages(options: Options) -> Set<Int> {
+  if not options.closed.is_empty() and options.keep is none {
+    fail Failure.wrong_option("--closed needs --keep")
+  }
+
+  var numbers = Set<Int>()
+  for list in options.closed {
+    for digits in list.split(',') {
+      number = digits.parse_digits(10)
+        else fail Failure.wrong_option("--closed takes page numbers with commas between, as in 3,4")
+      numbers.add(number)
+    }
+  }
+
+  numbers
+}
+
 // Saves the revised dummies, and returns their report.
-fn revise(tonight: Edition, kept_folder: Path, folder: Path, scale: sheet.Scale) -> Text {
+fn revise(
+  tonight: Edition,
+  kept_folder: Path,
+  closed: Set<Int>,
+  folder: Path,
+  scale: sheet.Scale,
+) -> Text {
   (source, lock) = saving.read_plan(kept_folder, folder) catch e {
     fail Failure.read_failed("there's no readable plan to keep: {e.text()}")
   }
 
-  kept = plan_file.decode(source) catch e {
+  var kept = plan_file.decode(source) catch e {
     fail Failure.invalid("the kept plan is damaged: {e.why}")
   }
 
+  if closed.keys().first_where(number => not 1 <= number <= kept.plan.piles.size) is some(number) {
+    fail Failure.wrong_option("--closed names page {number}, which the kept plan doesn't have")
+  }
+
+  kept.closed = closed
   check_grid(tonight, kept)
   layout = revision.revise(tonight, kept) catch e {
     fail Failure.invalid("page {e.number} is closed, and the revision can't leave it as it is")
@@ -97,7 +132,7 @@ fn main() -> u8 {
   run(options) catch failure {
     return match failure {
       :invalid(message) => report_error(1, message)
-      :read_failed(message) => report_error(2, message)
+      :wrong_option(message) | :read_failed(message) => report_error(2, message)
       :write_failed(message) => report_error(3, message)
     }
   }

@@ -1,0 +1,243 @@
+// One night is revised with closed pages by the real main, on a simulated machine.
+import json
+import server/scenarios { CommandResult, read_file, run_command }
+import ./edition { Ad, Edition, Grid, Page, Story }
+import ./main as dummy
+
+fn night(late_ads: List<Ad> = [], late_stories: List<Story> = []) -> Edition {
+  ads: List<Ad> = [
+    Ad { name: "Bank", columns: 2, lines: 20, page: 2 },
+    Ad { name: "Deli", columns: 2, lines: 20, page: 3 },
+    Ad { name: "Zoo", columns: 2, lines: 40, page: 4 },
+  ]
+  stories: List<Story> = [
+    Story { slug: "FLOOD", lines: 106, priority: 1, page: 1 },
+    Story { slug: "VOTE", lines: 66, priority: 2 },
+    Story { slug: "FETE", lines: 66, priority: 4 },
+  ]
+  Edition {
+    grid: Grid { columns: 2, lines: 60 },
+    pages: List.filled(4, Page {}),
+    ads: ads + late_ads,
+    stories: stories + late_stories,
+  }
+}
+
+const cars = Ad { name: "Cars", columns: 2, lines: 10 }
+const fire = Story { slug: "FIRE", lines: 72, priority: 1 }
+
+fn run_for(tonight: Edition, arguments: Str) -> CommandResult {
+  run_command(arguments, input: json.encode(tonight))
+}
+
+fn with_dummies_out(scene: fn()) {
+  scenarios.run(dummy.main, autostart: false, () => {
+    expect run_for(night(), "--out first").stdout == """
+      Page dummy: 4 pages of 2 columns by 60 lines
+
+      ADVERTISEMENTS
+      ad    size    page  columns  lines
+      Bank  2 x 20  2     1-2      41-60
+      Deli  2 x 20  3     1-2      41-60
+      Zoo   2 x 40  4     1-2      21-60
+
+      STORIES
+      story  length  placed  trimmed  pages  to the writer
+      FLOOD  106     106     0        1      fits
+      VOTE   66      66      0        2      fits
+      FETE   66      66      0        3      fits
+
+      OPEN SPACE
+      page  size    columns  lines
+      4     2 x 20  1-2      1-20
+
+      """
+    scene()
+  })
+}
+
+// A later run reads the plan back, and moves nothing though no page is closed any more.
+fn expect_revision(tonight: Edition, closed: Str, stdout: Str) {
+  with_dummies_out(() => {
+    expect run_for(tonight, "--keep first --out second --closed {closed}")
+      == CommandResult { stdout }
+    expect run_for(tonight, "--keep second").stdout.ends_with("again: none\n")
+  })
+}
+
+test "a late ad goes to a page that isn't closed" with scenarios {
+  expect_revision(night([cars]), each("3,4", "4 --closed 3"), """
+    Page dummy: 4 pages of 2 columns by 60 lines
+
+    ADVERTISEMENTS
+    ad    size    page  columns  lines
+    Bank  2 x 20  2     1-2      41-60
+    Cars  2 x 10  2     1-2      31-40
+    Deli  2 x 20  3     1-2      41-60
+    Zoo   2 x 40  4     1-2      21-60
+
+    STORIES
+    story  length  placed  trimmed  pages  to the writer
+    FLOOD  106     106     0        1      fits
+    VOTE   66      52      14       2      trim 14 lines
+    FETE   66      66      0        3      fits
+
+    OPEN SPACE
+    page  size    columns  lines
+    4     2 x 20  1-2      1-20
+
+    CHANGES
+    kind   name  was  now
+    ad     Cars  -    2
+    story  VOTE  2    2
+
+    Pages to make up again: 2
+
+    """)
+}
+
+test "a breaking story ousts the least important one that isn't on a closed page" with scenarios {
+  expect_revision(
+    night([], [fire]),
+    "4,3,4",
+    """
+      Page dummy: 4 pages of 2 columns by 60 lines
+
+      ADVERTISEMENTS
+      ad    size    page  columns  lines
+      Bank  2 x 20  2     1-2      41-60
+      Deli  2 x 20  3     1-2      41-60
+      Zoo   2 x 40  4     1-2      21-60
+
+      STORIES
+      story  length  placed  trimmed  pages  to the writer
+      FLOOD  106     106     0        1      fits
+      VOTE   66      0       66       -      held: no room was found
+      FETE   66      66      0        3      fits
+      FIRE   72      72      0        2      fits
+
+      OPEN SPACE
+      page  size    columns  lines
+      4     2 x 20  1-2      1-20
+
+      CHANGES
+      kind   name  was  now
+      story  VOTE  2    -
+      story  FIRE  -    2
+
+      Pages to make up again: 2
+
+      """,
+  )
+}
+
+test "what only a closed page has room for is left out" with scenarios {
+  tonight = night([Ad { ..cars, page: 4 }], [Story { slug: "TIDE", lines: 14 }])
+  expect_revision(
+    tonight,
+    "4",
+    """
+      Page dummy: 4 pages of 2 columns by 60 lines
+
+      ADVERTISEMENTS
+      ad    size    page  columns  lines
+      Bank  2 x 20  2     1-2      41-60
+      Deli  2 x 20  3     1-2      41-60
+      Zoo   2 x 40  4     1-2      21-60
+
+      UNPLACED ADVERTISEMENTS
+      ad    size    why
+      Cars  2 x 10  no room was found on the pages that it may go on
+
+      STORIES
+      story  length  placed  trimmed  pages  to the writer
+      FLOOD  106     106     0        1      fits
+      VOTE   66      66      0        2      fits
+      FETE   66      66      0        3      fits
+      TIDE   14      0       14       -      held: no room was found
+
+      OPEN SPACE
+      page  size    columns  lines
+      4     2 x 20  1-2      1-20
+
+      Pages to make up again: none
+
+      """,
+  )
+}
+
+test "writers on closed pages are told the difference, however large" with scenarios {
+  var tonight = night()
+  tonight.stories[1].lines = 40
+  tonight.stories[2].lines = 70
+  expect_revision(
+    tonight,
+    "2,3",
+    """
+      Page dummy: 4 pages of 2 columns by 60 lines
+
+      ADVERTISEMENTS
+      ad    size    page  columns  lines
+      Bank  2 x 20  2     1-2      41-60
+      Deli  2 x 20  3     1-2      41-60
+      Zoo   2 x 40  4     1-2      21-60
+
+      STORIES
+      story  length  placed  trimmed  pages  to the writer
+      FLOOD  106     106     0        1      fits
+      VOTE   40      40      0        2      add 26 lines
+      FETE   70      66      4        3      trim 4 lines
+
+      OPEN SPACE
+      page  size    columns  lines
+      4     2 x 20  1-2      1-20
+
+      Pages to make up again: none
+
+      """,
+  )
+}
+
+fn files_in(folder: Str) -> List<Text?> {
+  [
+    "page-01.svg", "page-02.svg", "page-03.svg", "page-04.svg", "overview.svg", "saved-plan.json",
+  ].map(name => read_file("{folder}/{name}"))
+}
+
+// It's tried with a new output folder, and with the kept one.
+fn expect_refusal(tonight: Edition, arguments: Str, exit_code: Int, message: Str) {
+  with_dummies_out(() => {
+    for out in ["second", "first"] {
+      before = files_in(out)
+      expect run_for(tonight, "--out {out} {arguments}")
+        == CommandResult { exit_code, stderr: "dummy: {message}\n" }
+      expect files_in(out) == before
+    }
+  })
+}
+
+test "a revision that needs a closed page names the lowest, and saves nothing" with scenarios {
+  var changed = night()
+  _ = changed.ads.remove(0)
+  changed.ads[0].lines = 25
+  message = "page 2 is closed, and the revision can't leave it as it is"
+  (tonight, closed) = each((changed, "3,2"), (night([], [fire]), "4,3,2"))
+  expect_refusal(tonight, "--keep first --closed {closed}", 1, message)
+}
+
+test "--closed needs --keep" with scenarios {
+  expect_refusal(night(), "--closed 2", 2, "--closed needs --keep")
+}
+
+test "--closed needs pages of the kept plan, whatever tonight's edition has" with scenarios {
+  number = each(0, 5)
+  tonight = Edition { ..night(), pages: List.filled(each(4, 5), Page {}) }
+  message = "--closed names page {number}, which the kept plan doesn't have"
+  expect_refusal(tonight, "--keep first --closed 2,{number}", 2, message)
+}
+
+test "--closed takes nothing but numbers and commas" with scenarios {
+  pages = each("", "2,", ",2", "2,,3", "2-3", "-2", "+2", "2.0", "two", "99999999999999999999")
+  message = "--closed takes page numbers with commas between, as in 3,4"
+  expect_refusal(night(), "--keep first --closed={pages}", 2, message)
+}
