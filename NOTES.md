@@ -9,7 +9,7 @@
   Today a revision is refused if that leaves under 15 written lines in a continuation that's on a
   closed page, or that one points to.
 - Should a story that jumps to or from a closed page be cut on its other page, to let in a late ad
-  or story? Today it keeps that block, even on the front.
+  or story? Today it keeps that block, even on the front, unless the run would otherwise be refused.
 
 ## Rules that must always hold
 1. Every ad appears once, at its booked size, or is reported as unplaced.
@@ -140,6 +140,8 @@ All of these hold in a revision, whatever the folder contains.
   dropped there may change or go.
 - If a closed page can't stay as it is, or rule 7, 9 or 10 would be broken, the exit code is 1. The
   message names the lowest closed page that's in the way. No ad is left out to avoid that.
+- But nothing is refused if the revision without `--closed` leaves those pages as they are. That
+  one is used then.
 - If `--closed` is given more than once, all its pages are closed.
 - Closing isn't saved. But what was left out for it counts as left out before, so by rule 11 it
   doesn't come in just because a later run leaves the page open.

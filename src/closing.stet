@@ -8,13 +8,14 @@ import ./plan_file { Kept }
 // The revision can't be made with this page left as it is.
 pub data PageClosed { number: Int }
 
-// Fails with the lowest closed page that's in the way.
-pub fn check(tonight: Edition, plan: Plan, kept: Kept) {
-  if kept.closed.is_empty() { return }
-  changed = kept.closed.keys().filter(number => changes.differs(plan, kept, number))
-  if (changed + pinning_owed_blocks(tonight, plan, kept)).min() is some(number) {
-    fail PageClosed { number }
-  }
+// Returns the number of the lowest closed page that rules this plan out.
+pub fn page_in_the_way(tonight: Edition, plan: Plan, kept: Kept) -> Int? {
+  if kept.closed.is_empty() { return none }
+  (changed_pages(plan, kept) + pinning_owed_blocks(tonight, plan, kept)).min()
+}
+
+pub fn changed_pages(plan: Plan, kept: Kept) -> List<Int> {
+  kept.closed.keys().filter(number => changes.differs(plan, kept, number))
 }
 
 // Lists the closed pages that pin a block which rule 7 or 10 of NOTES.md gives to a held story.

@@ -26,6 +26,8 @@ pub fn Kept.spaces_on(self, tonight: Edition, page: Size) -> List<Rect>? {
   leftovers.largest_spaces(@plan.open[page])
 }
 
+pub fn Kept.reopened(self) -> Kept { Kept { ..self, closed: Set() } }
+
 // Here and below, `page` is an index into the pages.
 pub fn Kept.is_closed(self, page: Int) -> Bool { @closed.has(page + 1) }
 

@@ -1,6 +1,6 @@
 // Revises a kept plan to suit tonight's edition.
 import ./audit
-import ./closing
+import ./closing { PageClosed }
 import ./edition { Ad, Edition }
 import ./keeping
 import ./late_ads
@@ -10,13 +10,20 @@ import ./plan_file { Kept }
 import ./rules
 
 pub fn revise(tonight: Edition, kept: Kept) -> Plan {
-  claim if succeeds { result == proposed(tonight, kept) }
+  claim if succeeds {
+    result == proposed(tonight, kept) or result == proposed(tonight, kept.reopened())
+  }
 
   // No revision gets out unless it has passed the audit.
   claim if succeeds { audit.find_fault(tonight, result) is none }
 
-  plan = proposed(tonight, kept)
-  closing.check(tonight, plan, kept)
+  var plan = proposed(tonight, kept)
+  if closing.page_in_the_way(tonight, plan, kept) is some(number) {
+    // With every page open, a story that's placed again may get its old block back.
+    plan = proposed(tonight, kept.reopened())
+    if not closing.changed_pages(plan, kept).is_empty() { fail PageClosed { number } }
+  }
+
   if audit.find_fault(tonight, plan) is some(fault) {
     panic("the revision is unsound: {fault.message}")
   }

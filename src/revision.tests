@@ -1,4 +1,5 @@
 // Whole editions are generated and revised, and held against the rules in NOTES.md.
+import random
 import ./block { Block }
 import ./changes
 import ./desk
@@ -81,6 +82,72 @@ test "revisions keep what they must, list the pages that differ, and then stay p
 test "so do revisions of tight nights" {
   set_time_limit(120s)
   for seed, tonight in tight_nights() { check_revisions(tonight, u32(seed)) }
+}
+
+// The pages are closed by the bits of `bits`.
+fn with_closed(kept: Kept, bits: u8) -> Kept {
+  numbers = kept.edition.page_indexes().filter(page => ((bits >> (page % 8)) & 1) == 1)
+  Kept { ..kept, closed: Set.of(numbers.map(page => page + 1)) }
+}
+
+// Revises the night three times over, with other pages closed each time. Returns how many of those
+// revisions were made, and changed an open page while another was closed.
+fn check_closed_revisions(first: Edition, seed: u32) -> Int {
+  var kept = Kept { edition: first, plan: lay_out(first) }, rng = random.new(seed), made = 0
+  for round in 0..3 {
+    kept = with_closed(kept, u8(rng.below(256)))
+    expect_nothing_moves(kept, u8.wrap(seed))
+    tonight = hours_later(kept.edition, seed +% u32(1000 * round))
+    plan = revise(tonight, kept) catch e {
+      expect kept.closed.has(e.number)
+      continue
+    }
+
+    for number in kept.closed {
+      expect cells(plan, number) == cells(kept.plan, number)
+      expect plan.open[number - 1] == kept.plan.open[number - 1]
+    }
+
+    expect_ads_are_kept(tonight, plan, kept)
+    if not kept.closed.is_empty() and not changes.pages_to_make_up(plan, kept).is_empty() {
+      made += 1
+    }
+
+    kept = plan_file.decode(plan_file.encode(tonight, plan))
+    expect_nothing_moves(kept, u8.wrap(seed))
+  }
+
+  made
+}
+
+test "revisions leave closed pages as they were, and then stay put" (
+  sample: SomeEdition,
+  seed: u32,
+) {
+  _ = check_closed_revisions(samples.with_booked_rivals(build(sample)), seed)
+}
+
+test "so do revisions of tight nights with closed pages, and plenty are made" {
+  set_time_limit(120s)
+  var made = 0
+  for seed, tonight in tight_nights() { made += check_closed_revisions(tonight, u32(seed)) }
+  expect made > 100
+}
+
+test "a revision isn't refused for closing the pages that it would have left alone" {
+  set_time_limit(120s)
+  for seed, first in tight_nights() {
+    var kept = Kept { edition: first, plan: lay_out(first) }
+    tonight = hours_later(first, u32(seed))
+    plan = revise(tonight, kept)
+    numbers = first.page_indexes().map(page => page + 1).filter(number => {
+      number <= tonight.pages.size and cells(plan, number) == cells(kept.plan, number)
+    })
+
+    kept.closed = Set.of(numbers)
+    closed = revise(tonight, kept)
+    for number in numbers { expect cells(closed, number) == cells(plan, number) }
+  }
 }
 
 // Says what's pasted on each cell of the page.
