@@ -20,9 +20,9 @@ def paste_ups():
     return {page: paste_up(page) for page in range(1, len(edition["pages"]) + 1)}
 
 
-def revise(before):
+def revise(before, *options):
     """Revises in place, and checks that just the pages whose drawings differ are listed."""
-    report = run("night", edition, "--keep", "night")
+    report = run("night", edition, "--keep", "night", *options)
     check_saved("night", edition, report)
     after = paste_ups()
     changed = [page for page in after if after[page] != before.get(page)]
@@ -63,3 +63,13 @@ for page, (ads, _) in pages.items():
 
 do_as_told(report)
 assert not revise(revised)[2]
+
+# Three pages in four have gone to press, when more ads are booked and more stories come in.
+closed = [page for page in revised if page % 4 != 1]
+edition["ads"] += [{"name": f"a{390 + n}", "columns": 2, "lines": 30} for n in range(20)]
+edition["stories"] += [{"slug": f"s{410 + n}", "lines": 40} for n in range(10)]
+for story in edition["stories"][::10]:
+    story["lines"] += 30
+
+_, pressed, changed = revise(revised, "--closed", ",".join(map(str, closed)))
+assert changed and all(pressed[page] == revised[page] for page in closed)
