@@ -1,9 +1,12 @@
 // What differs between a kept plan and its revision. It only looks at the two finished plans.
 import ./block { Block }
 import ./edition { Edition }
+import ./pile { Pile }
 import ./plan { Plan }
 import ./plan_file { Kept }
 import ./rect { Rect }
+import ./rules
+import ./run { Part, Run }
 
 // An ad or a story whose rectangles differ, with the numbers of its pages.
 pub data Change { name: Text, was: List<Int>, now: List<Int> }
@@ -55,7 +58,45 @@ fn differences(before: Places, after: Places) -> List<Change> {
 type PasteUp { flag: Int, ads: List<(Text, Rect)>, parts: List<PastedPart> }
 type PastedPart { slug: Text, block: Block, continued_from: Int?, continued_on: Int? }
 
+spec fn shows_ads(ads: [(Text, Rect)], pile: Pile) -> Bool {
+  (every placed in pile.ads {
+    any ad in ads { ad.0 == placed.booking.ad.name and ad.1 == placed.rect }
+  })
+    and every ad in ads {
+      any placed in pile.ads { ad.0 == placed.booking.ad.name and ad.1 == placed.rect }
+    }
+}
+
+spec fn PastedPart.is_of(self, run: Run, part: Part) -> Bool {
+  @slug == run.story.slug
+    and @block == part.block
+    and @continued_from == part.continued_from
+    and @continued_on == part.continued_on
+}
+
+spec fn shows_parts(parts: [PastedPart], runs: [Run], number: Int) -> Bool {
+  (every run in runs {
+    every part in run.parts {
+      if part.page == number {
+        any each in parts { each.is_of(run, part) }
+      }
+    }
+  })
+    and every each in parts {
+      any run in runs {
+        any part in run.parts { part.page == number and each.is_of(run, part) }
+      }
+    }
+}
+
 fn paste_up(plan: Plan, page: Size) -> PasteUp? {
+  claim (result is not none) == (page < plan.piles.size)
+  claim if result is some(pasted) {
+    pasted.flag == plan.piles[page].flag
+      and shows_ads(pasted.ads, plan.piles[page])
+      and shows_parts(pasted.parts, plan.runs, page + 1)
+  }
+
   pile = try plan.piles.get(page)
   ads: List<(Text, Rect)> = pile.ads.map(placed => (placed.booking.ad.name, placed.rect))
   parts = plan.parts_on(page + 1).map(each => PastedPart {
@@ -70,6 +111,10 @@ fn paste_up(plan: Plan, page: Size) -> PasteUp? {
 
 // A page that only one of the plans has differs too.
 pub fn differs(plan: Plan, kept: Kept, number: Int) -> Bool {
+  claim if not result and 1 <= number <= kept.plan.piles.size {
+    rules.has_all_of(plan, kept.plan, number) and rules.has_all_of(kept.plan, plan, number)
+  }
+
   paste_up(plan, number - 1) != paste_up(kept.plan, number - 1)
 }
 

@@ -33,6 +33,15 @@ Options is cli.Cli {
 type Failure = wrong_option(Text) | invalid(Text) | read_failed(Text) | write_failed(Text)
 
 fn run(options: Options) {
+  // A run that's refused saves nothing.
+  claim if fails and not fails Failure.write_failed(_) { saving.save_dummies never called }
+  claim never uses files except [
+    io.reader_or_stdin,
+    io.Reader.read_all,
+    saving.read_plan,
+    saving.save_dummies,
+  ]
+
   closed = closed_pages(options)
   source = io.reader_or_stdin(options.file?.path()).read_all() catch e {
     fail Failure.read_failed("{e}")

@@ -23,6 +23,16 @@ pub data StoryPart { run: read Run, part: Part }
 
 // Lists the parts of stories on the page with this number, in reading order.
 pub fn Plan.parts_on(self, number: Int) -> List<StoryPart> {
+  claim every each in result {
+    each.part.page == number and @runs.has(each.run) and each.run.parts.has(each.part)
+  }
+
+  claim every run in @runs {
+    every part in run.parts {
+      if part.page == number { result.has(StoryPart { run, part }) }
+    }
+  }
+
   var found = List<StoryPart>()
   for run in @runs {
     for part in run.parts {

@@ -14,6 +14,17 @@ pub fn revise(tonight: Edition, kept: Kept) -> Plan {
     result == proposed(tonight, kept) or result == proposed(tonight, kept.reopened())
   }
 
+  // A closed page has all that it had, and nothing else. With none closed, nothing is refused.
+  claim if succeeds {
+    every number in kept.closed {
+      if 1 <= number <= kept.plan.piles.size {
+        rules.has_all_of(result, kept.plan, number) and rules.has_all_of(kept.plan, result, number)
+      }
+    }
+  }
+
+  claim if kept.closed.is_empty() { succeeds }
+
   // No revision gets out unless it has passed the audit.
   claim if succeeds { audit.find_fault(tonight, result) is none }
 

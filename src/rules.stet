@@ -1,9 +1,10 @@
 // The rules that must always hold, in the terms that claims use. They're written from NOTES.md,
 // and call none of the code that they judge.
 import ./edition { Ad, Edition, Side, Story }
-import ./pile { Booking, Pile }
+import ./pile { Booking, Pile, PlacedAd }
+import ./plan { Plan }
 import ./rect { Cell, Rect, times_covered }
-import ./run { Run }
+import ./run { Part, Run }
 
 // The outside edge is the left of a left-hand page, and the right of a right-hand one.
 pub spec fn is_at_its_edge(ad: Ad, column: Int, page_columns: Int, side: Side) -> Bool {
@@ -148,5 +149,36 @@ pub spec fn is_covered_once(pile: Pile, runs: [Run], open: [Rect], page: Int) ->
         + stories_on(runs, page + 1, cell)
         + times_covered(open, cell)
       == Int(0 <= cell.column < pile.columns and pile.flag <= cell.line < pile.lines)
+  }
+}
+
+// Whatever the other plan has on the page with this number, this one has in the same place.
+pub spec fn has_all_of(plan: Plan, other: Plan, number: Int) -> Bool {
+  1 <= number <= plan.piles.size
+    and number <= other.piles.size
+    and plan.piles[number - 1].flag == other.piles[number - 1].flag
+    and (every placed in other.piles[number - 1].ads { has_ad(plan.piles[number - 1], placed) })
+    and every run in other.runs {
+      every part in run.parts {
+        if part.page == number { has_part(plan.runs, run.story.slug, part) }
+      }
+    }
+}
+
+pub spec fn has_ad(pile: Pile, placed: PlacedAd) -> Bool {
+  any each in pile.ads {
+    each.booking.ad.name == placed.booking.ad.name and each.rect == placed.rect
+  }
+}
+
+// The number of lines in the part may differ.
+pub spec fn has_part(runs: [Run], slug: Str, part: Part) -> Bool {
+  any run in runs {
+    run.story.slug == slug and any each in run.parts {
+      each.page == part.page
+        and each.block == part.block
+        and each.continued_from == part.continued_from
+        and each.continued_on == part.continued_on
+    }
   }
 }
