@@ -20,8 +20,9 @@ On a dummy, ads are yellow and open space is violet. A gray bar is a line of tex
 line to add, a red rule ends a story that has to be trimmed, and jumps are blue.
 
 The exit code is 0 once the dummies are saved, even if an ad is unplaced or a story is held. It's 1
-for a mistake in the edition, or a kept plan that's damaged or has another grid. It's 2 for a wrong
-option, or an unreadable file or plan, and 3 if output was lost.
+for a mistake in the edition, a kept plan that's damaged or has another grid, or a revision that
+can't leave a closed page as it is. It's 2 for a wrong option, or an unreadable file or plan, and 3
+if output was lost.
 
 ## The edition
 Widths are in columns, and depths are in lines of body type. Fields in bold are required.
@@ -125,6 +126,26 @@ None of the searches under "Making room" is run. A revision places one thing at 
 
 So after many changes, a run without `--keep` may use the space better.
 
+### Pages that have gone to press
+    tmp/main examples/gazette.json --keep dummies --closed 3,4
+
+Those pages stay as the kept plan has them, for this run only. Late ads and stories go to the other
+pages, or are left out. A story on a closed page may still change length, and its writer is told the
+difference. Its jump lines have to stay true, so it isn't ousted from an earlier page either, or from
+the page that it jumps to.
+
+The run exits 1 with "page 3 is closed", and saves nothing, if:
+- The page has left the edition, its flag has changed, or an ad or a story on it has gone or may no
+  longer be where it is.
+- A continuation on it, or one that it points to, would have under 15 written lines.
+- A story that jumps to or from it has lost its block on the other page, and finds no new one there.
+  Only the block that suits it best is tried.
+- A promised or priority 1 story would be held, while a story that gives way to it has a block that
+  could take it, and that the closed page needs. These are rules 7 and 10 in NOTES.md.
+
+Before it refuses, it tries the revision with every page open, and uses that if the closed pages
+come out the same.
+
 ## How sure it is
 **Proved,** of the plan for any edition, without relying on the audit below. Most of these claims are
 on `proposed` in src/plan.stet, in the terms of src/rules.stet. They're on `proposed` in
@@ -143,10 +164,16 @@ is checked as it's put on its page, by src/board.stet.
   add. Each block's legs hold exactly its text, and its jump line or the lines to add.
 - A continuation points to a later page, which has the story's next part, and that points back.
 - No continuation carries fewer than 15 written lines.
+- A closed page has the flag, ads, blocks, pictures and jump lines that the kept plan gave it, and no
+  others. That holds because the two are compared on every run, which is refused if they differ.
+  With no page closed, nothing is refused for this. The claims are on `revise`.
+- A run that's refused saves no dummy and no plan, and removes none. This claim is on `run` in
+  src/main.stet.
 
-The proofs start from the edition once it's read, and stop at the plan and the lines in its legs,
-before anything is drawn or printed. They don't say that planning always finishes without a panic.
-Nor do they say that a plan is a good one: leaving out every ad and story would meet them.
+But for the last, the proofs start from the edition and options once they're read, and stop at the
+plan and the lines in its legs, before anything is drawn or printed. They don't say that planning
+always finishes without a panic. Nor do they say that a plan is a good one: leaving out every ad and
+story would meet them, and so would refusing every revision that has a closed page.
 
 **Checked on every run,** including a revision, by an audit before anything is saved. If that fails,
 the program stops with exit code 101, and saves no dummies.
@@ -167,6 +194,8 @@ the program stops with exit code 101, and saves no dummies.
   compared cell by cell. On a large one, the SVG files are compared. Which ads and stories' starts
   are kept is tested on generated editions too, and the rest of a revision's rules on cases made by
   hand.
+- Reading `--closed`, that a revision finds its way around closed pages, that their open space is
+  marked as it was, and which page a refusal names.
 - The rules in NOTES.md on leads, headlines, short ends, heavy cuts, lines to add and dropped
   pictures, on generated editions. The lead is only tested against stories that would fit whole in a
   top corner, on pages that no other story was promised. The loss of over half is a forecast, so the
