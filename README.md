@@ -131,8 +131,8 @@ So after many changes, a run without `--keep` may use the space better.
 
 Those pages stay as the kept plan has them, for this run only. Late ads and stories go to the other
 pages, or are left out. A story on a closed page may still change length, and its writer is told the
-difference. Its jump lines have to stay true, so it isn't ousted from an earlier page either, or from
-the page that it jumps to.
+difference. Its jump lines have to stay true, so it isn't ousted from an earlier page either, or
+from the page that it jumps to.
 
 The run exits 1 with "page 3 is closed", and saves nothing, if:
 - The page has left the edition, its flag has changed, or an ad or a story on it has gone or may no
@@ -164,8 +164,8 @@ is checked as it's put on its page, by src/board.stet.
   add. Each block's legs hold exactly its text, and its jump line or the lines to add.
 - A continuation points to a later page, which has the story's next part, and that points back.
 - No continuation carries fewer than 15 written lines.
-- A closed page has the flag, ads, blocks, pictures and jump lines that the kept plan gave it, and no
-  others. That holds because the two are compared on every run, which is refused if they differ.
+- A closed page has the flag, ads, blocks, pictures and jump lines that the kept plan gave it, and
+  no others. That holds because the two are compared on every run, which is refused if they differ.
   With no page closed, nothing is refused for this. The claims are on `revise`.
 - A run that's refused saves no dummy and no plan, and removes none. This claim is on `run` in
   src/main.stet.

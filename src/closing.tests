@@ -218,7 +218,7 @@ test "a picture that was dropped on a closed page may change or go, but one that
   expect places(revise(tonight, closing(dropped, [1]))) == ["FIRE 1 1 1-50"]
 }
 
-test "a pinned block does give way to a story that's owed it, if the closed page comes out the same" {
+test "a pinned block gives way to a story that's owed it, if the closed page comes out the same" {
   earlier = with_story(paper(1, 2), Story { slug: "FLOOD", lines: 112 })
   kept = closing(kept_with(earlier, ["FLOOD 1 1 1-60", "FLOOD 2 1 1-60"]), [2])
   expect places(revise(with_story(earlier, Story { slug: "FIRE", lines: 17, page: 1 }), kept))
