@@ -147,15 +147,12 @@ Before it refuses, it tries the revision with every page open, and uses that if 
 come out the same.
 
 ## How sure it is
-**Proved,** of the plan for any edition, without relying on the audit below. Most of these claims are
-on `proposed` in src/plan.stet, in the terms of src/rules.stet. They're on `proposed` in
-src/revision.stet too, for a revision of any plan at all. There they hold because each ad and block
-is checked as it's put on its page, by src/board.stet.
+**Proved,** for any edition and any revision, without relying on the audit below:
 - Every ad appears once, at its booked size, or is listed as unplaced.
 - An ad that runs has the page, section, side and edge that it was promised. No page has declared
   rivals, or is over its ad limit.
-- After ads have moved for a story, every ad that ran still does, and none is new to the front page.
-  In a revision, no ad moves once it's been kept. Choosing those to keep is only tested.
+- Moving ads to make room for a story drops none from the paper, and sends none to the front.
+- Once a revision has chosen the ads to keep, none of them moves. That choice is only tested.
 - Ads, stories and open space cover each page exactly once below its flag, and nothing runs off it.
   A story's headline, picture and legs cover its block exactly once.
 - Every story is accounted for once, and only runs on pages that it may. A picture that runs has its
@@ -164,16 +161,23 @@ is checked as it's put on its page, by src/board.stet.
   add. Each block's legs hold exactly its text, and its jump line or the lines to add.
 - A continuation points to a later page, which has the story's next part, and that points back.
 - No continuation carries fewer than 15 written lines.
-- A closed page has the flag, ads, blocks, pictures and jump lines that the kept plan gave it, and
-  no others. That holds because the two are compared on every run, which is refused if they differ.
-  With no page closed, nothing is refused for this. The claims are on `revise`.
-- A run that's refused saves no dummy and no plan, and removes none. This claim is on `run` in
-  src/main.stet.
+- A closed page has just the ads, blocks, pictures and jump lines that the kept plan gave it, on the
+  same columns and lines, below a flag of the same depth. This is checked on every run, which is
+  refused if they differ. The words of its flag and headlines aren't compared, and nor are the
+  grid's measures in points, so a closed page can still be drawn in other words or at another size.
+- No revision is refused for a closed page's sake unless some page is closed.
+- A run that's refused, with exit code 1 or 2, never gets as far as saving or removing a dummy or a
+  plan. It isn't proved that reading the kept plan changes no file.
 
-But for the last, the proofs start from the edition and options once they're read, and stop at the
-plan and the lines in its legs, before anything is drawn or printed. They don't say that planning
-always finishes without a panic. Nor do they say that a plan is a good one: leaving out every ad and
-story would meet them, and so would refusing every revision that has a closed page.
+Reading the edition, the options and the kept plan is only tested, and so are the drawings and the
+report. The proofs don't say that planning always finishes without a panic. Nor do they say that a
+plan is a good one: leaving out every ad and story would meet them, and so would refusing every
+revision that has a closed page.
+
+Most of the claims are on `proposed` in src/plan.stet and src/revision.stet, in the terms of
+src/rules.stet. In a revision they hold because src/board.stet checks each ad and block as it's put
+on its page. Those on closed pages are on `revise` in src/revision.stet, and the one on refused runs
+is on `run` in src/main.stet.
 
 **Checked on every run,** including a revision, by an audit before anything is saved. If that fails,
 the program stops with exit code 101, and saves no dummies.
