@@ -1,15 +1,7 @@
 # Notes
 
 ## Open questions
-- Should rules 7 and 10 pass over closed pages? The ticket on `--closed` doesn't name them, so they
-  stand. Today a revision is refused if it would hold a promised or priority 1 story, while a block
-  that a closed page needs could take it. The desk has to drop the promise, lower the priority or
-  reopen the page.
-- Should rule 9 pass over closed pages? The ticket lets a story there change length by any amount.
-  Today a revision is refused if that leaves under 15 written lines in a continuation that's on a
-  closed page, or that one points to.
-- Should a story that jumps to or from a closed page be cut on its other page, to let in a late ad
-  or story? Today it keeps that block, even on the front, unless the run would otherwise be refused.
+There are none.
 
 ## Rules that must always hold
 1. Every ad appears once, at its booked size, or is reported as unplaced.
@@ -133,13 +125,16 @@ All of these hold in a revision, whatever the folder contains.
 - A closed page's open space is offered to nothing, and nothing on it is ousted or shortened. A
   writer is told the difference, however large.
 - Its "Continued on" and "from page" stay too. So a story that ends there isn't continued, and one
-  that's there isn't ousted from an earlier page, or from the page that it jumps to.
+  that's there isn't ousted from an earlier page, or from the page that it jumps to. Nor is it cut
+  there to let in a late ad or story, even on the front, unless the run would otherwise be refused.
 - If such a block on another page can't be kept, because of a deeper flag or a new picture, the
   story gets another in that page's open space, ahead of any new ad.
 - A story that starts on a closed page can't gain, lose or resize a picture, but one that was
   dropped there may change or go.
 - If a closed page can't stay as it is, or rule 7, 9 or 10 would be broken, the exit code is 1. The
   message names the lowest closed page that's in the way. No ad is left out to avoid that.
+- So rules 7, 9 and 10 don't pass over closed pages. To get such a revision made, the desk drops the
+  promise, lowers the priority, lengthens the story or reopens the page.
 - But nothing is refused if the revision without `--closed` leaves those pages as they are. That
   one is used then.
 - If `--closed` is given more than once, all its pages are closed.
