@@ -21,20 +21,36 @@ fn expect_nothing_moves(kept: Kept, obeying: u8) {
   expect overview.overview_sheet(kept.edition, same, 40)
     == overview.overview_sheet(kept.edition, kept.plan, 40)
 
+  expect_orders_move_nothing(kept, obeying, :length)
+  if kept.plan.runs.any(run => report.has_lost_picture(run)) {
+    for orders in [Orders.picture, :both] { expect_orders_move_nothing(kept, obeying, orders) }
+  }
+}
+
+// A dummy may give a writer two orders, and either may be carried out without the other.
+type Orders = length | picture | both
+
+fn expect_orders_move_nothing(kept: Kept, obeying: u8, orders: Orders) {
   var tonight = kept.edition
   obeys = List.filled_by(tonight.stories.size, index => {
     ((obeying >> (index % 8)) & 1) == 1 and not kept.plan.runs[index].is_held()
   })
 
   for index, run in kept.plan.runs {
-    if obeys[index] {
-      tonight.stories[index].lines = run.story.lines - run.trimmed + run.added
-    }
+    if not obeys[index] { continue }
+    edit story = tonight.stories[index]
+    if orders != :picture { story.lines = run.story.lines - run.trimmed + run.added }
+    if orders != :length { story.picture = run.parts[0].block.picture }
   }
 
   plan = revise(tonight, kept)
   expect desk.places(plan) == desk.places(kept.plan)
-  for index, run in plan.runs { expect not obeys[index] or report.instruction(run) == "fits" }
+  expect changes.pages_to_make_up(plan, kept).is_empty()
+  for index, run in plan.runs {
+    if not obeys[index] { continue }
+    expect orders == :picture or report.instruction(run) == "fits"
+    expect orders == :length or not report.has_lost_picture(run)
+  }
 }
 
 test "nothing moves if the edition is unchanged, or writers have done as told" (
