@@ -19,7 +19,8 @@ There are none.
 10. A priority 1 story is never held while a less important story with no promised page has a block
     that could take all its text and its headline, on a page where it may start.
 11. If the edition is unchanged, or writers have only done as told, a revision moves nothing, brings
-    nothing in and takes nothing out, and those writers' stories fit.
+    nothing in and takes nothing out, and stories that were trimmed or added to as told fit. Taking
+    out a picture that the kept plan had dropped is doing as told.
 12. A page that a revision doesn't list to make up again has everything where the kept plan had it.
 13. A closed page has everything where the kept plan had it.
 14. A run that's refused leaves the output folder as it was.
@@ -100,7 +101,8 @@ All of these hold in a revision, whatever the folder contains.
   promised that page come first, then the edition's order. No kept ad moves.
 - A story keeps its blocks and headline depths if its picture's size is unchanged and it may still
   start there, below the flag. It loses any continuation that may no longer be where it is, and
-  those after. A picture that was dropped stays dropped.
+  those after. A picture that was dropped stays dropped, and may be taken out of the edition.
+  Putting it back after that, or resizing it, is a change of size.
 - Its new length is poured through its blocks in order, and the writer is told the difference,
   however large a trim. A continuation left with under 15 written lines is freed.
 - If a story has shrunk, and its writer would add more than the limit above, its last block is
@@ -119,7 +121,8 @@ All of these hold in a revision, whatever the folder contains.
 - An ousted story is placed again like a new one. One that only loses a continuation keeps its
   earlier parts.
 - What was left out before, and is unchanged, ousts nothing unless rule 7 or 10 requires it. Nor is
-  it offered a page again that's just as it was. A change to any of its fields counts.
+  it offered a page again that's just as it was. A change to any of its fields counts, except
+  taking out a dropped picture.
 
 **Closed pages**
 - A closed page's open space is offered to nothing, and nothing on it is ousted or shortened. A

@@ -99,6 +99,7 @@ Once the dummies are out, change the edition and name their folder:
     tmp/main examples/gazette.json --keep dummies
 
 Ads and stories stay where they were, if they still may, and the rest is placed around them.
+Nothing moves for doing as the dummies say: trimming, adding lines or taking out a dropped picture.
 NOTES.md has the rules. The dummies go to `--out` as usual, which may be the same folder. The report
 ends with what has moved, and the pages whose dummies have to be handed out again:
 

@@ -18,8 +18,8 @@ fn bounds(span: Str) -> (Int, Int) {
 }
 
 // Each place is like "FLOOD 2 1-2 26-40": a name, a page, columns and lines, as in the report. A
-// story's first block has its picture, and no lead's headline.
-pub fn kept_with(earlier: Edition, places: [Text]) -> Kept {
+// story's first block has no lead's headline.
+pub fn kept_with(earlier: Edition, places: [Text], has_pictures: Bool = true) -> Kept {
   var board = Board(earlier)
   for place in places {
     [name, number, across, down] = place.words().list() else panic("a place has four words")
@@ -29,7 +29,7 @@ pub fn kept_with(earlier: Edition, places: [Text]) -> Kept {
     if earlier.stories.find_where(story => story.slug == name) is some(index) {
       (story, is_start) = (earlier.stories[index], board.runs[index].is_held())
       headline_lines = if is_start and story.lines >= 40 { 4 } else { 3 }
-      picture = if is_start { story.picture } else { none }
+      picture = if is_start and has_pictures { story.picture } else { none }
       expect board.put_block(index, page, Block { rect, headline_lines, picture })
     } else {
       expect board.put_ad(name, page, rect)

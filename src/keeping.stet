@@ -49,7 +49,7 @@ fn keep_ads(edit board: Board, kept: Kept, page: Size) {
 fn keep_story(edit board: Board, kept: Kept, index: Size, earlier: Run) {
   story = board.tonight.stories[index]
   is_past_use = report.has_lost_picture(earlier) and kept.is_closed(earlier.parts[0].page - 1)
-  if story.picture != earlier.story.picture and not is_past_use { return }
+  if not earlier.expects_picture(story.picture) and not is_past_use { return }
   for part in earlier.parts {
     block = if story.lines < earlier.story.lines and not kept.is_closed(part.page - 1) {
       shortened(part.block, board.runs[index])

@@ -112,3 +112,22 @@ test "a story keeps nothing if its picture changes, or it may not start there" {
 
   expect kept_of(tonight, long_story()).runs[0].is_held()
 }
+
+test "a dropped picture may go as its story's length changes, but may not be resized" {
+  var earlier = long_story().edition
+  earlier.stories[0].picture = Picture { columns: 2, lines: 5 }
+  dropped = kept_with(earlier, ["TRIAL 1 1 1-60", "TRIAL 2 1 1-30"], has_pictures: false)
+
+  var tonight = long_story().edition
+  tonight.stories[0].lines = 43
+  expect places(kept_of(tonight, dropped)) == ["TRIAL 1 1 1-47"]
+  tonight.stories[0].picture = Picture { columns: 1, lines: 5 }
+  expect kept_of(tonight, dropped).runs[0].is_held()
+}
+
+test "a story keeps nothing if a picture that ran is taken out" {
+  story = Story { slug: "FIRE", lines: 46, picture: Picture { columns: 1, lines: 10 } }
+  kept = kept_with(Edition { ..paper(1, 1), stories: [story] }, ["FIRE 1 1 1-60"])
+  tonight = Edition { ..kept.edition, stories: [Story { ..story, picture: none }] }
+  expect kept_of(tonight, kept).runs[0].is_held()
+}

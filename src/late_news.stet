@@ -85,7 +85,13 @@ fn History.take_turn(self, edit board: Board, index: Size) {
   }
 }
 
-fn History.is_as_it_was(self, run: Run) -> Bool { @runs.get(run.story.slug) == run }
+// Taking out a picture that was dropped doesn't count as a change.
+fn History.is_as_it_was(self, run: Run) -> Bool {
+  earlier = @runs.get(run.story.slug) else return false
+  earlier.parts == run.parts
+    and earlier.expects_picture(run.story.picture)
+    and earlier.story == (Story { ..run.story, picture: earlier.story.picture })
+}
 
 // Lists the stories that want space. Promised ones start first, from the back of the paper, so that
 // one's continuation doesn't take another's page. The rest go by priority, with ends ahead.

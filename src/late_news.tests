@@ -68,6 +68,13 @@ test "a held story isn't offered a page again until one of the two has changed" 
   expect places(revise(narrow([0], [fire(70)]), kept)) == ["FIRE 1 1 1-60"]
 }
 
+test "an end isn't offered a page again for taking out its story's dropped picture" {
+  story = Story { ..fire(71), picture: Picture { columns: 2, lines: 5 } }
+  kept = kept_with(narrow([0, 0], [story]), ["FIRE 1 1 1-60"], has_pictures: false)
+  expect places(revise(narrow([0, 0], [fire(71)]), kept)) == ["FIRE 1 1 1-60"]
+  expect places(revise(narrow([0, 0], [fire(72)]), kept)) == ["FIRE 1 1 1-60", "FIRE 2 1 1-20"]
+}
+
 test "a held story takes the space of one that has left the edition" {
   kept = kept_with(narrow([0], [fire(56), Story { slug: "CUP", lines: 56 }]), ["CUP 1 1 1-60"])
   expect places(revise(narrow([0], [fire(56)]), kept)) == ["FIRE 1 1 1-60"]

@@ -1,6 +1,6 @@
 // The account of one story: where it runs, and what becomes of each of its lines.
 import ./block { Block }
-import ./edition { Story }
+import ./edition { Picture, Story }
 import ./rect { Cell, Rect }
 
 // "Continued on page 5" takes the place of this much text.
@@ -62,6 +62,11 @@ pub fn Run.loses_over_half(self) -> Bool { 2 * @trimmed > @story.lines }
 // It was promised its page, and runs there, but loses over half.
 pub fn Run.is_stub(self) -> Bool {
   @story.page is not none and not @is_held() and @loses_over_half()
+}
+
+// The story is sent with the picture that it was planned for, or without one that was dropped.
+pub fn Run.expects_picture(self, picture: Picture?) -> Bool {
+  picture == @story.picture or (@parts.first() is some(first) and picture == first.block.picture)
 }
 
 // This is the room that one more part would need, to take all the rest.
