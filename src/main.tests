@@ -26,6 +26,20 @@ test "each kind of mistake has its exit code" with scenarios {
   })
 }
 
+test "an ad can't get onto its rival's page by a space, an accent or a minus sign" with scenarios {
+  (name, slip) = each(("B&Q", "B & Q"), ("Joe's Co-op", "Joe\u{b4}s Co\u{2212}op"))
+  night = `{"grid": {"columns": 4, "lines": 60}, "pages": [{}, {}],`
+    + `"rivals": [["NAME", "Wickes"]], "ads": [`
+    + `{"name": "Paint", "columns": 1, "lines": 10, "advertiser": "NAME", "page": 1},`
+    + `{"name": "Sheds", "columns": 1, "lines": 10, "advertiser": "SLIP"},`
+    + `{"name": "Wickes", "columns": 1, "lines": 10, "page": 2}]}`
+  with_tool(() => {
+    stderr = "dummy: one advertiser is spelled both \"{name}\" and \"{slip}\"\n"
+    expect run_command("", input: night.replace("NAME", name).replace("SLIP", slip))
+      == CommandResult { exit_code: 1, stderr }
+  })
+}
+
 const small_edition = """
   \{"title": "Echo", "grid": \{"columns": 4, "lines": 60}, "pages": [\{}, \{}],
    "ads": [\{"name": "Acme", "columns": 2, "lines": 30}, \{"name": "Bolt", "columns": 5, "lines": 9}],
