@@ -72,15 +72,37 @@ test "a doubled or a no-break space doesn't make another advertiser" {
   expect refusal(with_advertisers("Acme Motors", other)).starts_with("one advertiser is spelled")
 }
 
-// In each row, the spellings look alike in print.
+const blanks: List<Text> = [
+  "",
+  `\u00ad`,
+  `\u200b`,
+  `\u200d`,
+  `\u2060`,
+  `\ufe0f`,
+  `\ufeff`,
+  " ",
+  "   ",
+  `\u00a0`,
+  `\u2009`,
+  `\u202f`,
+  `\u3000`,
+  ` \u200b `,
+]
+
+// In each row, the spellings are taken for one name.
 const look_alikes: List<List<Text>> = [
-  ["", `\u00ad`, `\u200b`, `\u200d`, `\u2060`, `\ufe0f`, `\ufeff`],
-  [" ", "   ", `\u00a0`, `\u2009`, `\u202f`, `\u3000`, ` \u200b `],
-  ["'", `\u2018`, `\u2019`, `\u02bc`],
+  blanks,
+  ["'", `\u2018`, `\u2019`, `\u02bc`, `\u00b4`, ` \u00b4 `, `\u1ffd`, `\u0060`, `\uff40`],
   [`\"`, `\u201c`, `\u201d`],
-  ["-", `\u2010`, `\u2011`, `\u2013`, `\u2014`],
+  ["-", `\u2010`, `\u2011`, `\u2013`, `\u2014`, `\u2212`, `\u207b`, " - "],
   ["fi", "FI", `\ufb01`, `\uff46\uff49`],
   [`\u00e9`, `e\u0301`, `E\u0301`],
+  ["e", `e `],
+  ["e'", `e\u00b4`],
+  [`\u00eb`],
+  [`e\u00a8`],
+  [`\u0435`],  // This is the Cyrillic letter that looks like an e.
+  ["."],
 ]
 
 test "two names are refused just if they look alike" {
@@ -94,8 +116,50 @@ test "two names are refused just if they look alike" {
   }
 }
 
+// Some of these join up with the letter before them, or change their form at the end of a word.
+const letters: List<Text> = [
+  "B",
+  "&",
+  "e",
+  "'",
+  `\u00b4`,
+  `\u0301`,
+  `\u0300`,
+  `\u0323`,
+  `\u03a3`,
+  `\u1100`,
+  `\u1161`,
+  `\ufb01`,
+]
+
+// This is a letter, with what comes before it in each of two spellings.
+data Spaced { letter: u8, gaps: (u8?, u8?) }
+
+fn gap(choice: u8?) -> Text { blanks[Int(choice else 0) % blanks.size] }
+
+test "two advertisers or sections that differ only in spaces are refused" (name: [Spaced; 5]) {
+  var one = "", other = ""
+  for each in name {
+    letter = letters[Int(each.letter) % letters.size]
+    one += gap(each.gaps.0) + letter
+    other += gap(each.gaps.1) + letter
+  }
+
+  if one == other { other += " " }
+  expect refusal(with_advertisers(one, other)).starts_with("one advertiser is spelled")
+  pages = [one, other].map(section => `{"section": "` + section + `"}`).join(", ")
+  expect refusal(`{"grid": {"columns": 6, "lines": 100}, "pages": [` + pages + "]}")
+    .starts_with("one section is spelled")
+}
+
+test "a combining accent after a space may be its letter's, or stand alone" {
+  (one, other) =
+    each((`Jose\u0301`, `Jose \u0301`), (`Joe\u00b4s`, `Joe \u0301s`), (`\u00b4Tis`, `\u0301Tis`))
+  expect refusal(with_advertisers(one, other)).starts_with("one advertiser is spelled")
+}
+
 test "a name that shows nothing is blank" {
-  for title in look_alikes[0] + look_alikes[1] {
+  for title in blanks {
     expect refusal(with_fields(`"title": "` + title + `"`)).contains("not blank")
   }
 }
