@@ -24,14 +24,15 @@ There are none.
 12. A page that a revision doesn't list to make up again has everything where the kept plan had it.
 13. A closed page has everything where the kept plan had it.
 14. A run that's refused leaves the output folder as it was.
+15. No edition is accepted with two advertisers whose names differ only in spaces.
 
 All of these hold in a revision, whatever the folder contains.
 
 ## Other rules
 **The edition**
 - An unknown field, a repeated ad name or slug, or a rival that's no ad's advertiser is refused. So
-  is an advertiser, or a page's section, that's spelled in two ways that look alike. They differ
-  only in case, spacing, invisible characters, or the form of a quote, a dash or a letter.
+  is an advertiser, or a page's section, that's spelled in two ways. README.md says which spellings
+  are one name. A plan that was saved with both can still be revised, for a corrected edition.
 - A grid has at most 100 columns, and any other measure is at most 1,000,000, so that areas can't
   overflow. Lists have no limit.
 - Page 1 is a right-hand page.

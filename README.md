@@ -36,6 +36,12 @@ Widths are in columns, and depths are in lines of body type. Fields in bold are 
 | `rivals` | Groups of advertisers. No two of one group share a page. |
 | `stories` | For each story: **`slug`**, **`lines`** when set one column wide, `headline`, `priority` (3, where 1 is the highest), a `picture` with **`columns`** and **`lines`**, its `section`, and the `page` that it has to start on. |
 
+An edition is refused if it spells one advertiser, or one page's section, in two ways. Two names are
+one if they differ only in case, in spaces wherever they fall, in invisible characters, or in the
+form of a quote, a dash or a letter. A minus sign (−) is a dash, and an acute or grave accent that
+stands alone (´ or \`) is an apostrophe. Any other difference makes two names, such as a full stop
+or a look-alike letter of another alphabet. So an ad for "B&Q." may run beside a rival of "B&Q".
+
 An ad goes on the front if no inside page takes it as things stand. Inside ads aren't moved to keep
 it off, but an `ad_limit` of 0 on the first page keeps the front clear.
 

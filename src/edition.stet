@@ -113,10 +113,15 @@ pub fn side_of(page_number: Int) -> Side {
 
 pub fn parse(source: [u8]) -> Edition {
   edition = json.decode_strict<Edition>(source) catch e { fail Invalid { message: "{e}" } }
+
+  // A slip in a name would quietly put rivals on one page, or split a section.
+  check_spelling("section", edition.pages.filter_map(page => page.section))
+  check_spelling("advertiser", edition.ads.map(ad => copy ad.client()))
   check(edition)
   edition
 }
 
+// This leaves out spellings, since a saved plan may have two that were allowed when it was made.
 pub fn check(edition: Edition) {
   check_pages(edition)
   check_unique("ads are named", edition.ads.map(ad => ad.name))
@@ -134,8 +139,6 @@ fn check_pages(edition: Edition) {
       fail Invalid { message: "the flag of page {index + 1} is deeper than the page" }
     }
   }
-
-  check_spelling("section", edition.pages.filter_map(page => page.section))
 }
 
 fn check_unique(what: Str, names: [Name]) {
@@ -148,9 +151,7 @@ fn check_unique(what: Str, names: [Name]) {
 
 // A slip in a name would quietly put rivals on one page, so names have to match exactly.
 fn check_rivals(edition: Edition) {
-  clients: List<Text> = edition.ads.map(ad => copy ad.client())
-  check_spelling("advertiser", clients)
-  booked = Set.of(clients)
+  booked = Set.of(edition.ads.map(ad => copy ad.client()))
   for group in edition.rivals {
     for name in group {
       if not booked.has(name) {
@@ -160,31 +161,41 @@ fn check_rivals(edition: Edition) {
   }
 }
 
-// Refuses names that differ only in ways that a reader overlooks, such as their case.
+// Refuses names that differ only in ways that a reader overlooks, such as their case or spaces.
 fn check_spelling(what: Str, names: [Text]) {
-  var spellings = Map<Text, Text>()
-  for name in names {
-    first = spellings.get_or_insert(appearance(name), name)
-    if first != name {
-      fail Invalid { message: "one {what} is spelled both \"{first}\" and \"{name}\"" }
+  // A space decides whether an accent after it stands alone, so names are read both ways.
+  for separator in [" ", ""] {
+    var spellings = Map<Text, Text>()
+    for name in names {
+      first = spellings.get_or_insert(appearance(unicode.words(name).join(separator)), name)
+      if first != name {
+        fail Invalid { message: "one {what} is spelled both \"{first}\" and \"{name}\"" }
+      }
     }
   }
 }
 
 // Names that were typed or pasted differently, but look alike in print, give the same text.
 fn appearance(name: Str) -> Text {
-  var visible = ""
+  var visible = "", typed = ""
   for c in name.chars {
-    if not unicode.is_default_ignorable(c) { visible.push_char(as_typed(c)) }
+    if not unicode.is_default_ignorable(c) { visible.push_char(c) }
   }
 
-  unicode.name_key(unicode.words(unicode.nfkc(visible)).join(" "))
+  for word in unicode.words(unicode.name_key(unicode.nfkc(visible))) {
+    for at, c in word.char_list() {
+      // NFKC turns an acute accent that stands alone into a space and a combining one.
+      typed.push_char(if at == 0 and c == '\u{301}' { '\'' } else { as_typed(c) })
+    }
+  }
+
+  typed
 }
 
-// Undoes a word processor's curly quotes and dashes.
+// Undoes a word processor's curly quotes and dashes, and what's typed in mistake for them.
 table as_typed(c: Char) -> Char {
-  '\u{2018}' or '\u{2019}' or '\u{2bc}' => '\''
-  '\u{201c}' or '\u{201d}'              => '"'
-  '\u{2010}'..='\u{2015}'               => '-'
-  else                                  => c
+  '\u{2018}' or '\u{2019}' or '\u{2bc}' or '`' => '\''
+  '\u{201c}' or '\u{201d}'                     => '"'
+  '\u{2010}'..='\u{2015}' or '\u{2212}'        => '-'
+  else                                         => c
 }

@@ -1,6 +1,7 @@
 import ./edition { Ad, Grid, Page, Story }
 import ./plan { lay_out }
 import ./report
+import ./revision
 import ./samples { SomeEdition, build, tight_nights }
 
 fn expect_reads_back(tonight: Edition) {
@@ -16,6 +17,26 @@ test "a plan reads back as it was saved" (sample: SomeEdition) {
 
 test "the plan of a tight night reads back" {
   for tonight in tight_nights() { expect_reads_back(tonight) }
+}
+
+test "a plan that was saved with two spellings is revised, and its rivals are parted" {
+  ad = Ad { name: "Wickes", columns: 1, lines: 10, page: 2 }
+  var tonight = Edition {
+    grid: Grid { columns: 4, lines: 60 },
+    pages: [Page { section: "Home" }, Page { section: "Ho me" }],
+    ads: [
+      ad,
+      Ad { ..ad, name: "Paint", advertiser: "B&Q", page: 1 },
+      Ad { ..ad, name: "Sheds", advertiser: "B & Q", page: none },
+    ],
+    rivals: [["B&Q", "Wickes"]],
+  }
+
+  kept = decode(encode(tonight, lay_out(tonight)))
+  expect kept.plan.piles.map(pile => pile.ads.size) == [1, 2]
+  tonight.pages[1].section = "Home"
+  tonight.ads[2].advertiser = "B&Q"
+  expect revision.revise(tonight, kept).piles.map(pile => pile.ads.size) == [2, 1]
 }
 
 // FLOOD fills page 1, and goes on above Bank on page 2.
