@@ -277,3 +277,27 @@ test "a priority 1 story keeps a lesser one's room when a cut story is saved on 
 
   expect 2 * runs[2].placed() >= 543 and runs[3].is_held() and runs[5].placed() >= 37
 }
+
+test "a promised story starts with 14 lines and a jump, sooner than be held" {
+  night = `{"grid": {"columns": 1, "lines": 60}, "pages": [{}, {}, {}],`
+    + `"ads": [{"name": "Sofa", "columns": 1, "lines": 42, "page": 2},`
+    + `{"name": "Gym", "columns": 1, "lines": 41, "page": 3}],`
+    + `"stories": [{"slug": "SORRY", "lines": 30, "priority": 1, "page": 2}]}`
+  expect report_of(night) == """
+    Page dummy: 3 pages of 1 column by 60 lines
+
+    ADVERTISEMENTS
+    ad    size    page  columns  lines
+    Sofa  1 x 42  2     1        19-60
+    Gym   1 x 41  3     1        20-60
+
+    STORIES
+    story  length  placed  trimmed  pages  to the writer
+    SORRY  30      30      0        2 > 3  fits
+
+    OPEN SPACE
+    page  size    columns  lines
+    1     1 x 60  1        1-60
+
+    """
+}
