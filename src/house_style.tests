@@ -4,7 +4,7 @@ import ./edition { Edition, Picture, Story }
 import ./flow
 import ./plan { Plan, lay_out }
 import ./rect { Rect }
-import ./samples { SomeEdition, build, tight_nights }
+import ./samples { SomeEdition, build, cramped_nights, tight_nights }
 import ./report
 
 fn lead_headline(story: Story) -> Int {
@@ -294,6 +294,32 @@ pub fn expect_open_space_is_used(tonight: Edition, plan: Plan) {
         expect not first_pages(tonight, story)
           .any(number => fits_open_space(plan, number, headline, Story { ..story, picture }))
       }
+    }
+  }
+}
+
+// The rule only asks this of a space for 15 lines, but a leg of 3 will do.
+test "no promised story is held while it could start in open space on its page" {
+  set_time_limit(120s)
+  for tonight in cramped_nights() + tight_nights() {
+    plan = lay_out(tonight)
+    for run in plan.runs.filter(run => run.is_held()) {
+      headline = if run.story.lines < 40 { 3 } else { 4 }
+      expect not has_open_space(plan, run.story.page else continue, 1, headline + 3)
+    }
+  }
+}
+
+fn held_from(tonight: Edition, number: Int) -> Int {
+  lay_out(tonight).runs.count(run => run.is_held() and run.story.page == number)
+}
+
+test "a page holds no more of its promised stories for having pages after it" {
+  set_time_limit(120s)
+  for tonight in cramped_nights() {
+    for number in 1..tonight.pages.size {
+      shorter = Edition { ..tonight, pages: copy tonight.pages[..number] }
+      expect held_from(tonight, number) <= held_from(shorter, number)
     }
   }
 }

@@ -116,6 +116,41 @@ fn tight_night(seed: u32) -> Edition {
   tonight
 }
 
+// Promised stories have to start in what the ads leave: a shallow strip, the space between two tall
+// ads, or a hollow. Every ad is promised its page.
+pub fn cramped_nights() -> List<Edition> { List.filled_by(400, seed => cramped_night(u32(seed))) }
+
+fn cramped_night(seed: u32) -> Edition {
+  var rng = random.new(seed)
+  columns = 1 + rng.below(6)
+  pages = List.filled_by(1 + rng.below(3), _ => Page { flag: [0, 0, 5][rng.below(3)] })
+  var tonight = Edition { grid: Grid { columns, lines: 60 }, pages }
+  for page in 1..=pages.size {
+    ad = Ad { name: "ad {page}", columns, lines: 35 + rng.below(20), page }
+    match rng.below(3) {
+      0 => tonight.ads.push(ad)
+      1 if columns >= 3 => for edge in Edge.all {
+        (width, lines) = (1 + rng.below((columns - 1) / 2), 40 + rng.below(16))
+        tonight.ads.push(Ad { name: "ad {page} {edge.name}", columns: width, lines, page, edge })
+      }
+      else => for count in 0..rng.below(4) {
+        (width, lines) = (1 + rng.below(columns), 15 + rng.below(20))
+        tonight.ads.push(Ad { name: "ad {page} {count}", columns: width, lines, page })
+      }
+    }
+  }
+
+  for index in 0..1 + rng.below(4) {
+    lines = 1 + rng.below([40, 60 * columns][rng.below(2)])
+    var story = Story { slug: "story {index}", lines, priority: 1 + rng.below(3) }
+    if index == 0 or rng.below(3) == 0 { story.page = 1 + rng.below(pages.size) }
+    if rng.below(4) == 0 { story.picture = Picture { columns: 1, lines: 5 + rng.below(30) } }
+    tonight.stories.push(story)
+  }
+
+  tonight
+}
+
 // A few things change, of every kind that can once the dummies are out.
 pub fn hours_later(earlier: Edition, seed: u32) -> Edition {
   var rng = random.new(seed), tonight = earlier
