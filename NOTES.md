@@ -25,8 +25,10 @@ There are none.
 13. A closed page has everything where the kept plan had it.
 14. A run that's refused leaves the output folder as it was.
 15. No edition is accepted with two advertisers whose names differ only in spaces.
+16. In a first plan, a promised story is never held while an open space on its page could take a
+    block with its headline and 15 of its lines.
 
-All of these hold in a revision, whatever the folder contains.
+All but the last hold in a revision too, whatever the folder contains.
 
 ## Other rules
 **The edition**
@@ -60,6 +62,10 @@ All of these hold in a revision, whatever the folder contains.
   priorities, and so do continuations. They make room for all of it if they can, and the lead stays
   the lead unless that would cost a promised story more.
 - Stories that were promised one page are cut to share it, if one would otherwise be held.
+- A story that expects to jump starts with 15 lines or more. But sooner than be held, a promised one
+  starts in a block of any size, once ads have moved as far as they can. So room on a later page
+  doesn't get it held, unless it could only run in the place of an equally or more important
+  promised story.
 - A promised story that would lose over half its lines, counting its continuations, gets room in the
   same way, even if it will still lose over half. The room goes to it first, and it keeps a picture
   that it had, however little text that leaves. Room is only made on its promised page, and not

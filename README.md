@@ -69,6 +69,12 @@ to about a second, so on a very full night it can miss a way. It doesn't plan al
 pile a page again unless an ad comes or goes. If it finds no way, no ad moves, and the story is
 held, unless it can use some open space, such as the hollow under an ad.
 
+So far, a story that expects to jump has only been offered blocks with 15 lines before the jump. If
+one is still held after all the searches here, they're run again, and those that were promised its
+page take blocks of any size. Ads get a fiftieth of the effort for that. The new plan is used if it
+holds fewer promised stories, or less important ones. Last, one that's held takes any open space on
+its page.
+
 ### For a promised story that would lose over half
 Its continuations count towards its half. It's offered any hollow under an ad. Then the whole paper
 is made up again, for all such stories at once, up to four times:

@@ -14,9 +14,10 @@ import ./rules {
 const most_pushes = 8  // In one step, this many ads may push others out.
 
 // A page's search gives up after this much work. Looking at a page for an ad counts as 1.
-const effort = 1_000_000
-const stacking_effort = 10  // This is for each ad on the pile.
-const makeup_effort = 500   // This is for each story.
+const first_effort = 1_000_000
+const second_effort = 20_000  // This is for a page that has been searched once, on other terms.
+const stacking_effort = 10    // This is for each ad on the pile.
+const makeup_effort = 500     // This is for each story.
 
 type Piles = List<Frozen<Pile>>
 type Bookings = List<Frozen<Booking>>
@@ -31,6 +32,7 @@ type Search {
   start: [Frozen<Pile>],
   page: Size,     // This is the index of the page that's being cleared.
   wanted: [Int],  // It's cleared for those of these stories that were promised it.
+  effort: Int,
 
   may_cut: Bool = false,  // Stories that were promised other pages may lose some of their room.
   ceiling: Int = 0,       // After this step, the ads on the page have to cover less than this.
@@ -50,19 +52,32 @@ spec fn Shuffle.count_of(self, ad: Ad) -> Int {
 }
 
 // `wanted` has the indexes of the promised stories that need room. It's none if no ad moves.
-pub fn moved_for(tonight: Edition, ads: AdPlan, promises: Promises, wanted: [Int]) -> AdPlan? {
+pub fn moved_for(
+  tonight: Edition,
+  ads: AdPlan,
+  promises: Promises,
+  wanted: [Int],
+  is_second_try: Bool = false,
+) -> AdPlan? {
   proved require ads.is_sound(tonight)
   claim if result is some(moved) {
     moved.is_sound(tonight) and keeps_every_ad(tonight, ads.piles, moved.piles)
   }
 
   if wanted.is_empty() { return none }
-  piles = clear_pages(tonight, ads.piles, promises, wanted)
+  effort = if is_second_try { second_effort } else { first_effort }
+  piles = clear_pages(tonight, ads.piles, promises, wanted, effort)
   if piles == ads.piles { return none }
   topped_up(tonight, piles, promises, ads.unplaced.map(each => each.ad))
 }
 
-fn clear_pages(tonight: Edition, start: [Pile], promises: Promises, wanted: [Int]) -> List<Pile> {
+fn clear_pages(
+  tonight: Edition,
+  start: [Pile],
+  promises: Promises,
+  wanted: [Int],
+  effort: Int = first_effort,
+) -> List<Pile> {
   proved require suit_pages(tonight, start)
   claim costs_no_ad(tonight, start, result)
 
@@ -72,7 +87,7 @@ fn clear_pages(tonight: Edition, start: [Pile], promises: Promises, wanted: [Int
   for number in Set.of(stories.filter_map(story => story.page)) {
     invariant costs_no_ad(tonight, start, thawed(piles))
 
-    var search = Search { tonight, promises, spare, start: piles, page: number - 1, wanted }
+    var search = Search { tonight, promises, spare, start: piles, page: number - 1, wanted, effort }
     piles = search.cleared()
   }
 
@@ -134,7 +149,7 @@ fn Search.cleared(edit self) -> Piles {
     invariant costs_no_ad(@tonight, thawed(@start), thawed(best))
 
     @may_cut = may_cut
-    @effort_left = effort
+    @effort_left = @effort
     while @is_worse(least, ideal) {
       invariant costs_no_ad(@tonight, thawed(@start), thawed(piles))
       invariant costs_no_ad(@tonight, thawed(@start), thawed(best))

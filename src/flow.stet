@@ -1,5 +1,5 @@
 // Takes the stories through the paper from front to back, making up one page at a time.
-part mending, top_stories
+part mending, promised_stories, top_stories
 
 import ./block { Block, picture_area }
 import ./demand { Cuts, Demand }
@@ -27,8 +27,14 @@ pub spec fn NewsPlan.is_sound(self, tonight: Edition, piles: [Pile]) -> Bool {
     and every page, open in @open { is_covered_once(piles[page], @runs, open, page) }
 }
 
-// If the paper is being made up again, there's a demand for each story.
-pub fn place_stories(tonight: Edition, piles: [Pile], demands: [Demand] = []) -> NewsPlan {
+// If the paper is being made up again, there's a demand for each story. On the pages whose
+// numbers are `tight`, promised stories don't count on a later page, so any block will do.
+pub fn place_stories(
+  tonight: Edition,
+  piles: [Pile],
+  demands: [Demand] = [],
+  tight: [Int] = [],
+) -> NewsPlan {
   proved require piles.size == tonight.pages.size
   claim accounts_for_stories(tonight, result.runs)
   claim result.open.size == piles.size
@@ -45,7 +51,8 @@ pub fn place_stories(tonight: Edition, piles: [Pile], demands: [Demand] = []) ->
       every cell: Cell { number <= page or stories_on(runs, number, cell) == 0 }
     }
 
-    waiting = queue(tonight, holes, runs, weights, page)
+    is_tight = tight.has(page + 1)
+    waiting = queue(tonight, holes, runs, weights, page, is_tight)
     pressing = waiting.map(story => demands.get(story.story)?.pressed(story, page + 1) else story)
     var made = makeup.make_up(shape(tonight, page), hole, waiting)
 
@@ -57,7 +64,7 @@ pub fn place_stories(tonight: Edition, piles: [Pile], demands: [Demand] = []) ->
     pour(tonight, edit runs, page, made)
     var left = made.open + piles[page].gaps
     if not made.at_risk.is_empty() {
-      held = queue(tonight, holes, runs, weights, page).filter(story => story.is_promised)
+      held = queue(tonight, holes, runs, weights, page, is_tight).filter(story => story.is_promised)
       left = use_leftovers(tonight, edit runs, page, left, held)
     }
 
@@ -251,6 +258,7 @@ fn queue(
   runs: [Run],
   weights: [Int],
   page: Size,
+  is_tight: Bool = false,
 ) -> List<Candidate> {
   claim if page < tonight.pages.size {
     every each in result { may_place(tonight, runs, each.story, page, each.picture) }
@@ -281,7 +289,9 @@ fn queue(
     edit total = claimed.get_or_insert(run.story.section, 0)
     if not is_committed(run) { total += space_needed(run) }
     outlook = outlook_for(tonight, holes, run, page, total - space_needed(run))
-    candidates.push(candidate(index, run, weights[index], outlook))
+    var story = candidate(index, run, weights[index], outlook)
+    if is_tight and story.is_promised { story.later_room = 0 }
+    candidates.push(story)
   }
 
   candidates

@@ -4,6 +4,12 @@ part of flow
 
 type Mending { tonight: read Edition, piles: [Pile], weights: List<Int> }
 
+fn Mending.of(tonight: Edition, piles: [Pile]) -> Mending {
+  from tonight, piles
+
+  Mending { tonight, piles, weights: tonight.stories.map(story => weight(tonight, story)) }
+}
+
 // The terms on which a story may take open space, from the best to the worst.
 table Terms | keeps_picture: Bool | may_be_cut: Bool {
   whole     | true                | false
@@ -18,8 +24,7 @@ pub fn mended(tonight: Edition, piles: [Pile], draft: NewsPlan) -> NewsPlan {
   claim result.is_sound(tonight, piles)
   claim every run in result.runs { has_no_scrap(run) }
 
-  weights = tonight.stories.map(story => weight(tonight, story))
-  mending = Mending { tonight, piles, weights }
+  mending = Mending.of(tonight, piles)
   var news = draft
   for index in 0..tonight.stories.size {
     invariant news.is_sound(tonight, piles)
@@ -97,8 +102,16 @@ fn Mending.withdraw(self, edit news: NewsPlan, index: Int) {
 
   part = news.runs[index].retract()
   news.open[part.page - 1].push(part.block.rect)
+  @offer_to_promised(edit news, part.page - 1)
+}
+
+// A story that's held takes open space on the page that it was promised, on any terms.
+fn Mending.offer_to_promised(self, edit news: NewsPlan, page: Size) {
+  proved require news.is_sound(@tonight, @piles) and page < @piles.size
+  claim @keeps_rules(old news, news)
+
   for terms in Terms.all {
-    @offer(edit news, part.page - 1, terms, other => @tonight.stories[other].page == part.page)
+    @offer(edit news, page, terms, other => @tonight.stories[other].page == page + 1)
   }
 }
 

@@ -1,4 +1,5 @@
 // Nights on which stories compete for room, each with the whole report that the desk expects.
+import ./advertising
 import ./edition { Ad, Depth, Edition, Grid, Measure, Page, Picture, Story }
 import ./plan
 import ./report
@@ -300,4 +301,31 @@ test "a promised story starts with 14 lines and a jump, sooner than be held" {
     1     1 x 60  1        1-60
 
     """
+}
+
+test "a story with a short start takes a lesser one's block, and has first call on the next page" {
+  sorry = Story { slug: "SORRY", lines: 30, page: 1 }
+  expect parts_of(narrow_night([42, 41], [sorry, brief(15, 4), brief(16, 5)]))
+    == ["1:14 2:16", "", ""]
+}
+
+test "promised stories are cut to share a page, even if that leaves under 15 lines before a jump" {
+  stories = ["A", "B"].map(slug => Story { slug, lines: 38, page: 1 })
+  runs = plan.lay_out(narrow_night([30, 0, 0], stories)).runs
+  expect runs.all(run => run.trimmed == 0 and run.parts.size == 2)
+}
+
+test "an ad moves for a story sooner than leave it a short start" {
+  cup = Story { slug: "CUP", lines: 200, section: "Sport" }
+  var tonight = narrow_night([0, 0, 0], [Story { slug: "SORRY", lines: 30, page: 2 }, cup])
+  tonight.pages.push(Page { section: "Sport" })
+  tonight.ads = [Ad { name: "Sofa", columns: 1, lines: 42, side: :left }]
+  expect advertising.place_ads(tonight).piles[1].ads.size == 1
+  expect parts_of(tonight) == ["2:30", ""]
+}
+
+test "a promised story takes the open space below another, sooner than have either held" {
+  sorry = Story { slug: "SORRY", lines: 3, page: 1 }
+  trial = Story { slug: "TRIAL", lines: 56, priority: 1, page: 1 }
+  expect parts_of(narrow_night([46, 0], [sorry, trial])) == ["1:3", "1:3 2:53"]
 }

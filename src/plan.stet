@@ -4,7 +4,7 @@
 import ./advertising { AdPlan, UnplacedAd }
 import ./audit
 import ./clearing
-import ./edition { Ad, Edition }
+import ./edition { Ad, Edition, Story }
 import ./flow { NewsPlan }
 import ./pile { Pile }
 import ./rect { Rect }
@@ -74,27 +74,73 @@ fn proposed(tonight: Edition) -> Plan {
     rules.is_covered_once(pile, result.runs, result.open[page], page)
   }
 
-  (first_ads, draft) = place_all(tonight)
-  saved = replanning.with_cut_stories_saved(tonight, Paper.of(tonight, first_ads, draft))
-  Paper { ads, news, .. } = replanning.tidied(tonight, saved)
+  Paper { ads, news, .. } = made_up(tonight)
   Plan { piles: ads.piles, unplaced: ads.unplaced, runs: news.runs, open: news.open }
 }
 
-// If a promised story is short of room, ads move for it, and the stories are placed again.
-fn place_all(tonight: Edition) -> (AdPlan, NewsPlan) {
-  claim result.0.is_sound(tonight) and result.1.is_sound(tonight, result.0.piles)
-  claim rules.keeps_every_ad(tonight, advertising.place_ads(tonight).piles, result.0.piles)
+// A story that expects to jump only starts where it has 15 lines before the jump. If the searches
+// leave a promised one held, its page is tried again without that rule.
+fn made_up(tonight: Edition) -> Paper {
+  claim result.is_sound(tonight)
+  claim rules.keeps_every_ad(tonight, advertising.place_ads(tonight).piles, result.ads.piles)
 
-  ads = advertising.place_ads(tonight)
-  news = flow.place_stories(tonight, ads.piles)
-  moved = clearing.moved_for(tonight, ads, news.promises, news.at_risk) else return (ads, news)
+  (ads, draft) = place_all(tonight, advertising.place_ads(tonight))
+  first = improved(tonight, Paper.of(tonight, ads, draft))
+  paper = finished(tonight, first)
+  tight = held_promises(first.news)
+    .filter_map(story => story.page.map(number => Int(number)))
+    .filter(number => number < tonight.pages.size)
+  if tight.is_empty() { return paper }
+
+  (moved, squeezed) = place_all(tonight, first.ads, tight)
+  second = Paper.of(tonight, moved, squeezed)
+  if holding_cost(second) >= holding_cost(first) { return paper }
+  trial = finished(tonight, improved(tonight, second))
+  if holding_cost(trial) <= holding_cost(paper) { trial } else { paper }
+}
+
+fn improved(tonight: Edition, paper: Paper) -> Paper {
+  proved require paper.is_sound(tonight)
+  claim result.follows(tonight, paper)
+
+  replanning.tidied(tonight, replanning.with_cut_stories_saved(tonight, paper))
+}
+
+fn finished(tonight: Edition, paper: Paper) -> Paper {
+  proved require paper.is_sound(tonight)
+  claim result.is_sound(tonight) and result.ads == paper.ads
+
+  Paper { ..paper, news: flow.with_missed_room_used(tonight, paper.ads.piles, paper.news) }
+}
+
+// If a promised story is short of room, ads move for it, and the stories are placed again. If some
+// pages are `tight`, ads only move for those.
+fn place_all(tonight: Edition, ads: AdPlan, tight: [Int] = []) -> (AdPlan, NewsPlan) {
+  proved require ads.is_sound(tonight)
+  claim result.0.is_sound(tonight) and result.1.is_sound(tonight, result.0.piles)
+  claim rules.keeps_every_ad(tonight, ads.piles, result.0.piles)
+
+  news = flow.place_stories(tonight, ads.piles, tight: tight)
+  is_second_try = not tight.is_empty()
+  wanted = news.at_risk.filter(index => {
+    not is_second_try or tight.any(number => tonight.stories[index].page == number)
+  })
+
+  moved =
+    clearing.moved_for(tonight, ads, news.promises, wanted, is_second_try) else return (ads, news)
 
   // Clearing judges each page by itself, so the whole paper has the last word.
-  replanned = flow.place_stories(tonight, moved.piles)
-  if broken_promises(replanned) > broken_promises(news) { return (ads, news) }
+  replanned = flow.place_stories(tonight, moved.piles, tight: tight)
+  if held_promises(replanned).size > held_promises(news).size { return (ads, news) }
   (moved, replanned)
 }
 
-fn broken_promises(news: NewsPlan) -> Int {
-  news.runs.count(run => run.is_held() and run.story.page is not none)
+fn held_promises(news: NewsPlan) -> List<Story> {
+  news.runs.filter(run => run.is_held() and run.story.page is not none).map(run => run.story)
+}
+
+// It's better to hold fewer promised stories, or else less important ones.
+fn holding_cost(paper: Paper) -> (Int, List<Int>) {
+  held = held_promises(paper.news)
+  (held.size, held.map(story => -story.priority).sorted().reversed())
 }

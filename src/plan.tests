@@ -1,6 +1,6 @@
 // Whole editions are generated, and their plans are held against the spec's words, cell by cell.
 import random
-import ./edition { Edge, Grid, Page, Picture, Side, Story }
+import ./edition { Edge, Grid, Page, Picture, Side }
 import ./samples { Deep, Few, Long, Section, SomeEdition, build, tight_nights }
 
 fn paint(edit cells: Map<(Int, Int, Int), Int>, page: Int, rect: Rect) {
@@ -345,16 +345,24 @@ test "saving a cut story gets no promised or priority 1 story newly held, or cut
 
   var by_stories = 0, by_ads = 0
   for tonight in tight_nights() + booked_up {
-    (ads, draft) = place_all(tonight)
-    before = flow.mended(tonight, ads.piles, draft).runs
-    plan = lay_out(tonight)
-    for index, run in plan.runs {
+    (ads, draft) = place_all(tonight, advertising.place_ads(tonight))
+    first = Paper.of(tonight, ads, draft)
+    before = first.news.runs
+
+    // Later steps may cut others for a promised story that's held.
+    paper = if held_promises(first.news).is_empty() {
+      made_up(tonight)
+    } else {
+      improved(tonight, first)
+    }
+
+    for index, run in paper.news.runs {
       if run.story.priority > 1 and run.story.page is none { continue }
       (had, has, length) = (before[index].placed(), run.placed(), run.story.lines)
       expect has > 0 or had == 0
       expect 2 * has >= length or 2 * had < length
       if 2 * had < length <= 2 * has {
-        if plan.piles == ads.piles { by_stories += 1 } else { by_ads += 1 }
+        if paper.ads.piles == ads.piles { by_stories += 1 } else { by_ads += 1 }
       }
     }
   }
@@ -363,14 +371,18 @@ test "saving a cut story gets no promised or priority 1 story newly held, or cut
   expect by_stories >= 10 and by_ads >= 3
 }
 
-test "nothing moves in a first plan with no scrap, no stub and no priority 1 story held" {
+// The ads leave room for a headline and a leg.
+fn has_a_start(pile: Pile) -> Bool { pile.floors.any(floor => floor - pile.flag >= 3 + 3) }
+
+test "nothing moves in a first plan with no scrap, no stub and no story held that may take room" {
   var kept = 0
   for tonight in tight_nights() {
-    (ads, draft) = place_all(tonight)
+    (ads, draft) = place_all(tonight, advertising.place_ads(tonight))
     is_faulty = draft.runs.any(run => {
       run.parts.any(part => part.continued_from is not none and part.lines < 15)
         or (run.story.page is not none and 0 < 2 * run.placed() < run.story.lines)
         or (run.story.priority == 1 and run.is_held())
+        or (run.is_held() and run.story.page is some(number) and has_a_start(ads.piles[number - 1]))
     })
 
     if is_faulty { continue }

@@ -144,7 +144,10 @@ fn cramped_night(seed: u32) -> Edition {
     lines = 1 + rng.below([40, 60 * columns][rng.below(2)])
     var story = Story { slug: "story {index}", lines, priority: 1 + rng.below(3) }
     if index == 0 or rng.below(3) == 0 { story.page = 1 + rng.below(pages.size) }
-    if rng.below(4) == 0 { story.picture = Picture { columns: 1, lines: 5 + rng.below(30) } }
+    if rng.below(4) == 0 {
+      story.picture = Picture { columns: 1, lines: 5 + rng.below(30) }
+    }
+
     tonight.stories.push(story)
   }
 
