@@ -329,3 +329,26 @@ test "a promised story takes the open space below another, sooner than have eith
   trial = Story { slug: "TRIAL", lines: 56, priority: 1, page: 1 }
   expect parts_of(narrow_night([46, 0], [sorry, trial])) == ["1:3", "1:3 2:53"]
 }
+
+test "a promised story leads between two tall ads, sooner than lose over half" {
+  night = `{"grid": {"columns": 6, "lines": 140}, "pages": [{}],`
+    + `"ads": [{"name": "Bank", "columns": 2, "lines": 120, "edge": "inside"},`
+    + `{"name": "Cars", "columns": 2, "lines": 120, "edge": "outside"}],`
+    + `"stories": [{"slug": "FLOOD", "lines": 266, "priority": 1, "page": 1},`
+    + `{"slug": "FETE", "lines": 34, "priority": 5}, {"slug": "BINS", "lines": 34, "priority": 5}]}`
+  expect report_of(night) == """
+    Page dummy: 1 page of 6 columns by 140 lines
+
+    ADVERTISEMENTS
+    ad    size     page  columns  lines
+    Bank  2 x 120  1     1-2      21-140
+    Cars  2 x 120  1     5-6      21-140
+
+    STORIES
+    story  length  placed  trimmed  pages  to the writer
+    FLOOD  266     266     0        1      fits
+    FETE   34      34      0        1      fits
+    BINS   34      34      0        1      fits
+
+    """
+}
