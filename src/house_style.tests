@@ -185,6 +185,48 @@ test "a promised story that loses over half has all the room that lesser stories
   }
 }
 
+// For each run of columns, lists the rectangles between the flag, the ads, the blocks of the
+// stories that stay and the foot of the page.
+fn clear_rects(plan: Plan, number: Int, stays: fn(Story) -> Bool) -> List<Rect> {
+  pile = plan.piles[number - 1]
+  foot = Rect { column: 0, line: pile.lines, columns: pile.columns, lines: 0 }
+  blocks = plan.parts_on(number).filter(each => stays(each.run.story))
+  taken = (
+    pile.ads.map(each => each.rect) + blocks.map(each => each.part.block.rect) + [foot]
+  ).sorted_by(rect => rect.line)
+  var found = List<Rect>()
+  for column in 0..pile.columns {
+    for right in column + 1..=pile.columns {
+      var line = Int(pile.flag)
+      for rect in taken.filter(rect => rect.column < right and column < rect.right()) {
+        found.push(Rect { column, line, columns: right - column, lines: rect.line - line })
+        line = max(line, rect.bottom())
+      }
+    }
+  }
+
+  found.filter(rect => rect.lines > 0)
+}
+
+test "no clear rectangle would do more for a promised story that's held, or loses over half" {
+  set_time_limit(120s)
+  for tonight in cramped_nights() {
+    plan = lay_out(tonight)
+    for run in plan.runs.filter(run => 2 * run.placed() < run.story.lines) {
+      number = run.story.page else continue
+      if run.parts.first() is some(start) {
+        story = Story { ..run.story, picture: start.block.picture }
+        expect clear_rects(plan, number, other => other != run.story and has_to_run(other))
+          .all(rect => room_as_lead(rect, story) <= start.block.room())
+      } else {
+        headline = if run.story.lines < 40 { 3 } else { 4 }
+        expect clear_rects(plan, number, other => other.page == number)
+          .all(rect => rect.lines < headline + 3)
+      }
+    }
+  }
+}
+
 fn has_to_run(story: Story) -> Bool { story.priority == 1 or story.page is not none }
 
 test "a writer adds at most a fifth, and a few lines to square off" (sample: SomeEdition) {
