@@ -83,6 +83,10 @@ is made up again, for all such stories at once, up to four times:
 3. If it still isn't whole, ads move off its page by the search above, on the terms of the first try.
 4. Ads move again, on the terms of the second.
 
+So far, each block stands at one end of the space that's left. If a story still loses over half, the
+tries are made again, and it may stand between two ads as well. Ads get a fiftieth of the effort for
+that, and the paper is only made up if the story gains on its page.
+
 A try is used if those stories lose less, and no promised or priority 1 story is newly held or newly
 cut by over half. It's taken or refused as a whole. Room is only made on the promised page, and a
 story that jumps onto that page isn't given more of an earlier one instead. With many such stories

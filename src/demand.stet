@@ -6,6 +6,7 @@ pub data Demand {
   earlier: Run,
   least_lines: Int,  // It keeps as much of its room as it takes to place this many.
   is_owed: Bool,     // Room is being made for all of it, on the page where it started.
+  may_go_between_ads: Bool = false,
 }
 
 // Adds the story's demands on the page with this number to its place in the queue.
@@ -18,6 +19,7 @@ pub fn Demand.pressed(self, take waiting: Candidate, number: Int) -> Candidate {
   if story.is_continuation { story.least_room = shortest_part + jump }
   block = @earlier.parts.first_where(part => part.page == number)?.block else return story
   story.is_owed = @is_owed and not story.is_continuation
+  story.may_go_between_ads = @may_go_between_ads and story.is_owed
 
   // One that's owed room only needs a start, since it may have to share with another.
   missing = if story.is_owed { 1 } else { @least_lines - (story.length - story.lines) - later }

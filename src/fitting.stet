@@ -31,9 +31,10 @@ pub data Candidate {
   later_room: Int = 0,  // Later pages could take this many of its lines.
   least_room: Int = 0,  // It can't have a block with less room than this.
 
-  // These two are only set when the paper is made up again.
+  // These are only set when the paper is made up again.
   is_owed: Bool = false,    // Room is being made for all of it.
   must_stay: Bool = false,  // It has to keep a block on this page while that's done.
+  may_go_between_ads: Bool = false,
 }
 
 // Other stories give way to this one.
@@ -58,8 +59,8 @@ pub spec fn Candidate.may_have(self, block: Block) -> Bool {
     and (block.picture == @picture or (block.picture is none and @may_drop_picture))
 }
 
-// Calls `offer` with each block that the story could have at either end of the slot. Some of them
-// stop short, to leave room below for the `followers`.
+// Calls `offer` with each block that the story could have at either end of the slot, or between ads
+// if it may go there. Some of them stop short, to leave room below for the `followers`.
 pub fn each_fit(
   page: PageShape,
   hole: Hole,
@@ -72,10 +73,17 @@ pub fn each_fit(
   proved require hole.has_room(slot, 1)
 
   headline_lines = headline_depth(story, is_lead)
+  beside_ads = if story.may_go_between_ads { hole.steps_down(slot) } else { List<Int>() }
   for columns in 1..=slot.columns {
-    for is_at_right in [false, true] {
-      if is_at_right and columns == slot.columns { continue }
-      column = if is_at_right { slot.column + slot.columns - columns } else { slot.column }
+    rightmost = slot.column + slot.columns - columns
+    for choice in 0..2 + beside_ads.size {
+      column = match choice {
+        0 => slot.column
+        1 => rightmost
+        else => beside_ads[choice - 2]
+      }
+
+      if choice > 0 and not slot.column < column <= rightmost { continue }
       place = Slot { column, line: slot.line, columns }
       yielding = yielding_depths(hole, place, followers)
       for drops_picture in [false, true] {

@@ -194,6 +194,18 @@ pub Harm is Ordered
 
 pub fn Promises.count_on(self, page: Size) -> Int { @pages[page].1.size }
 
+// Lets the stories at these indexes go between ads.
+pub fn Promises.between_ads(self, indexes: [Int]) -> Promises {
+  var pages = copy @pages
+  for edit page in pages {
+    for edit story in page.1 {
+      story.may_go_between_ads = story.is_owed and indexes.has(story.story)
+    }
+  }
+
+  Promises { pages }
+}
+
 // Any story counts if it's held. Lesser harm counts only for those that `is_watched` picks.
 pub fn Promises.harm(self, page: Size, pile: Pile, is_watched: fn(Int) -> Bool) -> Harm {
   (page_shape, stories) = @pages[page]

@@ -100,6 +100,13 @@ pub fn Hole.levels(self, slot: Slot) -> List<Int> {
   levels
 }
 
+// Lists the slot's columns that go deeper than the one to their left.
+pub fn Hole.steps_down(self, slot: Slot) -> List<Int> {
+  List
+    .filled_by(slot.columns - 1, at => slot.column + 1 + at)
+    .filter(column => @floors[column - 1] < @floors[column])
+}
+
 // Returns the least of the slot to give up, when nothing fits it, for the next slot to be
 // different.
 pub fn Hole.strip(self, slot: Slot) -> Rect {

@@ -352,3 +352,36 @@ test "a promised story leads between two tall ads, sooner than lose over half" {
 
     """
 }
+
+// Two tall ads are promised the edges of the front, and FLOOD has nowhere to continue.
+fn walled_night(lines: Measure, priority: Measure) -> Edition {
+  bank = Ad { name: "Bank", columns: 2, lines: 120, page: 1, edge: :inside }
+  Edition {
+    grid: Grid { columns: 6, lines: 140 },
+    pages: [Page {}],
+    ads: [bank, Ad { ..bank, name: "Cars", edge: :outside }],
+    stories: [Story { slug: "FLOOD", lines, priority, page: 1, section: "Notices" }],
+  }
+}
+
+test "the lead stays the lead, beside a promised story that goes between ads" {
+  var tonight = walled_night(500, 3)
+  tonight.stories.push(brief(46, 2))
+  expect parts_of(tonight) == ["1:272", "1:26"]
+}
+
+test "an ad moves out from between two tall ones, for a story that's still cut there" {
+  var tonight = walled_night(266, 1)
+  tonight.pages = [Page {}, Page {}, Page { section: "Arts" }]
+  tonight.stories[0].page = 2
+  for edit ad in tonight.ads { ad.page = 2 }
+  tonight.ads.push(Ad { name: "Deli", columns: 2, lines: 60 })
+  tonight.stories.push(Story { slug: "PLAY", lines: 900, section: "Arts" })
+  expect advertising.place_ads(tonight).piles[1].ads.size == 3
+  expect parts_of(tonight)[0] == "2:266"
+}
+
+test "a story that keeps half its lines above two tall ads doesn't go between them" {
+  expect parts_of(walled_night(156, 1)) == ["1:78"]
+  expect parts_of(walled_night(157, 1)) == ["1:157"]
+}

@@ -38,6 +38,9 @@ fn replanned(tonight: Edition, ads: AdPlan, demands: [Demand]) -> Paper {
   Paper.of(tonight, ads, flow.place_stories(tonight, ads.piles, demands))
 }
 
+// What the stories asked for when the paper was made up again, in all and page by page.
+type Attempt = (List<Demand>, Promises)
+
 // Returns `first` itself unless a promised story that it cuts by over half can do better.
 pub fn with_cut_stories_saved(tonight: Edition, first: Paper) -> Paper {
   proved require first.is_sound(tonight)
@@ -45,7 +48,7 @@ pub fn with_cut_stories_saved(tonight: Edition, first: Paper) -> Paper {
 
   runs = first.news.runs
   owed = List.filled_by(runs.size, index => index).filter(index => runs[index].is_stub())
-  var best = first, attempts = List<(List<Demand>, Promises)>()
+  var best = first, attempts = List<Attempt>()
 
   // Other stories give way first.
   for is_cautious in [false, true] {
@@ -64,6 +67,51 @@ pub fn with_cut_stories_saved(tonight: Edition, first: Paper) -> Paper {
     ads = clearing.moved_for(tonight, best.ads, promises, still_cut(best, owed)) else continue
     trial = replanned(tonight, ads, demands)
     if is_fair(trial, first) and cuts(trial, owed) < cuts(best, owed) { best = trial }
+  }
+
+  with_room_between_ads(tonight, best, owed, attempts)
+}
+
+// As a last resort for those that still lose over half, the attempts are made again with room
+// between ads allowed. Making up the paper is slow, so that's only done if it helps on some page.
+fn with_room_between_ads(
+  tonight: Edition,
+  saved: Paper,
+  owed: [Int],
+  attempts: [Attempt],
+) -> Paper {
+  proved require saved.is_sound(tonight)
+  claim result.follows(tonight, saved)
+
+  stubs = owed.filter(index => saved.news.runs[index].is_stub())
+  var best = saved
+  for may_move_ads in [false, true] {
+    invariant best.follows(tonight, saved)
+
+    for (demands, promises) in attempts {
+      invariant best.follows(tonight, saved)
+
+      wanted = still_cut(best, stubs)
+      freer = promises.between_ads(stubs)
+      ads = if may_move_ads {
+        clearing.moved_for(tonight, best.ads, freer, wanted, is_second_try: true) else continue
+      } else {
+        copy best.ads
+      }
+
+      helps = wanted.any(index => {
+        page = saved.news.runs[index].parts[0].page - 1
+        pile = ads.piles[page]
+        freer.harm(page, pile, story => story == index).cuts
+          < promises.harm(page, pile, story => story == index).cuts
+      })
+
+      if not helps { continue }
+      var freed = copy demands
+      for index in stubs { freed[index].may_go_between_ads = true }
+      trial = replanned(tonight, ads, freed)
+      if is_fair(trial, saved) and cuts(trial, owed) < cuts(best, owed) { best = trial }
+    }
   }
 
   best
