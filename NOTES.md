@@ -70,6 +70,9 @@ All but the last hold in a revision too, whatever the folder contains.
   same way, even if it will still lose over half. The room goes to it first, and it keeps a picture
   that it had, however little text that leaves. Room is only made on its promised page, and not
   where it continues. Losing exactly half moves nothing.
+- That room may be any rectangle on its page that's clear of the flag, the ads and the stories that
+  don't give way. But a story only goes looking between ads if it would still be held or lose over
+  half once others have given way, and ads have moved, for a place at the edge of the space.
 - To save a cut story, no other promised or priority 1 story is newly held, or newly cut by over
   half. If several are cut, as many as can keep half, and then as many as can run whole. A priority
   1 story that's already cut by over half has no least length.

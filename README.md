@@ -72,8 +72,7 @@ held, unless it can use some open space, such as the hollow under an ad.
 So far, a story that expects to jump has only been offered blocks with 15 lines before the jump. If
 one is still held after all the searches here, they're run again, and those that were promised its
 page take blocks of any size. Ads get a fiftieth of the effort for that. The new plan is used if it
-holds fewer promised stories, or less important ones. Last, one that's held takes any open space on
-its page.
+holds fewer promised stories, or less important ones.
 
 ### For a promised story that would lose over half
 Its continuations count towards its half. It's offered any hollow under an ad. Then the whole paper
@@ -91,6 +90,13 @@ A try is used if those stories lose less, and no promised or priority 1 story is
 cut by over half. It's taken or refused as a whole. Room is only made on the promised page, and a
 story that jumps onto that page isn't given more of an earlier one instead. With many such stories
 on a very full night, this can take some seconds for each of their pages.
+
+### For a promised story that's still held, or still loses over half
+This comes last of all, and takes one story at a time, so it doesn't depend on any other page. Every
+rectangle on its page is tried, wherever it lies, if it's clear of the flag, the ads and the stories
+that stay. For a held story, those are the ones that were promised the page. For a cut one, they're
+all promised and priority 1 stories. It moves if it places more lines there. Those in its way get
+what open space is left, and no ad moves.
 
 ### For a story that's held
 At any priority, it drops its picture if open space then takes all its text.

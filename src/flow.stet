@@ -9,7 +9,7 @@ import ./hole { Hole }
 import ./leftovers
 import ./makeup { Assignment, Makeup }
 import ./pile { Pile }
-import ./rect { Cell, Rect, overlap, times_covered }
+import ./rect { Cell, Rect, is_within, overlap, times_covered, without }
 import ./rules { accounts_for_stories, has_no_scrap, is_covered_once, may_run_on, stories_on }
 import ./run { Run, holds_text, jump_lines }
 

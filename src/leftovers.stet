@@ -38,7 +38,13 @@ spec fn all_lie_in(rects: [Rect], open: [Rect]) -> Bool {
   every rect in rects { lies_in(rect, open) }
 }
 
-pub fn best_block(page: PageShape, spaces: [Rect], story: Candidate, may_be_cut: Bool) -> Block? {
+pub fn best_block(
+  page: PageShape,
+  spaces: [Rect],
+  story: Candidate,
+  may_be_cut: Bool,
+  is_lead: Bool = false,
+) -> Block? {
   claim if result is some(block) { story.may_have(block) and lies_in(block.rect, spaces) }
 
   var fits = List<Fit>()
@@ -50,7 +56,7 @@ pub fn best_block(page: PageShape, spaces: [Rect], story: Candidate, may_be_cut:
     if space.area() < story.lines and not may_be_cut { continue }
     hole = Hole.within(space)
     slot = hole.next_slot() else panic("a space isn't empty")
-    fitting.each_fit(page, hole, slot, story, false, [], fit => {
+    fitting.each_fit(page, hole, slot, story, is_lead, [], fit => {
       if may_be_cut or fit.block.room() >= story.lines { fits.push(fit) }
     })
   }

@@ -100,9 +100,18 @@ fn Mending.withdraw(self, edit news: NewsPlan, index: Int) {
   proved require news.is_sound(@tonight, @piles)
   claim @keeps_rules(old news, news)
 
+  page = @free(edit news, index)
+  @offer_to_promised(edit news, page)
+}
+
+// Opens up the story's last block for no story in particular, and returns its page.
+fn Mending.free(self, edit news: NewsPlan, index: Int) -> Size {
+  proved require news.is_sound(@tonight, @piles)
+  claim @keeps_rules(old news, news) and result < @piles.size
+
   part = news.runs[index].retract()
   news.open[part.page - 1].push(part.block.rect)
-  @offer_to_promised(edit news, part.page - 1)
+  part.page - 1
 }
 
 // A story that's held takes open space on the page that it was promised, on any terms.

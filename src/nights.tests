@@ -1,5 +1,6 @@
 // Nights on which stories compete for room, each with the whole report that the desk expects.
 import ./advertising
+import ./desk
 import ./edition { Ad, Depth, Edition, Grid, Measure, Page, Picture, Story }
 import ./plan
 import ./report
@@ -384,4 +385,29 @@ test "an ad moves out from between two tall ones, for a story that's still cut t
 test "a story that keeps half its lines above two tall ads doesn't go between them" {
   expect parts_of(walled_night(156, 1)) == ["1:78"]
   expect parts_of(walled_night(157, 1)) == ["1:157"]
+}
+
+test "a lesser story gives up the hollow under an ad to a promised one that loses over half" {
+  var tonight = desk.paper(4, 1)
+  tonight.ads = [
+    Ad { name: "Bank", columns: 3, lines: 40, edge: :inside },
+    Ad { name: "Cars", columns: 3, lines: 20, edge: :outside },
+  ]
+  tonight.stories = [Story { slug: "FLOOD", lines: 100, page: 1 }, brief(20, 5)]
+  expect desk.places(plan.lay_out(tonight))
+    == ["Bank 1 1-3 21-60", "Cars 1 2-4 1-20", "FLOOD 1 4 21-60", "B5 1 1 1-20"]
+}
+
+test "a crowded page doesn't stop a cut story from being saved on another" {
+  var tonight = desk.paper(4, 2)
+  tonight.ads = [
+    Ad { name: "Bank", columns: 2, lines: 20, page: 1 },
+    Ad { name: "Cars", columns: 4, lines: 50, page: 2 },
+  ]
+  tonight.stories = [Story { slug: "FLOOD", lines: 225, priority: 5, page: 1 }, brief(188, 3)]
+  for (lines, priority) in [(37, 2), (105, 2), (38, 1), (31, 1), (145, 5)] {
+    tonight.stories.push(Story { slug: "S{lines}", lines, priority, page: 2 })
+  }
+
+  expect parts_of(tonight)[0] == "1:132"
 }

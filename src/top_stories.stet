@@ -17,7 +17,7 @@ fn Mending.make_way(self, edit news: NewsPlan, index: Int) -> Bool {
   proved require news.is_sound(@tonight, @piles)
   claim @keeps_rules(old news, news)
 
-  lesser = lesser_blocks(news)
+  lesser = blocks_by_page(news, other => not other.is_essential())
   pages = @tonight.page_indexes().filter(page => @tonight.may_start(@tonight.stories[index], page))
   if pages.all(page => lesser[page].is_empty()) { return false }
   var openings = List<Opening>()
@@ -45,10 +45,10 @@ fn Mending.make_way(self, edit news: NewsPlan, index: Int) -> Bool {
 }
 
 // For each page, lists the blocks of the stories that may give way, with the least important first.
-fn lesser_blocks(news: NewsPlan) -> List<List<Assignment>> {
+fn blocks_by_page(news: NewsPlan, gives_way: fn(Story) -> Bool) -> List<List<Assignment>> {
   var blocks = List.filled(news.open.size, List<Assignment>())
   for story, run in news.runs {
-    if run.story.is_essential() { continue }
+    if not gives_way(run.story) { continue }
     for part in run.parts {
       blocks[part.page - 1].push(Assignment { story, block: part.block })
     }
