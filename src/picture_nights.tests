@@ -59,3 +59,49 @@ test "nothing moves when a dropped picture is taken out of the edition" with sce
     )
   })
 }
+
+test "a late promised story whose picture is dropped ousts another, to run whole" with scenarios {
+  scenarios.run(dummy.main, autostart: false, () => {
+    var tonight = paper(1, 1)
+    tonight.stories = [Story { slug: "FETE", lines: 33, priority: 5 }]
+    expect_report(
+      tonight,
+      "--out first",
+      """
+        Page dummy: 1 page of 1 column by 60 lines
+
+        STORIES
+        story  length  placed  trimmed  pages  to the writer
+        FETE   33      33      0        1      fits
+
+        OPEN SPACE
+        page  size    columns  lines
+        1     1 x 24  1        37-60
+
+        """,
+    )
+
+    picture = Picture { columns: 1, lines: 45 }
+    tonight.stories.push(Story { slug: "FIRE", lines: 56, priority: 1, page: 1, picture })
+    expect_report(
+      tonight,
+      "--keep first --out second",
+      """
+        Page dummy: 1 page of 1 column by 60 lines
+
+        STORIES
+        story  length  placed  trimmed  pages  to the writer
+        FETE   33      0       33       -      held: no room was found
+        FIRE   56      56      0        1      fits, and its picture is dropped
+
+        CHANGES
+        kind   name  was  now
+        story  FETE  1    -
+        story  FIRE  -    1
+
+        Pages to make up again: 1
+
+        """,
+    )
+  })
+}
