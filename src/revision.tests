@@ -3,7 +3,7 @@ import random
 import ./block { Block }
 import ./changes
 import ./desk
-import ./edition { Ad, Story }
+import ./edition { Ad, Picture, Story }
 import ./house_style
 import ./overview
 import ./plan { lay_out }
@@ -11,7 +11,7 @@ import ./plan_file
 import ./rect { Rect, overlap }
 import ./report
 import ./run { Run }
-import ./samples { SomeEdition, build, hours_later, tight_nights }
+import ./samples { SomeEdition, build, cramped_nights, hours_later, tight_nights }
 
 // Any of the writers may have done as told, by the bits of `obeying`.
 fn expect_nothing_moves(kept: Kept, obeying: u8) {
@@ -98,6 +98,45 @@ test "revisions keep what they must, list the pages that differ, and then stay p
 test "so do revisions of tight nights" {
   set_time_limit(120s)
   for seed, tonight in tight_nights() { check_revisions(tonight, u32(seed)) }
+}
+
+// The last story is late, and may oust others. An ad or a promised story may have come in with it.
+fn with_late_picture(earlier: Edition, seed: u32) -> Edition {
+  var rng = random.new(seed), tonight = earlier
+  (columns, page) = (tonight.grid.columns, 1 + rng.below(tonight.pages.size))
+  match rng.below(4) {
+    0 => tonight.ads.push(Ad { name: "late ad", columns: 1, lines: 1 + rng.below(30), page })
+    1 => tonight.stories.push(Story { slug: "late brief", lines: 1 + rng.below(60), page })
+    else => {}
+  }
+
+  tonight.stories.push(Story {
+    slug: "late story",
+    lines: 1 + rng.below(60 * columns),
+    priority: 1,
+    picture: Picture { columns: 1 + rng.below(columns), lines: 5 + rng.below(50) },
+    page: if rng.below(4) == 0 { none } else { page },
+  })
+
+  tonight
+}
+
+test "a late story whose picture is dropped gets the room that it would if sent with none" {
+  set_time_limit(120s)
+  var dropped = 0
+  for seed, first in tight_nights() + cramped_nights() {
+    kept = Kept { edition: first, plan: lay_out(first) }
+    var tonight = with_late_picture(first, u32(seed))
+    late = tonight.stories.size - 1
+    run = revise(tonight, kept).runs[late]
+    if not report.has_lost_picture(run) { continue }
+
+    dropped += 1
+    tonight.stories[late].picture = none
+    expect run.parts == revise(tonight, kept).runs[late].parts
+  }
+
+  expect dropped >= 200
 }
 
 // The pages are closed by the bits of `bits`.
