@@ -128,6 +128,8 @@ All but the last hold in a revision too, whatever the folder contains.
 - A promised or priority 1 story with no kept block, that would be held or lose over half, ousts the
   stories that give way to it above. It does so on one page, least important first, and no more than
   it needs to run whole there, or as nearly whole as it can.
+- A promised or priority 1 story that's placed anew, and whose picture is dropped anyway, gets the
+  room that it would if sent with none. If several lose theirs, it's as if they'd all had none.
 - An ousted story is placed again like a new one. One that only loses a continuation keeps its
   earlier parts.
 - What was left out before, and is unchanged, ousts nothing unless rule 7 or 10 requires it. Nor is

@@ -146,6 +146,8 @@ None of the searches under "Making room" is run. A revision places one thing at 
   held or newly cut by over half, that one keeps its whole block.
 - If a promised story is still held, it shares a space with one other new story that was promised
   the page.
+- If a promised or priority 1 story has lost its picture by then, all that's new is placed again, as
+  if it had been sent with none.
 
 So after many changes, a run without `--keep` may use the space better.
 

@@ -13,6 +13,7 @@ import ./stacking
 type Search {
   board: read Board,
   kept: read Kept,
+  dropped: read Set<Int>,    // These stories are taken to have no picture.
   left_out: Set<Ad>,         // The kept plan had no place for these, just as they are now.
   is_as_it_was: List<Bool>,  // For each page, this says whether it offers them nothing new.
   // For each page, these stories were promised it and have yet to start.
@@ -30,11 +31,11 @@ type Cost {
 Cost is Ordered
 
 // Returns true if any ad has found a place.
-pub fn place_ads(edit board: Board, kept: Kept) -> Bool {
+pub fn place_ads(edit board: Board, kept: Kept, dropped: Set<Int>) -> Bool {
   claim board.follows(old board)
 
   if board.waiting.is_empty() { return false }
-  piles = Search.of(board, kept).piled()
+  piles = Search.of(board, kept, dropped).piled()
   waiting = board.waiting.size
   for page, pile in piles {
     for placed in pile.ads[board.piles[page].ads.size..] {
@@ -48,8 +49,8 @@ pub fn place_ads(edit board: Board, kept: Kept) -> Bool {
   board.waiting.size < waiting
 }
 
-fn Search.of(board: Board, kept: Kept) -> Search {
-  from board, kept
+fn Search.of(board: Board, kept: Kept, dropped: Set<Int>) -> Search {
+  from board, kept, dropped
 
   tonight = board.tonight
   is_as_it_was = tonight.page_indexes().map(page => {
@@ -65,7 +66,15 @@ fn Search.of(board: Board, kept: Kept) -> Search {
   }
 
   left_out = Set.of(kept.plan.unplaced.map(each => each.ad))
-  Search { board, kept, left_out, is_as_it_was, promised, spare: advertising.spare_space(tonight) }
+  Search {
+    board,
+    kept,
+    dropped,
+    left_out,
+    is_as_it_was,
+    promised,
+    spare: advertising.spare_space(tonight),
+  }
 }
 
 // One ad may leave room for another that had found none, or give it something to rest on.
@@ -186,7 +195,5 @@ fn Search.crowded(self, pile: Pile, page: Size, rect: Rect) -> Int {
   var open = without(@board.open[page], rect)
   for placed in pile.ads { open = without(open, placed.rect) }
   spaces = leftovers.largest_spaces(open)
-  @promised[page].count(index => {
-    not late_news.fits_whole(@board.tonight, page, spaces, @board.runs[index])
-  })
+  @promised[page].count(index => not late_news.fits_whole(@board, page, spaces, index, @dropped))
 }

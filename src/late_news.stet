@@ -20,11 +20,12 @@ type History {
   runs: Map<Text, Run>,       // These are listed by slug.
   spaces: List<List<Rect>?>,  // These are listed by page.
   unkept: List<Int>,          // These stories have no kept block.
+  dropped: read Set<Int>,     // These are taken to have no picture.
 }
 
 type Place { page: Size, block: Block }
 
-pub fn place_stories(edit board: Board, kept: Kept) {
+pub fn place_stories(edit board: Board, kept: Kept, dropped: Set<Int>) {
   claim board.has_ads_of(old board)
 
   tonight = board.tonight
@@ -35,6 +36,7 @@ pub fn place_stories(edit board: Board, kept: Kept) {
     unkept: List
       .filled_by(board.runs.size, index => index)
       .filter(index => board.runs[index].is_held()),
+    dropped,
   }
 
   // A story that's ousted may leave room for one that has had its turn, so the essential ones go
@@ -66,7 +68,8 @@ fn History.take_turn(self, edit board: Board, index: Size) {
   claim board.has_ads_of(old board)
 
   before = copy board.runs[index]
-  take_open_space(edit board, index, @spaces_for(board, before))
+  picture = picture_of(board, index, @dropped)
+  take_open_space(edit board, index, @spaces_for(board, before), picture)
   if not before.is_held() or not before.story.is_essential() { return }
 
   needs_room = if @is_as_it_was(before) {
@@ -81,8 +84,12 @@ fn History.take_turn(self, edit board: Board, index: Size) {
 
   // A closed page has pinned the block that it's owed, so it takes even space that it passed up.
   if board.runs[index].is_held() and must_have_room(board, before.story) {
-    take_open_space(edit board, index, @on_offer(board))
+    take_open_space(edit board, index, @on_offer(board), picture)
   }
+}
+
+fn picture_of(board: Board, index: Size, dropped: Set<Int>) -> Picture? {
+  if dropped.has(index) { none } else { board.runs[index].story.picture }
 }
 
 // Taking out a picture that was dropped doesn't count as a change.
@@ -130,16 +137,16 @@ fn History.spaces_for(self, board: Board, run: Run) -> List<List<Rect>> {
   offered
 }
 
-fn take_open_space(edit board: Board, index: Size, spaces: [List<Rect>]) {
+fn take_open_space(edit board: Board, index: Size, spaces: [List<Rect>], picture: Picture?) {
   story = board.tonight.stories[index]
   if not board.runs[index].is_held() { return pour(edit board, index, spaces, none) }
 
-  pour(edit board, index, spaces, story.picture)
-  if story.picture is not none and board.runs[index].trimmed > 0 {
+  pour(edit board, index, spaces, picture)
+  if picture is not none and board.runs[index].trimmed > 0 {
     with_picture = harm_to(board.runs[index])
     start_again(edit board, index, spaces, none)
     if with_picture <= harm_to(board.runs[index]) {
-      start_again(edit board, index, spaces, story.picture)
+      start_again(edit board, index, spaces, picture)
     }
   }
 
@@ -194,9 +201,15 @@ fn next_place(tonight: Edition, spaces: [List<Rect>], run: Run, picture: Picture
   first
 }
 
-pub fn fits_whole(tonight: Edition, page: Size, spaces: [Rect], run: Run) -> Bool {
-  story = candidate(run, run.story.picture)
-  leftovers.best_block(flow.shape(tonight, page), spaces, story, false) is not none
+pub fn fits_whole(
+  board: Board,
+  page: Size,
+  spaces: [Rect],
+  index: Size,
+  dropped: Set<Int>,
+) -> Bool {
+  story = candidate(board.runs[index], picture_of(board, index, dropped))
+  leftovers.best_block(flow.shape(board.tonight, page), spaces, story, false) is not none
 }
 
 // Stories are placed one at a time, so none is weighed against another, or waits for a later page.

@@ -1,5 +1,6 @@
 // Revises a kept plan to suit tonight's edition.
 import ./audit
+import ./board { Board }
 import ./closing { PageClosed }
 import ./edition { Ad, Edition }
 import ./keeping
@@ -7,6 +8,7 @@ import ./late_ads
 import ./late_news
 import ./plan { Plan }
 import ./plan_file { Kept }
+import ./report
 import ./rules
 
 pub fn revise(tonight: Edition, kept: Kept) -> Plan {
@@ -58,18 +60,47 @@ fn proposed(tonight: Edition, kept: Kept) -> Plan {
     rules.is_covered_once(pile, result.runs, result.open[page], page)
   }
 
-  var board = keeping.what_is_kept(tonight, kept)
-  spec start = board
-  _ = late_ads.place_ads(edit board, kept)
+  start = keeping.what_is_kept(tonight, kept)
+  var dropped = Set<Int>(), board = filled(start, kept, dropped)
+
+  // A picture that's dropped anyway mustn't cost its story room, so all is placed again without it.
+  loop {
+    invariant board.follows(start)
+
+    losers = newly_dropped(start, board).filter(index => not dropped.has(index))
+    if losers.is_empty() { break }
+    dropped.extend(losers)
+    again = filled(start, kept, dropped)
+    if losers.all(index => again.runs[index] == board.runs[index]) { break }
+    board = again
+  }
+
+  board.tidy_open_space(kept.plan.open)
+  board.plan()
+}
+
+// Places the rest around what's kept. The `dropped` stories are taken to have no picture.
+fn filled(start: Board, kept: Kept, dropped: Set<Int>) -> Board {
+  claim result.follows(start)
+
+  var board = copy start
+  _ = late_ads.place_ads(edit board, kept, dropped)
 
   // A story that's ousted may leave room for an ad that had found none.
   loop {
     invariant board.follows(start)
 
-    late_news.place_stories(edit board, kept)
-    if not late_ads.place_ads(edit board, kept) { break }
+    late_news.place_stories(edit board, kept, dropped)
+    if not late_ads.place_ads(edit board, kept, dropped) { return board }
   }
+}
 
-  board.tidy_open_space(kept.plan.open)
-  board.plan()
+// Lists the stories that may oust others, and have been given a new start without their pictures.
+fn newly_dropped(start: Board, board: Board) -> List<Int> {
+  List.filled_by(board.runs.size, index => index).filter(index => {
+    run = board.runs[index]
+    run.story.is_essential()
+      and report.has_lost_picture(run)
+      and run.parts[0].block != start.runs[index].parts.first()?.block
+  })
 }
