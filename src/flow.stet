@@ -301,9 +301,7 @@ fn queue(
     edit total = claimed.get_or_insert(run.story.section, 0)
     if not is_committed(run) { total += space_needed(run) }
     outlook = outlook_for(tonight, holes, run, page, total - space_needed(run))
-    var story = candidate(index, run, weights[index], outlook)
-    if is_tight and story.is_promised { story.later_room = 0 }
-    candidates.push(story)
+    candidates.push(candidate(index, run, weights[index], outlook, is_tight))
   }
 
   candidates
@@ -327,9 +325,16 @@ fn outlook_for(tonight: Edition, holes: [Hole], run: Run, page: Size, claimed: I
   }
 }
 
-fn candidate(index: Int, run: Run, weight: Int, outlook: Outlook) -> Candidate {
+fn candidate(
+  index: Int,
+  run: Run,
+  weight: Int,
+  outlook: Outlook,
+  is_tight: Bool = false,
+) -> Candidate {
   is_promised = run.is_held() and run.story.page is not none
   is_due = is_promised or outlook.later_space < space_needed(run)
+  later_room = max(min(outlook.later_space * 3 / 4, outlook.share), 0)
   Candidate {
     story: index,
     priority: run.story.priority,
@@ -343,7 +348,7 @@ fn candidate(index: Int, run: Run, weight: Int, outlook: Outlook) -> Candidate {
     is_spare: not is_committed(run) and 2 * outlook.share < space_needed(run),
     must_run: must_run(run),
     may_drop_picture: is_due or not outlook.has_later_place_for_picture,
-    later_room: max(min(outlook.later_space * 3 / 4, outlook.share), 0),
+    later_room: if is_tight and is_promised { 0 } else { later_room },
   }
 }
 

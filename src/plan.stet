@@ -78,14 +78,20 @@ fn proposed(tonight: Edition) -> Plan {
   Plan { piles: ads.piles, unplaced: ads.unplaced, runs: news.runs, open: news.open }
 }
 
-// A story that expects to jump only starts where it has 15 lines before the jump. If the searches
-// leave a promised one held, its page is tried again without that rule.
 fn made_up(tonight: Edition) -> Paper {
   claim result.is_sound(tonight)
   claim rules.keeps_every_ad(tonight, advertising.place_ads(tonight).piles, result.ads.piles)
 
   (ads, draft) = place_all(tonight, advertising.place_ads(tonight))
-  first = improved(tonight, Paper.of(tonight, ads, draft))
+  with_held_stories_saved(tonight, improved(tonight, Paper.of(tonight, ads, draft)))
+}
+
+// A story that expects to jump only starts where it has 15 lines before the jump. If the searches
+// have left a promised one held, its page is tried again without that rule.
+fn with_held_stories_saved(tonight: Edition, first: Paper) -> Paper {
+  proved require first.is_sound(tonight)
+  claim result.follows(tonight, first)
+
   paper = finished(tonight, first)
   tight = held_promises(first.news)
     .filter_map(story => story.page.map(number => Int(number)))
