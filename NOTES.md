@@ -1,7 +1,12 @@
 # Notes
 
 ## Open questions
-There are none.
+- Should a promised story try the room between ads before any ad moves for it, or when it keeps
+  half its lines without? The ticket allows it any rectangle, but a run with none of its faults
+  keeps its plan. So today that room is a last resort, for a story that would still lose over half.
+- If a page takes only one of two promised stories of equal priority, may room on a later page
+  decide which? The ticket says that such room never gets one held, but one is held either way.
+  Today the plan isn't changed just to hold the other.
 
 ## Rules that must always hold
 1. Every ad appears once, at its booked size, or is reported as unplaced.

@@ -91,13 +91,6 @@ cut by over half. It's taken or refused as a whole. Room is only made on the pro
 story that jumps onto that page isn't given more of an earlier one instead. With many such stories
 on a very full night, this can take some seconds for each of their pages.
 
-### For a promised story that's still held, or still loses over half
-This comes last of all, and takes one story at a time, so it doesn't depend on any other page. Every
-rectangle on its page is tried, wherever it lies, if it's clear of the flag, the ads and the stories
-that stay. For a held story, those are the ones that were promised the page. For a cut one, they're
-all promised and priority 1 stories. It moves if it places more lines there. Those in its way get
-what open space is left, and no ad moves.
-
 ### For a story that's held
 At any priority, it drops its picture if open space then takes all its text.
 
@@ -114,6 +107,13 @@ If a block was taken away for either of these last two, the paper is made up onc
 other blocks can move and use the room. That plan is refused if it costs a promised or priority 1
 story lines, other than for a lead's deeper headline on a trimmed story that had been held. It's also
 refused if it holds more stories, with no gain to such a one.
+
+### For a promised story that's still held, or still loses over half
+This comes last of all, and takes one story at a time, so it doesn't depend on any other page. Every
+rectangle on its page is tried, wherever it lies, if it's clear of the flag, the ads and the stories
+that stay. For a held story, those are the ones that were promised the page. For a cut one, they're
+all promised and priority 1 stories. It moves if it places more lines there. Those in its way get
+what open space is left, and no ad moves.
 
 ## Revising a plan
 Once the dummies are out, change the edition and name their folder:
@@ -214,15 +214,17 @@ the program stops with exit code 101, and saves no dummies.
   and the cover of each page.
 
 **Only tested:**
-- Reading the edition, and the reasons given for what's left out.
+- Reading the edition, and the reasons given for what's left out. That includes refusing two
+  spellings of a name, on generated names. Rivals are only proved apart by their exact names.
 - The report and the drawings. On large editions, the SVG files are measured: every ad, the cover of
   each page, and each story's gray and green bars against its tag, its margin note and the report.
 - Saving a plan and reading it back, and refusing a damaged one.
 - That a revision moves nothing if the edition is unchanged or writers have done as told, and lists
-  exactly the pages that differ. Generated editions are revised three times over, and their pages
-  compared cell by cell. On a large one, the SVG files are compared. Which ads and stories' starts
-  are kept is tested on generated editions too, and the rest of a revision's rules on cases made by
-  hand.
+  exactly the pages that differ. Doing as told includes taking out dropped pictures. Generated
+  editions are revised three times over, and their pages compared cell by cell. On a large one, the
+  SVG files are compared. Generated editions also test which ads and stories' starts are kept, and
+  that a late story whose picture is dropped gets the room that it would with none. The rest of a
+  revision's rules are tested on cases made by hand.
 - Reading `--closed`, that a revision finds its way around closed pages, that their open space is
   marked as it was, and which page a refusal names.
 - The rules in NOTES.md on leads, headlines, short ends, heavy cuts, lines to add and dropped
@@ -233,6 +235,9 @@ the program stops with exit code 101, and saves no dummies.
   Likewise that no ad is left out, or put on the front, while a page has room above its other ads.
   An ad isn't tried in the hollow under another, or moved off the front into room that was left when
   others moved for a story.
+- On generated first plans, that no promised story is held while it could start in open space on its
+  page, and that a page holds no more of them for having pages after it. Likewise that one that's
+  held or loses over half has no better rectangle there, among those that the last search may use.
 - That saving a cut story gets no promised or priority 1 story newly held or newly cut by over half,
   and that nothing moves in a first plan that needs no room made.
 - That the searches find room. For moving ads, small editions with one promised story are compared
