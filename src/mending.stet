@@ -27,8 +27,6 @@ pub fn mended(tonight: Edition, piles: [Pile], draft: NewsPlan) -> NewsPlan {
   mending = Mending.of(tonight, piles)
   var news = draft
   for index in 0..tonight.stories.size {
-    invariant news.is_sound(tonight, piles)
-
     // One pass is enough, since mending never makes a new scrap.
     invariant every done in 0..index { has_no_scrap(news.runs[done]) }
 

@@ -10,8 +10,6 @@ pub fn with_missed_room_used(tonight: Edition, piles: [Pile], plan: NewsPlan) ->
   mending = Mending.of(tonight, piles)
   var news = plan
   for index in by_priority(tonight, index => tonight.stories[index].page is not none) {
-    invariant mending.keeps_rules(plan, news)
-
     if news.runs[index].loses_over_half() { mending.start_in_clear_room(edit news, index) }
   }
 

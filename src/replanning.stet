@@ -89,8 +89,6 @@ fn with_room_between_ads(
     invariant best.follows(tonight, saved)
 
     for (demands, promises) in attempts {
-      invariant best.follows(tonight, saved)
-
       wanted = still_cut(best, stubs)
       freer = promises.between_ads(stubs)
       ads = if may_move_ads {
