@@ -1,8 +1,7 @@
-// One night is revised with closed pages by the real main, on a simulated machine.
-import json
-import server/scenarios { CommandResult, read_file, run_command }
+// One night is revised with closed pages, with the whole report or message that the desk expects.
+import server/scenarios { CommandResult, read_file }
+import ./command { expect_first_plan, expect_revision, run_for, with_dummies_out }
 import ./edition { Ad, Edition, Grid, Page, Story }
-import ./main as dummy
 
 fn night(late_ads: List<Ad> = [], late_stories: List<Story> = []) -> Edition {
   ads: List<Ad> = [
@@ -26,47 +25,32 @@ fn night(late_ads: List<Ad> = [], late_stories: List<Story> = []) -> Edition {
 const cars = Ad { name: "Cars", columns: 2, lines: 10 }
 const fire = Story { slug: "FIRE", lines: 72, priority: 1 }
 
-fn run_for(tonight: Edition, arguments: Str) -> CommandResult {
-  run_command(arguments, input: json.encode(tonight))
-}
+test "the night's first plan has open space only on its last page" with scenarios {
+  expect_first_plan(night(), """
+    Page dummy: 4 pages of 2 columns by 60 lines
 
-fn with_dummies_out(scene: fn()) {
-  scenarios.run(dummy.main, autostart: false, () => {
-    expect run_for(night(), "--out first").stdout == """
-      Page dummy: 4 pages of 2 columns by 60 lines
+    ADVERTISEMENTS
+    ad    size    page  columns  lines
+    Bank  2 x 20  2     1-2      41-60
+    Deli  2 x 20  3     1-2      41-60
+    Zoo   2 x 40  4     1-2      21-60
 
-      ADVERTISEMENTS
-      ad    size    page  columns  lines
-      Bank  2 x 20  2     1-2      41-60
-      Deli  2 x 20  3     1-2      41-60
-      Zoo   2 x 40  4     1-2      21-60
+    STORIES
+    story  length  placed  trimmed  pages  to the writer
+    FLOOD  106     106     0        1      fits
+    VOTE   66      66      0        2      fits
+    FETE   66      66      0        3      fits
 
-      STORIES
-      story  length  placed  trimmed  pages  to the writer
-      FLOOD  106     106     0        1      fits
-      VOTE   66      66      0        2      fits
-      FETE   66      66      0        3      fits
+    OPEN SPACE
+    page  size    columns  lines
+    4     2 x 20  1-2      1-20
 
-      OPEN SPACE
-      page  size    columns  lines
-      4     2 x 20  1-2      1-20
-
-      """
-    scene()
-  })
-}
-
-// A later run reads the plan back, and moves nothing though no page is closed any more.
-fn expect_revision(tonight: Edition, closed: Str, stdout: Str) {
-  with_dummies_out(() => {
-    expect run_for(tonight, "--keep first --out second --closed {closed}")
-      == CommandResult { stdout }
-    expect run_for(tonight, "--keep second").stdout.ends_with("again: none\n")
-  })
+    """)
 }
 
 test "a late ad goes to a page that isn't closed" with scenarios {
-  expect_revision(night([cars]), each("3,4", "4 --closed 3"), """
+  options = each("--closed 3,4", "--closed 4 --closed 3")
+  expect_revision([night()], night([cars]), options, """
     Page dummy: 4 pages of 2 columns by 60 lines
 
     ADVERTISEMENTS
@@ -98,8 +82,9 @@ test "a late ad goes to a page that isn't closed" with scenarios {
 
 test "a breaking story ousts the least important one that isn't on a closed page" with scenarios {
   expect_revision(
+    [night()],
     night([], [fire]),
-    "4,3,4",
+    "--closed 4,3,4",
     """
       Page dummy: 4 pages of 2 columns by 60 lines
 
@@ -134,8 +119,9 @@ test "a breaking story ousts the least important one that isn't on a closed page
 test "what only a closed page has room for is left out" with scenarios {
   tonight = night([Ad { ..cars, page: 4 }], [Story { slug: "TIDE", lines: 14 }])
   expect_revision(
+    [night()],
     tonight,
-    "4",
+    "--closed 4",
     """
       Page dummy: 4 pages of 2 columns by 60 lines
 
@@ -171,8 +157,9 @@ test "writers on closed pages are told the difference, however large" with scena
   tonight.stories[1].lines = 40
   tonight.stories[2].lines = 70
   expect_revision(
+    [night()],
     tonight,
-    "2,3",
+    "--closed 2,3",
     """
       Page dummy: 4 pages of 2 columns by 60 lines
 
@@ -206,8 +193,8 @@ fn files_in(folder: Str) -> List<Text?> {
 
 // It's tried with a new output folder, and with the kept one.
 fn expect_refusal(tonight: Edition, arguments: Str, exit_code: Int, message: Str) {
-  with_dummies_out(() => {
-    for out in ["second", "first"] {
+  with_dummies_out([night()], () => {
+    for out in ["revised", "dummies"] {
       before = files_in(out)
       expect run_for(tonight, "--out {out} {arguments}")
         == CommandResult { exit_code, stderr: "dummy: {message}\n" }
@@ -222,7 +209,7 @@ test "a revision that needs a closed page names the lowest, and saves nothing" w
   changed.ads[0].lines = 25
   message = "page 2 is closed, and the revision can't leave it as it is"
   (tonight, closed) = each((changed, "3,2"), (night([], [fire]), "4,3,2"))
-  expect_refusal(tonight, "--keep first --closed {closed}", 1, message)
+  expect_refusal(tonight, "--keep dummies --closed {closed}", 1, message)
 }
 
 test "--closed needs --keep" with scenarios {
@@ -233,11 +220,11 @@ test "--closed needs pages of the kept plan, whatever tonight's edition has" wit
   number = each(0, 5)
   tonight = Edition { ..night(), pages: List.filled(each(4, 5), Page {}) }
   message = "--closed names page {number}, which the kept plan doesn't have"
-  expect_refusal(tonight, "--keep first --closed 2,{number}", 2, message)
+  expect_refusal(tonight, "--keep dummies --closed 2,{number}", 2, message)
 }
 
 test "--closed takes nothing but numbers and commas" with scenarios {
   pages = each("", "2,", ",2", "2,,3", "2-3", "-2", "+2", "2.0", "two", "99999999999999999999")
   message = "--closed takes page numbers with commas between, as in 3,4"
-  expect_refusal(night(), "--keep first --closed={pages}", 2, message)
+  expect_refusal(night(), "--keep dummies --closed={pages}", 2, message)
 }

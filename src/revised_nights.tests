@@ -1,8 +1,9 @@
-// One night is revised in several ways by the real main, on a simulated machine.
+// Nights that are revised, each with the whole report that the desk expects.
 import json
-import server/scenarios { CommandResult, check_concurrent, read_file, run_command, write_file }
-import ./edition { Ad, Edition, Grid, Measure, Page, Story }
-import ./main as dummy
+import server/scenarios { CommandResult, check_concurrent, read_file, write_file }
+import ./command { expect_first_plan, expect_revision, run_for, with_dummies_out }
+import ./desk { paper }
+import ./edition { Ad, Edition, Grid, Measure, Page, Picture, Story }
 
 const bank = Ad { name: "Bank", columns: 2, lines: 20, page: 2 }
 const cars = Ad { name: "Cars", columns: 2, lines: 15, side: :left }
@@ -21,63 +22,49 @@ fn night(flood: Measure, fete: Measure, vote: Measure) -> Edition {
   }
 }
 
-fn run_for(tonight: Edition, arguments: Str) -> CommandResult {
-  run_command(arguments, input: json.encode(tonight))
-}
+// The first dummies are out, and have been revised for writers who did as told.
+fn evening() -> List<Edition> { [night(146, 36, 39), night(142, 37, 44)] }
 
-// The scene starts once the first dummies are saved, and revised for writers who did as told.
-fn with_dummies_out(scene: fn()) {
-  scenarios.run(dummy.main, autostart: false, () => {
-    expect run_for(night(146, 36, 39), "").stdout == """
-      Page dummy: 3 pages of 2 columns by 60 lines
+test "writers who do as told fit, and no page is made up again" with scenarios {
+  expect_first_plan(night(146, 36, 39), """
+    Page dummy: 3 pages of 2 columns by 60 lines
 
-      ADVERTISEMENTS
-      ad    size    page  columns  lines
-      Bank  2 x 20  2     1-2      41-60
-      Cars  2 x 15  2     1-2      26-40
-      Deli  2 x 20  3     1-2      41-60
+    ADVERTISEMENTS
+    ad    size    page  columns  lines
+    Bank  2 x 20  2     1-2      41-60
+    Cars  2 x 15  2     1-2      26-40
+    Deli  2 x 20  3     1-2      41-60
 
-      STORIES
-      story  length  placed  trimmed  pages  to the writer
-      FLOOD  146     142     4        1 > 3  trim 4 lines
-      FETE   36      36      0        3      add 1 line
-      VOTE   39      39      0        2      add 5 lines
+    STORIES
+    story  length  placed  trimmed  pages  to the writer
+    FLOOD  146     142     4        1 > 3  trim 4 lines
+    FETE   36      36      0        3      add 1 line
+    VOTE   39      39      0        2      add 5 lines
 
-      """
-    expect run_for(night(142, 37, 44), "--keep dummies").stdout == """
-      Page dummy: 3 pages of 2 columns by 60 lines
+    """)
+  expect_revision([night(146, 36, 39)], night(142, 37, 44), stdout: """
+    Page dummy: 3 pages of 2 columns by 60 lines
 
-      ADVERTISEMENTS
-      ad    size    page  columns  lines
-      Bank  2 x 20  2     1-2      41-60
-      Cars  2 x 15  2     1-2      26-40
-      Deli  2 x 20  3     1-2      41-60
+    ADVERTISEMENTS
+    ad    size    page  columns  lines
+    Bank  2 x 20  2     1-2      41-60
+    Cars  2 x 15  2     1-2      26-40
+    Deli  2 x 20  3     1-2      41-60
 
-      STORIES
-      story  length  placed  trimmed  pages  to the writer
-      FLOOD  142     142     0        1 > 3  fits
-      FETE   37      37      0        3      fits
-      VOTE   44      44      0        2      fits
+    STORIES
+    story  length  placed  trimmed  pages  to the writer
+    FLOOD  142     142     0        1 > 3  fits
+    FETE   37      37      0        3      fits
+    VOTE   44      44      0        2      fits
 
-      Pages to make up again: none
+    Pages to make up again: none
 
-      """
-    scene()
-  })
-}
-
-fn expect_revision(tonight: Edition, stdout: Str) {
-  with_dummies_out(() => {
-    kept = read_file("dummies/saved-plan.json")
-    expect run_for(tonight, "--keep dummies --out revised") == CommandResult { stdout }
-    expect read_file("dummies/saved-plan.json") == kept
-    expect run_for(tonight, "--keep revised").stdout.ends_with("again: none\n")
-  })
+    """)
 }
 
 test "a scrap is freed, and a story that has shrunk gives up the foot of its block" with scenarios {
   tonight = night(119, 37, 20)
-  expect_revision(tonight, """
+  expect_revision(evening(), tonight, stdout: """
     Page dummy: 3 pages of 2 columns by 60 lines
 
     ADVERTISEMENTS
@@ -112,7 +99,7 @@ test "an ad stays when the one under it goes, and a new story takes a dropped on
   var tonight = Edition { ..night(142, 37, 44), ads: [cars, deli] }
   _ = tonight.stories.remove(1)
   tonight.stories.push(Story { slug: "FIRE", lines: 37, page: 3 })
-  expect_revision(tonight, """
+  expect_revision(evening(), tonight, stdout: """
     Page dummy: 3 pages of 2 columns by 60 lines
 
     ADVERTISEMENTS
@@ -144,7 +131,7 @@ test "an ad stays when the one under it goes, and a new story takes a dropped on
 test "a long end goes on to a new page, and a short one is trimmed" with scenarios {
   var tonight = night(142, 47, 63)
   tonight.pages.push(Page { flag: 47 })
-  expect_revision(tonight, """
+  expect_revision(evening(), tonight, stdout: """
     Page dummy: 4 pages of 2 columns by 60 lines
 
     ADVERTISEMENTS
@@ -171,7 +158,7 @@ test "a long end goes on to a new page, and a short one is trimmed" with scenari
 test "a breaking story ousts the least important one" with scenarios {
   var tonight = night(142, 37, 44)
   tonight.stories.push(Story { slug: "FIRE", lines: 37, priority: 1 })
-  expect_revision(tonight, """
+  expect_revision(evening(), tonight, stdout: """
     Page dummy: 3 pages of 2 columns by 60 lines
 
     ADVERTISEMENTS
@@ -205,7 +192,7 @@ test "a new rival loses its place, and a new ad ousts a story into that space" w
     rivals: [["Bank", "Cars"]],
   }
 
-  expect_revision(tonight, """
+  expect_revision(evening(), tonight, stdout: """
     Page dummy: 3 pages of 2 columns by 60 lines
 
     ADVERTISEMENTS
@@ -235,9 +222,87 @@ test "a new rival loses its place, and a new ad ousts a story into that space" w
     """)
 }
 
+test "nothing moves when a dropped picture is taken out of the edition" with scenarios {
+  var earlier = paper(4, 1)
+  earlier.stories = [
+    Story { slug: "FLOOD", lines: 80, priority: 2 },
+    Story { slug: "TRIAL", lines: 200, priority: 2, picture: Picture { columns: 3, lines: 40 } },
+    Story { slug: "FETE", lines: 30, priority: 4, picture: Picture { columns: 4, lines: 35 } },
+  ]
+  expect_first_plan(earlier, """
+    Page dummy: 1 page of 4 columns by 60 lines
+
+    STORIES
+    story  length  placed  trimmed  pages  to the writer
+    FLOOD  80      80      0        1      fits
+    TRIAL  200     0       200      -      held: no room was found
+    FETE   30      30      0        1      fits, and its picture is dropped
+
+    OPEN SPACE
+    page  size    columns  lines
+    1     3 x 33  2-4      28-60
+
+    """)
+
+  var tonight = copy earlier
+  tonight.stories[2].picture = none
+  expect_revision([earlier], tonight, stdout: """
+    Page dummy: 1 page of 4 columns by 60 lines
+
+    STORIES
+    story  length  placed  trimmed  pages  to the writer
+    FLOOD  80      80      0        1      fits
+    TRIAL  200     0       200      -      held: no room was found
+    FETE   30      30      0        1      fits
+
+    OPEN SPACE
+    page  size    columns  lines
+    1     3 x 33  2-4      28-60
+
+    Pages to make up again: none
+
+    """)
+}
+
+test "a late promised story whose picture is dropped ousts another, to run whole" with scenarios {
+  earlier = Edition { ..paper(1, 1), stories: [Story { slug: "FETE", lines: 33, priority: 5 }] }
+  expect_first_plan(earlier, """
+    Page dummy: 1 page of 1 column by 60 lines
+
+    STORIES
+    story  length  placed  trimmed  pages  to the writer
+    FETE   33      33      0        1      fits
+
+    OPEN SPACE
+    page  size    columns  lines
+    1     1 x 24  1        37-60
+
+    """)
+
+  var tonight = copy earlier
+  picture = Picture { columns: 1, lines: 45 }
+  tonight.stories.push(Story { slug: "FIRE", lines: 56, priority: 1, page: 1, picture })
+  expect_revision([earlier], tonight, stdout: """
+    Page dummy: 1 page of 1 column by 60 lines
+
+    STORIES
+    story  length  placed  trimmed  pages  to the writer
+    FETE   33      0       33       -      held: no room was found
+    FIRE   56      56      0        1      fits, and its picture is dropped
+
+    CHANGES
+    kind   name  was  now
+    story  FETE  1    -
+    story  FIRE  -    1
+
+    Pages to make up again: 1
+
+    """)
+}
+
 test "another grid is refused, but other measures in points aren't" with scenarios {
   (columns, lines) = each((2, 70), (3, 60))
-  with_dummies_out(() => {
+  with_dummies_out(evening(), () => {
     var tonight = Edition { ..night(142, 37, 44), grid: Grid { columns, lines } }
     stderr = "dummy: the kept plan's grid is 2 x 60, but the edition's is {columns} x {lines}\n"
     expect run_for(tonight, "--keep dummies --out revised")
@@ -250,7 +315,7 @@ test "another grid is refused, but other measures in points aren't" with scenari
 }
 
 test "a missing plan and a damaged one each have their message, and save nothing" with scenarios {
-  with_dummies_out(() => {
+  with_dummies_out(evening(), () => {
     page = read_file("dummies/page-01.svg")
     write_file("damaged/saved-plan.json", "\{")
     (folder, exit_code, message) = each(
@@ -271,7 +336,7 @@ test "a missing plan and a damaged one each have their message, and save nothing
 
 test "two revisions at once take turns, so each reports on the plan that it replaced"
     with scenarios {
-  with_dummies_out(() => {
+  with_dummies_out(evening(), () => {
     write_file("short.json", json.encode(night(119, 37, 20)))
     write_file("long.json", json.encode(night(142, 20, 44)))
     check_concurrent("short.json --keep dummies", "long.json --keep dummies")
