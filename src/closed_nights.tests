@@ -1,9 +1,9 @@
 // One night is revised with closed pages, with the whole report or message that the desk expects.
-import server/scenarios { CommandResult, read_file }
-import ./command { expect_first_plan, expect_revision, run_for, with_dummies_out }
+import server/scenarios
+import ./command { expect_first_plan, expect_refusal, expect_revision }
 import ./edition { Ad, Edition, Grid, Page, Story }
 
-fn night(late_ads: List<Ad> = [], late_stories: List<Story> = []) -> Edition {
+pub fn night(late_ads: List<Ad> = [], late_stories: List<Story> = []) -> Edition {
   ads: List<Ad> = [
     Ad { name: "Bank", columns: 2, lines: 20, page: 2 },
     Ad { name: "Deli", columns: 2, lines: 20, page: 3 },
@@ -185,46 +185,11 @@ test "writers on closed pages are told the difference, however large" with scena
   )
 }
 
-fn files_in(folder: Str) -> List<Text?> {
-  [
-    "page-01.svg", "page-02.svg", "page-03.svg", "page-04.svg", "overview.svg", "saved-plan.json",
-  ].map(name => read_file("{folder}/{name}"))
-}
-
-// It's tried with a new output folder, and with the kept one.
-fn expect_refusal(tonight: Edition, arguments: Str, exit_code: Int, message: Str) {
-  with_dummies_out([night()], () => {
-    for out in ["revised", "dummies"] {
-      before = files_in(out)
-      expect run_for(tonight, "--out {out} {arguments}")
-        == CommandResult { exit_code, stderr: "dummy: {message}\n" }
-      expect files_in(out) == before
-    }
-  })
-}
-
 test "a revision that needs a closed page names the lowest, and saves nothing" with scenarios {
   var changed = night()
   _ = changed.ads.remove(0)
   changed.ads[0].lines = 25
   message = "page 2 is closed, and the revision can't leave it as it is"
   (tonight, closed) = each((changed, "3,2"), (night([], [fire]), "4,3,2"))
-  expect_refusal(tonight, "--keep dummies --closed {closed}", 1, message)
-}
-
-test "--closed needs --keep" with scenarios {
-  expect_refusal(night(), "--closed 2", 2, "--closed needs --keep")
-}
-
-test "--closed needs pages of the kept plan, whatever tonight's edition has" with scenarios {
-  number = each(0, 5)
-  tonight = Edition { ..night(), pages: List.filled(each(4, 5), Page {}) }
-  message = "--closed names page {number}, which the kept plan doesn't have"
-  expect_refusal(tonight, "--keep dummies --closed 2,{number}", 2, message)
-}
-
-test "--closed takes nothing but numbers and commas" with scenarios {
-  pages = each("", "2,", ",2", "2,,3", "2-3", "-2", "+2", "2.0", "two", "99999999999999999999")
-  message = "--closed takes page numbers with commas between, as in 3,4"
-  expect_refusal(night(), "--keep dummies --closed={pages}", 2, message)
+  expect_refusal([night()], tonight, "--keep dummies --closed {closed}", 1, message)
 }

@@ -19,8 +19,20 @@ pub fn with_dummies_out(editions: [Edition], scene: fn()) {
   })
 }
 
+// Returns the report of a first plan, for an edition that's written as JSON.
+pub fn report_of(source: Str) -> Text {
+  var report = ""
+  with_dummies_out([], () => {
+    result = run_command("", input: source)
+    expect result.exit_code == 0 and result.stderr == ""
+    report = result.stdout
+  })
+
+  report
+}
+
 pub fn expect_first_plan(tonight: Edition, stdout: Str) {
-  with_dummies_out([], () => { expect run_for(tonight) == CommandResult { stdout } })
+  expect report_of(json.encode(tonight)) == stdout
 }
 
 // The kept plan is left alone. A later run reads the new one back and moves nothing, even though it
@@ -31,5 +43,29 @@ pub fn expect_revision(earlier: [Edition], tonight: Edition, options: Str = "", 
     expect run_for(tonight, "--keep dummies --out revised {options}") == CommandResult { stdout }
     expect read_file("dummies/saved-plan.json") == kept
     expect run_for(tonight, "--keep revised").stdout.ends_with("again: none\n")
+  })
+}
+
+fn files_in(folder: Str) -> List<Text?> {
+  [
+    "page-01.svg", "page-02.svg", "page-03.svg", "page-04.svg", "overview.svg", "saved-plan.json",
+  ].map(name => read_file("{folder}/{name}"))
+}
+
+// It's tried with a new output folder, and with the kept one.
+pub fn expect_refusal(
+  earlier: [Edition],
+  tonight: Edition,
+  arguments: Str,
+  exit_code: Int,
+  message: Str,
+) {
+  with_dummies_out(earlier, () => {
+    for out in ["revised", "dummies"] {
+      before = files_in(out)
+      expect run_for(tonight, "--out {out} {arguments}")
+        == CommandResult { exit_code, stderr: "dummy: {message}\n" }
+      expect files_in(out) == before
+    }
   })
 }

@@ -1,5 +1,10 @@
-// These tests run the real main on a simulated machine.
+// The command itself: its options, its exit codes and messages, and the files that it saves.
+import json
 import server/scenarios { CommandResult, check_concurrent, read_file, run_command, write_file }
+import ./closed_nights
+import ./command { expect_refusal, run_for, with_dummies_out }
+import ./edition { Grid, Page }
+import ./revised_nights { evening, night }
 
 const blank = `{"title": "Echo", "grid": {"columns": 4, "lines": 60}, "pages": [{}, {}]}`
 
@@ -28,14 +33,14 @@ test "each kind of mistake has its exit code" with scenarios {
 
 test "an ad can't get onto its rival's page by a space, an accent or a minus sign" with scenarios {
   (name, slip) = each(("B&Q", "B & Q"), ("Joe's Co-op", "Joe\u{b4}s Co\u{2212}op"))
-  night = `{"grid": {"columns": 4, "lines": 60}, "pages": [{}, {}],`
+  source = `{"grid": {"columns": 4, "lines": 60}, "pages": [{}, {}],`
     + `"rivals": [["NAME", "Wickes"]], "ads": [`
     + `{"name": "Paint", "columns": 1, "lines": 10, "advertiser": "NAME", "page": 1},`
     + `{"name": "Sheds", "columns": 1, "lines": 10, "advertiser": "SLIP"},`
     + `{"name": "Wickes", "columns": 1, "lines": 10, "page": 2}]}`
   with_tool(() => {
     stderr = "dummy: one advertiser is spelled both \"{name}\" and \"{slip}\"\n"
-    expect run_command("", input: night.replace("NAME", name).replace("SLIP", slip))
+    expect run_command("", input: source.replace("NAME", name).replace("SLIP", slip))
       == CommandResult { exit_code: 1, stderr }
   })
 }
@@ -128,119 +133,64 @@ test "two runs at once leave the pages of one edition" with scenarios {
   })
 }
 
-test "a correction that's promised the page takes its lines from the lead" with scenarios {
-  input = `{"grid": {"columns": 1, "lines": 60}, "pages": [{}], "stories": [`
-    + `{"slug": "BUDGET", "lines": 60, "priority": 2},`
-    + `{"slug": "SORRY", "lines": 3, "priority": 5, "page": 1}]}`
-  with_tool(() => {
-    expect run_command("", input: input).stdout == """
-      Page dummy: 1 page of 1 column by 60 lines
+test "another grid is refused, but other measures in points aren't" with scenarios {
+  (columns, lines) = each((2, 70), (3, 60))
+  with_dummies_out(evening(), () => {
+    var tonight = Edition { ..night(142, 37, 44), grid: Grid { columns, lines } }
+    stderr = "dummy: the kept plan's grid is 2 x 60, but the edition's is {columns} x {lines}\n"
+    expect run_for(tonight, "--keep dummies --out revised")
+      == CommandResult { exit_code: 1, stderr }
+    expect read_file("revised/page-01.svg") is none
 
-      STORIES
-      story   length  placed  trimmed  pages  to the writer
-      BUDGET  60      47      13       1      trim 13 lines
-      SORRY   3       3       0        1      fits
-
-      """
+    tonight.grid = Grid { columns: 2, lines: 60, leading: 9.5 }
+    expect run_for(tonight, "--keep dummies").stdout.ends_with("again: none\n")
   })
 }
 
-fn flood_night(ads: Str) -> Text {
-  `{"grid": {"columns": 6, "lines": 140}, "pages": [{}, {}, {}, {}], "ads": [`
-    + ads
-    + "],"
-    + `"stories": [{"slug": "FLOOD", "lines": 198, "priority": 1, "page": 3}]}`
-}
+test "a missing plan and a damaged one each have their message, and save nothing" with scenarios {
+  with_dummies_out(evening(), () => {
+    page = read_file("dummies/page-01.svg")
+    write_file("damaged/saved-plan.json", "\{")
+    (folder, exit_code, message) = each(
+      ("nowhere", 2, "dummy: there's no readable plan to keep: "),
+      ("dummies/page-01.svg", 2, "dummy: there's no readable plan to keep: "),
+      ("damaged", 1, "dummy: the kept plan is damaged: "),
+    )
 
-const sofa_cafe_gym: Text = `{"name": "Sofa", "columns": 6, "lines": 140},`
-  + `{"name": "Cafe", "columns": 3, "lines": 20, "page": 2},`
-  + `{"name": "Gym", "columns": 2, "lines": 20, "side": "left"}`
+    for out in ["dummies", folder] {
+      result = run_for(night(119, 37, 20), "--keep {folder} --out {out}")
+      expect result.exit_code == exit_code and result.stdout == ""
+      expect result.stderr.starts_with(message)
+    }
 
-test "an ad leaves a promised story's page, and another shifts to let it" with scenarios {
-  with_tool(() => {
-    expect run_command("", input: flood_night(sofa_cafe_gym)).stdout == """
-      Page dummy: 4 pages of 6 columns by 140 lines
-
-      ADVERTISEMENTS
-      ad    size     page  columns  lines
-      Cafe  3 x 20   2     1-3      121-140
-      Gym   2 x 20   2     4-5      121-140
-      Sofa  6 x 140  4     1-6      1-140
-
-      STORIES
-      story  length  placed  trimmed  pages  to the writer
-      FLOOD  198     198     0        3      fits
-
-      OPEN SPACE
-      page  size     columns  lines
-      1     6 x 140  1-6      1-140
-      2     6 x 120  1-6      1-120
-      2     1 x 20   6        121-140
-      3     6 x 100  1-6      41-140
-
-      """
+    expect read_file("dummies/page-01.svg") == page and read_file("{folder}/page-01.svg") is none
   })
 }
 
-test "an ad leaves a promised story's page, and one that was promised it stays" with scenarios {
-  ads = `{"name": "Bank", "columns": 6, "lines": 70, "page": 3},`
-    + `{"name": "Cars", "columns": 6, "lines": 70},`
-    + `{"name": "Deli", "columns": 4, "lines": 140, "page": 2},`
-    + `{"name": "Toys", "columns": 2, "lines": 140, "side": "left"}`
-  with_tool(() => {
-    expect run_command("", input: flood_night(ads)).stdout == """
-      Page dummy: 4 pages of 6 columns by 140 lines
-
-      ADVERTISEMENTS
-      ad    size     page  columns  lines
-      Deli  4 x 140  2     1-4      1-140
-      Toys  2 x 140  2     5-6      1-140
-      Bank  6 x 70   3     1-6      71-140
-      Cars  6 x 70   4     1-6      71-140
-
-      STORIES
-      story  length  placed  trimmed  pages  to the writer
-      FLOOD  198     198     0        3      fits
-
-      OPEN SPACE
-      page  size     columns  lines
-      1     6 x 140  1-6      1-140
-      3     6 x 30   1-6      41-70
-      4     6 x 70   1-6      1-70
-
-      """
+test "two revisions at once take turns, so each reports on the plan that it replaced"
+    with scenarios {
+  with_dummies_out(evening(), () => {
+    write_file("short.json", json.encode(night(119, 37, 20)))
+    write_file("long.json", json.encode(night(142, 20, 44)))
+    check_concurrent("short.json --keep dummies", "long.json --keep dummies")
   })
 }
 
-test "rivals, ad limits and ads' promises come before a promised story" with scenarios {
-  night = flood_night(sofa_cafe_gym)
-  input = each(
-    night.replace(`"stories"`, `"rivals": [["Cafe", "Gym"]], "stories"`),
-    night.replace(`[{}, {},`, `[{}, {"ad_limit": 10},`),
-    night.replace(`"Sofa",`, `"Sofa", "page": 3,`),
-  )
-  with_tool(() => {
-    expect run_command("", input: input).stdout == """
-      Page dummy: 4 pages of 6 columns by 140 lines
+const four_pages = closed_nights.night()
 
-      ADVERTISEMENTS
-      ad    size     page  columns  lines
-      Cafe  3 x 20   2     1-3      121-140
-      Sofa  6 x 140  3     1-6      1-140
-      Gym   2 x 20   4     1-2      121-140
+test "--closed needs --keep" with scenarios {
+  expect_refusal([four_pages], four_pages, "--closed 2", 2, "--closed needs --keep")
+}
 
-      STORIES
-      story  length  placed  trimmed  pages  to the writer
-      FLOOD  198     0       198      -      held: no room was found
+test "--closed needs pages of the kept plan, whatever tonight's edition has" with scenarios {
+  number = each(0, 5)
+  tonight = Edition { ..four_pages, pages: List.filled(each(4, 5), Page {}) }
+  message = "--closed names page {number}, which the kept plan doesn't have"
+  expect_refusal([four_pages], tonight, "--keep dummies --closed 2,{number}", 2, message)
+}
 
-      OPEN SPACE
-      page  size     columns  lines
-      1     6 x 140  1-6      1-140
-      2     6 x 120  1-6      1-120
-      2     3 x 20   4-6      121-140
-      4     6 x 120  1-6      1-120
-      4     4 x 20   3-6      121-140
-
-      """
-  })
+test "--closed takes nothing but numbers and commas" with scenarios {
+  pages = each("", "2,", ",2", "2,,3", "2-3", "-2", "+2", "2.0", "two", "99999999999999999999")
+  message = "--closed takes page numbers with commas between, as in 3,4"
+  expect_refusal([four_pages], four_pages, "--keep dummies --closed={pages}", 2, message)
 }

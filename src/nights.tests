@@ -1,16 +1,12 @@
-// Nights on which stories compete for room, each with the whole report that the desk expects.
+// First plans of nights on which stories compete for room, with what the desk expects of each.
+import server/scenarios
 import ./advertising
+import ./command { report_of }
 import ./desk
 import ./edition { Ad, Depth, Edition, Grid, Measure, Page, Picture, Story }
 import ./plan
-import ./report
 
-fn report_of(source: Str) -> Text {
-  tonight = edition.parse(source)
-  report.desk_report(tonight, plan.lay_out(tonight))
-}
-
-test "a promised story that's trimmed for a misspelled section gets a hint" {
+test "a promised story that's trimmed for a misspelled section gets a hint" with scenarios {
   night = `{"grid": {"columns": 1, "lines": 60},`
     + `"pages": [{"section": "News"}, {"section": "News"}],`
     + `"stories": [{"slug": "TRIAL", "lines": 100, "page": 1, "section": "Nwes"}]}`
@@ -28,7 +24,7 @@ test "a promised story that's trimmed for a misspelled section gets a hint" {
     """
 }
 
-test "a story drops its picture sooner than be held beside a blank page" {
+test "a story drops its picture sooner than be held beside a blank page" with scenarios {
   night = `{"grid": {"columns": 1, "lines": 100}, "pages": [{"flag": 60}, {}],`
     + `"stories": [{"slug": "FIRE", "lines": 37, "picture": {"columns": 1, "lines": 45}},`
     + `{"slug": "OBITS", "lines": 93, "page": 2}]}`
@@ -43,7 +39,7 @@ test "a story drops its picture sooner than be held beside a blank page" {
     """
 }
 
-test "a reader isn't sent to another page for 14 lines" {
+test "a reader isn't sent to another page for 14 lines" with scenarios {
   night = `{"grid": {"columns": 1, "lines": 60}, "pages": [{}, {}],`
     + `"ads": [{"name": "Bank", "columns": 1, "lines": 43, "page": 2}],`
     + `"stories": [{"slug": "TRIAL", "lines": 90, "page": 1}]}`
@@ -65,7 +61,7 @@ test "a reader isn't sent to another page for 14 lines" {
     """
 }
 
-test "a continuation may carry just 15 lines" {
+test "a continuation may carry just 15 lines" with scenarios {
   night = `{"grid": {"columns": 1, "lines": 60}, "pages": [{}, {}],`
     + `"ads": [{"name": "Bank", "columns": 1, "lines": 42, "page": 2}],`
     + `"stories": [{"slug": "TRIAL", "lines": 90, "page": 1}]}`
@@ -105,7 +101,7 @@ test "a scrap's space goes to a story that was held" {
     == ["1:53", "2:14"]
 }
 
-test "a priority 1 story takes a lesser one's block sooner than be held" {
+test "a priority 1 story takes a lesser one's block sooner than be held" with scenarios {
   night = `{"grid": {"columns": 1, "lines": 100}, "pages": [{"flag": 60}, {}],`
     + `"stories": [`
     + `{"slug": "FIRE", "lines": 37, "priority": 1, "picture": {"columns": 1, "lines": 45}},`
@@ -158,7 +154,116 @@ test "a continuation gives way too, and its story ends in the part before" {
   expect parts_of(fire_night([170, 160], 37, [brief(45, 4)])) == ["2:37", "3:193", "1:23"]
 }
 
-test "an ad moves for a promised story that would lose over half" {
+test "a correction that's promised the page takes its lines from the lead" with scenarios {
+  night = `{"grid": {"columns": 1, "lines": 60}, "pages": [{}], "stories": [`
+    + `{"slug": "BUDGET", "lines": 60, "priority": 2},`
+    + `{"slug": "SORRY", "lines": 3, "priority": 5, "page": 1}]}`
+  expect report_of(night) == """
+    Page dummy: 1 page of 1 column by 60 lines
+
+    STORIES
+    story   length  placed  trimmed  pages  to the writer
+    BUDGET  60      47      13       1      trim 13 lines
+    SORRY   3       3       0        1      fits
+
+    """
+}
+
+fn flood_night(ads: Str) -> Text {
+  `{"grid": {"columns": 6, "lines": 140}, "pages": [{}, {}, {}, {}], "ads": [`
+    + ads
+    + "],"
+    + `"stories": [{"slug": "FLOOD", "lines": 198, "priority": 1, "page": 3}]}`
+}
+
+const sofa_cafe_gym: Text = `{"name": "Sofa", "columns": 6, "lines": 140},`
+  + `{"name": "Cafe", "columns": 3, "lines": 20, "page": 2},`
+  + `{"name": "Gym", "columns": 2, "lines": 20, "side": "left"}`
+
+test "an ad leaves a promised story's page, and another shifts to let it" with scenarios {
+  expect report_of(flood_night(sofa_cafe_gym)) == """
+    Page dummy: 4 pages of 6 columns by 140 lines
+
+    ADVERTISEMENTS
+    ad    size     page  columns  lines
+    Cafe  3 x 20   2     1-3      121-140
+    Gym   2 x 20   2     4-5      121-140
+    Sofa  6 x 140  4     1-6      1-140
+
+    STORIES
+    story  length  placed  trimmed  pages  to the writer
+    FLOOD  198     198     0        3      fits
+
+    OPEN SPACE
+    page  size     columns  lines
+    1     6 x 140  1-6      1-140
+    2     6 x 120  1-6      1-120
+    2     1 x 20   6        121-140
+    3     6 x 100  1-6      41-140
+
+    """
+}
+
+test "an ad leaves a promised story's page, and one that was promised it stays" with scenarios {
+  ads = `{"name": "Bank", "columns": 6, "lines": 70, "page": 3},`
+    + `{"name": "Cars", "columns": 6, "lines": 70},`
+    + `{"name": "Deli", "columns": 4, "lines": 140, "page": 2},`
+    + `{"name": "Toys", "columns": 2, "lines": 140, "side": "left"}`
+  expect report_of(flood_night(ads)) == """
+    Page dummy: 4 pages of 6 columns by 140 lines
+
+    ADVERTISEMENTS
+    ad    size     page  columns  lines
+    Deli  4 x 140  2     1-4      1-140
+    Toys  2 x 140  2     5-6      1-140
+    Bank  6 x 70   3     1-6      71-140
+    Cars  6 x 70   4     1-6      71-140
+
+    STORIES
+    story  length  placed  trimmed  pages  to the writer
+    FLOOD  198     198     0        3      fits
+
+    OPEN SPACE
+    page  size     columns  lines
+    1     6 x 140  1-6      1-140
+    3     6 x 30   1-6      41-70
+    4     6 x 70   1-6      1-70
+
+    """
+}
+
+test "rivals, ad limits and ads' promises come before a promised story" with scenarios {
+  night = flood_night(sofa_cafe_gym)
+  stricter = each(
+    night.replace(`"stories"`, `"rivals": [["Cafe", "Gym"]], "stories"`),
+    night.replace(`[{}, {},`, `[{}, {"ad_limit": 10},`),
+    night.replace(`"Sofa",`, `"Sofa", "page": 3,`),
+  )
+  expect report_of(stricter) == """
+    Page dummy: 4 pages of 6 columns by 140 lines
+
+    ADVERTISEMENTS
+    ad    size     page  columns  lines
+    Cafe  3 x 20   2     1-3      121-140
+    Sofa  6 x 140  3     1-6      1-140
+    Gym   2 x 20   4     1-2      121-140
+
+    STORIES
+    story  length  placed  trimmed  pages  to the writer
+    FLOOD  198     0       198      -      held: no room was found
+
+    OPEN SPACE
+    page  size     columns  lines
+    1     6 x 140  1-6      1-140
+    2     6 x 120  1-6      1-120
+    2     3 x 20   4-6      121-140
+    4     6 x 120  1-6      1-120
+    4     4 x 20   3-6      121-140
+
+    """
+}
+
+test "an ad moves for a promised story that would lose over half" with scenarios {
   night = `{"grid": {"columns": 6, "lines": 140},`
     + `"pages": [{}, {}, {"section": "News"}, {}],`
     + `"ads": [{"name": "Sofa", "columns": 6, "lines": 130},`
@@ -189,7 +294,7 @@ test "an ad moves for a promised story that would lose over half" {
     """
 }
 
-test "the lead gives way to a promised story that would lose over half" {
+test "the lead gives way to a promised story that would lose over half" with scenarios {
   night = `{"grid": {"columns": 1, "lines": 60}, "pages": [{}],`
     + `"stories": [{"slug": "BUDGET", "lines": 47, "priority": 2},`
     + `{"slug": "SORRY", "lines": 20, "priority": 5, "page": 1}]}`
@@ -204,7 +309,7 @@ test "the lead gives way to a promised story that would lose over half" {
     """
 }
 
-test "nothing moves for a promised story that loses exactly half" {
+test "nothing moves for a promised story that loses exactly half" with scenarios {
   night = `{"grid": {"columns": 6, "lines": 140},`
     + `"pages": [{}, {}, {"section": "News"}, {}],`
     + `"ads": [{"name": "Sofa", "columns": 6, "lines": 121},`
@@ -280,7 +385,7 @@ test "a priority 1 story keeps a lesser one's room when a cut story is saved on 
   expect 2 * runs[2].placed() >= 543 and runs[3].is_held() and runs[5].placed() >= 37
 }
 
-test "a promised story starts with 14 lines and a jump, sooner than be held" {
+test "a promised story starts with 14 lines and a jump, sooner than be held" with scenarios {
   night = `{"grid": {"columns": 1, "lines": 60}, "pages": [{}, {}, {}],`
     + `"ads": [{"name": "Sofa", "columns": 1, "lines": 42, "page": 2},`
     + `{"name": "Gym", "columns": 1, "lines": 41, "page": 3}],`
@@ -331,7 +436,7 @@ test "a promised story takes the open space below another, sooner than have eith
   expect parts_of(narrow_night([46, 0], [sorry, trial])) == ["1:3", "1:3 2:53"]
 }
 
-test "a promised story leads between two tall ads, sooner than lose over half" {
+test "a promised story leads between two tall ads, sooner than lose over half" with scenarios {
   night = `{"grid": {"columns": 6, "lines": 140}, "pages": [{}],`
     + `"ads": [{"name": "Bank", "columns": 2, "lines": 120, "edge": "inside"},`
     + `{"name": "Cars", "columns": 2, "lines": 120, "edge": "outside"}],`

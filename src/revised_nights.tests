@@ -1,7 +1,6 @@
 // Nights that are revised, each with the whole report that the desk expects.
-import json
-import server/scenarios { CommandResult, check_concurrent, read_file, write_file }
-import ./command { expect_first_plan, expect_revision, run_for, with_dummies_out }
+import server/scenarios
+import ./command { expect_first_plan, expect_revision }
 import ./desk { paper }
 import ./edition { Ad, Edition, Grid, Measure, Page, Picture, Story }
 
@@ -9,7 +8,7 @@ const bank = Ad { name: "Bank", columns: 2, lines: 20, page: 2 }
 const cars = Ad { name: "Cars", columns: 2, lines: 15, side: :left }
 const deli = Ad { name: "Deli", columns: 2, lines: 20, page: 3 }
 
-fn night(flood: Measure, fete: Measure, vote: Measure) -> Edition {
+pub fn night(flood: Measure, fete: Measure, vote: Measure) -> Edition {
   Edition {
     grid: Grid { columns: 2, lines: 60 },
     pages: [Page {}, Page {}, Page {}],
@@ -23,7 +22,7 @@ fn night(flood: Measure, fete: Measure, vote: Measure) -> Edition {
 }
 
 // The first dummies are out, and have been revised for writers who did as told.
-fn evening() -> List<Edition> { [night(146, 36, 39), night(142, 37, 44)] }
+pub fn evening() -> List<Edition> { [night(146, 36, 39), night(142, 37, 44)] }
 
 test "writers who do as told fit, and no page is made up again" with scenarios {
   expect_first_plan(night(146, 36, 39), """
@@ -298,47 +297,4 @@ test "a late promised story whose picture is dropped ousts another, to run whole
     Pages to make up again: 1
 
     """)
-}
-
-test "another grid is refused, but other measures in points aren't" with scenarios {
-  (columns, lines) = each((2, 70), (3, 60))
-  with_dummies_out(evening(), () => {
-    var tonight = Edition { ..night(142, 37, 44), grid: Grid { columns, lines } }
-    stderr = "dummy: the kept plan's grid is 2 x 60, but the edition's is {columns} x {lines}\n"
-    expect run_for(tonight, "--keep dummies --out revised")
-      == CommandResult { exit_code: 1, stderr }
-    expect read_file("revised/page-01.svg") is none
-
-    tonight.grid = Grid { columns: 2, lines: 60, leading: 9.5 }
-    expect run_for(tonight, "--keep dummies").stdout.ends_with("again: none\n")
-  })
-}
-
-test "a missing plan and a damaged one each have their message, and save nothing" with scenarios {
-  with_dummies_out(evening(), () => {
-    page = read_file("dummies/page-01.svg")
-    write_file("damaged/saved-plan.json", "\{")
-    (folder, exit_code, message) = each(
-      ("nowhere", 2, "dummy: there's no readable plan to keep: "),
-      ("dummies/page-01.svg", 2, "dummy: there's no readable plan to keep: "),
-      ("damaged", 1, "dummy: the kept plan is damaged: "),
-    )
-
-    for out in ["dummies", folder] {
-      result = run_for(night(119, 37, 20), "--keep {folder} --out {out}")
-      expect result.exit_code == exit_code and result.stdout == ""
-      expect result.stderr.starts_with(message)
-    }
-
-    expect read_file("dummies/page-01.svg") == page and read_file("{folder}/page-01.svg") is none
-  })
-}
-
-test "two revisions at once take turns, so each reports on the plan that it replaced"
-    with scenarios {
-  with_dummies_out(evening(), () => {
-    write_file("short.json", json.encode(night(119, 37, 20)))
-    write_file("long.json", json.encode(night(142, 20, 44)))
-    check_concurrent("short.json --keep dummies", "long.json --keep dummies")
-  })
 }
