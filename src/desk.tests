@@ -1,7 +1,8 @@
-// Helpers for tests that write out a kept plan by hand, and read what a revision makes of it.
+// Helpers for tests that write out an edition or a kept plan by hand, and read where things went.
 import ./block { Block }
 import ./board { Board }
-import ./edition { Columns, Edition, Grid, Page }
+import ./edition { Columns, Depth, Edition, Grid, Page, Story }
+import ./house_style { headline_depth }
 import ./plan { Plan }
 import ./plan_file { Kept }
 import ./rect { Rect }
@@ -9,6 +10,11 @@ import ./rect { Rect }
 // Each page is 60 lines deep, and has no flag.
 pub fn paper(columns: Columns, pages: Size) -> Edition {
   Edition { grid: Grid { columns, lines: 60 }, pages: List.filled(pages, Page {}) }
+}
+
+// Each page is one column of 60 lines, less its flag.
+pub fn narrow(flags: [Depth], stories: List<Story>) -> Edition {
+  Edition { ..paper(1, 1), pages: flags.map(flag => Page { flag }), stories }
 }
 
 fn bounds(span: Str) -> (Int, Int) {
@@ -28,7 +34,7 @@ pub fn kept_with(earlier: Edition, places: [Text], has_pictures: Bool = true) ->
     rect = Rect { column, line, columns, lines }
     if earlier.stories.find_where(story => story.slug == name) is some(index) {
       (story, is_start) = (earlier.stories[index], board.runs[index].is_held())
-      headline_lines = if is_start and story.lines >= 40 { 4 } else { 3 }
+      headline_lines = if is_start { headline_depth(story) } else { 3 }
       picture = if is_start and has_pictures { story.picture } else { none }
       expect board.put_block(index, page, Block { rect, headline_lines, picture })
     } else {

@@ -7,8 +7,9 @@ import ./rect { Rect }
 import ./samples { SomeEdition, build, cramped_nights, tight_nights }
 import ./report
 
-fn lead_headline(story: Story) -> Int {
-  if story.lines < 40 { 3 } else { 7 }
+// This is the headline where the story starts.
+pub fn headline_depth(story: Story, is_lead: Bool = false) -> Int {
+  if story.lines < 40 { 3 } else if is_lead { 7 } else { 4 }
 }
 
 // Lists the numbers of the pages after this one that are in the story's section.
@@ -55,7 +56,7 @@ fn room_as_lead(rect: Rect, story: Story) -> Int {
   columns = story.picture?.columns else 0
   lines = story.picture?.lines else 0
   if columns > rect.columns { return 0 }
-  for body in reverse max(lines, 3)..rect.lines - lead_headline(story) + 1 {
+  for body in reverse max(lines, 3)..rect.lines - headline_depth(story, is_lead: true) + 1 {
     room = rect.columns * body - columns * lines
     if lines < body < lines + 3 { continue }
     if room - story.lines <= most_to_add(story, rect, story.picture) { return room }
@@ -162,7 +163,7 @@ test "a priority 1 story isn't held while a lesser one has a block that it could
   for tonight in tight_nights() {
     plan = lay_out(tonight)
     for run in plan.runs.filter(run => run.is_held() and run.story.priority == 1) {
-      headline = if run.story.lines < 40 { 3 } else { 4 }
+      headline = headline_depth(run.story)
       for number in first_pages(tonight, run.story) {
         expect plan.parts_on(number).all(other => {
           has_to_run(other.run.story) or other.part.block.rect.lines < headline + 3
@@ -219,7 +220,7 @@ test "no clear rectangle would do more for a promised story that's held, or lose
         expect clear_rects(plan, number, other => other != run.story and has_to_run(other))
           .all(rect => room_as_lead(rect, story) <= start.block.room())
       } else {
-        headline = if run.story.lines < 40 { 3 } else { 4 }
+        headline = headline_depth(run.story)
         expect clear_rects(plan, number, other => other.page == number)
           .all(rect => rect.lines < headline + 3)
       }
@@ -268,7 +269,7 @@ test "a dropped picture is reported, and its story couldn't wait or waited in va
     expect row.trim_suffix(" (no page has its section)").ends_with("its picture is dropped")
       == is_dropped
     if is_dropped and picture_can_wait(tonight, plan, run.story, first.page) {
-      headline = if run.story.lines < 40 { 3 } else { 4 }
+      headline = headline_depth(run.story)
       expect not first_pages(tonight, run.story)
         .any(number => fits_open_space(plan, number, headline, run.story))
     }
@@ -331,7 +332,7 @@ pub fn expect_open_space_is_used(tonight: Edition, plan: Plan) {
         or not later_pages(tonight, story, last.page)
           .any(number => fits_open_space(plan, number, 3, end))
     } else {
-      headline = if story.lines < 40 { 3 } else { 4 }
+      headline = headline_depth(story)
       for picture in [story.picture, none] {
         expect not first_pages(tonight, story)
           .any(number => fits_open_space(plan, number, headline, Story { ..story, picture }))
@@ -346,7 +347,7 @@ test "no promised story is held while it could start in open space on its page" 
   for tonight in cramped_nights() + tight_nights() {
     plan = lay_out(tonight)
     for run in plan.runs.filter(run => run.is_held()) {
-      headline = if run.story.lines < 40 { 3 } else { 4 }
+      headline = headline_depth(run.story)
       expect not has_open_space(plan, run.story.page else continue, 1, headline + 3)
     }
   }

@@ -1,11 +1,6 @@
-import ./desk { kept_with, paper, places }
-import ./edition { Depth, Measure, Page, Story }
+import ./desk { kept_with, narrow, places }
+import ./edition { Depth, Measure, Story }
 import ./revision { revise }
-
-// Each page is one column of 60 lines, less its flag.
-fn narrow(flags: [Depth], stories: List<Story>) -> Edition {
-  Edition { ..paper(1, 1), pages: flags.map(flag => Page { flag }), stories }
-}
 
 // Revises a plan that had these pages, and nothing on them.
 fn placed_afresh(flags: [Depth], stories: List<Story>) -> List<Text> {

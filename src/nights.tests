@@ -2,7 +2,7 @@
 import server/scenarios
 import ./advertising
 import ./command { report_of }
-import ./desk
+import ./desk { narrow }
 import ./edition { Ad, Depth, Edition, Grid, Measure, Page, Picture, Story }
 import ./plan
 
@@ -79,11 +79,6 @@ test "a continuation may carry just 15 lines" with scenarios {
     """
 }
 
-// Each page is one column of 60 lines, less its flag.
-fn narrow_night(flags: [Depth], stories: List<Story>) -> Edition {
-  Edition { grid: Grid { columns: 1, lines: 60 }, pages: flags.map(flag => Page { flag }), stories }
-}
-
 // Gives each story's parts, as their pages and lines.
 fn parts_of(tonight: Edition) -> List<Text> {
   plan.lay_out(tonight).runs.map(run => run.parts.map(part => "{part.page}:{part.lines}").join(" "))
@@ -91,14 +86,13 @@ fn parts_of(tonight: Edition) -> List<Text> {
 
 test "a jump line doesn't count towards a continuation's 15 lines" {
   stories: List<Story> = [Story { slug: "TRIAL", lines: 130, page: 1 }]
-  expect parts_of(narrow_night([0, 42, 0], stories)) == ["1:52 3:57"]
-  expect parts_of(narrow_night([0, 41, 0], stories)) == ["1:52 2:15 3:57"]
+  expect parts_of(narrow([0, 42, 0], stories)) == ["1:52 3:57"]
+  expect parts_of(narrow([0, 41, 0], stories)) == ["1:52 2:15 3:57"]
 }
 
 test "a scrap's space goes to a story that was held" {
   trial = Story { slug: "TRIAL", lines: 90, priority: 2, page: 1 }
-  expect parts_of(narrow_night([0, 43], [trial, Story { slug: "FETE", lines: 14 }]))
-    == ["1:53", "2:14"]
+  expect parts_of(narrow([0, 43], [trial, Story { slug: "FETE", lines: 14 }])) == ["1:53", "2:14"]
 }
 
 test "a priority 1 story takes a lesser one's block sooner than be held" with scenarios {
@@ -344,7 +338,7 @@ test "a priority 1 or promised story gives up half its lines at most" {
   sorry = Story { slug: "SORRY", lines: 39, priority: 5, page: 1, section: "Notices" }
   budget = Story { slug: "BUDGET", lines: 47, priority: 1 }
   lead = each(budget, Story { ..budget, priority: 2, page: 1 })
-  expect parts_of(narrow_night([0], [lead, sorry])) == ["1:24", "1:26"]
+  expect parts_of(narrow([0], [lead, sorry])) == ["1:24", "1:26"]
 }
 
 test "a promised story moves aside, so that lesser stories' blocks can be joined" {
@@ -360,7 +354,7 @@ test "a priority 1 story that takes the lead's place gets a lead's headline" {
 test "several stories that have to stay are squeezed for a cut one" {
   sorry = Story { slug: "SORRY", lines: 50, page: 1, section: "Notices" }
   others: List<Story> = [brief(18, 1), Story { slug: "FIRE", lines: 68, priority: 1 }]
-  var tonight = narrow_night([0], [sorry] + others)
+  var tonight = narrow([0], [sorry] + others)
   tonight.grid.lines = 100
   expect parts_of(tonight) == ["1:46", "1:9", "1:34"]
 }
@@ -411,19 +405,18 @@ test "a promised story starts with 14 lines and a jump, sooner than be held" wit
 
 test "a story with a short start takes a lesser one's block, and has first call on the next page" {
   sorry = Story { slug: "SORRY", lines: 30, page: 1 }
-  expect parts_of(narrow_night([42, 41], [sorry, brief(15, 4), brief(16, 5)]))
-    == ["1:14 2:16", "", ""]
+  expect parts_of(narrow([42, 41], [sorry, brief(15, 4), brief(16, 5)])) == ["1:14 2:16", "", ""]
 }
 
 test "promised stories are cut to share a page, even if that leaves under 15 lines before a jump" {
   stories = ["A", "B"].map(slug => Story { slug, lines: 38, page: 1 })
-  runs = plan.lay_out(narrow_night([30, 0, 0], stories)).runs
+  runs = plan.lay_out(narrow([30, 0, 0], stories)).runs
   expect runs.all(run => run.trimmed == 0 and run.parts.size == 2)
 }
 
 test "an ad moves for a story sooner than leave it a short start" {
   cup = Story { slug: "CUP", lines: 200, section: "Sport" }
-  var tonight = narrow_night([0, 0, 0], [Story { slug: "SORRY", lines: 30, page: 2 }, cup])
+  var tonight = narrow([0, 0, 0], [Story { slug: "SORRY", lines: 30, page: 2 }, cup])
   tonight.pages.push(Page { section: "Sport" })
   tonight.ads = [Ad { name: "Sofa", columns: 1, lines: 42, side: :left }]
   expect advertising.place_ads(tonight).piles[1].ads.size == 1
@@ -433,7 +426,7 @@ test "an ad moves for a story sooner than leave it a short start" {
 test "a promised story takes the open space below another, sooner than have either held" {
   sorry = Story { slug: "SORRY", lines: 3, page: 1 }
   trial = Story { slug: "TRIAL", lines: 56, priority: 1, page: 1 }
-  expect parts_of(narrow_night([46, 0], [sorry, trial])) == ["1:3", "1:3 2:53"]
+  expect parts_of(narrow([46, 0], [sorry, trial])) == ["1:3", "1:3 2:53"]
 }
 
 test "a promised story leads between two tall ads, sooner than lose over half" with scenarios {

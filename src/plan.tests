@@ -1,6 +1,7 @@
 // Whole editions are generated, and their plans are held against the spec's words, cell by cell.
 import random
 import ./edition { Edge, Grid, Page, Picture, Side }
+import ./house_style { headline_depth }
 import ./samples { Deep, Few, Long, Section, SomeEdition, build, tight_nights }
 
 fn paint(edit cells: Map<(Int, Int, Int), Int>, page: Int, rect: Rect) {
@@ -130,7 +131,7 @@ test "a promised story isn't held while another has a block that it could use" (
 
     // Any story can start below a headline of 4 lines, in legs of 3 or more that hold 15 lines and
     // a jump. A smaller block will do if it takes the whole text.
-    headline = if run.story.lines < 40 { 3 } else { 4 }
+    headline = headline_depth(run.story)
     expect not run.is_held() or plan.parts_on(page).all(other => {
       rect = other.part.block.rect
       legs = rect.lines - headline

@@ -95,7 +95,7 @@ test "revisions keep what they must, list the pages that differ, and then stay p
   check_revisions(samples.with_booked_rivals(build(sample)), seed)
 }
 
-test "so do revisions of tight nights" {
+test "on tight nights, revisions keep what they must, list the pages that differ, and stay put" {
   set_time_limit(120s)
   for seed, tonight in tight_nights() { check_revisions(tonight, u32(seed)) }
 }
@@ -182,7 +182,7 @@ test "revisions leave closed pages as they were, and then stay put" (
   _ = check_closed_revisions(samples.with_booked_rivals(build(sample)), seed)
 }
 
-test "so do revisions of tight nights with closed pages, and plenty are made" {
+test "on tight nights, plenty of revisions are made, and leave closed pages as they were" {
   set_time_limit(120s)
   var made = 0
   for seed, tonight in tight_nights() { made += check_closed_revisions(tonight, u32(seed)) }
@@ -253,8 +253,7 @@ fn still_suits(tonight: Edition, ad: Ad, number: Int, rect: Rect) -> Bool {
       or rect.column == if is_at_left { 0 } else { tonight.grid.columns - rect.columns })
 }
 
-// This works out from the ticket's words which ads stay. Any other that runs has to rest on
-// something.
+// This works out from NOTES.md which ads stay. Any other that runs has to rest on something.
 fn expect_ads_are_kept(tonight: Edition, plan: Plan, kept: Kept) {
   for index, page in tonight.pages {
     number = index + 1
