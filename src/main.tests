@@ -133,6 +133,56 @@ test "two runs at once leave the pages of one edition" with scenarios {
   })
 }
 
+const echo: Text = `{"title": "Echo", "grid": {"columns": 1, "lines": 60}, "pages": [{}],`
+  + `"ads": [{"name": "Bank", "columns": 1, "lines": 20}],`
+  + `"stories": [{"slug": "VOTE", "lines": 37}]}`
+
+test "a plan is revised in its own folder, whatever scale it was drawn at" with scenarios {
+  with_tool(() => {
+    write_file("night.json", echo)
+    expect run_command("night.json --out first --scale 100").stdout == """
+      Echo: 1 page of 1 column by 60 lines
+
+      ADVERTISEMENTS
+      ad    size    page  columns  lines
+      Bank  1 x 20  1     1        41-60
+
+      STORIES
+      story  length  placed  trimmed  pages  to the writer
+      VOTE   37      37      0        1      fits
+
+      """
+
+    longer = echo.replace(`[{}]`, `[{}, {}]`)
+    expect run_command("--keep first --out first", input: longer).stdout == """
+      Echo: 2 pages of 1 column by 60 lines
+
+      ADVERTISEMENTS
+      ad    size    page  columns  lines
+      Bank  1 x 20  1     1        41-60
+
+      STORIES
+      story  length  placed  trimmed  pages  to the writer
+      VOTE   37      37      0        1      fits
+
+      OPEN SPACE
+      page  size    columns  lines
+      2     1 x 60  1        1-60
+
+      Pages to make up again: 2
+
+      """
+  })
+}
+
+test "an edition is refused for a rival that has no ad" with scenarios {
+  input = echo.replace(`"stories"`, `"rivals": [["Bank", "Mutual"]], "stories"`)
+  stderr = "dummy: the rival \"Mutual\" isn't the advertiser of any ad\n"
+  with_tool(() => {
+    expect run_command("", input: input) == CommandResult { exit_code: 1, stderr }
+  })
+}
+
 test "another grid is refused, but other measures in points aren't" with scenarios {
   (columns, lines) = each((2, 70), (3, 60))
   with_dummies_out(evening(), () => {

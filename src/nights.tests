@@ -6,6 +6,63 @@ import ./desk { narrow }
 import ./edition { Ad, Depth, Edition, Grid, Measure, Page, Picture, Story }
 import ./plan
 
+test "the report says why an ad or a story could go on no page" with scenarios {
+  night = `{"grid": {"columns": 2, "lines": 60},`
+    + `"pages": [{"section": "News"}, {"section": "News"}],`
+    + `"ads": [{"name": "Bank", "columns": 2, "lines": 20, "page": 5},`
+    + `{"name": "Cars", "columns": 3, "lines": 10}],`
+    + `"stories": [{"slug": "CUP", "lines": 40, "section": "Sport"}]}`
+  expect report_of(night) == """
+    Page dummy: 2 pages of 2 columns by 60 lines
+
+    UNPLACED ADVERTISEMENTS
+    ad    size    why
+    Bank  2 x 20  no page matches its promises
+    Cars  3 x 10  it's too large for any page that it may go on
+
+    STORIES
+    story  length  placed  trimmed  pages  to the writer
+    CUP    40      0       40       -      held: the edition has no such page or section
+
+    OPEN SPACE
+    page  size    columns  lines
+    1     2 x 60  1-2      1-60
+    2     2 x 60  1-2      1-60
+
+    """
+}
+
+test "a flag, a headline, a picture and the text may fill a page exactly" with scenarios {
+  night = `{"grid": {"columns": 1, "lines": 60}, "pages": [{"flag": 6}],`
+    + `"stories": [{"slug": "FIRE", "lines": 30, "picture": {"columns": 1, "lines": 21}}]}`
+  expect report_of(night) == """
+    Page dummy: 1 page of 1 column by 60 lines
+
+    STORIES
+    story  length  placed  trimmed  pages  to the writer
+    FIRE   30      30      0        1      fits
+
+    """
+}
+
+test "a story jumps twice, and passes over a page of another section" with scenarios {
+  night = `{"grid": {"columns": 1, "lines": 60}, "pages": [{"section": "News"},`
+    + `{"section": "Sport"}, {"section": "News"}, {"section": "News"}],`
+    + `"stories": [{"slug": "TRIAL", "lines": 165, "page": 1, "section": "News"}]}`
+  expect report_of(night) == """
+    Page dummy: 4 pages of 1 column by 60 lines
+
+    STORIES
+    story  length  placed  trimmed  pages      to the writer
+    TRIAL  165     165     0        1 > 3 > 4  fits
+
+    OPEN SPACE
+    page  size    columns  lines
+    2     1 x 60  1        1-60
+
+    """
+}
+
 test "a promised story that's trimmed for a misspelled section gets a hint" with scenarios {
   night = `{"grid": {"columns": 1, "lines": 60},`
     + `"pages": [{"section": "News"}, {"section": "News"}],`
