@@ -1,6 +1,7 @@
 // Puts back the ads and blocks of a kept plan that still suit tonight's edition.
 import ./block { Block }
 import ./board { Board }
+import ./closing { ClosedPages }
 import ./edition { Edition }
 import ./fitting
 import ./flow
@@ -11,7 +12,7 @@ import ./rect { Rect, without }
 import ./report
 import ./run { Run, jump_lines }
 
-pub fn what_is_kept(tonight: Edition, kept: Kept) -> Board {
+pub fn what_is_kept(tonight: Edition, kept: Kept, closed: ClosedPages) -> Board {
   claim result.is_for(tonight)
 
   var board = Board(tonight)
@@ -19,11 +20,11 @@ pub fn what_is_kept(tonight: Edition, kept: Kept) -> Board {
 
   earlier = Map.of(kept.plan.runs, run => (run.story.slug, run))
   for index, story in tonight.stories {
-    keep_story(edit board, kept, index, earlier.get(story.slug) else continue)
+    keep_story(edit board, closed, index, earlier.get(story.slug) else continue)
   }
 
   for index, story in tonight.stories {
-    rejoin(edit board, kept, index, earlier.get(story.slug) else continue)
+    rejoin(edit board, kept, closed, index, earlier.get(story.slug) else continue)
   }
 
   board
@@ -46,12 +47,12 @@ fn keep_ads(edit board: Board, kept: Kept, page: Size) {
 }
 
 // The board refuses a block where the story may no longer be, and a continuation that's a scrap.
-fn keep_story(edit board: Board, kept: Kept, index: Size, earlier: Run) {
+fn keep_story(edit board: Board, closed: ClosedPages, index: Size, earlier: Run) {
   story = board.tonight.stories[index]
-  is_past_use = report.has_lost_picture(earlier) and kept.is_closed(earlier.parts[0].page - 1)
+  is_past_use = report.has_lost_picture(earlier) and closed.has(earlier.parts[0].page)
   if not earlier.expects_picture(story.picture) and not is_past_use { return }
   for part in earlier.parts {
-    block = if story.lines < earlier.story.lines and not kept.is_closed(part.page - 1) {
+    block = if story.lines < earlier.story.lines and not closed.has(part.page) {
       shortened(part.block, board.runs[index])
     } else {
       part.block
@@ -71,16 +72,16 @@ fn shortened(block: Block, run: Run) -> Block {
 
 // A closed page's jumps have to stay true. So if the story has lost a block that one pins, it gets
 // another on the same page, and then its closed blocks back.
-fn rejoin(edit board: Board, kept: Kept, index: Size, earlier: Run) {
-  pinned = earlier.parts.filter(part => kept.pinned_by(earlier, part.page - 1) is not none)
+fn rejoin(edit board: Board, kept: Kept, closed: ClosedPages, index: Size, earlier: Run) {
+  pinned = earlier.parts.filter(part => closed.pins(earlier, part.page))
   for at in board.runs[index].parts.size..pinned.size {
-    page = pinned[at].page - 1
-    if page >= board.open.size or (at == 0 and kept.is_closed(page)) { return }
-    block = if kept.is_closed(page) {
+    (page, is_closed) = (pinned[at].page - 1, closed.has(pinned[at].page))
+    if page >= board.open.size or (at == 0 and is_closed) { return }
+    block = if is_closed {
       pinned[at].block
     } else {
       later = pinned[at + 1..].sum(part => part.lines)
-      new_block(board, kept, board.runs[index], page, later) else return
+      new_block(board, kept, closed, board.runs[index], page, later) else return
     }
 
     if not board.put_block(index, page, block) { return }
@@ -89,10 +90,17 @@ fn rejoin(edit board: Board, kept: Kept, index: Size, earlier: Run) {
 
 // Finds the story's next block, which leaves `later` lines for those after it. It stays out of the
 // other stories' pinned blocks, since they may have to rejoin too.
-fn new_block(board: Board, kept: Kept, run: Run, page: Size, later: Int) -> Block? {
+fn new_block(
+  board: Board,
+  kept: Kept,
+  closed: ClosedPages,
+  run: Run,
+  page: Size,
+  later: Int,
+) -> Block? {
   var open = copy board.open[page]
   for other in kept.plan.parts_on(page + 1) {
-    if other.run.story.slug != run.story.slug and kept.pinned_by(other.run, page) is not none {
+    if other.run.story.slug != run.story.slug and closed.pins(other.run, other.part.page) {
       open = without(open, other.part.block.rect)
     }
   }

@@ -2,7 +2,9 @@ import ./desk { kept_with, paper, places }
 import ./edition { Ad, Page, Picture, Story }
 import ./plan { Plan }
 
-fn kept_of(tonight: Edition, kept: Kept) -> Plan { what_is_kept(tonight, kept).plan() }
+fn kept_of(tonight: Edition, kept: Kept) -> Plan {
+  what_is_kept(tonight, kept, ClosedPages {}).plan()
+}
 
 fn two_ads() -> Kept {
   ads: List<Ad> = [

@@ -2,6 +2,7 @@
 // stories under them ousted.
 import ./advertising { promised_pages }
 import ./board { Board }
+import ./closing { ClosedPages }
 import ./edition { Ad, side_of }
 import ./late_news { Occupant }
 import ./leftovers
@@ -12,7 +13,7 @@ import ./stacking
 
 type Search {
   board: read Board,
-  kept: read Kept,
+  closed: read ClosedPages,
   dropped: read Set<Int>,    // These stories are taken to have no picture.
   left_out: Set<Ad>,         // The kept plan had no place for these, just as they are now.
   is_as_it_was: List<Bool>,  // For each page, this says whether it offers them nothing new.
@@ -31,11 +32,11 @@ type Cost {
 Cost is Ordered
 
 // Returns true if any ad has found a place.
-pub fn place_ads(edit board: Board, kept: Kept, dropped: Set<Int>) -> Bool {
+pub fn place_ads(edit board: Board, kept: Kept, closed: ClosedPages, dropped: Set<Int>) -> Bool {
   claim board.follows(old board)
 
   if board.waiting.is_empty() { return false }
-  piles = Search.of(board, kept, dropped).piled()
+  piles = Search.of(board, kept, closed, dropped).piled()
   waiting = board.waiting.size
   for page, pile in piles {
     for placed in pile.ads[board.piles[page].ads.size..] {
@@ -49,8 +50,8 @@ pub fn place_ads(edit board: Board, kept: Kept, dropped: Set<Int>) -> Bool {
   board.waiting.size < waiting
 }
 
-fn Search.of(board: Board, kept: Kept, dropped: Set<Int>) -> Search {
-  from board, kept, dropped
+fn Search.of(board: Board, kept: Kept, closed: ClosedPages, dropped: Set<Int>) -> Search {
+  from board, closed, dropped
 
   tonight = board.tonight
   is_as_it_was = tonight.page_indexes().map(page => {
@@ -68,7 +69,7 @@ fn Search.of(board: Board, kept: Kept, dropped: Set<Int>) -> Search {
   left_out = Set.of(kept.plan.unplaced.map(each => each.ad))
   Search {
     board,
-    kept,
+    closed,
     dropped,
     left_out,
     is_as_it_was,
@@ -146,7 +147,7 @@ fn Search.displacing(
 
 // Lists the places that the ad may have on the page, with the one that piles best first.
 fn Search.offers(self, piles: [Pile], page: Size, booking: Frozen<Booking>) -> List<(Cost, Rect)> {
-  if @kept.is_closed(page) { return [] }
+  if @closed.has(page + 1) { return [] }
   pile = piles[page]
   if advertising.passes_limit(@board.tonight, page, pile, booking.ad) { return [] }
   if pile.has_rival_of(booking) { return [] }
@@ -154,7 +155,7 @@ fn Search.offers(self, piles: [Pile], page: Size, booking: Frozen<Booking>) -> L
   if rects.is_empty() { return [] }
 
   occupants = @occupants(piles, page)
-  pinned = occupants.filter(each => @kept.pinned_by(@board.runs[each.story], page) is not none)
+  pinned = occupants.filter(each => @closed.pins(@board.runs[each.story], page + 1))
   offers = rects
     .filter(rect => pinned.all(each => overlap(each.rect, rect) is none))
     .map(rect => (@cost(pile, page, occupants, rect), rect))

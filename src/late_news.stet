@@ -3,6 +3,7 @@ part ousting
 
 import ./block { Block }
 import ./board { Board }
+import ./closing { ClosedPages }
 import ./edition { Edition, Picture, Story }
 import ./fitting { Candidate, PageShape, shortest_part }
 import ./flow
@@ -16,7 +17,7 @@ import ./run { Run, jump_lines }
 
 // What the kept plan left out, and the space that it passed up.
 type History {
-  kept: read Kept,
+  closed: read ClosedPages,
   runs: Map<Text, Run>,       // These are listed by slug.
   spaces: List<List<Rect>?>,  // These are listed by page.
   unkept: List<Int>,          // These stories have no kept block.
@@ -25,12 +26,12 @@ type History {
 
 type Place { page: Size, block: Block }
 
-pub fn place_stories(edit board: Board, kept: Kept, dropped: Set<Int>) {
+pub fn place_stories(edit board: Board, kept: Kept, closed: ClosedPages, dropped: Set<Int>) {
   claim board.has_ads_of(old board)
 
   tonight = board.tonight
   history = History {
-    kept,
+    closed,
     runs: Map.of(kept.plan.runs, run => (run.story.slug, run)),
     spaces: tonight.page_indexes().map(page => kept.spaces_on(tonight, page)),
     unkept: List
@@ -116,13 +117,13 @@ fn History.queue(self, board: Board) -> List<Int> {
 // A story that ends on a closed page can't be given a jump line.
 fn History.wants_space(self, run: Run) -> Bool {
   last = run.parts.last() else return true
-  flow.wants_continuing(run) and not @kept.is_closed(last.page - 1)
+  flow.wants_continuing(run) and not @closed.has(last.page)
 }
 
 // Lists each page's largest spaces. A closed page has none to offer.
 fn History.on_offer(self, board: Board) -> List<List<Rect>> {
   board.tonight.page_indexes().map(page => {
-    if @kept.is_closed(page) { List<Rect>() } else { leftovers.largest_spaces(board.open[page]) }
+    if @closed.has(page + 1) { List<Rect>() } else { leftovers.largest_spaces(board.open[page]) }
   })
 }
 

@@ -4,6 +4,7 @@
 import cli
 import io
 import system
+import ./closing { ClosedPages }
 import ./edition { Edition }
 import ./plan
 import ./plan_file { Kept }
@@ -63,7 +64,7 @@ fn run(options: Options) {
 }
 
 // If the option is repeated, all its pages are closed.
-fn closed_pages(options: Options) -> Set<Int> {
+fn closed_pages(options: Options) -> ClosedPages {
   if not options.closed.is_empty() and options.keep is none {
     fail Failure.wrong_option("--closed needs --keep")
   }
@@ -77,14 +78,14 @@ fn closed_pages(options: Options) -> Set<Int> {
     }
   }
 
-  numbers
+  ClosedPages { numbers }
 }
 
 // Saves the revised dummies, and returns their report.
 fn revise(
   tonight: Edition,
   kept_folder: Path,
-  closed: Set<Int>,
+  closed: ClosedPages,
   folder: Path,
   scale: sheet.Scale,
 ) -> Text {
@@ -92,17 +93,17 @@ fn revise(
     fail Failure.read_failed("there's no readable plan to keep: {e.text()}")
   }
 
-  var kept = plan_file.decode(source) catch e {
+  kept = plan_file.decode(source) catch e {
     fail Failure.invalid("the kept plan is damaged: {e.why}")
   }
 
-  if closed.keys().first_where(number => not 1 <= number <= kept.plan.piles.size) is some(number) {
+  unknown = closed.numbers.keys().filter(number => not 1 <= number <= kept.plan.piles.size)
+  if unknown.first() is some(number) {
     fail Failure.wrong_option("--closed names page {number}, which the kept plan doesn't have")
   }
 
-  kept.closed = closed
   check_grid(tonight, kept)
-  layout = revision.revise(tonight, kept) catch e {
+  layout = revision.revise(tonight, kept, closed) catch e {
     fail Failure.invalid("page {e.number} is closed, and the revision can't leave it as it is")
   }
 

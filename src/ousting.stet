@@ -49,7 +49,7 @@ fn History.first_gain(
 
   var openings = List<Opening>()
   for page, occupants in occupants_for(emptied, was.story, spared) {
-    movable = occupants.filter(each => @kept.pinned_by(emptied.runs[each.story], page) is none)
+    movable = occupants.filter(each => not @closed.pins(emptied.runs[each.story], page + 1))
     if movable.is_empty() { continue }
     openings.push(opening_on(emptied, page, story, movable) else continue)
   }

@@ -8,35 +8,17 @@ import ./edition { Depth, Edition, Measure, Picture }
 import ./leftovers
 import ./plan { Plan }
 import ./rect { Rect }
-import ./run { Run }
 
 pub const name = "saved-plan.json"
 
 // A plan that was read back. It keeps every rule, for its own edition.
-pub data Kept {
-  edition: Edition,
-  plan: Plan,
-  closed: Set<Int> = Set(),  // The pages with these numbers have gone to press. It isn't saved.
-}
+pub data Kept { edition: Edition, plan: Plan }
 
 // Lists the largest spaces that the page had. It's none if the page is new, or described
 // differently.
 pub fn Kept.spaces_on(self, tonight: Edition, page: Size) -> List<Rect>? {
   if @edition.pages.get(page) != tonight.pages[page] { return none }
   leftovers.largest_spaces(@plan.open[page])
-}
-
-pub fn Kept.reopened(self) -> Kept { Kept { ..self, closed: Set() } }
-
-// Here and below, `page` is an index into the pages.
-pub fn Kept.is_closed(self, page: Int) -> Bool { @closed.has(page + 1) }
-
-// If the story were ousted from this page, it would lose its later parts too, and the jump line
-// before them. Returns the number of the first closed page that this would change.
-pub fn Kept.pinned_by(self, run: Run, page: Int) -> Int? {
-  run.parts.first_where(
-    part => (part.continued_on else part.page) > page and @closed.has(part.page)
-  )?.page
 }
 
 pub data Damaged { why: Text }

@@ -1,7 +1,7 @@
 // Revises a kept plan to suit tonight's edition.
 import ./audit
 import ./board { Board }
-import ./closing { PageClosed }
+import ./closing { ClosedPages, PageClosed }
 import ./edition { Ad, Edition }
 import ./keeping
 import ./late_ads
@@ -11,30 +11,30 @@ import ./plan_file { Kept }
 import ./report
 import ./rules
 
-pub fn revise(tonight: Edition, kept: Kept) -> Plan {
+pub fn revise(tonight: Edition, kept: Kept, closed: ClosedPages = ClosedPages {}) -> Plan {
   claim if succeeds {
-    result == proposed(tonight, kept) or result == proposed(tonight, kept.reopened())
+    result == proposed(tonight, kept, closed) or result == proposed(tonight, kept, ClosedPages {})
   }
 
   // A closed page has all that it had, and nothing else. With none closed, nothing is refused.
   claim if succeeds {
-    every number in kept.closed {
+    every number in closed.numbers {
       if 1 <= number <= kept.plan.piles.size {
         rules.has_all_of(result, kept.plan, number) and rules.has_all_of(kept.plan, result, number)
       }
     }
   }
 
-  claim if kept.closed.is_empty() { succeeds }
+  claim if closed.numbers.is_empty() { succeeds }
 
   // No revision gets out unless it has passed the audit.
   claim if succeeds { audit.find_fault(tonight, result) is none }
 
-  var plan = proposed(tonight, kept)
-  if closing.page_in_the_way(tonight, plan, kept) is some(number) {
+  var plan = proposed(tonight, kept, closed)
+  if closed.first_in_the_way(tonight, plan, kept) is some(number) {
     // With every page open, a story that's placed again may get its old block back.
-    plan = proposed(tonight, kept.reopened())
-    if not closing.changed_pages(plan, kept).is_empty() { fail PageClosed { number } }
+    plan = proposed(tonight, kept, ClosedPages {})
+    if not closed.changed(plan, kept).is_empty() { fail PageClosed { number } }
   }
 
   if audit.find_fault(tonight, plan) is some(fault) {
@@ -45,7 +45,7 @@ pub fn revise(tonight: Edition, kept: Kept) -> Plan {
 }
 
 // These claims hold whatever the kept plan is, and none of them rests on an audit.
-fn proposed(tonight: Edition, kept: Kept) -> Plan {
+fn proposed(tonight: Edition, kept: Kept, closed: ClosedPages) -> Plan {
   claim every ad: Ad {
     rules.times_placed(result.piles, ad) + result.unplaced.count(each => each.ad == ad)
       == tonight.ads.count_of(ad)
@@ -53,15 +53,15 @@ fn proposed(tonight: Edition, kept: Kept) -> Plan {
 
   claim rules.suit_pages(tonight, result.piles)
   claim every pile in result.piles { rules.keeps_rivals_apart(tonight, pile) }
-  claim rules.moves_no_ad(keeping.what_is_kept(tonight, kept).piles, result.piles)
+  claim rules.moves_no_ad(keeping.what_is_kept(tonight, kept, closed).piles, result.piles)
   claim rules.accounts_for_stories(tonight, result.runs)
   claim every run in result.runs { rules.has_no_scrap(run) }
   claim result.open.size == result.piles.size and every page, pile in result.piles {
     rules.is_covered_once(pile, result.runs, result.open[page], page)
   }
 
-  start = keeping.what_is_kept(tonight, kept)
-  var dropped = Set<Int>(), board = filled(start, kept, dropped)
+  start = keeping.what_is_kept(tonight, kept, closed)
+  var dropped = Set<Int>(), board = filled(start, kept, closed, dropped)
 
   // A picture that's dropped anyway mustn't cost its story room, so all is placed again without it.
   loop {
@@ -70,7 +70,7 @@ fn proposed(tonight: Edition, kept: Kept) -> Plan {
     losers = newly_dropped(start, board).filter(index => not dropped.has(index))
     if losers.is_empty() { break }
     dropped.extend(losers)
-    again = filled(start, kept, dropped)
+    again = filled(start, kept, closed, dropped)
     if losers.all(index => again.runs[index] == board.runs[index]) { break }
     board = again
   }
@@ -80,18 +80,18 @@ fn proposed(tonight: Edition, kept: Kept) -> Plan {
 }
 
 // Places the rest around what's kept. The `dropped` stories are taken to have no picture.
-fn filled(start: Board, kept: Kept, dropped: Set<Int>) -> Board {
+fn filled(start: Board, kept: Kept, closed: ClosedPages, dropped: Set<Int>) -> Board {
   claim result.follows(start)
 
   var board = copy start
-  _ = late_ads.place_ads(edit board, kept, dropped)
+  _ = late_ads.place_ads(edit board, kept, closed, dropped)
 
   // A story that's ousted may leave room for an ad that had found none.
   loop {
     invariant board.follows(start)
 
-    late_news.place_stories(edit board, kept, dropped)
-    if not late_ads.place_ads(edit board, kept, dropped) { return board }
+    late_news.place_stories(edit board, kept, closed, dropped)
+    if not late_ads.place_ads(edit board, kept, closed, dropped) { return board }
   }
 }
 

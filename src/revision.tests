@@ -14,23 +14,25 @@ import ./run { Run }
 import ./samples { SomeEdition, build, cramped_nights, hours_later, tight_nights }
 
 // Any of the writers may have done as told, by the bits of `obeying`.
-fn expect_nothing_moves(kept: Kept, obeying: u8) {
-  same = revise(kept.edition, kept)
+fn expect_nothing_moves(kept: Kept, obeying: u8, closed: ClosedPages = ClosedPages {}) {
+  same = revise(kept.edition, kept, closed)
   expect report.revision_report(kept.edition, same, kept)
     == report.desk_report(kept.edition, kept.plan) + "\nPages to make up again: none\n"
   expect overview.overview_sheet(kept.edition, same, 40)
     == overview.overview_sheet(kept.edition, kept.plan, 40)
 
-  expect_orders_move_nothing(kept, obeying, :length)
+  expect_orders_move_nothing(kept, closed, obeying, :length)
   if kept.plan.runs.any(run => report.has_lost_picture(run)) {
-    for orders in [Orders.picture, :both] { expect_orders_move_nothing(kept, obeying, orders) }
+    for orders in [Orders.picture, :both] {
+      expect_orders_move_nothing(kept, closed, obeying, orders)
+    }
   }
 }
 
 // A dummy may give a writer two orders, and either may be carried out without the other.
 type Orders = length | picture | both
 
-fn expect_orders_move_nothing(kept: Kept, obeying: u8, orders: Orders) {
+fn expect_orders_move_nothing(kept: Kept, closed: ClosedPages, obeying: u8, orders: Orders) {
   var tonight = kept.edition
   obeys = List.filled_by(tonight.stories.size, index => {
     ((obeying >> (index % 8)) & 1) == 1 and not kept.plan.runs[index].is_held()
@@ -43,7 +45,7 @@ fn expect_orders_move_nothing(kept: Kept, obeying: u8, orders: Orders) {
     if orders != :length { story.picture = run.parts[0].block.picture }
   }
 
-  plan = revise(tonight, kept)
+  plan = revise(tonight, kept, closed)
   expect desk.places(plan) == desk.places(kept.plan)
   expect changes.pages_to_make_up(plan, kept).is_empty()
   for index, run in plan.runs {
@@ -139,10 +141,9 @@ test "a late story whose picture is dropped gets the room that it would if sent 
   expect dropped >= 200
 }
 
-// The pages are closed by the bits of `bits`.
-fn with_closed(kept: Kept, bits: u8) -> Kept {
-  numbers = kept.edition.page_indexes().filter(page => ((bits >> (page % 8)) & 1) == 1)
-  Kept { ..kept, closed: Set.of(numbers.map(page => page + 1)) }
+fn closed_by_bits(earlier: Edition, bits: u8) -> ClosedPages {
+  pages = earlier.page_indexes().filter(page => ((bits >> (page % 8)) & 1) == 1)
+  ClosedPages { numbers: Set.of(pages.map(page => page + 1)) }
 }
 
 // Revises the night three times over, with other pages closed each time. Returns how many of those
@@ -150,21 +151,21 @@ fn with_closed(kept: Kept, bits: u8) -> Kept {
 fn check_closed_revisions(first: Edition, seed: u32) -> Int {
   var kept = Kept { edition: first, plan: lay_out(first) }, rng = random.new(seed), made = 0
   for round in 0..3 {
-    kept = with_closed(kept, u8(rng.below(256)))
-    expect_nothing_moves(kept, u8.wrap(seed))
+    closed = closed_by_bits(kept.edition, u8(rng.below(256)))
+    expect_nothing_moves(kept, u8.wrap(seed), closed)
     tonight = hours_later(kept.edition, seed +% u32(1000 * round))
-    plan = revise(tonight, kept) catch e {
-      expect kept.closed.has(e.number)
+    plan = revise(tonight, kept, closed) catch e {
+      expect closed.has(e.number)
       continue
     }
 
-    for number in kept.closed {
+    for number in closed.numbers {
       expect cells(plan, number) == cells(kept.plan, number)
       expect plan.open[number - 1] == kept.plan.open[number - 1]
     }
 
     expect_ads_are_kept(tonight, plan, kept)
-    if not kept.closed.is_empty() and not changes.pages_to_make_up(plan, kept).is_empty() {
+    if not closed.numbers.is_empty() and not changes.pages_to_make_up(plan, kept).is_empty() {
       made += 1
     }
 
@@ -192,16 +193,15 @@ test "on tight nights, plenty of revisions are made, and leave closed pages as t
 test "a revision isn't refused for closing the pages that it would have left alone" {
   set_time_limit(120s)
   for seed, first in tight_nights() {
-    var kept = Kept { edition: first, plan: lay_out(first) }
+    kept = Kept { edition: first, plan: lay_out(first) }
     tonight = hours_later(first, u32(seed))
     plan = revise(tonight, kept)
     numbers = first.page_indexes().map(page => page + 1).filter(number => {
       number <= tonight.pages.size and cells(plan, number) == cells(kept.plan, number)
     })
 
-    kept.closed = Set.of(numbers)
-    closed = revise(tonight, kept)
-    for number in numbers { expect cells(closed, number) == cells(plan, number) }
+    revised = revise(tonight, kept, ClosedPages { numbers: Set.of(numbers) })
+    for number in numbers { expect cells(revised, number) == cells(plan, number) }
   }
 }
 
