@@ -202,7 +202,7 @@ test "a story that jumps to a closed page may get a picture on the front" {
   tonight.stories[0].picture = Picture { columns: 1, lines: 10 }
   plan = revise(tonight, two_jumps(), closed([2]))
   expect places(plan) == places(two_jumps().plan)
-  expect not report.has_lost_picture(plan.runs[0]) and plan.runs[0].trimmed == 10
+  expect not plan.runs[0].has_dropped_picture() and plan.runs[0].trimmed == 10
 }
 
 test "a picture that was dropped on a closed page may change or go, but one that ran may not" {

@@ -2,14 +2,13 @@
 import ./block { Block }
 import ./board { Board }
 import ./closing { ClosedPages }
-import ./edition { Edition }
+import ./edition { Edition, Picture }
 import ./fitting
 import ./flow
 import ./late_news
 import ./leftovers
 import ./plan_file { Kept }
 import ./rect { Rect, without }
-import ./report
 import ./run { Run, jump_lines }
 
 pub fn what_is_kept(tonight: Edition, kept: Kept, closed: ClosedPages) -> Board {
@@ -49,8 +48,7 @@ fn keep_ads(edit board: Board, kept: Kept, page: Size) {
 // The board refuses a block where the story may no longer be, and a continuation that's a scrap.
 fn keep_story(edit board: Board, closed: ClosedPages, index: Size, earlier: Run) {
   story = board.tonight.stories[index]
-  is_past_use = report.has_lost_picture(earlier) and closed.has(earlier.parts[0].page)
-  if not earlier.expects_picture(story.picture) and not is_past_use { return }
+  if not blocks_suit_picture(earlier, story.picture, closed) { return }
   for part in earlier.parts {
     block = if story.lines < earlier.story.lines and not closed.has(part.page) {
       shortened(part.block, board.runs[index])
@@ -60,6 +58,12 @@ fn keep_story(edit board: Board, closed: ClosedPages, index: Size, earlier: Run)
 
     if not board.put_block(index, part.page - 1, block) { return }
   }
+}
+
+// It's too late to put a dropped picture on a closed page, so there it may change in any way.
+fn blocks_suit_picture(earlier: Run, picture: Picture?, closed: ClosedPages) -> Bool {
+  earlier.is_picture_unchanged(picture)
+    or (earlier.has_dropped_picture() and closed.has(earlier.parts[0].page))
 }
 
 // Takes the foot off the story's next block, if its writer would have too much to add.

@@ -1,5 +1,5 @@
 import ./desk { kept_with, paper, places }
-import ./edition { Ad, Page, Picture, Story }
+import ./edition { Ad, Page, Story }
 import ./plan { Plan }
 
 fn kept_of(tonight: Edition, kept: Kept) -> Plan {

@@ -93,11 +93,11 @@ fn picture_of(board: Board, index: Size, dropped: Set<Int>) -> Picture? {
   if dropped.has(index) { none } else { board.runs[index].story.picture }
 }
 
-// Taking out a picture that was dropped doesn't count as a change.
+// The story has the fields and the parts that it had in the kept plan.
 fn History.is_as_it_was(self, run: Run) -> Bool {
   earlier = @runs.get(run.story.slug) else return false
   earlier.parts == run.parts
-    and earlier.expects_picture(run.story.picture)
+    and earlier.is_picture_unchanged(run.story.picture)
     and earlier.story == (Story { ..run.story, picture: earlier.story.picture })
 }
 

@@ -6,7 +6,6 @@ import ./demand { Cuts, Demand }
 import ./edition { Edition }
 import ./fitting
 import ./flow { NewsPlan, Promises }
-import ./report
 import ./rules
 import ./run { Run }
 
@@ -163,7 +162,7 @@ fn cuts(paper: Paper, owed: [Int]) -> Cuts {
   var total = Cuts {}
   for index in owed {
     run = paper.news.runs[index]
-    total.add(run.story.lines, run.placed(), report.has_lost_picture(run))
+    total.add(run.story.lines, run.placed(), run.has_dropped_picture())
   }
 
   total

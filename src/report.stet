@@ -38,10 +38,6 @@ pub fn instruction(run: Run) -> Text {
   if run.added > 0 { "add {run.added.with_noun("line", "lines")}" } else { "fits" }
 }
 
-pub fn has_lost_picture(run: Run) -> Bool {
-  run.story.picture is not none and run.parts.first() is some(first) and first.block.picture is none
-}
-
 // A section that has no rows is left out.
 fn section(title: Str, headings: List<Text>, rows: List<List<Text>>) -> Text {
   if rows.is_empty() { return "" }
@@ -98,7 +94,7 @@ fn route(pages: [Int]) -> Text {
 }
 
 fn remark(tonight: Edition, run: Run) -> Str {
-  if has_lost_picture(run) { return ", and its picture is dropped" }
+  if run.has_dropped_picture() { return ", and its picture is dropped" }
   if not run.is_held() { return "" }
   has_page = tonight.page_indexes().any(page => tonight.may_start(run.story, page))
   if has_page { ": no room was found" } else { ": the edition has no such page or section" }

@@ -8,7 +8,6 @@ import ./late_ads
 import ./late_news
 import ./plan { Plan }
 import ./plan_file { Kept }
-import ./report
 import ./rules
 
 pub fn revise(tonight: Edition, kept: Kept, closed: ClosedPages = ClosedPages {}) -> Plan {
@@ -100,7 +99,7 @@ fn newly_dropped(start: Board, board: Board) -> List<Int> {
   List.filled_by(board.runs.size, index => index).filter(index => {
     run = board.runs[index]
     run.story.is_essential()
-      and report.has_lost_picture(run)
+      and run.has_dropped_picture()
       and run.parts[0].block != start.runs[index].parts.first()?.block
   })
 }

@@ -22,7 +22,7 @@ fn expect_nothing_moves(kept: Kept, obeying: u8, closed: ClosedPages = ClosedPag
     == overview.overview_sheet(kept.edition, kept.plan, 40)
 
   expect_orders_move_nothing(kept, closed, obeying, :length)
-  if kept.plan.runs.any(run => report.has_lost_picture(run)) {
+  if kept.plan.runs.any(run => run.has_dropped_picture()) {
     for orders in [Orders.picture, :both] {
       expect_orders_move_nothing(kept, closed, obeying, orders)
     }
@@ -51,7 +51,7 @@ fn expect_orders_move_nothing(kept: Kept, closed: ClosedPages, obeying: u8, orde
   for index, run in plan.runs {
     if not obeys[index] { continue }
     expect orders == :picture or report.instruction(run) == "fits"
-    expect orders == :length or not report.has_lost_picture(run)
+    expect orders == :length or not run.has_dropped_picture()
   }
 }
 
@@ -131,7 +131,7 @@ test "a late story whose picture is dropped gets the room that it would if sent 
     var tonight = with_late_picture(first, u32(seed))
     late = tonight.stories.size - 1
     run = revise(tonight, kept).runs[late]
-    if not report.has_lost_picture(run) { continue }
+    if not run.has_dropped_picture() { continue }
 
     dropped += 1
     tonight.stories[late].picture = none

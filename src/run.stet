@@ -64,9 +64,15 @@ pub fn Run.is_stub(self) -> Bool {
   @story.page is not none and not @is_held() and @loses_over_half()
 }
 
-// The story is sent with the picture that it was planned for, or without one that was dropped.
-pub fn Run.expects_picture(self, picture: Picture?) -> Bool {
-  picture == @story.picture or (@parts.first() is some(first) and picture == first.block.picture)
+// The story was sent with a picture, and runs without it.
+pub fn Run.has_dropped_picture(self) -> Bool {
+  @story.picture is not none and @parts.first() is some(first) and first.block.picture is none
+}
+
+// Says whether the story, now sent with this picture, is as it was planned. Taking out a dropped
+// picture is only doing as told.
+pub fn Run.is_picture_unchanged(self, picture: Picture?) -> Bool {
+  picture == @story.picture or (picture is none and @has_dropped_picture())
 }
 
 // This is the room that one more part would need, to take all the rest.

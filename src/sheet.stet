@@ -119,7 +119,7 @@ fn notes(parts: [StoryPart]) -> Html {
 fn note(each: StoryPart) -> Html {
   run = each.run
   order = unicode.upper(report.instruction(run))
-    + if report.has_lost_picture(run) { ", NO PICTURE" } else { "" }
+    + if run.has_dropped_picture() { ", NO PICTURE" } else { "" }
   account = "{run.story.lines} written = {run.placed()} placed + {run.trimmed} trimmed"
   from = if each.part.continued_from is some(page) { ", from page {page}" } else { "" }
   to = if each.part.continued_on is some(page) { ", to page {page}" } else { "" }
