@@ -2,7 +2,7 @@
 // neither a saved plan nor the searches of a revision have to be trusted.
 import ./advertising { AdPlan }
 import ./block { Block }
-import ./edition { Ad, Edition }
+import ./edition { Ad, Edition, Picture }
 import ./fitting
 import ./flow
 import ./leftovers
@@ -14,10 +14,11 @@ import ./run { Run }
 
 pub type Board {
   pub readonly tonight: Frozen<Edition>,
-  pub readonly piles: List<Pile>,               // There's one for each page.
+  pub readonly piles: List<Pile>,  // There's one for each page.
   pub readonly waiting: List<Frozen<Booking>>,  // These ads have no place. The hardest is first.
-  pub readonly runs: List<Run>,                 // There's one for each story.
-  pub readonly open: List<List<Rect>>,          // There's a list for each page.
+  pub readonly runs: List<Run>,  // There's one for each story.
+  pub readonly open: List<List<Rect>>,  // There's a list for each page.
+  text_only: Set<Int> = Set(),  // The stories at these indexes have had their pictures set aside.
 }
   claim rules.suit_pages(@tonight, @piles)
   claim every booking in @waiting { rules.names_its_rivals(@tonight, booking) }
@@ -101,6 +102,18 @@ fn can_take(tonight: Edition, run: Run, page: Size, block: Block) -> Bool {
     and block.picture is none
     and min(run.lines_to_place(), block.room()) >= fitting.shortest_part
     and flow.can_spare_a_jump(run)
+}
+
+// From now on, these stories are placed as if they'd been sent with no picture.
+pub fn Board.set_pictures_aside(edit self, indexes: [Int]) {
+  claim @has_ads_of(old self)
+
+  @text_only.extend(indexes)
+}
+
+// This is the picture to look for room for. The story may still have to drop it.
+pub fn Board.picture_to_place(self, index: Size) -> Picture? {
+  if @text_only.has(index) { none } else { @runs[index].story.picture }
 }
 
 // Opens up the story's blocks on this page and the later ones.

@@ -1,4 +1,4 @@
-import ./edition { Grid, Page, Picture, Story }
+import ./edition { Grid, Page, Story }
 
 fn sample() -> Edition {
   Edition {

@@ -14,7 +14,6 @@ import ./stacking
 type Search {
   board: read Board,
   closed: read ClosedPages,
-  dropped: read Set<Int>,    // These stories are taken to have no picture.
   left_out: Set<Ad>,         // The kept plan had no place for these, just as they are now.
   is_as_it_was: List<Bool>,  // For each page, this says whether it offers them nothing new.
   // For each page, these stories were promised it and have yet to start.
@@ -32,11 +31,11 @@ type Cost {
 Cost is Ordered
 
 // Returns true if any ad has found a place.
-pub fn place_ads(edit board: Board, kept: Kept, closed: ClosedPages, dropped: Set<Int>) -> Bool {
+pub fn place_ads(edit board: Board, kept: Kept, closed: ClosedPages) -> Bool {
   claim board.follows(old board)
 
   if board.waiting.is_empty() { return false }
-  piles = Search.of(board, kept, closed, dropped).piled()
+  piles = Search.of(board, kept, closed).piled()
   waiting = board.waiting.size
   for page, pile in piles {
     for placed in pile.ads[board.piles[page].ads.size..] {
@@ -50,8 +49,8 @@ pub fn place_ads(edit board: Board, kept: Kept, closed: ClosedPages, dropped: Se
   board.waiting.size < waiting
 }
 
-fn Search.of(board: Board, kept: Kept, closed: ClosedPages, dropped: Set<Int>) -> Search {
-  from board, closed, dropped
+fn Search.of(board: Board, kept: Kept, closed: ClosedPages) -> Search {
+  from board, closed
 
   tonight = board.tonight
   is_as_it_was = tonight.page_indexes().map(page => {
@@ -70,7 +69,6 @@ fn Search.of(board: Board, kept: Kept, closed: ClosedPages, dropped: Set<Int>) -
   Search {
     board,
     closed,
-    dropped,
     left_out,
     is_as_it_was,
     promised,
@@ -196,5 +194,5 @@ fn Search.crowded(self, pile: Pile, page: Size, rect: Rect) -> Int {
   var open = without(@board.open[page], rect)
   for placed in pile.ads { open = without(open, placed.rect) }
   spaces = leftovers.largest_spaces(open)
-  @promised[page].count(index => not late_news.fits_whole(@board, page, spaces, index, @dropped))
+  @promised[page].count(index => not late_news.fits_whole(@board, page, spaces, index))
 }

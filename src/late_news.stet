@@ -21,12 +21,11 @@ type History {
   runs: Map<Text, Run>,       // These are listed by slug.
   spaces: List<List<Rect>?>,  // These are listed by page.
   unkept: List<Int>,          // These stories have no kept block.
-  dropped: read Set<Int>,     // These are taken to have no picture.
 }
 
 type Place { page: Size, block: Block }
 
-pub fn place_stories(edit board: Board, kept: Kept, closed: ClosedPages, dropped: Set<Int>) {
+pub fn place_stories(edit board: Board, kept: Kept, closed: ClosedPages) {
   claim board.has_ads_of(old board)
 
   tonight = board.tonight
@@ -37,7 +36,6 @@ pub fn place_stories(edit board: Board, kept: Kept, closed: ClosedPages, dropped
     unkept: List
       .filled_by(board.runs.size, index => index)
       .filter(index => board.runs[index].is_held()),
-    dropped,
   }
 
   // A story that's ousted may leave room for one that has had its turn, so the essential ones go
@@ -69,7 +67,7 @@ fn History.take_turn(self, edit board: Board, index: Size) {
   claim board.has_ads_of(old board)
 
   before = copy board.runs[index]
-  picture = picture_of(board, index, @dropped)
+  picture = board.picture_to_place(index)
   take_open_space(edit board, index, @spaces_for(board, before), picture)
   if not before.is_held() or not before.story.is_essential() { return }
 
@@ -87,10 +85,6 @@ fn History.take_turn(self, edit board: Board, index: Size) {
   if board.runs[index].is_held() and must_have_room(board, before.story) {
     take_open_space(edit board, index, @on_offer(board), picture)
   }
-}
-
-fn picture_of(board: Board, index: Size, dropped: Set<Int>) -> Picture? {
-  if dropped.has(index) { none } else { board.runs[index].story.picture }
 }
 
 // The story has the fields and the parts that it had in the kept plan.
@@ -202,14 +196,8 @@ fn next_place(tonight: Edition, spaces: [List<Rect>], run: Run, picture: Picture
   first
 }
 
-pub fn fits_whole(
-  board: Board,
-  page: Size,
-  spaces: [Rect],
-  index: Size,
-  dropped: Set<Int>,
-) -> Bool {
-  story = candidate(board.runs[index], picture_of(board, index, dropped))
+pub fn fits_whole(board: Board, page: Size, spaces: [Rect], index: Size) -> Bool {
+  story = candidate(board.runs[index], board.picture_to_place(index))
   leftovers.best_block(flow.shape(board.tonight, page), spaces, story, false) is not none
 }
 

@@ -43,7 +43,7 @@ fn History.first_gain(
 ) -> (Opening, Board)? {
   claim if result is some((_, board)) { board.has_ads_of(emptied) }
 
-  var story = candidate(emptied.runs[index], picture_of(emptied, index, @dropped))
+  var story = candidate(emptied.runs[index], emptied.picture_to_place(index))
   story.is_promised = was.story.page is not none
   story.may_drop_picture = was.parts.first()?.block.picture is none
 
@@ -142,7 +142,7 @@ fn History.share_page(self, edit board: Board, index: Size) {
     space = leftovers.largest_spaces(trial.open[page]).max_by(space => space.area())
       else panic("a block was just opened up")
     pair = [other, index].map(story => Candidate {
-      ..candidate(trial.runs[story], picture_of(trial, story, @dropped)),
+      ..candidate(trial.runs[story], trial.picture_to_place(story)),
       story,
       is_promised: true,
       is_due: true,

@@ -59,17 +59,18 @@ fn proposed(tonight: Edition, kept: Kept, closed: ClosedPages) -> Plan {
     rules.is_covered_once(pile, result.runs, result.open[page], page)
   }
 
-  start = keeping.what_is_kept(tonight, kept, closed)
-  var dropped = Set<Int>(), board = filled(start, kept, closed, dropped)
+  var start = keeping.what_is_kept(tonight, kept, closed)
+  spec kept_only = start
+  var board = filled(start, kept, closed)
 
   // A picture that's dropped anyway mustn't cost its story room, so all is placed again without it.
   loop {
-    invariant board.follows(start)
+    invariant start.has_ads_of(kept_only) and board.follows(kept_only)
 
-    losers = newly_dropped(start, board).filter(index => not dropped.has(index))
+    losers = newly_dropped(start, board)
     if losers.is_empty() { break }
-    dropped.extend(losers)
-    again = filled(start, kept, closed, dropped)
+    start.set_pictures_aside(losers)
+    again = filled(start, kept, closed)
     if losers.all(index => again.runs[index] == board.runs[index]) { break }
     board = again
   }
@@ -78,28 +79,30 @@ fn proposed(tonight: Edition, kept: Kept, closed: ClosedPages) -> Plan {
   board.plan()
 }
 
-// Places the rest around what's kept. The `dropped` stories are taken to have no picture.
-fn filled(start: Board, kept: Kept, closed: ClosedPages, dropped: Set<Int>) -> Board {
+// Places the rest around what's kept.
+fn filled(start: Board, kept: Kept, closed: ClosedPages) -> Board {
   claim result.follows(start)
 
   var board = copy start
-  _ = late_ads.place_ads(edit board, kept, closed, dropped)
+  _ = late_ads.place_ads(edit board, kept, closed)
 
   // A story that's ousted may leave room for an ad that had found none.
   loop {
     invariant board.follows(start)
 
-    late_news.place_stories(edit board, kept, closed, dropped)
-    if not late_ads.place_ads(edit board, kept, closed, dropped) { return board }
+    late_news.place_stories(edit board, kept, closed)
+    if not late_ads.place_ads(edit board, kept, closed) { return board }
   }
 }
 
-// Lists the stories that may oust others, and have been given a new start without their pictures.
+// Lists the stories that may oust others, and have a new start that was tried with a picture but
+// runs without it.
 fn newly_dropped(start: Board, board: Board) -> List<Int> {
   List.filled_by(board.runs.size, index => index).filter(index => {
     run = board.runs[index]
     run.story.is_essential()
       and run.has_dropped_picture()
+      and board.picture_to_place(index) is not none
       and run.parts[0].block != start.runs[index].parts.first()?.block
   })
 }
