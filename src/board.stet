@@ -4,13 +4,12 @@ import ./advertising { AdPlan }
 import ./block { Block }
 import ./edition { Ad, Edition, Picture }
 import ./fitting
-import ./flow
 import ./leftovers
 import ./pile { Booking, Pile }
 import ./plan { Plan }
 import ./rect { Cell, Rect, is_within, overlap, without }
 import ./rules
-import ./run { Run }
+import ./run { Run, shortest_part }
 
 pub type Board {
   pub readonly tonight: Frozen<Edition>,
@@ -100,8 +99,8 @@ fn can_take(tonight: Edition, run: Run, page: Size, block: Block) -> Bool {
   last.page <= page
     and tonight.is_in_section(run.story, page)
     and block.picture is none
-    and min(run.lines_to_place(), block.room()) >= fitting.shortest_part
-    and flow.can_spare_a_jump(run)
+    and min(run.lines_to_place(), block.room()) >= shortest_part
+    and run.can_spare_a_jump()
 }
 
 // From now on, these stories are placed as if they'd been sent with no picture.

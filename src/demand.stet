@@ -1,6 +1,6 @@
 // What a story asks for when the paper is made up again, going by what an earlier plan gave it.
-import ./fitting { Candidate, shortest_part }
-import ./run { Run, jump_lines }
+import ./fitting { Candidate }
+import ./run { Run, jump_lines, shortest_part }
 
 pub data Demand {
   earlier: Run,

@@ -2,15 +2,13 @@
 //
 // Costs only mean something beside each other. A line of open space costs `open_line_cost`.
 import ./block { Block, picture_area }
-import ./edition { Picture }
+import ./edition { Edition, Picture }
 import ./hole { Hole, Slot }
 import ./rect { Rect }
-import ./run { holds_text, jump_lines }
+import ./run { holds_text, jump_lines, shortest_part }
 
 pub const open_line_cost = 12
 
-// A jump is only planned with this many lines on each side of it. A shorter end is trimmed.
-pub const shortest_part = 15
 pub const shortest_leg = 3
 pub const lead_headline_lines = 7
 
@@ -48,6 +46,17 @@ pub data PageShape {
   column_width: Int,  // This is measured in lines, to compare a block's width with its depth.
   is_front: Bool,
   has_lead: Bool = true,  // It has none if only some open space on the page is being made up.
+}
+
+pub fn PageShape.of(tonight: Edition, page: Size) -> PageShape {
+  grid = tonight.grid
+  PageShape {
+    columns: grid.columns,
+    lines: grid.lines - tonight.pages[page].flag,
+    column_width: ((grid.column_width + grid.gutter) / grid.leading).ceil().to_int()
+      else panic("the grid's measures are bounded"),
+    is_front: page == 0,
+  }
 }
 
 pub data Fit { block: Block, cost: Int }

@@ -11,7 +11,7 @@ import ./makeup { Assignment, Makeup }
 import ./pile { Pile }
 import ./rect { Cell, Rect, is_within, overlap, times_covered, without }
 import ./rules { accounts_for_stories, has_no_scrap, is_covered_once, may_run_on, stories_on }
-import ./run { Run, holds_text, jump_lines }
+import ./run { Run, holds_text, jump_lines, shortest_part }
 
 pub data NewsPlan {
   runs: List<Run>,         // There's one for each story, in the edition's order.
@@ -54,11 +54,11 @@ pub fn place_stories(
     is_tight = tight.has(page + 1)
     waiting = queue(tonight, holes, runs, weights, page, is_tight)
     pressing = waiting.map(story => demands.get(story.story)?.pressed(story, page + 1) else story)
-    var made = makeup.make_up(shape(tonight, page), hole, waiting)
+    var made = makeup.make_up(PageShape.of(tonight, page), hole, waiting)
 
     // Demands would disturb a page that meets them anyway.
     if not pressing.all(story => made.satisfies(story)) {
-      made = makeup.make_up(shape(tonight, page), hole, pressing)
+      made = makeup.make_up(PageShape.of(tonight, page), hole, pressing)
     }
 
     pour(tonight, edit runs, page, made)
@@ -70,7 +70,7 @@ pub fn place_stories(
 
     open.push(left)
     at_risk.append(made.at_risk)
-    promises.pages.push((shape(tonight, page), pressing.filter(story => story.is_favored())))
+    promises.pages.push((PageShape.of(tonight, page), pressing.filter(story => story.is_favored())))
   }
 
   // A story may have waited for a later page, and not got it.
@@ -111,7 +111,7 @@ fn use_leftovers(
     }
   }
 
-  made = leftovers.fill(shape(tonight, page), open, waiting, may_be_cut)
+  made = leftovers.fill(PageShape.of(tonight, page), open, waiting, may_be_cut)
   pour(tonight, edit runs, page, made)
   made.open
 }
@@ -213,7 +213,7 @@ pub fn Promises.harm(self, page: Size, pile: Pile, is_watched: fn(Int) -> Bool) 
   var harm = Harm { held: stories.size - made.blocks.size }
   for story in stories.filter(each => is_watched(each.story)) {
     block = made.block_of(story) else continue
-    is_short = block.room() < min(story.lines, fitting.shortest_part + jump_lines)
+    is_short = block.room() < min(story.lines, shortest_part + jump_lines)
     if is_short and not story.must_stay { harm.cramped += 1 }
     if story.is_owed {
       harm.cuts.add(story.lines, block.room(), block.picture != story.picture)
@@ -230,21 +230,6 @@ fn weight(tonight: Edition, story: Story) -> Int {
   1 + 4 * tonight.stories.count(other => other.priority > story.priority) / tonight.stories.size
 }
 
-pub fn shape(tonight: Edition, page: Size) -> PageShape {
-  grid = tonight.grid
-  PageShape {
-    columns: grid.columns,
-    lines: grid.lines - tonight.pages[page].flag,
-    column_width: ((grid.column_width + grid.gutter) / grid.leading).ceil().to_int()
-      else panic("the grid's measures are bounded"),
-    is_front: page == 0,
-  }
-}
-
-pub fn wants_continuing(run: Run) -> Bool {
-  not run.is_held() and run.trimmed >= fitting.shortest_part
-}
-
 // A story that has started, or was promised a page, has first call on the space.
 fn is_committed(run: Run) -> Bool { not run.is_held() or run.story.page is not none }
 
@@ -254,13 +239,6 @@ fn must_run(run: Run) -> Bool { not run.is_held() or run.story.is_essential() }
 fn space_needed(run: Run) -> Int {
   picture = if run.is_held() { picture_area(run.story.picture) } else { 0 }
   (run.lines_to_place() + picture) * 11 / 10 + 3
-}
-
-pub fn may_take_part(tonight: Edition, run: Run, page: Size) -> Bool {
-  if run.is_held() { return tonight.may_start(run.story, page) }
-  wants_continuing(run)
-    and run.parts.all(part => part.page <= page)
-    and tonight.is_in_section(run.story, page)
 }
 
 // Lists the stories that want space on this page, with the most important first.
@@ -280,7 +258,7 @@ fn queue(
 
   order = List
     .filled_by(runs.size, index => index)
-    .filter(index => may_take_part(tonight, runs[index], page))
+    .filter(index => runs[index].may_take_part(tonight, page))
     .sorted_by(index => (runs[index].story.priority, not is_committed(runs[index])))
 
   // For each section, this is the space that's needed by the stories that are committed, and by
@@ -288,7 +266,7 @@ fn queue(
   var claimed = Map<Text?, Int>()
   for run in runs {
     if is_committed(run)
-        and tonight.page_indexes()[page..].any(other => may_take_part(tonight, run, other)) {
+        and tonight.page_indexes()[page..].any(other => run.may_take_part(tonight, other)) {
       claimed.get_or_insert(run.story.section, 0) += space_needed(run)
     }
   }

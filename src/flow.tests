@@ -31,7 +31,7 @@ test "an end of 14 lines is trimmed, and one of 15 is continued" {
     picture: none,
   })
 
-  expect run.trimmed == end and may_take_part(tonight, run, 1) == (end == 15)
+  expect run.trimmed == end and run.may_take_part(tonight, 1) == (end == 15)
 }
 
 test "a continuation skips other sections, and pages with no room" {

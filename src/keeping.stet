@@ -3,13 +3,12 @@ import ./block { Block }
 import ./board { Board }
 import ./closing { ClosedPages }
 import ./edition { Edition, Picture }
-import ./fitting
-import ./flow
+import ./fitting { PageShape }
 import ./late_news
 import ./leftovers
 import ./plan_file { Kept }
 import ./rect { Rect, without }
-import ./run { Run, jump_lines }
+import ./run { Run, jump_lines, shortest_part }
 
 pub fn what_is_kept(tonight: Edition, kept: Kept, closed: ClosedPages) -> Board {
   claim result.is_for(tonight)
@@ -112,8 +111,13 @@ fn new_block(
   var story = late_news.candidate(run, if run.is_held() { run.story.picture } else { none })
   story.may_drop_picture = true
   if later > 0 {
-    story.lines = max(story.lines - later, fitting.shortest_part) + jump_lines
+    story.lines = max(story.lines - later, shortest_part) + jump_lines
   }
 
-  leftovers.best_block(flow.shape(board.tonight, page), leftovers.largest_spaces(open), story, true)
+  leftovers.best_block(
+    PageShape.of(board.tonight, page),
+    leftovers.largest_spaces(open),
+    story,
+    true,
+  )
 }

@@ -5,15 +5,13 @@ import ./block { Block }
 import ./board { Board }
 import ./closing { ClosedPages }
 import ./edition { Edition, Picture, Story }
-import ./fitting { Candidate, PageShape, shortest_part }
-import ./flow
+import ./fitting { Candidate, PageShape }
 import ./hole { Hole }
 import ./leftovers
 import ./makeup
 import ./plan_file { Kept }
 import ./rect { Rect, overlap }
-import ./replanning { lines_to_keep }
-import ./run { Run, jump_lines }
+import ./run { Run, jump_lines, shortest_part }
 
 // What the kept plan left out, and the space that it passed up.
 type History {
@@ -111,7 +109,7 @@ fn History.queue(self, board: Board) -> List<Int> {
 // A story that ends on a closed page can't be given a jump line.
 fn History.wants_space(self, run: Run) -> Bool {
   last = run.parts.last() else return true
-  flow.wants_continuing(run) and not @closed.has(last.page)
+  run.wants_continuing() and not @closed.has(last.page)
 }
 
 // Lists each page's largest spaces. A closed page has none to offer.
@@ -174,12 +172,12 @@ fn put(edit board: Board, index: Size, place: Place) {
 
 // Returns the first place that takes all the rest, or else the first of the fewest that would.
 fn next_place(tonight: Edition, spaces: [List<Rect>], run: Run, picture: Picture?) -> Place? {
-  if not flow.can_spare_a_jump(run) { return none }
+  if not run.can_spare_a_jump() { return none }
   story = candidate(run, if run.is_held() { picture } else { none })
   var places = List<Place>()
   for page, on_page in spaces {
-    if not flow.may_take_part(tonight, run, page) { continue }
-    block = leftovers.best_block(flow.shape(tonight, page), on_page, story, true) else continue
+    if not run.may_take_part(tonight, page) { continue }
+    block = leftovers.best_block(PageShape.of(tonight, page), on_page, story, true) else continue
     if block.room() >= story.lines { return Place { page, block } }
     places.push(Place { page, block })
   }
@@ -198,7 +196,7 @@ fn next_place(tonight: Edition, spaces: [List<Rect>], run: Run, picture: Picture
 
 pub fn fits_whole(board: Board, page: Size, spaces: [Rect], index: Size) -> Bool {
   story = candidate(board.runs[index], board.picture_to_place(index))
-  leftovers.best_block(flow.shape(board.tonight, page), spaces, story, false) is not none
+  leftovers.best_block(PageShape.of(board.tonight, page), spaces, story, false) is not none
 }
 
 // Stories are placed one at a time, so none is weighed against another, or waits for a later page.

@@ -9,6 +9,7 @@ import ./demand { Cuts }
 import ./fitting { Candidate, Fit, PageShape }
 import ./hole { Hole, Slot }
 import ./rect { Cell, Rect, times_covered }
+import ./run { shortest_part }
 
 const moves_tried = 40    // The search follows up this many moves for each slot.
 const front_of_queue = 8  // This many stories are tried in each slot, and as many that fit whole.
@@ -231,7 +232,7 @@ fn Search.lead_moves(self, draft: Draft, slot: Slot) -> List<Move> {
     if position < @first_lead { continue }
     if is_early and not (@would_be_blank and story.lines > story.later_room) { continue }
     fitting.each_fit(@page, draft.hole, slot, story, true, @followers(draft, position), fit => {
-      if is_early and fit.block.room() <= fitting.shortest_part { return }
+      if is_early and fit.block.room() <= shortest_part { return }
       moves.push(@placing(draft, position, fit, 0))
     })
 

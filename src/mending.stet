@@ -57,7 +57,7 @@ spec fn Mending.keeps_rules(self, earlier: NewsPlan, later: NewsPlan) -> Bool {
 fn is_scrappy(run: Run) -> Bool {
   claim result == not has_no_scrap(run)
 
-  not run.is_held() and run.parts[1..].any(part => part.lines < fitting.shortest_part)
+  not run.is_held() and run.parts[1..].any(part => part.lines < shortest_part)
 }
 
 // Takes the story back to a part that can carry a jump, and finds it a new way on from there.
@@ -66,7 +66,7 @@ fn Mending.drop_scraps(self, edit news: NewsPlan, index: Int) {
   claim @keeps_rules(old news, news) and has_no_scrap(news.runs[index])
 
   before = copy news.runs
-  while is_scrappy(news.runs[index]) or not can_spare_a_jump(news.runs[index]) {
+  while is_scrappy(news.runs[index]) or not news.runs[index].can_spare_a_jump() {
     @withdraw(edit news, index)
   }
 
@@ -173,8 +173,8 @@ fn Mending.queue(
 
   order = by_priority(@tonight, index => {
     is_chosen(index)
-      and may_take_part(@tonight, runs[index], page)
-      and can_spare_a_jump(runs[index])
+      and runs[index].may_take_part(@tonight, page)
+      and runs[index].can_spare_a_jump()
   })
 
   var waiting = List<Candidate>()
@@ -189,11 +189,6 @@ fn Mending.queue(
   waiting
 }
 
-// A jump would make a scrap of a continuation that's only just long enough.
-pub fn can_spare_a_jump(run: Run) -> Bool {
-  run.parts.size < 2 or run.parts[run.parts.size - 1].lines - jump_lines >= fitting.shortest_part
-}
-
 // By now, no story has a later page to wait for.
 fn Mending.candidate(self, index: Int, run: Run, terms: Terms) -> Candidate {
   outlook = Outlook { later_space: 0, share: 0, has_later_place_for_picture: false }
@@ -204,9 +199,9 @@ fn Mending.candidate(self, index: Int, run: Run, terms: Terms) -> Candidate {
   story.must_run = true
   story.may_drop_picture = false
   if not terms.keeps_picture { story.picture = none }
-  if story.is_continuation { story.least_room = fitting.shortest_part }
+  if story.is_continuation { story.least_room = shortest_part }
   if terms == :jumping {
-    story.least_room = min(story.lines, fitting.shortest_part + jump_lines)
+    story.least_room = min(story.lines, shortest_part + jump_lines)
   }
 
   story

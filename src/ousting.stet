@@ -23,7 +23,7 @@ fn History.make_way(self, edit board: Board, index: Size) {
       .filter(other => { not was.is_held() and board.runs[other].story.is_essential() })
 
     for other in at_risk { @take_turn(edit trial, other) }
-    harmed = at_risk.filter(other => trial.runs[other].placed() < lines_to_keep(board.runs[other]))
+    harmed = at_risk.filter(other => trial.runs[other].placed() < board.runs[other].lines_to_keep())
     if harmed.is_empty() {
       board = trial
       return
@@ -112,7 +112,7 @@ fn opening_on(board: Board, page: Size, story: Candidate, occupants: [Occupant])
 }
 
 fn start_in(board: Board, page: Size, story: Candidate, ousted: [Occupant]) -> Block? {
-  shape = flow.shape(board.tonight, page)
+  shape = PageShape.of(board.tonight, page)
   spaces = leftovers.largest_spaces(board.open[page] + ousted.map(each => each.rect))
   if story.is_promised { return leftovers.best_block(shape, spaces, story, true) }
 
@@ -149,7 +149,7 @@ fn History.share_page(self, edit board: Board, index: Size) {
       may_drop_picture: true,
     })
 
-    shape = PageShape { ..flow.shape(board.tonight, page), has_lead: false }
+    shape = PageShape { ..PageShape.of(board.tonight, page), has_lead: false }
     blocks = makeup.make_up(shape, Hole.within(space), pair).blocks
     if blocks.size < 2 { continue }
     for each in blocks {

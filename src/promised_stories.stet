@@ -57,7 +57,9 @@ fn Mending.clear_room(self, news: NewsPlan, index: Int, page: Size) -> (Block, L
   var blocks = List<Block>()
   for count in 0..=yielding.size {
     spaces = spaces_with(open, yielding[..count])
-    blocks.push(leftovers.best_block(shape(@tonight, page), spaces, story, true) else continue)
+    blocks.push(
+      leftovers.best_block(PageShape.of(@tonight, page), spaces, story, true) else continue
+    )
   }
 
   best = try blocks.min_by(block => fitting.loss(story, block))
@@ -68,7 +70,10 @@ fn Mending.clear_room(self, news: NewsPlan, index: Int, page: Size) -> (Block, L
   flag = @piles[page].flag
   if best.rect.line > flag or has_lead(news, page, [index] + ousted) { return (best, ousted) }
   tops = spaces_with(open, in_the_way).filter(space => space.line == flag)
-  (leftovers.best_block(shape(@tonight, page), tops, story, true, is_lead: true) else best, ousted)
+  (
+    leftovers.best_block(PageShape.of(@tonight, page), tops, story, true, is_lead: true) else best,
+    ousted,
+  )
 }
 
 fn spaces_with(open: [Rect], freed: [Assignment]) -> List<Rect> {

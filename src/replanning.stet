@@ -125,7 +125,7 @@ fn demands_for(first: Paper, owed: [Int], is_cautious: Bool) -> List<Demand> {
     } else if is_cautious and first.draft[index].is_held() and is_bystander(earlier, runs, owed) {
       earlier.placed()  // Otherwise the stories that gave way to it would take their room back.
     } else if is_cautious or earlier.story.page is not none {
-      lines_to_keep(earlier)
+      earlier.lines_to_keep()
     } else {
       0
     }
@@ -140,15 +140,9 @@ fn is_bystander(run: Run, runs: [Run], owed: [Int]) -> Bool {
     and not run.parts.any(part => owed.any(index => runs[index].story.page == part.page))
 }
 
-// No promised or priority 1 story is newly held for another's sake, or newly cut by over half.
-pub fn lines_to_keep(run: Run) -> Int {
-  if run.is_held() or not run.story.is_essential() { return 0 }
-  if run.loses_over_half() { 1 } else { Int(run.story.lines).ceil_div(2) }
-}
-
 fn is_fair(trial: Paper, first: Paper) -> Bool {
   for index, run in first.news.runs {
-    if trial.news.runs[index].placed() < lines_to_keep(run) { return false }
+    if trial.news.runs[index].placed() < run.lines_to_keep() { return false }
   }
 
   true

@@ -1,10 +1,13 @@
 // The account of one story: where it runs, and what becomes of each of its lines.
 import ./block { Block }
-import ./edition { Picture, Story }
+import ./edition { Edition, Picture, Story }
 import ./rect { Cell, Rect }
 
 // "Continued on page 5" takes the place of this much text.
 pub const jump_lines = 1
+
+// A jump is only planned with this many lines on each side of it. A shorter end is trimmed.
+pub const shortest_part = 15
 
 pub data Part {
   page: Int,  // This is the page's number, as in the two fields below.
@@ -78,6 +81,27 @@ pub fn Run.is_picture_unchanged(self, picture: Picture?) -> Bool {
 // This is the room that one more part would need, to take all the rest.
 pub fn Run.lines_to_place(self) -> Int {
   @trimmed + if @is_held() { 0 } else { jump_lines }
+}
+
+pub fn Run.wants_continuing(self) -> Bool { not @is_held() and @trimmed >= shortest_part }
+
+// A jump would make a scrap of a continuation that's only just long enough.
+pub fn Run.can_spare_a_jump(self) -> Bool {
+  @parts.size < 2 or @parts[@parts.size - 1].lines - jump_lines >= shortest_part
+}
+
+// Says whether the story wants another block, and may have it on the page with this index.
+pub fn Run.may_take_part(self, tonight: Edition, page: Size) -> Bool {
+  if @is_held() { return tonight.may_start(@story, page) }
+  @wants_continuing()
+    and @parts.all(part => part.page <= page)
+    and tonight.is_in_section(@story, page)
+}
+
+// No promised or priority 1 story is newly held for another's sake, or newly cut by over half.
+pub fn Run.lines_to_keep(self) -> Int {
+  if @is_held() or not @story.is_essential() { return 0 }
+  if @loses_over_half() { 1 } else { Int(@story.lines).ceil_div(2) }
 }
 
 // The block has room for some text as well as a jump.

@@ -91,7 +91,7 @@ fn Mending.block_in(self, open: [Rect], page: Size, index: Int, run: Run) -> Blo
   spaces = leftovers.largest_spaces(open)
   for terms in Terms.all {
     story = @candidate(index, run, terms)
-    block = leftovers.best_block(shape(@tonight, page), spaces, story, terms.may_be_cut)
+    block = leftovers.best_block(PageShape.of(@tonight, page), spaces, story, terms.may_be_cut)
     if block is not none { return block }
   }
 
