@@ -11,11 +11,11 @@ fn Mending.of(tonight: Edition, piles: [Pile]) -> Mending {
 }
 
 // The terms on which a story may take open space, from the best to the worst.
-table Terms | keeps_picture: Bool | may_be_cut: Bool {
-  whole     | true                | false
-  all_text  | false               | false
-  jumping   | false               | true
-  ending    | false               | true
+table Terms | keeps_picture: Bool | may_be_cut: Bool | needs_room_to_jump: Bool {
+  whole     | true                | false            | false
+  all_text  | false               | false            | false
+  jumping   | false               | true             | true
+  ending    | false               | true             | false
 }
 
 // Returns the draft as it is, unless it has a scrap or a stub, or holds a story needlessly.
@@ -189,22 +189,25 @@ fn Mending.queue(
   waiting
 }
 
-// By now, no story has a later page to wait for.
+// By now, no story has a later page to wait for, and the terms alone say what it may lose.
 fn Mending.candidate(self, index: Int, run: Run, terms: Terms) -> Candidate {
-  outlook = Outlook { later_space: 0, share: 0, has_later_place_for_picture: false }
-  var story = candidate(index, run, @weights[index], outlook)
-
-  // The terms alone say what it may lose.
-  story.is_promised = false
-  story.must_run = true
-  story.may_drop_picture = false
-  if not terms.keeps_picture { story.picture = none }
-  if story.is_continuation { story.least_room = shortest_part }
-  if terms == :jumping {
-    story.least_room = min(story.lines, shortest_part + jump_lines)
+  Candidate {
+    story: index,
+    priority: run.story.priority,
+    weight: @weights[index],
+    length: run.story.lines,
+    lines: run.lines_to_place(),
+    picture: if run.is_held() and terms.keeps_picture { run.story.picture } else { none },
+    is_continuation: not run.is_held(),
+    is_due: true,
+    must_run: true,
+    least_room: least_room(run, terms),
   }
+}
 
-  story
+fn least_room(run: Run, terms: Terms) -> Int {
+  if terms.needs_room_to_jump { return min(run.lines_to_place(), shortest_part + jump_lines) }
+  if run.is_held() { 0 } else { shortest_part }
 }
 
 // Lists the indexes of the chosen stories, with the most important first.
