@@ -4,8 +4,8 @@
 // and those then need a page too. A step only counts once all of them have one, so no ad is lost.
 import ./advertising { AdPlan, added, empty_pile, hardest_first, promised_pages }
 import ./edition { Ad, Edition }
-import ./flow { Harm, Promises }
 import ./pile { Booking, Pile }
+import ./promises { Harm, Promises }
 import ./rules {
   costs_no_ad, is_on_its_page, keeps_every_ad, names_its_rivals, spares_the_front, suit_pages,
   suits_page, times_booked, times_placed,

@@ -1,4 +1,5 @@
 import ./edition { Ad, Grid, Measure, Name, Page, Story }
+import ./flow
 import ./plan
 
 fn strip(name: Name, lines: Measure) -> Ad { Ad { name, columns: 4, lines } }

@@ -1,14 +1,16 @@
 // Takes the stories through the paper from front to back, making up one page at a time.
 part mending, promised_stories, top_stories
 
-import ./block { Block, picture_area }
-import ./demand { Cuts, Demand }
+import ./block { Block }
+import ./demand { Demand }
 import ./edition { Edition, Picture, Story }
 import ./fitting { Candidate, PageShape }
 import ./hole { Hole }
 import ./leftovers
 import ./makeup { Assignment, Makeup }
 import ./pile { Pile }
+import ./promises { Promises }
+import ./queueing { queue, weights_of }
 import ./rect { Cell, Rect, is_within, overlap, times_covered, without }
 import ./rules { accounts_for_stories, has_no_scrap, is_covered_once, may_run_on, stories_on }
 import ./run { Run, holds_text, jump_lines, shortest_part }
@@ -41,7 +43,7 @@ pub fn place_stories(
     and every page, open in result.open { is_covered_once(piles[page], result.runs, open, page) }
 
   holes = piles.map(pile => Hole.above(pile))
-  weights = tonight.stories.map(story => weight(tonight, story))
+  weights = weights_of(tonight.stories)
   var runs = tonight.stories.map(story => Run(story)), open = List<List<Rect>>()
   var at_risk = List<Int>(), promises = Promises { pages: [] }
   for page, hole in holes {
@@ -117,7 +119,13 @@ fn use_leftovers(
 }
 
 // The story at `index` has lines to place, and may place them on this page with this picture.
-spec fn may_place(tonight: Edition, runs: [Run], index: Int, page: Int, picture: Picture?) -> Bool {
+pub spec fn may_place(
+  tonight: Edition,
+  runs: [Run],
+  index: Int,
+  page: Int,
+  picture: Picture?,
+) -> Bool {
   run = runs.get(index) else return false
   run.can_go_on(page + 1)
     and may_run_on(tonight, run.story, page, run.parts.size == 0)
@@ -176,165 +184,4 @@ fn pour(tonight: Edition, edit runs: [Run], page: Size, made: Makeup) {
 
     runs[each.story].extend(page + 1, each.block)
   }
-}
-
-// Each page, with the stories that were promised it or need room on it. Other stories give way to
-// those, so a page can be tried with other ads without making up the whole paper.
-pub type Promises { pages: List<(PageShape, List<Candidate>)> }
-
-// What a page's ads do to those stories. An earlier field matters more.
-pub data Harm {
-  held: Int = 0,
-  cramped: Int = 0,  // This many are cut too short to carry a jump, and so might yet be held.
-  cuts: Cuts = Cuts {},
-  loss: Int = 0,
-}
-
-pub Harm is Ordered
-
-pub fn Promises.count_on(self, page: Size) -> Int { @pages[page].1.size }
-
-// Lets the stories at these indexes go between ads.
-pub fn Promises.between_ads(self, indexes: [Int]) -> Promises {
-  var pages = copy @pages
-  for edit page in pages {
-    for edit story in page.1 {
-      story.may_go_between_ads = story.is_owed and indexes.has(story.story)
-    }
-  }
-
-  Promises { pages }
-}
-
-// Any story counts if it's held. Lesser harm counts only for those that `is_watched` picks.
-pub fn Promises.harm(self, page: Size, pile: Pile, is_watched: fn(Int) -> Bool) -> Harm {
-  (page_shape, stories) = @pages[page]
-  made = makeup.make_up(page_shape, Hole.above(pile), stories)
-  var harm = Harm { held: stories.size - made.blocks.size }
-  for story in stories.filter(each => is_watched(each.story)) {
-    block = made.block_of(story) else continue
-    is_short = block.room() < min(story.lines, shortest_part + jump_lines)
-    if is_short and not story.must_stay { harm.cramped += 1 }
-    if story.is_owed {
-      harm.cuts.add(story.lines, block.room(), block.picture != story.picture)
-    }
-
-    harm.loss += fitting.loss(story, block)
-  }
-
-  harm
-}
-
-// Only the order of priorities matters. A story weighs from 1 to 4, by how many it outranks.
-fn weight(tonight: Edition, story: Story) -> Int {
-  1 + 4 * tonight.stories.count(other => other.priority > story.priority) / tonight.stories.size
-}
-
-// A story that has started, or was promised a page, has first call on the space.
-fn is_committed(run: Run) -> Bool { not run.is_held() or run.story.page is not none }
-
-fn must_run(run: Run) -> Bool { not run.is_held() or run.story.is_essential() }
-
-// This is an estimate, since a headline's area depends on the block.
-fn space_needed(run: Run) -> Int {
-  picture = if run.is_held() { picture_area(run.story.picture) } else { 0 }
-  (run.lines_to_place() + picture) * 11 / 10 + 3
-}
-
-// Lists the stories that want space on this page, with the most important first.
-fn queue(
-  tonight: Edition,
-  holes: [Hole],
-  runs: [Run],
-  weights: [Int],
-  page: Size,
-  is_tight: Bool = false,
-) -> List<Candidate> {
-  claim if page < tonight.pages.size {
-    every each in result { may_place(tonight, runs, each.story, page, each.picture) }
-  }
-
-  claim every story: Int { result.count(each => each.story == story) <= 1 }
-
-  order = List
-    .filled_by(runs.size, index => index)
-    .filter(index => runs[index].may_take_part(tonight, page))
-    .sorted_by(index => (runs[index].story.priority, not is_committed(runs[index])))
-
-  // For each section, this is the space that's needed by the stories that are committed, and by
-  // those earlier in the queue.
-  var claimed = Map<Text?, Int>()
-  for run in runs {
-    if is_committed(run)
-        and tonight.page_indexes()[page..].any(other => run.may_take_part(tonight, other)) {
-      claimed.get_or_insert(run.story.section, 0) += space_needed(run)
-    }
-  }
-
-  var candidates = List<Candidate>()
-  for at, index in order {
-    invariant candidates.map(each => each.story) == order[..at]
-
-    run = runs[index]
-    edit total = claimed.get_or_insert(run.story.section, 0)
-    if not is_committed(run) { total += space_needed(run) }
-    outlook = outlook_for(tonight, holes, run, page, total - space_needed(run))
-    candidates.push(candidate(index, run, weights[index], outlook, is_tight))
-  }
-
-  candidates
-}
-
-// What a story can expect of this page and the later ones of its section.
-type Outlook {
-  later_space: Int,  // This is all the space on the later pages.
-  share: Int,        // This much of the space, on this page too, isn't claimed by other stories.
-  has_later_place_for_picture: Bool,
-}
-
-fn outlook_for(tonight: Edition, holes: [Hole], run: Run, page: Size, claimed: Int) -> Outlook {
-  later =
-    tonight.page_indexes()[page + 1..].filter(other => tonight.is_in_section(run.story, other))
-  later_space = later.sum(other => holes[other].area())
-  Outlook {
-    later_space,
-    share: holes[page].area() + later_space - claimed,
-    has_later_place_for_picture: later.any(other => holds_picture(holes[other], run.story)),
-  }
-}
-
-fn candidate(
-  index: Int,
-  run: Run,
-  weight: Int,
-  outlook: Outlook,
-  is_tight: Bool = false,
-) -> Candidate {
-  is_promised = run.is_held() and run.story.page is not none
-  is_due = is_promised or outlook.later_space < space_needed(run)
-  later_room = max(min(outlook.later_space * 3 / 4, outlook.share), 0)
-  Candidate {
-    story: index,
-    priority: run.story.priority,
-    weight,
-    length: run.story.lines,
-    lines: run.lines_to_place(),
-    picture: if run.is_held() { run.story.picture } else { none },
-    is_continuation: not run.is_held(),
-    is_due,
-    is_promised,
-    is_spare: not is_committed(run) and 2 * outlook.share < space_needed(run),
-    must_run: must_run(run),
-    may_drop_picture: is_due or not outlook.has_later_place_for_picture,
-    later_room: if is_tight and is_promised { 0 } else { later_room },
-  }
-}
-
-// The story may have to lead the page, with some of its text below the picture or beside it.
-fn holds_picture(hole: Hole, story: Story) -> Bool {
-  size = story.picture else return true
-  [Int(size.columns), size.columns + 1].any(columns => {
-    lines = fitting.shallowest_lead(story.lines, size, columns) else return false
-    hole.can_hold(columns, lines)
-  })
 }

@@ -7,7 +7,7 @@ type Mending { tonight: read Edition, piles: [Pile], weights: List<Int> }
 fn Mending.of(tonight: Edition, piles: [Pile]) -> Mending {
   from tonight, piles
 
-  Mending { tonight, piles, weights: tonight.stories.map(story => weight(tonight, story)) }
+  Mending { tonight, piles, weights: weights_of(tonight.stories) }
 }
 
 // The terms on which a story may take open space, from the best to the worst.
@@ -133,7 +133,7 @@ fn Mending.resume_changed(self, edit news: NewsPlan, before: [Run]) {
       for page in 0..@piles.size { @offer(edit trial, page, terms, other => other == index) }
     }
 
-    if must_run(news.runs[index]) or not trial.runs[index].loses_over_half() { news = trial }
+    if news.runs[index].must_run() or not trial.runs[index].loses_over_half() { news = trial }
   }
 }
 

@@ -5,7 +5,8 @@ import ./clearing
 import ./demand { Cuts, Demand }
 import ./edition { Edition }
 import ./fitting
-import ./flow { NewsPlan, Promises }
+import ./flow { NewsPlan }
+import ./promises { Promises }
 import ./rules
 import ./run { Run }
 

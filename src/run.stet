@@ -83,6 +83,9 @@ pub fn Run.lines_to_place(self) -> Int {
   @trimmed + if @is_held() { 0 } else { jump_lines }
 }
 
+// Any cut is better than holding it.
+pub fn Run.must_run(self) -> Bool { not @is_held() or @story.is_essential() }
+
 pub fn Run.wants_continuing(self) -> Bool { not @is_held() and @trimmed >= shortest_part }
 
 // A jump would make a scrap of a continuation that's only just long enough.
