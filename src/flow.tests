@@ -1,5 +1,5 @@
 import ./block { Block }
-import ./edition { Grid, Measure, Name, Page, Picture }
+import ./edition { Grid, Measure, Name, Page, Picture, Story }
 
 fn story(slug: Name, lines: Measure, priority: Measure = 3) -> Story {
   Story { slug, lines, priority }

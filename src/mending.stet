@@ -1,6 +1,18 @@
 // Mends the faults that only show once every page is made up. Blocks are given up, and stories are
 // put in the open space, but no other block moves.
-part of flow
+part promised_stories, top_stories
+
+import ./block { Block }
+import ./edition { Edition, Story }
+import ./fitting { Candidate, PageShape }
+import ./leftovers
+import ./makeup { Assignment }
+import ./news_plan { NewsPlan, has_no_new_scrap, makes_no_scrap, may_place, use_leftovers }
+import ./pile { Pile }
+import ./queueing { weights_of }
+import ./rect { Rect, is_within, overlap, without }
+import ./rules { has_no_scrap }
+import ./run { Run, jump_lines, shortest_part }
 
 type Mending { tonight: read Edition, piles: [Pile], weights: List<Int> }
 

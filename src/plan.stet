@@ -5,7 +5,9 @@ import ./advertising { AdPlan, UnplacedAd }
 import ./audit
 import ./clearing
 import ./edition { Ad, Edition, Story }
-import ./flow { NewsPlan }
+import ./flow
+import ./mending
+import ./news_plan { NewsPlan }
 import ./pile { Pile }
 import ./rect { Rect }
 import ./replanning { Paper }
@@ -116,7 +118,7 @@ fn finished(tonight: Edition, paper: Paper) -> Paper {
   proved require paper.is_sound(tonight)
   claim result.is_sound(tonight) and result.ads == paper.ads
 
-  Paper { ..paper, news: flow.with_missed_room_used(tonight, paper.ads.piles, paper.news) }
+  Paper { ..paper, news: mending.with_missed_room_used(tonight, paper.ads.piles, paper.news) }
 }
 
 // If a promised story is short of room, ads move for it, and the stories are placed again. If some

@@ -1,5 +1,5 @@
 // The last step of a first plan gives promised stories any room that the searches have missed.
-part of flow
+part of mending
 
 // Returns the plan as it is, unless a promised story gains by it.
 pub fn with_missed_room_used(tonight: Edition, piles: [Pile], plan: NewsPlan) -> NewsPlan {

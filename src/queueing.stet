@@ -3,8 +3,8 @@
 import ./block { picture_area }
 import ./edition { Edition, Story }
 import ./fitting { Candidate }
-import ./flow { may_place }
 import ./hole { Hole }
+import ./news_plan { may_place }
 import ./run { Run }
 
 // Only the order of priorities matters. A story weighs from 1 to 4, by how many it outranks.

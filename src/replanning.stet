@@ -5,7 +5,9 @@ import ./clearing
 import ./demand { Cuts, Demand }
 import ./edition { Edition }
 import ./fitting
-import ./flow { NewsPlan }
+import ./flow
+import ./mending
+import ./news_plan { NewsPlan }
 import ./promises { Promises }
 import ./rules
 import ./run { Run }
@@ -28,7 +30,7 @@ pub fn Paper.of(tonight: Edition, ads: AdPlan, draft: NewsPlan) -> Paper {
   proved require ads.is_sound(tonight) and draft.is_sound(tonight, ads.piles)
   claim result.is_sound(tonight) and result.ads == ads
 
-  Paper { ads, news: flow.mended(tonight, ads.piles, draft), draft: draft.runs }
+  Paper { ads, news: mending.mended(tonight, ads.piles, draft), draft: draft.runs }
 }
 
 fn replanned(tonight: Edition, ads: AdPlan, demands: [Demand]) -> Paper {

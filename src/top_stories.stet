@@ -1,5 +1,5 @@
 // Gets a held story of priority 1 into the paper, in the place of lesser ones.
-part of flow
+part of mending
 
 // A place for the story, and what it would cost. An earlier field matters more, and less is better.
 type Opening {
