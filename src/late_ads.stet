@@ -4,8 +4,9 @@ import ./advertising { promised_pages }
 import ./board { Board }
 import ./closing { ClosedPages }
 import ./edition { Ad, side_of }
-import ./late_news { Occupant }
+import ./late_news
 import ./leftovers
+import ./openings { Occupant }
 import ./pile { Booking, Pile }
 import ./plan_file { Kept }
 import ./rect { Rect, overlap, without }

@@ -9,6 +9,7 @@ import ./fitting { Candidate, PageShape }
 import ./hole { Hole }
 import ./leftovers
 import ./makeup
+import ./openings { Occupant, Opening, Yielders, occupants_by_page, spaces_with }
 import ./plan_file { Kept }
 import ./rect { Rect, overlap }
 import ./run { Run, jump_lines, shortest_part }
@@ -76,7 +77,7 @@ fn History.take_turn(self, edit board: Board, index: Size) {
   }
 
   if not needs_room { return }
-  @make_way(edit board, index)
+  @oust_for(edit board, index)
   if board.runs[index].is_held() { @share_page(edit board, index) }
 
   // A closed page has pinned the block that it's owed, so it takes even space that it passed up.

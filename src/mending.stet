@@ -3,11 +3,11 @@
 part promised_stories, top_stories
 
 import ./block { Block }
-import ./edition { Edition, Story }
+import ./edition { Edition }
 import ./fitting { Candidate, PageShape }
 import ./leftovers
-import ./makeup { Assignment }
 import ./news_plan { NewsPlan, has_no_new_scrap, makes_no_scrap, may_place, use_leftovers }
+import ./openings { Opening, Yielders, freeing_in_turn, occupants_by_page, spaces_with }
 import ./pile { Pile }
 import ./queueing { weights_of }
 import ./rect { Rect, is_within, overlap, without }
@@ -54,7 +54,7 @@ pub fn mended(tonight: Edition, piles: [Pile], draft: NewsPlan) -> NewsPlan {
     var has_changed = false
     for index, story in tonight.stories {
       if story.priority > 1 or not news.runs[index].is_held() { continue }
-      if mending.make_way(edit news, index) { has_changed = true }
+      if mending.oust_for_top_story(edit news, index) { has_changed = true }
     }
 
     if not has_changed { return news }

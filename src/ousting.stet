@@ -1,13 +1,8 @@
 // Makes room in a revision for a promised or priority 1 story that's held, or loses over half.
 part of late_news
 
-// A block that may be given up.
-pub data Occupant { story: Size, rect: Rect }
-
-type Opening { place: Place, ousted: List<Occupant> }  // The most important is first.
-
 // The story has just had its pick of the open space. Nothing changes unless it gains lines.
-fn History.make_way(self, edit board: Board, index: Size) {
+fn History.oust_for(self, edit board: Board, index: Size) {
   claim board.has_ads_of(old board)
 
   was = copy board.runs[index]
@@ -47,22 +42,25 @@ fn History.first_gain(
   story.is_promised = was.story.page is not none
   story.may_drop_picture = was.parts.first()?.block.picture is none
 
-  var openings = List<Opening>()
-  for page, occupants in occupants_for(emptied, was.story, spared) {
-    movable = occupants.filter(each => not @closed.pins(emptied.runs[each.story], page + 1))
+  var found = List<Opening>()
+  for page, occupants in occupants_for(emptied, was.story) {
+    movable = occupants.filter(each => {
+      not spared.has(each.story) and not @closed.pins(emptied.runs[each.story], page + 1)
+    })
+
     if movable.is_empty() { continue }
-    openings.push(opening_on(emptied, page, story, movable) else continue)
+    found.push(sparing_in_turn(emptied, page, story, movable) else continue)
   }
 
-  openings.sort_by(opening => {
+  found.sort_by(opening => {
     ranks = opening.ousted.map(each => importance(emptied.runs[each.story].story))
-    (shortfall(story, opening.place.block), ranks)
+    (shortfall(story, opening.block), ranks)
   })
 
-  for opening in openings {
+  for opening in found {
     var trial = copy emptied
-    for each in opening.ousted { trial.take_back(each.story, opening.place.page) }
-    put(edit trial, index, opening.place)
+    for each in opening.ousted { trial.take_back(each.story, opening.page) }
+    put(edit trial, index, Place { page: opening.page, block: opening.block })
     pour(edit trial, index, @on_offer(trial), none)
     if trial.runs[index].trimmed < was.trimmed { return (opening, trial) }
   }
@@ -72,32 +70,19 @@ fn History.first_gain(
 
 pub fn importance(story: Story) -> (Int, Bool) { (-story.priority, story.is_essential()) }
 
-fn gives_way(other: Story, story: Story) -> Bool {
-  if story.page is none { not other.is_essential() } else { other.page != story.page }
-}
-
-// For each page where the story may start, lists the blocks that give way to it. The most important
-// come first, and of those the smallest.
-fn occupants_for(board: Board, story: Story, spared: [Int]) -> List<List<Occupant>> {
-  var pages = List.filled(board.piles.size, List<Occupant>())
-  for other, run in board.runs {
-    if not gives_way(run.story, story) or spared.has(other) { continue }
-    for part in run.parts {
-      if not board.tonight.may_start(story, part.page - 1) { continue }
-      pages[part.page - 1].push(Occupant { story: other, rect: part.block.rect })
-    }
-  }
-
-  pages.map(page => {
-    page.sorted_by(each => (importance(board.runs[each.story].story), -each.rect.area())).reversed()
-  })
+fn occupants_for(board: Board, story: Story) -> List<List<Occupant>> {
+  occupants_by_page(board.tonight, board.runs, story, Yielders.to(story))
 }
 
 // Starts with all the occupants gone, and lets each come back if the story does as well without it.
-fn opening_on(board: Board, page: Size, story: Candidate, occupants: [Occupant]) -> Opening? {
-  var ousted = copy occupants
+// The most important are asked first, and of those the smallest. The ousted stay in that order.
+fn sparing_in_turn(board: Board, page: Size, story: Candidate, occupants: [Occupant]) -> Opening? {
+  order = occupants
+    .sorted_by(each => (importance(board.runs[each.story].story), -each.rect.area()))
+    .reversed()
+  var ousted = copy order
   var block = try start_in(board, page, story, ousted)
-  for occupant in occupants {
+  for occupant in order {
     fewer = ousted.filter(other => other != occupant)
     if overlap(occupant.rect, block.rect) is not none {
       elsewhere = start_in(board, page, story, fewer) else continue
@@ -108,12 +93,12 @@ fn opening_on(board: Board, page: Size, story: Candidate, occupants: [Occupant])
     ousted = fewer
   }
 
-  Opening { place: Place { page, block }, ousted }
+  Opening { page, block, ousted }
 }
 
 fn start_in(board: Board, page: Size, story: Candidate, ousted: [Occupant]) -> Block? {
   shape = PageShape.of(board.tonight, page)
-  spaces = leftovers.largest_spaces(board.open[page] + ousted.map(each => each.rect))
+  spaces = spaces_with(board.open[page], ousted)
   if story.is_promised { return leftovers.best_block(shape, spaces, story, true) }
 
   // A priority 1 story only keeps its picture if there's room for all its text too.
@@ -164,7 +149,7 @@ fn History.share_page(self, edit board: Board, index: Size) {
 // Says whether holding the story would break rule 7 or 10 of NOTES.md.
 fn must_have_room(board: Board, story: Story) -> Bool {
   text = Story { ..story, picture: none }
-  occupants_for(board, story, []).any(page => page.any(each => {
+  occupants_for(board, story).any(page => page.any(each => {
     is_lesser = story.priority == 1 and not board.runs[each.story].story.is_essential()
     (is_lesser and could_take(each.rect, text))
       or (story.page is not none and could_take(each.rect, story))

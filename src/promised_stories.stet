@@ -40,7 +40,7 @@ fn Mending.start_in_clear_room(self, edit news: NewsPlan, index: Int) {
 }
 
 // Returns the story's best block, and the stories in its way, which are as unimportant as they can
-// be. If it has started, it keeps its picture, and no promised or priority 1 story gives way.
+// be. If it has started, it keeps the picture that it has, and only lesser stories give way.
 fn Mending.clear_room(self, news: NewsPlan, index: Int, page: Size) -> (Block, List<Int>)? {
   run = news.runs[index]
   var story = @candidate(index, Run(run.story), :whole), open = copy news.open[page]
@@ -50,34 +50,24 @@ fn Mending.clear_room(self, news: NewsPlan, index: Int, page: Size) -> (Block, L
     open.push(start.block.rect)
   }
 
-  yielding = blocks_by_page(news, other => {
-    if run.is_held() { other.page != page + 1 } else { not other.is_essential() }
-  })[page]
+  shape = PageShape.of(@tonight, page)
+  yielders = if run.is_held() { Yielders.to(run.story) } else { :lesser }
+  occupants = occupants_by_page(@tonight, news.runs, run.story, yielders)[page]
+  found = freeing_in_turn(@tonight, page, open, occupants, spaces => {
+    leftovers.best_block(shape, spaces, story, true)
+  })
 
-  var blocks = List<Block>()
-  for count in 0..=yielding.size {
-    spaces = spaces_with(open, yielding[..count])
-    blocks.push(
-      leftovers.best_block(PageShape.of(@tonight, page), spaces, story, true) else continue
-    )
-  }
-
-  best = try blocks.min_by(block => fitting.loss(story, block))
-  in_the_way = yielding.filter(each => overlap(each.block.rect, best.rect) is not none)
-  ousted = in_the_way.map(each => each.story)
+  best = try found.min_by(opening => fitting.loss(story, opening.block))
+  ousted = best.ousted.map(each => Int(each.story))
 
   // At the top of a page that has no other lead, it gets a lead's headline if that fits.
   flag = @piles[page].flag
-  if best.rect.line > flag or has_lead(news, page, [index] + ousted) { return (best, ousted) }
-  tops = spaces_with(open, in_the_way).filter(space => space.line == flag)
-  (
-    leftovers.best_block(PageShape.of(@tonight, page), tops, story, true, is_lead: true) else best,
-    ousted,
-  )
-}
+  if best.block.rect.line > flag or has_lead(news, page, [index] + ousted) {
+    return (best.block, ousted)
+  }
 
-fn spaces_with(open: [Rect], freed: [Assignment]) -> List<Rect> {
-  leftovers.largest_spaces(open + freed.map(each => each.block.rect))
+  tops = spaces_with(open, best.ousted).filter(space => space.line == flag)
+  (leftovers.best_block(shape, tops, story, true, is_lead: true) else best.block, ousted)
 }
 
 fn has_lead(news: NewsPlan, page: Size, leaving: [Int]) -> Bool {
