@@ -14,10 +14,13 @@ import ./rules {
 const most_pushes = 8  // In one step, this many ads may push others out.
 
 // A page's search gives up after this much work. Looking at a page for an ad counts as 1.
-const first_effort = 1_000_000
-const second_effort = 20_000  // This is for a page that has been searched once, on other terms.
-const stacking_effort = 10    // This is for each ad on the pile.
-const makeup_effort = 500     // This is for each story.
+pub table Effort | work: Int {
+  full           | 1_000_000
+  brief          | 20_000  // This is enough for a page that has been searched once, on other terms.
+}
+
+const stacking_effort = 10  // This is for each ad on the pile.
+const makeup_effort = 500   // This is for each story.
 
 type Piles = List<Frozen<Pile>>
 type Bookings = List<Frozen<Booking>>
@@ -32,7 +35,7 @@ type Search {
   start: [Frozen<Pile>],
   page: Size,     // This is the index of the page that's being cleared.
   wanted: [Int],  // It's cleared for those of these stories that were promised it.
-  effort: Int,
+  effort: Effort,
 
   may_cut: Bool = false,  // Stories that were promised other pages may lose some of their room.
   ceiling: Int = 0,       // After this step, the ads on the page have to cover less than this.
@@ -57,7 +60,7 @@ pub fn moved_for(
   ads: AdPlan,
   promises: Promises,
   wanted: [Int],
-  is_second_try: Bool = false,
+  effort: Effort,
 ) -> AdPlan? {
   proved require ads.is_sound(tonight)
   claim if result is some(moved) {
@@ -65,7 +68,6 @@ pub fn moved_for(
   }
 
   if wanted.is_empty() { return none }
-  effort = if is_second_try { second_effort } else { first_effort }
   piles = clear_pages(tonight, ads.piles, promises, wanted, effort)
   if piles == ads.piles { return none }
   topped_up(tonight, piles, promises, ads.unplaced.map(each => each.ad))
@@ -76,7 +78,7 @@ fn clear_pages(
   start: [Pile],
   promises: Promises,
   wanted: [Int],
-  effort: Int = first_effort,
+  effort: Effort,
 ) -> List<Pile> {
   proved require suit_pages(tonight, start)
   claim costs_no_ad(tonight, start, result)
@@ -149,7 +151,7 @@ fn Search.cleared(edit self) -> Piles {
     invariant costs_no_ad(@tonight, thawed(@start), thawed(best))
 
     @may_cut = may_cut
-    @effort_left = @effort
+    @effort_left = @effort.work
     while @is_worse(least, ideal) {
       invariant costs_no_ad(@tonight, thawed(@start), thawed(piles))
       invariant costs_no_ad(@tonight, thawed(@start), thawed(best))

@@ -16,7 +16,7 @@ fn outcome(pages: List<List<Ad>>, stories: List<Story>, rivals: List<List<Name>>
     pile
   })
 
-  cleared = clear_pages(tonight, piles, flow.place_stories(tonight, piles).promises, [0])
+  cleared = clear_pages(tonight, piles, flow.place_stories(tonight, piles).promises, [0], :full)
   cleared.map(pile => pile.ads.map(placed => placed.booking.ad.name).sorted().join("")).join("|")
 }
 

@@ -5,8 +5,8 @@ import ./run { Run, jump_lines, shortest_part }
 pub data Demand {
   earlier: Run,
   least_lines: Int,  // It keeps as much of its room as it takes to place this many.
-  is_owed: Bool,     // Room is being made for all of it, on the page where it started.
-  may_go_between_ads: Bool = false,
+  is_owed: Bool,  // Room is being made for all of it, on the page where it started.
+  may_go_between_ads: Bool = false,  // That room needn't be at one end of the space that's left.
 }
 
 // Adds the story's demands on the page with this number to its place in the queue.

@@ -134,8 +134,13 @@ fn place_all(tonight: Edition, ads: AdPlan, tight: [Int] = []) -> (AdPlan, NewsP
     not is_second_try or tight.any(number => tonight.stories[index].page == number)
   })
 
-  moved =
-    clearing.moved_for(tonight, ads, news.promises, wanted, is_second_try) else return (ads, news)
+  moved = clearing.moved_for(
+    tonight,
+    ads,
+    news.promises,
+    wanted,
+    if is_second_try { :brief } else { :full },
+  ) else return (ads, news)
 
   // Clearing judges each page by itself, so the whole paper has the last word.
   replanned = flow.place_stories(tonight, moved.piles, tight: tight)

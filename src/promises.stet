@@ -1,5 +1,5 @@
 // Judges a page's ads by what they do to the stories that were promised it.
-import ./demand { Cuts }
+import ./demand { Cuts, Demand }
 import ./fitting { Candidate, PageShape }
 import ./hole { Hole }
 import ./makeup
@@ -22,13 +22,11 @@ pub Harm is Ordered
 
 pub fn Promises.count_on(self, page: Size) -> Int { @pages[page].1.size }
 
-// Lets the stories at these indexes go between ads.
-pub fn Promises.between_ads(self, indexes: [Int]) -> Promises {
+// Has the same stories make these demands, of which there's one for each story in the edition.
+pub fn Promises.pressing(self, demands: [Demand]) -> Promises {
   var pages = copy @pages
-  for edit page in pages {
-    for edit story in page.1 {
-      story.may_go_between_ads = story.is_owed and indexes.has(story.story)
-    }
+  for page, edit on_page in pages {
+    for edit story in on_page.1 { story = demands[story.story].pressed(story, page + 1) }
   }
 
   Promises { pages }

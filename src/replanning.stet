@@ -1,7 +1,7 @@
 // Makes the paper up again, to get more room for the promised stories that lose over half, or
 // to tidy it after mending.
 import ./advertising { AdPlan }
-import ./clearing
+import ./clearing { Effort }
 import ./demand { Cuts, Demand }
 import ./edition { Edition }
 import ./fitting
@@ -40,9 +40,6 @@ fn replanned(tonight: Edition, ads: AdPlan, demands: [Demand]) -> Paper {
   Paper.of(tonight, ads, flow.place_stories(tonight, ads.piles, demands))
 }
 
-// What the stories asked for when the paper was made up again, in all and page by page.
-type Attempt = (List<Demand>, Promises)
-
 // Returns `first` itself unless a promised story that it cuts by over half can do better.
 pub fn with_cut_stories_saved(tonight: Edition, first: Paper) -> Paper {
   proved require first.is_sound(tonight)
@@ -50,71 +47,104 @@ pub fn with_cut_stories_saved(tonight: Edition, first: Paper) -> Paper {
 
   runs = first.news.runs
   owed = List.filled_by(runs.size, index => index).filter(index => runs[index].is_stub())
-  var best = first, attempts = List<Attempt>()
+  if owed.is_empty() { return first }
 
-  // Other stories give way first.
-  for is_cautious in [false, true] {
-    if still_cut(best, owed).is_empty() { break }
-    demands = demands_for(first, owed, is_cautious)
-    if attempts.any(attempt => attempt.0 == demands) { break }
-    trial = replanned(tonight, first.ads, demands)
-    attempts.push((demands, trial.news.promises))
-    if is_fair(trial, first) and cuts(trial, owed) < cuts(best, owed) { best = trial }
-  }
+  // Other stories give way first. Then ads move, for those that still lose any lines.
+  goal = Goal { baseline: first, owed }
+  (eased, attempts) = with_others_giving_way(tonight, goal)
+  cleared = retried(tonight, eased, goal, attempts, :moving_ads)
 
-  // Then ads move, for those that are still cut.
-  for (demands, promises) in attempts {
-    invariant best.follows(tonight, first)
-
-    ads = clearing.moved_for(tonight, best.ads, promises, still_cut(best, owed)) else continue
-    trial = replanned(tonight, ads, demands)
-    if is_fair(trial, first) and cuts(trial, owed) < cuts(best, owed) { best = trial }
-  }
-
-  with_room_between_ads(tonight, best, owed, attempts)
+  // Room between ads is a last resort, for those that still lose over half.
+  last_goal = Goal { baseline: cleared, owed }
+  between = retried(tonight, cleared, last_goal, attempts, :between_ads)
+  retried(tonight, between, last_goal, attempts, :between_moving_ads)
 }
 
-// As a last resort for those that still lose over half, the attempts are made again with room
-// between ads allowed. Making up the paper is slow, so that's only done if it helps on some page.
-fn with_room_between_ads(
-  tonight: Edition,
-  saved: Paper,
-  owed: [Int],
-  attempts: [Attempt],
-) -> Paper {
-  proved require saved.is_sound(tonight)
-  claim result.follows(tonight, saved)
+// The `owed` stories are to lose less, and no other may do much worse than in the `baseline`.
+type Goal { baseline: read Paper, owed: [Int] }
 
-  stubs = owed.filter(index => saved.news.runs[index].is_stub())
-  var best = saved
-  for may_move_ads in [false, true] {
-    invariant best.follows(tonight, saved)
+// Room is made for these.
+fn Goal.stubs(self) -> List<Int> { @owed.filter(index => @baseline.news.runs[index].is_stub()) }
 
-    for (demands, promises) in attempts {
-      wanted = still_cut(best, stubs)
-      freer = promises.between_ads(stubs)
-      ads = if may_move_ads {
-        clearing.moved_for(tonight, best.ads, freer, wanted, is_second_try: true) else continue
-      } else {
-        copy best.ads
-      }
+fn Goal.prefers(self, trial: Paper, best: Paper) -> Bool {
+  for index, run in @baseline.news.runs {
+    if trial.news.runs[index].placed() < run.lines_to_keep() { return false }
+  }
 
-      helps = wanted.any(index => {
-        page = saved.news.runs[index].parts[0].page - 1
-        pile = ads.piles[page]
-        freer.harm(page, pile, story => story == index).cuts
-          < promises.harm(page, pile, story => story == index).cuts
-      })
+  cuts(trial, @owed) < cuts(best, @owed)
+}
 
-      if not helps { continue }
-      var freed = copy demands
-      for index in stubs { freed[index].may_go_between_ads = true }
-      trial = replanned(tonight, ads, freed)
-      if is_fair(trial, saved) and cuts(trial, owed) < cuts(best, owed) { best = trial }
+// What the stories asked for when the paper was made up again, in all and page by page.
+type Attempt { demands: List<Demand>, promises: Promises }
+
+fn Attempt.between_ads(self, stubs: [Int]) -> Attempt {
+  var demands = copy @demands
+  for index in stubs { demands[index].may_go_between_ads = true }
+  Attempt { promises: @promises.pressing(demands), demands }
+}
+
+// Makes the paper up again with the same ads. Returns the best paper, and the attempts at it.
+fn with_others_giving_way(tonight: Edition, goal: Goal) -> (Paper, List<Attempt>) {
+  proved require goal.baseline.is_sound(tonight)
+  claim result.0.follows(tonight, goal.baseline)
+
+  var best = copy goal.baseline, attempts = List<Attempt>()
+  for is_cautious in [false, true] {
+    if still_cut(best, goal.owed).is_empty() { break }
+    demands = demands_for(goal.baseline, goal.owed, is_cautious)
+    if attempts.any(attempt => attempt.demands == demands) { break }
+    trial = replanned(tonight, goal.baseline.ads, demands)
+    attempts.push(Attempt { demands, promises: trial.news.promises })
+    if goal.prefers(trial, best) { best = trial }
+  }
+
+  (best, attempts)
+}
+
+// The ways to make an attempt again. With no effort, the ads stay where they are.
+table Retry          | ad_effort: Effort? | goes_between_ads: Bool {
+  moving_ads         | :full              | false
+  between_ads        | none               | true
+  between_moving_ads | :brief             | true
+}
+
+// Makes each attempt again, and returns `start` unless one of them does better.
+fn retried(tonight: Edition, start: Paper, goal: Goal, attempts: [Attempt], retry: Retry) -> Paper {
+  proved require start.is_sound(tonight)
+  claim result.follows(tonight, start)
+
+  stubs = goal.stubs()
+  var best = start
+  for earlier in attempts {
+    invariant best.follows(tonight, start)
+
+    wanted = still_cut(best, stubs)
+    if wanted.is_empty() { break }
+    attempt = if retry.goes_between_ads { earlier.between_ads(stubs) } else { copy earlier }
+    ads = if retry.ad_effort is some(effort) {
+      clearing.moved_for(tonight, best.ads, attempt.promises, wanted, effort) else continue
+    } else {
+      copy best.ads
     }
+
+    // Making up the paper is slow, so room between ads first has to help a story on its own page.
+    is_worth_trying = not retry.goes_between_ads
+      or wanted.any(
+        index => cuts_on_page(tonight, ads, attempt, index)
+          < cuts_on_page(tonight, ads, earlier, index)
+      )
+    if not is_worth_trying { continue }
+    trial = replanned(tonight, ads, attempt.demands)
+    if goal.prefers(trial, best) { best = trial }
   }
 
   best
+}
+
+// Makes up only the page that the story was promised, and says what the story loses there.
+fn cuts_on_page(tonight: Edition, ads: AdPlan, attempt: Attempt, index: Int) -> Cuts {
+  page = (tonight.stories[index].page else panic("only a promised story is owed room")) - 1
+  attempt.promises.harm(page, ads.piles[page], story => story == index).cuts
 }
 
 // A priority 1 story, or an owed story's continuation, may do as well on another page. So only a
@@ -141,14 +171,6 @@ fn demands_for(first: Paper, owed: [Int], is_cautious: Bool) -> List<Demand> {
 fn is_bystander(run: Run, runs: [Run], owed: [Int]) -> Bool {
   run.story.is_essential()
     and not run.parts.any(part => owed.any(index => runs[index].story.page == part.page))
-}
-
-fn is_fair(trial: Paper, first: Paper) -> Bool {
-  for index, run in first.news.runs {
-    if trial.news.runs[index].placed() < run.lines_to_keep() { return false }
-  }
-
-  true
 }
 
 fn still_cut(paper: Paper, owed: [Int]) -> List<Int> {
