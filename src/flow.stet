@@ -13,12 +13,12 @@ import ./rules { accounts_for_stories, is_covered_once, stories_on }
 import ./run { Run }
 
 // If the paper is being made up again, there's a demand for each story. On the pages whose
-// numbers are `tight`, promised stories don't count on a later page, so any block will do.
+// numbers are in `short_start_pages`, a promised story may start in a block of any size.
 pub fn place_stories(
   tonight: Edition,
   piles: [Pile],
   demands: [Demand] = [],
-  tight: [Int] = [],
+  short_start_pages: [Int] = [],
 ) -> NewsPlan {
   proved require piles.size == tonight.pages.size
   claim accounts_for_stories(tonight, result.runs)
@@ -36,8 +36,8 @@ pub fn place_stories(
       every cell: Cell { number <= page or stories_on(runs, number, cell) == 0 }
     }
 
-    is_tight = tight.has(page + 1)
-    waiting = queue(tonight, holes, runs, weights, page, is_tight)
+    allows_short_start = short_start_pages.has(page + 1)
+    waiting = queue(tonight, holes, runs, weights, page, allows_short_start)
     pressing = waiting.map(story => demands.get(story.story)?.pressed(story, page + 1) else story)
     var made = makeup.make_up(PageShape.of(tonight, page), hole, waiting)
 
@@ -49,7 +49,8 @@ pub fn place_stories(
     pour(tonight, edit runs, page, made)
     var left = made.open + piles[page].gaps
     if not made.at_risk.is_empty() {
-      held = queue(tonight, holes, runs, weights, page, is_tight).filter(story => story.is_promised)
+      held = queue(tonight, holes, runs, weights, page, allows_short_start)
+        .filter(story => story.is_promised)
       left = use_leftovers(tonight, edit runs, page, left, held)
     }
 

@@ -1,9 +1,8 @@
-// The plan of a whole edition: the ads are piled first, and the stories take what's left. Ads
-// only move again for a story that was promised its page. That draft is then mended, where it
-// holds, cuts or jumps a story needlessly.
+// The plan of a whole edition, and how a first one is made. `first_paper` has the steps in order.
+// A revision of a kept plan is made in revision.stet.
 import ./advertising { AdPlan, UnplacedAd }
 import ./audit
-import ./clearing
+import ./clearing { Effort }
 import ./edition { Ad, Edition, Story }
 import ./flow
 import ./mending
@@ -76,76 +75,101 @@ fn proposed(tonight: Edition) -> Plan {
     rules.is_covered_once(pile, result.runs, result.open[page], page)
   }
 
-  Paper { ads, news, .. } = made_up(tonight)
+  Paper { ads, news, .. } = first_paper(tonight)
   Plan { piles: ads.piles, unplaced: ads.unplaced, runs: news.runs, open: news.open }
 }
 
-fn made_up(tonight: Edition) -> Paper {
+// After the draft, each step leaves the paper as it is unless it finds the fault that it's for.
+fn first_paper(tonight: Edition) -> Paper {
   claim result.is_sound(tonight)
   claim rules.keeps_every_ad(tonight, advertising.place_ads(tonight).piles, result.ads.piles)
 
-  (ads, draft) = place_all(tonight, advertising.place_ads(tonight))
-  with_held_stories_saved(tonight, improved(tonight, Paper.of(tonight, ads, draft)))
+  // 1. The ads are piled up from the bottom corners.
+  piled = advertising.place_ads(tonight)
+
+  // 2. The stories take what's left, from front to back, and ads move for promised ones.
+  (ads, draft) = drafted(tonight, piled, Round.first(tonight))
+
+  // 3. Scraps are taken back, and held stories get open space or lesser stories' blocks.
+  mended = Paper.mended(tonight, ads, draft)
+
+  // 4. The paper is made up again for the promised stories that lose over half.
+  saved = replanning.with_cut_stories_saved(tonight, mended)
+
+  // 5. If mending took a block away, the paper is made up again to use that room.
+  tidy = replanning.tidied(tonight, saved)
+
+  // 6. A promised story that still loses over half, or is held, tries every clear rectangle.
+  first = with_missed_room_used(tonight, tidy)
+
+  // 7. If step 5 left a promised story held, steps 2 to 6 are taken again with short starts.
+  second = with_short_starts(tonight, tidy) else return first
+  if holding_cost(second) <= holding_cost(first) { second } else { first }
 }
 
-// A story that expects to jump only starts where it has 15 lines before the jump. If the searches
-// have left a promised one held, its page is tried again without that rule.
-fn with_held_stories_saved(tonight: Edition, first: Paper) -> Paper {
-  proved require first.is_sound(tonight)
-  claim result.follows(tonight, first)
+// Returns none unless a second draft, once it's mended, holds less than the `earlier` paper.
+fn with_short_starts(tonight: Edition, earlier: Paper) -> Paper? {
+  proved require earlier.is_sound(tonight)
+  claim if result is some(paper) { paper.follows(tonight, earlier) }
 
-  paper = finished(tonight, first)
-  tight = held_promises(first.news)
+  (ads, draft) = drafted(tonight, earlier.ads, try Round.second(tonight, earlier.news))
+  mended = Paper.mended(tonight, ads, draft)
+  if holding_cost(mended) >= holding_cost(earlier) { return none }
+  saved = replanning.with_cut_stories_saved(tonight, mended)
+  with_missed_room_used(tonight, replanning.tidied(tonight, saved))
+}
+
+// What one draft may do for the promised stories. Pages are given by their numbers.
+type Round {
+  pages_to_clear: List<Int>,  // Ads may move off these.
+  ad_effort: Effort,
+
+  // A story that expects to jump only starts where it has 15 lines before the jump. One that was
+  // promised any of these pages may make a short start instead, in a block of any size.
+  short_start_pages: List<Int>,
+}
+
+fn Round.first(tonight: Edition) -> Round {
+  numbers = tonight.page_indexes().map(page => page + 1)
+  Round { pages_to_clear: numbers, ad_effort: :full, short_start_pages: [] }
+}
+
+// This is for the pages whose promised stories are held. No story on the last page expects to jump,
+// so those have been offered blocks of any size already.
+fn Round.second(tonight: Edition, news: NewsPlan) -> Round? {
+  numbers = held_promises(news)
     .filter_map(story => story.page.map(number => Int(number)))
     .filter(number => number < tonight.pages.size)
-  if tight.is_empty() { return paper }
-
-  (moved, squeezed) = place_all(tonight, first.ads, tight)
-  second = Paper.of(tonight, moved, squeezed)
-  if holding_cost(second) >= holding_cost(first) { return paper }
-  trial = finished(tonight, improved(tonight, second))
-  if holding_cost(trial) <= holding_cost(paper) { trial } else { paper }
+  if numbers.is_empty() { return none }
+  Round { pages_to_clear: numbers, ad_effort: :brief, short_start_pages: numbers }
 }
 
-fn improved(tonight: Edition, paper: Paper) -> Paper {
-  proved require paper.is_sound(tonight)
-  claim result.follows(tonight, paper)
-
-  replanning.tidied(tonight, replanning.with_cut_stories_saved(tonight, paper))
-}
-
-fn finished(tonight: Edition, paper: Paper) -> Paper {
-  proved require paper.is_sound(tonight)
-  claim result.is_sound(tonight) and result.ads == paper.ads
-
-  Paper { ..paper, news: mending.with_missed_room_used(tonight, paper.ads.piles, paper.news) }
-}
-
-// If a promised story is short of room, ads move for it, and the stories are placed again. If some
-// pages are `tight`, ads only move for those.
-fn place_all(tonight: Edition, ads: AdPlan, tight: [Int] = []) -> (AdPlan, NewsPlan) {
+// Places the stories. If a promised one is short of room, ads move for it, and all are placed
+// again.
+fn drafted(tonight: Edition, ads: AdPlan, round: Round) -> (AdPlan, NewsPlan) {
   proved require ads.is_sound(tonight)
   claim result.0.is_sound(tonight) and result.1.is_sound(tonight, result.0.piles)
   claim rules.keeps_every_ad(tonight, ads.piles, result.0.piles)
 
-  news = flow.place_stories(tonight, ads.piles, tight: tight)
-  is_second_try = not tight.is_empty()
+  news = flow.place_stories(tonight, ads.piles, short_start_pages: round.short_start_pages)
   wanted = news.at_risk.filter(index => {
-    not is_second_try or tight.any(number => tonight.stories[index].page == number)
+    round.pages_to_clear.any(number => tonight.stories[index].page == number)
   })
 
-  moved = clearing.moved_for(
-    tonight,
-    ads,
-    news.promises,
-    wanted,
-    if is_second_try { :brief } else { :full },
-  ) else return (ads, news)
+  moved =
+    clearing.moved_for(tonight, ads, news.promises, wanted, round.ad_effort) else return (ads, news)
 
   // Clearing judges each page by itself, so the whole paper has the last word.
-  replanned = flow.place_stories(tonight, moved.piles, tight: tight)
+  replanned = flow.place_stories(tonight, moved.piles, short_start_pages: round.short_start_pages)
   if held_promises(replanned).size > held_promises(news).size { return (ads, news) }
   (moved, replanned)
+}
+
+fn with_missed_room_used(tonight: Edition, paper: Paper) -> Paper {
+  proved require paper.is_sound(tonight)
+  claim result.is_sound(tonight) and result.ads == paper.ads
+
+  Paper { ..paper, news: mending.with_missed_room_used(tonight, paper.ads.piles, paper.news) }
 }
 
 fn held_promises(news: NewsPlan) -> List<Story> {

@@ -346,15 +346,15 @@ test "saving a cut story gets no promised or priority 1 story newly held, or cut
 
   var by_stories = 0, by_ads = 0
   for tonight in tight_nights() + booked_up {
-    (ads, draft) = place_all(tonight, advertising.place_ads(tonight))
-    first = Paper.of(tonight, ads, draft)
+    (ads, draft) = drafted(tonight, advertising.place_ads(tonight), Round.first(tonight))
+    first = Paper.mended(tonight, ads, draft)
     before = first.news.runs
 
     // Later steps may cut others for a promised story that's held.
     paper = if held_promises(first.news).is_empty() {
-      made_up(tonight)
+      first_paper(tonight)
     } else {
-      improved(tonight, first)
+      replanning.tidied(tonight, replanning.with_cut_stories_saved(tonight, first))
     }
 
     for index, run in paper.news.runs {
@@ -378,7 +378,7 @@ fn has_a_start(pile: Pile) -> Bool { pile.floors.any(floor => floor - pile.flag 
 test "nothing moves in a first plan with no scrap, no stub and no story held that may take room" {
   var kept = 0
   for tonight in tight_nights() {
-    (ads, draft) = place_all(tonight, advertising.place_ads(tonight))
+    (ads, draft) = drafted(tonight, advertising.place_ads(tonight), Round.first(tonight))
     is_faulty = draft.runs.any(run => {
       run.parts.any(part => part.continued_from is not none and part.lines < 15)
         or (run.story.page is not none and 0 < 2 * run.placed() < run.story.lines)

@@ -1,4 +1,5 @@
-// The last step of a first plan gives promised stories any room that the searches have missed.
+// Gives promised stories any room that a first plan's other searches have missed. It takes one
+// story at a time, so a crowded page doesn't stop a story from being saved on another.
 part of mending
 
 // Returns the plan as it is, unless a promised story gains by it.

@@ -30,7 +30,7 @@ pub fn queue(
   runs: [Run],
   weights: [Int],
   page: Size,
-  is_tight: Bool = false,
+  allows_short_start: Bool = false,
 ) -> List<Candidate> {
   claim if page < tonight.pages.size {
     every each in result { may_place(tonight, runs, each.story, page, each.picture) }
@@ -61,7 +61,7 @@ pub fn queue(
     edit total = claimed.get_or_insert(run.story.section, 0)
     if not is_committed(run) { total += space_needed(run) }
     outlook = outlook_for(tonight, holes, run, page, total - space_needed(run))
-    candidates.push(candidate(index, run, weights[index], outlook, is_tight))
+    candidates.push(candidate(index, run, weights[index], outlook, allows_short_start))
   }
 
   candidates
@@ -90,7 +90,7 @@ fn candidate(
   run: Run,
   weight: Int,
   outlook: Outlook,
-  is_tight: Bool = false,
+  allows_short_start: Bool,
 ) -> Candidate {
   is_promised = run.is_held() and run.story.page is not none
   is_due = is_promised or outlook.later_space < space_needed(run)
@@ -108,7 +108,9 @@ fn candidate(
     is_spare: not is_committed(run) and 2 * outlook.share < space_needed(run),
     must_run: run.must_run(),
     may_drop_picture: is_due or not outlook.has_later_place_for_picture,
-    later_room: if is_tight and is_promised { 0 } else { later_room },
+
+    // A story that counts on no later page doesn't need room for 15 lines and a jump.
+    later_room: if allows_short_start and is_promised { 0 } else { later_room },
   }
 }
 

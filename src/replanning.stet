@@ -26,7 +26,7 @@ pub spec fn Paper.follows(self, tonight: Edition, earlier: Paper) -> Bool {
   @is_sound(tonight) and rules.keeps_every_ad(tonight, earlier.ads.piles, @ads.piles)
 }
 
-pub fn Paper.of(tonight: Edition, ads: AdPlan, draft: NewsPlan) -> Paper {
+pub fn Paper.mended(tonight: Edition, ads: AdPlan, draft: NewsPlan) -> Paper {
   proved require ads.is_sound(tonight) and draft.is_sound(tonight, ads.piles)
   claim result.is_sound(tonight) and result.ads == ads
 
@@ -37,7 +37,7 @@ fn replanned(tonight: Edition, ads: AdPlan, demands: [Demand]) -> Paper {
   proved require ads.is_sound(tonight)
   claim result.is_sound(tonight) and result.ads == ads
 
-  Paper.of(tonight, ads, flow.place_stories(tonight, ads.piles, demands))
+  Paper.mended(tonight, ads, flow.place_stories(tonight, ads.piles, demands))
 }
 
 // Returns `first` itself unless a promised story that it cuts by over half can do better.
