@@ -13,11 +13,13 @@ import ./run { Run, shortest_part }
 
 pub type Board {
   pub readonly tonight: Frozen<Edition>,
-  pub readonly piles: List<Pile>,  // There's one for each page.
+  pub readonly piles: List<Pile>,               // There's one for each page.
   pub readonly waiting: List<Frozen<Booking>>,  // These ads have no place. The hardest is first.
-  pub readonly runs: List<Run>,  // There's one for each story.
-  pub readonly open: List<List<Rect>>,  // There's a list for each page.
-  text_only: Set<Int> = Set(),  // The stories at these indexes have had their pictures set aside.
+  pub readonly runs: List<Run>,                 // There's one for each story.
+  pub readonly open: List<List<Rect>>,          // There's a list for each page.
+
+  // The stories at these indexes have had their pictures set aside.
+  text_only: Set<Int> = Set(),
 }
   claim rules.suit_pages(@tonight, @piles)
   claim every booking in @waiting { rules.names_its_rivals(@tonight, booking) }

@@ -39,6 +39,7 @@ pub fn place_stories(
     allows_short_start = short_start_pages.has(page + 1)
     waiting = queue(tonight, holes, runs, weights, page, allows_short_start)
     pressing = waiting.map(story => demands.get(story.story)?.pressed(story, page + 1) else story)
+    prove pressing.map(each => each.story) == waiting.map(each => each.story)
     var made = makeup.make_up(PageShape.of(tonight, page), hole, waiting)
 
     // Demands would disturb a page that meets them anyway.

@@ -114,10 +114,6 @@ fn new_block(
     story.lines = max(story.lines - later, shortest_part) + jump_lines
   }
 
-  leftovers.best_block(
-    PageShape.of(board.tonight, page),
-    leftovers.largest_spaces(open),
-    story,
-    true,
-  )
+  spaces = leftovers.largest_spaces(open)
+  leftovers.best_block(PageShape.of(board.tonight, page), spaces, story, true)
 }

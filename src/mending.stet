@@ -22,7 +22,8 @@ fn Mending.of(tonight: Edition, piles: [Pile]) -> Mending {
   Mending { tonight, piles, weights: weights_of(tonight.stories) }
 }
 
-// The terms on which a story may take open space, from the best to the worst.
+// The terms on which a story may take open space, from the best to the worst. If it's cut, it
+// first looks for room for 15 lines and a jump, and then for any block to end in.
 table Terms | keeps_picture: Bool | may_be_cut: Bool | needs_room_to_jump: Bool {
   whole     | true                | false            | false
   all_text  | false               | false            | false

@@ -1,4 +1,6 @@
-// Revises a kept plan to suit tonight's edition.
+// Revises a kept plan to suit tonight's edition. keeping.stet puts back what may stay,
+// late_ads.stet and late_news.stet place the rest around it, and closing.stet says whether closed
+// pages allow it.
 import ./audit
 import ./board { Board }
 import ./closing { ClosedPages, PageClosed }
