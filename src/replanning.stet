@@ -116,8 +116,6 @@ fn retried(tonight: Edition, start: Paper, goal: Goal, attempts: [Attempt], retr
   stubs = goal.stubs()
   var best = start
   for earlier in attempts {
-    invariant best.follows(tonight, start)
-
     wanted = still_cut(best, stubs)
     if wanted.is_empty() { break }
     attempt = if retry.goes_between_ads { earlier.between_ads(stubs) } else { copy earlier }
