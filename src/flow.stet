@@ -40,6 +40,7 @@ pub fn place_stories(
     waiting = queue(tonight, holes, runs, weights, page, allows_short_start)
     pressing = waiting.map(story => demands.get(story.story)?.pressed(story, page + 1) else story)
     prove pressing.map(each => each.story) == waiting.map(each => each.story)
+    prove every story: Int { pressing.count(each => each.story == story) <= 1 }
     var made = makeup.make_up(PageShape.of(tonight, page), hole, waiting)
 
     // Demands would disturb a page that meets them anyway.
@@ -47,6 +48,7 @@ pub fn place_stories(
       made = makeup.make_up(PageShape.of(tonight, page), hole, pressing)
     }
 
+    prove every story: Int { made.blocks.count(each => each.story == story) <= 1 }
     pour(tonight, edit runs, page, made)
     var left = made.open + piles[page].gaps
     if not made.at_risk.is_empty() {
