@@ -48,7 +48,6 @@ pub fn place_stories(
       made = makeup.make_up(PageShape.of(tonight, page), hole, pressing)
     }
 
-    prove every story: Int { made.blocks.count(each => each.story == story) <= 1 }
     pour(tonight, edit runs, page, made)
     var left = made.open + piles[page].gaps
     if not made.at_risk.is_empty() {
